@@ -1,0 +1,9 @@
+// Why a request was refused. The client gets "ERR", the code's name and the message.
+
+pub type Code =
+  | usage    // It isn't a command, or has the wrong arguments.
+  | invalid  // A line of its document is wrong.
+
+pub data Refusal { code: Code, message: Text }
+
+pub fn Refusal.new(code: Code, message: Text) -> Refusal { Refusal { code, message } }

@@ -1,0 +1,77 @@
+// Handles one connection. A change gets its reply only once it's on disk.
+import error
+import net
+import server/listener
+import server/rules
+import ./changes
+import ./protocol
+import ./queries
+import ./refusal { Refusal }
+import ./state { database }
+import ./times
+
+const max_line_size = 512
+const max_document_lines = 10_000
+
+pub const options: listener.Options = listener.Options {
+  idle_timeout: 30m,
+  request_read_timeout: 10m,
+  shutdown_timeout: 4s,
+  files_per_connection: 0,
+  memory_per_connection: 1 << 20,
+}
+
+pub fn handle_connection(edit connection: listener.Connection) {
+  loop {
+    connection.mark_idle()  // A shutdown doesn't wait for a connection that is between requests.
+    line = read_line(edit connection)
+    if line.is_blank() { continue }
+
+    document = if protocol.has_document(line) { read_document(edit connection) } else { "" }
+    reply = respond(line, document) catch e {
+      match e {
+        Refusal(refusal) => "ERR {refusal.code.name} {refusal.message}"
+        error.Error(failure) => report_unsaved(failure)
+      }
+    }
+
+    connection.send("{reply}\n")
+  }
+}
+
+fn read_line(edit connection: listener.Connection) -> Text {
+  connection.read_line(max_line_size).utf8_lossy()
+}
+
+fn read_document(edit connection: listener.Connection) -> Text {
+  var document = ""
+  for _ in 0..=max_document_lines {
+    line = read_line(edit connection)
+    if protocol.ends_document(line) { return document }
+    document.add("{line}\n")
+  }
+
+  fail listener.EndReason.too_long
+}
+
+fn respond(line: Str, document: Str) -> Text {
+  match protocol.parse(line, document) {
+    :query(query) => queries.run(database.state(), query, times.of_moment(Clock.now()))
+    :change(change) =>
+      database.change(rules.no_caller(), (state, _) => changes.run(edit state, change))
+  }
+}
+
+fn report_unsaved(failure: error.Error) -> Text {
+  Log.line("can't save a change: {failure}")
+  if failure.had_no_effect() { return "ERR unsaved nothing was changed" }
+  "ERR uncertain the change may have been saved"
+}
+
+pub fn send_goodbye(socket: net.Conn, reason: listener.EndReason) {
+  match reason {
+    :full => _ = Net.write(socket, "ERR busy there are too many connections\n")
+    :too_long => _ = Net.write(socket, "ERR too_long the line or the document is too long\n")
+    :draining | :idle | :stopped(_) | :closed | :aborted => {}
+  }
+}
