@@ -1,4 +1,4 @@
-// splice --listen HOST:PORT [--data DIR]
+// TOKENS=NAME:TOKEN,… splice --listen HOST:PORT --operator NAME… [--data DIR]
 //
 // A console that splices a revised satellite timetable into the running one. README.md lists its
 // commands.
@@ -6,23 +6,26 @@ import cli
 import net
 import system
 import tasks
+import server/config
 import server/listener
 import server/saved_state
+import ./staff { Staff }
 import ./state { database }
 import ./talk
 
 data Options is cli.Cli {
-  listen: net.Address,  // where clients connect
-  data: cli.File?,      // the folder for saved data (data by default)
+  listen: net.Address,   // where clients connect
+  operator: List<Text>,  // a name in TOKENS that may do more than plan
+  data: cli.File?,       // the folder for saved data (data by default)
 }
 
-fn listen(address: net.Address) {
+fn listen(address: net.Address, staff: Staff) {
   has_listened = listener.serve(
     address.host,
     address.port,
     talk.options,
     port => Console.line("listening on {address.line_with_port(port)}"),
-    connection => talk.handle_connection(edit connection),
+    connection => talk.handle_connection(edit connection, staff),
     talk.send_goodbye,
   )
   if not has_listened { tasks.quit(1) }
@@ -31,8 +34,9 @@ fn listen(address: net.Address) {
 fn main() {
   system.private_file_modes()  // so that this machine's other users can't read what it saves
   options = cli.read<Options>("splice")
+  staff = Staff(config.tokens_from_env("TOKENS"), options.operator)
   folder: Path = options.data?.path() else "data"
   with saved_state.Store = database.open_in(folder, saved_state.Options {}) {
-    database.upkeep().run(() => listen(options.listen))
+    database.upkeep().run(() => listen(options.listen, staff))
   }
 }

@@ -1,8 +1,11 @@
 // These tests run the real main on a simulated network, disk and clock. Each begins just after
 // 2027-03-01T09:00:00Z.
-import server/scenarios { power_loss, start, write_bytes }
+import server/scenarios { close, power_loss, start, write_bytes }
 
 with scenarios
+
+// The first three are operators.
+const people: List<Text> = ["olga", "rita", "abe", "pat", "quinn"]
 
 const schedule = """
   CONTACTS
@@ -12,7 +15,32 @@ const schedule = """
   """
 
 fn with_server(scenario: fn()) {
-  scenarios.run(main, settings: ["--listen", "127.0.0.1:8090"], scenario)
+  tokens = people.map(name => "{name}:the-secret-token-of-{name}").join(",")
+  settings: List<Str> = [
+    "TOKENS={tokens}",
+    "--listen=127.0.0.1:8090",
+    "--operator=olga",
+    "--operator=rita",
+    "--operator=abe",
+  ]
+  scenarios.run(main, settings: settings, () => {
+    sign_everyone_in()
+    scenario()
+  })
+}
+
+// Each person has a connection of the same name.
+fn sign_everyone_in() {
+  for name in people {
+    expect send(name, "LOGIN the-secret-token-of-{name}").starts_with("OK {name} ")
+  }
+}
+
+fn restart_after_power_loss() {
+  for name in people { close(name) }
+  power_loss()
+  start([])
+  sign_everyone_in()
 }
 
 // Sends a request on the named connection, which stays open. Returns the reply, which is empty if
@@ -21,13 +49,26 @@ fn send(connection: Str, request: Str) -> Text {
   write_bytes(connection, "{request}\n", 10s).bytes().utf8_lossy().trim_end()
 }
 
+test "a connection that doesn't begin with a valid token is closed" {
+  with_server(() => {
+    reply = write_bytes("stranger", "{each("STATUS", "LOGIN guess", "LOGIN")}\nSTATUS\n", 10s)
+    expect reply.bytes() == "ERR denied begin with LOGIN and a valid token\n"
+    expect reply.is_closed()
+  })
+}
+
+test "a planner can't change the contacts" {
+  with_server(() => {
+    expect send("pat", schedule) == "ERR denied only an operator may do that"
+    expect send("pat", "STATUS").contains("next-contact none")
+  })
+}
+
 test "the contacts survive a power failure" {
   with_server(() => {
-    expect send("before", schedule) == "OK"
-    power_loss()
-    start([])
-    expect send("after", "status")
-      .contains("next-contact 2027-03-01T10:00:00Z 2027-03-01T10:10:00Z")
+    expect send("olga", schedule) == "OK"
+    restart_after_power_loss()
+    expect send("pat", "status").contains("next-contact 2027-03-01T10:00:00Z 2027-03-01T10:10:00Z")
   })
 }
 

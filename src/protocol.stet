@@ -8,6 +8,12 @@ pub type Change = contacts(List<Contact>)
 
 fn verb_of(line: Str) -> Text { (line.words().first() else "").upper_ascii() }
 
+// Returns the token of a LOGIN request.
+pub fn parse_login(line: Str) -> Str? {
+  [_, token] = line.words().list() else return none
+  if verb_of(line) == "LOGIN" { token } else { none }
+}
+
 // This looks only at the verb, so that a refused request's document is never run as commands.
 pub fn has_document(line: Str) -> Bool { verb_of(line) is "CONTACTS" }
 

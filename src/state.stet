@@ -2,6 +2,7 @@
 import server/saved_state
 import server/store
 import ./contacts { Contact }
+import ./staff { Operator }
 import ./times { Time }
 
 pub type State {
@@ -20,7 +21,7 @@ pub fn State.next_contact(self, now: Time) -> Contact? {
   contacts.next(@contacts.all().values(), now)
 }
 
-pub fn State.set_contacts(edit self, schedule: [Contact]) {
+pub fn State.set_contacts(edit self, _by: Operator, schedule: [Contact]) {
   @contacts.clear()
   for contact in schedule { @contacts.put(contact.start, contact) }
 }

@@ -7,6 +7,7 @@ import ./changes
 import ./protocol
 import ./queries
 import ./refusal { Refusal }
+import ./staff { Staff, User }
 import ./state { database }
 import ./times
 
@@ -21,14 +22,18 @@ pub const options: listener.Options = listener.Options {
   memory_per_connection: 1 << 20,
 }
 
-pub fn handle_connection(edit connection: listener.Connection) {
+pub fn handle_connection(edit connection: listener.Connection, staff: Staff) {
+  user = sign_in(edit connection, staff)
+    else return connection.send("ERR denied begin with LOGIN and a valid token\n")
+  connection.send("OK {user.name} {if user.is_operator { "operator" } else { "planner" }}\n")
+
   loop {
     connection.mark_idle()  // A shutdown doesn't wait for a connection that is between requests.
     line = read_line(edit connection)
     if line.is_blank() { continue }
 
     document = if protocol.has_document(line) { read_document(edit connection) } else { "" }
-    reply = respond(line, document) catch e {
+    reply = respond(user, line, document) catch e {
       match e {
         Refusal(refusal) => "ERR {refusal.code.name} {refusal.message}"
         error.Error(failure) => report_unsaved(failure)
@@ -37,6 +42,12 @@ pub fn handle_connection(edit connection: listener.Connection) {
 
     connection.send("{reply}\n")
   }
+}
+
+fn sign_in(edit connection: listener.Connection, staff: Staff) -> User? {
+  connection.mark_idle()
+  line = read_line(edit connection)
+  staff.sign_in(connection.socket, try protocol.parse_login(line))
 }
 
 fn read_line(edit connection: listener.Connection) -> Text {
@@ -54,11 +65,11 @@ fn read_document(edit connection: listener.Connection) -> Text {
   fail listener.EndReason.too_long
 }
 
-fn respond(line: Str, document: Str) -> Text {
+fn respond(user: User, line: Str, document: Str) -> Text {
   match protocol.parse(line, document) {
     :query(query) => queries.run(database.state(), query, times.of_moment(Clock.now()))
     :change(change) =>
-      database.change(rules.no_caller(), (state, _) => changes.run(edit state, change))
+      database.change(rules.no_caller(), (state, _) => changes.run(edit state, user, change))
   }
 }
 
