@@ -1,0 +1,42 @@
+// What the satellite can do, and the timetables that tell it what to do when.
+import ./times { Time }
+
+pub const max_seconds = 1_000_000_000
+pub const max_space = 1_000_000_000_000_000
+
+pub type Seconds = Int where 0 <= it <= max_seconds
+pub type Space = Int where 0 <= it <= max_space  // on the recorder, in any one unit
+
+// What a command does to the recorder, at the time that it's issued.
+pub type Effect = nothing | records(Space) | frees(Space)
+
+pub data Command {
+  instrument: Text,
+  name: Text,
+  from: Text,  // the state that the instrument has to be in
+  to: Text,
+  warm_up: Seconds = 0,  // how long it has to have been in that state
+  lasts: Seconds = 1,    // how long it then takes no other command
+  effect: Effect = :nothing,
+  is_bridge: Bool = false,  // whether the server may add this command by itself
+}
+
+pub fn Command.changes_state(self) -> Bool { @from != @to }
+
+pub data Model {
+  slots: Size,
+  capacity: Space,
+  used: Space = 0,  // what the recorder holds before the running timetable's first command
+  first_states: Map<Text, Text>,  // each instrument's state before a timetable's first command
+  commands: List<Command>,
+}
+
+// One line of a timetable. It names an observation if its command records.
+pub data Step { at: Time, command: Command, observation: Text? = none }
+
+pub fn Step.end(self) -> Int { @at + @command.lasts }
+
+pub fn Step.text(self) -> Text {
+  action = "{times.format(@at)} {@command.instrument} {@command.name}"
+  if @observation is some(name) { "{action} {name}" } else { action }
+}
