@@ -3,7 +3,7 @@ import ./refusal { Refusal }
 import ./times { Time }
 
 // The number counts from the first line after the command.
-pub data Line { number: Int, words: List<Str> }
+pub data Line { number: Int, words: List<Str> } where words.size > 0
 
 // Splits a document into words, leaving out comments and blank lines.
 pub fn lines(text: Str) -> List<Line> {
@@ -22,6 +22,25 @@ pub fn Line.invalid(self, problem: Str) -> Refusal {
 
 pub fn Line.time(self, word: Str) -> Time {
   times.parse(word) else fail @invalid("expected a time such as 2027-03-01T10:00:00Z")
+}
+
+pub fn Line.integer(self, word: Str, low: Int, high: Int) -> Int {
+  claim if succeeds { low <= result <= high }
+
+  if word.to_int() is some(value) and low <= value <= high { return value }
+  fail @invalid("expected a number from {low} to {high}")
+}
+
+pub const name_rule = "a name is 1 to 40 letters, digits, dots, dashes or underscores"
+
+pub fn is_name(word: Str) -> Bool {
+  1 <= word.size <= 40
+    and word.bytes.all(c => c.is_letter() or c.is_digit() or c is '.' | '-' | '_')
+}
+
+pub fn Line.name(self, word: Str) -> Text {
+  if not is_name(word) { fail @invalid(name_rule) }
+  word
 }
 
 test "comments and blank lines are left out, but still counted" {

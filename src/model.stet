@@ -31,6 +31,10 @@ pub data Model {
   commands: List<Command>,
 }
 
+pub fn Model.command(self, instrument: Str, name: Str) -> read Command? {
+  @commands.first_where(command => command.name == name and command.instrument == instrument)
+}
+
 // One line of a timetable. It names an observation if its command records.
 pub data Step { at: Time, command: Command, observation: Text? = none }
 
