@@ -76,6 +76,18 @@ pub type Fault =
   | too_soon(Int)       // the number of seconds
   | recorder_full(Int)  // the space that's missing
 
+pub fn Fault.explain(self, step: Step) -> Text {
+  problem = match self {
+    :out_of_order => "is earlier than the command before it"
+    :no_instrument => "is for an instrument that the model doesn't have"
+    :wrong_state(state) => "needs the state {step.command.from}, but finds {state}"
+    :too_soon(seconds) => "comes {seconds} s too soon"
+    :recorder_full(excess) => "overfills the recorder by {excess}"
+  }
+
+  "{step.command.instrument} {step.command.name} {problem}"
+}
+
 pub fn Craft.run(edit self, model: Model, step: Step) fails Fault {
   command = step.command
   status = @status(model, command.instrument) else fail Fault.no_instrument

@@ -14,6 +14,35 @@ const schedule = """
   END
   """
 
+// The imager takes a picture every hour, and the sounder is calibrated at 11:30.
+const routine = """
+  LOAD
+  slots 12
+  recorder 100 used 10
+  instrument imager off
+  instrument sounder off
+  instrument radio idle
+  command imager power_on off standby lasts 10 bridge
+  command imager power_off standby off lasts 10 bridge
+  command imager full_disk standby standby warm-up 300 lasts 600 records 20
+  command imager zoom_in standby zoomed lasts 30 bridge
+  command imager zoom_out zoomed standby lasts 30 bridge
+  command imager close_up zoomed zoomed warm-up 120 lasts 60 records 10
+  command sounder power_on off on bridge
+  command sounder power_off on off bridge
+  command sounder calibrate on on warm-up 600 lasts 300 records 5
+  command radio playback idle idle frees 100
+  2027-03-01T08:00:00Z imager power_on
+  2027-03-01T09:30:00Z imager full_disk disk-0930
+  2027-03-01T10:05:00Z radio playback
+  2027-03-01T10:20:00Z sounder power_on
+  2027-03-01T10:30:00Z imager full_disk disk-1030
+  2027-03-01T11:30:00Z sounder calibrate calibration
+  2027-03-01T12:30:00Z imager full_disk disk-1230
+  protect calibration
+  END
+  """
+
 fn with_server(scenario: fn()) {
   tokens = people.map(name => "{name}:the-secret-token-of-{name}").join(",")
   settings: List<Str> = [
@@ -69,6 +98,28 @@ test "the contacts survive a power failure" {
     expect send("olga", schedule) == "OK"
     restart_after_power_loss()
     expect send("pat", "status").contains("next-contact 2027-03-01T10:00:00Z 2027-03-01T10:10:00Z")
+  })
+}
+
+test "an operator loads the running timetable, and a wrong one changes nothing" {
+  with_server(() => {
+    expect send("pat", "RUNNING") == "ERR missing no timetable has been loaded"
+    expect send("pat", routine) == "ERR denied only an operator may do that"
+    expect send("olga", routine) == "OK"
+    expect send("olga", routine.replace("08:00:00", "09:29:00"))
+      == "ERR invalid line 17: imager full_disk comes 250 s too soon"
+
+    restart_after_power_loss()
+    expect send("pat", "RUNNING").lines()[..8] == routine.lines()[16..24]
+  })
+}
+
+test "a load that drops a protected observation says so" {
+  with_server(() => {
+    for _ in 0..2 { expect send("olga", routine) == "OK" }
+    changed = each(routine.replace("protect calibration", ""), routine.replace("11:30", "11:31"))
+    expect send("olga", changed)
+      == "no-longer-protected 2027-03-01T11:30:00Z sounder calibrate calibration\nOK"
   })
 }
 

@@ -4,6 +4,7 @@ pub type Code =
   | usage    // It isn't a command, or has the wrong arguments.
   | denied   // This person may not do that.
   | invalid  // A line of its document is wrong.
+  | missing  // What it needs doesn't exist.
 
 pub data Refusal { code: Code, message: Text }
 

@@ -68,8 +68,10 @@ fn read_document(edit connection: listener.Connection) -> Text {
 fn respond(user: User, line: Str, document: Str) -> Text {
   match protocol.parse(line, document) {
     :query(query) => queries.run(database.state(), query, times.of_moment(Clock.now()))
-    :change(change) =>
-      database.change(rules.no_caller(), (state, _) => changes.run(edit state, user, change))
+    :change(change) => database.change(
+      rules.no_caller(),
+      (state, tx) => changes.run(edit state, user, change, times.of_moment(tx.now)),
+    )
   }
 }
 

@@ -1,0 +1,26 @@
+// The satellite's model, and the timetable that it's running.
+import ./document
+import ./model { Model, Step }
+import ./model_text
+import ./times { Time }
+import ./timetable { Timetable }
+
+pub data Mission { model: Model, running: Timetable }
+
+pub fn parse(text: Str) -> Mission {
+  lines = document.lines(text)
+  model = model_text.parse(lines.filter(line => model_text.is_model_line(line)))
+  running = timetable.parse(model, lines.filter(line => not model_text.is_model_line(line)))
+  Mission { model, running }
+}
+
+// The protected observations still to come that a newly loaded mission leaves out, or no longer
+// protects. Its model may be different, so steps are compared by their text.
+pub fn Mission.protections_dropped_by(self, loaded: Mission, now: Time) -> List<Step> {
+  kept = Set.of(loaded.protected_steps().map(step => step.text()))
+  @protected_steps().filter(step => step.end() > now and not kept.has(step.text()))
+}
+
+fn Mission.protected_steps(self) -> List<Step> {
+  @running.steps.filter(step => @running.protects(step))
+}

@@ -1,0 +1,57 @@
+// A list of timed commands, and how one is read from the lines of a document.
+import ./craft
+import ./document { Line }
+import ./model { Model, Step }
+
+// `protected` has the names of the observations that mustn't be lost without a waiver.
+pub data Timetable { steps: List<Step>, protected: Set<Text> = Set() }
+
+pub fn Timetable.protects(self, step: Step) -> Bool {
+  step.observation is some(name) and @protected.has(name)
+}
+
+// Refuses a timetable that the satellite couldn't carry out.
+pub fn parse(model: Model, lines: [Line]) -> Timetable {
+  claim if succeeds { craft.is_safe(model, result.steps) }
+
+  step_lines = lines.filter(line => line.words[0] != "protect")
+  steps = step_lines.map(line => parse_step(model, line))
+  _ = craft.follow(model, steps) catch problem {
+    fail step_lines[problem.index].invalid(problem.fault.explain(steps[problem.index]))
+  }
+
+  Timetable { steps, protected: parse_protected(steps, lines) }
+}
+
+fn parse_step(model: Model, line: Line) -> Step {
+  ([time, instrument, name] | [time, instrument, name, _]) =
+    line.words else fail line.invalid("expected TIME INSTRUMENT COMMAND, and a name if it records")
+  at = line.time(time)
+  observation: Text? = if line.words.get(3) is some(word) { line.name(word) } else { none }
+  command = model.command(line.name(instrument), line.name(name))
+    else fail line.invalid("the model has no command {instrument} {name}")
+  if (command.effect is :records(_)) != (observation is not none) {
+    fail line.invalid("a command names an observation if it records, and only then")
+  }
+
+  Step { at, command, observation }
+}
+
+fn parse_protected(steps: [Step], lines: [Line]) -> Set<Text> {
+  observations = Set.of(steps.filter_map(step => step.observation))
+  var protected = Set<Text>()
+  for line in lines {
+    if line.words[0] != "protect" { continue }
+    [_, word] = line.words else fail line.invalid("expected protect NAME")
+    name = line.name(word)
+
+    // A misspelled name would leave the real observation unprotected.
+    if not observations.has(name) {
+      fail line.invalid("this timetable has no observation {name}")
+    }
+
+    protected.add(name)
+  }
+
+  protected
+}

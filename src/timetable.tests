@@ -1,0 +1,38 @@
+import ./refusal { Refusal }
+import ./sample { picture, power_on, satellite, step }
+
+const sample_text = """
+  protect dawn
+  1970-01-01T00:00:00Z imager power_on
+  1970-01-01T00:02:00Z imager scan dawn
+  1970-01-01T00:03:00Z imager scan noon
+  """
+
+test "a timetable has steps and protected observations" {
+  timetable = parse(satellite, document.lines(sample_text))
+  expect timetable.steps == [step(0, power_on), picture(120, "dawn"), picture(180, "noon")]
+  expect timetable.steps.map(step => timetable.protects(step)) == [false, true, false]
+}
+
+test "a wrong line is refused with its number" {
+  (line, problem) = each(
+    ("protect dusk", "this timetable has no observation dusk"),
+    ("protect dawn noon", "expected protect NAME"),
+    ("imager power_off", "expected TIME INSTRUMENT COMMAND, and a name if it records"),
+    ("1970-01-01T00:09:00Z radio scan x", "the model has no command radio scan"),
+    (
+      "1970-01-01T00:09:00Z imager scan",
+      "a command names an observation if it records, and only then",
+    ),
+    (
+      "1970-01-01T00:09:00Z radio playback x",
+      "a command names an observation if it records, and only then",
+    ),
+    ("1970-01-01T00:01:00Z radio playback", "radio playback is earlier than the command before it"),
+    ("1970-01-01T00:09:00Z imager power_on", "imager power_on needs the state off, but finds on"),
+    ("1970-01-01T00:03:05Z imager power_off", "imager power_off comes 15 s too soon"),
+    ("1970-01-01T00:09:00Z imager scan dusk", "imager scan overfills the recorder by 20"),
+  )
+  expect parse(satellite, document.lines("{sample_text}\n{line}")) fails Refusal { message, .. }
+    and message == "line 5: {problem}"
+}
