@@ -1,6 +1,9 @@
 // A small satellite for the tests.
+import ./contacts { Contact }
+import ./handover { Changeover }
 import ./model { Command, Model, Step }
 import ./times { Time }
+import ./timetable { Timetable }
 
 pub const power_on = Command {
   instrument: "imager",
@@ -48,3 +51,13 @@ pub const satellite = Model {
 pub fn step(at: Time, command: Command) -> Step { Step { at, command } }
 
 pub fn picture(at: Time, name: Text) -> Step { Step { at, command: scan, observation: name } }
+
+// The upload is from time 900 through 999.
+pub fn changeover(running: List<Step>, replacement: List<Step>) -> Changeover {
+  Changeover {
+    model: satellite,
+    running: Timetable { steps: running },
+    replacement: Timetable { steps: replacement },
+    contact: Contact { start: 900, end: 999 },
+  }
+}

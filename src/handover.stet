@@ -1,0 +1,128 @@
+// Works out whether the replacement can take over at a moment, and with which bridging commands.
+import ./bridge { Bridges, Need }
+import ./contacts { Contact }
+import ./craft { Craft }
+import ./model { Model, Step }
+import ./times { Time }
+import ./timetable { Timetable }
+
+// A replacement that's to be uploaded in a contact. Both timetables have been found safe.
+pub data Changeover { model: Model, running: Timetable, replacement: Timetable, contact: Contact }
+
+pub type Obstacle =
+  | before_upload
+  | after_replacement  // The replacement has no commands left.
+  | instrument(name: Text, state: Text, needed: Text)
+  | recorder(excess: Int)
+  | slots(needed: Int)
+
+pub fn Obstacle.text(self) -> Text {
+  match self {
+    :before_upload => "the upload hasn't ended"
+    :after_replacement => "the replacement has no commands left"
+    :instrument(name, state, needed) if state == needed => "{name} isn't ready in time"
+    :instrument(name, state, needed) => "{name} can't go from {state} to {needed} in time"
+    :recorder(excess) => "the recorder would overfill by {excess}"
+    :slots(needed) => "the list would need {needed} slots"
+  }
+}
+
+pub data Handover { bridging: List<Step>, slots: Int }
+
+// Follows both timetables forward in time, so that trying every moment takes only one pass.
+pub type Sweep {
+  changeover: read Changeover,
+  bridges: Bridges,
+  craft: Craft,  // as the running timetable has left it
+  running_done: Size = 0,
+  replacement_done: Size = 0,
+  needs: Map<Text, Need>,   // what the rest of the replacement needs of each instrument
+  needs_after: List<Need>,  // the same after each of its steps, for that step's instrument
+  most_stored: List<Int>,   // the most that the recorder may hold before each of its steps
+}
+
+pub fn Sweep.new(changeover: Changeover) -> Sweep {
+  model = changeover.model
+  steps = changeover.replacement.steps
+
+  // In the end, each instrument has to be as the replacement would have left it.
+  var needs = Map<Text, Need>()
+  for instrument, state in model.first_states { needs[instrument] = Need { state } }
+  for step in steps {
+    needs[step.command.instrument] = Need { state: step.command.to }
+  }
+
+  var needs_after = List<Need>(), most_stored = List<Int>(), most: Int = model.capacity
+  for step in reverse steps {
+    after = needs.get(step.command.instrument) else panic("every step's instrument was added")
+    needs_after.push(after)
+    needs[step.command.instrument] = after.before(step)
+
+    most = match step.command.effect {
+      :nothing => most
+      :records(size) => most - size
+      :frees(size) => min(most + size, model.capacity)
+    }
+
+    most_stored.push(most)
+  }
+
+  needs_after.reverse()
+  most_stored.reverse()
+  Sweep {
+    changeover,
+    bridges: Bridges(model),
+    craft: Craft(model),
+    needs,
+    needs_after,
+    most_stored,
+  }
+}
+
+// Tries a switch in which the running timetable's commands before `at` are followed by the
+// replacement's from `at` on. Each call's time has to be later than the last one's.
+pub fn Sweep.switch_at(edit self, at: Time) -> Handover fails Obstacle {
+  contact = @changeover.contact
+  if at <= contact.end { fail Obstacle.before_upload }
+
+  @advance_to(at)
+  taken_over = @changeover.replacement.steps.size - @replacement_done
+  if taken_over == 0 { fail Obstacle.after_replacement }
+
+  bridging = @bridge_at(at)
+  excess = @craft.stored - @most_stored[@replacement_done]
+  if excess > 0 { fail Obstacle.recorder(excess) }
+
+  executed = count_before(@changeover.running.steps, contact.start)
+  slots = @running_done - executed + bridging.size + taken_over
+  if slots > @changeover.model.slots { fail Obstacle.slots(slots) }
+
+  Handover { bridging, slots }
+}
+
+fn Sweep.advance_to(edit self, at: Time) {
+  while @changeover.running.steps.get(@running_done) is some(step) and step.at < at {
+    @craft.run(@changeover.model, step) catch _ { panic("the running timetable is safe") }
+    @running_done += 1
+  }
+
+  while @changeover.replacement.steps.get(@replacement_done) is some(step) and step.at < at {
+    @needs[step.command.instrument] = @needs_after[@replacement_done]
+    @replacement_done += 1
+  }
+}
+
+fn Sweep.bridge_at(self, at: Time) -> List<Step> fails Obstacle {
+  var bridging = List<Step>()
+  for instrument, need in @needs {
+    status = @craft.status(@changeover.model, instrument) else panic("the replacement is safe")
+    steps = @bridges.find(instrument, status, need, at)
+      else fail Obstacle.instrument(instrument, status.state, need.state)
+    bridging.append(steps)
+  }
+
+  bridging
+}
+
+// The steps have to be in order of time.
+pub fn count_before(steps: [Step], at: Time) -> Size { steps.partition_point(step => step.at < at) }
