@@ -116,6 +116,11 @@ pub data Unsafe { index: Size, fault: Fault }
 pub fn follow(model: Model, steps: [Step]) -> Craft fails Unsafe {
   // **Safe timetables.** Every safe timetable is accepted, and no other.
   claim succeeds == is_safe(model, steps)
+  claim if succeeds {
+    every instrument: Text {
+      result.status(model, instrument)?.state == state_after(model, steps, instrument)
+    }
+  }
 
   var craft = Craft(model)
   for index, step in steps {

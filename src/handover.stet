@@ -9,6 +9,10 @@ import ./timetable { Timetable }
 // A replacement that's to be uploaded in a contact. Both timetables have been found safe.
 pub data Changeover { model: Model, running: Timetable, replacement: Timetable, contact: Contact }
 
+pub fn Changeover.protects(self, step: Step) -> Bool {
+  @running.protects(step) or @replacement.protects(step)
+}
+
 pub type Obstacle =
   | before_upload
   | after_replacement  // The replacement has no commands left.
@@ -82,6 +86,8 @@ pub fn Sweep.new(changeover: Changeover) -> Sweep {
 // Tries a switch in which the running timetable's commands before `at` are followed by the
 // replacement's from `at` on. Each call's time has to be later than the last one's.
 pub fn Sweep.switch_at(edit self, at: Time) -> Handover fails Obstacle {
+  claim if succeeds { at > old @changeover.contact.end }
+
   contact = @changeover.contact
   if at <= contact.end { fail Obstacle.before_upload }
 

@@ -31,6 +31,9 @@ pub data Model {
   commands: List<Command>,
 }
 
+// A replacement is followed from an empty recorder, since what it will find depends on the switch.
+pub fn Model.with_empty_recorder(self) -> Model { Model { ..self, used: 0 } }
+
 pub fn Model.command(self, instrument: Str, name: Str) -> read Command? {
   @commands.first_where(command => command.name == name and command.instrument == instrument)
 }

@@ -1,0 +1,145 @@
+// The combined list. Only `make` builds one, so its claims hold of every list that's released.
+import server/store
+import ./contacts { Contact }
+import ./craft
+import ./handover { Changeover, Obstacle, Sweep }
+import ./losses { Loss }
+import ./model { Model, Step }
+import ./times { Time }
+import ./timetable { Timetable }
+
+pub type Splice {
+  pub readonly contact: Contact,
+  pub readonly at: Time,
+  pub readonly combined: Timetable,
+  pub readonly bridging: List<Step>,
+  pub readonly lost: List<Loss>,
+}
+
+pub Splice is store.Row
+
+// The steps that the satellite has to hold, however early in the contact they're uploaded.
+pub fn Splice.onboard(self) -> List<Step> {
+  @combined.steps.filter(step => step.at >= @contact.start)
+}
+
+pub fn make(lists: Changeover, at: Time) -> Splice fails Obstacle {
+  claim if succeeds { result.contact == lists.contact and result.at == at }
+
+  // **The past.** Until the upload has ended, the list is exactly the running one.
+  claim if succeeds {
+    result.combined.steps.filter(step => step.at <= lists.contact.end)
+      == lists.running.steps.filter(step => step.at <= lists.contact.end)
+  }
+
+  // **Safe commands.** Every command has its state, its waits and its recorder space.
+  claim if succeeds { craft.is_safe(lists.model, result.combined.steps) }
+
+  // **Final states.** Each instrument ends as the replacement by itself would have left it.
+  claim if succeeds {
+    ends_alike(lists.model, result.combined.steps, lists.replacement.steps)
+  }
+
+  // **Slots.**
+  claim if succeeds {
+    result.combined.steps.count(step => step.at >= lists.contact.start) <= lists.model.slots
+  }
+
+  // **Nothing unasked for.** The server adds only commands that the model marks as bridges.
+  claim if succeeds {
+    every step in result.combined.steps {
+      (step.at < at and lists.running.steps.has(step))
+        or (step.at >= at and lists.replacement.steps.has(step))
+        or (step.at >= at and step.command.is_bridge and lists.model.commands.has(step.command))
+    }
+  }
+
+  // **Losses.** Every observation is made or reported, and a protected one stays protected.
+  claim if succeeds {
+    every step in lists.running.steps + lists.replacement.steps {
+      if step.observation is some(name) {
+        is_protected = lists.running.protected.has(name) or lists.replacement.protected.has(name)
+        if result.combined.steps.has(step) {
+          result.combined.protected.has(name) == is_protected
+        } else {
+          result.lost.any(loss => loss.step == step and loss.is_protected == is_protected)
+        }
+      }
+    }
+  }
+
+  var sweep = Sweep(lists)
+  bridging = sweep.switch_at(at).bridging
+  steps = combine(lists, at, bridging)
+  check_combined(lists, steps)
+
+  Splice {
+    contact: lists.contact,
+    at,
+    combined: Timetable { steps, protected: protected_among(lists, steps) },
+    bridging,
+    lost: losses.find(lists, steps),
+  }
+}
+
+fn combine(lists: Changeover, at: Time, bridging: [Step]) -> List<Step> {
+  require every step in bridging {
+    step.at >= at and step.command.is_bridge and lists.model.commands.has(step.command)
+  }
+
+  claim if at > lists.contact.end {
+    result.filter(step => step.at <= lists.contact.end)
+      == lists.running.steps.filter(step => step.at <= lists.contact.end)
+  }
+
+  taken_over = lists.replacement.steps.filter(step => step.at >= at)
+  lists.running.steps.filter(step => step.at < at)
+    + (bridging + taken_over).sorted_by(step => step.at)
+}
+
+fn protected_among(lists: Changeover, steps: [Step]) -> Set<Text> {
+  claim every step in steps {
+    if step.observation is some(name) { result.has(name) == lists.protects(step) }
+  }
+
+  Set.of(steps.filter(step => lists.protects(step)).filter_map(step => step.observation))
+}
+
+// The search isn't proved, so its answer is followed through the model again from the start.
+fn check_combined(lists: Changeover, steps: [Step]) {
+  claim craft.is_safe(lists.model, steps)
+  claim ends_alike(lists.model, steps, lists.replacement.steps)
+  claim steps.count(step => step.at >= lists.contact.start) <= lists.model.slots
+
+  model = lists.model
+  combined = craft.follow(model, steps) catch _ { panic("the combined list isn't safe") }
+  intended = craft.follow(model.with_empty_recorder(), lists.replacement.steps) catch _ {
+    panic("the replacement isn't safe")
+  }
+
+  proof every_state_ignores_recorder(model, lists.replacement.steps)
+  for instrument, _ in model.first_states {
+    if combined.status(model, instrument)?.state != intended.status(model, instrument)?.state {
+      panic("the combined list leaves an instrument in the wrong state")
+    }
+  }
+
+  if steps.count(step => step.at >= lists.contact.start) > model.slots {
+    panic("the combined list doesn't fit")
+  }
+}
+
+spec fn ends_alike(model: Model, steps: [Step], others: [Step]) -> Bool {
+  every instrument, _ in model.first_states {
+    craft.state_after(model, steps, instrument) == craft.state_after(model, others, instrument)
+  }
+}
+
+proof fn every_state_ignores_recorder(model: Model, steps: [Step]) {
+  claim every instrument: Text {
+    craft.state_after(model.with_empty_recorder(), steps, instrument)
+      == craft.state_after(model, steps, instrument)
+  }
+
+  if not steps.is_empty() { every_state_ignores_recorder(model, steps[..steps.size - 1]) }
+}

@@ -1,0 +1,41 @@
+import ./sample { changeover, picture, playback, power_off, power_on, step }
+
+fn lost_names(splice: Splice) -> List<Text> {
+  splice.lost.map(loss => "{loss.kind} {loss.step.observation else ""} {loss.is_protected}")
+}
+
+test "the combined list is the running one, then the bridges, then the replacement" {
+  lists = changeover(
+    [step(0, power_on), picture(500, "past"), step(999, power_off), step(1500, power_on)],
+    [step(0, power_on), step(1001, playback), picture(1200, "storm")],
+  )
+  splice = make(lists, 1000)
+  expect splice.onboard()
+    == [step(999, power_off), step(1001, playback), step(1004, power_on), picture(1200, "storm")]
+  expect splice.combined.steps == lists.running.steps[..2] + splice.onboard()
+  expect splice.lost == []
+}
+
+test "an observation is lost unless the same one is made at the same time" {
+  var lists = changeover(
+    [step(0, power_on), picture(1100, "both"), step(1150, playback), picture(1200, "moved")],
+    [
+      step(0, power_on),
+      picture(500, "late"),
+      step(600, playback),
+      picture(1100, "both"),
+      picture(1201, "moved"),
+    ],
+  )
+  lists.running.protected.add("moved")
+  expect lost_names(make(lists, each(1000, 1101))) == ["dropped moved true", "missed late false"]
+  expect lost_names(make(lists, 1200)) == ["dropped moved true", "missed late false"]
+}
+
+test "a replacement can't take an observation's protection away" {
+  steps: List<Step> = [step(0, power_on), picture(1100, "a"), picture(1200, "b")]
+  var lists = changeover(steps, steps)
+  lists.running.protected.add("b")
+  lists.replacement.protected.add("a")
+  expect make(lists, 1150).combined.protected == Set.of<Text>(["a", "b"])
+}
