@@ -1,0 +1,213 @@
+import random
+import ./contacts { Contact }
+import ./model { Command, Effect, Model }
+import ./sample { changeover, picture, playback, power_on, step }
+import ./splice
+import ./timetable { Timetable }
+
+test "each moment comes with its cost or its obstacle" {
+  var lists = changeover(
+    [step(1050, playback), step(1150, power_on), picture(1400, "routine")],
+    [step(0, power_on), picture(1100, "a"), picture(1300, "b")],
+  )
+  lists.running.protected.add("routine")
+  expect survey(lists) == [
+    Candidate { at: 1000, outcome: :blocked(:instrument("imager", "off", "on")) },
+    Candidate {
+      at: 1101,
+      outcome: :possible(Cost { bridging: 1, slots: 3, lost: 2, protected: 1 }),
+    },
+    Candidate {
+      at: 1151,
+      outcome: :possible(Cost { bridging: 0, slots: 3, lost: 2, protected: 1 }),
+    },
+  ]
+}
+
+test "a replacement that ends before the upload does has no moments" {
+  expect survey(changeover([step(5000, playback)], [step(999, playback)])) == []
+}
+
+// ## A plain version, which tries every bridging command at every second
+
+const instruments: List<Text> = ["x", "y"]
+const states: List<Text> = ["a", "b", "c"]
+const longest_wait = 7  // A random command lasts up to 3 s, and needs up to 4 s of warm-up.
+
+// Runs the satellite a second at a time. Returns the last states, or none if a command is refused.
+fn fly(model: Model, steps: [Step]) -> Map<Text, Text>? {
+  var state = copy model.first_states, stored: Int = model.used, clock = 0
+  var busy_for = [0, 0], settled_for = [longest_wait, longest_wait]
+  for step in steps.sorted_by(step => step.at) {
+    while clock < step.at {
+      clock += 1
+      for i in 0..2 {
+        busy_for[i] -= 1
+        settled_for[i] += 1
+      }
+    }
+
+    command = step.command
+    i = if command.instrument == "x" { 0 } else { 1 }
+    if state.get(command.instrument) != command.from { return none }
+    if busy_for[i] > 0 or settled_for[i] < command.warm_up { return none }
+    if command.effect is :records(size) { stored += size }
+    if command.effect is :frees(size) { stored = max(stored - size, 0) }
+    if stored > model.capacity { return none }
+
+    state[command.instrument] = command.to
+    busy_for[i] = command.lasts
+    if command.to != command.from { settled_for[i] = -command.lasts }
+  }
+
+  state
+}
+
+// With three states, no useful bridge has more than two commands.
+fn plain_bridge(lists: Changeover, unbridged: [Step], instrument: Text, at: Time) -> List<Step>? {
+  model = Model { ..lists.model, capacity: 1000 }
+  own = unbridged.filter(step => step.command.instrument == instrument)
+  goal = (try fly(model, lists.replacement.steps)).get(instrument)
+  var tries: List<List<Step>> = [[]]
+  for _ in 0..=2 {
+    for bridge in tries {
+      if fly(model, own + bridge) is some(last) and last.get(instrument) == goal { return bridge }
+    }
+
+    var longer = List<List<Step>>()
+    for bridge in tries.filter(bridge => bridge.size < 2) {
+      from = bridge.last()?.at else at
+      for command in model.commands.filter(it => it.is_bridge and it.instrument == instrument) {
+        for time in from..=from + longest_wait {
+          if own.any(step => at <= step.at <= time) { break }
+          longer.push(bridge + [Step { at: time, command }])
+        }
+      }
+    }
+
+    tries = longer
+  }
+
+  none
+}
+
+fn plain_cost(lists: Changeover, at: Time) -> Cost? {
+  taken_over = lists.replacement.steps.filter(step => step.at >= at)
+  if at <= lists.contact.end or taken_over.is_empty() { return none }
+
+  unbridged = lists.running.steps.filter(step => step.at < at) + taken_over
+  var steps = copy unbridged
+  for instrument in instruments {
+    steps.append(try plain_bridge(lists, unbridged, instrument, at))
+  }
+
+  slots = steps.count(step => step.at >= lists.contact.start)
+  if fly(lists.model, steps) is none or slots > lists.model.slots { return none }
+
+  lost = (lists.running.steps + lists.replacement.steps).filter(
+    step => step.observation is not none and not steps.has(step)
+  )
+  protected = lost.count(step => step.observation == "p")
+  Cost { bridging: steps.size - unbridged.size, slots, lost: lost.size, protected }
+}
+
+fn random_command(edit rng: random.Rng, name: Text) -> Command {
+  effect: Effect = match rng.below(6) {
+    0 | 1 => :records(1 + rng.below(3))
+    2 => :frees(1 + rng.below(3))
+    else => :nothing
+  }
+
+  Command {
+    instrument: instruments[rng.below(2)],
+    name,
+    from: states[rng.below(3)],
+    to: states[rng.below(3)],
+    warm_up: rng.below(2) * rng.below(5),
+    lasts: 1 + rng.below(3),
+    effect,
+    is_bridge: effect is :nothing and rng.below(5) > 0,
+  }
+}
+
+// Adds random steps to a safe start, and keeps those that are safe too.
+fn random_steps(edit rng: random.Rng, model: Model, start: [Step]) -> List<Step> {
+  var steps = copy start, at = start.last()?.at else 0
+  for _ in 0..30 {
+    at += rng.below(3)
+    command = model.commands[rng.below(model.commands.size)]
+    observation: Text? = if command.effect is :records(_) { ["p", "q"][rng.below(2)] } else { none }
+    longer = steps + [Step { at, command, observation }]
+    if fly(model, longer) is not none { steps = longer }
+  }
+
+  steps
+}
+
+fn random_changeover(seed: u32) -> Changeover {
+  var rng = random.new(seed)
+  model = Model {
+    slots: 3 + rng.below(12),
+    capacity: 2 + rng.below(6),
+    used: rng.below(3),
+    first_states: Map.of(instruments, name => (name, states[0])),
+    commands: List.filled_by(20, i => random_command(edit rng, "c{i}")),
+  }
+
+  running = random_steps(edit rng, model, [])
+  in_common = running[..rng.below(running.size + 1)]
+  replacement = random_steps(edit rng, Model { ..model, used: 0 }, in_common)
+  start = rng.below(10)
+  Changeover {
+    model,
+    running: Timetable { steps: running, protected: Set.of<Text>(["p"]) },
+    replacement: Timetable { steps: replacement },
+    contact: Contact { start, end: start + rng.below(5) },
+  }
+}
+
+fn spliced_cost(lists: Changeover, at: Time) -> Cost? {
+  made = splice.make(lists, at) catch _ { return none }
+  protected = made.lost.count(loss => loss.is_protected)
+  Cost { bridging: made.bridging.size, slots: made.onboard().size, lost: made.lost.size, protected }
+}
+
+fn compare_with_plain_version(lists: Changeover) {
+  candidates = survey(lists)
+  for at in 0..70 {
+    expected = plain_cost(lists, at)
+    expect spliced_cost(lists, at) == expected
+
+    // No moment is missed: a possible one is listed, or is a later second of one that's as good.
+    listed = candidates.last_where(candidate => candidate.at <= at)
+    if expected is some(cost) {
+      expect listed?.outcome is some(:possible(best))
+        and best.lost == cost.lost
+        and best.slots <= cost.slots
+    }
+
+    if listed is some(Candidate { at: first, outcome: :possible(cost) }) and first == at {
+      expect expected == cost
+    }
+  }
+}
+
+test "the moments and their costs are those that the plain version finds" (seed: u32) {
+  set_time_limit(120s)
+  compare_with_plain_version(random_changeover(seed))
+}
+
+// Long bridges are rare, so this takes enough seeds to be sure of meeting some.
+test "the same holds for a set of timetables that reaches every outcome" {
+  set_time_limit(120s)
+  cases = List.filled_by(1000, seed => random_changeover(u32(seed)))
+  for lists in cases { compare_with_plain_version(lists) }
+
+  outcomes = cases.flat_map(lists => survey(lists)).map(candidate => candidate.outcome)
+  expect outcomes.any(it => it is :possible(cost) and cost.bridging >= 3)
+  expect outcomes.any(it => it is :possible(cost) and cost.protected > 0)
+  expect outcomes.any(it => it is :blocked(:instrument(_, state, needed)) and state == needed)
+  expect outcomes.any(it => it is :blocked(:instrument(_, state, needed)) and state != needed)
+  expect outcomes.any(it => it is :blocked(:recorder(_)))
+  expect outcomes.any(it => it is :blocked(:slots(_)))
+}
