@@ -16,5 +16,13 @@ pub fn run(edit state: State, user: User, change: Change, now: Time) -> Text {
       state.set_contacts(user.as_operator(), schedule)
       "OK"
     }
+    :submit(plan, document) => {
+      state.submit(user, plan, document)
+      "OK"
+    }
+    :discard(plan) => {
+      state.discard(user, plan)
+      "OK"
+    }
   }
 }

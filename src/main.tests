@@ -1,6 +1,6 @@
 // These tests run the real main on a simulated network, disk and clock. Each begins just after
 // 2027-03-01T09:00:00Z.
-import server/scenarios { close, power_loss, start, write_bytes }
+import server/scenarios { close, move_clock, power_loss, start, write_bytes }
 
 with scenarios
 
@@ -43,6 +43,19 @@ const routine = """
   END
   """
 
+// Three close-ups, with the sounder left off.
+const storm = """
+  SUBMIT storm
+  2027-03-01T08:00:00Z imager power_on
+  2027-03-01T10:00:00Z imager zoom_in
+  2027-03-01T10:35:00Z imager close_up storm-1
+  2027-03-01T11:00:00Z imager close_up storm-2
+  2027-03-01T12:00:00Z imager close_up storm-3
+  2027-03-01T12:10:00Z imager zoom_out
+  2027-03-01T12:30:00Z imager full_disk disk-1230
+  END
+  """
+
 fn with_server(scenario: fn()) {
   tokens = people.map(name => "{name}:the-secret-token-of-{name}").join(",")
   settings: List<Str> = [
@@ -54,6 +67,14 @@ fn with_server(scenario: fn()) {
   ]
   scenarios.run(main, settings: settings, () => {
     sign_everyone_in()
+    scenario()
+  })
+}
+
+fn with_storm_plan(scenario: fn()) {
+  with_server(() => {
+    for request in [schedule, routine] { expect send("olga", request) == "OK" }
+    expect send("pat", storm) == "OK"
     scenario()
   })
 }
@@ -136,5 +157,67 @@ test "a line or a document that's too long closes the connection" {
     reply = write_bytes("olga", request, 10s)
     expect reply.bytes() == "ERR too_long the line or the document is too long\n"
     expect reply.is_closed()
+  })
+}
+
+// ## Plans
+
+test "the moments come after the next contact" {
+  with_storm_plan(() => {
+    expect send("quinn", "MOMENTS storm") == """
+      contact 2027-03-01T10:00:00Z 2027-03-01T10:10:00Z
+      switch 2027-03-01T10:10:01Z bridging 1 slots 7 lost 2 protected 1
+      switch 2027-03-01T10:20:01Z bridging 2 slots 9 lost 2 protected 1
+      blocked 2027-03-01T10:30:01Z imager can't go from standby to zoomed in time
+      switch 2027-03-01T10:35:01Z bridging 2 slots 9 lost 2 protected 1
+      switch 2027-03-01T11:00:01Z bridging 2 slots 8 lost 3 protected 1
+      switch 2027-03-01T11:30:01Z bridging 2 slots 9 lost 2 protected 0
+      switch 2027-03-01T12:00:01Z bridging 2 slots 8 lost 3 protected 0
+      switch 2027-03-01T12:10:01Z bridging 1 slots 6 lost 3 protected 0
+      possible 7
+      OK
+      """
+
+    move_clock(1h)
+    expect send("quinn", "MOMENTS storm")
+      == "contact 2027-03-01T16:00:00Z 2027-03-01T16:10:00Z\npossible 0\nOK"
+
+    move_clock(6h)
+    expect send("quinn", "MOMENTS storm") == "ERR missing no contact is still to come"
+  })
+}
+
+test "a replacement has to be safe by itself, under the current model" {
+  with_storm_plan(() => {
+    expect send("pat", storm.replace("10:35", "10:01"))
+      == "ERR invalid line 3: imager close_up comes 90 s too soon"
+    expect send("pat", "SUBMIT storm\nEND") == "ERR invalid the replacement has no commands"
+    expect send("pat", "PLAN storm").lines()[..7] == storm.lines()[1..8]
+
+    expect send("olga", routine.replace("close_up", "detail")) == "OK"
+    expect send("pat", "MOMENTS storm")
+      == "ERR invalid line 3: the model has no command imager close_up"
+  })
+}
+
+test "only its planner edits a plan, though an operator may discard it" {
+  with_storm_plan(() => {
+    expect send(each("quinn", "olga"), storm) == "ERR denied that plan is pat's"
+    expect send("quinn", "DISCARD storm") == "ERR denied that plan is pat's"
+    expect send(each("pat", "olga"), "DISCARD storm") == "OK"
+    expect send("pat", "PLAN storm") == "ERR missing there's no plan storm"
+  })
+}
+
+test "each person can have twenty plans" {
+  with_storm_plan(() => {
+    for i in 1..20 {
+      expect send("pat", storm.replace("SUBMIT storm", "SUBMIT s{i}")) == "OK"
+    }
+
+    one_more = storm.replace("SUBMIT storm", "SUBMIT s20")
+    expect send("pat", one_more) == "ERR quota you have 20 plans already"
+    expect send("pat", storm) == "OK"
+    expect send("quinn", one_more) == "OK"
   })
 }

@@ -2,6 +2,7 @@
 import ./document
 import ./model { Model, Step }
 import ./model_text
+import ./refusal { Refusal }
 import ./times { Time }
 import ./timetable { Timetable }
 
@@ -12,6 +13,12 @@ pub fn parse(text: Str) -> Mission {
   model = model_text.parse(lines.filter(line => model_text.is_model_line(line)))
   running = timetable.parse(model, lines.filter(line => not model_text.is_model_line(line)))
   Mission { model, running }
+}
+
+pub fn Mission.parse_replacement(self, text: Str) -> Timetable {
+  replacement = timetable.parse(@model.with_empty_recorder(), document.lines(text))
+  if replacement.steps.is_empty() { fail Refusal(:invalid, "the replacement has no commands") }
+  replacement
 }
 
 // The protected observations still to come that a newly loaded mission leaves out, or no longer

@@ -1,11 +1,17 @@
 // The console's requests. Each is one line, and some are followed by a document that ends at END.
 import ./contacts { Contact }
+import ./document { is_name, name_rule }
 import ./mission { Mission }
 import ./refusal { Refusal }
 
 pub type Request = query(Query) | change(Change)
-pub type Query = status | running
-pub type Change = contacts(List<Contact>) | load(Mission)
+pub type Query = status | running | plan(Text) | moments(Text)
+
+pub type Change =
+  | contacts(List<Contact>)
+  | load(Mission)
+  | submit(plan: Text, document: Text)
+  | discard(Text)
 
 fn verb_of(line: Str) -> Text { (line.words().first() else "").upper_ascii() }
 
@@ -16,7 +22,7 @@ pub fn parse_login(line: Str) -> Str? {
 }
 
 // This looks only at the verb, so that a refused request's document is never run as commands.
-pub fn has_document(line: Str) -> Bool { verb_of(line) is "CONTACTS" | "LOAD" }
+pub fn has_document(line: Str) -> Bool { verb_of(line) is "CONTACTS" | "LOAD" | "SUBMIT" }
 
 pub fn ends_document(line: Str) -> Bool { line.trim().equals_no_case_ascii("END") }
 
@@ -26,6 +32,15 @@ pub fn parse(line: Str, document: Str) -> Request {
     ("RUNNING", [_]) => :query(:running)
     ("LOAD", [_]) => :change(:load(mission.parse(document)))
     ("CONTACTS", [_]) => :change(:contacts(contacts.parse(document)))
+    ("SUBMIT", [_, plan]) => :change(:submit(parse_name(plan), document))
+    ("DISCARD", [_, plan]) => :change(:discard(parse_name(plan)))
+    ("PLAN", [_, plan]) => :query(:plan(parse_name(plan)))
+    ("MOMENTS", [_, plan]) => :query(:moments(parse_name(plan)))
     else => fail Refusal(:usage, "that isn't a command, or it has the wrong arguments")
   }
+}
+
+fn parse_name(word: Str) -> Text {
+  if not is_name(word) { fail Refusal(:usage, name_rule) }
+  word
 }

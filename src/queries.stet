@@ -1,12 +1,28 @@
 // The requests that only read. Each returns its whole reply.
+import ./moments
 import ./protocol { Query }
 import ./reports
 import ./state { State }
 import ./times { Time }
 
 pub fn run(state: State, query: Query, now: Time) -> Text {
-  match query {
-    :status => "next-contact {state.next_contact(now)?.text() else "none"}\nOK"
-    :running => reports.reply(reports.timetable(state.mission().running))
-  }
+  reports.reply(match query {
+    :status => status(state, now)
+    :running => state.mission().running.lines()
+    :plan(name) => state.plan(name).text.lines().map(line => copy line)
+    :moments(name) => {
+      lists = state.changeover(name, now)
+      reports.survey(lists.contact, moments.survey(lists))
+    }
+  })
+}
+
+fn status(state: State, now: Time) -> List<Text> {
+  var lines: List<Text> = [
+    "time {times.format(now)}",
+    "next-contact {state.next_contact(now)?.text() else "none"}",
+  ]
+  for row in state.plans.all() { lines.push("plan {row.key()} {row.value().planner}") }
+
+  lines
 }

@@ -5,6 +5,7 @@ pub type Code =
   | denied   // This person may not do that.
   | invalid  // A line of its document is wrong.
   | missing  // What it needs doesn't exist.
+  | quota    // This person has too many plans.
 
 pub data Refusal { code: Code, message: Text }
 

@@ -1,4 +1,5 @@
 // Handles one connection. A change gets its reply only once it's on disk.
+import cores
 import error
 import net
 import server/listener
@@ -67,7 +68,13 @@ fn read_document(edit connection: listener.Connection) -> Text {
 
 fn respond(user: User, line: Str, document: Str) -> Text {
   match protocol.parse(line, document) {
-    :query(query) => queries.run(database.state(), query, times.of_moment(Clock.now()))
+    :query(query) => {
+      state = database.state()
+      now = times.of_moment(Clock.now())
+
+      // A long survey mustn't hold up the other connections.
+      cores.compute(() => queries.run(state, query, now)) else "ERR busy try again later"
+    }
     :change(change) => database.change(
       rules.no_caller(),
       (state, tx) => changes.run(edit state, user, change, times.of_moment(tx.now)),

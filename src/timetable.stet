@@ -10,6 +10,11 @@ pub fn Timetable.protects(self, step: Step) -> Bool {
   step.observation is some(name) and @protected.has(name)
 }
 
+// These lines can be read back by `parse`.
+pub fn Timetable.lines(self) -> List<Text> {
+  @steps.map(step => step.text()) + @protected.map(name => "protect {name}")
+}
+
 // Refuses a timetable that the satellite couldn't carry out.
 pub fn parse(model: Model, lines: [Line]) -> Timetable {
   claim if succeeds { craft.is_safe(model, result.steps) }
