@@ -1,0 +1,111 @@
+// A splice on its way through review and approval. Its splice never changes: an edit makes a new
+// proposal with a new number, so people sign only what they've seen.
+import server/store
+import ./refusal { Refusal }
+import ./splice { Splice }
+import ./staff { Operator }
+import ./times { Time }
+
+pub data Waiver { by: Text, reason: Text }
+
+pub type Proposal {
+  pub readonly number: Int,
+  pub readonly planner: Text,
+  pub readonly splice: Splice,
+  pub readonly waivers: Map<Text, Waiver> = Map(),  // by observation
+  pub readonly reviewer: Text? = none,
+  pub readonly approver: Text? = none,
+}
+  // **Separate approval.** An approval follows a review, and takes three different people.
+  claim @reviewer != some(@planner)
+  claim if @approver is some(name) {
+    @reviewer is some(reviewer) and name != reviewer and name != @planner
+  }
+
+  // **Waivers.** By the review, someone other than the planner has waived each protected loss.
+  claim every _, waiver in @waivers { waiver.by != @planner }
+  claim if @reviewer is not none {
+    every loss in @splice.lost {
+      if loss.is_protected and loss.step.observation is some(name) { @waivers.has(name) }
+    }
+  }
+
+pub Proposal is store.Row
+
+pub fn Proposal.new(number: Int, planner: Text, take splice: Splice) -> Proposal {
+  Proposal { number, planner, splice }
+}
+
+// The names of the protected observations that would be lost, and have no waiver yet.
+pub fn Proposal.unwaived(self) -> List<Text> {
+  protected =
+    @splice.lost.filter(loss => loss.is_protected).filter_map(loss => loss.step.observation)
+  protected.filter(name => not @waivers.has(name))
+}
+
+fn Proposal.check_can_sign(self, operator: Operator, now: Time) {
+  if operator.name == @planner { fail Refusal(:denied, "you can't sign for your own plan") }
+  if now >= @splice.contact.start { fail Refusal(:late, "its contact has begun") }
+}
+
+pub fn Proposal.waive(edit self, operator: Operator, observation: Str, reason: Str, now: Time) {
+  @check_can_sign(operator, now)
+  if not @unwaived().has(observation) {
+    fail Refusal(:missing, "no loss of {observation} needs a waiver")
+  }
+
+  @waivers[observation] = Waiver { by: operator.name, reason }
+}
+
+pub fn Proposal.review(edit self, operator: Operator, now: Time) {
+  claim succeeds
+    == (now < old @splice.contact.start
+      and operator.name != old @planner
+      and old @reviewer is none
+      and old @unwaived().is_empty())
+  claim if succeeds {
+    identical(self, Proposal { ..old self, reviewer: operator.name })
+  }
+
+  @check_can_sign(operator, now)
+  if @reviewer is some(name) { fail Refusal(:stage, "{name} has reviewed it already") }
+  if @unwaived().first() is some(name) {
+    fail Refusal(:protected, "the loss of {name} needs a waiver")
+  }
+
+  @reviewer = operator.name
+}
+
+pub fn Proposal.approve(edit self, operator: Operator, now: Time) {
+  claim succeeds
+    == (now < old @splice.contact.start
+      and operator.name != old @planner
+      and old @approver is none
+      and old @reviewer is some(reviewer)
+      and operator.name != reviewer)
+  claim if succeeds {
+    identical(self, Proposal { ..old self, approver: operator.name })
+  }
+
+  @check_can_sign(operator, now)
+  if @approver is some(name) { fail Refusal(:stage, "{name} has approved it already") }
+  reviewer = @reviewer else fail Refusal(:stage, "it hasn't been reviewed")
+  if operator.name == reviewer { fail Refusal(:denied, "its reviewer can't approve it") }
+  @approver = operator.name
+}
+
+pub type Stage =
+  | proposed
+  | reviewed
+  | approved
+  | expired    // Its contact began before it was approved.
+  | uplinking  // It may be on board by now, and an operator has yet to say whether it is.
+
+pub fn Proposal.stage(self, now: Time) -> Stage {
+  has_begun = now >= @splice.contact.start
+  if @approver is not none {
+    return if has_begun { :uplinking } else { :approved }
+  }
+
+  if has_begun { :expired } else if @reviewer is none { :proposed } else { :reviewed }
+}

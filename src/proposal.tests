@@ -1,0 +1,62 @@
+import ./sample { changeover, picture, playback, power_on, step }
+import ./staff { User }
+
+fn operator(name: Text) -> Operator { User { name, is_operator: true }.as_operator() }
+
+// Pat's proposal loses the protected observations a and b. Its contact begins at time 900.
+fn costly_proposal() -> Proposal {
+  var lists = changeover(
+    [step(0, power_on), picture(1100, "a")],
+    [step(0, power_on), picture(500, "b"), step(2000, playback)],
+  )
+  lists.running.protected.add("a")
+  lists.replacement.protected.add("b")
+  Proposal(1, "pat", splice.make(lists, 1000))
+}
+
+fn waived_proposal() -> Proposal {
+  var proposal = costly_proposal()
+  for name in ["a", "b"] {
+    proposal.waive(operator("rita"), name, "the storm comes first", 0)
+  }
+
+  proposal
+}
+
+test "a review waits for a waiver of each protected loss" {
+  var proposal = costly_proposal()
+  expect proposal.waive(operator("pat"), "a", "it's mine", 0) fails Refusal { code: :denied, .. }
+  expect proposal.waive(operator("rita"), "c", "a typo", 0) fails Refusal { code: :missing, .. }
+  for name in ["a", "b"] {
+    expect proposal.review(operator("rita"), 0) fails Refusal { code: :protected, .. }
+    proposal.waive(operator("rita"), name, "the storm comes first", 0)
+  }
+
+  proposal.review(operator("rita"), 0)
+  expect proposal.waive(operator("abe"), "a", "a new reason", 0) fails Refusal {
+    code: :missing,
+    ..,
+  }
+}
+
+test "the planner, the reviewer and the approver are three people" {
+  var proposal = waived_proposal()
+  expect proposal.approve(operator("abe"), 0) fails Refusal { code: :stage, .. }
+  expect proposal.review(operator("pat"), 0) fails Refusal { code: :denied, .. }
+  proposal.review(operator("rita"), 0)
+  expect proposal.review(operator("abe"), 0) fails Refusal { code: :stage, .. }
+  expect proposal.approve(operator(each("pat", "rita")), 0) fails Refusal { code: :denied, .. }
+  proposal.approve(operator("abe"), 0)
+  expect proposal.approve(operator("olga"), 0) fails Refusal { code: :stage, .. }
+}
+
+test "nothing is signed once the contact has begun" {
+  var proposal = waived_proposal()
+  expect proposal.stage(899) is :proposed and proposal.stage(900) is :expired
+  expect proposal.review(operator("rita"), 900) fails Refusal { code: :late, .. }
+  proposal.review(operator("rita"), 899)
+  expect proposal.stage(899) is :reviewed and proposal.stage(900) is :expired
+  expect proposal.approve(operator("abe"), 900) fails Refusal { code: :late, .. }
+  proposal.approve(operator("abe"), 899)
+  expect proposal.stage(899) is :approved and proposal.stage(900) is :uplinking
+}
