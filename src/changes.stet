@@ -5,24 +5,26 @@ import ./staff { User }
 import ./state { State }
 import ./times { Time }
 
-// Returns the reply.
+// Returns the reply, which names any proposals that the change has canceled.
 pub fn run(edit state: State, user: User, change: Change, now: Time) -> Text {
+  before = state.proposal_numbers()
+  lines = apply(edit state, user, change, now)
+  canceled = before.filter(number => state.was_canceled(number))
+  reports.reply(canceled.map(number => "canceled {number}") + lines)
+}
+
+fn apply(edit state: State, user: User, change: Change, now: Time) -> List<Text> {
   match change {
+    :contacts(schedule) => state.set_contacts(user.as_operator(), schedule)
     :load(mission) => {
       dropped = state.load(user.as_operator(), mission, now)
-      reports.reply(dropped.map(step => "no-longer-protected {step.text()}"))
+      return dropped.map(step => "no-longer-protected {step.text()}")
     }
-    :contacts(schedule) => {
-      state.set_contacts(user.as_operator(), schedule)
-      "OK"
-    }
-    :submit(plan, document) => {
-      state.submit(user, plan, document)
-      "OK"
-    }
-    :discard(plan) => {
-      state.discard(user, plan)
-      "OK"
-    }
+    :submit(plan, document) => state.submit(user, plan, document)
+    :discard(plan) => state.discard(user, plan)
+    :propose(plan, at) => return ["proposal {state.propose(user, plan, at, now)}"]
+    :cancel(number) => state.cancel(user.as_operator(), number)
   }
+
+  []
 }

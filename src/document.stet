@@ -20,9 +20,7 @@ pub fn Line.invalid(self, problem: Str) -> Refusal {
   Refusal(:invalid, "line {@number}: {problem}")
 }
 
-pub fn Line.time(self, word: Str) -> Time {
-  times.parse(word) else fail @invalid("expected a time such as 2027-03-01T10:00:00Z")
-}
+pub fn Line.time(self, word: Str) -> Time { times.parse(word) else fail @invalid(times.hint) }
 
 pub fn Line.integer(self, word: Str, low: Int, high: Int) -> Int {
   claim if succeeds { low <= result <= high }

@@ -221,3 +221,68 @@ test "each person can have twenty plans" {
     expect send("quinn", one_more) == "OK"
   })
 }
+
+// ## Proposals
+
+const propose = "PROPOSE storm 2027-03-01T10:20:01Z"
+
+// This is what follows the first line of the report on that proposal.
+const report = """
+  plan storm pat
+  contact 2027-03-01T10:00:00Z 2027-03-01T10:10:00Z
+  switch 2027-03-01T10:20:01Z
+  slots 9 of 12
+  running 2027-03-01T10:05:00Z radio playback
+  running 2027-03-01T10:20:00Z sounder power_on
+  bridge 2027-03-01T10:20:01Z imager zoom_in
+  bridge 2027-03-01T10:20:01Z sounder power_off
+  replacement 2027-03-01T10:35:00Z imager close_up storm-1
+  replacement 2027-03-01T11:00:00Z imager close_up storm-2
+  replacement 2027-03-01T12:00:00Z imager close_up storm-3
+  replacement 2027-03-01T12:10:00Z imager zoom_out
+  replacement 2027-03-01T12:30:00Z imager full_disk disk-1230
+  dropped 2027-03-01T10:30:00Z imager full_disk disk-1030
+  dropped 2027-03-01T11:30:00Z sounder calibrate calibration protected
+  """
+
+test "a proposal shows the combined list and the observations lost" {
+  with_storm_plan(() => {
+    expect send("pat", propose) == "proposal 1\nOK"
+    restart_after_power_loss()
+    expect send("rita", "SHOW 1") == "proposal 1 proposed\n{report}\nOK"
+    expect send("rita", "STATUS").ends_with("\nplan storm pat proposal 1 proposed\nOK")
+    expect send("rita", "SHOW 2") == "ERR missing there's no proposal 2"
+  })
+}
+
+test "a refused edit leaves the proposal as it was" {
+  with_storm_plan(() => {
+    expect send("pat", propose) == "proposal 1\nOK"
+    expect send("quinn", propose) == "ERR denied that plan is pat's"
+    expect send("quinn", "CANCEL 1") == "ERR denied only an operator may do that"
+    expect send("pat", "PROPOSE storm 2027-03-01T10:10:00Z")
+      == "ERR blocked the upload hasn't ended"
+    expect send("pat", "PROPOSE storm 2027-03-01T10:32:31Z")
+      == "ERR blocked imager can't go from standby to zoomed in time"
+    expect send("pat", "SUBMIT storm\nEND").starts_with("ERR invalid")
+    expect send("rita", "SHOW 1") == "proposal 1 proposed\n{report}\nOK"
+  })
+}
+
+// Each is who sends it, and the request.
+const edits: List<(Text, Text)> = [
+  ("pat", storm),
+  ("pat", propose),
+  ("pat", "DISCARD storm"),
+  ("olga", routine),
+  ("olga", schedule),
+]
+
+test "any edit cancels a proposal" {
+  with_storm_plan(() => {
+    expect send("pat", propose) == "proposal 1\nOK"
+    (who, request) = each(edits + [("olga", "CANCEL 1")])
+    expect send(who, request).starts_with("canceled 1\n")
+    expect send("rita", "SHOW 1") == "ERR canceled proposal 1 was canceled"
+  })
+}

@@ -3,15 +3,18 @@ import ./contacts { Contact }
 import ./document { is_name, name_rule }
 import ./mission { Mission }
 import ./refusal { Refusal }
+import ./times { Time }
 
 pub type Request = query(Query) | change(Change)
-pub type Query = status | running | plan(Text) | moments(Text)
+pub type Query = status | running | plan(Text) | moments(Text) | show(Int)
 
 pub type Change =
   | contacts(List<Contact>)
   | load(Mission)
   | submit(plan: Text, document: Text)
   | discard(Text)
+  | propose(plan: Text, at: Time)
+  | cancel(Int)
 
 fn verb_of(line: Str) -> Text { (line.words().first() else "").upper_ascii() }
 
@@ -36,6 +39,9 @@ pub fn parse(line: Str, document: Str) -> Request {
     ("DISCARD", [_, plan]) => :change(:discard(parse_name(plan)))
     ("PLAN", [_, plan]) => :query(:plan(parse_name(plan)))
     ("MOMENTS", [_, plan]) => :query(:moments(parse_name(plan)))
+    ("PROPOSE", [_, plan, at]) => :change(:propose(parse_name(plan), parse_time(at)))
+    ("SHOW", [_, number]) => :query(:show(parse_number(number)))
+    ("CANCEL", [_, number]) => :change(:cancel(parse_number(number)))
     else => fail Refusal(:usage, "that isn't a command, or it has the wrong arguments")
   }
 }
@@ -43,4 +49,10 @@ pub fn parse(line: Str, document: Str) -> Request {
 fn parse_name(word: Str) -> Text {
   if not is_name(word) { fail Refusal(:usage, name_rule) }
   word
+}
+
+fn parse_time(word: Str) -> Time { times.parse(word) else fail Refusal(:usage, times.hint) }
+
+fn parse_number(word: Str) -> Int {
+  word.to_int() else fail Refusal(:usage, "expected a proposal's number")
 }

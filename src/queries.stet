@@ -14,6 +14,10 @@ pub fn run(state: State, query: Query, now: Time) -> Text {
       lists = state.changeover(name, now)
       reports.survey(lists.contact, moments.survey(lists))
     }
+    :show(number) => {
+      (plan, proposal) = state.proposal(number)
+      reports.proposal(plan, proposal, proposal.stage(now), state.mission().model)
+    }
   })
 }
 
@@ -22,7 +26,13 @@ fn status(state: State, now: Time) -> List<Text> {
     "time {times.format(now)}",
     "next-contact {state.next_contact(now)?.text() else "none"}",
   ]
-  for row in state.plans.all() { lines.push("plan {row.key()} {row.value().planner}") }
+  for row in state.plans.all() {
+    plan = "plan {row.key()} {row.value().planner}"
+    proposal = state.proposals.get(row.key())
+    lines.push(
+      if proposal is some(it) { "{plan} proposal {it.number} {it.stage(now)}" } else { plan }
+    )
+  }
 
   lines
 }

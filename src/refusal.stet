@@ -9,6 +9,8 @@ pub type Code =
   | protected  // A protected observation would be lost, and has no waiver.
   | stage      // The proposal isn't at the stage for that.
   | late       // It's too late for the proposal's contact.
+  | blocked    // The replacement can't take over at that moment.
+  | canceled   // The proposal was canceled, by an edit or by an operator.
 
 pub data Refusal { code: Code, message: Text }
 

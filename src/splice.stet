@@ -16,7 +16,7 @@ pub type Splice {
   pub readonly lost: List<Loss>,
 }
 
-pub Splice is store.Row
+pub Splice is store.Row, Equal
 
 // The steps that the satellite has to hold, however early in the contact they're uploaded.
 pub fn Splice.onboard(self) -> List<Step> {

@@ -2,10 +2,12 @@
 import server/saved_state
 import server/store
 import ./contacts { Contact }
-import ./handover { Changeover }
+import ./handover { Changeover, Obstacle }
 import ./mission { Mission }
 import ./model { Step }
+import ./proposal { Proposal }
 import ./refusal { Refusal }
+import ./splice
 import ./staff { Operator, User }
 import ./times { Time }
 
@@ -17,10 +19,21 @@ const max_plans_each = 20
 // A replacement is kept as text, so that it can be read again after a new model is loaded.
 pub data Plan { planner: Text, text: Text }
 
+pub data ProposalIndexes { number: store.Index<Int> }
+
+pub ProposalIndexes is store.Indexes<Text, Proposal> {
+  fn add_keys(edit self, _plan: Text, proposal: Proposal) { @number.add_unique(proposal.number) }
+}
+
 pub type State {
   missions: store.Table<Int, Mission> = store.Table(),
   contacts: store.Table<Int, Contact> = store.Table(),          // by start
   pub readonly plans: store.Table<Text, Plan> = store.Table(),  // by name
+
+  // By the name of their plan. A proposal is canceled by removing it.
+  pub readonly proposals: store.Table<Text, Proposal, store.InMemory, ProposalIndexes> =
+    store.Table(),
+  last_number: Int = 0,
 }
 
 pub State is store.Tables
@@ -28,7 +41,32 @@ pub State is store.Tables
 pub const database = saved_state.Database<State>.new()
 
 pub State is saved_state.Stored {
-  fn rules(_before: State, _after: State, edit _tx: saved_state.Tx) {}
+  // This runs after every change, and nothing is saved if a rule is broken.
+  fn rules(before: State, after: State, edit tx: saved_state.Tx) {
+    plan_edits_cancel =
+      after.plans.all_changes(before.plans, (name, _, _) => not after.proposals.has(name))
+    tx.guard_rule("an edit to a plan cancels its proposal", plan_edits_cancel)
+
+    is_same_mission = after.missions.all_changes(before.missions, (_, _, _) => false)
+      and after.contacts.all_changes(before.contacts, (_, _, _) => false)
+    tx.guard_rule(
+      "an edit to the mission or the contacts cancels every proposal",
+      is_same_mission or after.proposals.size() == 0,
+    )
+
+    edits_are_new = after.proposals.all_changes(before.proposals, (_, earlier, later) => {
+      proposal = later else return true
+      if earlier is some(it) and it.number == proposal.number {
+        return it.splice == proposal.splice
+      }
+
+      proposal.number > before.last_number
+        and proposal.reviewer is none
+        and proposal.waivers.is_empty()
+    })
+
+    tx.guard_rule("a different list has a new number, and no signatures", edits_are_new)
+  }
 }
 
 // ## The mission
@@ -38,6 +76,7 @@ pub fn State.next_contact(self, now: Time) -> Contact? {
 }
 
 pub fn State.set_contacts(edit self, _by: Operator, schedule: [Contact]) {
+  @cancel_every_proposal()
   @contacts.clear()
   for contact in schedule { @contacts.put(contact.start, contact) }
 }
@@ -48,6 +87,7 @@ pub fn State.mission(self) -> Mission {
 
 // Returns the protected observations that the new mission drops.
 pub fn State.load(edit self, _by: Operator, mission: Mission, now: Time) -> List<Step> {
+  @cancel_every_proposal()
   previous = @missions.get(mission_key)
   @missions.put(mission_key, mission)
   previous?.protections_dropped_by(mission, now) else []
@@ -73,12 +113,14 @@ pub fn State.submit(edit self, user: User, name: Str, document: Str) {
   }
 
   replacement = @mission().parse_replacement(document)
+  @cancel_proposal_for(name)
   @plans.put(name, Plan { planner: user.name, text: replacement.lines().join("\n") })
 }
 
 pub fn State.discard(edit self, user: User, name: Str) {
   plan = @plan(name)
   if not user.is_operator { plan.check_planner(user) }
+  @cancel_proposal_for(name)
   @plans.remove(name)
 }
 
@@ -90,3 +132,40 @@ pub fn State.changeover(self, name: Str, now: Time) -> Changeover {
   contact = @next_contact(now) else fail Refusal(:missing, "no contact is still to come")
   Changeover { model: mission.model, running: mission.running, replacement, contact }
 }
+
+// ## Proposals
+
+pub fn State.proposal_numbers(self) -> List<Int> { @proposals.all().map(row => row.value().number) }
+
+pub fn State.was_canceled(self, number: Int) -> Bool {
+  1 <= number <= @last_number and @proposals.count_by(it => it.number, number) == 0
+}
+
+// Returns it with the name of its plan.
+pub fn State.proposal(self, number: Int) -> (Text, Proposal) {
+  if @proposals.find(it => it.number, number) is some(found) { return found }
+  if @was_canceled(number) { fail Refusal(:canceled, "proposal {number} was canceled") }
+  fail Refusal(:missing, "there's no proposal {number}")
+}
+
+// Returns the new proposal's number.
+pub fn State.propose(edit self, user: User, name: Str, at: Time, now: Time) -> Int {
+  @plan(name).check_planner(user)
+  spliced = splice.make(@changeover(name, now), at) catch Obstacle(obstacle) {
+    fail Refusal(:blocked, obstacle.text())
+  }
+
+  @cancel_proposal_for(name)
+  @last_number += 1
+  @proposals.put(name, Proposal(@last_number, user.name, spliced))
+  @last_number
+}
+
+pub fn State.cancel(edit self, _by: Operator, number: Int) {
+  (plan, _) = @proposal(number)
+  @proposals.remove(plan)
+}
+
+fn State.cancel_proposal_for(edit self, plan: Str) { @proposals.remove(plan) }
+
+fn State.cancel_every_proposal(edit self) { @proposals.clear() }

@@ -5,6 +5,8 @@ pub const last_time = 253_402_300_799  // the end of the year 9999
 
 pub type Time = Int where 0 <= it <= last_time
 
+pub const hint = "expected a time such as 2027-03-01T10:00:00Z"
+
 // Reads an RFC 3339 time that has no fraction of a second.
 pub fn parse(text: Str) -> Time? {
   if text.has('.') { return none }
