@@ -24,6 +24,9 @@ fn apply(edit state: State, user: User, change: Change, now: Time) -> List<Text>
     :discard(plan) => state.discard(user, plan)
     :propose(plan, at) => return ["proposal {state.propose(user, plan, at, now)}"]
     :cancel(number) => state.cancel(user.as_operator(), number)
+    :waive(number, name, reason) => state.waive(user.as_operator(), number, name, reason, now)
+    :review(number) => state.review(user.as_operator(), number, now)
+    :approve(number) => state.approve(user.as_operator(), number, now)
   }
 
   []

@@ -1,5 +1,6 @@
 // These tests run the real main on a simulated network, disk and clock. Each begins just after
 // 2027-03-01T09:00:00Z.
+import tasks
 import server/scenarios { close, move_clock, power_loss, start, write_bytes }
 
 with scenarios
@@ -284,5 +285,113 @@ test "any edit cancels a proposal" {
     (who, request) = each(edits + [("olga", "CANCEL 1")])
     expect send(who, request).starts_with("canceled 1\n")
     expect send("rita", "SHOW 1") == "ERR canceled proposal 1 was canceled"
+  })
+}
+
+// ## Review and approval
+
+const signatures = """
+  waiver calibration rita it can wait a day
+  reviewer rita
+  approver abe
+  """
+
+fn propose_and_review(who: Str, request: Str, number: Int) {
+  expect send(who, request) == "proposal {number}\nOK"
+  expect send("rita", "WAIVE {number} calibration it can wait a day") == "OK"
+  expect send("rita", "REVIEW {number}") == "OK"
+}
+
+fn with_approval(scenario: fn()) {
+  with_storm_plan(() => {
+    propose_and_review("pat", propose, 1)
+    expect send("abe", "APPROVE 1") == "OK"
+    scenario()
+  })
+}
+
+// Quinn's plan is a copy of Pat's.
+fn add_reviewed_rival() {
+  expect send("quinn", storm.replace("SUBMIT storm", "SUBMIT rival")) == "OK"
+  propose_and_review("quinn", propose.replace("storm", "rival"), 2)
+}
+
+test "a list is released after a waiver, a review and a separate approval" {
+  with_storm_plan(() => {
+    expect send("pat", propose) == "proposal 1\nOK"
+    for request in ["WAIVE 1 calibration why not", "REVIEW 1", "APPROVE 1"] {
+      expect send("quinn", request) == "ERR denied only an operator may do that"
+    }
+
+    expect send("rita", "REVIEW 1") == "ERR protected the loss of calibration needs a waiver"
+    expect send("rita", "WAIVE 1 calibration").starts_with("ERR usage")
+    expect send("rita", "WAIVE 1 calibration \u{1b}[2J")
+      == "ERR usage a reason can't have control characters"
+    expect send("rita", "WAIVE 1 calibration it can wait a day") == "OK"
+    expect send("abe", "APPROVE 1") == "ERR stage it hasn't been reviewed"
+    expect send("rita", "REVIEW 1") == "OK"
+    expect send("olga", "EXPORT 1") == "ERR stage it hasn't been approved"
+    expect send("rita", "APPROVE 1") == "ERR denied its reviewer can't approve it"
+    expect send("abe", "APPROVE 1") == "OK"
+
+    restart_after_power_loss()
+    expect send("olga", "SHOW 1") == "proposal 1 approved\n{report}\n{signatures}\nOK"
+    expect send("olga", "EXPORT 1") == """
+      contact 2027-03-01T10:00:00Z 2027-03-01T10:10:00Z
+      command 2027-03-01T10:05:00Z radio playback
+      command 2027-03-01T10:20:00Z sounder power_on
+      command 2027-03-01T10:20:01Z imager zoom_in
+      command 2027-03-01T10:20:01Z sounder power_off
+      command 2027-03-01T10:35:00Z imager close_up storm-1
+      command 2027-03-01T11:00:00Z imager close_up storm-2
+      command 2027-03-01T12:00:00Z imager close_up storm-3
+      command 2027-03-01T12:10:00Z imager zoom_out
+      command 2027-03-01T12:30:00Z imager full_disk disk-1230
+      dropped 2027-03-01T10:30:00Z imager full_disk disk-1030
+      dropped 2027-03-01T11:30:00Z sounder calibrate calibration protected
+      {signatures}
+      OK
+      """
+
+    move_clock(71m)
+    expect send("olga", "EXPORT 1") == "ERR late its contact has ended"
+  })
+}
+
+test "any edit cancels an approval, and the next proposal starts with no signatures" {
+  with_approval(() => {
+    (who, request) = each(edits)
+    expect send(who, request).starts_with("canceled 1\n")
+    for verb in ["EXPORT", "APPROVE"] {
+      expect send("olga", "{verb} 1") == "ERR canceled proposal 1 was canceled"
+    }
+
+    expect send("pat", storm).ends_with("OK")
+    [heading, _] = send("pat", propose).lines() else panic("expected a number and OK")
+    expect send("olga", heading.replace("proposal", "SHOW")) == "{heading} proposed\n{report}\nOK"
+  })
+}
+
+test "of two proposals that are approved at once, only one is" {
+  with_storm_plan(() => {
+    propose_and_review("pat", propose, 1)
+    add_reviewed_rival()
+    (first, second) = simulate(
+      only: [],
+      () => tasks.all(() => send("abe", "APPROVE 1"), () => send("olga", "APPROVE 2")),
+    )
+    winner = if first == "OK" { 1 } else { 2 }
+    expect [first, second].sorted()
+      == ["ERR conflict proposal {winner} is approved, so upload or cancel it first", "OK"]
+  })
+}
+
+test "an approval that races with an edit doesn't survive it" {
+  with_storm_plan(() => {
+    propose_and_review("pat", propose, 1)
+    (_, edited) =
+      simulate(only: [], () => tasks.all(() => send("abe", "APPROVE 1"), () => send("pat", storm)))
+    expect edited == "canceled 1\nOK"
+    expect send("olga", "EXPORT 1") == "ERR canceled proposal 1 was canceled"
   })
 }

@@ -1,6 +1,7 @@
 // A splice on its way through review and approval. Its splice never changes: an edit makes a new
 // proposal with a new number, so people sign only what they've seen.
 import server/store
+import ./model { Step }
 import ./refusal { Refusal }
 import ./splice { Splice }
 import ./staff { Operator }
@@ -92,6 +93,19 @@ pub fn Proposal.approve(edit self, operator: Operator, now: Time) {
   reviewer = @reviewer else fail Refusal(:stage, "it hasn't been reviewed")
   if operator.name == reviewer { fail Refusal(:denied, "its reviewer can't approve it") }
   @approver = operator.name
+}
+
+// The list for the uplink.
+pub fn Proposal.release(self, now: Time) -> List<Step> {
+  // **Release.** A list is released only with an approval, and only until its contact ends.
+  claim succeeds == (@approver is not none and now <= @splice.contact.end)
+  claim if succeeds {
+    result == @splice.combined.steps.filter(step => step.at >= @splice.contact.start)
+  }
+
+  if @approver is none { fail Refusal(:stage, "it hasn't been approved") }
+  if now > @splice.contact.end { fail Refusal(:late, "its contact has ended") }
+  @splice.onboard()
 }
 
 pub type Stage =

@@ -6,7 +6,7 @@ import ./refusal { Refusal }
 import ./times { Time }
 
 pub type Request = query(Query) | change(Change)
-pub type Query = status | running | plan(Text) | moments(Text) | show(Int)
+pub type Query = status | running | plan(Text) | moments(Text) | show(Int) | export(Int)
 
 pub type Change =
   | contacts(List<Contact>)
@@ -15,6 +15,9 @@ pub type Change =
   | discard(Text)
   | propose(plan: Text, at: Time)
   | cancel(Int)
+  | waive(number: Int, observation: Text, reason: Text)
+  | review(Int)
+  | approve(Int)
 
 fn verb_of(line: Str) -> Text { (line.words().first() else "").upper_ascii() }
 
@@ -30,7 +33,8 @@ pub fn has_document(line: Str) -> Bool { verb_of(line) is "CONTACTS" | "LOAD" | 
 pub fn ends_document(line: Str) -> Bool { line.trim().equals_no_case_ascii("END") }
 
 pub fn parse(line: Str, document: Str) -> Request {
-  match (verb_of(line)[..], line.words().list()) {
+  words = line.words().list()
+  match (verb_of(line)[..], words) {
     ("STATUS", [_]) => :query(:status)
     ("RUNNING", [_]) => :query(:running)
     ("LOAD", [_]) => :change(:load(mission.parse(document)))
@@ -42,6 +46,11 @@ pub fn parse(line: Str, document: Str) -> Request {
     ("PROPOSE", [_, plan, at]) => :change(:propose(parse_name(plan), parse_time(at)))
     ("SHOW", [_, number]) => :query(:show(parse_number(number)))
     ("CANCEL", [_, number]) => :change(:cancel(parse_number(number)))
+    ("WAIVE", [_, number, name, _, ..]) =>
+      :change(:waive(parse_number(number), parse_name(name), parse_reason(words[3..])))
+    ("REVIEW", [_, number]) => :change(:review(parse_number(number)))
+    ("APPROVE", [_, number]) => :change(:approve(parse_number(number)))
+    ("EXPORT", [_, number]) => :query(:export(parse_number(number)))
     else => fail Refusal(:usage, "that isn't a command, or it has the wrong arguments")
   }
 }
@@ -55,4 +64,14 @@ fn parse_time(word: Str) -> Time { times.parse(word) else fail Refusal(:usage, t
 
 fn parse_number(word: Str) -> Int {
   word.to_int() else fail Refusal(:usage, "expected a proposal's number")
+}
+
+// A reason is shown on other people's terminals.
+fn parse_reason(words: [Str]) -> Text {
+  reason = words.join(" ")
+  if reason.char_list().any(c => c.is_unsafe_to_print()) {
+    fail Refusal(:usage, "a reason can't have control characters")
+  }
+
+  reason
 }

@@ -18,6 +18,7 @@ pub fn run(state: State, query: Query, now: Time) -> Text {
       (plan, proposal) = state.proposal(number)
       reports.proposal(plan, proposal, proposal.stage(now), state.mission().model)
     }
+    :export(number) => reports.export(state.proposal(number).1, now)
   })
 }
 

@@ -11,6 +11,7 @@ pub type Code =
   | late       // It's too late for the proposal's contact.
   | blocked    // The replacement can't take over at that moment.
   | canceled   // The proposal was canceled, by an edit or by an operator.
+  | conflict   // Another proposal is approved.
 
 pub data Refusal { code: Code, message: Text }
 

@@ -5,7 +5,7 @@ import ./model { Model }
 import ./moments { Candidate }
 import ./proposal { Proposal, Stage }
 import ./splice { Splice }
-import ./times
+import ./times { Time }
 
 // A reply is any number of lines, and then one that begins with OK.
 pub fn reply(lines: [Text]) -> Text { (lines + ["OK"]).join("\n") }
@@ -33,7 +33,21 @@ pub fn proposal(plan: Str, proposal: Proposal, stage: Stage, model: Model) -> Li
     "switch {times.format(splice.at)}",
     "slots {splice.onboard().size} of {model.slots}",
   ]
-  heading + onboard_lines(splice) + splice.lost.map(loss => loss_line(loss))
+  heading + onboard_lines(splice) + losses_and_signatures(proposal)
+}
+
+pub fn export(proposal: Proposal, now: Time) -> List<Text> {
+  heading: List<Text> = ["contact {proposal.splice.contact.text()}"]
+  commands = proposal.release(now).map(step => "command {step.text()}")
+  heading + commands + losses_and_signatures(proposal)
+}
+
+fn losses_and_signatures(proposal: Proposal) -> List<Text> {
+  var lines = proposal.splice.lost.map(loss => loss_line(loss))
+  for name, waiver in proposal.waivers { lines.push("waiver {name} {waiver.by} {waiver.reason}") }
+  if proposal.reviewer is some(name) { lines.push("reviewer {name}") }
+  if proposal.approver is some(name) { lines.push("approver {name}") }
+  lines
 }
 
 fn onboard_lines(splice: Splice) -> List<Text> {

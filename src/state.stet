@@ -19,10 +19,17 @@ const max_plans_each = 20
 // A replacement is kept as text, so that it can be read again after a new model is loaded.
 pub data Plan { planner: Text, text: Text }
 
-pub data ProposalIndexes { number: store.Index<Int> }
+// Each proposal assumes that the running timetable is on board, so only one can be approved. The
+// store enforces that, since they would all have this key.
+const approved_key = 0
+
+pub data ProposalIndexes { number: store.Index<Int>, approved: store.Index<Int> }
 
 pub ProposalIndexes is store.Indexes<Text, Proposal> {
-  fn add_keys(edit self, _plan: Text, proposal: Proposal) { @number.add_unique(proposal.number) }
+  fn add_keys(edit self, _plan: Text, proposal: Proposal) {
+    @number.add_unique(proposal.number)
+    if proposal.approver is not none { @approved.add_unique(approved_key) }
+  }
 }
 
 pub type State {
@@ -169,3 +176,29 @@ pub fn State.cancel(edit self, _by: Operator, number: Int) {
 fn State.cancel_proposal_for(edit self, plan: Str) { @proposals.remove(plan) }
 
 fn State.cancel_every_proposal(edit self) { @proposals.clear() }
+
+// ## Review and approval
+
+pub fn State.waive(edit self, by: Operator, number: Int, observation: Str, reason: Str, now: Time) {
+  (plan, _) = @proposal(number)
+  _ = @proposals.update(plan, proposal => proposal.waive(by, observation, reason, now))
+}
+
+pub fn State.review(edit self, by: Operator, number: Int, now: Time) {
+  (plan, _) = @proposal(number)
+  _ = @proposals.update(plan, proposal => proposal.review(by, now))
+}
+
+pub fn State.approve(edit self, by: Operator, number: Int, now: Time) {
+  (plan, _) = @proposal(number)
+  if @approved() is some(other) and other.number != number {
+    fail Refusal(:conflict, "proposal {other.number} is approved, so upload or cancel it first")
+  }
+
+  _ = @proposals.update(plan, proposal => proposal.approve(by, now))
+}
+
+fn State.approved(self) -> Proposal? {
+  (_, proposal) = try @proposals.find(it => it.approved, approved_key)
+  proposal
+}
