@@ -15,18 +15,20 @@ pub fn run(edit state: State, user: User, change: Change, now: Time) -> Text {
 
 fn apply(edit state: State, user: User, change: Change, now: Time) -> List<Text> {
   match change {
-    :contacts(schedule) => state.set_contacts(user.as_operator(), schedule)
+    :contacts(schedule) => state.set_contacts(user.as_operator(), schedule, now)
     :load(mission) => {
       dropped = state.load(user.as_operator(), mission, now)
       return dropped.map(step => "no-longer-protected {step.text()}")
     }
-    :submit(plan, document) => state.submit(user, plan, document)
-    :discard(plan) => state.discard(user, plan)
+    :submit(plan, document) => state.submit(user, plan, document, now)
+    :discard(plan) => state.discard(user, plan, now)
     :propose(plan, at) => return ["proposal {state.propose(user, plan, at, now)}"]
     :cancel(number) => state.cancel(user.as_operator(), number)
     :waive(number, name, reason) => state.waive(user.as_operator(), number, name, reason, now)
     :review(number) => state.review(user.as_operator(), number, now)
     :approve(number) => state.approve(user.as_operator(), number, now)
+    :export(number) => return reports.export(state.proposal(number).1, now)
+    :uploaded(number) => state.confirm_upload(user.as_operator(), number, now)
   }
 
   []

@@ -1,7 +1,7 @@
 // These tests run the real main on a simulated network, disk and clock. Each begins just after
 // 2027-03-01T09:00:00Z.
 import tasks
-import server/scenarios { close, move_clock, power_loss, start, write_bytes }
+import server/scenarios { close, move_clock, power_loss, set_disk_fault, start, wait, write_bytes }
 
 with scenarios
 
@@ -393,5 +393,99 @@ test "an approval that races with an edit doesn't survive it" {
       simulate(only: [], () => tasks.all(() => send("abe", "APPROVE 1"), () => send("pat", storm)))
     expect edited == "canceled 1\nOK"
     expect send("olga", "EXPORT 1") == "ERR canceled proposal 1 was canceled"
+  })
+}
+
+// ## The upload
+
+test "an uploaded list becomes the running timetable, and its report is kept" {
+  with_approval(() => {
+    add_reviewed_rival()
+    expect send("olga", "UPLOADED 1").starts_with("ERR stage")
+    move_clock(65m)
+    expect send("olga", "UPLOADED 2").starts_with("ERR stage")
+    expect send("pat", "UPLOADED 1").starts_with("ERR denied")
+    expect send("olga", "UPLOADED 1") == "canceled 2\nOK"
+
+    restart_after_power_loss()
+    expect send("olga", "UPLOADED 1") == "ERR stage it has been uploaded"
+    expect send("pat", "SHOW 1") == "proposal 1 uploaded\n{report}\n{signatures}\nuploader olga\nOK"
+
+    onboard = report.lines()[4..13].map(line => line.cut(' ').1 else panic("expected a step"))
+    expect send("pat", "RUNNING").lines() == routine.lines()[16..18] + onboard + ["OK"]
+  })
+}
+
+test "once the contact has begun, nothing is edited until an operator says what's on board" {
+  with_approval(() => {
+    move_clock(1h)
+    (who, request) = each(edits.filter(it => it.1 != propose))
+    expect send(who, request)
+      == "ERR uplinking proposal 1 may be on board, so send UPLOADED or CANCEL first"
+    expect send("olga", "EXPORT 1").ends_with("approver abe\nOK")
+    expect send("olga", "CANCEL 1") == "canceled 1\nOK"
+    expect send(who, request) == "OK"
+  })
+}
+
+test "nor can the plan be proposed for the contact after" {
+  with_storm_plan(() => {
+    expect send("olga", schedule.replace("T16", "T11")) == "OK"
+    propose_and_review("pat", propose, 1)
+    expect send("abe", "APPROVE 1") == "OK"
+    move_clock(1h)
+    expect send("pat", "PROPOSE storm 2027-03-01T11:40:00Z").starts_with("ERR uplinking")
+  })
+}
+
+test "an export sees an edit that's still being saved" {
+  with_approval(() => {
+    set_disk_fault(:slow(2s))
+    (_, exported) = tasks.all(
+      () => send("pat", storm),
+      () => {
+        wait(500ms)
+        send("olga", "EXPORT 1")
+      },
+    )
+    expect exported == "ERR canceled proposal 1 was canceled"
+  })
+}
+
+test "a full disk refuses an edit, and the approved list can still be exported" {
+  with_approval(() => {
+    set_disk_fault(:full)
+    expect send("pat", storm) == "ERR unsaved nothing was changed"
+    expect send("olga", "EXPORT 1").ends_with("approver abe\nOK")
+  })
+}
+
+// A crash closes every connection, so this opens one of its own.
+fn send_after_faults(request: Str) -> Text {
+  reply = send("checker", "LOGIN the-secret-token-of-olga\n{request}")
+  close("checker")
+  reply
+}
+
+test "whatever fails, an edited plan never keeps its approval" {
+  set_time_limit(120s)
+  with_approval(() => {
+    reply = simulate(() => send("pat", storm.replace("storm-3", "storm-4")))
+    is_edited = send_after_faults("PLAN storm").contains("storm-4")
+    expect send_after_faults("EXPORT 1")
+      .ends_with(if is_edited { "was canceled" } else { "approver abe\nOK" })
+    expect is_edited or not reply.ends_with("OK")
+  })
+}
+
+test "whatever fails, an upload is recorded whole or not at all" {
+  set_time_limit(120s)
+  with_approval(() => {
+    move_clock(65m)
+    reply = simulate(() => send("olga", "UPLOADED 1"))
+    is_running = send_after_faults("RUNNING").contains("storm-1")
+    expect send_after_faults("SHOW 1")
+      .contains(if is_running { "1 uploaded" } else { "1 uplinking" })
+    expect is_running or reply != "OK"
   })
 }

@@ -123,3 +123,10 @@ pub fn Proposal.stage(self, now: Time) -> Stage {
 
   if has_begun { :expired } else if @reviewer is none { :proposed } else { :reviewed }
 }
+
+// An edit can't recall a list that may be on board, and would lose the server's only copy of it.
+pub fn Proposal.check_not_uplinking(self, now: Time) {
+  if @stage(now) is :uplinking {
+    fail Refusal(:uplinking, "proposal {@number} may be on board, so send UPLOADED or CANCEL first")
+  }
+}

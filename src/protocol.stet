@@ -6,7 +6,7 @@ import ./refusal { Refusal }
 import ./times { Time }
 
 pub type Request = query(Query) | change(Change)
-pub type Query = status | running | plan(Text) | moments(Text) | show(Int) | export(Int)
+pub type Query = status | running | plan(Text) | moments(Text) | show(Int)
 
 pub type Change =
   | contacts(List<Contact>)
@@ -18,6 +18,8 @@ pub type Change =
   | waive(number: Int, observation: Text, reason: Text)
   | review(Int)
   | approve(Int)
+  | export(Int)  // It writes nothing, but has to wait for any edit that is being saved.
+  | uploaded(Int)
 
 fn verb_of(line: Str) -> Text { (line.words().first() else "").upper_ascii() }
 
@@ -50,7 +52,8 @@ pub fn parse(line: Str, document: Str) -> Request {
       :change(:waive(parse_number(number), parse_name(name), parse_reason(words[3..])))
     ("REVIEW", [_, number]) => :change(:review(parse_number(number)))
     ("APPROVE", [_, number]) => :change(:approve(parse_number(number)))
-    ("EXPORT", [_, number]) => :query(:export(parse_number(number)))
+    ("EXPORT", [_, number]) => :change(:export(parse_number(number)))
+    ("UPLOADED", [_, number]) => :change(:uploaded(parse_number(number)))
     else => fail Refusal(:usage, "that isn't a command, or it has the wrong arguments")
   }
 }

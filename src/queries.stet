@@ -14,11 +14,7 @@ pub fn run(state: State, query: Query, now: Time) -> Text {
       lists = state.changeover(name, now)
       reports.survey(lists.contact, moments.survey(lists))
     }
-    :show(number) => {
-      (plan, proposal) = state.proposal(number)
-      reports.proposal(plan, proposal, proposal.stage(now), state.mission().model)
-    }
-    :export(number) => reports.export(state.proposal(number).1, now)
+    :show(number) => show(state, number, now)
   })
 }
 
@@ -36,4 +32,10 @@ fn status(state: State, now: Time) -> List<Text> {
   }
 
   lines
+}
+
+fn show(state: State, number: Int, now: Time) -> List<Text> {
+  if state.uploads.get(number) is some(upload) { return upload.report }
+  (plan, proposal) = state.proposal(number)
+  reports.proposal(plan, proposal, proposal.stage(now).name, state.mission().model)
 }

@@ -12,6 +12,7 @@ pub type Code =
   | blocked    // The replacement can't take over at that moment.
   | canceled   // The proposal was canceled, by an edit or by an operator.
   | conflict   // Another proposal is approved.
+  | uplinking  // The edit would cancel a list that may be on board.
 
 pub data Refusal { code: Code, message: Text }
 

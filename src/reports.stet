@@ -3,7 +3,7 @@ import ./contacts { Contact }
 import ./losses { Loss }
 import ./model { Model }
 import ./moments { Candidate }
-import ./proposal { Proposal, Stage }
+import ./proposal { Proposal }
 import ./splice { Splice }
 import ./times { Time }
 
@@ -24,7 +24,7 @@ pub fn survey(contact: Contact, candidates: [Candidate]) -> List<Text> {
   lines
 }
 
-pub fn proposal(plan: Str, proposal: Proposal, stage: Stage, model: Model) -> List<Text> {
+pub fn proposal(plan: Str, proposal: Proposal, stage: Str, model: Model) -> List<Text> {
   splice = proposal.splice
   heading: List<Text> = [
     "proposal {proposal.number} {stage}",

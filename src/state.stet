@@ -7,6 +7,7 @@ import ./mission { Mission }
 import ./model { Step }
 import ./proposal { Proposal }
 import ./refusal { Refusal }
+import ./reports
 import ./splice
 import ./staff { Operator, User }
 import ./times { Time }
@@ -18,6 +19,9 @@ const max_plans_each = 20
 
 // A replacement is kept as text, so that it can be read again after a new model is loaded.
 pub data Plan { planner: Text, text: Text }
+
+// The last report on a proposal that went on board, kept as a record of what was lost and why.
+pub data Upload { report: List<Text> }
 
 // Each proposal assumes that the running timetable is on board, so only one can be approved. The
 // store enforces that, since they would all have this key.
@@ -41,6 +45,7 @@ pub type State {
   pub readonly proposals: store.Table<Text, Proposal, store.InMemory, ProposalIndexes> =
     store.Table(),
   last_number: Int = 0,
+  pub readonly uploads: store.Table<Int, Upload> = store.Table(),  // by proposal number
 }
 
 pub State is store.Tables
@@ -82,8 +87,8 @@ pub fn State.next_contact(self, now: Time) -> Contact? {
   contacts.next(@contacts.all().values(), now)
 }
 
-pub fn State.set_contacts(edit self, _by: Operator, schedule: [Contact]) {
-  @cancel_every_proposal()
+pub fn State.set_contacts(edit self, _by: Operator, schedule: [Contact], now: Time) {
+  @cancel_every_proposal(now)
   @contacts.clear()
   for contact in schedule { @contacts.put(contact.start, contact) }
 }
@@ -94,7 +99,7 @@ pub fn State.mission(self) -> Mission {
 
 // Returns the protected observations that the new mission drops.
 pub fn State.load(edit self, _by: Operator, mission: Mission, now: Time) -> List<Step> {
-  @cancel_every_proposal()
+  @cancel_every_proposal(now)
   previous = @missions.get(mission_key)
   @missions.put(mission_key, mission)
   previous?.protections_dropped_by(mission, now) else []
@@ -112,7 +117,7 @@ fn Plan.check_planner(self, user: User) {
 }
 
 // Adds a plan, or replaces it.
-pub fn State.submit(edit self, user: User, name: Str, document: Str) {
+pub fn State.submit(edit self, user: User, name: Str, document: Str, now: Time) {
   if @plans.get(name) is some(plan) {
     plan.check_planner(user)
   } else if @plans.all().filter(row => row.value().planner == user.name).size >= max_plans_each {
@@ -120,14 +125,14 @@ pub fn State.submit(edit self, user: User, name: Str, document: Str) {
   }
 
   replacement = @mission().parse_replacement(document)
-  @cancel_proposal_for(name)
+  @cancel_proposal_for(name, now)
   @plans.put(name, Plan { planner: user.name, text: replacement.lines().join("\n") })
 }
 
-pub fn State.discard(edit self, user: User, name: Str) {
+pub fn State.discard(edit self, user: User, name: Str, now: Time) {
   plan = @plan(name)
   if not user.is_operator { plan.check_planner(user) }
-  @cancel_proposal_for(name)
+  @cancel_proposal_for(name, now)
   @plans.remove(name)
 }
 
@@ -145,12 +150,15 @@ pub fn State.changeover(self, name: Str, now: Time) -> Changeover {
 pub fn State.proposal_numbers(self) -> List<Int> { @proposals.all().map(row => row.value().number) }
 
 pub fn State.was_canceled(self, number: Int) -> Bool {
-  1 <= number <= @last_number and @proposals.count_by(it => it.number, number) == 0
+  1 <= number <= @last_number
+    and @proposals.count_by(it => it.number, number) == 0
+    and not @uploads.has(number)
 }
 
 // Returns it with the name of its plan.
 pub fn State.proposal(self, number: Int) -> (Text, Proposal) {
   if @proposals.find(it => it.number, number) is some(found) { return found }
+  if @uploads.has(number) { fail Refusal(:stage, "it has been uploaded") }
   if @was_canceled(number) { fail Refusal(:canceled, "proposal {number} was canceled") }
   fail Refusal(:missing, "there's no proposal {number}")
 }
@@ -162,7 +170,7 @@ pub fn State.propose(edit self, user: User, name: Str, at: Time, now: Time) -> I
     fail Refusal(:blocked, obstacle.text())
   }
 
-  @cancel_proposal_for(name)
+  @cancel_proposal_for(name, now)
   @last_number += 1
   @proposals.put(name, Proposal(@last_number, user.name, spliced))
   @last_number
@@ -173,9 +181,15 @@ pub fn State.cancel(edit self, _by: Operator, number: Int) {
   @proposals.remove(plan)
 }
 
-fn State.cancel_proposal_for(edit self, plan: Str) { @proposals.remove(plan) }
+fn State.cancel_proposal_for(edit self, plan: Str, now: Time) {
+  if @proposals.get(plan) is some(proposal) { proposal.check_not_uplinking(now) }
+  @proposals.remove(plan)
+}
 
-fn State.cancel_every_proposal(edit self) { @proposals.clear() }
+fn State.cancel_every_proposal(edit self, now: Time) {
+  if @approved() is some(proposal) { proposal.check_not_uplinking(now) }
+  @proposals.clear()
+}
 
 // ## Review and approval
 
@@ -196,6 +210,21 @@ pub fn State.approve(edit self, by: Operator, number: Int, now: Time) {
   }
 
   _ = @proposals.update(plan, proposal => proposal.approve(by, now))
+}
+
+// Makes an approved list the running timetable, which the other proposals didn't start from.
+pub fn State.confirm_upload(edit self, by: Operator, number: Int, now: Time) {
+  (plan, proposal) = @proposal(number)
+  if proposal.stage(now) is not :uplinking {
+    fail Refusal(:stage, "only an approved list whose contact has begun can have been uploaded")
+  }
+
+  model = @mission().model
+  report = reports.proposal(plan, proposal, "uploaded", model) + ["uploader {by.name}"]
+  @uploads.insert(number, Upload { report })
+  @missions.put(mission_key, Mission { model, running: proposal.splice.combined })
+  @plans.remove(plan)
+  @proposals.clear()
 }
 
 fn State.approved(self) -> Proposal? {
