@@ -57,27 +57,29 @@ pub State is saved_state.Stored {
   fn rules(before: State, after: State, edit tx: saved_state.Tx) {
     plan_edits_cancel =
       after.plans.all_changes(before.plans, (name, _, _) => not after.proposals.has(name))
-    tx.guard_rule("an edit to a plan cancels its proposal", plan_edits_cancel)
+    kept_plan_edits_cancel =
+      tx.keeps_rule("an edit to a plan cancels its proposal", plan_edits_cancel)
+    proved require kept_plan_edits_cancel
 
     is_same_mission = after.missions.all_changes(before.missions, (_, _, _) => false)
       and after.contacts.all_changes(before.contacts, (_, _, _) => false)
-    tx.guard_rule(
+    kept_mission_edits_cancel = tx.keeps_rule(
       "an edit to the mission or the contacts cancels every proposal",
       is_same_mission or after.proposals.size() == 0,
     )
+    proved require kept_mission_edits_cancel
 
     edits_are_new = after.proposals.all_changes(before.proposals, (_, earlier, later) => {
       proposal = later else return true
-      if earlier is some(it) and it.number == proposal.number {
-        return it.splice == proposal.splice
-      }
-
-      proposal.number > before.last_number
-        and proposal.reviewer is none
-        and proposal.waivers.is_empty()
+      is_same_list =
+        earlier is some(it) and it.number == proposal.number and it.splice == proposal.splice
+      is_unsigned = proposal.reviewer is none and proposal.waivers.is_empty()
+      is_same_list or (proposal.number > before.last_number and is_unsigned)
     })
 
-    tx.guard_rule("a different list has a new number, and no signatures", edits_are_new)
+    kept_edits_are_new =
+      tx.keeps_rule("a different list has a new number, and no signatures", edits_are_new)
+    proved require kept_edits_are_new
   }
 }
 
