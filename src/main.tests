@@ -2,6 +2,7 @@
 // 2027-03-01T09:00:00Z.
 import tasks
 import server/scenarios { close, move_clock, power_loss, set_disk_fault, start, wait, write_bytes }
+import ./protocol
 
 with scenarios
 
@@ -145,10 +146,18 @@ test "a load that drops a protected observation says so" {
   })
 }
 
+test "HELP lists the commands, and QUIT closes the connection" {
+  with_server(() => {
+    expect send("pat", "help") == "{protocol.help}\nOK"
+    reply = write_bytes("pat", "quit\r\nSTATUS\r\n", 10s)
+    expect reply.bytes() == "OK\n" and reply.is_closed()
+  })
+}
+
 test "the document of a refused request isn't run as commands" {
   with_server(() => {
     expect send("olga", "CONTACTS now\nSTATUS\nEND")
-      == "ERR usage that isn't a command, or it has the wrong arguments"
+      == "ERR usage HELP lists the commands and their arguments"
   })
 }
 

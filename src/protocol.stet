@@ -6,7 +6,7 @@ import ./refusal { Refusal }
 import ./times { Time }
 
 pub type Request = query(Query) | change(Change)
-pub type Query = status | running | plan(Text) | moments(Text) | show(Int)
+pub type Query = help | status | running | plan(Text) | moments(Text) | show(Int)
 
 pub type Change =
   | contacts(List<Contact>)
@@ -21,6 +21,29 @@ pub type Change =
   | export(Int)  // It writes nothing, but has to wait for any edit that is being saved.
   | uploaded(Int)
 
+pub const help = """
+  anyone:
+    STATUS                    the next contact, the plans and their proposals
+    RUNNING                   the running timetable
+    PLAN name                 a replacement timetable
+    MOMENTS name              when it could take over, and at what cost
+    SHOW number               a proposal's combined list and losses
+    EXPORT number             an approved list, for the uplink
+    QUIT
+  a plan's own planner:
+    SUBMIT name ... END       add or replace a plan
+    PROPOSE name time         ask for a switch at that moment
+    DISCARD name              remove a plan
+  operators:
+    LOAD ... END              set the model and the running timetable
+    CONTACTS ... END          set the ground contacts
+    WAIVE number name reason  accept the loss of a protected observation
+    REVIEW number
+    APPROVE number
+    UPLOADED number           record that the list is on board
+    CANCEL number             drop a proposal
+  """
+
 fn verb_of(line: Str) -> Text { (line.words().first() else "").upper_ascii() }
 
 // Returns the token of a LOGIN request.
@@ -32,11 +55,14 @@ pub fn parse_login(line: Str) -> Str? {
 // This looks only at the verb, so that a refused request's document is never run as commands.
 pub fn has_document(line: Str) -> Bool { verb_of(line) is "CONTACTS" | "LOAD" | "SUBMIT" }
 
+pub fn is_quit(line: Str) -> Bool { line.trim().equals_no_case_ascii("QUIT") }
+
 pub fn ends_document(line: Str) -> Bool { line.trim().equals_no_case_ascii("END") }
 
 pub fn parse(line: Str, document: Str) -> Request {
   words = line.words().list()
   match (verb_of(line)[..], words) {
+    ("HELP", [_]) => :query(:help)
     ("STATUS", [_]) => :query(:status)
     ("RUNNING", [_]) => :query(:running)
     ("LOAD", [_]) => :change(:load(mission.parse(document)))
@@ -54,7 +80,7 @@ pub fn parse(line: Str, document: Str) -> Request {
     ("APPROVE", [_, number]) => :change(:approve(parse_number(number)))
     ("EXPORT", [_, number]) => :change(:export(parse_number(number)))
     ("UPLOADED", [_, number]) => :change(:uploaded(parse_number(number)))
-    else => fail Refusal(:usage, "that isn't a command, or it has the wrong arguments")
+    else => fail Refusal(:usage, "HELP lists the commands and their arguments")
   }
 }
 

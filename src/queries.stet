@@ -7,6 +7,7 @@ import ./times { Time }
 
 pub fn run(state: State, query: Query, now: Time) -> Text {
   reports.reply(match query {
+    :help => [protocol.help]
     :status => status(state, now)
     :running => state.mission().running.lines()
     :plan(name) => state.plan(name).text.lines().map(line => copy line)

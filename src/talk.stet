@@ -32,6 +32,7 @@ pub fn handle_connection(edit connection: listener.Connection, staff: Staff) {
     connection.mark_idle()  // A shutdown doesn't wait for a connection that is between requests.
     line = read_line(edit connection)
     if line.is_blank() { continue }
+    if protocol.is_quit(line) { return connection.send("OK\n") }
 
     document = if protocol.has_document(line) { read_document(edit connection) } else { "" }
     reply = respond(user, line, document) catch e {
