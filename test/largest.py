@@ -1,0 +1,127 @@
+#!/usr/bin/env python3
+"""Runs the largest documents through every command of the built server, with a kill on the way."""
+import os
+import socket
+import subprocess
+import time
+from concurrent.futures import ThreadPoolExecutor
+
+PORT = int(os.environ["PORT"])
+PEOPLE = ["pat", "rita", "abe"]
+MAX_LINES = 10_000
+
+
+def start_server():
+    tokens = ",".join(f"{name}:the-secret-token-of-{name}" for name in PEOPLE)
+    server = subprocess.Popen(
+        [os.environ["PROGRAM"], f"--listen=127.0.0.1:{PORT}", "--operator=rita", "--operator=abe"],
+        env={**os.environ, "TOKENS": tokens},
+        stdout=subprocess.PIPE,
+    )
+    assert server.stdout.readline().startswith(b"listening")
+    return server
+
+
+def send(name, request, document=None):
+    """Returns the lines of a reply, which has to end in OK."""
+    lines = [f"LOGIN the-secret-token-of-{name}", request]
+    if document is not None:
+        assert len(document) == MAX_LINES
+        lines += document + ["END"]
+
+    began = time.monotonic()
+    with socket.create_connection(("127.0.0.1", PORT), timeout=120) as connection:
+        connection.sendall("\n".join(lines + ["QUIT", ""]).encode())
+        reply = connection.makefile().read().splitlines()[1:-1]
+
+    print(f"{time.monotonic() - began:5.2f} s  {request[:20]}")
+    assert reply[-1:] == ["OK"], (request, reply[-1:])
+    return reply[:-1]
+
+
+def stamp(seconds):
+    return time.strftime("%Y-%m-%dT%H:%M:%SZ", time.gmtime(seconds))
+
+
+def long(name):
+    return name.ljust(40, "_")
+
+
+def model():
+    """Has 32 instruments and 500 commands. The arm has to be bridged through 467 states."""
+    lines = ["slots 10000", "recorder 1000000", f"instrument {long('arm')} {long('s0')}"]
+    for i in range(31):
+        lines.append(f"instrument {long(f'i{i}')} {long('on')}")
+        lines.append(f"command {long(f'i{i}')} {long('scan')} {long('on')} {long('on')} lasts 5 records 1")
+    for i in range(467):
+        lines.append(f"command {long('arm')} {long(f'c{i}')} {long(f's{i}')} {long(f's{i + 1}')} bridge")
+    lines.append(f"command {long('arm')} jump {long('s0')} {long('s467')}")
+    lines.append(f"command {long('arm')} hold {long('s467')} {long('s467')}")
+    return lines
+
+
+def scans(first_time, count, prefix):
+    return [
+        f"{stamp(first_time + 20 * i)} {long(f'i{i % 31}')} {long('scan')} {long(f'{prefix}{i}')}"
+        for i in range(count)
+    ]
+
+
+def contacts(first_start):
+    return [f"{stamp(first_start + 600 * i)} {stamp(first_start + 600 * i + 60)}" for i in range(MAX_LINES)]
+
+
+def main():
+    server = start_server()
+    try:
+        now = int(time.time())
+        first = now + 3600
+        running = scans(first, MAX_LINES - len(model()) - 1, "r")
+        running.append(f"protect {long('r9000')}")
+        replacement = [f"{stamp(now)} {long('arm')} jump"] + scans(first + 10, MAX_LINES - 1, "s")
+        send("rita", "CONTACTS", contacts(now + 500))
+        send("rita", "LOAD", model() + running)
+        send("pat", "SUBMIT storm", replacement)
+        assert send("pat", "RUNNING") == running
+        assert send("pat", "PLAN storm") == replacement
+
+        with ThreadPoolExecutor() as pool:
+            survey = pool.submit(send, "pat", "MOMENTS storm")
+            statuses = list(pool.map(lambda _: send("abe", "STATUS"), range(8)))
+            assert all(status[-1] == "plan storm pat" for status in statuses)
+
+        # The 467 bridges fit only once the running timetable has run out.
+        switches = [line.split() for line in survey.result() if line.startswith("switch")]
+        assert switches[0][2:6] == ["bridging", "467", "slots", "10000"], switches[0]
+
+        # Without the arm, there's a switch that fills every slot before each of the plan's scans.
+        send("pat", "SUBMIT storm", scans(first + 10, MAX_LINES, "s"))
+        assert send("pat", "MOMENTS storm")[-1] == f"possible {MAX_LINES}"
+
+        # This contact is close, so that the script can go on to the upload.
+        upload = int(time.time()) + 10
+        send("rita", "CONTACTS", contacts(upload))
+        assert send("pat", f"PROPOSE storm {stamp(first)}") == ["proposal 1"]
+        send("rita", f"WAIVE 1 {long('r9000')} the storm comes first")
+        send("rita", "REVIEW 1")
+        send("abe", "APPROVE 1")
+
+        server.kill()
+        server.wait()
+        server = start_server()
+        exported = send("abe", "EXPORT 1")
+        assert sum(line.startswith("command ") for line in exported) == MAX_LINES
+        assert sum(line.startswith("dropped ") for line in exported) == len(running) - 1
+
+        time.sleep(max(upload + 1 - time.time(), 0))
+        send("abe", "UPLOADED 1")
+        assert send("pat", "SHOW 1")[0] == "proposal 1 uploaded"
+        assert send("pat", "RUNNING") == scans(first + 10, MAX_LINES, "s")
+
+        server.terminate()
+        assert server.wait(timeout=20) == 0
+    finally:
+        server.kill()
+
+
+main()
