@@ -45,6 +45,13 @@ pub fn make(lists: Changeover, at: Time) -> Splice fails Obstacle {
     result.combined.steps.count(step => step.at >= lists.contact.start) <= lists.model.slots
   }
 
+  // **The switch.** The list has the running commands before it, and the replacement's from then
+  // on.
+  claim if succeeds {
+    (every step in lists.running.steps { step.at >= at or result.combined.steps.has(step) })
+      and every step in lists.replacement.steps { step.at < at or result.combined.steps.has(step) }
+  }
+
   // **Nothing unasked for.** The server adds only commands that the model marks as bridges.
   claim if succeeds {
     every step in result.combined.steps {
