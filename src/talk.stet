@@ -20,7 +20,7 @@ pub const options: listener.Options = listener.Options {
   request_read_timeout: 10m,
   shutdown_timeout: 4s,
   files_per_connection: 0,
-  memory_per_connection: 1 << 20,
+  memory_per_connection: 16 << 20,  // for the largest document and its reply
 }
 
 pub fn handle_connection(edit connection: listener.Connection, staff: Staff) {
