@@ -124,7 +124,6 @@ fn check_combined(lists: Changeover, steps: [Step]) {
     panic("the replacement isn't safe")
   }
 
-  proof every_state_ignores_recorder(model, lists.replacement.steps)
   for instrument, _ in model.first_states {
     if combined.status(model, instrument)?.state != intended.status(model, instrument)?.state {
       panic("the combined list leaves an instrument in the wrong state")
@@ -140,13 +139,4 @@ spec fn ends_alike(model: Model, steps: [Step], others: [Step]) -> Bool {
   every instrument, _ in model.first_states {
     craft.state_after(model, steps, instrument) == craft.state_after(model, others, instrument)
   }
-}
-
-proof fn every_state_ignores_recorder(model: Model, steps: [Step]) {
-  claim every instrument: Text {
-    craft.state_after(model.with_empty_recorder(), steps, instrument)
-      == craft.state_after(model, steps, instrument)
-  }
-
-  if not steps.is_empty() { every_state_ignores_recorder(model, steps[..steps.size - 1]) }
 }
