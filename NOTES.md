@@ -16,3 +16,19 @@ SPEC.md is a brief. Where it's silent, these are the answers that the program ta
 5. A combined list fits the onboard command slots.
 6. A list is released only after one person has reviewed it and another has approved it, and neither is its planner.
 7. Any edit cancels an approval.
+
+## Other rules that a user would notice
+- A replacement replaces everything. It has to be safe by itself, starting from the model's first states and an empty recorder, so it includes any power-on that it relies on, even one in the past. An instrument that it never mentions is bridged back to its first state.
+- A switch has to take over at least one of the replacement's commands.
+- MOMENTS lists the second after the contact and after each later command, and only the first of a run that has the same obstacle. PROPOSE takes any second that works.
+- Each instrument gets the fewest bridging commands that are in time, each as early as it can be, and all before the replacement's next command for it.
+- Commands in the same second run in the order that they're listed.
+- An observation is kept only if the same command is issued at the same time with the same name, so moving one counts as losing it. Whether it's ever played back isn't tracked.
+- Protection goes by name, and either timetable can give it. A waiver covers every loss of that name in one proposal.
+- LOAD records what's on board, so it needs no waiver. Its reply names each protected observation still to come that it leaves out or no longer protects.
+- SHOW and EXPORT list the commands from the start of the contact. The earlier ones stay in RUNNING until the next LOAD.
+- Waivers, reviews and approvals have to come before the contact begins, and an export by its end, by the server's clock.
+- Only one proposal can be approved at a time. Recording its upload removes its plan and cancels the other proposals, and SHOW keeps its report for good.
+- Sending a plan, a model or the contacts again counts as an edit, even if nothing in them has changed.
+- Plans outlive a LOAD, and are checked against the new model when they're next used.
+- A connection is closed after a failed LOGIN, a line or a document that's too long, or 30 minutes of silence.

@@ -1,2 +1,112 @@
 # Satellite Timetable Splice
 A TCP console that finds where a revised weather satellite timetable can take over from the running one without leaving an instrument in the wrong state.
+
+A planner submits a replacement list. The server follows both lists through a model of the satellite, and finds the moments after the next ground contact at which a switch is possible, adding bridging commands where they're needed. After a review and a separate approval, it releases the combined list and the observations lost.
+
+## Running it
+Build it with `stet build`. Then, in bash:
+
+```bash
+export TOKENS=pat:pat-example-token,rita:rita-example-token,abe:abe-example-token
+tmp/main --listen 127.0.0.1:7000 --operator rita --operator abe --data data &
+sleep 1
+
+# Signs in, and sends what's on standard input. Any line client, such as nc, will do as well.
+as() (
+  exec 3<> /dev/tcp/127.0.0.1/7000
+  { echo "LOGIN $1-example-token"; cat; echo QUIT; } >&3
+  cat <&3
+)
+
+as rita < example/mission.txt
+as pat < example/storm.txt
+as pat <<< 'MOMENTS storm'
+as pat <<< 'PROPOSE storm 2099-03-01T10:20:01Z'
+as rita <<< 'SHOW 1'
+as rita <<< 'WAIVE 1 calibration it can wait a day'
+as rita <<< 'REVIEW 1'
+as abe <<< 'APPROVE 1'
+as abe <<< 'EXPORT 1'
+kill $!
+```
+
+MOMENTS and SHOW print, in part:
+
+    switch 2099-03-01T10:20:01Z bridging 2 slots 9 lost 2 protected 1
+    blocked 2099-03-01T10:30:01Z imager can't go from standby to zoomed in time
+    switch 2099-03-01T11:30:01Z bridging 2 slots 9 lost 2 protected 0
+
+    running 2099-03-01T10:20:00Z sounder power_on
+    bridge 2099-03-01T10:20:01Z imager zoom_in
+    bridge 2099-03-01T10:20:01Z sounder power_off
+    replacement 2099-03-01T10:35:00Z imager close_up storm-1
+    dropped 2099-03-01T11:30:00Z sounder calibrate calibration protected
+
+For real use, give each person one random token. The connection isn't encrypted, so keep it on loopback or in a tunnel.
+
+## The console
+A connection begins with `LOGIN token`. A request is one line, and those marked `…` are followed by a document and then `END`. A reply is any number of lines and then `OK`, or else one line of `ERR code message`. A change is on disk before its `OK`. After `ERR uncertain` or no reply, look before you send it again.
+
+| Who | Request | What it does |
+|-|-|-|
+| Operator | `CONTACTS …` | Sets the ground contacts, as lines of `START END` |
+| Operator | `LOAD …` | Sets the model and the running timetable |
+| Anyone | `SUBMIT plan …` | Adds a replacement timetable, or replaces one's own |
+| Anyone | `MOMENTS plan` | Lists the moments for a switch with their costs, and why others are blocked |
+| Its planner | `PROPOSE plan TIME` | Makes a numbered proposal for a switch at that time |
+| Anyone | `SHOW n` | Shows its combined list, losses and signatures |
+| Operator | `WAIVE n observation reason` | Accepts the loss of a protected observation |
+| Operator | `REVIEW n`, `APPROVE n` | Signs it. The planner, the reviewer and the approver are three people |
+| Anyone | `EXPORT n` | Gives the approved list and the observations lost |
+| Operator | `UPLOADED n` | Records that it's on board, and makes it the running timetable |
+| Operator | `CANCEL n` | Drops a proposal, or records that it never went up |
+| Its planner or an operator | `DISCARD plan` | Removes a plan |
+| Anyone | `STATUS`, `RUNNING`, `PLAN plan`, `HELP`, `QUIT` | |
+
+A switch at a time keeps the running commands before it, and takes the replacement's from then on. An observation is `dropped` if it's the running timetable's and won't be made, and `missed` if it's the replacement's.
+
+An edit to a plan or its switch time cancels its proposal, and `LOAD` or `CONTACTS` cancels them all. Once an approved list's contact has begun, it may be on board, so those edits are refused until an operator sends `UPLOADED` or `CANCEL`. Export the list during its contact, when no edit can follow.
+
+### Models and timetables
+`LOAD` takes all of these lines, and `SUBMIT` takes the last two kinds. Times are RFC 3339 in whole seconds, lengths are in seconds, and `#` starts a comment.
+
+| Line | Meaning |
+|-|-|
+| `slots N` | How many commands the satellite can hold |
+| `recorder N`, `recorder N used N` | The recorder's size, and what it holds at first |
+| `instrument NAME STATE` | An instrument, and its state before a timetable's first command |
+| `command INSTRUMENT NAME FROM TO` | A command, and the states before and after it. Its options are below |
+| `TIME INSTRUMENT COMMAND` | A timed command. One that records is followed by its observation's name |
+| `protect NAME` | Protects the observations of that name |
+
+| Option | Meaning |
+|-|-|
+| `warm-up N` | The instrument has to have been in FROM for this long, since the end of the command that put it there |
+| `lasts N` | The instrument takes no other command for this long. It's 1 by default, and required with `records` |
+| `records N`, `frees N` | Takes or frees recorder space as the command is issued. Put `frees` on the command that ends a long playback |
+| `bridge` | The server may add this command by itself. It can't record or free |
+
+A document can have 10,000 lines of 512 bytes. A model can have 10,000 slots, 32 instruments and 500 commands, and each person can have 20 plans.
+
+## What's proved, and what isn't
+**Proved,** of the two timetables, the model and the contact that a combined list is built from:
+- Until the contact has ended, the combined list is exactly the running one.
+- It has the running commands before the switch, the replacement's from then on, and nothing else but commands that the model marks as bridges.
+- Every observation in either timetable is in it or is reported as lost. One that either timetable protects stays protected, or its loss is marked as protected.
+
+**Proved** of timetables and proposals:
+- A timetable passes the safety check exactly when it's in order, and each command has its state, its waits and its recorder space.
+- A proposal can't be reviewed until someone other than its planner has waived each protected loss.
+- It's released only with an approval, which follows a review, by two different people who aren't its planner.
+- No request can change a plan, the model, the running timetable or the contacts, and keep a proposal that was made from them. A different list always gets a new number, and starts with no signatures. This assumes that the store library works.
+
+**Checked on every call,** because the search isn't proved: each combined list passes that safety check, leaves each instrument in the state that the replacement would, and fits the slots. If one didn't, the request would fail and save nothing. The store also refuses a second approved proposal.
+
+**Only tested:**
+- That the search misses no moment, uses the fewest bridging commands and gives the right counts in MOMENTS. It's compared with a brute-force search on random small satellites.
+- Reading requests and documents, writing replies, and that each request passes the right plan, contact, time and person to the proved code.
+- Signing in, who may do what, recording an upload, and holding edits back during its contact.
+- Races, crashes and full disks, in simulation, and the largest documents, on the built server.
+
+## Where things are
+In src/, craft.stet follows a timetable, bridge.stet and handover.stet search for a switch, and splice.stet builds the combined list. proposal.stet has the rules for signing, state.stet has the saved data, and talk.stet handles a connection. NOTES.md has the open questions.
