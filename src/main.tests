@@ -405,6 +405,49 @@ test "an approval that races with an edit doesn't survive it" {
   })
 }
 
+// ## A plan's own protections
+
+// Pat protects two close-ups, and the switch comes too late for the first.
+fn with_protected_close_ups(scenario: fn()) {
+  with_storm_plan(() => {
+    expect send("pat", storm.replace("END", "protect storm-1\nprotect storm-3\nEND")) == "OK"
+    restart_after_power_loss()
+    expect send("pat", "PROPOSE storm 2027-03-01T11:30:01Z") == "proposal 1\nOK"
+    scenario()
+  })
+}
+
+fn waive_and_approve_close_ups() {
+  expect send("rita", "WAIVE 1 storm-1 it's too late for that one") == "OK"
+  expect send("rita", "REVIEW 1") == "OK"
+  expect send("abe", "APPROVE 1") == "OK"
+}
+
+test "an observation that the planner protects isn't lost without a waiver" {
+  with_protected_close_ups(() => {
+    expect send("quinn", "PLAN storm").ends_with("\nprotect storm-1\nprotect storm-3\nOK")
+    expect send("quinn", "MOMENTS storm")
+      .contains("switch 2027-03-01T11:30:01Z bridging 2 slots 9 lost 2 protected 1\n")
+    expect send("rita", "REVIEW 1") == "ERR protected the loss of storm-1 needs a waiver"
+    waive_and_approve_close_ups()
+  })
+}
+
+test "after an upload, what either timetable protected is protected from the next plan" {
+  with_protected_close_ups(() => {
+    waive_and_approve_close_ups()
+    move_clock(65m)
+    expect send("olga", "UPLOADED 1") == "OK"
+    restart_after_power_loss()
+    expect send("pat", "RUNNING").ends_with("\nprotect calibration\nprotect storm-3\nOK")
+
+    expect send("olga", "CONTACTS\n2027-03-01T11:40:00Z 2027-03-01T11:45:00Z\nEND") == "OK"
+    expect send("quinn", "SUBMIT calm\n2027-03-01T13:00:00Z radio playback\nEND") == "OK"
+    expect send("quinn", "PROPOSE calm 2027-03-01T11:50:00Z") == "proposal 2\nOK"
+    expect send("rita", "REVIEW 2") == "ERR protected the loss of storm-3 needs a waiver"
+  })
+}
+
 // ## The upload
 
 test "an uploaded list becomes the running timetable, and its report is kept" {

@@ -9,6 +9,10 @@ import ./timetable { Timetable }
 pub data Mission { model: Model, running: Timetable }
 
 pub fn parse(text: Str) -> Mission {
+  claim if succeeds {
+    timetable.protects_as_asked(document.lines(text), result.running.protected)
+  }
+
   lines = document.lines(text)
   model = model_text.parse(lines.filter(line => model_text.is_model_line(line)))
   running = timetable.parse(model, lines.filter(line => not model_text.is_model_line(line)))
@@ -16,6 +20,10 @@ pub fn parse(text: Str) -> Mission {
 }
 
 pub fn Mission.parse_replacement(self, text: Str) -> Timetable {
+  claim if succeeds {
+    timetable.protects_as_asked(document.lines(text), result.protected)
+  }
+
   replacement = timetable.parse(@model.with_empty_recorder(), document.lines(text))
   if replacement.steps.is_empty() { fail Refusal(:invalid, "the replacement has no commands") }
   replacement

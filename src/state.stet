@@ -120,6 +120,15 @@ fn Plan.check_planner(self, user: User) {
 
 // Adds a plan, or replaces it.
 pub fn State.submit(edit self, user: User, name: Str, document: Str, now: Time) {
+  // **Saved plans.** What's saved is every line of the timetable that was read, protections too.
+  // That those lines read back as the same timetable is only tested.
+  claim if succeeds {
+    @missions.row(mission_key) is some(mission)
+      and @plans.row(name) is some(plan)
+      and plan.planner == user.name
+      and plan.text == mission.parse_replacement(document).lines().join("\n")
+  }
+
   if @plans.get(name) is some(plan) {
     plan.check_planner(user)
   } else if @plans.all().filter(row => row.value().planner == user.name).size >= max_plans_each {

@@ -12,12 +12,19 @@ pub fn Timetable.protects(self, step: Step) -> Bool {
 
 // These lines can be read back by `parse`.
 pub fn Timetable.lines(self) -> List<Text> {
+  claim result.size == @steps.size + @protected.size
+  claim every index, step in @steps { result[index] == step.text() }
+  claim every name in @protected { result.has("protect {name}") }
+
   @steps.map(step => step.text()) + @protected.map(name => "protect {name}")
 }
 
 // Refuses a timetable that the satellite couldn't carry out.
 pub fn parse(model: Model, lines: [Line]) -> Timetable {
   claim if succeeds { craft.is_safe(model, result.steps) }
+
+  // **Protection.** An observation is protected exactly when a line says so.
+  claim if succeeds { protects_as_asked(lines, result.protected) }
 
   step_lines = lines.filter(line => line.words[0] != "protect")
   steps = step_lines.map(line => parse_step(model, line))
@@ -26,6 +33,12 @@ pub fn parse(model: Model, lines: [Line]) -> Timetable {
   }
 
   Timetable { steps, protected: parse_protected(steps, lines) }
+}
+
+pub spec fn protects_as_asked(lines: [Line], protected: Set<Text>) -> Bool {
+  every name: Text {
+    protected.has(name) == any line in lines { line.words is ["protect", word] and word == name }
+  }
 }
 
 fn parse_step(model: Model, line: Line) -> Step {
@@ -43,9 +56,13 @@ fn parse_step(model: Model, line: Line) -> Step {
 }
 
 fn parse_protected(steps: [Step], lines: [Line]) -> Set<Text> {
+  claim if succeeds { protects_as_asked(lines, result) }
+
   observations = Set.of(steps.filter_map(step => step.observation))
   var protected = Set<Text>()
-  for line in lines {
+  for index, line in lines {
+    invariant protects_as_asked(lines[..index], protected)
+
     if line.words[0] != "protect" { continue }
     [_, word] = line.words else fail line.invalid("expected protect NAME")
     name = line.name(word)

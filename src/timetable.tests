@@ -1,5 +1,6 @@
 import ./refusal { Refusal }
-import ./sample { picture, power_on, satellite, step }
+import ./sample { picture, playback, power_on, satellite, step }
+import ./times { Time }
 
 const sample_text = """
   protect dawn
@@ -12,6 +13,23 @@ test "a timetable has steps and protected observations" {
   timetable = parse(satellite, document.lines(sample_text))
   expect timetable.steps == [step(0, power_on), picture(120, "dawn"), picture(180, "noon")]
   expect timetable.steps.map(step => timetable.protects(step)) == [false, true, false]
+}
+
+// Some of these are also words of a document or a reply.
+const names: List<Text> = ["dawn", "Dawn", "protect", "protected", "END", "1.000", "x".repeat(40)]
+
+// A plan is saved as these lines, so whatever they lose is lost from the plan.
+test "a timetable reads back as it was written" (first: Time, pictures: List<(u8, Bool)>) {
+  var at = min(first, times.last_time - 200 * (pictures.size + 1))
+  var written = Timetable { steps: [step(at, power_on)] }
+  for (choice, is_protected) in pictures {
+    at += 200
+    name = names[choice % names.size]
+    written.steps += [picture(at, name), step(at, playback)]
+    if is_protected { written.protected.add(name) }
+  }
+
+  expect parse(satellite, document.lines(written.lines().join("\n"))) == written
 }
 
 test "a wrong line is refused with its number" {
