@@ -7,6 +7,14 @@ import ./times { Time }
 
 // Returns the reply, which names any proposals that the change has canceled.
 pub fn run(edit state: State, user: User, change: Change, now: Time) -> Text {
+  // **EXPORT** gives only an approved list, with each of its commands and each loss.
+  claim if succeeds and change is :export(number) {
+    proposal = (old state).proposal(number).1
+    proposal.approver is not none
+      and reports.tells_losses(result, proposal.splice.lost)
+      and every step in proposal.release(now) { result.contains("command {step.text()}\n") }
+  }
+
   before = state.proposal_numbers()
   lines = apply(edit state, user, change, now)
   canceled = before.filter(number => state.was_canceled(number))

@@ -433,6 +433,28 @@ test "an observation that the planner protects isn't lost without a waiver" {
   })
 }
 
+test "every report lists the replacement's missed observations, protected or not" {
+  with_protected_close_ups(() => {
+    missed: List<Text> = [
+      "missed 2027-03-01T10:35:00Z imager close_up storm-1 protected",
+      "missed 2027-03-01T11:00:00Z imager close_up storm-2",
+    ]
+    expect losses_in(send("quinn", "SHOW 1")) == missed
+
+    waive_and_approve_close_ups()
+    expect losses_in(send("quinn", "EXPORT 1")) == missed
+
+    move_clock(65m)
+    expect send("olga", "UPLOADED 1") == "OK"
+    expect losses_in(send("quinn", "SHOW 1")) == missed
+  })
+}
+
+fn losses_in(reply: Str) -> List<Text> {
+  losses = reply.lines().filter(line => line.cut(' ').0 is "dropped" | "missed")
+  losses.map(line => copy line)
+}
+
 test "after an upload, what either timetable protected is protected from the next plan" {
   with_protected_close_ups(() => {
     waive_and_approve_close_ups()

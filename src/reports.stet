@@ -8,7 +8,11 @@ import ./splice { Splice }
 import ./times { Time }
 
 // A reply is any number of lines, and then one that begins with OK.
-pub fn reply(lines: [Text]) -> Text { (lines + ["OK"]).join("\n") }
+pub fn reply(lines: [Text]) -> Text {
+  claim every line in lines { result.contains("{line}\n") }
+
+  (lines + ["OK"]).join("\n")
+}
 
 pub fn survey(contact: Contact, candidates: [Candidate]) -> List<Text> {
   var lines: List<Text> = ["contact {contact.text()}"]
@@ -25,6 +29,14 @@ pub fn survey(contact: Contact, candidates: [Candidate]) -> List<Text> {
 }
 
 pub fn proposal(plan: Str, proposal: Proposal, stage: Str, model: Model) -> List<Text> {
+  claim lists_losses(result, proposal.splice.lost)
+  claim every step in proposal.splice.combined.steps {
+    step.at < proposal.splice.contact.start
+      or result.has("running {step.text()}")
+      or result.has("bridge {step.text()}")
+      or result.has("replacement {step.text()}")
+  }
+
   splice = proposal.splice
   heading: List<Text> = [
     "proposal {proposal.number} {stage}",
@@ -37,12 +49,44 @@ pub fn proposal(plan: Str, proposal: Proposal, stage: Str, model: Model) -> List
 }
 
 pub fn export(proposal: Proposal, now: Time) -> List<Text> {
+  claim succeeds == (proposal.approver is not none and now <= proposal.splice.contact.end)
+  claim if succeeds { lists_losses(result, proposal.splice.lost) }
+
+  // **The exported list.** The contact's line is followed by each released command, in order.
+  claim if succeeds {
+    every index, step in proposal.release(now) { result.get(index + 1) == "command {step.text()}" }
+  }
+
   heading: List<Text> = ["contact {proposal.splice.contact.text()}"]
   commands = proposal.release(now).map(step => "command {step.text()}")
   heading + commands + losses_and_signatures(proposal)
 }
 
+// **Reported losses.** Each loss has a line, whatever its kind, which says if it was protected.
+pub spec fn lists_losses(lines: [Text], lost: [Loss]) -> Bool {
+  every loss in lost {
+    if loss.is_protected {
+      lines.has("{loss.kind} {loss.step.text()} protected")
+    } else {
+      lines.has("{loss.kind} {loss.step.text()}")
+    }
+  }
+}
+
+// The same, of a whole reply.
+pub spec fn tells_losses(reply: Str, lost: [Loss]) -> Bool {
+  every loss in lost {
+    if loss.is_protected {
+      reply.contains("{loss.kind} {loss.step.text()} protected\n")
+    } else {
+      reply.contains("{loss.kind} {loss.step.text()}\n")
+    }
+  }
+}
+
 fn losses_and_signatures(proposal: Proposal) -> List<Text> {
+  claim lists_losses(result, proposal.splice.lost)
+
   var lines = proposal.splice.lost.map(loss => loss_line(loss))
   for name, waiver in proposal.waivers { lines.push("waiver {name} {waiver.by} {waiver.reason}") }
   if proposal.reviewer is some(name) { lines.push("reviewer {name}") }

@@ -75,6 +75,11 @@ pub fn make(lists: Changeover, at: Time) -> Splice fails Obstacle {
     }
   }
 
+  // Nothing else is reported, and each loss is put down to the timetable that had it.
+  claim if succeeds {
+    every loss in result.lost { losses.is_lost(lists, result.combined.steps, loss) }
+  }
+
   var sweep = Sweep(lists)
   bridging = sweep.switch_at(at).bridging
   steps = combine(lists, at, bridging)

@@ -168,6 +168,10 @@ pub fn State.was_canceled(self, number: Int) -> Bool {
 
 // Returns it with the name of its plan.
 pub fn State.proposal(self, number: Int) -> (Text, Proposal) {
+  claim if succeeds {
+    result.1.number == number and identical(@proposals.row(result.0), some(result.1))
+  }
+
   if @proposals.find(it => it.number, number) is some(found) { return found }
   if @uploads.has(number) { fail Refusal(:stage, "it has been uploaded") }
   if @was_canceled(number) { fail Refusal(:canceled, "proposal {number} was canceled") }
