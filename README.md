@@ -109,4 +109,4 @@ A document can have 10,000 lines of 512 bytes. A model can have 10,000 slots, 32
 - Races, crashes and full disks, in simulation, and the largest documents, on the built server.
 
 ## Where things are
-In src/, craft.stet follows a timetable, bridge.stet and handover.stet search for a switch, and splice.stet builds the combined list. proposal.stet has the rules for signing, state.stet has the saved data, and talk.stet handles a connection. NOTES.md has the open questions.
+In src/, craft.stet follows a timetable, bridge.stet and handover.stet search for a switch, and splice.stet builds the combined list. proposal.stet has the rules for signing, state.stet has the saved data, state_rules.stet has the rules for changing it, and talk.stet handles a connection. NOTES.md has the open questions.
