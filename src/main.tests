@@ -297,6 +297,19 @@ test "any edit cancels a proposal" {
   })
 }
 
+test "a canceled proposal's number is never given again" {
+  with_storm_plan(() => {
+    expect send("pat", propose) == "proposal 1\nOK"
+    expect send("pat", propose) == "canceled 1\nproposal 2\nOK"
+    expect send("olga", each("CANCEL 2", routine, schedule)) == "canceled 2\nOK"
+    restart_after_power_loss()
+    expect send("pat", propose) == "proposal 3\nOK"
+    for number in [1, 2] {
+      expect send("rita", "REVIEW {number}") == "ERR canceled proposal {number} was canceled"
+    }
+  })
+}
+
 // ## Review and approval
 
 const signatures = """

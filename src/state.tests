@@ -35,12 +35,27 @@ test "a proposal can't outlive an edit to what it was made from" {
   })
 }
 
-test "a different list can't reuse a number, or arrive already reviewed" {
-  expect is_allowed(state => state.proposals.put("storm", proposal_at(2, 1001)))
-  expect not is_allowed(state => state.proposals.put("storm", proposal_at(each(0, 1), 1001)))
-  expect not is_allowed(state => {
-    var proposal = proposal_at(2, 1001)
-    proposal.review(User { name: "rita", is_operator: true }.as_operator(), 0)
+// Replaces the proposal, and sets the last number.
+fn is_allowed_proposal(proposal: Proposal, last_number: Int) -> Bool {
+  is_allowed(state => {
     state.proposals.put("storm", proposal)
+    state.last_number = last_number
+  })
+}
+
+test "a different list can't reuse a number, or arrive already reviewed" {
+  expect is_allowed_proposal(proposal_at(2, 1001), 2)
+  expect not is_allowed_proposal(proposal_at(each(0, 1), 1001), each(1, 2))
+
+  var reviewed = proposal_at(2, 1001)
+  reviewed.review(User { name: "rita", is_operator: true }.as_operator(), 0)
+  expect not is_allowed_proposal(reviewed, 2)
+}
+
+test "the last number can't fall behind one that has been given" {
+  expect not is_allowed_proposal(proposal_at(2, 1001), 1)
+  expect not is_allowed(state => {
+    state.proposals.clear()
+    state.last_number = 0
   })
 }

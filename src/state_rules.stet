@@ -23,11 +23,18 @@ pub State is saved_state.Stored {
       is_same_list =
         earlier is some(it) and it.number == proposal.number and it.splice == proposal.splice
       is_unsigned = proposal.reviewer is none and proposal.waivers.is_empty()
-      is_same_list or (proposal.number > before.last_number and is_unsigned)
+      is_new_number = before.last_number < proposal.number <= after.last_number
+      is_same_list or (is_new_number and is_unsigned)
     })
 
     kept_edits_are_new =
       tx.keeps_rule("a different list has a new number, and no signatures", edits_are_new)
     proved require kept_edits_are_new
+
+    // With the rule above, this keeps `last_number` at or over every number that was ever given,
+    // so a new one can't be that of a canceled or an uploaded proposal.
+    kept_numbers_rise =
+      tx.keeps_rule("the last number never goes down", after.last_number >= before.last_number)
+    proved require kept_numbers_rise
   }
 }
