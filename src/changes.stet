@@ -1,12 +1,24 @@
 // The requests that write. Each edits a draft of the State, which is discarded if it's refused.
+import server/rules
 import ./protocol { Change }
 import ./reports
 import ./staff { User }
-import ./state { State }
+import ./state { State, database }
 import ./times { Time }
 
+// This is the only way to write (see main.stet), so the claims on `run` hold of all that's saved.
+pub fn save(user: User, change: Change) -> Text {
+  database.change(
+    rules.no_caller(),
+    (state, tx) => run(edit state, user, change, times.of_moment(tx.now)),
+  )
+}
+
 // Returns the reply, which names any proposals that the change has canceled.
-pub fn run(edit state: State, user: User, change: Change, now: Time) -> Text {
+fn run(edit state: State, user: User, change: Change, now: Time) -> Text {
+  // **Current proposals.** Each was made from the plan, the mission and a contact as now saved.
+  claim if succeeds and (old state).has_current_proposals() { state.has_current_proposals() }
+
   // **EXPORT** gives only an approved list, with each of its commands and each loss.
   claim if succeeds and change is :export(number) {
     proposal = (old state).proposal(number).1

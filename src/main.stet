@@ -9,9 +9,12 @@ import tasks
 import server/config
 import server/listener
 import server/saved_state
+import ./changes
 import ./staff { Staff }
 import ./state { database }
 import ./talk
+
+claim never uses saved_state.Database.change except [changes.save]
 
 data Options is cli.Cli {
   listen: net.Address,   // where clients connect

@@ -297,6 +297,36 @@ test "any edit cancels a proposal" {
   })
 }
 
+test "a proposal is made from the latest plan and mission, for the next contact" {
+  with_storm_plan(() => {
+    expect send("olga", schedule.replace("T16", "T11")) == "OK"
+    expect send("pat", propose) == "proposal 1\nOK"
+    expect send("olga", routine.replace("slots 12", "slots 11").replace("11:30", "11:45"))
+      == "canceled 1\nno-longer-protected 2027-03-01T11:30:00Z sounder calibrate calibration\nOK"
+    expect send("pat", storm.replace("storm-3", "storm-4")) == "OK"
+
+    move_clock(1h)
+    expect send("pat", propose) == "ERR blocked the upload hasn't ended"
+    expect send("pat", "PROPOSE storm 2027-03-01T11:10:01Z") == "proposal 2\nOK"
+    expect send("rita", "SHOW 2") == """
+      proposal 2 proposed
+      plan storm pat
+      contact 2027-03-01T11:00:00Z 2027-03-01T11:10:00Z
+      switch 2027-03-01T11:10:01Z
+      slots 5 of 11
+      bridge 2027-03-01T11:10:01Z imager zoom_in
+      bridge 2027-03-01T11:10:01Z sounder power_off
+      replacement 2027-03-01T12:00:00Z imager close_up storm-4
+      replacement 2027-03-01T12:10:00Z imager zoom_out
+      replacement 2027-03-01T12:30:00Z imager full_disk disk-1230
+      dropped 2027-03-01T11:45:00Z sounder calibrate calibration protected
+      missed 2027-03-01T10:35:00Z imager close_up storm-1
+      missed 2027-03-01T11:00:00Z imager close_up storm-2
+      OK
+      """
+  })
+}
+
 test "a canceled proposal's number is never given again" {
   with_storm_plan(() => {
     expect send("pat", propose) == "proposal 1\nOK"

@@ -10,7 +10,7 @@ import ./model { Step }
 import ./proposal { Proposal }
 import ./refusal { Refusal }
 import ./reports
-import ./splice
+import ./splice { Splice }
 import ./staff { Operator, User }
 import ./times { Time }
 
@@ -57,10 +57,14 @@ pub const database = saved_state.Database<State>.new()
 // ## The mission
 
 pub fn State.next_contact(self, now: Time) -> Contact? {
+  claim if result is some(contact) { @is_next_contact(contact, now) }
+
   contacts.next(@contacts.all().values(), now)
 }
 
 pub fn State.set_contacts(edit self, _by: Operator, schedule: [Contact], now: Time) {
+  claim if succeeds and old @has_current_proposals() { @has_current_proposals() }
+
   @cancel_every_proposal(now)
   @contacts.clear()
   for contact in schedule { @contacts.put(contact.start, contact) }
@@ -72,6 +76,8 @@ pub fn State.mission(self) -> Mission {
 
 // Returns the protected observations that the new mission drops.
 pub fn State.load(edit self, _by: Operator, mission: Mission, now: Time) -> List<Step> {
+  claim if succeeds and old @has_current_proposals() { @has_current_proposals() }
+
   @cancel_every_proposal(now)
   previous = @missions.get(mission_key)
   @missions.put(mission_key, mission)
@@ -91,6 +97,8 @@ fn Plan.check_planner(self, user: User) {
 
 // Adds a plan, or replaces it.
 pub fn State.submit(edit self, user: User, name: Str, document: Str, now: Time) {
+  claim if succeeds and old @has_current_proposals() { @has_current_proposals() }
+
   // **Saved plans.** What's saved is every line of the timetable that was read, protections too.
   // That those lines read back as the same timetable is only tested.
   claim if succeeds {
@@ -112,6 +120,8 @@ pub fn State.submit(edit self, user: User, name: Str, document: Str, now: Time) 
 }
 
 pub fn State.discard(edit self, user: User, name: Str, now: Time) {
+  claim if succeeds and old @has_current_proposals() { @has_current_proposals() }
+
   plan = @plan(name)
   if not user.is_operator { plan.check_planner(user) }
   @cancel_proposal_for(name, now)
@@ -151,6 +161,15 @@ pub fn State.proposal(self, number: Int) -> (Text, Proposal) {
 
 // Returns the new proposal's number.
 pub fn State.propose(edit self, user: User, name: Str, at: Time, now: Time) -> Int {
+  claim if succeeds and old @has_current_proposals() { @has_current_proposals() }
+
+  claim if succeeds {
+    @proposals.row(name) is some(proposal)
+      and proposal.number == result
+      and proposal.planner == user.name
+      and proposal.splice.at == at
+  }
+
   @plan(name).check_planner(user)
   spliced = splice.make(@changeover(name, now), at) catch Obstacle(obstacle) {
     fail Refusal(:blocked, obstacle.text())
@@ -163,6 +182,8 @@ pub fn State.propose(edit self, user: User, name: Str, at: Time, now: Time) -> I
 }
 
 pub fn State.cancel(edit self, _by: Operator, number: Int) {
+  claim if succeeds and old @has_current_proposals() { @has_current_proposals() }
+
   (plan, _) = @proposal(number)
   @proposals.remove(plan)
 }
@@ -180,16 +201,22 @@ fn State.cancel_every_proposal(edit self, now: Time) {
 // ## Review and approval
 
 pub fn State.waive(edit self, by: Operator, number: Int, observation: Str, reason: Str, now: Time) {
+  claim if succeeds and old @has_current_proposals() { @has_current_proposals() }
+
   (plan, _) = @proposal(number)
   _ = @proposals.update(plan, proposal => proposal.waive(by, observation, reason, now))
 }
 
 pub fn State.review(edit self, by: Operator, number: Int, now: Time) {
+  claim if succeeds and old @has_current_proposals() { @has_current_proposals() }
+
   (plan, _) = @proposal(number)
   _ = @proposals.update(plan, proposal => proposal.review(by, now))
 }
 
 pub fn State.approve(edit self, by: Operator, number: Int, now: Time) {
+  claim if succeeds and old @has_current_proposals() { @has_current_proposals() }
+
   (plan, _) = @proposal(number)
   if @approved() is some(other) and other.number != number {
     fail Refusal(:conflict, "proposal {other.number} is approved, so upload or cancel it first")
@@ -200,6 +227,8 @@ pub fn State.approve(edit self, by: Operator, number: Int, now: Time) {
 
 // Makes an approved list the running timetable, which the other proposals didn't start from.
 pub fn State.confirm_upload(edit self, by: Operator, number: Int, now: Time) {
+  claim if succeeds and old @has_current_proposals() { @has_current_proposals() }
+
   (plan, proposal) = @proposal(number)
   if proposal.stage(now) is not :uplinking {
     fail Refusal(:stage, "only an approved list whose contact has begun can have been uploaded")

@@ -36,5 +36,59 @@ pub State is saved_state.Stored {
     kept_numbers_rise =
       tx.keeps_rule("the last number never goes down", after.last_number >= before.last_number)
     proved require kept_numbers_rise
+
+    // This is only proved, since it would have to read every contact again.
+    if not tx.skips_proof {
+      proved require new_lists_are_for_next_contact(before, after, times.of_moment(tx.now))
+    }
+  }
+}
+
+// ## What a proposal was made from
+
+// Each saved proposal has its plan's planner, and the list that `splice.make` builds from that
+// plan, the mission and one of the contacts, as they're saved now.
+// `changes.run` claims to keep this true. A rule above can't, since it may not call the parser.
+pub spec fn State.has_current_proposals(self) -> Bool {
+  every name: Text {
+    if @proposals.row(name) is some(proposal) {
+      @plans.row(name) is some(plan)
+        and proposal.planner == plan.planner
+        and @missions.row(mission_key) is some(mission)
+        and made_from(mission, plan, proposal.splice.contact, proposal.splice.at) is some(made)
+        and identical(made, proposal.splice)
+        and @has_contact(proposal.splice.contact)
+    }
+  }
+}
+
+pub proof fn new_state_has_current_proposals() { claim State {}.has_current_proposals() }
+
+// Only claims call this. It's ordinary code, so that they needn't prove that the search returns.
+fn made_from(mission: Mission, plan: Plan, contact: Contact, at: Time) -> Splice? {
+  replacement = mission.parse_replacement(plan.text) catch _ { return none }
+  lists = Changeover { model: mission.model, running: mission.running, replacement, contact }
+  splice.make(lists, at) catch _ { return none }
+}
+
+spec fn State.has_contact(self, contact: Contact) -> Bool {
+  any start: Int { @contacts.row(start) == some(contact) }
+}
+
+// **The next contact.** A list is made for the first saved contact that hasn't begun.
+spec fn new_lists_are_for_next_contact(before: State, after: State, now: Time) -> Bool {
+  every name: Text {
+    if after.proposals.row(name) is some(proposal) {
+      is_same_list = before.proposals.row(name) is some(earlier)
+        and earlier.number == proposal.number
+        and earlier.splice == proposal.splice
+      is_same_list or after.is_next_contact(proposal.splice.contact, now)
+    }
+  }
+}
+
+spec fn State.is_next_contact(self, contact: Contact, now: Time) -> Bool {
+  @has_contact(contact) and now < contact.start and every start: Int {
+    if @contacts.row(start) is some(other) { other.start <= now or contact.start <= other.start }
   }
 }

@@ -3,7 +3,6 @@ import cores
 import error
 import net
 import server/listener
-import server/rules
 import ./changes
 import ./protocol
 import ./queries
@@ -76,10 +75,7 @@ fn respond(user: User, line: Str, document: Str) -> Text {
       // A long survey mustn't hold up the other connections.
       cores.compute(() => queries.run(state, query, now)) else "ERR busy try again later"
     }
-    :change(change) => database.change(
-      rules.no_caller(),
-      (state, tx) => changes.run(edit state, user, change, times.of_moment(tx.now)),
-    )
+    :change(change) => changes.save(user, change)
   }
 }
 
