@@ -19,6 +19,27 @@ fn run(edit state: State, user: User, change: Change, now: Time) -> Text {
   // **Current proposals.** Each was made from the plan, the mission and a contact as now saved.
   claim if succeeds and (old state).has_current_proposals() { state.has_current_proposals() }
 
+  // **On board.** Once an approved list's contact has begun, it stays as it is until it's named by
+  // UPLOADED or CANCEL.
+  claim if succeeds and (old state).has_one_approval_at_most() {
+    every plan: Text {
+      if (old state).list_in_uplink(plan, now) is some(held) {
+        identical(state.proposals.row(plan), some(held))
+          or (change is :uploaded(number) | :cancel(number) and number == held.number)
+      }
+    }
+  }
+
+  // **The running timetable** is the one that was loaded, or exactly the approved list that was
+  // uploaded. Nothing else changes it, or the model.
+  claim if succeeds {
+    match change {
+      :load(mission) => identical(state.saved_mission(), some(mission))
+      :uploaded(number) => state.has_uploaded(old state, number, now)
+      else => identical(state.saved_mission(), (old state).saved_mission())
+    }
+  }
+
   // **EXPORT** gives only an approved list, with each of its commands and each loss.
   claim if succeeds and change is :export(number) {
     proposal = (old state).proposal(number).1

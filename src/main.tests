@@ -555,6 +555,34 @@ test "nor can the plan be proposed for the contact after" {
   })
 }
 
+test "a list that may be on board outlasts its contact, a restart and work on other plans" {
+  with_approval(() => {
+    add_reviewed_rival()
+    move_clock(each(71m, 24h * 365))
+    restart_after_power_loss()
+    expect send("olga", "CANCEL 2") == "canceled 2\nOK"
+    expect send("quinn", "DISCARD rival") == "OK"
+    expect send("olga", each(routine, schedule, "DISCARD storm")).starts_with("ERR uplinking")
+    expect send("olga", "SHOW 1") == "proposal 1 uplinking\n{report}\n{signatures}\nOK"
+    expect send("olga", "UPLOADED 1") == "OK"
+  })
+}
+
+test "of an UPLOADED and a CANCEL that are sent at once, just one takes effect" {
+  with_approval(() => {
+    move_clock(65m)
+    replies = simulate(
+      only: [],
+      () => tasks.all(() => send("olga", "UPLOADED 1"), () => send("abe", "CANCEL 1")),
+    )
+    if send("pat", "RUNNING").contains("storm-1") {
+      expect replies == ("OK", "ERR stage it has been uploaded")
+    } else {
+      expect replies == ("ERR canceled proposal 1 was canceled", "canceled 1\nOK")
+    }
+  })
+}
+
 test "an export sees an edit that's still being saved" {
   with_approval(() => {
     set_disk_fault(:slow(2s))

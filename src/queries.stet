@@ -11,6 +11,10 @@ pub fn run(state: State, query: Query, now: Time) -> Text {
     reports.tells_losses(result, state.proposal(number).1.splice.lost)
   }
 
+  claim if succeeds and query is :show(number) and state.uploads.row(number) is some(upload) {
+    every line in upload.report { result.contains("{line}\n") }
+  }
+
   reports.reply(match query {
     :help => [protocol.help]
     :status => status(state, now)

@@ -63,6 +63,7 @@ pub fn State.next_contact(self, now: Time) -> Contact? {
 }
 
 pub fn State.set_contacts(edit self, _by: Operator, schedule: [Contact], now: Time) {
+  claim if succeeds { @keeps_uplink(old self, now) }
   claim if succeeds and old @has_current_proposals() { @has_current_proposals() }
 
   @cancel_every_proposal(now)
@@ -76,6 +77,7 @@ pub fn State.mission(self) -> Mission {
 
 // Returns the protected observations that the new mission drops.
 pub fn State.load(edit self, _by: Operator, mission: Mission, now: Time) -> List<Step> {
+  claim if succeeds { @keeps_uplink(old self, now) }
   claim if succeeds and old @has_current_proposals() { @has_current_proposals() }
 
   @cancel_every_proposal(now)
@@ -97,6 +99,7 @@ fn Plan.check_planner(self, user: User) {
 
 // Adds a plan, or replaces it.
 pub fn State.submit(edit self, user: User, name: Str, document: Str, now: Time) {
+  claim if succeeds { @keeps_uplink(old self, now) }
   claim if succeeds and old @has_current_proposals() { @has_current_proposals() }
 
   // **Saved plans.** What's saved is every line of the timetable that was read, protections too.
@@ -120,6 +123,7 @@ pub fn State.submit(edit self, user: User, name: Str, document: Str, now: Time) 
 }
 
 pub fn State.discard(edit self, user: User, name: Str, now: Time) {
+  claim if succeeds { @keeps_uplink(old self, now) }
   claim if succeeds and old @has_current_proposals() { @has_current_proposals() }
 
   plan = @plan(name)
@@ -161,6 +165,7 @@ pub fn State.proposal(self, number: Int) -> (Text, Proposal) {
 
 // Returns the new proposal's number.
 pub fn State.propose(edit self, user: User, name: Str, at: Time, now: Time) -> Int {
+  claim if succeeds { @keeps_uplink(old self, now) }
   claim if succeeds and old @has_current_proposals() { @has_current_proposals() }
 
   claim if succeeds {
@@ -201,6 +206,7 @@ fn State.cancel_every_proposal(edit self, now: Time) {
 // ## Review and approval
 
 pub fn State.waive(edit self, by: Operator, number: Int, observation: Str, reason: Str, now: Time) {
+  claim if succeeds { @keeps_uplink(old self, now) }
   claim if succeeds and old @has_current_proposals() { @has_current_proposals() }
 
   (plan, _) = @proposal(number)
@@ -208,6 +214,7 @@ pub fn State.waive(edit self, by: Operator, number: Int, observation: Str, reaso
 }
 
 pub fn State.review(edit self, by: Operator, number: Int, now: Time) {
+  claim if succeeds { @keeps_uplink(old self, now) }
   claim if succeeds and old @has_current_proposals() { @has_current_proposals() }
 
   (plan, _) = @proposal(number)
@@ -215,6 +222,7 @@ pub fn State.review(edit self, by: Operator, number: Int, now: Time) {
 }
 
 pub fn State.approve(edit self, by: Operator, number: Int, now: Time) {
+  claim if succeeds { @keeps_uplink(old self, now) }
   claim if succeeds and old @has_current_proposals() { @has_current_proposals() }
 
   (plan, _) = @proposal(number)
@@ -227,6 +235,7 @@ pub fn State.approve(edit self, by: Operator, number: Int, now: Time) {
 
 // Makes an approved list the running timetable, which the other proposals didn't start from.
 pub fn State.confirm_upload(edit self, by: Operator, number: Int, now: Time) {
+  claim if succeeds { @has_uploaded(old self, number, now) }
   claim if succeeds and old @has_current_proposals() { @has_current_proposals() }
 
   (plan, proposal) = @proposal(number)

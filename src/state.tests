@@ -6,11 +6,13 @@ fn proposal_at(number: Int, at: Time) -> Proposal {
   Proposal(number, "pat", splice.make(changeover([], [step(2000, playback)]), at))
 }
 
-// Returns whether the rules allow this edit, starting from a State with one proposal.
+// Returns whether the rules allow this edit, starting from a State with one proposal and one
+// upload.
 fn is_allowed(make_edit: fn(edit State) fails Refusal | Obstacle) -> Bool {
   var before = State { last_number: 1 }
   before.plans.put("storm", Plan { planner: "pat", text: "first" })
   before.proposals.put("storm", proposal_at(1, 1000))
+  before.uploads.put(0, Upload { report: ["first"] })
 
   var after = copy before, tx = saved_state.fake_tx("", Moment.epoch())
   make_edit(edit after)
@@ -58,4 +60,11 @@ test "the last number can't fall behind one that has been given" {
     state.proposals.clear()
     state.last_number = 0
   })
+}
+
+test "an upload's report can't be changed or removed" {
+  second = Upload { report: ["second"] }
+  expect is_allowed(state => state.uploads.put(1, second))
+  expect not is_allowed(state => state.uploads.put(0, second))
+  expect not is_allowed(state => state.uploads.remove(0))
 }

@@ -37,8 +37,14 @@ pub State is saved_state.Stored {
       tx.keeps_rule("the last number never goes down", after.last_number >= before.last_number)
     proved require kept_numbers_rise
 
-    // This is only proved, since it would have to read every contact again.
+    uploads_are_kept = after.uploads.all_old_rows(before.uploads, _ => false)
+    kept_uploads = tx.keeps_rule("an upload's report is never changed or removed", uploads_are_kept)
+    proved require kept_uploads
+
+    // These are only proved. The index refuses a second approval as well, and testing the contact
+    // would read every contact again.
     if not tx.skips_proof {
+      proved require if before.has_one_approval_at_most() { after.has_one_approval_at_most() }
       proved require new_lists_are_for_next_contact(before, after, times.of_moment(tx.now))
     }
   }
@@ -90,5 +96,54 @@ spec fn new_lists_are_for_next_contact(before: State, after: State, now: Time) -
 spec fn State.is_next_contact(self, contact: Contact, now: Time) -> Bool {
   @has_contact(contact) and now < contact.start and every start: Int {
     if @contacts.row(start) is some(other) { other.start <= now or contact.start <= other.start }
+  }
+}
+
+// ## The upload
+
+// So recording one upload, which cancels the other proposals, can't drop a list that's on board.
+pub spec fn State.has_one_approval_at_most(self) -> Bool {
+  every one: Text {
+    every other: Text {
+      one == other
+        or @proposals.row(one)?.approver is none
+        or @proposals.row(other)?.approver is none
+    }
+  }
+}
+
+pub proof fn new_state_has_one_approval_at_most() { claim State {}.has_one_approval_at_most() }
+
+// The plan's proposal, if it's approved and its contact has begun.
+pub spec fn State.list_in_uplink(self, plan: Text, now: Time) -> Proposal? {
+  proposal = try @proposals.row(plan)
+  if proposal.approver is not none and now >= proposal.splice.contact.start {
+    proposal
+  } else {
+    none
+  }
+}
+
+spec fn State.keeps_uplink(self, before: State, now: Time) -> Bool {
+  every plan: Text {
+    if before.list_in_uplink(plan, now) is some(held) {
+      identical(@proposals.row(plan), some(held))
+    }
+  }
+}
+
+pub spec fn State.saved_mission(self) -> Mission? { @missions.row(mission_key) }
+
+// That proposal's combined list now runs under the same model, and its kept report has its losses.
+pub spec fn State.has_uploaded(self, before: State, number: Int, now: Time) -> Bool {
+  any plan: Text {
+    before.list_in_uplink(plan, now) is some(proposal)
+      and proposal.number == number
+      and before.saved_mission() is some(earlier)
+      and @saved_mission() is some(mission)
+      and identical(mission.model, earlier.model)
+      and identical(mission.running, proposal.splice.combined)
+      and @uploads.row(number) is some(upload)
+      and reports.lists_losses(upload.report, proposal.splice.lost)
   }
 }
