@@ -1,5 +1,6 @@
 // The requests that write. Each edits a draft of the State, which is discarded if it's refused.
 import server/rules
+import ./proposal { Proposal, Waiver }
 import ./protocol { Change }
 import ./reports
 import ./staff { User }
@@ -40,18 +41,57 @@ fn run(edit state: State, user: User, change: Change, now: Time) -> Text {
     }
   }
 
+  // **Operators.** Anyone else can only work on plans, and export.
+  claim if succeeds {
+    user.is_operator or change is :submit(_, _) | :discard(_) | :propose(_, _) | :export(_)
+  }
+
+  // **Planners.** A plan is written only by its planner, so nobody who signs for it had a hand in
+  // it.
+  claim every name: Text {
+    if succeeds
+        and state.plans.row(name) is some(plan)
+        and (old state).plans.row(name) != some(plan) {
+      plan.planner == user.name
+        and ((old state).plans.row(name)?.planner else user.name) == user.name
+    }
+  }
+
+  // **Signatures.** A proposal is made by PROPOSE, and after that it only gains the signatures that
+  // are asked for, each in its sender's name.
+  claim every plan: Text {
+    if succeeds and state.proposals.row(plan) is some(later) {
+      if change is :propose(name, at) and name == plan {
+        later.planner == user.name and later.splice.at == at
+      } else {
+        (old state).proposals.row(plan) is some(earlier)
+          and (identical(later, earlier) or is_signed(earlier, later, user, change))
+      }
+    }
+  }
+
   // **EXPORT** gives only an approved list, with each of its commands and each loss.
   claim if succeeds and change is :export(number) {
-    proposal = (old state).proposal(number).1
-    proposal.approver is not none
-      and reports.tells_losses(result, proposal.splice.lost)
-      and every step in proposal.release(now) { result.contains("command {step.text()}\n") }
+    exported = (old state).proposal(number).1
+    exported.approver is not none
+      and reports.tells_losses(result, exported.splice.lost)
+      and every step in exported.release(now) { result.contains("command {step.text()}\n") }
   }
 
   before = state.proposal_numbers()
   lines = apply(edit state, user, change, now)
   canceled = before.filter(number => state.was_canceled(number))
   reports.reply(canceled.map(number => "canceled {number}") + lines)
+}
+
+spec fn is_signed(earlier: Proposal, later: Proposal, user: User, change: Change) -> Bool {
+  match change {
+    :waive(number, observation, reason) => number == earlier.number
+      and later.has_added_waiver(earlier, observation, Waiver { by: user.name, reason })
+    :review(number) => number == earlier.number and later.has_added_review(earlier, user.name)
+    :approve(number) => number == earlier.number and later.has_added_approval(earlier, user.name)
+    else => false
+  }
 }
 
 fn apply(edit state: State, user: User, change: Change, now: Time) -> List<Text> {

@@ -410,6 +410,19 @@ test "a list is released after a waiver, a review and a separate approval" {
   })
 }
 
+test "an operator can't sign for their own plan, or propose another's" {
+  with_storm_plan(() => {
+    expect send("olga", propose) == "ERR denied that plan is pat's"
+    expect send("olga", storm.replace("SUBMIT storm", "SUBMIT own")) == "OK"
+    expect send("olga", propose.replace("storm", "own")) == "proposal 1\nOK"
+    steps = [("rita", "WAIVE 1 calibration why not"), ("rita", "REVIEW 1"), ("abe", "APPROVE 1")]
+    for (signer, request) in steps {
+      expect send("olga", request) == "ERR denied you can't sign for your own plan"
+      expect send(signer, request) == "OK"
+    }
+  })
+}
+
 test "any edit cancels an approval, and the next proposal starts with no signatures" {
   with_approval(() => {
     (who, request) = each(edits)

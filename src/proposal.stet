@@ -50,6 +50,14 @@ fn Proposal.check_can_sign(self, operator: Operator, now: Time) {
 }
 
 pub fn Proposal.waive(edit self, operator: Operator, observation: Str, reason: Str, now: Time) {
+  claim succeeds
+    == (now < old @splice.contact.start
+      and operator.name != old @planner
+      and old @unwaived().has(observation))
+  claim if succeeds {
+    @has_added_waiver(old self, observation, Waiver { by: operator.name, reason })
+  }
+
   @check_can_sign(operator, now)
   if not @unwaived().has(observation) {
     fail Refusal(:missing, "no loss of {observation} needs a waiver")
@@ -64,9 +72,7 @@ pub fn Proposal.review(edit self, operator: Operator, now: Time) {
       and operator.name != old @planner
       and old @reviewer is none
       and old @unwaived().is_empty())
-  claim if succeeds {
-    identical(self, Proposal { ..old self, reviewer: operator.name })
-  }
+  claim if succeeds { @has_added_review(old self, operator.name) }
 
   @check_can_sign(operator, now)
   if @reviewer is some(name) { fail Refusal(:stage, "{name} has reviewed it already") }
@@ -84,15 +90,33 @@ pub fn Proposal.approve(edit self, operator: Operator, now: Time) {
       and old @approver is none
       and old @reviewer is some(reviewer)
       and operator.name != reviewer)
-  claim if succeeds {
-    identical(self, Proposal { ..old self, approver: operator.name })
-  }
+  claim if succeeds { @has_added_approval(old self, operator.name) }
 
   @check_can_sign(operator, now)
   if @approver is some(name) { fail Refusal(:stage, "{name} has approved it already") }
   reviewer = @reviewer else fail Refusal(:stage, "it hasn't been reviewed")
   if operator.name == reviewer { fail Refusal(:denied, "its reviewer can't approve it") }
   @approver = operator.name
+}
+
+// Each of these says that one signature has been added, and that nothing else has changed.
+pub spec fn Proposal.has_added_waiver(
+  self,
+  earlier: Proposal,
+  observation: Text,
+  waiver: Waiver,
+) -> Bool {
+  identical(self, Proposal { ..earlier, waivers: @waivers })
+    and not earlier.waivers.has(observation)
+    and SpecMap.of(@waivers) == SpecMap.of(earlier.waivers).with_entry(observation, waiver)
+}
+
+pub spec fn Proposal.has_added_review(self, earlier: Proposal, name: Text) -> Bool {
+  earlier.reviewer is none and identical(self, Proposal { ..earlier, reviewer: name })
+}
+
+pub spec fn Proposal.has_added_approval(self, earlier: Proposal, name: Text) -> Bool {
+  earlier.approver is none and identical(self, Proposal { ..earlier, approver: name })
 }
 
 // The list for the uplink.

@@ -102,6 +102,11 @@ pub fn State.submit(edit self, user: User, name: Str, document: Str, now: Time) 
   claim if succeeds { @keeps_uplink(old self, now) }
   claim if succeeds and old @has_current_proposals() { @has_current_proposals() }
 
+  claim if succeeds {
+    @plans.differs_only_at(old @plans, name)
+      and ((old @plans).row(name)?.planner else user.name) == user.name
+  }
+
   // **Saved plans.** What's saved is every line of the timetable that was read, protections too.
   // That those lines read back as the same timetable is only tested.
   claim if succeeds {
