@@ -41,6 +41,15 @@ fn run(edit state: State, user: User, change: Change, now: Time) -> Text {
     }
   }
 
+  // **LOAD** names each protected observation still to come that it drops or no longer protects.
+  claim if succeeds and change is :load(loaded) and (old state).saved_mission() is some(earlier) {
+    every step in earlier.running.steps {
+      if earlier.is_unprotected_by(loaded, step, now) {
+        result.contains("no-longer-protected {step.text()}\n")
+      }
+    }
+  }
+
   // **Operators.** Anyone else can only work on plans, and export.
   claim if succeeds {
     user.is_operator or change is :submit(_, _) | :discard(_) | :propose(_, _) | :export(_)

@@ -146,6 +146,16 @@ test "a load that drops a protected observation says so" {
   })
 }
 
+test "a load names a protected observation that's under way, but not one that has ended" {
+  with_server(() => {
+    expect send("olga", routine) == "OK"
+    (elapsed, is_named) = each((154m, true), (155m, false))  // It lasts from 11:30 to 11:35.
+    move_clock(elapsed)
+    reply = send("olga", routine.replace("protect calibration", ""))
+    expect reply.starts_with(if is_named { "no-longer-protected" } else { "OK" })
+  })
+}
+
 test "HELP lists the commands, and QUIT closes the connection" {
   with_server(() => {
     expect send("pat", "help") == "{protocol.help}\nOK"

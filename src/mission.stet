@@ -32,8 +32,29 @@ pub fn Mission.parse_replacement(self, text: Str) -> Timetable {
 // The protected observations still to come that a newly loaded mission leaves out, or no longer
 // protects. Its model may be different, so steps are compared by their text.
 pub fn Mission.protections_dropped_by(self, loaded: Mission, now: Time) -> List<Step> {
-  kept = Set.of(loaded.protected_steps().map(step => step.text()))
+  claim every step in @running.steps { result.has(step) == @is_unprotected_by(loaded, step, now) }
+
+  kept = loaded.protected_lines()
   @protected_steps().filter(step => step.end() > now and not kept.has(step.text()))
+}
+
+pub spec fn Mission.is_unprotected_by(self, loaded: Mission, step: Step, now: Time) -> Bool {
+  step.observation is some(name)
+    and @running.protected.has(name)
+    and step.at + step.command.lasts > now
+    and not loaded.protects_line(step.text())
+}
+
+spec fn Mission.protects_line(self, line: Text) -> Bool {
+  any step in @running.steps {
+    step.text() == line and step.observation is some(name) and @running.protected.has(name)
+  }
+}
+
+fn Mission.protected_lines(self) -> Set<Text> {
+  claim every line: Text { result.has(line) == @protects_line(line) }
+
+  Set.of(@protected_steps().map(step => step.text()))
 }
 
 fn Mission.protected_steps(self) -> List<Step> {
