@@ -52,9 +52,13 @@ pub fn export(proposal: Proposal, now: Time) -> List<Text> {
   claim succeeds == (proposal.approver is not none and now <= proposal.splice.contact.end)
   claim if succeeds { lists_losses(result, proposal.splice.lost) }
 
-  // **The exported list.** The contact's line is followed by each released command, in order.
+  // **The exported list.** The contact's line is followed by each released command, in order, and
+  // no other line is a command.
   claim if succeeds {
-    every index, step in proposal.release(now) { result.get(index + 1) == "command {step.text()}" }
+    released = proposal.release(now)
+    (every index, step in released { result.get(index + 1) == "command {step.text()}" })
+      and has_no_commands(result[..1])
+      and has_no_commands(result[1 + released.size..])
   }
 
   heading: List<Text> = ["contact {proposal.splice.contact.text()}"]
@@ -84,8 +88,15 @@ pub spec fn tells_losses(reply: Str, lost: [Loss]) -> Bool {
   }
 }
 
+spec fn has_no_commands(lines: [Text]) -> Bool {
+  every line in lines { not line.starts_with("command") }
+}
+
 fn losses_and_signatures(proposal: Proposal) -> List<Text> {
-  claim lists_losses(result, proposal.splice.lost)
+  claim lists_losses(result, proposal.splice.lost) and has_no_commands(result)
+  claim every name, waiver in proposal.waivers {
+    result.has("waiver {name} {waiver.by} {waiver.reason}")
+  }
 
   var lines = proposal.splice.lost.map(loss => loss_line(loss))
   for name, waiver in proposal.waivers { lines.push("waiver {name} {waiver.by} {waiver.reason}") }
