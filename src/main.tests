@@ -124,6 +124,16 @@ test "the contacts survive a power failure" {
   })
 }
 
+test "new contacts replace all of the old ones" {
+  with_server(() => {
+    expect send("olga", schedule) == "OK"
+    expect send("olga", "CONTACTS\n2027-03-01T12:00:00Z 2027-03-01T12:05:00Z\nEND") == "OK"
+    expect send("pat", "STATUS").contains("next-contact 2027-03-01T12:00:00Z 2027-03-01T12:05:00Z")
+    expect send("olga", "CONTACTS\nEND") == "OK"
+    expect send("pat", "STATUS").contains("next-contact none")
+  })
+}
+
 test "an operator loads the running timetable, and a wrong one changes nothing" {
   with_server(() => {
     expect send("pat", "RUNNING") == "ERR missing no timetable has been loaded"
@@ -220,6 +230,17 @@ test "a replacement has to be safe by itself, under the current model" {
   })
 }
 
+test "a replacement is read from an empty recorder, and what's recorded is counted at the switch" {
+  with_storm_plan(() => {
+    disks = [11, 12, 13, 14, 15].map(hour => "2027-03-01T{hour}:00:00Z imager full_disk d{hour}")
+    request = "SUBMIT full\n2027-03-01T08:00:00Z imager power_on\n{disks.join("\n")}\nEND"
+    expect send("pat", request) == "OK"
+    expect send("pat", "PROPOSE full 2027-03-01T10:50:00Z")
+      == "ERR blocked the recorder would overfill by 20"
+    expect send("pat", "PROPOSE full 2027-03-01T10:15:00Z") == "proposal 1\nOK"
+  })
+}
+
 test "only its planner edits a plan, though an operator may discard it" {
   with_storm_plan(() => {
     expect send(each("quinn", "olga"), storm) == "ERR denied that plan is pat's"
@@ -271,7 +292,12 @@ test "a proposal shows the combined list and the observations lost" {
     restart_after_power_loss()
     expect send("rita", "SHOW 1") == "proposal 1 proposed\n{report}\nOK"
     expect send("rita", "STATUS").ends_with("\nplan storm pat proposal 1 proposed\nOK")
-    expect send("rita", "SHOW 2") == "ERR missing there's no proposal 2"
+    for number in [0, 2] {
+      expect send("rita", "SHOW {number}") == "ERR missing there's no proposal {number}"
+    }
+
+    move_clock(1h)
+    expect send("rita", "STATUS").ends_with("\nplan storm pat proposal 1 expired\nOK")
   })
 }
 
@@ -549,6 +575,7 @@ test "an uploaded list becomes the running timetable, and its report is kept" {
 
     restart_after_power_loss()
     expect send("olga", "UPLOADED 1") == "ERR stage it has been uploaded"
+    expect send("pat", "PLAN storm") == "ERR missing there's no plan storm"
     expect send("pat", "SHOW 1") == "proposal 1 uploaded\n{report}\n{signatures}\nuploader olga\nOK"
 
     onboard = report.lines()[4..13].map(line => line.cut(' ').1 else panic("expected a step"))

@@ -63,6 +63,17 @@ pub fn State.next_contact(self, now: Time) -> Contact? {
 }
 
 pub fn State.set_contacts(edit self, _by: Operator, schedule: [Contact], now: Time) {
+  // No earlier contact is left behind for a list to be planned around.
+  claim if succeeds {
+    every start: Int {
+      if @contacts.row(start) is some(contact) { schedule.has(contact) }
+    }
+  }
+
+  claim if succeeds {
+    every contact in schedule { @contacts.row(contact.start) is not none }
+  }
+
   claim if succeeds { @keeps_uplink(old self, now) }
   claim if succeeds and old @has_current_proposals() { @has_current_proposals() }
 
