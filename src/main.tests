@@ -2,6 +2,7 @@
 // 2027-03-01T09:00:00Z.
 import tasks
 import server/scenarios { close, move_clock, power_loss, set_disk_fault, start, wait, write_bytes }
+import ./document
 import ./protocol
 
 with scenarios
@@ -103,9 +104,38 @@ fn send(connection: Str, request: Str) -> Text {
 
 test "a connection that doesn't begin with a valid token is closed" {
   with_server(() => {
-    reply = write_bytes("stranger", "{each("STATUS", "LOGIN guess", "LOGIN")}\nSTATUS\n", 10s)
+    first = each("STATUS", "LOGIN guess", "LOGIN", "SHOW the-secret-token-of-olga")
+    reply = write_bytes("stranger", "{first}\nSTATUS\n", 10s)
     expect reply.bytes() == "ERR denied begin with LOGIN and a valid token\n"
     expect reply.is_closed()
+  })
+}
+
+test "only the exact name after --operator makes an operator" {
+  tokens = "TOKENS=abe:the-secret-token-of-abe,abel:the-secret-token-of-abel"
+  scenarios.run(main, settings: [tokens, "--listen=127.0.0.1:8090", "--operator=abe"], () => {
+    expect send("abe", "LOGIN the-secret-token-of-abe") == "OK abe operator"
+    expect send("abel", "LOGIN the-secret-token-of-abel") == "OK abel planner"
+  })
+}
+
+test "the server doesn't start with an operator who has no token" {
+  scenarios.run(main, autostart: false, settings: ["TOKENS=abe:the-secret-token-of-abe"], () => {
+    ended = scenarios.run_command("--listen=127.0.0.1:8090 --operator=rita")
+    expect ended.exit_code == 2 and ended.stderr.contains("an --operator isn't a name in TOKENS")
+  })
+}
+
+test "a token is never sent back or logged" {
+  with_server(() => {
+    began = scenarios.checkpoint()
+    expect send("pat", "LOGIN the-secret-token-of-olga")
+      == "ERR usage HELP lists the commands and their arguments"
+    expect send("pat", schedule) == "ERR denied only an operator may do that"
+    expect send("stranger", "LOGIN the-secret-token-of-olga2")
+      == "ERR denied begin with LOGIN and a valid token"
+    restart_after_power_loss()
+    expect not began.was_logged("secret-token") and not began.output().contains("secret-token")
   })
 }
 
@@ -176,8 +206,29 @@ test "HELP lists the commands, and QUIT closes the connection" {
 
 test "the document of a refused request isn't run as commands" {
   with_server(() => {
-    expect send("olga", "CONTACTS now\nSTATUS\nEND")
+    expect send("olga", "{each("CONTACTS now", "LOAD now", "SUBMIT", "SUBMIT a b")}\nSTATUS\nEND")
       == "ERR usage HELP lists the commands and their arguments"
+    expect send("olga", "SUBMIT \u{1b}[2J\nSTATUS\nEND") == "ERR usage {document.name_rule}"
+  })
+}
+
+// What's cut off may be its `protect` lines.
+test "a document that's cut off before its END changes nothing" {
+  with_approval(() => {
+    (who, request) = each(("pat", storm), ("olga", routine), ("olga", schedule))
+    expect send(who, request.trim_suffix("\nEND")) == ""
+    if each(true, false) { close(who) }
+    wait(11m)
+    expect send("rita", "SHOW 1") == "proposal 1 approved\n{report}\n{signatures}\nOK"
+  })
+}
+
+test "a connection is closed after 30 minutes of silence" {
+  with_server(() => {
+    wait(29m)
+    expect send("pat", "STATUS").ends_with("OK")
+    wait(2m)
+    expect write_bytes("quinn", "", 1s).is_closed()
   })
 }
 
@@ -655,6 +706,13 @@ test "a full disk refuses an edit, and the approved list can still be exported" 
   })
 }
 
+test "a change whose sync fails is never said to have changed nothing" {
+  with_approval(() => {
+    set_disk_fault(:error)
+    expect send("pat", storm) == "ERR uncertain the change may have been saved"
+  })
+}
+
 // A crash closes every connection, so this opens one of its own.
 fn send_after_faults(request: Str) -> Text {
   reply = send("checker", "LOGIN the-secret-token-of-olga\n{request}")
@@ -670,6 +728,7 @@ test "whatever fails, an edited plan never keeps its approval" {
     expect send_after_faults("EXPORT 1")
       .ends_with(if is_edited { "was canceled" } else { "approver abe\nOK" })
     expect is_edited or not reply.ends_with("OK")
+    expect not (is_edited and reply.starts_with("ERR unsaved"))
   })
 }
 
