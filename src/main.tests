@@ -361,6 +361,10 @@ test "a refused edit leaves the proposal as it was" {
       == "ERR blocked the upload hasn't ended"
     expect send("pat", "PROPOSE storm 2027-03-01T10:32:31Z")
       == "ERR blocked imager can't go from standby to zoomed in time"
+    expect send("pat", "PROPOSE storm 9999-12-31T23:59:59Z")
+      == "ERR blocked the replacement has no commands left"
+    expect send("pat", "PROPOSE storm 10:20").starts_with("ERR usage expected a time")
+    expect send("olga", "CANCEL storm") == "ERR usage expected a proposal's number"
     expect send("pat", "SUBMIT storm\nEND").starts_with("ERR invalid")
     expect send("rita", "SHOW 1") == "proposal 1 proposed\n{report}\nOK"
   })
@@ -411,6 +415,15 @@ test "a proposal is made from the latest plan and mission, for the next contact"
       missed 2027-03-01T11:00:00Z imager close_up storm-2
       OK
       """
+  })
+}
+
+test "a list may fill the slots that were loaded, and no more" {
+  with_storm_plan(() => {
+    expect send("olga", routine.replace("slots 12", "slots 8")) == "OK"
+    expect send("pat", propose) == "ERR blocked the list would need 9 slots"
+    expect send("olga", routine.replace("slots 12", "slots 9")) == "OK"
+    expect send("pat", propose) == "proposal 1\nOK"
   })
 }
 
