@@ -16,6 +16,8 @@ SPEC.md is a brief. Where it's silent, these are the answers that the program ta
 5. A combined list fits the onboard command slots.
 6. A list is released only after one person has reviewed it and another has approved it, and neither is its planner.
 7. Any edit cancels an approval.
+8. A proposal is made from the saved plan and mission, for the next contact, and its number is never given to another list.
+9. A list that may be on board stays until UPLOADED or CANCEL, and UPLOADED makes exactly that list the running one.
 
 ## Other rules that a user would notice
 - A replacement replaces everything. It has to be safe by itself, starting from the model's first states and an empty recorder, so it includes any power-on that it relies on, even one in the past. An instrument that it never mentions is bridged back to its first state.
@@ -31,4 +33,5 @@ SPEC.md is a brief. Where it's silent, these are the answers that the program ta
 - Only one proposal can be approved at a time. Recording its upload removes its plan and cancels the other proposals, and SHOW keeps its report for good.
 - Sending a plan, a model or the contacts again counts as an edit, even if nothing in them has changed.
 - Plans outlive a LOAD, and are checked against the new model when they're next used.
+- A document that's cut off before its END changes nothing.
 - A connection is closed after a failed LOGIN, a line or a document that's too long, or 30 minutes of silence.

@@ -92,21 +92,38 @@ A document can have 10,000 lines of 512 bytes. A model can have 10,000 slots, 32
 **Proved,** of the two timetables, the model and the contact that a combined list is built from:
 - Until the contact has ended, the combined list is exactly the running one.
 - It has the running commands before the switch, the replacement's from then on, and nothing else but commands that the model marks as bridges.
-- Every observation in either timetable is in it or is reported as lost. One that either timetable protects stays protected, or its loss is marked as protected.
+- Every observation in either timetable is in it or is reported as lost, and no other is. One that either timetable protects stays protected, or its loss is marked as protected.
 
 **Proved** of timetables and proposals:
 - A timetable passes the safety check exactly when it's in order, and each command has its state, its waits and its recorder space.
+- A timetable protects just the names in its `protect` lines, and a saved plan has a line for each command and each protection. Splitting a document into words, and that a saved plan reads back the same, are only tested.
 - A proposal can't be reviewed until someone other than its planner has waived each protected loss.
 - It's released only with an approval, which follows a review, by two different people who aren't its planner.
-- No request can change a plan, the model, the running timetable or the contacts, and keep a proposal that was made from them. A different list always gets a new number, and starts with no signatures. This assumes that the store library works.
 
-**Checked on every call,** because the search isn't proved: each combined list passes that safety check, leaves each instrument in the state that the replacement would, and fits the slots. If one didn't, the request would fail and save nothing. The store also refuses a second approved proposal.
+**Proved** of every request that writes:
+- A saved proposal has the list that's built from the saved plan, model and running timetable, and its planner is the plan's. It was made for the contact that was next, by the server's clock.
+- No request can change a plan, the model, the running timetable or the contacts, and keep a proposal that was made from them.
+- A different list starts with no signatures, and its number is higher than any that was given before, even to a canceled one.
+- Only a plan's planner can write it or propose it. Only an operator can load, set contacts, sign, cancel a proposal by CANCEL or record an upload. A signature is its sender's, and stays as long as its proposal does.
+- One proposal at most is approved. Once its contact has begun, it stays as it is until UPLOADED or CANCEL names it.
+- UPLOADED makes exactly that approved list the running timetable, and keeps its losses for good. Apart from LOAD, nothing else changes the running timetable or the model.
+
+**Proved** of replies:
+- SHOW and EXPORT name every dropped and every missed observation, and mark the protected ones.
+- EXPORT answers only for an approved list, and has each of its commands from the start of the contact. The lines that its reply is joined from have them in order, and no other command.
+- LOAD names each protected observation still to come that it leaves out or no longer protects.
+
+The proofs start from a request that has been read, and from who sent it, and stop at the text of the reply. They assume that the store library works, and that the data was written by this program from an empty folder. They take a command's line to be whatever `Step.text` writes. Apart from the safety check and a proposal's own rules for signing and release, they say what can't happen, and not that a valid request is accepted.
+
+**Checked on every call,** because the search isn't proved: each combined list passes that safety check, leaves each instrument in the state that the replacement would, and fits the slots. If one didn't, the request would fail and save nothing.
 
 **Only tested:**
 - That the search misses no moment, uses the fewest bridging commands and gives the right counts in MOMENTS. It's compared with a brute-force search on random small satellites.
-- Reading requests and documents, writing replies, and that each request passes the right plan, contact, time and person to the proved code.
-- Signing in, who may do what, recording an upload, and holding edits back during its contact.
+- That valid requests are accepted and take effect, and that sending the same plan, model or contacts again cancels a proposal.
+- Reading requests and documents, including one that's cut off, and that the plan and the contacts that are saved are those that were sent.
+- How times and commands are written, the rest of each reply, and sending it.
+- Signing in, who counts as an operator, who may discard a plan, and that no token is sent back or logged.
 - Races, crashes and full disks, in simulation, and the largest documents, on the built server.
 
 ## Where things are
-In src/, craft.stet follows a timetable, bridge.stet and handover.stet search for a switch, and splice.stet builds the combined list. proposal.stet has the rules for signing, state.stet has the saved data, state_rules.stet has the rules for changing it, and talk.stet handles a connection. NOTES.md has the open questions.
+In src/, craft.stet follows a timetable, bridge.stet and handover.stet search for a switch, and splice.stet builds the combined list. proposal.stet has the rules for signing, state.stet has the saved data, state_rules.stet has the rules for changing it, changes.stet has the claims about every request that writes, and talk.stet handles a connection. NOTES.md has the open questions.
