@@ -1,9 +1,14 @@
 // These tests run the real main on a simulated network, disk and clock. Each begins just after
 // 2027-03-01T09:00:00Z.
 import tasks
+import server/saved_state
 import server/scenarios { close, move_clock, power_loss, set_disk_fault, start, wait, write_bytes }
 import ./document
+import ./mission
+import ./model { Step }
 import ./protocol
+import ./staff { User }
+import ./times
 
 with scenarios
 
@@ -60,6 +65,14 @@ const storm = """
   """
 
 fn with_server(scenario: fn()) {
+  with_stopped_server(() => {
+    start([])
+    sign_everyone_in()
+    scenario()
+  })
+}
+
+fn with_stopped_server(scenario: fn()) {
   tokens = people.map(name => "{name}:the-secret-token-of-{name}").join(",")
   settings: List<Str> = [
     "TOKENS={tokens}",
@@ -68,10 +81,7 @@ fn with_server(scenario: fn()) {
     "--operator=rita",
     "--operator=abe",
   ]
-  scenarios.run(main, settings: settings, () => {
-    sign_everyone_in()
-    scenario()
-  })
+  scenarios.run(main, autostart: false, settings: settings, scenario)
 }
 
 fn with_storm_plan(scenario: fn()) {
@@ -754,5 +764,61 @@ test "whatever fails, an upload is recorded whole or not at all" {
     expect send_after_faults("SHOW 1")
       .contains(if is_running { "1 uploaded" } else { "1 uplinking" })
     expect is_running or reply != "OK"
+  })
+}
+
+// ## A long history
+
+// These names are as long as they can be, so that fewer commands fill the same space.
+const imager = "imager".pad_end(40, '_')
+const scan = "scan".pad_end(40, '_')
+const idle = "idle".pad_end(40, '_')
+
+fn scan_name(number: Int) -> Text { number.zero_pad(40) }
+
+// Starts with a running timetable of `count` past scans. They're saved directly, since LOAD takes
+// only 10,000 lines, and uploading that many would take minutes.
+fn with_history(count: Size, scenario: fn()) {
+  var loaded = mission.parse("""
+    slots 10000
+    recorder 0
+    instrument {imager} {idle}
+    command {imager} {scan} {idle} {idle} lasts 1 records 0
+    """)
+  command = loaded.model.commands[0]
+  loaded.running.steps =
+    List.filled_by(count, i => Step { at: i, command, observation: scan_name(i) })
+
+  with_stopped_server(() => {
+    scenarios.main_host().edit_disk(disk => {
+      disk.free_bytes = 10_000_000_000
+      disk.max_file_size = 10_000_000_000
+    })
+
+    scenarios.main_host().run_function(() => {
+      with saved_state.Store = database.open_in("data") {
+        _ = changes.save(User { name: "olga", is_operator: true }, :load(loaded))
+        database.close()
+      }
+    })
+
+    start([])
+    sign_everyone_in()
+    expect send("olga", schedule) == "OK"
+    scenario()
+  })
+}
+
+test "after a long history, a list is refused or can be recorded as uploaded" {
+  set_time_limit(120s)
+  with_history(270_000, () => {
+    noon = times.parse("2027-03-01T12:00:00Z") else panic("expected a time")
+    scans = List.filled_by(10_000, i => "{times.format(noon + i)} {imager} {scan} {scan_name(i)}")
+    expect send("pat", "SUBMIT storm\n{scans.join("\n")}\nEND") == "OK"
+    if send("pat", propose).starts_with("ERR") { return }
+    expect send("rita", "REVIEW 1") == "OK"
+    expect send("abe", "APPROVE 1") == "OK"
+    move_clock(65m)
+    expect send("olga", "UPLOADED 1") == "OK"
   })
 }
