@@ -41,11 +41,12 @@ pub State is saved_state.Stored {
     kept_uploads = tx.keeps_rule("an upload's report is never changed or removed", uploads_are_kept)
     proved require kept_uploads
 
-    // These are only proved. The index refuses a second approval as well, and testing the contact
-    // would read every contact again.
+    // These are only proved. The index refuses a second approval as well, and testing the others
+    // would read every contact and every command again.
     if not tx.skips_proof {
       proved require if before.has_one_approval_at_most() { after.has_one_approval_at_most() }
       proved require new_lists_are_for_next_contact(before, after, times.of_moment(tx.now))
+      proved require new_lists_can_be_recorded(before, after)
     }
   }
 }
@@ -85,12 +86,15 @@ spec fn State.has_contact(self, contact: Contact) -> Bool {
 spec fn new_lists_are_for_next_contact(before: State, after: State, now: Time) -> Bool {
   every name: Text {
     if after.proposals.row(name) is some(proposal) {
-      is_same_list = before.proposals.row(name) is some(earlier)
-        and earlier.number == proposal.number
-        and earlier.splice == proposal.splice
-      is_same_list or after.is_next_contact(proposal.splice.contact, now)
+      before.has_list(name, proposal) or after.is_next_contact(proposal.splice.contact, now)
     }
   }
+}
+
+spec fn State.has_list(self, plan: Text, proposal: Proposal) -> Bool {
+  @proposals.row(plan) is some(own)
+    and own.number == proposal.number
+    and own.splice == proposal.splice
 }
 
 spec fn State.is_next_contact(self, contact: Contact, now: Time) -> Bool {
@@ -113,6 +117,16 @@ pub spec fn State.has_one_approval_at_most(self) -> Bool {
 }
 
 pub proof fn new_state_has_one_approval_at_most() { claim State {}.has_one_approval_at_most() }
+
+// **Room to record it.** Once a list is on board, it's too late to find that it can't be saved as
+// the running timetable. So it's never offered for signing.
+spec fn new_lists_can_be_recorded(before: State, after: State) -> Bool {
+  every name: Text {
+    if after.proposals.row(name) is some(proposal) {
+      before.has_list(name, proposal) or proposal.splice.combined.can_be_saved()
+    }
+  }
+}
 
 // The plan's proposal, if it's approved and its contact has begun.
 pub spec fn State.list_in_uplink(self, plan: Text, now: Time) -> Proposal? {

@@ -1,3 +1,4 @@
+import bytes { Bytes }
 import ./refusal { Refusal }
 import ./sample { picture, playback, power_on, satellite, step }
 import ./times { Time }
@@ -53,4 +54,26 @@ test "a wrong line is refused with its number" {
   )
   expect parse(satellite, document.lines("{sample_text}\n{line}")) fails Refusal { message, .. }
     and message == "line 5: {problem}"
+}
+
+data Row is Bytes { timetable: Timetable }
+
+fn encoded_size(timetable: Timetable) -> Size { bytes.encode(Row { timetable }).size }
+
+test "a step and its protection take no more room than is allowed for them" {
+  word = each("x", "x".repeat(40))
+  command = Command {
+    instrument: word,
+    name: word,
+    from: word,
+    to: word,
+    warm_up: model.max_seconds,
+    lasts: model.max_seconds,
+    effect: :records(model.max_space),
+  }
+
+  largest = Step { at: times.last_time, command, observation: word }
+  one = Timetable { steps: [largest] }
+  two = Timetable { steps: [largest, largest], protected: Set.of<Text>([word]) }
+  expect encoded_size(two) - encoded_size(one) <= two.saved_size() - one.saved_size()
 }
