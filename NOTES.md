@@ -18,6 +18,7 @@ SPEC.md is a brief. Where it's silent, these are the answers that the program ta
 7. Any edit cancels an approval.
 8. A proposal is made from the saved plan and mission, for the next contact, and its number is never given to another list.
 9. A list that may be on board stays until UPLOADED or CANCEL, and UPLOADED makes exactly that list the running one.
+10. A list that's too large to record as uploaded is refused before anyone signs it.
 
 ## Other rules that a user would notice
 - A replacement replaces everything. It has to be safe by itself, starting from the model's first states and an empty recorder, so it includes any power-on that it relies on, even one in the past. An instrument that it never mentions is bridged back to its first state.

@@ -88,6 +88,8 @@ An edit to a plan or its switch time cancels its proposal, and `LOAD` or `CONTAC
 
 A document can have 10,000 lines of 512 bytes. A model can have 10,000 slots, 32 instruments and 500 commands, and each person can have 20 plans.
 
+Each upload adds its commands to the running timetable, which holds 56 MiB. That's about 230,000 commands with the longest names, or 600,000 with short ones. Then `PROPOSE` answers `ERR history`, until an operator sends a `LOAD` without the past commands, whose `instrument` and `recorder` lines say what those commands left.
+
 ## What's proved, and what isn't
 **Proved,** of the two timetables, the model and the contact that a combined list is built from:
 - Until the contact has ended, the combined list is exactly the running one.
@@ -103,6 +105,7 @@ A document can have 10,000 lines of 512 bytes. A model can have 10,000 slots, 32
 **Proved** of every request that writes:
 - A saved proposal has the list that's built from the saved plan, model and running timetable, and its planner is the plan's. It was made for the contact that was next, by the server's clock.
 - No request can change a plan, the model, the running timetable or the contacts, and keep a proposal that was made from them.
+- A new list is within the 56 MiB that the running timetable can hold. That the store then saves it is only tested.
 - A different list starts with no signatures, and its number is higher than any that was given before, even to a canceled one.
 - Only a plan's planner can write it or propose it. Only an operator can load, set contacts, sign, cancel a proposal by CANCEL or record an upload. A signature is its sender's, and stays as long as its proposal does.
 - One proposal at most is approved. Once its contact has begun, it stays as it is until UPLOADED or CANCEL names it.

@@ -39,7 +39,10 @@ fn main() {
   options = cli.read<Options>("splice")
   staff = Staff(config.tokens_from_env("TOKENS"), options.operator)
   folder: Path = options.data?.path() else "data"
-  with saved_state.Store = database.open_in(folder, saved_state.Options {}) {
+
+  // UPLOADED writes both a timetable and a report, and mustn't fail for their size together.
+  store_options = saved_state.Options { max_change_bytes: system.no_limit }
+  with saved_state.Store = database.open_in(folder, store_options) {
     database.upkeep().run(() => listen(options.listen, staff))
   }
 }

@@ -774,17 +774,19 @@ const imager = "imager".pad_end(40, '_')
 const scan = "scan".pad_end(40, '_')
 const idle = "idle".pad_end(40, '_')
 
+const scanner = """
+  slots 10000
+  recorder 0
+  instrument {imager} {idle}
+  command {imager} {scan} {idle} {idle} lasts 1 records 0
+  """
+
 fn scan_name(number: Int) -> Text { number.zero_pad(40) }
 
 // Starts with a running timetable of `count` past scans. They're saved directly, since LOAD takes
 // only 10,000 lines, and uploading that many would take minutes.
 fn with_history(count: Size, scenario: fn()) {
-  var loaded = mission.parse("""
-    slots 10000
-    recorder 0
-    instrument {imager} {idle}
-    command {imager} {scan} {idle} {idle} lasts 1 records 0
-    """)
+  var loaded = mission.parse(scanner)
   command = loaded.model.commands[0]
   loaded.running.steps =
     List.filled_by(count, i => Step { at: i, command, observation: scan_name(i) })
@@ -809,16 +811,41 @@ fn with_history(count: Size, scenario: fn()) {
   })
 }
 
-test "after a long history, a list is refused or can be recorded as uploaded" {
+// The plan has 10,000 scans, from 12:00:00 to 14:46:39.
+fn submit_scans() {
+  first = times.parse("2027-03-01T12:00:00Z") else panic("expected a time")
+  scans = List.filled_by(10_000, i => "{times.format(first + i)} {imager} {scan} {scan_name(i)}")
+  expect send("pat", "SUBMIT storm\n{scans.join("\n")}\nEND") == "OK"
+}
+
+const history_refusal =
+  "ERR history there are too many past commands, so LOAD a timetable without them"
+
+test "a list that's too long to record is refused, until a LOAD leaves the past out" {
   set_time_limit(120s)
   with_history(270_000, () => {
-    noon = times.parse("2027-03-01T12:00:00Z") else panic("expected a time")
-    scans = List.filled_by(10_000, i => "{times.format(noon + i)} {imager} {scan} {scan_name(i)}")
-    expect send("pat", "SUBMIT storm\n{scans.join("\n")}\nEND") == "OK"
-    if send("pat", propose).starts_with("ERR") { return }
+    submit_scans()
+    expect send("pat", propose) == history_refusal
+    expect send("olga", "LOAD\n{scanner}\nEND") == "OK"
+    expect send("pat", propose) == "proposal 1\nOK"
+  })
+}
+
+// 56 MiB is room for 229,376 of these commands.
+test "the longest list that's accepted can be signed, and recorded as uploaded" {
+  set_time_limit(120s)
+  with_history(229_376 - 1, () => {
+    submit_scans()
+    expect send("pat", "PROPOSE storm 2027-03-01T14:46:38Z") == history_refusal
+
+    // This takes over only the last scan, so the proposal has to list the others as missed.
+    expect send("pat", "PROPOSE storm 2027-03-01T14:46:39Z") == "proposal 1\nOK"
     expect send("rita", "REVIEW 1") == "OK"
     expect send("abe", "APPROVE 1") == "OK"
     move_clock(65m)
     expect send("olga", "UPLOADED 1") == "OK"
+
+    restart_after_power_loss()
+    expect send("olga", "UPLOADED 1") == "ERR stage it has been uploaded"
   })
 }

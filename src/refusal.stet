@@ -10,6 +10,7 @@ pub type Code =
   | stage      // The proposal isn't at the stage for that.
   | late       // It's too late for the proposal's contact.
   | blocked    // The replacement can't take over at that moment.
+  | history    // The running timetable is too long to add to.
   | canceled   // The proposal was canceled, by an edit or by an operator.
   | conflict   // Another proposal is approved.
   | uplinking  // The edit would cancel a list that may be on board.

@@ -196,6 +196,10 @@ pub fn State.propose(edit self, user: User, name: Str, at: Time, now: Time) -> I
     fail Refusal(:blocked, obstacle.text())
   }
 
+  if not spliced.combined.can_be_saved() {
+    fail Refusal(:history, "there are too many past commands, so LOAD a timetable without them")
+  }
+
   @cancel_proposal_for(name, now)
   @last_number += 1
   @proposals.put(name, Proposal(@last_number, user.name, spliced))
