@@ -599,6 +599,14 @@ test "an observation that the planner protects isn't lost without a waiver" {
   })
 }
 
+// An editor shows these as two lines.
+test "a protection that follows a comment and a lone carriage return isn't dropped" {
+  with_storm_plan(() => {
+    reply = send("pat", storm.replace("END", "# the eye\rprotect storm-1\nEND"))
+    expect reply.starts_with("ERR") or send("pat", "PLAN storm").contains("protect storm-1")
+  })
+}
+
 test "every report lists the replacement's missed observations, protected or not" {
   with_protected_close_ups(() => {
     missed: List<Text> = [
