@@ -35,4 +35,5 @@ SPEC.md is a brief. Where it's silent, these are the answers that the program ta
 - Sending a plan, a model or the contacts again counts as an edit, even if nothing in them has changed.
 - Plans outlive a LOAD, and are checked against the new model when they're next used.
 - A document that's cut off before its END changes nothing.
+- Lines end in LF or CR LF. A document with a lone CR in the middle of a line is refused.
 - A connection is closed after a failed LOGIN, a line or a document that's too long, or 30 minutes of silence.

@@ -16,6 +16,13 @@ pub fn lines(text: Str) -> List<Line> {
   found
 }
 
+// An editor starts a new line at a lone CR, but here a comment would run on and hide that line.
+pub fn check_line_endings(text: Str) {
+  if text.lines().find_where(line => line.trim().has('\r')) is some(index) {
+    fail Refusal(:invalid, "line {index + 1}: a line has to end in LF or CR LF, and not CR alone")
+  }
+}
+
 pub fn Line.invalid(self, problem: Str) -> Refusal {
   Refusal(:invalid, "line {@number}: {problem}")
 }

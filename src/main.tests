@@ -602,8 +602,8 @@ test "an observation that the planner protects isn't lost without a waiver" {
 // An editor shows these as two lines.
 test "a protection that follows a comment and a lone carriage return isn't dropped" {
   with_storm_plan(() => {
-    reply = send("pat", storm.replace("END", "# the eye\rprotect storm-1\nEND"))
-    expect reply.starts_with("ERR") or send("pat", "PLAN storm").contains("protect storm-1")
+    expect send("pat", storm.replace("END", "# the eye\rprotect storm-1\nEND"))
+      == "ERR invalid line 8: a line has to end in LF or CR LF, and not CR alone"
   })
 }
 

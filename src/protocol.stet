@@ -1,6 +1,6 @@
 // The console's requests. Each is one line, and some are followed by a document that ends at END.
 import ./contacts { Contact }
-import ./document { is_name, name_rule }
+import ./document { check_line_endings, is_name, name_rule }
 import ./mission { Mission }
 import ./refusal { Refusal }
 import ./times { Time }
@@ -60,6 +60,8 @@ pub fn is_quit(line: Str) -> Bool { line.trim().equals_no_case_ascii("QUIT") }
 pub fn ends_document(line: Str) -> Bool { line.trim().equals_no_case_ascii("END") }
 
 pub fn parse(line: Str, document: Str) -> Request {
+  check_line_endings(document)
+
   words = line.words().list()
   match (verb_of(line)[..], words) {
     ("HELP", [_]) => :query(:help)
