@@ -66,12 +66,12 @@ fn run(edit state: State, user: User, change: Change, now: Time) -> Text {
     }
   }
 
-  // **Signatures.** A proposal is made by PROPOSE, and after that it only gains the signatures that
-  // are asked for, each in its sender's name.
+  // **Signatures.** PROPOSE makes a proposal with a new number and no signatures, even for the same
+  // list. After that it only gains the signatures that are asked for, each in its sender's name.
   claim every plan: Text {
     if succeeds and state.proposals.row(plan) is some(later) {
       if change is :propose(name, at) and name == plan {
-        later.planner == user.name and later.splice.at == at
+        later.planner == user.name and later.splice.at == at and (old state).is_fresh(later)
       } else {
         (old state).proposals.row(plan) is some(earlier)
           and (identical(later, earlier) or is_signed(earlier, later, user, change))

@@ -189,6 +189,7 @@ pub fn State.propose(edit self, user: User, name: Str, at: Time, now: Time) -> I
       and proposal.number == result
       and proposal.planner == user.name
       and proposal.splice.at == at
+      and (old self).is_fresh(proposal)
   }
 
   @plan(name).check_planner(user)

@@ -103,6 +103,14 @@ spec fn State.is_next_contact(self, contact: Contact, now: Time) -> Bool {
   }
 }
 
+// The proposal has a number that hasn't been given yet, and nobody has signed it.
+pub spec fn State.is_fresh(self, proposal: Proposal) -> Bool {
+  proposal.number > @last_number
+    and proposal.waivers.is_empty()
+    and proposal.reviewer is none
+    and proposal.approver is none
+}
+
 // ## The upload
 
 // So recording one upload, which cancels the other proposals, can't drop a list that's on board.
