@@ -7,6 +7,10 @@ SPEC.md is a brief. Where it's silent, these are the answers that the program ta
 - **How separate is the approval?** The planner, the reviewer and the approver are three different people.
 - **May a protected observation be lost at all?** Yes, if an operator waives it by name, with a reason.
 - **Do instruments depend on each other?** Only through the recorder. A model can't say that one needs another to be on, or that a playback needs a ground contact.
+- **Is an observation lost if it's made but never played back?** No. So a switch can drop the only playback after a protected observation, and no loss is listed and no waiver is needed. The alternative is to count that as a loss, which needs a rule for what each playback sends.
+- **May one operator remove a protection alone?** Yes, by a LOAD without its `protect` line. Only that operator is told, and may then propose losing it with no waiver. The alternative is a second signature, or a record that reviewers see.
+- **Should an EXPORT stop later edits?** No, only the start of the contact does, by the server's clock. If a list is exported early, or that clock is set back, an edit can cancel a list that goes on board, and UPLOADED is then refused. The alternative is to hold a list from its first EXPORT, though SPEC.md says that any edit cancels an approval.
+- **Should the server forget past commands by itself?** It doesn't, so an operator has to trim them by LOAD when PROPOSE answers `ERR history`, and there's no earlier warning. The alternative is to drop the oldest at each upload, and RUNNING would no longer show them.
 
 ## Rules that must always hold
 1. Nothing that the satellite does before the upload has ended is changed.
@@ -22,6 +26,7 @@ SPEC.md is a brief. Where it's silent, these are the answers that the program ta
 
 ## Other rules that a user would notice
 - A replacement replaces everything. It has to be safe by itself, starting from the model's first states and an empty recorder, so it includes any power-on that it relies on, even one in the past. An instrument that it never mentions is bridged back to its first state.
+- An instrument counts as fully warmed up in its first state.
 - A switch has to take over at least one of the replacement's commands.
 - MOMENTS lists the second after the contact and after each later command, and only the first of a run that has the same obstacle. PROPOSE takes any second that works.
 - Each instrument gets the fewest bridging commands that are in time, each as early as it can be, and all before the replacement's next command for it.
@@ -32,8 +37,10 @@ SPEC.md is a brief. Where it's silent, these are the answers that the program ta
 - SHOW and EXPORT list the commands from the start of the contact. The earlier ones stay in RUNNING until the next LOAD.
 - Waivers, reviews and approvals have to come before the contact begins, and an export by its end, by the server's clock.
 - Only one proposal can be approved at a time. Recording its upload removes its plan and cancels the other proposals, and SHOW keeps its report for good.
+- Until that upload is recorded, MOMENTS and PROPOSE still start from the old running timetable, with no warning. Such a proposal can't be approved unless the other is canceled.
 - Sending a plan, a model or the contacts again counts as an edit, even if nothing in them has changed.
 - Plans outlive a LOAD, and are checked against the new model when they're next used.
-- A document that's cut off before its END changes nothing.
+- A leap second is read as the second after it.
+- A document that's cut off before its END changes nothing. END can't be followed by a comment.
 - Lines end in LF or CR LF. A document with a lone CR in the middle of a line is refused.
-- A connection is closed after a failed LOGIN, a line or a document that's too long, or 30 minutes of silence.
+- A connection is closed after a failed LOGIN, a line or a document that's too long, 30 minutes of silence, or a request that takes over 10 minutes to arrive.

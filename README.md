@@ -86,7 +86,7 @@ An edit to a plan or its switch time cancels its proposal, and `LOAD` or `CONTAC
 | `records N`, `frees N` | Takes or frees recorder space as the command is issued. Put `frees` on the command that ends a long playback |
 | `bridge` | The server may add this command by itself. It can't record or free |
 
-A document can have 10,000 lines of 512 bytes. A model can have 10,000 slots, 32 instruments and 500 commands, and each person can have 20 plans.
+A document can have 10,000 lines of 512 bytes. A model can have 10,000 slots, 32 instruments and 500 commands, and each person can have 20 plans. The largest plan and its proposal take about 10 MB of memory, and more with a long running timetable.
 
 Each upload adds its commands to the running timetable, which holds 56 MiB. That's about 230,000 commands with the longest names, or 600,000 with short ones. Then `PROPOSE` answers `ERR history`, until an operator sends a `LOAD` without the past commands, whose `instrument` and `recorder` lines say what those commands left.
 
@@ -108,7 +108,7 @@ Each upload adds its commands to the running timetable, which holds 56 MiB. That
 - A new list is within the 56 MiB that the running timetable can hold. That the store then saves it is only tested.
 - Each PROPOSE starts with no signatures, even for the same list, and its number is higher than any that was given before, even to a canceled one.
 - Only a plan's planner can write it or propose it. Only an operator can load, set contacts, sign, cancel a proposal by CANCEL or record an upload. A signature is its sender's, and stays as long as its proposal does.
-- One proposal at most is approved. Once its contact has begun, it stays as it is until UPLOADED or CANCEL names it.
+- One proposal at most is approved. Once its contact has begun, it stays as it is until UPLOADED or CANCEL names it, unless the server's clock is set back to before the contact.
 - UPLOADED makes exactly that approved list the running timetable, and keeps its losses for good. Apart from LOAD, nothing else changes the running timetable or the model.
 
 **Proved** of replies:
