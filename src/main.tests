@@ -64,24 +64,22 @@ const storm = """
   END
   """
 
-fn with_server(scenario: fn()) {
-  with_stopped_server(() => {
-    start([])
-    sign_everyone_in()
-    scenario()
-  })
-}
-
-fn with_stopped_server(scenario: fn()) {
+fn server_settings() -> List<Text> {
   tokens = people.map(name => "{name}:the-secret-token-of-{name}").join(",")
-  settings: List<Str> = [
+  [
     "TOKENS={tokens}",
     "--listen=127.0.0.1:8090",
     "--operator=olga",
     "--operator=rita",
     "--operator=abe",
   ]
-  scenarios.run(main, autostart: false, settings: settings, scenario)
+}
+
+fn with_server(scenario: fn()) {
+  scenarios.run(main, settings: server_settings(), () => {
+    sign_everyone_in()
+    scenario()
+  })
 }
 
 fn with_storm_plan(scenario: fn()) {
@@ -799,7 +797,7 @@ fn with_history(count: Size, scenario: fn()) {
   loaded.running.steps =
     List.filled_by(count, i => Step { at: i, command, observation: scan_name(i) })
 
-  with_stopped_server(() => {
+  scenarios.run(main, autostart: false, settings: server_settings(), () => {
     scenarios.main_host().edit_disk(disk => {
       disk.free_bytes = 10_000_000_000
       disk.max_file_size = 10_000_000_000
