@@ -40,6 +40,7 @@ SPEC.md is a brief. Where it's silent, these are the answers that the program ta
 - Until that upload is recorded, MOMENTS and PROPOSE still start from the old running timetable, with no warning. Such a proposal can't be approved unless the other is canceled.
 - Sending a plan, a model or the contacts again counts as an edit, even if nothing in them has changed.
 - Plans outlive a LOAD, and are checked against the new model when they're next used.
+- A change that got no reply may still be being saved, so it can appear a moment after a look that didn't show it.
 - A leap second is read as the second after it.
 - A document that's cut off before its END changes nothing. END can't be followed by a comment.
 - Lines end in LF or CR LF. A document with a lone CR in the middle of a line is refused.

@@ -742,6 +742,10 @@ test "a change whose sync fails is never said to have changed nothing" {
   })
 }
 
+// A change can still be on its way to the disk after its connection is lost. Two reads that came on
+// either side of it would disagree.
+fn wait_for_unanswered_change() { wait(10s) }
+
 // A crash closes every connection, so this opens one of its own.
 fn send_after_faults(request: Str) -> Text {
   reply = send("checker", "LOGIN the-secret-token-of-olga\n{request}")
@@ -753,6 +757,7 @@ test "whatever fails, an edited plan never keeps its approval" {
   set_time_limit(120s)
   with_approval(() => {
     reply = simulate(() => send("pat", storm.replace("storm-3", "storm-4")))
+    wait_for_unanswered_change()
     is_edited = send_after_faults("PLAN storm").contains("storm-4")
     expect send_after_faults("EXPORT 1")
       .ends_with(if is_edited { "was canceled" } else { "approver abe\nOK" })
@@ -766,6 +771,7 @@ test "whatever fails, an upload is recorded whole or not at all" {
   with_approval(() => {
     move_clock(65m)
     reply = simulate(() => send("olga", "UPLOADED 1"))
+    wait_for_unanswered_change()
     is_running = send_after_faults("RUNNING").contains("storm-1")
     expect send_after_faults("SHOW 1")
       .contains(if is_running { "1 uploaded" } else { "1 uplinking" })
