@@ -105,7 +105,7 @@ Each upload adds its commands to the running timetable, which holds 56 MiB. That
 **Proved** of every request that writes:
 - A saved proposal has the list that's built from the saved plan, model and running timetable, and its planner is the plan's. It was made for the contact that was next, by the server's clock.
 - No request can change a plan, the model, the running timetable or the contacts, and keep a proposal that was made from them.
-- A new list is within the 56 MiB that the running timetable can hold. That the store then saves it is only tested.
+- A new list is within the 56 MiB that the running timetable can hold. How its size is measured, and that the store then saves it, are only tested.
 - Each PROPOSE starts with no signatures, even for the same list, and its number is higher than any that was given before, even to a canceled one.
 - Only a plan's planner can write it or propose it. Only an operator can load, set contacts, sign, cancel a proposal by CANCEL or record an upload. A signature is its sender's, and stays as long as its proposal does.
 - One proposal at most is approved. Once its contact has begun, it stays as it is until UPLOADED or CANCEL names it, unless the server's clock is set back to before the contact.
