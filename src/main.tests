@@ -779,6 +779,62 @@ test "whatever fails, an upload is recorded whole or not at all" {
   })
 }
 
+// ## An early export
+
+const late_switch = "PROPOSE storm 2027-03-01T11:30:01Z"
+const held_refusal = "ERR uplinking proposal 1 may be on board, so send UPLOADED or CANCEL first"
+
+fn with_export(scenario: fn()) {
+  with_storm_plan(() => {
+    expect send("pat", late_switch) == "proposal 1\nOK"
+    expect send("rita", "REVIEW 1") == "OK"
+    expect send("abe", "APPROVE 1") == "OK"
+    expect send("pat", "EXPORT 1").ends_with("approver abe\nOK")
+    scenario()
+  })
+}
+
+test "an exported list is held until it's recorded as uploaded" {
+  with_export(() => {
+    if each(false, true) { restart_after_power_loss() }
+    for (who, request) in edits { expect send(who, request) == held_refusal }
+    expect send("pat", "STATUS").ends_with("\nplan storm pat proposal 1 exported\nOK")
+    expect send("pat", "SHOW 1").starts_with("proposal 1 exported\n")
+    expect send("pat", storm.replace("SUBMIT storm", "SUBMIT other")) == "OK"
+    expect send("olga", "UPLOADED 1").starts_with("ERR stage")
+
+    move_clock(1h)
+    expect send("pat", "STATUS").ends_with("\nplan storm pat proposal 1 uplinking\nOK")
+    expect send("olga", "UPLOADED 1") == "OK"
+    expect send("pat", "RUNNING").contains("storm-3")
+  })
+}
+
+test "CANCEL releases an exported list" {
+  with_export(() => {
+    expect send("olga", "CANCEL 1") == "canceled 1\nOK"
+    expect send("olga", schedule) == "OK"
+  })
+}
+
+test "an export that was refused holds nothing" {
+  with_storm_plan(() => {
+    propose_and_review("pat", propose, 1)
+    expect send("pat", "EXPORT 1") == "ERR stage it hasn't been approved"
+    expect send("abe", "APPROVE 1") == "OK"
+    expect send("olga", schedule) == "canceled 1\nOK"
+  })
+}
+
+test "setting the clock back doesn't release an exported list" {
+  with_approval(() => {
+    move_clock(65m)
+    expect send("pat", "EXPORT 1").ends_with("approver abe\nOK")
+    move_clock(-65m)
+    expect send("olga", schedule) == held_refusal
+  })
+}
+
 // ## A long history
 
 // These names are as long as they can be, so that fewer commands fill the same space.
