@@ -20,11 +20,16 @@ fn run(edit state: State, user: User, change: Change, now: Time) -> Text {
   // **Current proposals.** Each was made from the plan, the mission and a contact as now saved.
   claim if succeeds and (old state).has_current_proposals() { state.has_current_proposals() }
 
-  // **On board.** Once an approved list's contact has begun, it stays as it is until it's named by
-  // UPLOADED or CANCEL.
+  // **Exported lists.** Once EXPORT has answered, its list is held, whatever the clock says later.
+  claim if succeeds and change is :export(number) {
+    plan = (old state).proposal(number).0
+    every later: Time { state.held_list(plan, later)?.number == number }
+  }
+
+  // **On board.** A list that's held stays as it is until it's named by UPLOADED or CANCEL.
   claim if succeeds and (old state).has_one_approval_at_most() {
     every plan: Text {
-      if (old state).list_in_uplink(plan, now) is some(held) {
+      if (old state).held_list(plan, now) is some(held) {
         identical(state.proposals.row(plan), some(held))
           or (change is :uploaded(number) | :cancel(number) and number == held.number)
       }

@@ -136,8 +136,8 @@ spec fn new_lists_can_be_recorded(before: State, after: State) -> Bool {
   }
 }
 
-// The plan's proposal, if it's approved and its contact has begun.
-pub spec fn State.list_in_uplink(self, plan: Text, now: Time) -> Proposal? {
+// The plan's proposal, if it may be on board.
+pub spec fn State.held_list(self, plan: Text, now: Time) -> Proposal? {
   proposal = try @proposals.row(plan)
   if proposal.approver is not none and now >= proposal.splice.contact.start {
     proposal
@@ -148,9 +148,7 @@ pub spec fn State.list_in_uplink(self, plan: Text, now: Time) -> Proposal? {
 
 spec fn State.keeps_uplink(self, before: State, now: Time) -> Bool {
   every plan: Text {
-    if before.list_in_uplink(plan, now) is some(held) {
-      identical(@proposals.row(plan), some(held))
-    }
+    if before.held_list(plan, now) is some(held) { identical(@proposals.row(plan), some(held)) }
   }
 }
 
@@ -159,7 +157,9 @@ pub spec fn State.saved_mission(self) -> Mission? { @missions.row(mission_key) }
 // That proposal's combined list now runs under the same model, and its kept report has its losses.
 pub spec fn State.has_uploaded(self, before: State, number: Int, now: Time) -> Bool {
   any plan: Text {
-    before.list_in_uplink(plan, now) is some(proposal)
+    before.proposals.row(plan) is some(proposal)
+      and proposal.approver is not none
+      and now >= proposal.splice.contact.start
       and proposal.number == number
       and before.saved_mission() is some(earlier)
       and @saved_mission() is some(mission)
