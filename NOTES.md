@@ -9,7 +9,6 @@ SPEC.md is a brief. Where it's silent, these are the answers that the program ta
 - **Do instruments depend on each other?** Only through the recorder. A model can't say that one needs another to be on, or that a playback needs a ground contact.
 - **Is an observation lost if it's made but never played back?** No. So a switch can drop the only playback after a protected observation, and no loss is listed and no waiver is needed. The alternative is to count that as a loss, which needs a rule for what each playback sends.
 - **May one operator remove a protection alone?** Yes, by a LOAD without its `protect` line. Only that operator is told, and may then propose losing it with no waiver. The alternative is a second signature, or a record that reviewers see.
-- **Should an EXPORT stop later edits?** No, only the start of the contact does, by the server's clock. If a list is exported early, or that clock is set back, an edit can cancel a list that goes on board, and UPLOADED is then refused. The alternative is to hold a list from its first EXPORT, though SPEC.md says that any edit cancels an approval.
 - **Should the server forget past commands by itself?** It doesn't, so an operator has to trim them by LOAD when PROPOSE answers `ERR history`, and there's no earlier warning. The alternative is to drop the oldest at each upload, and RUNNING would no longer show them.
 
 ## Rules that must always hold
@@ -19,9 +18,9 @@ SPEC.md is a brief. Where it's silent, these are the answers that the program ta
 4. Every observation that a switch loses is listed, and a protected one is never lost without an operator's waiver.
 5. A combined list fits the onboard command slots.
 6. A list is released only after one person has reviewed it and another has approved it, and neither is its planner.
-7. Any edit cancels an approval.
+7. Any edit cancels an approval, or is refused because the list is held.
 8. A proposal is made from the saved plan and mission, for the next contact, and its number is never given to another list.
-9. A list that may be on board stays until UPLOADED or CANCEL, and UPLOADED makes exactly that list the running one.
+9. A list that has been exported, or may be on board, stays as it is until UPLOADED or CANCEL names it, and UPLOADED makes exactly that list the running one.
 10. A list that's too large to record as uploaded is refused before anyone signs it.
 
 ## Other rules that a user would notice
@@ -36,6 +35,7 @@ SPEC.md is a brief. Where it's silent, these are the answers that the program ta
 - LOAD records what's on board, so it needs no waiver. Its reply names each protected observation still to come that it leaves out or no longer protects.
 - SHOW and EXPORT list the commands from the start of the contact. The earlier ones stay in RUNNING until the next LOAD.
 - Waivers, reviews and approvals have to come before the contact begins, and an export by its end, by the server's clock.
+- A list's first EXPORT saves its hold, so it's refused if the disk is full. A repeat saves nothing.
 - Only one proposal can be approved at a time. Recording its upload removes its plan and cancels the other proposals, and SHOW keeps its report for good.
 - Until that upload is recorded, MOMENTS and PROPOSE still start from the old running timetable, with no warning. Such a proposal can't be approved unless the other is canceled.
 - Sending a plan, a model or the contacts again counts as an edit, even if nothing in them has changed.

@@ -57,7 +57,7 @@ A connection begins with `LOGIN token`. A request is one line, and those marked 
 | Anyone | `SHOW n` | Shows its combined list, losses and signatures |
 | Operator | `WAIVE n observation reason` | Accepts the loss of a protected observation |
 | Operator | `REVIEW n`, `APPROVE n` | Signs it. The planner, the reviewer and the approver are three people |
-| Anyone | `EXPORT n` | Gives the approved list and the observations lost |
+| Anyone | `EXPORT n` | Gives the approved list and the observations lost, and holds the list |
 | Operator | `UPLOADED n` | Records that it's on board, and makes it the running timetable |
 | Operator | `CANCEL n` | Drops a proposal, or records that it never went up |
 | Its planner or an operator | `DISCARD plan` | Removes a plan |
@@ -65,7 +65,7 @@ A connection begins with `LOGIN token`. A request is one line, and those marked 
 
 A switch at a time keeps the running commands before it, and takes the replacement's from then on. An observation is `dropped` if it's the running timetable's and won't be made, and `missed` if it's the replacement's.
 
-An edit to a plan or its switch time cancels its proposal, and `LOAD` or `CONTACTS` cancels them all. Once an approved list's contact has begun, it may be on board, so those edits are refused until an operator sends `UPLOADED` or `CANCEL`. Export the list during its contact, when no edit can follow.
+An edit to a plan or its switch time cancels its proposal, and `LOAD` or `CONTACTS` cancels them all. But an approved list is held from its first `EXPORT`, or from the start of its contact if that's sooner. An edit that would cancel it then gets `ERR uplinking`, until an operator sends `UPLOADED` or `CANCEL`. An exported list's stage is `exported` until its contact begins, and `uplinking` from then on. `UPLOADED` has to wait for the contact.
 
 ### Models and timetables
 `LOAD` takes all of these lines, and `SUBMIT` takes the last two kinds. Times are RFC 3339 in whole seconds, lengths are in seconds, and `#` starts a comment.
@@ -108,7 +108,7 @@ Each upload adds its commands to the running timetable, which holds 56 MiB. That
 - A new list is within the 56 MiB that the running timetable can hold. How its size is measured, and that the store then saves it, are only tested.
 - Each PROPOSE starts with no signatures, even for the same list, and its number is higher than any that was given before, even to a canceled one.
 - Only a plan's planner can write it or propose it. Only an operator can load, set contacts, sign, cancel a proposal by CANCEL or record an upload. A signature is its sender's, and stays as long as its proposal does.
-- One proposal at most is approved. Once its contact has begun, it stays as it is until UPLOADED or CANCEL names it, unless the server's clock is set back to before the contact.
+- One proposal at most is approved. Once it's exported, it stays as it is until UPLOADED or CANCEL names it, whatever the clock says. One that isn't exported is held too once its contact has begun, unless the server's clock is set back to before the contact.
 - UPLOADED makes exactly that approved list the running timetable, and keeps its losses for good. Apart from LOAD, nothing else changes the running timetable or the model.
 
 **Proved** of replies:

@@ -27,11 +27,13 @@ fn run(edit state: State, user: User, change: Change, now: Time) -> Text {
   }
 
   // **On board.** A list that's held stays as it is until it's named by UPLOADED or CANCEL.
+  // EXPORT only marks it as exported.
   claim if succeeds and (old state).has_one_approval_at_most() {
     every plan: Text {
       if (old state).held_list(plan, now) is some(held) {
         identical(state.proposals.row(plan), some(held))
           or (change is :uploaded(number) | :cancel(number) and number == held.number)
+          or (state.proposals.row(plan) is some(later) and is_exported(held, later, change))
       }
     }
   }
@@ -72,14 +74,17 @@ fn run(edit state: State, user: User, change: Change, now: Time) -> Text {
   }
 
   // **Signatures.** PROPOSE makes a proposal with a new number and no signatures, even for the same
-  // list. After that it only gains the signatures that are asked for, each in its sender's name.
+  // list. After that it only gains the signatures that are asked for, each in its sender's name,
+  // and the mark of its own EXPORT.
   claim every plan: Text {
     if succeeds and state.proposals.row(plan) is some(later) {
       if change is :propose(name, at) and name == plan {
         later.planner == user.name and later.splice.at == at and (old state).is_fresh(later)
       } else {
         (old state).proposals.row(plan) is some(earlier)
-          and (identical(later, earlier) or is_signed(earlier, later, user, change))
+          and (identical(later, earlier)
+            or is_signed(earlier, later, user, change)
+            or is_exported(earlier, later, change))
       }
     }
   }
@@ -108,6 +113,10 @@ spec fn is_signed(earlier: Proposal, later: Proposal, user: User, change: Change
   }
 }
 
+spec fn is_exported(earlier: Proposal, later: Proposal, change: Change) -> Bool {
+  change is :export(number) and number == earlier.number and later.has_added_export(earlier)
+}
+
 fn apply(edit state: State, user: User, change: Change, now: Time) -> List<Text> {
   match change {
     :contacts(schedule) => state.set_contacts(user.as_operator(), schedule, now)
@@ -122,7 +131,7 @@ fn apply(edit state: State, user: User, change: Change, now: Time) -> List<Text>
     :waive(number, name, reason) => state.waive(user.as_operator(), number, name, reason, now)
     :review(number) => state.review(user.as_operator(), number, now)
     :approve(number) => state.approve(user.as_operator(), number, now)
-    :export(number) => return reports.export(state.proposal(number).1, now)
+    :export(number) => return state.export(number, now)
     :uploaded(number) => state.confirm_upload(user.as_operator(), number, now)
   }
 

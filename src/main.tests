@@ -727,10 +727,17 @@ test "an export sees an edit that's still being saved" {
   })
 }
 
-test "a full disk refuses an edit, and the approved list can still be exported" {
+test "a full disk refuses an edit and a first export, but an exported list can be had again" {
   with_approval(() => {
     set_disk_fault(:full)
     expect send("pat", storm) == "ERR unsaved nothing was changed"
+    expect send("olga", "EXPORT 1") == "ERR unsaved nothing was changed"
+    expect send("olga", "SHOW 1") == "proposal 1 approved\n{report}\n{signatures}\nOK"
+
+    set_disk_fault(:ok)
+    wait(1m)
+    expect send("olga", "EXPORT 1").ends_with("approver abe\nOK")
+    set_disk_fault(:full, optional: true)  // Nothing should be written.
     expect send("olga", "EXPORT 1").ends_with("approver abe\nOK")
   })
 }
@@ -832,6 +839,31 @@ test "setting the clock back doesn't release an exported list" {
     expect send("pat", "EXPORT 1").ends_with("approver abe\nOK")
     move_clock(-65m)
     expect send("olga", schedule) == held_refusal
+  })
+}
+
+test "of an export and an edit that are sent at once, just one takes effect" {
+  with_approval(() => {
+    (exported, edited) = simulate(
+      only: [],
+      () => tasks.all(() => send("pat", "EXPORT 1"), () => send("olga", schedule)),
+    )
+    if exported.ends_with("approver abe\nOK") {
+      expect edited == held_refusal
+    } else {
+      expect (exported, edited) == ("ERR canceled proposal 1 was canceled", "canceled 1\nOK")
+    }
+  })
+}
+
+test "whatever fails, a list that was handed out is held" {
+  set_time_limit(120s)
+  with_approval(() => {
+    reply = simulate(() => send("pat", "EXPORT 1"))
+    wait_for_unanswered_change()
+    is_held = send_after_faults(schedule).ends_with(held_refusal)
+    expect is_held or not reply.contains("command")
+    expect not (is_held and reply.starts_with("ERR unsaved"))
   })
 }
 

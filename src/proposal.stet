@@ -16,7 +16,10 @@ pub type Proposal {
   pub readonly waivers: Map<Text, Waiver> = Map(),  // by observation
   pub readonly reviewer: Text? = none,
   pub readonly approver: Text? = none,
+  pub readonly is_exported: Bool = false,
 }
+  claim if @is_exported { @approver is not none }
+
   // **Separate approval.** An approval follows a review, and takes three different people.
   claim @reviewer != some(@planner)
   claim if @approver is some(name) {
@@ -132,25 +135,37 @@ pub fn Proposal.release(self, now: Time) -> List<Step> {
   @splice.onboard()
 }
 
+pub fn Proposal.mark_exported(edit self) {
+  require @approver is not none
+
+  @is_exported = true
+}
+
+pub spec fn Proposal.has_added_export(self, earlier: Proposal) -> Bool {
+  identical(self, Proposal { ..earlier, is_exported: true })
+}
+
 pub type Stage =
   | proposed
   | reviewed
   | approved
+  | exported   // The ground station may have it, and its contact is still to come.
   | expired    // Its contact began before it was approved.
   | uplinking  // It may be on board by now, and an operator has yet to say whether it is.
 
 pub fn Proposal.stage(self, now: Time) -> Stage {
   has_begun = now >= @splice.contact.start
   if @approver is not none {
-    return if has_begun { :uplinking } else { :approved }
+    return if has_begun { :uplinking } else if @is_exported { :exported } else { :approved }
   }
 
   if has_begun { :expired } else if @reviewer is none { :proposed } else { :reviewed }
 }
 
-// An edit can't recall a list that may be on board, and would lose the server's only copy of it.
-pub fn Proposal.check_not_uplinking(self, now: Time) {
-  if @stage(now) is :uplinking {
+// An edit can't recall a list that has been handed out or may be on board, and would lose the
+// server's only copy of it.
+pub fn Proposal.check_not_held(self, now: Time) {
+  if @stage(now) is :exported | :uplinking {
     fail Refusal(:uplinking, "proposal {@number} may be on board, so send UPLOADED or CANCEL first")
   }
 }

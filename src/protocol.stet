@@ -18,7 +18,7 @@ pub type Change =
   | waive(number: Int, observation: Text, reason: Text)
   | review(Int)
   | approve(Int)
-  | export(Int)  // It writes nothing, but has to wait for any edit that is being saved.
+  | export(Int)
   | uploaded(Int)
 
 pub const help = """

@@ -74,7 +74,7 @@ pub fn State.set_contacts(edit self, _by: Operator, schedule: [Contact], now: Ti
     every contact in schedule { @contacts.row(contact.start) is not none }
   }
 
-  claim if succeeds { @keeps_uplink(old self, now) }
+  claim if succeeds { @keeps_held_list(old self, now) }
   claim if succeeds and old @has_current_proposals() { @has_current_proposals() }
 
   @cancel_every_proposal(now)
@@ -88,7 +88,7 @@ pub fn State.mission(self) -> Mission {
 
 // Returns the protected observations that the new mission drops.
 pub fn State.load(edit self, _by: Operator, mission: Mission, now: Time) -> List<Step> {
-  claim if succeeds { @keeps_uplink(old self, now) }
+  claim if succeeds { @keeps_held_list(old self, now) }
   claim if succeeds and old @has_current_proposals() { @has_current_proposals() }
 
   @cancel_every_proposal(now)
@@ -110,7 +110,7 @@ fn Plan.check_planner(self, user: User) {
 
 // Adds a plan, or replaces it.
 pub fn State.submit(edit self, user: User, name: Str, document: Str, now: Time) {
-  claim if succeeds { @keeps_uplink(old self, now) }
+  claim if succeeds { @keeps_held_list(old self, now) }
   claim if succeeds and old @has_current_proposals() { @has_current_proposals() }
 
   claim if succeeds {
@@ -139,7 +139,7 @@ pub fn State.submit(edit self, user: User, name: Str, document: Str, now: Time) 
 }
 
 pub fn State.discard(edit self, user: User, name: Str, now: Time) {
-  claim if succeeds { @keeps_uplink(old self, now) }
+  claim if succeeds { @keeps_held_list(old self, now) }
   claim if succeeds and old @has_current_proposals() { @has_current_proposals() }
 
   plan = @plan(name)
@@ -181,7 +181,7 @@ pub fn State.proposal(self, number: Int) -> (Text, Proposal) {
 
 // Returns the new proposal's number.
 pub fn State.propose(edit self, user: User, name: Str, at: Time, now: Time) -> Int {
-  claim if succeeds { @keeps_uplink(old self, now) }
+  claim if succeeds { @keeps_held_list(old self, now) }
   claim if succeeds and old @has_current_proposals() { @has_current_proposals() }
 
   claim if succeeds {
@@ -215,19 +215,19 @@ pub fn State.cancel(edit self, _by: Operator, number: Int) {
 }
 
 fn State.cancel_proposal_for(edit self, plan: Str, now: Time) {
-  if @proposals.get(plan) is some(proposal) { proposal.check_not_uplinking(now) }
+  if @proposals.get(plan) is some(proposal) { proposal.check_not_held(now) }
   @proposals.remove(plan)
 }
 
 fn State.cancel_every_proposal(edit self, now: Time) {
-  if @approved() is some(proposal) { proposal.check_not_uplinking(now) }
+  if @approved() is some(proposal) { proposal.check_not_held(now) }
   @proposals.clear()
 }
 
 // ## Review and approval
 
 pub fn State.waive(edit self, by: Operator, number: Int, observation: Str, reason: Str, now: Time) {
-  claim if succeeds { @keeps_uplink(old self, now) }
+  claim if succeeds { @keeps_held_list(old self, now) }
   claim if succeeds and old @has_current_proposals() { @has_current_proposals() }
 
   (plan, _) = @proposal(number)
@@ -235,7 +235,7 @@ pub fn State.waive(edit self, by: Operator, number: Int, observation: Str, reaso
 }
 
 pub fn State.review(edit self, by: Operator, number: Int, now: Time) {
-  claim if succeeds { @keeps_uplink(old self, now) }
+  claim if succeeds { @keeps_held_list(old self, now) }
   claim if succeeds and old @has_current_proposals() { @has_current_proposals() }
 
   (plan, _) = @proposal(number)
@@ -243,7 +243,7 @@ pub fn State.review(edit self, by: Operator, number: Int, now: Time) {
 }
 
 pub fn State.approve(edit self, by: Operator, number: Int, now: Time) {
-  claim if succeeds { @keeps_uplink(old self, now) }
+  claim if succeeds { @keeps_held_list(old self, now) }
   claim if succeeds and old @has_current_proposals() { @has_current_proposals() }
 
   (plan, _) = @proposal(number)
@@ -252,6 +252,21 @@ pub fn State.approve(edit self, by: Operator, number: Int, now: Time) {
   }
 
   _ = @proposals.update(plan, proposal => proposal.approve(by, now))
+}
+
+// ## The upload
+
+// Returns the lines for the uplink, and holds the list from now on.
+pub fn State.export(edit self, number: Int, now: Time) -> List<Text> {
+  claim if succeeds { result == reports.export((old self).proposal(number).1, now) }
+  claim if succeeds and old @has_current_proposals() { @has_current_proposals() }
+
+  (plan, proposal) = @proposal(number)
+  lines = reports.export(proposal, now)
+
+  // A repeat writes nothing, so it works even if the disk is full.
+  if not proposal.is_exported { _ = @proposals.update(plan, it => it.mark_exported()) }
+  lines
 }
 
 // Makes an approved list the running timetable, which the other proposals didn't start from.

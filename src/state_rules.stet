@@ -136,17 +136,18 @@ spec fn new_lists_can_be_recorded(before: State, after: State) -> Bool {
   }
 }
 
-// The plan's proposal, if it may be on board.
+// The plan's proposal, if it has been exported, or is approved and its contact has begun.
 pub spec fn State.held_list(self, plan: Text, now: Time) -> Proposal? {
   proposal = try @proposals.row(plan)
-  if proposal.approver is not none and now >= proposal.splice.contact.start {
+  if proposal.is_exported
+      or (proposal.approver is not none and now >= proposal.splice.contact.start) {
     proposal
   } else {
     none
   }
 }
 
-spec fn State.keeps_uplink(self, before: State, now: Time) -> Bool {
+spec fn State.keeps_held_list(self, before: State, now: Time) -> Bool {
   every plan: Text {
     if before.held_list(plan, now) is some(held) { identical(@proposals.row(plan), some(held)) }
   }
