@@ -623,7 +623,7 @@ test "every report lists the replacement's missed observations, protected or not
 }
 
 fn losses_in(reply: Str) -> List<Text> {
-  losses = reply.lines().filter(line => line.cut(' ').0 is "dropped" | "missed")
+  losses = reply.lines().filter(line => line.cut(' ').0 is "dropped" | "missed" | "stranded")
   losses.map(line => copy line)
 }
 
@@ -864,6 +864,75 @@ test "whatever fails, a list that was handed out is held" {
     is_held = send_after_faults(schedule).ends_with(held_refusal)
     expect is_held or not reply.contains("command")
     expect not (is_held and reply.starts_with("ERR unsaved"))
+  })
+}
+
+// ## Stranded observations
+
+// A switch before this playback drops it.
+const routine_with_playback =
+  routine.replace("protect", "2027-03-01T16:05:00Z radio playback\nprotect")
+
+test "an observation whose playback is dropped is a loss, and needs a waiver if it's protected" {
+  with_storm_plan(() => {
+    expect send("rita", routine_with_playback) == "OK"
+    expect send("pat", late_switch) == "proposal 1\nOK"
+    restart_after_power_loss()
+    lost: List<Text> = [
+      "missed 2027-03-01T10:35:00Z imager close_up storm-1",
+      "missed 2027-03-01T11:00:00Z imager close_up storm-2",
+      "stranded 2027-03-01T10:30:00Z imager full_disk disk-1030",
+      "stranded 2027-03-01T11:30:00Z sounder calibrate calibration protected",
+      "stranded 2027-03-01T12:30:00Z imager full_disk disk-1230",
+    ]
+    expect losses_in(send("rita", "SHOW 1")) == lost
+
+    expect send("rita", "REVIEW 1") == "ERR protected the loss of calibration needs a waiver"
+    expect send("rita", "WAIVE 1 calibration it can wait a day") == "OK"
+    expect send("rita", "REVIEW 1") == "OK"
+    expect send("abe", "APPROVE 1") == "OK"
+    expect losses_in(send("pat", "EXPORT 1")) == lost
+
+    move_clock(65m)
+    expect send("olga", "UPLOADED 1") == "OK"
+    expect losses_in(send("pat", "SHOW 1")) == lost
+  })
+}
+
+test "MOMENTS counts the stranded observations" {
+  with_storm_plan(() => {
+    expect send("rita", routine_with_playback) == "OK"
+    expect send("pat", "MOMENTS storm")
+      .contains("switch 2027-03-01T11:30:01Z bridging 2 slots 9 lost 5 protected 1\n")
+  })
+}
+
+fn stranded_in(reply: Str) -> List<Text> {
+  losses_in(reply).filter(line => line.starts_with("stranded"))
+}
+
+test "a short playback frees the oldest observations, and a part of one doesn't count" {
+  with_storm_plan(() => {
+    (size, expected) =
+      each((24, "calibration disk-1230"), (25, "disk-1230"), (30, "storm-3 disk-1230"), (55, ""))
+    short = "command radio short idle idle frees {size}"
+    expect send("rita", routine_with_playback.replace("END", "{short}\nEND")) == "OK"
+    expect send("pat", storm.replace("END", "2027-03-01T13:00:00Z radio short\nEND")) == "OK"
+    expect send("pat", late_switch) == "proposal 1\nOK"
+    names = stranded_in(send("rita", "SHOW 1")).map(line => copy line.words().list()[4])
+    expect names.join(" ") == expected
+  })
+}
+
+test "an observation that was made before the contact can be stranded" {
+  with_storm_plan(() => {
+    later_playback = routine
+      .replace("2027-03-01T10:05:00Z radio playback\n", "")
+      .replace("sounder power_on\n", "sounder power_on\n2027-03-01T10:25:00Z radio playback\n")
+    expect send("rita", later_playback) == "OK"
+    expect send("pat", propose) == "proposal 1\nOK"
+    expect stranded_in(send("rita", "SHOW 1"))
+      == ["stranded 2027-03-01T09:30:00Z imager full_disk disk-0930"]
   })
 }
 
