@@ -29,7 +29,7 @@ pub spec fn state_after(model: Model, steps: [Step], instrument: Text) -> Text? 
   state_after(model, steps[..steps.size - 1], instrument)
 }
 
-spec fn stored_after(model: Model, steps: [Step]) -> Int {
+pub spec fn stored_after(model: Model, steps: [Step]) -> Int {
   last = steps.last() else return model.used
   before = stored_after(model, steps[..steps.size - 1])
   match last.command.effect {

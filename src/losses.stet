@@ -1,6 +1,7 @@
 // The observations that a combined list doesn't make.
 import ./handover { Changeover }
 import ./model { Step }
+import ./recorder
 
 // The running timetable's observations are dropped, and the replacement's are missed.
 pub type Kind = dropped | missed
@@ -29,6 +30,16 @@ pub spec fn is_lost(lists: Changeover, combined: [Step], loss: Loss) -> Bool {
     and not combined.has(loss.step)
     and loss.is_protected
       == (lists.running.protected.has(name) or lists.replacement.protected.has(name))
+}
+
+// The combined list makes this observation and never plays it back, though one of the timetables by
+// itself would do both.
+pub spec fn is_stranded(lists: Changeover, combined: [Step], index: Int) -> Bool {
+  combined.get(index) is some(step)
+    and step.observation is not none
+    and not recorder.is_played_back(lists.model, combined, index)
+    and (recorder.plays_back(lists.model, lists.running.steps, step)
+      or recorder.plays_back(lists.model.with_empty_recorder(), lists.replacement.steps, step))
 }
 
 fn lost_from(lists: Changeover, kind: Kind, steps: [Step], kept: Set<Step>) -> List<Loss> {

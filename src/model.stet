@@ -43,6 +43,11 @@ pub data Step { at: Time, command: Command, observation: Text? = none }
 
 pub fn Step.end(self) -> Int { @at + @command.lasts }
 
+// How much of the recorder it takes.
+pub fn Step.space(self) -> Space {
+  if @command.effect is :records(size) { size } else { 0 }
+}
+
 pub fn Step.text(self) -> Text {
   action = "{times.format(@at)} {@command.instrument} {@command.name}"
   if @observation is some(name) { "{action} {name}" } else { action }

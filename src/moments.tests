@@ -91,6 +91,25 @@ fn plain_bridge(lists: Changeover, unbridged: [Step], instrument: Text, at: Time
   none
 }
 
+// Follows the recorder one unit of space at a time. Returns the observations that come down whole.
+fn plain_downlink(used: Int, steps: [Step]) -> List<Step> {
+  var units = List<Step?>()
+  units.grow_by(used, none)
+  for step in steps.sorted_by(step => step.at) {
+    if step.command.effect is :records(size) { units.grow_by(size, step) }
+    if step.command.effect is :frees(size) { units.remove_range(0, min(size, units.size)) }
+  }
+
+  steps.filter(step => step.observation is not none and not units.has(step))
+}
+
+fn plain_stranded(lists: Changeover, combined: [Step]) -> List<Step> {
+  expected = plain_downlink(lists.model.used, lists.running.steps)
+    + plain_downlink(0, lists.replacement.steps)
+  received = plain_downlink(lists.model.used, combined)
+  combined.filter(step => expected.has(step) and not received.has(step))
+}
+
 fn plain_cost(lists: Changeover, at: Time) -> Cost? {
   taken_over = lists.replacement.steps.filter(step => step.at >= at)
   if at <= lists.contact.end or taken_over.is_empty() { return none }
@@ -104,16 +123,17 @@ fn plain_cost(lists: Changeover, at: Time) -> Cost? {
   slots = steps.count(step => step.at >= lists.contact.start)
   if fly(lists.model, steps) is none or slots > lists.model.slots { return none }
 
-  lost = (lists.running.steps + lists.replacement.steps).filter(
+  unmade = (lists.running.steps + lists.replacement.steps).filter(
     step => step.observation is not none and not steps.has(step)
   )
+  lost = unmade + plain_stranded(lists, steps)
   protected = lost.count(step => step.observation == "p")
   Cost { bridging: steps.size - unbridged.size, slots, lost: lost.size, protected }
 }
 
 fn random_command(edit rng: random.Rng, name: Text) -> Command {
   effect: Effect = match rng.below(6) {
-    0 | 1 => :records(1 + rng.below(3))
+    0 | 1 => :records(rng.below(4))
     2 => :frees(1 + rng.below(3))
     else => :nothing
   }

@@ -75,6 +75,15 @@ pub fn make(lists: Changeover, at: Time) -> Splice fails Obstacle {
     }
   }
 
+  // **Stranded observations** are reported too.
+  claim if succeeds {
+    every index, step in result.combined.steps {
+      if losses.is_stranded(lists, result.combined.steps, index) {
+        result.lost.any(loss => loss.step == step and loss.is_protected == lists.protects(step))
+      }
+    }
+  }
+
   // Nothing else is reported, and each loss is put down to the timetable that had it.
   claim if succeeds {
     every loss in result.lost { losses.is_lost(lists, result.combined.steps, loss) }
