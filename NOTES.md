@@ -7,7 +7,6 @@ SPEC.md is a brief. Where it's silent, these are the answers that the program ta
 - **How separate is the approval?** The planner, the reviewer and the approver are three different people.
 - **May a protected observation be lost at all?** Yes, if an operator waives it by name, with a reason.
 - **Do instruments depend on each other?** Only through the recorder. A model can't say that one needs another to be on, or that a playback needs a ground contact.
-- **Is an observation lost if it's made but never played back?** No. So a switch can drop the only playback after a protected observation, and no loss is listed and no waiver is needed. The alternative is to count that as a loss, which needs a rule for what each playback sends.
 - **May one operator remove a protection alone?** Yes, by a LOAD without its `protect` line. Only that operator is told, and may then propose losing it with no waiver. The alternative is a second signature, or a record that reviewers see.
 - **Should the server forget past commands by itself?** It doesn't, so an operator has to trim them by LOAD when PROPOSE answers `ERR history`, and there's no earlier warning. The alternative is to drop the oldest at each upload, and RUNNING would no longer show them.
 
@@ -15,7 +14,7 @@ SPEC.md is a brief. Where it's silent, these are the answers that the program ta
 1. Nothing that the satellite does before the upload has ended is changed.
 2. Every command in a combined list finds its instrument in the right state, free and warmed up, and has room on the recorder.
 3. A switch never leaves an instrument in a state that the replacement doesn't expect.
-4. Every observation that a switch loses is listed, and a protected one is never lost without an operator's waiver.
+4. Every observation that a switch drops, misses or strands is listed, and a protected one is never lost without an operator's waiver.
 5. A combined list fits the onboard command slots.
 6. A list is released only after one person has reviewed it and another has approved it, and neither is its planner.
 7. Any edit cancels an approval, or is refused because the list is held.
@@ -30,7 +29,7 @@ SPEC.md is a brief. Where it's silent, these are the answers that the program ta
 - MOMENTS lists the second after the contact and after each later command, and only the first of a run that has the same obstacle. PROPOSE takes any second that works.
 - Each instrument gets the fewest bridging commands that are in time, each as early as it can be, and all before the replacement's next command for it.
 - Commands in the same second run in the order that they're listed.
-- An observation is kept only if the same command is issued at the same time with the same name, so moving one counts as losing it. Whether it's ever played back isn't tracked.
+- An observation is kept only if the same command is issued at the same time with the same name, so moving one counts as losing it.
 - Protection goes by name, and either timetable can give it. A waiver covers every loss of that name in one proposal.
 - LOAD records what's on board, so it needs no waiver. Its reply names each protected observation still to come that it leaves out or no longer protects.
 - SHOW and EXPORT list the commands from the start of the contact. The earlier ones stay in RUNNING until the next LOAD.

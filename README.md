@@ -65,6 +65,8 @@ A connection begins with `LOGIN token`. A request is one line, and those marked 
 
 A switch at a time keeps the running commands before it, and takes the replacement's from then on. An observation is `dropped` if it's the running timetable's and won't be made, and `missed` if it's the replacement's.
 
+The third kind of loss is an observation that's made but never comes down. The recorder plays back oldest first, beginning with what it held at first. An observation is played back once all of its space has been freed, and one that takes no space always counts as played back. Each timetable is followed to its end, and the replacement from an empty recorder. An observation in the combined list is `stranded` if that list never plays it back, though the running timetable or the replacement, by itself, makes the same observation and plays it back. That includes one made before the contact. Stranding blocks no switch and changes no command, but MOMENTS counts it, and a protected one needs a waiver.
+
 An edit to a plan or its switch time cancels its proposal, and `LOAD` or `CONTACTS` cancels them all. But an approved list is held from its first `EXPORT`, or from the start of its contact if that's sooner. An edit that would cancel it then gets `ERR uplinking`, until an operator sends `UPLOADED` or `CANCEL`. An exported list's stage is `exported` until its contact begins, and `uplinking` from then on. `UPLOADED` has to wait for the contact.
 
 ### Models and timetables
@@ -94,7 +96,8 @@ Each upload adds its commands to the running timetable, which holds 56 MiB. That
 **Proved,** of the two timetables, the model and the contact that a combined list is built from:
 - Until the contact has ended, the combined list is exactly the running one.
 - It has the running commands before the switch, the replacement's from then on, and nothing else but commands that the model marks as bridges.
-- Every observation in either timetable is in it or is reported as lost, and no other is. One that either timetable protects stays protected, or its loss is marked as protected.
+- Every observation in either timetable is in it, or is reported as dropped or missed. Every one that it strands, by the rule above, is reported too, and nothing else is.
+- An observation that either timetable protects stays protected if it's made, and its loss is marked as protected.
 
 **Proved** of timetables and proposals:
 - A timetable passes the safety check exactly when it's in order, and each command has its state, its waits and its recorder space.
@@ -112,7 +115,7 @@ Each upload adds its commands to the running timetable, which holds 56 MiB. That
 - UPLOADED makes exactly that approved list the running timetable, and keeps its losses for good. Apart from LOAD, nothing else changes the running timetable or the model.
 
 **Proved** of replies:
-- SHOW and EXPORT name every dropped and every missed observation, and mark the protected ones.
+- SHOW and EXPORT name every dropped, missed and stranded observation, and mark the protected ones.
 - EXPORT answers only for an approved list, and has each of its commands from the start of the contact. The lines that its reply is joined from have them in order, and no other command.
 - LOAD names each protected observation still to come that it leaves out or no longer protects.
 
@@ -121,7 +124,7 @@ The proofs start from a request that has been read, and from who sent it, and st
 **Checked on every call,** because the search isn't proved: each combined list passes that safety check, leaves each instrument in the state that the replacement would, and fits the slots. If one didn't, the request would fail and save nothing.
 
 **Only tested:**
-- That the search misses no moment, uses the fewest bridging commands and gives the right counts in MOMENTS. It's compared with a brute-force search on random small satellites.
+- That the search misses no moment, uses the fewest bridging commands and gives the right counts in MOMENTS, and that each stranded observation is listed once, in order. These are compared with a brute-force search on random small satellites.
 - That valid requests are accepted and take effect, and that sending the same plan, model or contacts again cancels a proposal.
 - Reading requests and documents, including one that's cut off, and that the plan and the contacts that are saved are those that were sent.
 - How times and commands are written, the rest of each reply, and sending it.
@@ -129,4 +132,4 @@ The proofs start from a request that has been read, and from who sent it, and st
 - Races, crashes and full disks, in simulation, and the largest documents, on the built server.
 
 ## Where things are
-In src/, craft.stet follows a timetable, bridge.stet and handover.stet search for a switch, and splice.stet builds the combined list. proposal.stet has the rules for signing, state.stet has the saved data, state_rules.stet has the rules for changing it, changes.stet has the claims about every request that writes, and talk.stet handles a connection. NOTES.md has the open questions.
+In src/, craft.stet follows a timetable, bridge.stet and handover.stet search for a switch, and splice.stet builds the combined list. recorder.stet has the rule for playback, losses.stet finds what a list loses, and stranding.stet counts stranded observations for MOMENTS. proposal.stet has the rules for signing, state.stet has the saved data, state_rules.stet has the rules for changing it, changes.stet has the claims about every request that writes, and talk.stet handles a connection. NOTES.md has the open questions.

@@ -93,7 +93,7 @@ fn run(edit state: State, user: User, change: Change, now: Time) -> Text {
   claim if succeeds and change is :export(number) {
     exported = (old state).proposal(number).1
     exported.approver is not none
-      and reports.tells_losses(result, exported.splice.lost)
+      and reports.tells_losses(result, exported.splice.lost())
       and every step in exported.release(now) { result.contains("command {step.text()}\n") }
   }
 

@@ -97,12 +97,7 @@ pub fn Craft.run(edit self, model: Model, step: Step) fails Fault {
     fail Fault.too_soon(status.ready_for(command) - step.at)
   }
 
-  stored = match command.effect {
-    :nothing => @stored
-    :records(size) => @stored + size
-    :frees(size) => max(@stored - size, 0)
-  }
-
+  stored = command.effect.applied_to(@stored)
   if stored > model.capacity { fail Fault.recorder_full(stored - model.capacity) }
 
   @commanded[command.instrument] = status.after(step)

@@ -1,14 +1,16 @@
-// The observations that a combined list doesn't make.
+// The observations that a combined list doesn't make, or doesn't play back.
 import ./handover { Changeover }
-import ./model { Step }
+import ./model { Model, Step }
 import ./recorder
 
-// The running timetable's observations are dropped, and the replacement's are missed.
-pub type Kind = dropped | missed
+// The running timetable's observations are dropped, and the replacement's are missed. One that's
+// made and never played back is stranded.
+pub type Kind = dropped | missed | stranded
 
 pub data Loss { kind: Kind, step: Step, is_protected: Bool }
 
-// An observation is kept only by a step with the same time, command and name.
+// Returns those that are dropped or missed. An observation is made only by a step with the same
+// time, command and name.
 pub fn find(lists: Changeover, combined: [Step]) -> List<Loss> {
   // **Losses.** Every observation in either timetable is in the combined list, or is reported.
   claim every step in lists.running.steps + lists.replacement.steps {
@@ -24,10 +26,16 @@ pub fn find(lists: Changeover, combined: [Step]) -> List<Loss> {
 }
 
 pub spec fn is_lost(lists: Changeover, combined: [Step], loss: Loss) -> Bool {
-  source = if loss.kind is :dropped { lists.running } else { lists.replacement }
-  loss.step.observation is some(name)
-    and source.steps.has(loss.step)
-    and not combined.has(loss.step)
+  is_of_its_kind = match loss.kind {
+    :dropped => lists.running.steps.has(loss.step) and not combined.has(loss.step)
+    :missed => lists.replacement.steps.has(loss.step) and not combined.has(loss.step)
+    :stranded => any index in 0..combined.size {
+      combined[index] == loss.step and is_stranded(lists, combined, index)
+    }
+  }
+
+  is_of_its_kind
+    and loss.step.observation is some(name)
     and loss.is_protected
       == (lists.running.protected.has(name) or lists.replacement.protected.has(name))
 }
@@ -35,6 +43,12 @@ pub spec fn is_lost(lists: Changeover, combined: [Step], loss: Loss) -> Bool {
 // The combined list makes this observation and never plays it back, though one of the timetables by
 // itself would do both.
 pub spec fn is_stranded(lists: Changeover, combined: [Step], index: Int) -> Bool {
+  opaque
+
+  claim if result {
+    0 <= index < combined.size and combined[index].observation is not none
+  }
+
   combined.get(index) is some(step)
     and step.observation is not none
     and not recorder.is_played_back(lists.model, combined, index)
@@ -46,4 +60,61 @@ fn lost_from(lists: Changeover, kind: Kind, steps: [Step], kept: Set<Step>) -> L
   steps
     .filter(step => step.observation is not none and not kept.has(step))
     .map(step => Loss { kind, step, is_protected: lists.protects(step) })
+}
+
+// Returns their positions in the combined list.
+pub fn find_stranded(lists: Changeover, combined: [Step]) -> List<Size> {
+  claim every index in 0..combined.size {
+    if is_stranded(lists, combined, index) { result.has(index) }
+  }
+
+  claim every index in result { is_stranded(lists, combined, index) }
+
+  expected = expected_playbacks(lists)
+  played = recorder.played_back(lists.model, combined)
+  var stranded = List<Size>()
+  for index, step in combined {
+    invariant every i in 0..index {
+      if is_stranded(lists, combined, i) { stranded.has(i) }
+    }
+
+    invariant every i in stranded { is_stranded(lists, combined, i) }
+
+    if not played[index] and expected.has(step) { stranded.push(index) }
+  }
+
+  stranded
+}
+
+// The observations that either timetable, by itself, makes and plays back.
+pub fn expected_playbacks(lists: Changeover) -> Set<Step> {
+  claim every step: Step {
+    result.has(step)
+      == (step.observation is not none
+        and (recorder.plays_back(lists.model, lists.running.steps, step)
+          or recorder.plays_back(lists.model.with_empty_recorder(), lists.replacement.steps, step)))
+  }
+
+  var expected = playbacks(lists.model, lists.running.steps)
+  expected.add_all(playbacks(lists.model.with_empty_recorder(), lists.replacement.steps))
+  expected
+}
+
+fn playbacks(model: Model, steps: [Step]) -> Set<Step> {
+  claim every step: Step {
+    result.has(step) == (step.observation is not none and recorder.plays_back(model, steps, step))
+  }
+
+  played = recorder.played_back(model, steps)
+  var found = Set<Step>()
+  for index, step in steps {
+    invariant every it: Step {
+      found.has(it)
+        == (it.observation is not none and any i in 0..index { steps[i] == it and played[i] })
+    }
+
+    if played[index] and step.observation is not none { found.add(step) }
+  }
+
+  found
 }

@@ -10,6 +10,14 @@ pub type Space = Int where 0 <= it <= max_space  // on the recorder, in any one 
 // What a command does to the recorder, at the time that it's issued.
 pub type Effect = nothing | records(Space) | frees(Space)
 
+pub fn Effect.applied_to(self, stored: Int) -> Int {
+  match self {
+    :nothing => stored
+    :records(size) => stored + size
+    :frees(size) => max(stored - size, 0)
+  }
+}
+
 pub data Command {
   instrument: Text,
   name: Text,

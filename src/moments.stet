@@ -2,6 +2,7 @@
 import ./handover { count_before, Changeover, Obstacle, Sweep }
 import ./losses
 import ./model { Step }
+import ./stranding
 import ./times { Time }
 
 pub data Cost { bridging: Size, slots: Int, lost: Int, protected: Int }
@@ -10,7 +11,8 @@ pub data Candidate { at: Time, outcome: Outcome }
 
 // A run of moments that have the same obstacle is listed only by its first.
 pub fn survey(lists: Changeover) -> List<Candidate> {
-  // These are the observations that a switch can lose, since the other timetable doesn't have them.
+  // These are the observations that a switch can drop or miss, since the other timetable doesn't
+  // have them.
   only_running = losses.find(lists, lists.replacement.steps).map(loss => loss.step)
   only_replacement = losses.find(lists, lists.running.steps).map(loss => loss.step)
   all = AtRisk { only_running, only_replacement }
@@ -19,6 +21,7 @@ pub fn survey(lists: Changeover) -> List<Candidate> {
     only_replacement: only_replacement.filter(step => lists.protects(step)),
   }
 
+  counter = stranding.Counter(lists)
   var sweep = Sweep(lists), found = List<Candidate>()
   for at in times_to_try(lists) {
     handover = sweep.switch_at(at) catch obstacle {
@@ -28,11 +31,12 @@ pub fn survey(lists: Changeover) -> List<Candidate> {
       continue
     }
 
+    stranded = counter.stranded_at(at)
     cost = Cost {
       bridging: handover.bridging.size,
       slots: handover.slots,
-      lost: all.lost_at(at),
-      protected: protected.lost_at(at),
+      lost: all.lost_at(at) + stranded.all,
+      protected: protected.lost_at(at) + stranded.protected,
     }
 
     found.push(Candidate { at, outcome: :possible(cost) })

@@ -1,7 +1,7 @@
 import random
 import ./contacts { Contact }
-import ./model { Command, Effect, Model }
-import ./sample { changeover, picture, playback, power_on, step }
+import ./model { max_space, Command, Effect, Model }
+import ./sample { changeover, picture, playback, power_on, scan, step }
 import ./splice
 import ./timetable { Timetable }
 
@@ -26,6 +26,21 @@ test "each moment comes with its cost or its obstacle" {
 
 test "a replacement that ends before the upload does has no moments" {
   expect survey(changeover([step(5000, playback)], [step(999, playback)])) == []
+}
+
+test "the space that's recorded in all can be too much for an Int" {
+  fill = Command { ..scan, effect: :records(max_space) }
+  empty = Command { ..playback, effect: :frees(max_space) }
+  var steps: List<Step> = [step(0, power_on)]
+  for i in 1..=10_000 {
+    steps += [Step { at: 1000 * i, command: fill, observation: "a" }, step(1000 * i + 1, empty)]
+  }
+
+  var lists = changeover(steps, steps[..steps.size - 1])
+  lists.model.capacity = max_space
+  lists.model.slots = steps.size
+  expect survey(lists).all(it => it.outcome is :possible(cost) and cost.lost == 1)
+  expect splice.make(lists, 1000).lost().map(loss => loss.step) == [steps[steps.size - 2]]
 }
 
 // ## A plain version, which tries every bridging command at every second
@@ -188,8 +203,16 @@ fn random_changeover(seed: u32) -> Changeover {
 
 fn spliced_cost(lists: Changeover, at: Time) -> Cost? {
   made = splice.make(lists, at) catch _ { return none }
-  protected = made.lost.count(loss => loss.is_protected)
-  Cost { bridging: made.bridging.size, slots: made.onboard().size, lost: made.lost.size, protected }
+  expect made.lost().filter(loss => loss.kind is :stranded).map(loss => loss.step)
+    == plain_stranded(lists, made.combined.steps)
+
+  protected = made.lost().count(loss => loss.is_protected)
+  Cost {
+    bridging: made.bridging.size,
+    slots: made.onboard().size,
+    lost: made.lost().size,
+    protected,
+  }
 }
 
 fn compare_with_plain_version(lists: Changeover) {
@@ -230,4 +253,45 @@ test "the same holds for a set of timetables that reaches every outcome" {
   expect outcomes.any(it => it is :blocked(:instrument(_, state, needed)) and state != needed)
   expect outcomes.any(it => it is :blocked(:recorder(_)))
   expect outcomes.any(it => it is :blocked(:slots(_)))
+}
+
+// Most of the random timetables above are blocked or strand nothing. These only use the recorder.
+fn recorder_changeover(seed: u32) -> Changeover {
+  var rng = random.new(seed)
+  commands = List.filled_by(8, i => Command {
+    instrument: instruments[rng.below(2)],
+    name: "c{i}",
+    from: states[0],
+    to: states[0],
+    effect: if i < 5 { :records(rng.below(4)) } else { :frees(rng.below(8)) },
+  })
+
+  model = Model {
+    slots: 60,
+    capacity: 100,
+    used: rng.below(6),
+    first_states: Map.of(instruments, name => (name, states[0])),
+    commands,
+  }
+
+  // Each timetable leaves out some of the same steps, so they share observations at any time.
+  steps = random_steps(edit rng, model, [])
+  running = steps.filter(step => rng.below(4) > 0)
+  replacement = steps.filter(step => rng.below(4) > 0)
+  Changeover {
+    model,
+    running: Timetable { steps: running },
+    replacement: Timetable { steps: replacement, protected: Set.of<Text>(["p"]) },
+    contact: Contact { start: 0, end: rng.below(10) },
+  }
+}
+
+test "and for timetables that strand observations on both sides of the switch" {
+  set_time_limit(120s)
+  cases = List.filled_by(200, seed => recorder_changeover(u32(seed)))
+  for lists in cases { compare_with_plain_version(lists) }
+
+  splices = cases.filter_map(lists => splice.make(lists, 20) catch _ { none })
+  stranded = splices.flat_map(it => it.lost()).filter(loss => loss.kind is :stranded)
+  expect stranded.any(loss => loss.step.at < 20) and stranded.any(loss => loss.step.at >= 20)
 }

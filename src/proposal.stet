@@ -29,8 +29,16 @@ pub type Proposal {
   // **Waivers.** By the review, someone other than the planner has waived each protected loss.
   claim every _, waiver in @waivers { waiver.by != @planner }
   claim if @reviewer is not none {
-    every loss in @splice.lost {
+    every loss in @splice.unmade {
       if loss.is_protected and loss.step.observation is some(name) { @waivers.has(name) }
+    }
+  }
+
+  claim if @reviewer is not none {
+    every index in @splice.stranded else [] {
+      if @splice.combined.steps.get(index)?.observation is some(name) {
+        @waivers.has(name) or not @splice.combined.protected.has(name)
+      }
     }
   }
 
@@ -42,8 +50,10 @@ pub fn Proposal.new(number: Int, planner: Text, take splice: Splice) -> Proposal
 
 // The names of the protected observations that would be lost, and have no waiver yet.
 pub fn Proposal.unwaived(self) -> List<Text> {
+  claim if @reviewer is not none { result.is_empty() }
+
   protected =
-    @splice.lost.filter(loss => loss.is_protected).filter_map(loss => loss.step.observation)
+    @splice.lost().filter(loss => loss.is_protected).filter_map(loss => loss.step.observation)
   protected.filter(name => not @waivers.has(name))
 }
 
@@ -128,6 +138,13 @@ pub fn Proposal.release(self, now: Time) -> List<Step> {
   claim succeeds == (@approver is not none and now <= @splice.contact.end)
   claim if succeeds {
     result == @splice.combined.steps.filter(step => step.at >= @splice.contact.start)
+  }
+
+  // By then, every protected loss that the reports list has a waiver.
+  claim if succeeds {
+    every loss in @splice.lost() {
+      if loss.is_protected and loss.step.observation is some(name) { @waivers.has(name) }
+    }
   }
 
   if @approver is none { fail Refusal(:stage, "it hasn't been approved") }

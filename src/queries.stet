@@ -8,7 +8,7 @@ import ./times { Time }
 pub fn run(state: State, query: Query, now: Time) -> Text {
   // **SHOW** names every observation that a proposal loses.
   claim if succeeds and query is :show(number) and state.uploads.row(number) is none {
-    reports.tells_losses(result, state.proposal(number).1.splice.lost)
+    reports.tells_losses(result, state.proposal(number).1.splice.lost())
   }
 
   claim if succeeds and query is :show(number) and state.uploads.row(number) is some(upload) {

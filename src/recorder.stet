@@ -29,3 +29,42 @@ spec fn freed_by(model: Model, steps: [Step]) -> Int {
 
   freed_by(model, earlier) + freed
 }
+
+// Says of each step whether it's played back. What's left at the end is the newest space.
+pub fn played_back(model: Model, steps: [Step]) -> List<Bool> {
+  claim result.size == steps.size
+  claim every index in 0..steps.size { result[index] == is_played_back(model, steps, index) }
+
+  var left = stored_at_end(model, steps), played = List.filled(steps.size, true)
+  proof space_adds_up(model, steps)
+  for index, step in reverse steps {
+    invariant played.size == steps.size
+    invariant left == max(model.used + recorded_by(steps[..index]) - freed_by(model, steps), 0)
+    invariant every i in index..steps.size { played[i] == is_played_back(model, steps, i) }
+
+    played[index] = step.space() == 0 or left == 0
+    left = max(left - step.space(), 0)
+  }
+
+  played
+}
+
+fn stored_at_end(model: Model, steps: [Step]) -> Int {
+  claim result == stored_after(model, steps)
+
+  var stored: Int = model.used
+  for index, step in steps {
+    invariant stored == stored_after(model, steps[..index])
+
+    stored = step.command.effect.applied_to(stored)
+  }
+
+  stored
+}
+
+proof fn space_adds_up(model: Model, steps: [Step]) {
+  claim stored_after(model, steps) == model.used + recorded_by(steps) - freed_by(model, steps)
+  claim stored_after(model, steps) >= 0
+
+  if not steps.is_empty() { space_adds_up(model, steps[..steps.size - 1]) }
+}

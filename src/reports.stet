@@ -29,7 +29,7 @@ pub fn survey(contact: Contact, candidates: [Candidate]) -> List<Text> {
 }
 
 pub fn proposal(plan: Str, proposal: Proposal, stage: Str, model: Model) -> List<Text> {
-  claim lists_losses(result, proposal.splice.lost)
+  claim lists_losses(result, proposal.splice.lost())
   claim every step in proposal.splice.combined.steps {
     step.at < proposal.splice.contact.start
       or result.has("running {step.text()}")
@@ -50,7 +50,7 @@ pub fn proposal(plan: Str, proposal: Proposal, stage: Str, model: Model) -> List
 
 pub fn export(proposal: Proposal, now: Time) -> List<Text> {
   claim succeeds == (proposal.approver is not none and now <= proposal.splice.contact.end)
-  claim if succeeds { lists_losses(result, proposal.splice.lost) }
+  claim if succeeds { lists_losses(result, proposal.splice.lost()) }
 
   // **The exported list.** The contact's line is followed by each released command, in order, and
   // no other line is a command.
@@ -93,12 +93,12 @@ spec fn has_no_commands(lines: [Text]) -> Bool {
 }
 
 fn losses_and_signatures(proposal: Proposal) -> List<Text> {
-  claim lists_losses(result, proposal.splice.lost) and has_no_commands(result)
+  claim lists_losses(result, proposal.splice.lost()) and has_no_commands(result)
   claim every name, waiver in proposal.waivers {
     result.has("waiver {name} {waiver.by} {waiver.reason}")
   }
 
-  var lines = proposal.splice.lost.map(loss => loss_line(loss))
+  var lines = proposal.splice.lost().map(loss => loss_line(loss))
   for name, waiver in proposal.waivers { lines.push("waiver {name} {waiver.by} {waiver.reason}") }
   if proposal.reviewer is some(name) { lines.push("reviewer {name}") }
   if proposal.approver is some(name) { lines.push("approver {name}") }

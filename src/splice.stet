@@ -13,10 +13,41 @@ pub type Splice {
   pub readonly at: Time,
   pub readonly combined: Timetable,
   pub readonly bridging: List<Step>,
-  pub readonly lost: List<Loss>,
-}
+  pub readonly unmade: List<Loss>,  // the dropped and the missed observations
 
-pub Splice is store.Row, Equal
+  // Positions in the combined list. All of a long history can be stranded, and a row of the store
+  // has no room for it twice. It's none in a list that was saved before these were looked for.
+  pub readonly stranded: List<Size>? = none,
+}
+  claim every index in @stranded else [] { index < @combined.steps.size }
+
+pub Splice is store.Row { unmade as "lost" }
+pub Splice is Equal
+
+// The dropped observations, then the missed ones, and then the stranded ones.
+pub fn Splice.lost(self) -> List<Loss> {
+  claim every loss in @unmade { result.has(loss) }
+  claim every index in @stranded else [] {
+    result.any(
+      loss => loss.step == @combined.steps[index]
+        and loss.is_protected == @combined.protects(loss.step)
+    )
+  }
+
+  claim every loss in result {
+    @unmade.has(loss)
+      or (loss.kind is :stranded
+        and loss.is_protected == @combined.protects(loss.step)
+        and any index in @stranded else [] { @combined.steps[index] == loss.step })
+  }
+
+  stranded = (@stranded else []).map(index => {
+    step = @combined.steps[index]
+    Loss { kind: :stranded, step, is_protected: @combined.protects(step) }
+  })
+
+  @unmade + stranded
+}
 
 // The steps that the satellite has to hold, however early in the contact they're uploaded.
 pub fn Splice.onboard(self) -> List<Step> {
@@ -69,7 +100,7 @@ pub fn make(lists: Changeover, at: Time) -> Splice fails Obstacle {
         if result.combined.steps.has(step) {
           result.combined.protected.has(name) == is_protected
         } else {
-          result.lost.any(loss => loss.step == step and loss.is_protected == is_protected)
+          result.lost().any(loss => loss.step == step and loss.is_protected == is_protected)
         }
       }
     }
@@ -79,14 +110,14 @@ pub fn make(lists: Changeover, at: Time) -> Splice fails Obstacle {
   claim if succeeds {
     every index, step in result.combined.steps {
       if losses.is_stranded(lists, result.combined.steps, index) {
-        result.lost.any(loss => loss.step == step and loss.is_protected == lists.protects(step))
+        result.lost().any(loss => loss.step == step and loss.is_protected == lists.protects(step))
       }
     }
   }
 
   // Nothing else is reported, and each loss is put down to the timetable that had it.
-  claim if succeeds {
-    every loss in result.lost { losses.is_lost(lists, result.combined.steps, loss) }
+  claim if succeeds and result.lost() returns lost {
+    every loss in lost { losses.is_lost(lists, result.combined.steps, loss) }
   }
 
   var sweep = Sweep(lists)
@@ -94,13 +125,17 @@ pub fn make(lists: Changeover, at: Time) -> Splice fails Obstacle {
   steps = combine(lists, at, bridging)
   check_combined(lists, steps)
 
-  Splice {
+  made = Splice {
     contact: lists.contact,
     at,
     combined: Timetable { steps, protected: protected_among(lists, steps) },
     bridging,
-    lost: losses.find(lists, steps),
+    unmade: losses.find(lists, steps),
+    stranded: losses.find_stranded(lists, steps),
   }
+
+  proof reports_only_losses(lists, made)
+  made
 }
 
 fn combine(lists: Changeover, at: Time, bridging: [Step]) -> List<Step> {
@@ -152,5 +187,20 @@ fn check_combined(lists: Changeover, steps: [Step]) {
 spec fn ends_alike(model: Model, steps: [Step], others: [Step]) -> Bool {
   every instrument, _ in model.first_states {
     craft.state_after(model, steps, instrument) == craft.state_after(model, others, instrument)
+  }
+}
+
+proof fn reports_only_losses(lists: Changeover, splice: Splice) {
+  require every loss in splice.unmade { losses.is_lost(lists, splice.combined.steps, loss) }
+  require every index in splice.stranded else [] {
+    losses.is_stranded(lists, splice.combined.steps, index)
+  }
+
+  require every step in splice.combined.steps {
+    splice.combined.protects(step) == lists.protects(step)
+  }
+
+  claim if splice.lost() returns lost {
+    every loss in lost { losses.is_lost(lists, splice.combined.steps, loss) }
   }
 }

@@ -1,7 +1,7 @@
 import ./sample { changeover, picture, playback, power_off, power_on, step }
 
 fn lost_names(splice: Splice) -> List<Text> {
-  splice.lost.map(loss => "{loss.kind} {loss.step.observation else ""} {loss.is_protected}")
+  splice.lost().map(loss => "{loss.kind} {loss.step.observation else ""} {loss.is_protected}")
 }
 
 test "the combined list is the running one, then the bridges, then the replacement" {
@@ -13,7 +13,7 @@ test "the combined list is the running one, then the bridges, then the replaceme
   expect splice.onboard()
     == [step(999, power_off), step(1001, playback), step(1004, power_on), picture(1200, "storm")]
   expect splice.combined.steps == lists.running.steps[..2] + splice.onboard()
-  expect splice.lost == []
+  expect splice.lost() == []
 }
 
 test "an observation is lost unless the same one is made at the same time" {
@@ -28,7 +28,8 @@ test "an observation is lost unless the same one is made at the same time" {
     ],
   )
   lists.running.protected.add("moved")
-  expect lost_names(make(lists, each(1000, 1101))) == ["dropped moved true", "missed late false"]
+  expect lost_names(make(lists, each(1000, 1101)))
+    == ["dropped moved true", "missed late false", "stranded both false"]
   expect lost_names(make(lists, 1200)) == ["dropped moved true", "missed late false"]
 }
 

@@ -167,6 +167,6 @@ pub spec fn State.has_uploaded(self, before: State, number: Int, now: Time) -> B
       and identical(mission.model, earlier.model)
       and identical(mission.running, proposal.splice.combined)
       and @uploads.row(number) is some(upload)
-      and reports.lists_losses(upload.report, proposal.splice.lost)
+      and reports.lists_losses(upload.report, proposal.splice.lost())
   }
 }

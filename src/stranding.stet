@@ -1,0 +1,95 @@
+// Counts the observations that each switch would strand, without following its combined list.
+// What a list leaves on the recorder is the newest space, so it's enough to know how much is left.
+import ./handover { count_before, Changeover }
+import ./losses
+import ./model { Step }
+import ./times { Time }
+
+pub data Count { all: Int = 0, protected: Int = 0 }
+
+// What a timetable's first steps add up to. Space that's added up can be too much for an Int.
+data Totals {
+  stored: Int,
+  recorded: i128 = 0,
+  at_risk: Count = Count {},  // the observations that are stranded if they stay on the recorder
+}
+
+// The replacement's last steps change what they find on the recorder by `change`, but leave at
+// least `least`, since a playback can't free more than it finds.
+data Ending { change: i128 = 0, least: i128 = 0 }
+
+// Each list has an item before each step, and one after the last.
+pub type Counter {
+  lists: read Changeover,
+  running: List<Totals>,
+  replacement: List<Totals>,
+  endings: List<Ending>,
+}
+
+pub fn Counter.new(lists: Changeover) -> Counter {
+  expected = losses.expected_playbacks(lists)
+  Counter {
+    lists,
+    running: add_up(lists, expected, lists.running.steps, lists.model.used),
+    replacement: add_up(lists, expected, lists.replacement.steps, 0),
+    endings: endings_of(lists.replacement.steps),
+  }
+}
+
+// Bridging commands neither record nor free, so they make no difference.
+pub fn Counter.stranded_at(self, at: Time) -> Count {
+  kept = count_before(@lists.running.steps, at)
+  skipped = count_before(@lists.replacement.steps, at)
+  ending = @endings[skipped]
+  left = max(ending.change + @running[kept].stored, ending.least)
+
+  recorded_later = @replacement[@replacement.size - 1].recorded - @replacement[skipped].recorded
+  later = in_newest_space(@replacement[skipped..], left)
+  earlier = in_newest_space(@running[..kept + 1], left - recorded_later)
+  Count { all: earlier.all + later.all, protected: earlier.protected + later.protected }
+}
+
+// Counts the observations at risk that have any part in the last `space` that was recorded.
+fn in_newest_space(totals: [Totals], space: i128) -> Count {
+  last = totals[totals.size - 1]
+  freed = totals[1..].partition_point(it => it.recorded <= last.recorded - space)
+  Count {
+    all: last.at_risk.all - totals[freed].at_risk.all,
+    protected: last.at_risk.protected - totals[freed].at_risk.protected,
+  }
+}
+
+fn add_up(lists: Changeover, expected: Set<Step>, steps: [Step], used: Int) -> List<Totals> {
+  var sum = Totals { stored: used }
+  var totals: List<Totals> = [sum]
+  for step in steps {
+    sum.stored = step.command.effect.applied_to(sum.stored)
+    sum.recorded += step.space()
+    if step.space() > 0 and expected.has(step) {
+      sum.at_risk.all += 1
+      if lists.protects(step) { sum.at_risk.protected += 1 }
+    }
+
+    totals.push(sum)
+  }
+
+  totals
+}
+
+fn endings_of(steps: [Step]) -> List<Ending> {
+  var ending = Ending {}
+  var endings: List<Ending> = [ending]
+  for step in reverse steps {
+    match step.command.effect {
+      :nothing => {}
+      :records(size) => ending.change += size
+      :frees(size) => ending.change -= size
+    }
+
+    ending.least = max(ending.least, ending.change)
+    endings.push(ending)
+  }
+
+  endings.reverse()
+  endings
+}
