@@ -952,13 +952,14 @@ const scanner = """
 
 fn scan_name(number: Int) -> Text { number.zero_pad(40) }
 
-// Starts with a running timetable of `count` past scans. They're saved directly, since LOAD takes
-// only 10,000 lines, and uploading that many would take minutes.
-fn with_history(count: Size, scenario: fn()) {
-  var loaded = mission.parse(scanner)
+// Starts with a running timetable of `count` past scans, and then any commands in the document.
+// They're saved directly, since LOAD takes only 10,000 lines, and uploading that many would take
+// minutes.
+fn with_history(loaded_text: Str, count: Size, scenario: fn()) {
+  var loaded = mission.parse(loaded_text)
   command = loaded.model.commands[0]
-  loaded.running.steps =
-    List.filled_by(count, i => Step { at: i, command, observation: scan_name(i) })
+  past = List.filled_by(count, i => Step { at: i, command, observation: scan_name(i) })
+  loaded.running.steps = past + loaded.running.steps
 
   scenarios.run(main, autostart: false, settings: server_settings(), () => {
     scenarios.main_host().edit_disk(disk => {
@@ -992,7 +993,7 @@ const history_refusal =
 
 test "a list that's too long to record is refused, until a LOAD leaves the past out" {
   set_time_limit(120s)
-  with_history(270_000, () => {
+  with_history(scanner, 270_000, () => {
     submit_scans()
     expect send("pat", propose) == history_refusal
     expect send("olga", "LOAD\n{scanner}\nEND") == "OK"
@@ -1003,7 +1004,7 @@ test "a list that's too long to record is refused, until a LOAD leaves the past 
 // 56 MiB is room for 229,376 of these commands.
 test "the longest list that's accepted can be signed, and recorded as uploaded" {
   set_time_limit(120s)
-  with_history(229_376 - 1, () => {
+  with_history(scanner, 229_376 - 1, () => {
     submit_scans()
     expect send("pat", "PROPOSE storm 2027-03-01T14:46:38Z") == history_refusal
 
@@ -1016,5 +1017,24 @@ test "the longest list that's accepted can be signed, and recorded as uploaded" 
 
     restart_after_power_loss()
     expect send("olga", "UPLOADED 1") == "ERR stage it has been uploaded"
+  })
+}
+
+// A row of the store has no room for this many commands twice.
+test "a switch that strands all of a long history can be signed, and recorded as uploaded" {
+  set_time_limit(120s)
+  one_playback = """
+    {scanner.replace("recorder 0", "recorder 200000").replace("records 0", "records 1")}
+    command {imager} playback {idle} {idle} frees 200000
+    2027-03-01T16:05:00Z {imager} playback
+    """
+  with_history(one_playback, 160_000, () => {
+    expect send("pat", "SUBMIT storm\n2027-03-01T12:00:00Z {imager} {scan} last\nEND") == "OK"
+    expect send("pat", "MOMENTS storm").contains("slots 1 lost 160000 protected 0\n")
+    expect send("pat", propose) == "proposal 1\nOK"
+    expect send("rita", "REVIEW 1") == "OK"
+    expect send("abe", "APPROVE 1") == "OK"
+    move_clock(65m)
+    expect send("olga", "UPLOADED 1") == "OK"
   })
 }
