@@ -35,6 +35,7 @@ SPEC.md is a brief. Where it's silent, these are the answers that the program ta
 - SHOW and EXPORT list the commands from the start of the contact. The earlier ones stay in RUNNING until the next LOAD.
 - Waivers, reviews and approvals have to come before the contact begins, and an export by its end, by the server's clock.
 - A list's first EXPORT saves its hold, so it's refused if the disk is full. A repeat saves nothing.
+- A proposal that was saved before stranded observations were listed keeps its report. If it strands any, REVIEW and APPROVE answer `ERR stage` until it's proposed again.
 - Only one proposal can be approved at a time. Recording its upload removes its plan and cancels the other proposals, and SHOW keeps its report for good.
 - Until that upload is recorded, MOMENTS and PROPOSE still start from the old running timetable, with no warning. Such a proposal can't be approved unless the other is canceled.
 - Sending a plan, a model or the contacts again counts as an edit, even if nothing in them has changed.

@@ -5,6 +5,7 @@ import server/saved_state
 import server/store
 import ./contacts { Contact }
 import ./handover { Changeover, Obstacle }
+import ./losses
 import ./mission { Mission }
 import ./model { Step }
 import ./proposal { Proposal }
@@ -238,7 +239,8 @@ pub fn State.review(edit self, by: Operator, number: Int, now: Time) {
   claim if succeeds { @keeps_held_list(old self, now) }
   claim if succeeds and old @has_current_proposals() { @has_current_proposals() }
 
-  (plan, _) = @proposal(number)
+  (plan, saved) = @proposal(number)
+  @check_lists_stranded(plan, saved.splice)
   _ = @proposals.update(plan, proposal => proposal.review(by, now))
 }
 
@@ -246,12 +248,31 @@ pub fn State.approve(edit self, by: Operator, number: Int, now: Time) {
   claim if succeeds { @keeps_held_list(old self, now) }
   claim if succeeds and old @has_current_proposals() { @has_current_proposals() }
 
-  (plan, _) = @proposal(number)
+  (plan, saved) = @proposal(number)
+  @check_lists_stranded(plan, saved.splice)
   if @approved() is some(other) and other.number != number {
     fail Refusal(:conflict, "proposal {other.number} is approved, so upload or cancel it first")
   }
 
   _ = @proposals.update(plan, proposal => proposal.approve(by, now))
+}
+
+// An earlier version didn't look for stranded observations, and a saved list's losses never change.
+fn State.check_lists_stranded(self, plan: Str, splice: Splice) {
+  if splice.stranded is not none { return }
+
+  mission = @mission()
+  replacement = mission.parse_replacement(@plan(plan).text)
+  lists = Changeover {
+    model: mission.model,
+    running: mission.running,
+    replacement,
+    contact: splice.contact,
+  }
+
+  if not losses.find_stranded(lists, splice.combined.steps).is_empty() {
+    fail Refusal(:stage, "it strands observations that it doesn't list, so PROPOSE it again")
+  }
 }
 
 // ## The upload

@@ -1,0 +1,2 @@
+
+1739298511 9393 13 2 2468

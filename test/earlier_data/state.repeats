@@ -1,0 +1,1 @@
+νύ†Aª­£€Φ1?ώEπ³ξw:ªμ‰ΊΘΨ*οSqL¨ε
