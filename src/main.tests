@@ -936,6 +936,45 @@ test "an observation that was made before the contact can be stranded" {
   })
 }
 
+// ## Protections that a LOAD takes away
+
+const unprotected_routine = routine.replace("protect calibration\n", "")
+const calibration = "2027-03-01T11:30:00Z sounder calibrate calibration"
+
+test "every report says who took a protection away, and it needs no waiver" {
+  with_storm_plan(() => {
+    expect send("olga", unprotected_routine) == "no-longer-protected {calibration}\nOK"
+    expect send("rita", unprotected_routine) == "OK"
+    restart_after_power_loss()
+    expect send("pat", propose) == "proposal 1\nOK"
+    lines = "\ndropped {calibration}\nunprotected {calibration} by olga\n"
+    expect send("rita", "SHOW 1").ends_with("{lines}OK")
+
+    expect send("rita", "REVIEW 1") == "OK"
+    expect send("abe", "APPROVE 1") == "OK"
+    expect send("pat", "EXPORT 1").ends_with("{lines}reviewer rita\napprover abe\nOK")
+
+    move_clock(3h)  // The calibration would have ended by now.
+    expect send("olga", "UPLOADED 1") == "OK"
+    expect send("pat", "SHOW 1").contains(lines)
+  })
+}
+
+test "so does one whose observation was left out, until it's protected again" {
+  with_storm_plan(() => {
+    expect send("olga", unprotected_routine.replace("{calibration}\n", ""))
+      == "no-longer-protected {calibration}\nOK"
+    expect send("pat", "MOMENTS storm")
+      .contains("switch 2027-03-01T11:00:01Z bridging 2 slots 8 lost 2 protected 0\n")
+    expect send("pat", late_switch) == "proposal 1\nOK"
+    expect send("rita", "SHOW 1").ends_with("\nunprotected {calibration} by olga\nOK")
+
+    expect send("rita", routine) == "canceled 1\nOK"
+    expect send("pat", late_switch) == "proposal 2\nOK"
+    expect not send("rita", "SHOW 2").contains("unprotected")
+  })
+}
+
 // ## A long history
 
 // These names are as long as they can be, so that fewer commands fill the same space.
