@@ -1,6 +1,9 @@
-// These tests break each rule in `State.rules` on purpose, which the commands never do.
+import random
+import ./queries
 import ./sample { changeover, playback, satellite, step }
 import ./timetable { Timetable }
+
+// ## Breaking each rule in `State.rules` on purpose, which the commands never do
 
 fn proposal_at(number: Int, at: Time) -> Proposal {
   Proposal(number, "pat", splice.make(changeover([], [step(2000, playback)]), at))
@@ -50,7 +53,7 @@ test "a different list can't reuse a number, or arrive already reviewed" {
   expect not is_allowed_proposal(proposal_at(each(0, 1), 1001), each(1, 2))
 
   var reviewed = proposal_at(2, 1001)
-  reviewed.review(User { name: "rita", is_operator: true }.as_operator(), 0)
+  reviewed.review(operator("rita"), 0)
   expect not is_allowed_proposal(reviewed, 2)
 }
 
@@ -67,4 +70,93 @@ test "an upload's report can't be changed or removed" {
   expect is_allowed(state => state.uploads.put(1, second))
   expect not is_allowed(state => state.uploads.put(0, second))
   expect not is_allowed(state => state.uploads.remove(0))
+}
+
+// ## Random loads and uploads, beside a record of the protections that they take away
+
+// They're in the order that a report has to give. The second and third are alternatives.
+data Observation { at: Time, instrument: Text, name: Text }
+
+const observations: List<Observation> = [
+  Observation { at: 200, instrument: "a", name: "z" },
+  Observation { at: 200, instrument: "a-1", name: "x" },
+  Observation { at: 200, instrument: "a-1", name: "y" },
+  Observation { at: 500, instrument: "a", name: "w" },
+  Observation { at: 900, instrument: "a-1", name: "z" },
+]
+
+const lasts = 50
+
+const model_text = """
+  slots 10
+  recorder 0
+  instrument a on
+  instrument a-1 on
+  command a scan on on lasts {lasts} records 0
+  command a-1 scan on on lasts {lasts} records 0
+  command a rest on on
+  """
+
+fn Observation.text(self) -> Text { "{times.format(@at)} {@instrument} scan {@name}" }
+
+fn random_timetable(edit rng: random.Rng) -> Text {
+  left_out = observations[1 + rng.below(2)]
+  chosen = observations.filter(it => it != left_out and rng.below(4) > 0)
+  protected = chosen.filter(_ => rng.below(2) == 0)
+  steps = chosen.map(it => it.text()) + ["{times.format(5000)} a rest"]
+  (steps + protected.map(it => "protect {it.name}")).join("\n")
+}
+
+fn operator(name: Text) -> Operator { User { name, is_operator: true }.as_operator() }
+
+const pat = User { name: "pat", is_operator: false }
+
+fn protected_in(state: State, now: Time) -> List<Observation> {
+  lines = queries.run(state, :running, now).lines().map(line => copy line)
+  observations.filter(it => lines.has(it.text()) and lines.has("protect {it.name}"))
+}
+
+fn unprotected_in(reply: Str) -> List<Text> {
+  reply.lines().filter(line => line.starts_with("unprotected")).map(line => copy line)
+}
+
+test "signers see each protection that was taken from an observation still to come" (seed: u32) {
+  var rng = random.new(seed), state = State {}
+  var protected = List<Observation>(), taken_by = Map<Observation, Text>()
+  for round in 0..20 {
+    now: Time = 50 * round
+    if round == 0 or rng.below(3) > 0 {
+      sender = ["olga", "rita"][rng.below(2)]
+      loaded = mission.parse("{model_text}\n{random_timetable(edit rng)}")
+      _ = state.load(operator(sender), loaded, now)
+      for it in protected {
+        if it.at + lasts > now { taken_by[it] = sender }
+      }
+    }
+
+    protected = protected_in(state, now)
+    taken_by.retain((it, _) => not protected.has(it))
+    expected = observations
+      .filter(it => it.at + lasts > now)
+      .filter_map(it => "unprotected {it.text()} by {try taken_by.get(it)}")
+
+    state.set_contacts(operator("olga"), [Contact { start: now + 1, end: now + 1 }], now)
+    state.submit(pat, "plan", random_timetable(edit rng), now)
+    number = state.propose(pat, "plan", now + 2, now)
+    expect unprotected_in(queries.run(state, :show(number), now)) == expected
+    if rng.below(2) == 0 { continue }
+
+    for name in Set.of(state.proposal(number).1.unwaived()) {
+      state.waive(operator("rita"), number, name, "why not", now)
+    }
+
+    state.review(operator("rita"), number, now)
+    state.approve(operator("abe"), number, now)
+    expect unprotected_in(reports.reply(state.export(number, now))) == expected
+    state.confirm_upload(operator("olga"), number, now + 1)
+    expect unprotected_in(queries.run(state, :show(number), 9000)) == expected
+
+    protected = protected_in(state, now)
+    taken_by.retain((it, _) => not protected.has(it))
+  }
 }
