@@ -7,7 +7,6 @@ SPEC.md is a brief. Where it's silent, these are the answers that the program ta
 - **How separate is the approval?** The planner, the reviewer and the approver are three different people.
 - **May a protected observation be lost at all?** Yes, if an operator waives it by name, with a reason.
 - **Do instruments depend on each other?** Only through the recorder. A model can't say that one needs another to be on, or that a playback needs a ground contact.
-- **May one operator remove a protection alone?** Yes, by a LOAD without its `protect` line. Only that operator is told, and may then propose losing it with no waiver. The alternative is a second signature, or a record that reviewers see.
 - **Should the server forget past commands by itself?** It doesn't, so an operator has to trim them by LOAD when PROPOSE answers `ERR history`, and there's no earlier warning. The alternative is to drop the oldest at each upload, and RUNNING would no longer show them.
 
 ## Rules that must always hold
@@ -21,6 +20,7 @@ SPEC.md is a brief. Where it's silent, these are the answers that the program ta
 8. A proposal is made from the saved plan and mission, for the next contact, and its number is never given to another list.
 9. A list that has been exported, or may be on board, stays as it is until UPLOADED or CANCEL names it, and UPLOADED makes exactly that list the running one.
 10. A list that's too large to record as uploaded is refused before anyone signs it.
+11. Those who sign a proposal are shown each protection that LOAD took from an observation still to come.
 
 ## Other rules that a user would notice
 - A replacement replaces everything. It has to be safe by itself, starting from the model's first states and an empty recorder, so it includes any power-on that it relies on, even one in the past. An instrument that it never mentions is bridged back to its first state.
@@ -31,7 +31,7 @@ SPEC.md is a brief. Where it's silent, these are the answers that the program ta
 - Commands in the same second run in the order that they're listed.
 - An observation is kept only if the same command is issued at the same time with the same name, so moving one counts as losing it.
 - Protection goes by name, and either timetable can give it. A waiver covers every loss of that name in one proposal.
-- LOAD records what's on board, so it needs no waiver. Its reply names each protected observation still to come that it leaves out or no longer protects.
+- An observation whose protection was taken ends when the model that it had then says. Two at the same time on one instrument are ordered by command, and then by name.
 - SHOW and EXPORT list the commands from the start of the contact. The earlier ones stay in RUNNING until the next LOAD.
 - Waivers, reviews and approvals have to come before the contact begins, and an export by its end, by the server's clock.
 - A list's first EXPORT saves its hold, so it's refused if the disk is full. A repeat saves nothing.

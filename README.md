@@ -67,6 +67,8 @@ A switch at a time keeps the running commands before it, and takes the replaceme
 
 The third kind of loss is an observation that's made but never comes down. The recorder plays back oldest first, beginning with what it held at first. An observation is played back once all of its space has been freed, and one that takes no space always counts as played back. Each timetable is followed to its end, and the replacement from an empty recorder. An observation in the combined list is `stranded` if that list never plays it back, though the running timetable or the replacement, by itself, makes the same observation and plays it back. That includes one made before the contact. Stranding blocks no switch and changes no command, but MOMENTS counts it, and a protected one needs a waiver.
 
+`LOAD` records what's on board, so it needs no waiver. It names each protected observation still to come that it leaves out or no longer protects, as `no-longer-protected`. The server remembers those, until the running timetable has the same observation protected again. A proposal has a line `unprotected TIME INSTRUMENT COMMAND NAME by OPERATOR` for each that hadn't ended when it was proposed, whether or not the switch loses it. These follow the losses, by time and then by instrument. They need no waiver, and MOMENTS doesn't count them.
+
 An edit to a plan or its switch time cancels its proposal, and `LOAD` or `CONTACTS` cancels them all. But an approved list is held from its first `EXPORT`, or from the start of its contact if that's sooner. An edit that would cancel it then gets `ERR uplinking`, until an operator sends `UPLOADED` or `CANCEL`. An exported list's stage is `exported` until its contact begins, and `uplinking` from then on. `UPLOADED` has to wait for the contact.
 
 ### Models and timetables
@@ -112,10 +114,11 @@ Each upload adds its commands to the running timetable, which holds 56 MiB. That
 - Each PROPOSE starts with no signatures, even for the same list, and its number is higher than any that was given before, even to a canceled one.
 - Only a plan's planner can write it or propose it. Only an operator can load, set contacts, sign, cancel a proposal by CANCEL or record an upload. A signature is its sender's, and stays as long as its proposal does.
 - One proposal at most is approved. Once it's exported, it stays as it is until UPLOADED or CANCEL names it, whatever the clock says. One that isn't exported is held too once its contact has begun, unless the server's clock is set back to before the contact.
-- UPLOADED makes exactly that approved list the running timetable, and keeps its losses for good. Apart from LOAD, nothing else changes the running timetable or the model.
+- Each protection that LOAD takes is remembered with its sender, until the running timetable protects that observation again. A new proposal has each of those that hasn't ended.
+- UPLOADED makes exactly that approved list the running timetable, and keeps its losses and `unprotected` lines for good. Apart from LOAD, nothing else changes the running timetable or the model.
 
 **Proved** of replies:
-- SHOW and EXPORT name every dropped, missed and stranded observation, and mark the protected ones.
+- SHOW and EXPORT name every dropped, missed and stranded observation, and mark the protected ones. They have each of the proposal's `unprotected` lines.
 - EXPORT answers only for an approved list, and has each of its commands from the start of the contact. The lines that its reply is joined from have them in order, and no other command.
 - LOAD names each protected observation still to come that it leaves out or no longer protects.
 
@@ -125,6 +128,7 @@ The proofs start from a request that has been read, and from who sent it, and st
 
 **Only tested:**
 - That the search misses no moment, uses the fewest bridging commands and gives the right counts in MOMENTS, and that each stranded observation is listed once, in order. These are compared with a brute-force search on random small satellites.
+- That `unprotected` lines are in order, and that there are no others. They're compared with a plain record of random loads and uploads.
 - That valid requests are accepted and take effect, and that sending the same plan, model or contacts again cancels a proposal.
 - Reading requests and documents, including one that's cut off, and that the plan and the contacts that are saved are those that were sent.
 - How times and commands are written, the rest of each reply, and sending it.
@@ -132,4 +136,4 @@ The proofs start from a request that has been read, and from who sent it, and st
 - Races, crashes and full disks, in simulation, and the largest documents, on the built server.
 
 ## Where things are
-In src/, craft.stet follows a timetable, bridge.stet and handover.stet search for a switch, and splice.stet builds the combined list. recorder.stet has the rule for playback, losses.stet finds what a list loses, and stranding.stet counts stranded observations for MOMENTS. proposal.stet has the rules for signing, state.stet has the saved data, state_rules.stet has the rules for changing it, changes.stet has the claims about every request that writes, and talk.stet handles a connection. NOTES.md has the open questions.
+In src/, craft.stet follows a timetable, bridge.stet and handover.stet search for a switch, and splice.stet builds the combined list. recorder.stet has the rule for playback, losses.stet finds what a list loses, and stranding.stet counts stranded observations for MOMENTS. proposal.stet has the rules for signing, unprotected.stet remembers the protections that LOAD took, state.stet has the saved data, state_rules.stet has the rules for changing it, changes.stet has the claims about every request that writes, and talk.stet handles a connection. NOTES.md has the open questions.

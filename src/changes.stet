@@ -6,6 +6,7 @@ import ./reports
 import ./staff { User }
 import ./state { State, database }
 import ./times { Time }
+import ./unprotected
 
 // This is the only way to write (see main.stet), so the claims on `run` hold of all that's saved.
 pub fn save(user: User, change: Change) -> Text {
@@ -57,6 +58,26 @@ fn run(edit state: State, user: User, change: Change, now: Time) -> Text {
     }
   }
 
+  // It remembers each of those, with who sent it.
+  claim if succeeds and change is :load(loaded) and (old state).saved_mission() is some(earlier) {
+    every step in earlier.running.steps {
+      if earlier.is_unprotected_by(loaded, step, now) {
+        unprotected.remembers(state.unprotected, step, earlier.running.steps, user.name)
+      }
+    }
+  }
+
+  // **Remembered protections.** Each stays as it is until the running timetable protects that
+  // observation again, and no longer.
+  claim if succeeds and (old state).remembers_only_unprotected() {
+    state.keeps_unprotected(old state)
+  }
+
+  // **PROPOSE** gives its proposal each of those that hasn't ended.
+  claim if succeeds and change is :propose(plan, _) {
+    state.proposals.row(plan) is some(proposal) and (old state).is_told_in(proposal, now)
+  }
+
   // **Operators.** Anyone else can only work on plans, and export.
   claim if succeeds {
     user.is_operator or change is :submit(_, _) | :discard(_) | :propose(_, _) | :export(_)
@@ -93,8 +114,18 @@ fn run(edit state: State, user: User, change: Change, now: Time) -> Text {
   claim if succeeds and change is :export(number) {
     exported = (old state).proposal(number).1
     exported.approver is not none
-      and reports.tells_losses(result, exported.splice.lost())
       and every step in exported.release(now) { result.contains("command {step.text()}\n") }
+  }
+
+  claim if succeeds
+      and change is :export(number)
+      and (old state).proposal(number) returns found
+      and found.1.splice.lost() returns lost {
+    reports.tells_losses(result, lost)
+  }
+
+  claim if succeeds and change is :export(number) {
+    reports.tells_unprotected(result, (old state).proposal(number).1.unprotected)
   }
 
   before = state.proposal_numbers()

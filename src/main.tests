@@ -421,6 +421,7 @@ test "a proposal is made from the latest plan and mission, for the next contact"
       dropped 2027-03-01T11:45:00Z sounder calibrate calibration protected
       missed 2027-03-01T10:35:00Z imager close_up storm-1
       missed 2027-03-01T11:00:00Z imager close_up storm-2
+      unprotected 2027-03-01T11:30:00Z sounder calibrate calibration by olga
       OK
       """
   })

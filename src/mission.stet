@@ -33,6 +33,11 @@ pub fn Mission.parse_replacement(self, text: Str) -> Timetable {
 // protects. Its model may be different, so steps are compared by their text.
 pub fn Mission.protections_dropped_by(self, loaded: Mission, now: Time) -> List<Step> {
   claim every step in @running.steps { result.has(step) == @is_unprotected_by(loaded, step, now) }
+  claim every step in result {
+    @running.steps.has(step)
+      and @protects_line(step.text())
+      and not loaded.protects_line(step.text())
+  }
 
   kept = loaded.protected_lines()
   @protected_steps().filter(step => step.end() > now and not kept.has(step.text()))
@@ -45,13 +50,13 @@ pub spec fn Mission.is_unprotected_by(self, loaded: Mission, step: Step, now: Ti
     and not loaded.protects_line(step.text())
 }
 
-spec fn Mission.protects_line(self, line: Text) -> Bool {
+pub spec fn Mission.protects_line(self, line: Text) -> Bool {
   any step in @running.steps {
     step.text() == line and step.observation is some(name) and @running.protected.has(name)
   }
 }
 
-fn Mission.protected_lines(self) -> Set<Text> {
+pub fn Mission.protected_lines(self) -> Set<Text> {
   claim every line: Text { result.has(line) == @protects_line(line) }
 
   Set.of(@protected_steps().map(step => step.text()))

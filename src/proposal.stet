@@ -6,6 +6,7 @@ import ./refusal { Refusal }
 import ./splice { Splice }
 import ./staff { Operator }
 import ./times { Time }
+import ./unprotected { Unprotected }
 
 pub data Waiver { by: Text, reason: Text }
 
@@ -13,7 +14,8 @@ pub type Proposal {
   pub readonly number: Int,
   pub readonly planner: Text,
   pub readonly splice: Splice,
-  pub readonly waivers: Map<Text, Waiver> = Map(),  // by observation
+  pub readonly unprotected: List<Unprotected> = [],  // those that hadn't ended when it was made
+  pub readonly waivers: Map<Text, Waiver> = Map(),   // by observation
   pub readonly reviewer: Text? = none,
   pub readonly approver: Text? = none,
   pub readonly is_exported: Bool = false,
@@ -44,8 +46,13 @@ pub type Proposal {
 
 pub Proposal is store.Row
 
-pub fn Proposal.new(number: Int, planner: Text, take splice: Splice) -> Proposal {
-  Proposal { number, planner, splice }
+pub fn Proposal.new(
+  number: Int,
+  planner: Text,
+  take splice: Splice,
+  take unprotected: List<Unprotected>,
+) -> Proposal {
+  Proposal { number, planner, splice, unprotected }
 }
 
 // The names of the protected observations that would be lost, and have no waiver yet.

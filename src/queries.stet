@@ -6,9 +6,11 @@ import ./state { State }
 import ./times { Time }
 
 pub fn run(state: State, query: Query, now: Time) -> Text {
-  // **SHOW** names every observation that a proposal loses.
+  // **SHOW** names every observation that a proposal loses, and each protection that was taken
+  // away.
   claim if succeeds and query is :show(number) and state.uploads.row(number) is none {
     reports.tells_losses(result, state.proposal(number).1.splice.lost())
+      and reports.tells_unprotected(result, state.proposal(number).1.unprotected)
   }
 
   claim if succeeds and query is :show(number) and state.uploads.row(number) is some(upload) {

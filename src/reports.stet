@@ -6,6 +6,7 @@ import ./moments { Candidate }
 import ./proposal { Proposal }
 import ./splice { Splice }
 import ./times { Time }
+import ./unprotected { Unprotected }
 
 // A reply is any number of lines, and then one that begins with OK.
 pub fn reply(lines: [Text]) -> Text {
@@ -30,6 +31,7 @@ pub fn survey(contact: Contact, candidates: [Candidate]) -> List<Text> {
 
 pub fn proposal(plan: Str, proposal: Proposal, stage: Str, model: Model) -> List<Text> {
   claim lists_losses(result, proposal.splice.lost())
+  claim lists_unprotected(result, proposal.unprotected)
   claim every step in proposal.splice.combined.steps {
     step.at < proposal.splice.contact.start
       or result.has("running {step.text()}")
@@ -51,6 +53,7 @@ pub fn proposal(plan: Str, proposal: Proposal, stage: Str, model: Model) -> List
 pub fn export(proposal: Proposal, now: Time) -> List<Text> {
   claim succeeds == (proposal.approver is not none and now <= proposal.splice.contact.end)
   claim if succeeds { lists_losses(result, proposal.splice.lost()) }
+  claim if succeeds { lists_unprotected(result, proposal.unprotected) }
 
   // **The exported list.** The contact's line is followed by each released command, in order, and
   // no other line is a command.
@@ -88,17 +91,28 @@ pub spec fn tells_losses(reply: Str, lost: [Loss]) -> Bool {
   }
 }
 
+// **Reported protections.** Each that was taken away has a line, which says who took it.
+pub spec fn lists_unprotected(lines: [Text], unprotected: [Unprotected]) -> Bool {
+  every it in unprotected { lines.has("unprotected {it.step.text()} by {it.by}") }
+}
+
+pub spec fn tells_unprotected(reply: Str, unprotected: [Unprotected]) -> Bool {
+  every it in unprotected { reply.contains("unprotected {it.step.text()} by {it.by}\n") }
+}
+
 spec fn has_no_commands(lines: [Text]) -> Bool {
   every line in lines { not line.starts_with("command") }
 }
 
 fn losses_and_signatures(proposal: Proposal) -> List<Text> {
   claim lists_losses(result, proposal.splice.lost()) and has_no_commands(result)
+  claim lists_unprotected(result, proposal.unprotected)
   claim every name, waiver in proposal.waivers {
     result.has("waiver {name} {waiver.by} {waiver.reason}")
   }
 
   var lines = proposal.splice.lost().map(loss => loss_line(loss))
+    + proposal.unprotected.map(it => "unprotected {it.step.text()} by {it.by}")
   for name, waiver in proposal.waivers { lines.push("waiver {name} {waiver.by} {waiver.reason}") }
   if proposal.reviewer is some(name) { lines.push("reviewer {name}") }
   if proposal.approver is some(name) { lines.push("approver {name}") }

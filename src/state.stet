@@ -14,6 +14,7 @@ import ./reports
 import ./splice { Splice }
 import ./staff { Operator, User }
 import ./times { Time }
+import ./unprotected
 
 // The mission is large, and a change copies whatever isn't in a table. So it's a table's only row.
 const mission_key = 0
@@ -49,6 +50,7 @@ pub type State {
     store.Table(),
   last_number: Int = 0,
   pub readonly uploads: store.Table<Int, Upload> = store.Table(),  // by proposal number
+  pub readonly unprotected: unprotected.Table = store.Table(),
 }
 
 pub State is store.Tables
@@ -77,6 +79,7 @@ pub fn State.set_contacts(edit self, _by: Operator, schedule: [Contact], now: Ti
 
   claim if succeeds { @keeps_held_list(old self, now) }
   claim if succeeds and old @has_current_proposals() { @has_current_proposals() }
+  claim if succeeds { @keeps_plans_but_no_proposals(old self) }
 
   @cancel_every_proposal(now)
   @contacts.clear()
@@ -87,15 +90,27 @@ pub fn State.mission(self) -> Mission {
   @missions.get(mission_key) else fail Refusal(:missing, "no timetable has been loaded")
 }
 
-// Returns the protected observations that the new mission drops.
-pub fn State.load(edit self, _by: Operator, mission: Mission, now: Time) -> List<Step> {
+// Returns the protected observations that the new mission drops, and remembers who dropped them.
+pub fn State.load(edit self, by: Operator, mission: Mission, now: Time) -> List<Step> {
+  claim if succeeds and old @remembers_only_unprotected() { @keeps_unprotected(old self) }
+  claim if succeeds {
+    every step in result { unprotected.remembers(@unprotected, step, result, by.name) }
+  }
+
   claim if succeeds { @keeps_held_list(old self, now) }
   claim if succeeds and old @has_current_proposals() { @has_current_proposals() }
+  claim if succeeds { @keeps_plans_but_no_proposals(old self) }
 
   @cancel_every_proposal(now)
-  previous = @missions.get(mission_key)
+  dropped = @missions.get(mission_key)?.protections_dropped_by(mission, now) else []
+  @set_mission(mission)
+  unprotected.remember(edit @unprotected, dropped, by.name)
+  dropped
+}
+
+fn State.set_mission(edit self, take mission: Mission) {
+  unprotected.forget(edit @unprotected, mission.protected_lines())
   @missions.put(mission_key, mission)
-  previous?.protections_dropped_by(mission, now) else []
 }
 
 // ## Plans
@@ -191,6 +206,7 @@ pub fn State.propose(edit self, user: User, name: Str, at: Time, now: Time) -> I
       and proposal.planner == user.name
       and proposal.splice.at == at
       and (old self).is_fresh(proposal)
+      and (old self).is_told_in(proposal, now)
   }
 
   @plan(name).check_planner(user)
@@ -204,7 +220,10 @@ pub fn State.propose(edit self, user: User, name: Str, at: Time, now: Time) -> I
 
   @cancel_proposal_for(name, now)
   @last_number += 1
-  @proposals.put(name, Proposal(@last_number, user.name, spliced))
+  @proposals.put(
+    name,
+    Proposal(@last_number, user.name, spliced, unprotected.not_ended(@unprotected, now)),
+  )
   @last_number
 }
 
@@ -293,6 +312,7 @@ pub fn State.export(edit self, number: Int, now: Time) -> List<Text> {
 // Makes an approved list the running timetable, which the other proposals didn't start from.
 pub fn State.confirm_upload(edit self, by: Operator, number: Int, now: Time) {
   claim if succeeds { @has_uploaded(old self, number, now) }
+  claim if succeeds and old @remembers_only_unprotected() { @keeps_unprotected(old self) }
   claim if succeeds and old @has_current_proposals() { @has_current_proposals() }
 
   (plan, proposal) = @proposal(number)
@@ -303,7 +323,7 @@ pub fn State.confirm_upload(edit self, by: Operator, number: Int, now: Time) {
   model = @mission().model
   report = reports.proposal(plan, proposal, "uploaded", model) + ["uploader {by.name}"]
   @uploads.insert(number, Upload { report })
-  @missions.put(mission_key, Mission { model, running: proposal.splice.combined })
+  @set_mission(Mission { model, running: proposal.splice.combined })
   @plans.remove(plan)
   @proposals.clear()
 }

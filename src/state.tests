@@ -6,7 +6,7 @@ import ./timetable { Timetable }
 // ## Breaking each rule in `State.rules` on purpose, which the commands never do
 
 fn proposal_at(number: Int, at: Time) -> Proposal {
-  Proposal(number, "pat", splice.make(changeover([], [step(2000, playback)]), at))
+  Proposal(number, "pat", splice.make(changeover([], [step(2000, playback)]), at), [])
 }
 
 // Returns whether the rules allow this edit, starting from a State with one proposal and one

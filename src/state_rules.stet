@@ -103,12 +103,47 @@ spec fn State.is_next_contact(self, contact: Contact, now: Time) -> Bool {
   }
 }
 
+spec fn State.keeps_plans_but_no_proposals(self, before: State) -> Bool {
+  every name: Text {
+    @proposals.row(name) is none and @plans.row(name) == before.plans.row(name)
+  }
+}
+
 // The proposal has a number that hasn't been given yet, and nobody has signed it.
 pub spec fn State.is_fresh(self, proposal: Proposal) -> Bool {
   proposal.number > @last_number
     and proposal.waivers.is_empty()
     and proposal.reviewer is none
     and proposal.approver is none
+}
+
+// ## Protections that were taken away
+
+spec fn State.protects_line(self, line: Text) -> Bool {
+  @saved_mission() is some(mission) and mission.protects_line(line)
+}
+
+pub spec fn State.remembers_only_unprotected(self) -> Bool {
+  every line: Text { @unprotected.row(line) is none or not @protects_line(line) }
+}
+
+pub proof fn new_state_remembers_only_unprotected() { claim State {}.remembers_only_unprotected() }
+
+pub spec fn State.keeps_unprotected(self, before: State) -> Bool {
+  @remembers_only_unprotected() and every line: Text {
+    if before.unprotected.row(line) is some(earlier) {
+      @unprotected.row(line) == some(earlier) or @protects_line(line)
+    }
+  }
+}
+
+// The proposal has each remembered observation that hasn't ended.
+pub spec fn State.is_told_in(self, proposal: Proposal, now: Time) -> Bool {
+  every line: Text {
+    if @unprotected.row(line) is some(it) and it.step.at + it.step.command.lasts > now {
+      proposal.unprotected.has(it)
+    }
+  }
 }
 
 // ## The upload
@@ -168,5 +203,6 @@ pub spec fn State.has_uploaded(self, before: State, number: Int, now: Time) -> B
       and identical(mission.running, proposal.splice.combined)
       and @uploads.row(number) is some(upload)
       and reports.lists_losses(upload.report, proposal.splice.lost())
+      and reports.lists_unprotected(upload.report, proposal.unprotected)
   }
 }

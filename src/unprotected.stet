@@ -1,0 +1,42 @@
+// The observations whose protection a LOAD took away, which those who sign a proposal are shown.
+import server/store
+import ./model { Step }
+import ./times { Time }
+
+// `by` is the operator who sent that LOAD.
+pub data Unprotected { step: Step, by: Text }
+
+// The key is the step's text, which outlasts a change of model, and sorts by time and then by
+// instrument.
+pub type Table = store.Table<Text, Unprotected>
+
+// The table has this step, or another of these that's written the same, in that operator's name.
+pub spec fn remembers(table: Table, step: Step, steps: [Step], by: Text) -> Bool {
+  table.row(step.text()) is some(it)
+    and it.by == by
+    and it.step.text() == step.text()
+    and steps.has(it.step)
+}
+
+pub fn remember(edit table: Table, steps: [Step], by: Text) {
+  claim every step in steps { remembers(table, step, steps, by) }
+  claim every line: Text {
+    table.row(line) == (old table).row(line) or any step in steps { step.text() == line }
+  }
+
+  for step in steps { table.put(step.text(), Unprotected { step, by }) }
+}
+
+pub fn forget(edit table: Table, lines: Set<Text>) {
+  claim every line: Text {
+    table.row(line) == if lines.has(line) { none } else { (old table).row(line) }
+  }
+
+  for line in table.all().keys() {
+    if lines.has(line) { table.remove(line) }
+  }
+}
+
+pub fn not_ended(table: Table, now: Time) -> List<Unprotected> {
+  table.all().values().filter(it => it.step.end() > now)
+}
