@@ -92,7 +92,7 @@ An edit to a plan or its switch time cancels its proposal, and `LOAD` or `CONTAC
 
 A document can have 10,000 lines of 512 bytes. A model can have 10,000 slots, 32 instruments and 500 commands, and each person can have 20 plans. The largest plan and its proposal take about 10 MB of memory, and more with a long running timetable.
 
-Each upload adds its commands to the running timetable, which holds 56 MiB. That's about 230,000 commands with the longest names, or 600,000 with short ones. Then `PROPOSE` answers `ERR history`, until an operator sends a `LOAD` without the past commands, whose `instrument` and `recorder` lines say what those commands left.
+Each upload adds its commands to the running timetable, which holds 56 MiB. That's about 230,000 commands with the longest names, or 600,000 with short ones. Then `PROPOSE` answers `ERR history`, until an operator sends a `LOAD` without the past commands, whose `instrument` and `recorder` lines say what those commands left. A proposal's `unprotected` lines count toward the same 56 MiB, each as about one command.
 
 ## What's proved, and what isn't
 **Proved,** of the two timetables, the model and the contact that a combined list is built from:
@@ -110,7 +110,7 @@ Each upload adds its commands to the running timetable, which holds 56 MiB. That
 **Proved** of every request that writes:
 - A saved proposal has the list that's built from the saved plan, model and running timetable, and its planner is the plan's. It was made for the contact that was next, by the server's clock.
 - No request can change a plan, the model, the running timetable or the contacts, and keep a proposal that was made from them.
-- A new list is within the 56 MiB that the running timetable can hold. How its size is measured, and that the store then saves it, are only tested.
+- A new list, with its `unprotected` lines, is within the 56 MiB that the running timetable can hold. How its size is measured, and that the store then saves it, are only tested.
 - Each PROPOSE starts with no signatures, even for the same list, and its number is higher than any that was given before, even to a canceled one.
 - Only a plan's planner can write it or propose it. Only an operator can load, set contacts, sign, cancel a proposal by CANCEL or record an upload. A signature is its sender's, and stays as long as its proposal does.
 - One proposal at most is approved. Once it's exported, it stays as it is until UPLOADED or CANCEL names it, whatever the clock says. One that isn't exported is held too once its contact has begun, unless the server's clock is set back to before the contact.

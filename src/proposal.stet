@@ -6,6 +6,7 @@ import ./refusal { Refusal }
 import ./splice { Splice }
 import ./staff { Operator }
 import ./times { Time }
+import ./timetable
 import ./unprotected { Unprotected }
 
 pub data Waiver { by: Text, reason: Text }
@@ -53,6 +54,12 @@ pub fn Proposal.new(
   take unprotected: List<Unprotected>,
 ) -> Proposal {
   Proposal { number, planner, splice, unprotected }
+}
+
+// Each LOAD can add to the unprotected observations, so they count toward the list's own limit.
+pub fn Proposal.can_be_recorded(self) -> Bool {
+  unprotected = @unprotected.sum(it => timetable.saved_step_size(it.step) + it.by.size)
+  @splice.combined.saved_size() + unprotected <= timetable.max_saved_size
 }
 
 // The names of the protected observations that would be lost, and have no waiver yet.

@@ -200,6 +200,7 @@ pub fn State.propose(edit self, user: User, name: Str, at: Time, now: Time) -> I
   claim if succeeds { @keeps_held_list(old self, now) }
   claim if succeeds and old @has_current_proposals() { @has_current_proposals() }
 
+  claim if succeeds { @proposals.differs_only_at(old @proposals, name) }
   claim if succeeds {
     @proposals.row(name) is some(proposal)
       and proposal.number == result
@@ -218,12 +219,15 @@ pub fn State.propose(edit self, user: User, name: Str, at: Time, now: Time) -> I
     fail Refusal(:history, "there are too many past commands, so LOAD a timetable without them")
   }
 
+  proposal =
+    Proposal(@last_number + 1, user.name, spliced, unprotected.not_ended(@unprotected, now))
+  if not proposal.can_be_recorded() {
+    fail Refusal(:history, "there are too many unprotected observations to list")
+  }
+
   @cancel_proposal_for(name, now)
   @last_number += 1
-  @proposals.put(
-    name,
-    Proposal(@last_number, user.name, spliced, unprotected.not_ended(@unprotected, now)),
-  )
+  @proposals.put(name, proposal)
   @last_number
 }
 

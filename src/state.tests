@@ -1,6 +1,6 @@
 import random
 import ./queries
-import ./sample { changeover, playback, satellite, step }
+import ./sample { changeover, picture, playback, satellite, step }
 import ./timetable { Timetable }
 
 // ## Breaking each rule in `State.rules` on purpose, which the commands never do
@@ -159,4 +159,18 @@ test "signers see each protection that was taken from an observation still to co
     protected = protected_in(state, now)
     taken_by.retain((it, _) => not protected.has(it))
   }
+}
+
+// The list takes a little of the 56 MiB, and 56 of these would take all of it.
+test "a proposal with too many unprotected observations to record is refused, until one has ended" {
+  var state = State {}
+  _ = state.load(operator("olga"), mission.parse(model_text), 0)
+  state.set_contacts(operator("olga"), [Contact { start: 900, end: 999 }], 0)
+  state.submit(pat, "plan", "{times.format(5000)} a rest", 0)
+
+  scans = List.filled_by(56, at => picture(at, "a"))
+  long_name = "x".repeat((1 << 20) - timetable.saved_step_size(scans[0]))
+  unprotected.remember(edit state.unprotected, scans, long_name)
+  expect state.propose(pat, "plan", 1000, scans[0].end() - 1) fails Refusal { code: :history, .. }
+  expect state.propose(pat, "plan", 1000, scans[0].end()) == 1
 }

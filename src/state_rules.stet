@@ -162,11 +162,12 @@ pub spec fn State.has_one_approval_at_most(self) -> Bool {
 pub proof fn new_state_has_one_approval_at_most() { claim State {}.has_one_approval_at_most() }
 
 // **Room to record it.** Once a list is on board, it's too late to find that it can't be saved as
-// the running timetable. So it's never offered for signing.
+// the running timetable, or that its report can't be. So it's never offered for signing.
 spec fn new_lists_can_be_recorded(before: State, after: State) -> Bool {
   every name: Text {
     if after.proposals.row(name) is some(proposal) {
-      before.has_list(name, proposal) or proposal.splice.combined.can_be_saved()
+      before.has_list(name, proposal)
+        or (proposal.splice.combined.can_be_saved() and proposal.can_be_recorded())
     }
   }
 }

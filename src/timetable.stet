@@ -8,25 +8,26 @@ pub data Timetable { steps: List<Step>, protected: Set<Text> = Set() }
 
 // The store holds 64 MiB in a row. This leaves 8 for what's saved beside a timetable, which is a
 // model, or a proposal's losses and waivers.
-const max_saved_size = 56 << 20
+pub const max_saved_size = 56 << 20
 const step_overhead = 56  // its numbers, and the lengths of its names
 
 // A document is far smaller, but each upload adds its commands to the running timetable.
 pub fn Timetable.can_be_saved(self) -> Bool { @saved_size() <= max_saved_size }
 
 // The store writes no more bytes than this for the steps and the protections.
-fn Timetable.saved_size(self) -> Int {
-  steps = @steps.sum(step => {
-    Command { instrument, name, from, to, .. } = step.command
-    step_overhead
-      + instrument.size
-      + name.size
-      + from.size
-      + to.size
-      + (step.observation?.size else 0)
-  })
+pub fn Timetable.saved_size(self) -> Int {
+  @steps.sum(step => saved_step_size(step)) + @protected.keys().sum(name => 1 + name.size)
+}
 
-  steps + @protected.keys().sum(name => 1 + name.size)
+// A report's line about the step is no longer than this either.
+pub fn saved_step_size(step: Step) -> Int {
+  Command { instrument, name, from, to, .. } = step.command
+  step_overhead
+    + instrument.size
+    + name.size
+    + from.size
+    + to.size
+    + (step.observation?.size else 0)
 }
 
 pub fn Timetable.protects(self, step: Step) -> Bool {

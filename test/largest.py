@@ -71,6 +71,32 @@ def contacts(first_start):
     return [f"{stamp(first_start + 600 * i)} {stamp(first_start + 600 * i + 60)}" for i in range(MAX_LINES)]
 
 
+def strand_and_unprotect():
+    """Takes as many protections as one LOAD can give, and strands every scan."""
+    first = int(time.time()) + 1_000_000
+    header = ["slots 10000", f"recorder {MAX_LINES * 10**11}"]
+    for i in range(31):
+        header.append(f"instrument {long(f'i{i}')} on")
+        header.append(f"command {long(f'i{i}')} {long('scan')} on on lasts 5 records {10**11}")
+    header += ["instrument radio on", f"command radio playback on on frees {10**15}"]
+    count = MAX_LINES - len(header) - 1
+    running = [line[: line.rindex(" ")] + " " + long("r") for line in scans(first, count, "")]
+
+    send("rita", "CONTACTS", contacts(first - 7_000_000)[:-1] + [f"{stamp(first - 9)} {stamp(first - 8)}"])
+    send("rita", "LOAD", header + running + [f"protect {long('r')}"])
+    playback = f"{stamp(first + 1_000_000)} radio playback"
+    assert len(send("abe", "LOAD", header + running + [playback])) == count
+
+    send("pat", "SUBMIT storm", running + ["# nothing"] * (MAX_LINES - count))
+    switches = [line for line in send("pat", "MOMENTS storm") if line.startswith("switch")]
+    assert len(switches) == count and all(line.endswith(f"lost {count} protected 0") for line in switches)
+
+    assert send("pat", f"PROPOSE storm {stamp(first + 1)}") == ["proposal 2"]
+    assert send("rita", "SHOW 2")[-2 * count :] == (
+        [f"stranded {line}" for line in running] + [f"unprotected {line} by abe" for line in running]
+    )
+
+
 def main():
     server = start_server()
     try:
@@ -117,6 +143,8 @@ def main():
         send("abe", "UPLOADED 1")
         assert send("pat", "SHOW 1")[0] == "proposal 1 uploaded"
         assert send("pat", "RUNNING") == scans(first + 10, MAX_LINES, "s")
+
+        strand_and_unprotect()
 
         server.terminate()
         assert server.wait(timeout=20) == 0
