@@ -1,13 +1,15 @@
 # Notes
 
 ## Open questions about the spec
-SPEC.md is a brief. Where it's silent, these are the answers that the program takes.
+- **Should signers hear of a LOAD that affects an observation that's made, but not yet played back?** They don't. LOAD names only observations still to come, so it can unprotect one that's waiting on the recorder, and a switch then strands it with no waiver and no `unprotected` line.
+- **Should they hear of a LOAD that removes a protected observation's playback?** They don't. The observation stays protected, so LOAD names nothing, and the running timetable no longer plays it back, so a switch that doesn't either lists no loss.
 
-- **When does the upload happen?** At any time in the next contact that hasn't begun yet. So every command up to that contact's last second is fixed, and every command from its first second on needs a slot.
-- **How separate is the approval?** The planner, the reviewer and the approver are three different people.
-- **May a protected observation be lost at all?** Yes, if an operator waives it by name, with a reason.
-- **Do instruments depend on each other?** Only through the recorder. A model can't say that one needs another to be on, or that a playback needs a ground contact.
-- **Should the server forget past commands by itself?** It doesn't, so an operator has to trim them by LOAD when PROPOSE answers `ERR history`, and there's no earlier warning. The alternative is to drop the oldest at each upload, and RUNNING would no longer show them.
+### Settled by the owner
+- The upload falls anywhere in the next contact that hasn't begun. So every command up to that contact's last second is fixed, and every command from its first second on needs a slot.
+- The planner, the reviewer and the approver are three people.
+- A protected observation may be lost, if an operator waives it by name, with a reason.
+- Instruments depend on each other only through the recorder, and a playback needs no contact.
+- The server doesn't forget past commands by itself. An operator trims them by LOAD when PROPOSE answers `ERR history`.
 
 ## Rules that must always hold
 1. Nothing that the satellite does before the upload has ended is changed.
@@ -36,6 +38,7 @@ SPEC.md is a brief. Where it's silent, these are the answers that the program ta
 - Waivers, reviews and approvals have to come before the contact begins, and an export by its end, by the server's clock.
 - A list's first EXPORT saves its hold, so it's refused if the disk is full. A repeat saves nothing.
 - A proposal that was saved before stranded observations were listed keeps its report. If it strands any, REVIEW and APPROVE answer `ERR stage` until it's proposed again.
+- An EXPORT from before exports were held left no record, so that list has to be exported again to be held. Nor is a protection known that a LOAD took before those were remembered.
 - Only one proposal can be approved at a time. Recording its upload removes its plan and cancels the other proposals, and SHOW keeps its report for good.
 - Until that upload is recorded, MOMENTS and PROPOSE still start from the old running timetable, with no warning. Such a proposal can't be approved unless the other is canceled.
 - Sending a plan, a model or the contacts again counts as an edit, even if nothing in them has changed.
