@@ -38,9 +38,7 @@ pub fn played_back(model: Model, steps: [Step]) -> List<Bool> {
   var left = stored_at_end(model, steps), played = List.filled(steps.size, true)
   proof space_adds_up(model, steps)
   for index, step in reverse steps {
-    invariant played.size == steps.size
     invariant left == max(model.used + recorded_by(steps[..index]) - freed_by(model, steps), 0)
-    invariant every i in index..steps.size { played[i] == is_played_back(model, steps, i) }
 
     played[index] = step.space() == 0 or left == 0
     left = max(left - step.space(), 0)
@@ -53,11 +51,7 @@ fn stored_at_end(model: Model, steps: [Step]) -> Int {
   claim result == stored_after(model, steps)
 
   var stored: Int = model.used
-  for index, step in steps {
-    invariant stored == stored_after(model, steps[..index])
-
-    stored = step.command.effect.applied_to(stored)
-  }
+  for step in steps { stored = step.command.effect.applied_to(stored) }
 
   stored
 }

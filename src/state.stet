@@ -303,6 +303,10 @@ fn State.check_lists_stranded(self, plan: Str, splice: Splice) {
 // Returns the lines for the uplink, and holds the list from now on.
 pub fn State.export(edit self, number: Int, now: Time) -> List<Text> {
   claim if succeeds { result == reports.export((old self).proposal(number).1, now) }
+  claim if succeeds {
+    reports.lists_losses(result, (old self).proposal(number).1.splice.lost())
+  }
+
   claim if succeeds and old @has_current_proposals() { @has_current_proposals() }
 
   (plan, proposal) = @proposal(number)
