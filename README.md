@@ -133,6 +133,7 @@ The proofs start from a request that has been read, and from who sent it, and st
 - Reading requests and documents, including one that's cut off, and that the plan and the contacts that are saved are those that were sent.
 - How times and commands are written, the rest of each reply, and sending it.
 - Signing in, who counts as an operator, who may discard a plan, and that no token is sent back or logged.
+- That data from before stranded observations were listed still opens, and that a proposal in it can't be signed if it strands any. The proofs about losses don't cover such a proposal.
 - Races, crashes and full disks, in simulation, and the largest documents, on the built server.
 
 ## Where things are

@@ -58,7 +58,7 @@ pub fn Proposal.new(
 
 // Each LOAD can add to the unprotected observations, so they count toward the list's own limit.
 pub fn Proposal.can_be_recorded(self) -> Bool {
-  unprotected = @unprotected.sum(it => timetable.saved_step_size(it.step) + it.by.size)
+  unprotected = @unprotected.sum(it => it.saved_size())
   @splice.combined.saved_size() + unprotected <= timetable.max_saved_size
 }
 

@@ -2,6 +2,7 @@ import random
 import ./queries
 import ./sample { changeover, picture, playback, satellite, step }
 import ./timetable { Timetable }
+import ./unprotected { Unprotected }
 
 // ## Breaking each rule in `State.rules` on purpose, which the commands never do
 
@@ -169,7 +170,7 @@ test "a proposal with too many unprotected observations to record is refused, un
   state.submit(pat, "plan", "{times.format(5000)} a rest", 0)
 
   scans = List.filled_by(56, at => picture(at, "a"))
-  long_name = "x".repeat((1 << 20) - timetable.saved_step_size(scans[0]))
+  long_name = "x".repeat((1 << 20) - Unprotected { step: scans[0], by: "" }.saved_size())
   unprotected.remember(edit state.unprotected, scans, long_name)
   expect state.propose(pat, "plan", 1000, scans[0].end() - 1) fails Refusal { code: :history, .. }
   expect state.propose(pat, "plan", 1000, scans[0].end()) == 1

@@ -2,6 +2,7 @@ import bytes { Bytes }
 import ./refusal { Refusal }
 import ./sample { picture, playback, power_on, satellite, step }
 import ./times { Time }
+import ./unprotected { Unprotected }
 
 const sample_text = """
   protect dawn
@@ -56,7 +57,7 @@ test "a wrong line is refused with its number" {
     and message == "line 5: {problem}"
 }
 
-data Row is Bytes { timetable: Timetable }
+data Row is Bytes { timetable: Timetable, unprotected: List<Unprotected> = [] }
 
 fn encoded_size(timetable: Timetable) -> Size { bytes.encode(Row { timetable }).size }
 
@@ -76,4 +77,11 @@ test "a step and its protection take no more room than is allowed for them" {
   one = Timetable { steps: [largest] }
   two = Timetable { steps: [largest, largest], protected: Set.of<Text>([word]) }
   expect encoded_size(two) - encoded_size(one) <= two.saved_size() - one.saved_size()
+
+  // So does one that has lost its protection, in a proposal or in its report.
+  taken = Unprotected { step: largest, by: word }
+  once = bytes.encode(Row { timetable: one, unprotected: [taken] }).size
+  twice = bytes.encode(Row { timetable: one, unprotected: [taken, taken] }).size
+  line = "unprotected {largest.text()} by {word}"
+  expect max(twice - once, line.size + 2) <= taken.saved_size()
 }

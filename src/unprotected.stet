@@ -2,9 +2,17 @@
 import server/store
 import ./model { Step }
 import ./times { Time }
+import ./timetable
 
 // `by` is the operator who sent that LOAD.
 pub data Unprotected { step: Step, by: Text }
+
+const overhead = 16  // the length of that name, and the framing of its fields
+
+// The store writes no more bytes than this for it, in a proposal or as a line of a report.
+pub fn Unprotected.saved_size(self) -> Int {
+  overhead + timetable.saved_step_size(@step) + @by.size
+}
 
 // The key is the step's text, which outlasts a change of model, and sorts by time and then by
 // instrument.
