@@ -1,8 +1,7 @@
 # Notes
 
 ## Open questions about the spec
-- **Should signers hear of a LOAD that affects an observation that's made, but not yet played back?** They don't. LOAD names only observations still to come, so it can unprotect one that's waiting on the recorder, and a switch then strands it with no waiver and no `unprotected` line.
-- **Should they hear of a LOAD that removes a protected observation's playback?** They don't. The observation stays protected, so LOAD names nothing, and the running timetable no longer plays it back, so a switch that doesn't either lists no loss.
+- **Should a detour take a longer way out, if only that would let it return?** It doesn't, since the way out is chosen first. If the plan leaves the instrument in the state that it was bridged to, a slow way out can leave too little warm-up for a running command after BACK. The detour is then blocked, though more and quicker bridges would have done.
 
 ### Settled by the owner
 - The upload falls anywhere in the next contact that hasn't begun. So every command up to that contact's last second is fixed, and every command from its first second on needs a slot.
@@ -10,12 +9,13 @@
 - A protected observation may be lost, if an operator waives it by name, with a reason.
 - Instruments depend on each other only through the recorder, and a playback needs no contact.
 - The server doesn't forget past commands by itself. An operator trims them by LOAD when PROPOSE answers `ERR history`.
+- LOAD states what's on board, and names only observations still to come. Signers aren't told if it unprotects one that's waiting on the recorder, or removes a protected one's playback.
 
 ## Rules that must always hold
 1. Nothing that the satellite does before the upload has ended is changed.
 2. Every command in a combined list finds its instrument in the right state, free and warmed up, and has room on the recorder.
-3. A switch never leaves an instrument in a state that the replacement doesn't expect.
-4. Every observation that a switch drops, misses or strands is listed, and a protected one is never lost without an operator's waiver.
+3. A switch never leaves an instrument in a state that the replacement doesn't expect. Nor does a detour, except that from BACK on it's the running timetable whose expected states count.
+4. Every observation that a switch or a detour drops, misses or strands is listed, and a protected one is never lost without an operator's waiver.
 5. A combined list fits the onboard command slots.
 6. A list is released only after one person has reviewed it and another has approved it, and neither is its planner.
 7. Any edit cancels an approval, or is refused because the list is held.
@@ -23,13 +23,18 @@
 9. A list that has been exported, or may be on board, stays as it is until UPLOADED or CANCEL names it, and UPLOADED makes exactly that list the running one.
 10. A list that's too large to record as uploaded is refused before anyone signs it.
 11. Those who sign a proposal are shown each protection that LOAD took from an observation still to come.
+12. A detour changes nothing for an instrument that it doesn't borrow. Every running command from BACK on is kept, and each instrument ends as the running timetable would have left it.
+13. MOMENTS with UNTIL or FROM agrees with PROPOSE at every second that it tries.
 
 ## Other rules that a user would notice
-- A replacement replaces everything. It has to be safe by itself, starting from the model's first states and an empty recorder, so it includes any power-on that it relies on, even one in the past. An instrument that it never mentions is bridged back to its first state.
+- A replacement has to be safe by itself, even for a detour, starting from the model's first states and an empty recorder. So it includes any power-on that it relies on, even one in the past.
+- In a switch it replaces everything, and an instrument that it never mentions is bridged back to its first state.
 - An instrument counts as fully warmed up in its first state.
-- A switch has to take over at least one of the replacement's commands.
+- A switch or a detour has to take over at least one of the replacement's commands. For both, the reason given is `the replacement has no commands left`.
 - MOMENTS lists the second after the contact and after each later command, and only the first of a run that has the same obstacle. PROPOSE takes any second that works.
-- Each instrument gets the fewest bridging commands that are in time, each as early as it can be, and all before the replacement's next command for it.
+- Each instrument gets the fewest bridging commands that are in time, each as early as it can be, and all before the replacement's next command for it, or on the way back the running timetable's.
+- If a detour has several obstacles, the reason is the first of these: the upload, an empty span, a way out, a way back, the recorder and the slots. Instruments are tried in the model's order.
+- The recorder's excess is the most that it would be over at any time, which may be after a detour's return.
 - Commands in the same second run in the order that they're listed.
 - An observation is kept only if the same command is issued at the same time with the same name, so moving one counts as losing it.
 - Protection goes by name, and either timetable can give it. A waiver covers every loss of that name in one proposal.

@@ -69,6 +69,8 @@ The third kind of loss is an observation that's made but never comes down. The r
 
 `LOAD` records what's on board, so it needs no waiver. It names each protected observation still to come that it leaves out or no longer protects, as `no-longer-protected`. The server remembers those, until the running timetable has the same observation protected again. A proposal has a line `unprotected TIME INSTRUMENT COMMAND NAME by OPERATOR` for each that hadn't ended when it was proposed, whether or not the switch loses it. These follow the losses, by time and then by instrument. They need no waiver, and MOMENTS doesn't count them.
 
+That covers only observations still to come. Nobody is told if a `LOAD` unprotects one that's already waiting on the recorder, so a list can then strand it with no waiver. Nor is anyone told if a `LOAD` removes a protected observation's playback, and a list that doesn't play it back either then shows no loss.
+
 An edit to a plan or its switch time cancels its proposal, and `LOAD` or `CONTACTS` cancels them all. But an approved list is held from its first `EXPORT`, or from the start of its contact if that's sooner. An edit that would cancel it then gets `ERR uplinking`, until an operator sends `UPLOADED` or `CANCEL`. An exported list's stage is `exported` until its contact begins, and `uplinking` from then on. `UPLOADED` has to wait for the contact.
 
 ### Models and timetables
