@@ -1,8 +1,10 @@
 // Counts the observations that each switch would strand, without following its combined list.
 // What a list leaves on the recorder is the newest space, so it's enough to know how much is left.
+import ./flow { Flow }
 import ./handover { count_before, Changeover }
 import ./losses
 import ./model { Step }
+import ./timeline { Timeline }
 import ./times { Time }
 
 pub data Count { all: Int = 0, protected: Int = 0 }
@@ -14,16 +16,12 @@ data Totals {
   at_risk: Count = Count {},  // the observations that are stranded if they stay on the recorder
 }
 
-// The replacement's last steps change what they find on the recorder by `change`, but leave at
-// least `least`, since a playback can't free more than it finds.
-data Ending { change: i128 = 0, least: i128 = 0 }
-
 // Each list has an item before each step, and one after the last.
 pub type Counter {
   lists: read Changeover,
   running: List<Totals>,
   replacement: List<Totals>,
-  endings: List<Ending>,
+  replacement_flow: Timeline<Flow>,
 }
 
 pub fn Counter.new(lists: Changeover) -> Counter {
@@ -32,7 +30,7 @@ pub fn Counter.new(lists: Changeover) -> Counter {
     lists,
     running: add_up(lists, expected, lists.running.steps, lists.model.used),
     replacement: add_up(lists, expected, lists.replacement.steps, 0),
-    endings: endings_of(lists.replacement.steps),
+    replacement_flow: flow.over_time(lists.replacement.steps),
   }
 }
 
@@ -40,8 +38,7 @@ pub fn Counter.new(lists: Changeover) -> Counter {
 pub fn Counter.stranded_at(self, at: Time) -> Count {
   kept = count_before(@lists.running.steps, at)
   skipped = count_before(@lists.replacement.steps, at)
-  ending = @endings[skipped]
-  left = max(ending.change + @running[kept].stored, ending.least)
+  left = @replacement_flow.onward(at).left(@running[kept].stored)
 
   recorded_later = @replacement[@replacement.size - 1].recorded - @replacement[skipped].recorded
   later = in_newest_space(@replacement[skipped..], left)
@@ -74,22 +71,4 @@ fn add_up(lists: Changeover, expected: Set<Step>, steps: [Step], used: Int) -> L
   }
 
   totals
-}
-
-fn endings_of(steps: [Step]) -> List<Ending> {
-  var ending = Ending {}
-  var endings: List<Ending> = [ending]
-  for step in reverse steps {
-    match step.command.effect {
-      :nothing => {}
-      :records(size) => ending.change += size
-      :frees(size) => ending.change -= size
-    }
-
-    ending.least = max(ending.least, ending.change)
-    endings.push(ending)
-  }
-
-  endings.reverse()
-  endings
 }
