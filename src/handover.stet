@@ -15,20 +15,26 @@ pub fn Changeover.protects(self, step: Step) -> Bool {
 
 pub type Obstacle =
   | before_upload
-  | after_replacement  // The replacement has no commands left.
+  | after_replacement  // The replacement has no commands left, or none in a detour's span.
   | instrument(name: Text, state: Text, needed: Text)
-  | recorder(excess: Int)
+  | way_back(name: Text, state: Text, needed: Text)  // The same, as a detour returns.
+  | recorder(excess: i128)
   | slots(needed: Int)
 
 pub fn Obstacle.text(self) -> Text {
   match self {
     :before_upload => "the upload hasn't ended"
     :after_replacement => "the replacement has no commands left"
-    :instrument(name, state, needed) if state == needed => "{name} isn't ready in time"
-    :instrument(name, state, needed) => "{name} can't go from {state} to {needed} in time"
+    :instrument(name, state, needed) => no_bridge(name, state, needed)
+    :way_back(name, state, needed) => "return: {no_bridge(name, state, needed)}"
     :recorder(excess) => "the recorder would overfill by {excess}"
     :slots(needed) => "the list would need {needed} slots"
   }
+}
+
+fn no_bridge(name: Str, state: Str, needed: Str) -> Text {
+  if state == needed { return "{name} isn't ready in time" }
+  "{name} can't go from {state} to {needed} in time"
 }
 
 pub data Handover { bridging: List<Step>, slots: Int }
@@ -131,4 +137,4 @@ fn Sweep.bridge_at(self, at: Time) -> List<Step> fails Obstacle {
 }
 
 // The steps have to be in order of time.
-pub fn count_before(steps: [Step], at: Time) -> Size { steps.partition_point(step => step.at < at) }
+pub fn count_before(steps: [Step], at: Int) -> Size { steps.partition_point(step => step.at < at) }

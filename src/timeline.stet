@@ -33,4 +33,4 @@ pub fn Timeline.between(self, start: Int, end: Int) -> T {
   earlier.then(later)
 }
 
-pub fn Timeline.onward(self, start: Int) -> T { @between(start, times.last_time + 1) }
+pub fn Timeline.onward(self, start: Int) -> T { @between(start, times.end_of_time) }

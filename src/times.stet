@@ -2,6 +2,7 @@
 import time
 
 pub const last_time = 253_402_300_799  // the end of the year 9999
+pub const end_of_time = last_time + 1  // for a range that leaves out its end
 
 pub type Time = Int where 0 <= it <= last_time
 
