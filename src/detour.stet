@@ -12,6 +12,8 @@ import ./times { end_of_time, Time }
 // It runs from `at` up to, but not including, `back`.
 pub data Span { at: Time, back: Time }
 
+pub fn Span.has(self, step: Step) -> Bool { @at <= step.at < @back }
+
 // The steps have to be in order of time.
 pub fn Span.count(self, steps: [Step]) -> Size {
   count_before(steps[count_before(steps, @at)..], @back)

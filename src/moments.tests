@@ -2,7 +2,7 @@ import random
 import ./contacts { Contact }
 import ./model { max_space, Command, Effect, Model }
 import ./sample { changeover, picture, playback, power_on, scan, step }
-import ./splice
+import ./splice { Splice }
 import ./timetable { Timetable }
 
 test "each moment comes with its cost or its obstacle" {
@@ -78,15 +78,30 @@ fn fly(model: Model, steps: [Step]) -> Map<Text, Text>? {
   state
 }
 
-// With three states, no useful bridge has more than two commands.
-fn plain_bridge(lists: Changeover, unbridged: [Step], instrument: Text, at: Time) -> List<Step>? {
+fn steps_for(instrument: Text, steps: [Step]) -> List<Step> {
+  steps.filter(step => step.command.instrument == instrument)
+}
+
+fn last_state(instrument: Text, steps: [Step]) -> Text {
+  steps_for(instrument, steps).last()?.command.to else states[0]
+}
+
+// The instrument has to end as `last` leaves it. With three states, no useful bridge has more than
+// two commands.
+fn plain_bridge(
+  lists: Changeover,
+  unbridged: [Step],
+  instrument: Text,
+  at: Time,
+  last: [Step],
+) -> List<Step>? {
   model = Model { ..lists.model, capacity: 1000 }
-  own = unbridged.filter(step => step.command.instrument == instrument)
-  goal = (try fly(model, lists.replacement.steps)).get(instrument)
+  own = steps_for(instrument, unbridged)
+  goal = last_state(instrument, last)
   var tries: List<List<Step>> = [[]]
   for _ in 0..=2 {
-    for bridge in tries {
-      if fly(model, own + bridge) is some(last) and last.get(instrument) == goal { return bridge }
+    for bridge in tries.sorted_by(bridge => bridge.last()?.end() else 0) {
+      if fly(model, own + bridge) is some(ended) and ended.get(instrument) == goal { return bridge }
     }
 
     var longer = List<List<Step>>()
@@ -132,18 +147,22 @@ fn plain_cost(lists: Changeover, at: Time) -> Cost? {
   unbridged = lists.running.steps.filter(step => step.at < at) + taken_over
   var steps = copy unbridged
   for instrument in instruments {
-    steps.append(try plain_bridge(lists, unbridged, instrument, at))
+    steps.append(try plain_bridge(lists, unbridged, instrument, at, lists.replacement.steps))
   }
 
   slots = steps.count(step => step.at >= lists.contact.start)
   if fly(lists.model, steps) is none or slots > lists.model.slots { return none }
+  cost_of(lists, steps, steps.size - unbridged.size)
+}
 
+fn cost_of(lists: Changeover, steps: [Step], bridging: Size) -> Cost {
+  slots = steps.count(step => step.at >= lists.contact.start)
   unmade = (lists.running.steps + lists.replacement.steps).filter(
     step => step.observation is not none and not steps.has(step)
   )
   lost = unmade + plain_stranded(lists, steps)
   protected = lost.count(step => step.observation == "p")
-  Cost { bridging: steps.size - unbridged.size, slots, lost: lost.size, protected }
+  Cost { bridging, slots, lost: lost.size, protected }
 }
 
 fn random_command(edit rng: random.Rng, name: Text) -> Command {
@@ -202,7 +221,10 @@ fn random_changeover(seed: u32) -> Changeover {
 }
 
 fn spliced_cost(lists: Changeover, at: Time) -> Cost? {
-  made = splice.make(lists, at) catch _ { return none }
+  reported_cost(lists, splice.make(lists, at) catch _ { return none })
+}
+
+fn reported_cost(lists: Changeover, made: Splice) -> Cost {
   expect made.lost().filter(loss => loss.kind is :stranded).map(loss => loss.step)
     == plain_stranded(lists, made.combined.steps)
 
@@ -294,4 +316,130 @@ test "and for timetables that strand observations on both sides of the switch" {
   splices = cases.filter_map(lists => splice.make(lists, 20) catch _ { none })
   stranded = splices.flat_map(it => it.lost()).filter(loss => loss.kind is :stranded)
   expect stranded.any(loss => loss.step.at < 20) and stranded.any(loss => loss.step.at >= 20)
+}
+
+// ## A plain version of detours
+
+data PlainDetour { running: List<Step>, bridging: List<Step>, planned: List<Step> }
+
+fn PlainDetour.steps(self) -> List<Step> {
+  (@running + @bridging + @planned).sorted_by(step => step.at)
+}
+
+fn plain_detour(lists: Changeover, at: Time, back: Time) -> PlainDetour fails Obstacle {
+  planned = lists.replacement.steps.filter(step => at <= step.at < back)
+  if at <= lists.contact.end { fail Obstacle.before_upload }
+  if planned.is_empty() { fail Obstacle.after_replacement }
+
+  borrowed = instruments.filter(name => not steps_for(name, planned).is_empty())
+  running = lists.running.steps.filter(step => {
+    not (at <= step.at < back and borrowed.has(step.command.instrument))
+  })
+
+  var found = PlainDetour { running, bridging: [], planned }
+  before = running.filter(step => step.at < at)
+  for name in borrowed {
+    needed = steps_for(name, planned)[0].command.from
+    found.bridging += plain_bridge(lists, before + planned, name, at, planned)
+      else fail Obstacle.instrument(name, last_state(name, before), needed)
+  }
+
+  for name in borrowed {
+    needed = last_state(name, lists.running.steps.filter(step => step.at < back))
+    found.bridging += plain_bridge(lists, found.steps(), name, back, lists.running.steps)
+      else fail Obstacle.way_back(name, last_state(name, planned), needed)
+  }
+
+  steps = found.steps()
+  var roomy = copy lists.model
+  while fly(roomy, steps) is none { roomy.capacity += 1 }
+  excess = roomy.capacity - lists.model.capacity
+  if excess > 0 { fail Obstacle.recorder(excess) }
+
+  slots = steps.count(step => step.at >= lists.contact.start)
+  if slots > lists.model.slots { fail Obstacle.slots(slots) }
+  found
+}
+
+// When each instrument's way out and way back end. Bridges that tie may take different routes.
+fn bridge_ends(bridging: [Step], back: Time) -> List<Int?> {
+  instruments.flat_map(name => [true, false].map(is_out => {
+    steps_for(name, bridging).last_where(step => (step.at < back) == is_out)?.end()
+  }))
+}
+
+fn obstacle_to(lists: Changeover, at: Time, back: Time) -> Obstacle? {
+  _ = splice.make(lists, at, back) catch obstacle { return obstacle }
+  none
+}
+
+// Returns the outcome, on which the two versions have to agree.
+fn compare_detour(lists: Changeover, at: Time, back: Time) -> Outcome {
+  plain = plain_detour(lists, at, back) catch obstacle {
+    expect obstacle_to(lists, at, back) == obstacle
+    return :blocked(obstacle)
+  }
+
+  made = splice.make(lists, at, back)
+  unbridged = made.combined.steps.filter(step => not made.bridging.has(step))
+  expect unbridged == PlainDetour { ..plain, bridging: [] }.steps()
+  expect unbridged.filter(step => made.has_taken_over(step)) == plain.planned
+  expect bridge_ends(made.bridging, back) == bridge_ends(plain.bridging, back)
+
+  cost = cost_of(lists, plain.steps(), plain.bridging.size)
+  expect reported_cost(lists, made) == cost
+  :possible(cost)
+}
+
+// Tries every start for one return, and every return for one start.
+fn compare_detours(lists: Changeover, seed: u32) -> List<Outcome> {
+  var rng = random.new(seed)
+  (start, end): (Time, Time) = (lists.contact.end + rng.below(12), 15 + rng.below(30))
+  var outcomes = List<Outcome>()
+  for at in lists.contact.end..=end { outcomes.push(compare_detour(lists, at, end)) }
+  for back in start..60 { outcomes.push(compare_detour(lists, start, back)) }
+
+  outcomes
+}
+
+test "detours and their obstacles are those that the plain version finds" (seed: u32) {
+  set_time_limit(120s)
+  _ = compare_detours(random_changeover(seed), seed)
+}
+
+test "the same holds for a set of detours that reaches every outcome" {
+  set_time_limit(120s)
+  seeds = List.filled_by(500, seed => u32(seed))
+  outcomes = seeds.flat_map(seed => compare_detours(random_changeover(seed), seed))
+  expect outcomes.any(it => it is :possible(cost) and cost.bridging >= 4)
+  expect outcomes.any(it => it is :possible(cost) and cost.protected > 0)
+  expect outcomes.any(it => it is :blocked(:instrument(_, state, needed)) and state == needed)
+  expect outcomes.any(it => it is :blocked(:instrument(_, state, needed)) and state != needed)
+  expect outcomes.any(it => it is :blocked(:way_back(_, state, needed)) and state == needed)
+  expect outcomes.any(it => it is :blocked(:way_back(_, state, needed)) and state != needed)
+  expect outcomes.any(it => it is :blocked(:recorder(_)))
+  expect outcomes.any(it => it is :blocked(:slots(_)))
+}
+
+test "and for detours that strand observations before, in and after their span" {
+  set_time_limit(120s)
+  cases = List.filled_by(200, seed => recorder_changeover(u32(seed)))
+  for seed, lists in cases {
+    _ = compare_detours(lists, u32(seed))
+
+    // With just the room that the timetables need, the order within a second can matter.
+    var tight = copy lists
+    tight.model.capacity = lists.model.used
+    while [lists.running, lists.replacement].any(it => fly(tight.model, it.steps) is none) {
+      tight.model.capacity += 1
+    }
+
+    _ = compare_detours(tight, u32(seed))
+  }
+
+  splices = cases.filter_map(lists => splice.make(lists, 15, 25) catch _ { none })
+  stranded = splices.flat_map(it => it.lost()).filter(loss => loss.kind is :stranded)
+  for (first, last) in [(0, 14), (15, 24), (25, 70)] {
+    expect stranded.any(loss => first <= loss.step.at <= last)
+  }
 }

@@ -2,6 +2,7 @@
 import server/store
 import ./contacts { Contact }
 import ./craft
+import ./detour { Search, Span }
 import ./handover { Changeover, Obstacle, Sweep }
 import ./losses { Loss }
 import ./model { Model, Step }
@@ -18,6 +19,10 @@ pub type Splice {
   // Positions in the combined list. All of a long history can be stranded, and a row of the store
   // has no room for it twice. It's none in a list that was saved before these were looked for.
   pub readonly stranded: List<Size>? = none,
+
+  // A detour's return, and the instruments that it borrows. A switch has neither.
+  pub readonly back: Time? = none,
+  pub readonly borrowed: Set<Text> = Set(),
 }
   claim every index in @stranded else [] { index < @combined.steps.size }
 
@@ -54,8 +59,17 @@ pub fn Splice.onboard(self) -> List<Step> {
   @combined.steps.filter(step => step.at >= @contact.start)
 }
 
-pub fn make(lists: Changeover, at: Time) -> Splice fails Obstacle {
-  claim if succeeds { result.contact == lists.contact and result.at == at }
+// Whether the replacement is in charge of the step's instrument at that time.
+pub fn Splice.has_taken_over(self, step: Step) -> Bool {
+  back = @back else return step.at >= @at
+  @at <= step.at < back and @borrowed.has(step.command.instrument)
+}
+
+// Makes a switch, or a detour if there's a time to be `back`.
+pub fn make(lists: Changeover, at: Time, back: Time? = none) -> Splice fails Obstacle {
+  claim if succeeds {
+    result.contact == lists.contact and result.at == at and result.back == back
+  }
 
   // **The past.** Until the upload has ended, the list is exactly the running one.
   claim if succeeds {
@@ -66,9 +80,14 @@ pub fn make(lists: Changeover, at: Time) -> Splice fails Obstacle {
   // **Safe commands.** Every command has its state, its waits and its recorder space.
   claim if succeeds { craft.is_safe(lists.model, result.combined.steps) }
 
-  // **Final states.** Each instrument ends as the replacement by itself would have left it.
-  claim if succeeds {
+  // **Final states.** Each instrument ends as the replacement by itself would have left it, or
+  // after a detour as the running timetable would have.
+  claim if succeeds and back is none {
     ends_alike(lists.model, result.combined.steps, lists.replacement.steps)
+  }
+
+  claim if succeeds and back is not none {
+    ends_alike(lists.model, result.combined.steps, lists.running.steps)
   }
 
   // **Slots.**
@@ -78,18 +97,35 @@ pub fn make(lists: Changeover, at: Time) -> Splice fails Obstacle {
 
   // **The switch.** The list has the running commands before it, and the replacement's from then
   // on.
-  claim if succeeds {
+  claim if succeeds and back is none {
     (every step in lists.running.steps { step.at >= at or result.combined.steps.has(step) })
       and every step in lists.replacement.steps { step.at < at or result.combined.steps.has(step) }
   }
 
   // **Nothing unasked for.** The server adds only commands that the model marks as bridges.
-  claim if succeeds {
+  claim if succeeds and back is none {
     every step in result.combined.steps {
       (step.at < at and lists.running.steps.has(step))
         or (step.at >= at and lists.replacement.steps.has(step))
         or (step.at >= at and step.command.is_bridge and lists.model.commands.has(step.command))
     }
+  }
+
+  // **The detour.**
+  claim if succeeds and back is some(end) { is_detour(lists, at, end, result.combined.steps) }
+
+  // **The routine is safe from it.** It changes nothing for an instrument that it doesn't borrow,
+  // and keeps every running command from its return on.
+  claim if succeeds and back is some(end) {
+    every step: Step {
+      if not borrows(lists, at, end, step.command.instrument) {
+        result.combined.steps.has(step) == lists.running.steps.has(step)
+      }
+    }
+  }
+
+  claim if succeeds and back is some(end) {
+    every step in lists.running.steps { step.at < end or result.combined.steps.has(step) }
   }
 
   // **Losses.** Every observation is made or reported, and a protected one stays protected.
@@ -120,10 +156,11 @@ pub fn make(lists: Changeover, at: Time) -> Splice fails Obstacle {
     every loss in lost { losses.is_lost(lists, result.combined.steps, loss) }
   }
 
-  var sweep = Sweep(lists)
-  bridging = sweep.switch_at(at).bridging
-  steps = combine(lists, at, bridging)
-  check_combined(lists, steps)
+  Commands { steps, bridging, borrowed } = if back is some(end) {
+    take_detour(lists, Span { at, back: end })
+  } else {
+    switch(lists, at)
+  }
 
   made = Splice {
     contact: lists.contact,
@@ -132,10 +169,32 @@ pub fn make(lists: Changeover, at: Time) -> Splice fails Obstacle {
     bridging,
     unmade: losses.find(lists, steps),
     stranded: losses.find_stranded(lists, steps),
+    back,
+    borrowed,
   }
 
   proof reports_only_losses(lists, made)
   made
+}
+
+data Commands { steps: List<Step>, bridging: List<Step>, borrowed: Set<Text> = Set() }
+
+fn switch(lists: Changeover, at: Time) -> Commands fails Obstacle {
+  var sweep = Sweep(lists)
+  bridging = sweep.switch_at(at).bridging
+  steps = combine(lists, at, bridging)
+  check_combined(lists, steps, lists.replacement.steps)
+  Commands { steps, bridging }
+}
+
+fn take_detour(lists: Changeover, span: Span) -> Commands fails Obstacle {
+  var search = Search(lists)
+  bridging = search.detour_in(span).bridging
+  taken_over = lists.replacement.steps.filter(step => span.has(step))
+  borrowed = Set.of(taken_over.map(step => step.command.instrument))
+  steps = combine_detour(lists, span, borrowed, bridging)
+  check_combined(lists, steps, lists.running.steps)
+  Commands { steps, bridging, borrowed }
 }
 
 fn combine(lists: Changeover, at: Time, bridging: [Step]) -> List<Step> {
@@ -153,6 +212,58 @@ fn combine(lists: Changeover, at: Time, bridging: [Step]) -> List<Step> {
     + (bridging + taken_over).sorted_by(step => step.at)
 }
 
+fn combine_detour(
+  lists: Changeover,
+  span: Span,
+  borrowed: Set<Text>,
+  bridging: [Step],
+) -> List<Step> {
+  require every step in bridging {
+    step.at >= span.at
+      and step.command.is_bridge
+      and lists.model.commands.has(step.command)
+      and borrowed.has(step.command.instrument)
+  }
+
+  claim if span.at > lists.contact.end {
+    result.filter(step => step.at <= lists.contact.end)
+      == lists.running.steps.filter(step => step.at <= lists.contact.end)
+  }
+
+  kept = lists.running.steps.filter(step => {
+    step.at >= span.at and not (span.has(step) and borrowed.has(step.command.instrument))
+  })
+
+  // The sort is stable, so this is their order within a second.
+  later = kept + bridging + lists.replacement.steps.filter(step => span.has(step))
+  lists.running.steps.filter(step => step.at < span.at) + later.sorted_by(step => step.at)
+}
+
+// The list has every running command but those in the span for a borrowed instrument, and the
+// replacement's in the span. It has nothing else but bridges for borrowed instruments.
+spec fn is_detour(lists: Changeover, at: Time, back: Time, steps: [Step]) -> Bool {
+  (every step in lists.running.steps { is_displaced(lists, at, back, step) or steps.has(step) })
+    and (every step in lists.replacement.steps { not (at <= step.at < back) or steps.has(step) })
+    and every step in steps {
+      (lists.running.steps.has(step) and not is_displaced(lists, at, back, step))
+        or (lists.replacement.steps.has(step) and at <= step.at < back)
+        or (step.at >= at
+          and step.command.is_bridge
+          and lists.model.commands.has(step.command)
+          and borrows(lists, at, back, step.command.instrument))
+    }
+}
+
+spec fn is_displaced(lists: Changeover, at: Time, back: Time, step: Step) -> Bool {
+  at <= step.at < back and borrows(lists, at, back, step.command.instrument)
+}
+
+spec fn borrows(lists: Changeover, at: Time, back: Time, instrument: Text) -> Bool {
+  any step in lists.replacement.steps {
+    at <= step.at < back and step.command.instrument == instrument
+  }
+}
+
 fn protected_among(lists: Changeover, steps: [Step]) -> Set<Text> {
   claim every step in steps {
     if step.observation is some(name) { result.has(name) == lists.protects(step) }
@@ -161,16 +272,17 @@ fn protected_among(lists: Changeover, steps: [Step]) -> Set<Text> {
   Set.of(steps.filter(step => lists.protects(step)).filter_map(step => step.observation))
 }
 
-// The search isn't proved, so its answer is followed through the model again from the start.
-fn check_combined(lists: Changeover, steps: [Step]) {
+// The search isn't proved, so its answer is followed through the model again from the start. It has
+// to leave the instruments as the timetable that's `last` in charge would.
+fn check_combined(lists: Changeover, steps: [Step], last: [Step]) {
   claim craft.is_safe(lists.model, steps)
-  claim ends_alike(lists.model, steps, lists.replacement.steps)
+  claim ends_alike(lists.model, steps, last)
   claim steps.count(step => step.at >= lists.contact.start) <= lists.model.slots
 
   model = lists.model
   combined = craft.follow(model, steps) catch _ { panic("the combined list isn't safe") }
-  intended = craft.follow(model.with_empty_recorder(), lists.replacement.steps) catch _ {
-    panic("the replacement isn't safe")
+  intended = craft.follow(model.with_empty_recorder(), last) catch _ {
+    panic("a timetable isn't safe")
   }
 
   for instrument, _ in model.first_states {

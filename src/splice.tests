@@ -40,3 +40,20 @@ test "a replacement can't take an observation's protection away" {
   lists.replacement.protected.add("a")
   expect make(lists, 1150).combined.protected == Set.of<Text>(["a", "b"])
 }
+
+test "within a second, a detour has the running commands, then the bridges, then the replacement's" {
+  beep = model.Command { instrument: "beacon", name: "beep", from: "idle", to: "idle" }
+  var lists = changeover(
+    [step(1000, beep), step(1300, beep)],
+    [step(0, power_on), step(1000, playback), picture(1200, "storm"), step(1300, playback)],
+  )
+  lists.model.first_states["beacon"] = "idle"
+  expect make(lists, 1000, 1300).combined.steps == [
+    step(1000, beep),
+    step(1000, power_on),
+    step(1000, playback),
+    picture(1200, "storm"),
+    step(1300, beep),
+    step(1300, power_off),
+  ]
+}
