@@ -74,13 +74,13 @@ fn run(edit state: State, user: User, change: Change, now: Time) -> Text {
   }
 
   // **PROPOSE** gives its proposal each of those that hasn't ended.
-  claim if succeeds and change is :propose(plan, _) {
+  claim if succeeds and change is :propose(plan, _, _) {
     state.proposals.row(plan) is some(proposal) and (old state).is_told_in(proposal, now)
   }
 
   // **Operators.** Anyone else can only work on plans, and export.
   claim if succeeds {
-    user.is_operator or change is :submit(_, _) | :discard(_) | :propose(_, _) | :export(_)
+    user.is_operator or change is :submit(_, _) | :discard(_) | :propose(_, _, _) | :export(_)
   }
 
   // **Planners.** A plan is written only by its planner, so nobody who signs for it had a hand in
@@ -99,8 +99,11 @@ fn run(edit state: State, user: User, change: Change, now: Time) -> Text {
   // and the mark of its own EXPORT.
   claim every plan: Text {
     if succeeds and state.proposals.row(plan) is some(later) {
-      if change is :propose(name, at) and name == plan {
-        later.planner == user.name and later.splice.at == at and (old state).is_fresh(later)
+      if change is :propose(name, at, back) and name == plan {
+        later.planner == user.name
+          and later.splice.at == at
+          and later.splice.back == back
+          and (old state).is_fresh(later)
       } else {
         (old state).proposals.row(plan) is some(earlier)
           and (identical(later, earlier)
@@ -157,7 +160,7 @@ fn apply(edit state: State, user: User, change: Change, now: Time) -> List<Text>
     }
     :submit(plan, document) => state.submit(user, plan, document, now)
     :discard(plan) => state.discard(user, plan, now)
-    :propose(plan, at) => return ["proposal {state.propose(user, plan, at, now)}"]
+    :propose(plan, at, back) => return ["proposal {state.propose(user, plan, at, back, now)}"]
     :cancel(number) => state.cancel(user.as_operator(), number)
     :waive(number, name, reason) => state.waive(user.as_operator(), number, name, reason, now)
     :review(number) => state.review(user.as_operator(), number, now)

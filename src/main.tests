@@ -976,6 +976,212 @@ test "so does one whose observation was left out, until it's protected again" {
   })
 }
 
+// ## Detours
+
+// Writes each time such as 10:20:01 in full.
+fn dated(text: Str) -> Text {
+  lines = text.lines().map(line => {
+    words = line.words().map(word => if word.count(":") == 2 { "2027-03-01T{word}Z" } else { word })
+    words.join(" ")
+  })
+
+  lines.join("\n")
+}
+
+// Adds a line to a document, before the one that begins with `next`.
+fn with_line(request: Str, line: Str, next: Str) -> Text {
+  request.replace("\n{dated(next)}", "\n{dated(line)}\n{dated(next)}")
+}
+
+fn propose_detour(at: Str, back: Str) -> Text {
+  send("pat", dated("PROPOSE storm {at} UNTIL {back}"))
+}
+
+fn propose_full_detour() -> Text { propose_detour("10:10:01", "12:10:01") }
+
+const detour_report = dated("""
+  plan storm pat
+  contact 10:00:00 10:10:00
+  switch 10:10:01
+  return 12:10:01
+  slots 9 of 12
+  running 10:05:00 radio playback
+  bridge 10:10:01 imager zoom_in
+  running 10:20:00 sounder power_on
+  replacement 10:35:00 imager close_up storm-1
+  replacement 11:00:00 imager close_up storm-2
+  running 11:30:00 sounder calibrate calibration
+  replacement 12:00:00 imager close_up storm-3
+  replacement 12:10:00 imager zoom_out
+  running 12:30:00 imager full_disk disk-1230
+  dropped 10:30:00 imager full_disk disk-1030
+  """)
+
+fn with_approved_detour(scenario: fn()) {
+  with_storm_plan(() => {
+    expect propose_full_detour() == "proposal 1\nOK"
+    expect send("rita", "SHOW 1") == "proposal 1 proposed\n{detour_report}\nOK"
+    expect send("rita", "REVIEW 1") == "OK"
+    expect send("abe", "APPROVE 1") == "OK"
+    scenario()
+  })
+}
+
+test "a detour keeps the routine, and is signed, exported, held and uploaded like a switch" {
+  with_approved_detour(() => {
+    restart_after_power_loss()
+    lines = detour_report.lines()
+    onboard = lines[5..14].map(line => line.cut(' ').1 else panic("expected a step"))
+    commands = onboard.map(step => "command {step}").join("\n")
+    signed = "reviewer rita\napprover abe"
+    expect send("pat", "EXPORT 1") == "{lines[1]}\n{commands}\n{lines[14]}\n{signed}\nOK"
+    expect propose_detour("10:10:01", "11:00:01") == held_refusal
+
+    move_clock(1h)
+    expect send("rita", "UPLOADED 1") == "OK"
+    expect send("pat", "RUNNING").lines()
+      == routine.lines()[16..18] + onboard + ["protect calibration", "OK"]
+    expect send("pat", "SHOW 1")
+      == "proposal 1 uploaded\n{detour_report}\n{signed}\nuploader rita\nOK"
+  })
+}
+
+test "changing a detour's return is an edit, unless it's refused" {
+  with_approved_detour(() => {
+    expect propose_detour("10:10:01", "11:00:01") == "canceled 1\nproposal 2\nOK"
+    shown = send("rita", "SHOW 2")
+    expect shown.contains("\nslots 8 of 12\n")
+    expect shown.ends_with(dated("""
+      bridge 11:01:00 imager zoom_out
+      running 11:30:00 sounder calibrate calibration
+      running 12:30:00 imager full_disk disk-1230
+      dropped 10:30:00 imager full_disk disk-1030
+      missed 12:00:00 imager close_up storm-3
+      OK
+      """))
+
+    for back in ["10:35:00", "10:10:01", "09:00:00"] {
+      expect propose_detour("10:10:01", back) == "ERR blocked the replacement has no commands left"
+    }
+
+    expect propose_detour("10:10:00", "12:10:01") == "ERR blocked the upload hasn't ended"
+    for rest in ["TILL 12:10:01", "FROM 12:10:01", "UNTIL 12:10", "UNTIL", "UNTIL 12:10:01 now"] {
+      expect send("pat", dated("PROPOSE storm 10:10:01 {rest}")).starts_with("ERR usage")
+    }
+
+    expect send("quinn", dated("PROPOSE storm 10:10:01 UNTIL 12:10:01")).starts_with("ERR denied")
+    expect send("rita", "SHOW 2") == shown
+  })
+}
+
+test "a detour can give way to a switch, and UNTIL may be in either case" {
+  with_approved_detour(() => {
+    expect send("pat", propose) == "canceled 1\nproposal 2\nOK"
+    expect send("rita", "SHOW 2") == "proposal 2 proposed\n{report}\nOK"
+    expect send("pat", dated("propose storm 10:10:01 until 12:10:01")).ends_with("proposal 3\nOK")
+    expect send("rita", "SHOW 3") == "proposal 3 proposed\n{detour_report}\nOK"
+  })
+}
+
+fn load_with_extra_picture(at: Str) {
+  expect send("rita", with_line(routine, "{at} imager full_disk extra", "11:30:00")) == "OK"
+}
+
+test "the way back has to leave time for the next running command's warm-up" {
+  with_storm_plan(() => {
+    load_with_extra_picture("11:06:29")
+    expect propose_detour("10:10:01", "11:00:01")
+      == "ERR blocked return: imager can't go from zoomed to standby in time"
+
+    load_with_extra_picture("11:06:30")
+    expect propose_detour("10:10:01", "11:00:01") == "proposal 1\nOK"
+    shown = send("rita", "SHOW 1").lines().map(line => copy line)
+    expect shown.has("slots 9 of 12")
+      and shown.has(dated("running 11:06:30 imager full_disk extra"))
+  })
+}
+
+// Returns the report's lines about the sounder.
+fn sounder_in_detour(back: Str) -> Text {
+  [.., heading, "OK"] = propose_detour("10:20:01", back).lines() else panic("expected a proposal")
+  shown = send("rita", heading.replace("proposal", "SHOW"))
+  shown.lines().filter(line => line.contains("sounder")).join("\n")
+}
+
+test "an instrument is borrowed only if the plan has a command for it in the span" {
+  with_storm_plan(() => {
+    powered_on = with_line(storm, "09:00:00 sounder power_on", "10:00:00")
+    expect send("pat", with_line(powered_on, "11:00:00 sounder power_off", "12:00:00")) == "OK"
+    expect sounder_in_detour("11:00:00") == dated("""
+      running 10:20:00 sounder power_on
+      running 11:30:00 sounder calibrate calibration
+      """)
+    expect sounder_in_detour("11:19:59") == dated("""
+      running 10:20:00 sounder power_on
+      replacement 11:00:00 sounder power_off
+      bridge 11:19:59 sounder power_on
+      running 11:30:00 sounder calibrate calibration
+      """)
+    expect propose_detour("10:20:01", "11:20:00")
+      == "ERR blocked return: sounder can't go from off to on in time"
+    expect sounder_in_detour("12:10:01") == dated("""
+      running 10:20:00 sounder power_on
+      replacement 11:00:00 sounder power_off
+      bridge 12:10:01 sounder power_on
+      dropped 11:30:00 sounder calibrate calibration protected
+      """)
+
+    expect send("rita", "REVIEW 3") == "ERR protected the loss of calibration needs a waiver"
+    expect send("rita", "WAIVE 3 calibration it can wait a day") == "OK"
+    expect send("rita", "REVIEW 3") == "OK"
+  })
+}
+
+test "the whole of a detour has to fit the recorder and the slots" {
+  with_storm_plan(() => {
+    (line, changed, reply) = each(
+      ("recorder 100", "recorder 54", "ERR blocked the recorder would overfill by 1"),
+      ("recorder 100", "recorder 55", "proposal 1\nOK"),
+      ("slots 12", "slots 8", "ERR blocked the list would need 9 slots"),
+      ("slots 12", "slots 9", "proposal 1\nOK"),
+    )
+    expect send("rita", routine.replace(line, changed)) == "OK"
+    expect propose_full_detour() == reply
+  })
+}
+
+const routine_with_short_playback = with_line(
+  routine,
+  "command radio short idle idle frees 45\n16:05:00 radio short\nprotect disk-1230",
+  "END",
+)
+
+test "a detour can strand a running observation that comes after its return" {
+  with_storm_plan(() => {
+    expect send("rita", routine_with_short_playback) == "OK"
+    expect propose_full_detour() == "proposal 1\nOK"
+    expect losses_in(send("rita", "SHOW 1")) == [
+      dated("dropped 10:30:00 imager full_disk disk-1030"),
+      dated("stranded 12:30:00 imager full_disk disk-1230 protected"),
+    ]
+
+    expect send("rita", "REVIEW 1") == "ERR protected the loss of disk-1230 needs a waiver"
+    expect send("rita", "WAIVE 1 disk-1230 the storm comes first") == "OK"
+    expect send("rita", "REVIEW 1") == "OK"
+  })
+}
+
+test "a running command that the plan repeats in the span is the plan's, and isn't lost" {
+  with_storm_plan(() => {
+    expect propose_detour("10:10:01", "12:30:01") == "proposal 1\nOK"
+    expect send("rita", "SHOW 1").ends_with(dated("""
+      replacement 12:30:00 imager full_disk disk-1230
+      dropped 10:30:00 imager full_disk disk-1030
+      OK
+      """))
+  })
+}
+
 // ## A long history
 
 // These names are as long as they can be, so that fewer commands fill the same space.

@@ -13,7 +13,7 @@ pub type Change =
   | load(Mission)
   | submit(plan: Text, document: Text)
   | discard(Text)
-  | propose(plan: Text, at: Time)
+  | propose(plan: Text, at: Time, back: Time?)
   | cancel(Int)
   | waive(number: Int, observation: Text, reason: Text)
   | review(Int)
@@ -33,6 +33,8 @@ pub const help = """
   a plan's own planner:
     SUBMIT name ... END       add or replace a plan
     PROPOSE name time         ask for a switch at that moment
+    PROPOSE name time UNTIL back
+                              ask for a detour, which borrows instruments and hands them back
     DISCARD name              remove a plan
   operators:
     LOAD ... END              set the model and the running timetable
@@ -73,7 +75,9 @@ pub fn parse(line: Str, document: Str) -> Request {
     ("DISCARD", [_, plan]) => :change(:discard(parse_name(plan)))
     ("PLAN", [_, plan]) => :query(:plan(parse_name(plan)))
     ("MOMENTS", [_, plan]) => :query(:moments(parse_name(plan)))
-    ("PROPOSE", [_, plan, at]) => :change(:propose(parse_name(plan), parse_time(at)))
+    ("PROPOSE", [_, plan, at]) => :change(:propose(parse_name(plan), parse_time(at), none))
+    ("PROPOSE", [_, plan, at, word, back]) if word.equals_no_case_ascii("UNTIL") =>
+      :change(:propose(parse_name(plan), parse_time(at), parse_time(back)))
     ("SHOW", [_, number]) => :query(:show(parse_number(number)))
     ("CANCEL", [_, number]) => :change(:cancel(parse_number(number)))
     ("WAIVE", [_, number, name, _, ..]) =>

@@ -40,13 +40,14 @@ pub fn proposal(plan: Str, proposal: Proposal, stage: Str, model: Model) -> List
   }
 
   splice = proposal.splice
-  heading: List<Text> = [
+  var heading: List<Text> = [
     "proposal {proposal.number} {stage}",
     "plan {plan} {proposal.planner}",
     "contact {splice.contact.text()}",
     "switch {times.format(splice.at)}",
-    "slots {splice.onboard().size} of {model.slots}",
   ]
+  if splice.back is some(back) { heading.push("return {times.format(back)}") }
+  heading.push("slots {splice.onboard().size} of {model.slots}")
   heading + onboard_lines(splice) + losses_and_signatures(proposal)
 }
 
@@ -122,8 +123,8 @@ fn losses_and_signatures(proposal: Proposal) -> List<Text> {
 fn onboard_lines(splice: Splice) -> List<Text> {
   bridging = Set.of(splice.bridging)
   splice.onboard().map(step => {
-    if step.at < splice.at { return "running {step.text()}" }
-    if bridging.has(step) { "bridge {step.text()}" } else { "replacement {step.text()}" }
+    if bridging.has(step) { return "bridge {step.text()}" }
+    if splice.has_taken_over(step) { "replacement {step.text()}" } else { "running {step.text()}" }
   })
 }
 

@@ -196,7 +196,7 @@ pub fn State.proposal(self, number: Int) -> (Text, Proposal) {
 }
 
 // Returns the new proposal's number.
-pub fn State.propose(edit self, user: User, name: Str, at: Time, now: Time) -> Int {
+pub fn State.propose(edit self, user: User, name: Str, at: Time, back: Time?, now: Time) -> Int {
   claim if succeeds { @keeps_held_list(old self, now) }
   claim if succeeds and old @has_current_proposals() { @has_current_proposals() }
 
@@ -206,12 +206,13 @@ pub fn State.propose(edit self, user: User, name: Str, at: Time, now: Time) -> I
       and proposal.number == result
       and proposal.planner == user.name
       and proposal.splice.at == at
+      and proposal.splice.back == back
       and (old self).is_fresh(proposal)
       and (old self).is_told_in(proposal, now)
   }
 
   @plan(name).check_planner(user)
-  spliced = splice.make(@changeover(name, now), at) catch Obstacle(obstacle) {
+  spliced = splice.make(@changeover(name, now), at, back) catch Obstacle(obstacle) {
     fail Refusal(:blocked, obstacle.text())
   }
 

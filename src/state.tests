@@ -143,7 +143,7 @@ test "signers see each protection that was taken from an observation still to co
 
     state.set_contacts(operator("olga"), [Contact { start: now + 1, end: now + 1 }], now)
     state.submit(pat, "plan", random_timetable(edit rng), now)
-    number = state.propose(pat, "plan", now + 2, now)
+    number = state.propose(pat, "plan", now + 2, none, now)
     expect unprotected_in(queries.run(state, :show(number), now)) == expected
     if rng.below(2) == 0 { continue }
 
@@ -172,6 +172,10 @@ test "a proposal with too many unprotected observations to record is refused, un
   scans = List.filled_by(56, at => picture(at, "a"))
   long_name = "x".repeat((1 << 20) - Unprotected { step: scans[0], by: "" }.saved_size())
   unprotected.remember(edit state.unprotected, scans, long_name)
-  expect state.propose(pat, "plan", 1000, scans[0].end() - 1) fails Refusal { code: :history, .. }
-  expect state.propose(pat, "plan", 1000, scans[0].end()) == 1
+  expect state.propose(pat, "plan", 1000, none, scans[0].end() - 1) fails Refusal {
+    code: :history,
+    ..,
+  }
+
+  expect state.propose(pat, "plan", 1000, none, scans[0].end()) == 1
 }

@@ -62,7 +62,9 @@ pub spec fn State.has_current_proposals(self) -> Bool {
       @plans.row(name) is some(plan)
         and proposal.planner == plan.planner
         and @missions.row(mission_key) is some(mission)
-        and made_from(mission, plan, proposal.splice.contact, proposal.splice.at) is some(made)
+        and made_from(
+          mission, plan, proposal.splice.contact, proposal.splice.at, proposal.splice.back,
+        ) is some(made)
         and identical(made, proposal.splice)
         and @has_contact(proposal.splice.contact)
     }
@@ -72,10 +74,10 @@ pub spec fn State.has_current_proposals(self) -> Bool {
 pub proof fn new_state_has_current_proposals() { claim State {}.has_current_proposals() }
 
 // Only claims call this. It's ordinary code, so that they needn't prove that the search returns.
-fn made_from(mission: Mission, plan: Plan, contact: Contact, at: Time) -> Splice? {
+fn made_from(mission: Mission, plan: Plan, contact: Contact, at: Time, back: Time?) -> Splice? {
   replacement = mission.parse_replacement(plan.text) catch _ { return none }
   lists = Changeover { model: mission.model, running: mission.running, replacement, contact }
-  splice.make(lists, at) catch _ { return none }
+  splice.make(lists, at, back) catch _ { return none }
 }
 
 spec fn State.has_contact(self, contact: Contact) -> Bool {
