@@ -1083,6 +1083,55 @@ test "a detour can give way to a switch, and UNTIL may be in either case" {
   })
 }
 
+test "MOMENTS lists the returns for a start" {
+  with_storm_plan(() => {
+    expect send("quinn", dated("MOMENTS storm {each("FROM", "from")} 10:10:01")) == dated("""
+      contact 10:00:00 10:10:00
+      return 10:35:01 bridging 2 slots 7 lost 3 protected 0
+      return 11:00:01 bridging 2 slots 8 lost 2 protected 0
+      return 11:30:01 bridging 2 slots 8 lost 2 protected 0
+      return 12:00:01 bridging 2 slots 9 lost 1 protected 0
+      return 12:10:01 bridging 1 slots 9 lost 1 protected 0
+      return 12:30:01 bridging 1 slots 9 lost 1 protected 0
+      possible 6
+      OK
+      """)
+    expect send("quinn", dated("MOMENTS storm FROM 10:10:00")) == dated(
+      "contact 10:00:00 10:10:00\nblocked 10:35:01 the upload hasn't ended\npossible 0\nOK"
+    )
+    expect send("quinn", dated("MOMENTS storm FROM 12:30:01"))
+      == dated("contact 10:00:00 10:10:00\npossible 0\nOK")
+  })
+}
+
+test "MOMENTS lists the starts for a return" {
+  with_storm_plan(() => {
+    expect send("quinn", dated("MOMENTS storm {each("UNTIL", "until")} 12:10:01")) == dated("""
+      contact 10:00:00 10:10:00
+      switch 10:10:01 bridging 1 slots 9 lost 1 protected 0
+      switch 10:20:01 bridging 1 slots 9 lost 1 protected 0
+      blocked 10:30:01 imager can't go from standby to zoomed in time
+      switch 10:35:01 bridging 1 slots 9 lost 1 protected 0
+      switch 11:00:01 bridging 1 slots 8 lost 2 protected 0
+      switch 11:30:01 bridging 1 slots 8 lost 2 protected 0
+      switch 12:00:01 bridging 1 slots 7 lost 3 protected 0
+      possible 6
+      OK
+      """)
+    expect send("quinn", dated("MOMENTS storm UNTIL 10:35:00"))
+      == dated("contact 10:00:00 10:10:00\npossible 0\nOK")
+    for rest in [
+      "TILL 12:10:01",
+      "UNTIL 12:10",
+      "FROM soon",
+      "FROM",
+      "FROM 10:10:01 UNTIL 12:10:01",
+    ] {
+      expect send("quinn", dated("MOMENTS storm {rest}")).starts_with("ERR usage")
+    }
+  })
+}
+
 fn load_with_extra_picture(at: Str) {
   expect send("rita", with_line(routine, "{at} imager full_disk extra", "11:30:00")) == "OK"
 }
@@ -1090,8 +1139,10 @@ fn load_with_extra_picture(at: Str) {
 test "the way back has to leave time for the next running command's warm-up" {
   with_storm_plan(() => {
     load_with_extra_picture("11:06:29")
-    expect propose_detour("10:10:01", "11:00:01")
-      == "ERR blocked return: imager can't go from zoomed to standby in time"
+    reason = "return: imager can't go from zoomed to standby in time"
+    expect propose_detour("10:10:01", "11:00:01") == "ERR blocked {reason}"
+    expect send("pat", dated("MOMENTS storm FROM 10:10:01"))
+      .contains(dated("blocked 11:00:01 {reason}"))
 
     load_with_extra_picture("11:06:30")
     expect propose_detour("10:10:01", "11:00:01") == "proposal 1\nOK"
@@ -1159,6 +1210,8 @@ const routine_with_short_playback = with_line(
 test "a detour can strand a running observation that comes after its return" {
   with_storm_plan(() => {
     expect send("rita", routine_with_short_playback) == "OK"
+    expect send("pat", dated("MOMENTS storm FROM 10:10:01"))
+      .contains(dated("return 12:10:01 bridging 1 slots 10 lost 2 protected 1"))
     expect propose_full_detour() == "proposal 1\nOK"
     expect losses_in(send("rita", "SHOW 1")) == [
       dated("dropped 10:30:00 imager full_disk disk-1030"),

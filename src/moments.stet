@@ -1,33 +1,35 @@
-// Lists the moments at which the replacement can take over, and what each would cost.
+// Lists the moments at which the replacement can take over or hand back, and what each would cost.
+import ./detour { Search, Span }
 import ./handover { count_before, Changeover, Obstacle, Sweep }
 import ./losses
 import ./model { Step }
 import ./stranding
 import ./times { Time }
 
+// The times for a switch, or for one end of a detour whose other end is given.
+pub type Listing = switches | starts(back: Time) | returns(at: Time)
+
 pub data Cost { bridging: Size, slots: Int, lost: Int, protected: Int }
 pub type Outcome = possible(Cost) | blocked(Obstacle)
 pub data Candidate { at: Time, outcome: Outcome }
 
-// A run of moments that have the same obstacle is listed only by its first.
-pub fn survey(lists: Changeover) -> List<Candidate> {
-  // These are the observations that a switch can drop or miss, since the other timetable doesn't
-  // have them.
-  only_running = losses.find(lists, lists.replacement.steps).map(loss => loss.step)
-  only_replacement = losses.find(lists, lists.running.steps).map(loss => loss.step)
-  all = AtRisk { only_running, only_replacement }
-  protected = AtRisk {
-    only_running: only_running.filter(step => lists.protects(step)),
-    only_replacement: only_replacement.filter(step => lists.protects(step)),
+pub fn survey(lists: Changeover, listing: Listing = :switches) -> List<Candidate> {
+  match listing {
+    :switches => try_switches(lists)
+    :starts(back) => try_detours(lists, times_to_try(lists), at => Span { at, back })
+    :returns(at) =>
+      try_detours(lists, seconds_after(command_times(lists)), back => Span { at, back })
   }
+}
 
+fn try_switches(lists: Changeover) -> List<Candidate> {
+  (all, protected) = at_risk(lists)
   counter = stranding.Counter(lists)
   var sweep = Sweep(lists), found = List<Candidate>()
   for at in times_to_try(lists) {
     handover = sweep.switch_at(at) catch obstacle {
       if obstacle is :after_replacement { break }
-      outcome = Outcome.blocked(obstacle)
-      if found.last()?.outcome != outcome { found.push(Candidate { at, outcome }) }
+      add_blocked(edit found, at, obstacle)
       continue
     }
 
@@ -45,22 +47,89 @@ pub fn survey(lists: Changeover) -> List<Candidate> {
   found
 }
 
+fn try_detours(lists: Changeover, seconds: [Time], span_of: fn(Time) -> Span) -> List<Candidate> {
+  (all, protected) = at_risk(lists)
+  var search = Search(lists), counter = stranding.Counter(lists), found = List<Candidate>()
+  for at in seconds {
+    span = span_of(at)
+    if span.count(lists.replacement.steps) == 0 { continue }
+
+    taken = search.detour_in(span) catch obstacle {
+      add_blocked(edit found, at, obstacle)
+      continue
+    }
+
+    stranded = counter.stranded_in(span, taken)
+    cost = Cost {
+      bridging: taken.bridging.size,
+      slots: taken.slots,
+      lost: all.lost_in(span, taken.borrowed) + stranded.all,
+      protected: protected.lost_in(span, taken.borrowed) + stranded.protected,
+    }
+
+    found.push(Candidate { at, outcome: :possible(cost) })
+  }
+
+  found
+}
+
+// A run of moments that have the same obstacle is listed only by its first.
+fn add_blocked(edit found: List<Candidate>, at: Time, obstacle: Obstacle) {
+  outcome = Outcome.blocked(obstacle)
+  if found.last()?.outcome != outcome { found.push(Candidate { at, outcome }) }
+}
+
 // The second after the contact, and after each later command. Any other moment has the same
 // commands on each side as the one of these before it, and less time for bridging.
 fn times_to_try(lists: Changeover) -> List<Time> {
-  var seconds: List<Time> = [lists.contact.end]
-  for step in lists.running.steps { seconds.push(step.at) }
-  for step in lists.replacement.steps { seconds.push(step.at) }
+  seconds_after([lists.contact.end] + command_times(lists).filter(at => at > lists.contact.end))
+}
 
-  seconds.retain(at => at >= lists.contact.end)
+fn command_times(lists: Changeover) -> List<Time> {
+  lists.running.steps.map(step => step.at) + lists.replacement.steps.map(step => step.at)
+}
+
+// Returns them in order, and each only once.
+fn seconds_after(take seconds: List<Time>) -> List<Time> {
   seconds.sort()
   seconds.dedup()
   seconds.filter_map(at => Time.of(at + 1))
 }
 
-data AtRisk { only_running: List<Step>, only_replacement: List<Step> }
+// The observations that can be dropped or missed, since the other timetable doesn't have them.
+data AtRisk {
+  only_running: Map<Text, List<Step>>,  // by instrument
+  only_replacement: List<Step>,
+}
+
+// Returns all of them, and then the protected ones.
+fn at_risk(lists: Changeover) -> (AtRisk, AtRisk) {
+  only_running = losses.find(lists, lists.replacement.steps).map(loss => loss.step)
+  only_replacement = losses.find(lists, lists.running.steps).map(loss => loss.step)
+  protected = AtRisk(
+    only_running.filter(step => lists.protects(step)),
+    only_replacement.filter(step => lists.protects(step)),
+  )
+
+  (AtRisk(only_running, only_replacement), protected)
+}
+
+fn AtRisk.new(only_running: [Step], take only_replacement: List<Step>) -> AtRisk {
+  AtRisk { only_running: only_running.group_by(step => step.command.instrument), only_replacement }
+}
 
 fn AtRisk.lost_at(self, at: Time) -> Int {
-  dropped = @only_running.size - count_before(@only_running, at)
+  var dropped = 0
+  for _, steps in @only_running { dropped += steps.size - count_before(steps, at) }
+
   dropped + count_before(@only_replacement, at)
+}
+
+fn AtRisk.lost_in(self, span: Span, borrowed: Set<Text>) -> Int {
+  var dropped = 0
+  for instrument, steps in @only_running {
+    if borrowed.has(instrument) { dropped += span.count(steps) }
+  }
+
+  dropped + @only_replacement.size - span.count(@only_replacement)
 }

@@ -391,18 +391,47 @@ fn compare_detour(lists: Changeover, at: Time, back: Time) -> Outcome {
   :possible(cost)
 }
 
-// Tries every start for one return, and every return for one start.
+// Tries every start for one return, and every return for one start. Both listings have to have
+// just the outcomes at the seconds that they should try.
 fn compare_detours(lists: Changeover, seed: u32) -> List<Outcome> {
   var rng = random.new(seed)
   (start, end): (Time, Time) = (lists.contact.end + rng.below(12), 15 + rng.below(30))
-  var outcomes = List<Outcome>()
-  for at in lists.contact.end..=end { outcomes.push(compare_detour(lists, at, end)) }
-  for back in start..60 { outcomes.push(compare_detour(lists, start, back)) }
+  var outcomes = List<Outcome>(), starts = List<Candidate>(), returns = List<Candidate>()
+  for at in lists.contact.end..=end {
+    outcome = compare_detour(lists, at, end)
+    outcomes.push(outcome)
+    if at == lists.contact.end + 1 or (at > lists.contact.end and follows_command(lists, at)) {
+      plain_list(edit starts, lists, Span { at, back: end }, Candidate { at, outcome })
+    }
+  }
 
+  last = (lists.running.steps + lists.replacement.steps).map(step => step.at).max() else 0
+  for back in start..=last + 2 {
+    outcome = compare_detour(lists, start, back)
+    outcomes.push(outcome)
+    if follows_command(lists, back) {
+      plain_list(edit returns, lists, Span { at: start, back }, Candidate { at: back, outcome })
+    }
+  }
+
+  expect survey(lists, :starts(end)) == starts
+  expect survey(lists, :returns(start)) == returns
   outcomes
 }
 
-test "detours and their obstacles are those that the plain version finds" (seed: u32) {
+fn follows_command(lists: Changeover, second: Time) -> Bool {
+  [lists.running, lists.replacement].any(it => it.steps.any(step => step.at + 1 == second))
+}
+
+fn plain_list(edit listed: List<Candidate>, lists: Changeover, span: Span, tried: Candidate) {
+  is_empty = not lists.replacement.steps.any(step => span.at <= step.at < span.back)
+  is_repeat = tried.outcome is :blocked(_) and listed.last()?.outcome == tried.outcome
+  if not is_empty and not is_repeat { listed.push(tried) }
+}
+
+test "detours, their obstacles and their listings are those that the plain version finds" (
+  seed: u32,
+) {
   set_time_limit(120s)
   _ = compare_detours(random_changeover(seed), seed)
 }

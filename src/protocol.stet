@@ -2,11 +2,12 @@
 import ./contacts { Contact }
 import ./document { check_line_endings, is_name, name_rule }
 import ./mission { Mission }
+import ./moments { Listing }
 import ./refusal { Refusal }
 import ./times { Time }
 
 pub type Request = query(Query) | change(Change)
-pub type Query = help | status | running | plan(Text) | moments(Text) | show(Int)
+pub type Query = help | status | running | plan(Text) | moments(Text, Listing) | show(Int)
 
 pub type Change =
   | contacts(List<Contact>)
@@ -27,6 +28,8 @@ pub const help = """
     RUNNING                   the running timetable
     PLAN name                 a replacement timetable
     MOMENTS name              when it could take over, and at what cost
+    MOMENTS name UNTIL back   when a detour with that return could start
+    MOMENTS name FROM time    when a detour with that start could return
     SHOW number               a proposal's combined list and losses
     EXPORT number             an approved list, for the uplink
     QUIT
@@ -74,7 +77,11 @@ pub fn parse(line: Str, document: Str) -> Request {
     ("SUBMIT", [_, plan]) => :change(:submit(parse_name(plan), document))
     ("DISCARD", [_, plan]) => :change(:discard(parse_name(plan)))
     ("PLAN", [_, plan]) => :query(:plan(parse_name(plan)))
-    ("MOMENTS", [_, plan]) => :query(:moments(parse_name(plan)))
+    ("MOMENTS", [_, plan]) => :query(:moments(parse_name(plan), :switches))
+    ("MOMENTS", [_, plan, word, back]) if word.equals_no_case_ascii("UNTIL") =>
+      :query(:moments(parse_name(plan), :starts(parse_time(back))))
+    ("MOMENTS", [_, plan, word, at]) if word.equals_no_case_ascii("FROM") =>
+      :query(:moments(parse_name(plan), :returns(parse_time(at))))
     ("PROPOSE", [_, plan, at]) => :change(:propose(parse_name(plan), parse_time(at), none))
     ("PROPOSE", [_, plan, at, word, back]) if word.equals_no_case_ascii("UNTIL") =>
       :change(:propose(parse_name(plan), parse_time(at), parse_time(back)))

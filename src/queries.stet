@@ -22,9 +22,9 @@ pub fn run(state: State, query: Query, now: Time) -> Text {
     :status => status(state, now)
     :running => state.mission().running.lines()
     :plan(name) => state.plan(name).text.lines().map(line => copy line)
-    :moments(name) => {
+    :moments(name, listing) => {
       lists = state.changeover(name, now)
-      reports.survey(lists.contact, moments.survey(lists))
+      reports.survey(lists.contact, listing, moments.survey(lists, listing))
     }
     :show(number) => show(state, number, now)
   })

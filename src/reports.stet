@@ -2,7 +2,7 @@
 import ./contacts { Contact }
 import ./losses { Loss }
 import ./model { Model }
-import ./moments { Candidate }
+import ./moments { Candidate, Listing }
 import ./proposal { Proposal }
 import ./splice { Splice }
 import ./times { Time }
@@ -15,12 +15,13 @@ pub fn reply(lines: [Text]) -> Text {
   (lines + ["OK"]).join("\n")
 }
 
-pub fn survey(contact: Contact, candidates: [Candidate]) -> List<Text> {
+pub fn survey(contact: Contact, listing: Listing, candidates: [Candidate]) -> List<Text> {
+  label = if listing is :returns(_) { "return" } else { "switch" }
   var lines: List<Text> = ["contact {contact.text()}"]
   for candidate in candidates {
     at = times.format(candidate.at)
     lines.push(match candidate.outcome {
-      :possible(cost) => "switch {at} bridging {cost.bridging} slots {cost.slots} lost {cost.lost} protected {cost.protected}"
+      :possible(cost) => "{label} {at} bridging {cost.bridging} slots {cost.slots} lost {cost.lost} protected {cost.protected}"
       :blocked(obstacle) => "blocked {at} {obstacle.text()}"
     })
   }

@@ -1,5 +1,6 @@
-// Counts the observations that each switch would strand, without following its combined list.
-// What a list leaves on the recorder is the newest space, so it's enough to know how much is left.
+// Counts the observations that each switch or detour would strand, without following its combined
+// list. What a list leaves on the recorder is the newest space, so it's enough to know how much.
+import ./detour { Detour, Span }
 import ./flow { Flow }
 import ./handover { count_before, Changeover }
 import ./losses
@@ -16,12 +17,16 @@ data Totals {
   at_risk: Count = Count {},  // the observations that are stranded if they stay on the recorder
 }
 
-// Each list has an item before each step, and one after the last.
+data Interlude { borrowed: Set<Text> = Set(), steps: List<Step> = [], totals: List<Totals> = [] }
+
+// Each list of totals has an item before each step, and one after the last.
 pub type Counter {
   lists: read Changeover,
+  expected: Set<Step>,
   running: List<Totals>,
   replacement: List<Totals>,
   replacement_flow: Timeline<Flow>,
+  interlude: Interlude = Interlude {},  // that of the last detour
 }
 
 pub fn Counter.new(lists: Changeover) -> Counter {
@@ -31,6 +36,7 @@ pub fn Counter.new(lists: Changeover) -> Counter {
     running: add_up(lists, expected, lists.running.steps, lists.model.used),
     replacement: add_up(lists, expected, lists.replacement.steps, 0),
     replacement_flow: flow.over_time(lists.replacement.steps),
+    expected,
   }
 }
 
@@ -39,11 +45,33 @@ pub fn Counter.stranded_at(self, at: Time) -> Count {
   kept = count_before(@lists.running.steps, at)
   skipped = count_before(@lists.replacement.steps, at)
   left = @replacement_flow.onward(at).left(@running[kept].stored)
+  on_recorder([@running[..=kept], @replacement[skipped..]], left)
+}
 
-  recorded_later = @replacement[@replacement.size - 1].recorded - @replacement[skipped].recorded
-  later = in_newest_space(@replacement[skipped..], left)
-  earlier = in_newest_space(@running[..kept + 1], left - recorded_later)
-  Count { all: earlier.all + later.all, protected: earlier.protected + later.protected }
+pub fn Counter.stranded_in(edit self, span: Span, found: Detour) -> Count {
+  if found.borrowed != @interlude.borrowed {
+    steps = detour.interlude(@lists, found.borrowed)
+    totals = add_up(@lists, @expected, steps, 0)
+    @interlude = Interlude { borrowed: found.borrowed, steps, totals }
+  }
+
+  steps = @interlude.steps
+  before = @running[..=count_before(@lists.running.steps, span.at)]
+  during = @interlude.totals[count_before(steps, span.at)..=count_before(steps, span.back)]
+  after = @running[count_before(@lists.running.steps, span.back)..]
+  on_recorder([before, during, after], found.left)
+}
+
+// Counts the observations at risk in a list that's made of these parts, and leaves this much space.
+fn on_recorder(parts: [[Totals]], left: i128) -> Count {
+  var count = Count {}, space = left
+  for totals in reverse parts {
+    own = in_newest_space(totals, space)
+    count = Count { all: count.all + own.all, protected: count.protected + own.protected }
+    space -= totals[totals.size - 1].recorded - totals[0].recorded
+  }
+
+  count
 }
 
 // Counts the observations at risk that have any part in the last `space` that was recorded.
