@@ -1,7 +1,7 @@
 // Finds the commands that take one instrument from the state that it's in to the one that the
 // replacement needs.
 import ./craft { Status }
-import ./model { Command, Model, Step }
+import ./model { Model, Seconds, Step }
 import ./times { Time }
 
 // What the rest of a timetable needs of one instrument: to have entered this state by `since`, and
@@ -20,22 +20,49 @@ fn Need.has_time_after(self, status: Status) -> Bool {
   status.since <= @since and status.free_at <= @free_at
 }
 
-// The model's bridging commands, by their instrument and the state that they leave.
-pub type Bridges { leaving: Map<(Text, Text), List<Command>> }
+// A listing runs the search for tens of thousands of moments, so it works on numbers and copies no
+// names. A command's number is its position in the model, and a state's is its position in
+// `leaving`.
+data Edge { command: Size, to: Size, warm_up: Seconds, lasts: Seconds }
 
-pub fn Bridges.new(model: Model) -> Bridges {
-  var leaving = Map<(Text, Text), List<Command>>()
-  for command in model.commands {
-    if command.is_bridge {
-      leaving.get_or_insert((command.instrument, command.from), []).push(command)
-    }
-  }
+// One instrument's bridging commands, by the state that they leave.
+data Graph { numbers: Map<Text, Size> = Map(), leaving: List<List<Edge>> = [] }
 
-  Bridges { leaving }
+fn Graph.add_state(edit self, state: Text) -> Size {
+  if @numbers.get(state) is some(number) { return number }
+  @numbers[state] = @leaving.size
+  @leaving.push([])
+  @leaving.size - 1
 }
 
-// A way to reach a state. It continues the route at index `previous`, or else begins with its step.
-data Route { step: Step, status: Status, previous: Size? }
+pub type Bridges { graphs: Map<Text, Graph> }  // by instrument
+
+pub fn Bridges.new(model: Model) -> Bridges {
+  var graphs = Map<Text, Graph>()
+  for index, command in model.commands {
+    if not (command.is_bridge and command.changes_state()) { continue }
+
+    edit graph = graphs.get_or_insert(command.instrument, Graph {})
+    from = graph.add_state(command.from)
+    to = graph.add_state(command.to)
+    graph.leaving[from].push(Edge {
+      command: index,
+      to,
+      warm_up: command.warm_up,
+      lasts: command.lasts,
+    })
+  }
+
+  Bridges { graphs }
+}
+
+// A bridging command, and when it's issued.
+pub type Move { at: Time, command: Size }
+
+pub fn Move.step(self, model: Model) -> Step { Step { at: @at, command: model.commands[@command] } }
+
+// A way to reach a state. It continues the route at index `previous`, or else has no commands.
+data Route { state: Size, since: Int, free_at: Int, previous: (Size, Move)? = none }
 
 // Returns the fewest commands that meet the need, each as early as it can be and none before
 // `start`. Returns none if there are no such commands.
@@ -45,46 +72,55 @@ pub fn Bridges.find(
   status: Status,
   need: Need,
   start: Time,
-) -> List<Step>? {
+) -> List<Move>? {
   if not need.has_time_after(status) { return none }
   if status.state == need.state { return [] }
 
+  graph = try @graphs.get(instrument)
+  first = try graph.numbers.get(status.state)
+  goal = try graph.numbers.get(need.state)
+  deadline = min(need.since, need.free_at)
+
   // Each round adds one command to the routes that the last round found. A longer route to a state
   // is only worth keeping if it gets there sooner.
-  var routes = List<Route>(), frontier: List<Size?> = [none]
-  var soonest = Map.of_pairs([(status.state, status.free_at)])
-  while not frontier.is_empty() {
-    var reached = Map<Text, Size?>()
-    for previous in frontier {
-      before = if previous is some(index) { routes[index].status } else { status }
-      commands = @leaving.get((instrument, before.state)) else continue
-      for command in commands {
-        at = Time.of(max(start, before.ready_for(command))) else continue
-        step = Step { at, command }
-        after = before.after(step)
-        if not need.has_time_after(after) { continue }
-        if soonest.get(after.state) is some(time) and time <= after.free_at { continue }
+  var routes: List<Route> = [Route { state: first, since: status.since, free_at: status.free_at }]
+  var soonest = List.filled<Size?>(graph.leaving.size, none), extended = 0
+  soonest[first] = 0
+  while extended < routes.size {
+    round = routes.size
+    for index in extended..round {
+      before = routes[index]
+      for edge in graph.leaving[before.state] {
+        at = max(start, max(before.free_at, before.since + edge.warm_up))
+        end = at + edge.lasts
+        rival = soonest[edge.to]
+        if end > deadline or (rival is some(it) and routes[it].free_at <= end) { continue }
 
-        soonest[after.state] = after.free_at
-        reached[after.state] = routes.size
-        routes.push(Route { step, status: after, previous })
+        move = Move { at, command: edge.command }
+        route = Route { state: edge.to, since: end, free_at: end, previous: (index, move) }
+        if rival is some(it) and it >= round {
+          routes[it] = route
+        } else {
+          soonest[edge.to] = routes.size
+          routes.push(route)
+        }
       }
     }
 
-    if reached.get(need.state) is some(last) { return steps_of(routes, last) }
-    frontier = reached.values()
+    if soonest[goal] is some(last) { return moves_of(routes, last) }
+    extended = round
   }
 
   none
 }
 
-fn steps_of(routes: [Route], last: Size?) -> List<Step> {
-  var steps = List<Step>(), next = last
-  while next is some(index) {
-    steps.push(routes[index].step)
-    next = routes[index].previous
+fn moves_of(routes: [Route], last: Size) -> List<Move> {
+  var moves = List<Move>(), index = last
+  while routes[index].previous is some((previous, move)) {
+    moves.push(move)
+    index = previous
   }
 
-  steps.reverse()
-  steps
+  moves.reverse()
+  moves
 }

@@ -1,13 +1,17 @@
+import ./model { Command }
 import ./sample { picture, power_off, power_on, satellite, step }
 
 fn move(from: Text, to: Text, lasts: model.Seconds) -> Command {
   Command { instrument: "arm", name: "{from}-{to}", from, to, lasts, is_bridge: true }
 }
 
+fn find(model: Model, instrument: Text, status: Status, need: Need, start: Time) -> List<Step>? {
+  (try Bridges(model).find(instrument, status, need, start)).map(it => it.step(model))
+}
+
 // Moves an arm from the state a, starting at time 10.
 fn route(commands: List<Command>, need: Need) -> List<Text>? {
-  bridges = Bridges(Model { ..satellite, commands })
-  steps = try bridges.find("arm", Status { state: "a" }, need, 10)
+  steps = try find(Model { ..satellite, commands }, "arm", Status { state: "a" }, need, 10)
   steps.map(step => "{step.at} {step.command.name}")
 }
 
@@ -21,8 +25,7 @@ test "an instrument in the right state needs nothing, but may not be warm or fre
 
 test "a bridge waits for the command that's under way" {
   status = Status { state: "on", since: 50, free_at: 70 }
-  expect Bridges(satellite).find("imager", status, Need { state: "off" }, 60)
-    == [step(70, power_off)]
+  expect find(satellite, "imager", status, Need { state: "off" }, 60) == [step(70, power_off)]
 }
 
 test "a bridge uses the fewest commands that are quick enough" {
@@ -56,4 +59,16 @@ test "a later warm-up counts until the state changes" {
   expect before_picture == Need { state: "on", since: 400, free_at: 500 }
   expect before_picture.before(step(450, Command { ..power_off, to: "on" })).since == 400
   expect before_picture.before(step(450, power_on)).since == 450
+}
+
+test "of bridges with as many commands, the one that ends soonest is used, and then the first" {
+  commands: List<Command> = [
+    move("a", "b", 5),
+    move("a", "c", 1),
+    move("a", "d", 2),
+    move("b", "e", 1),
+    move("c", "e", 2),
+    move("d", "e", 1),
+  ]
+  expect route(commands, Need { state: "e" }) == ["10 a-c", "11 c-e"]
 }

@@ -1,6 +1,6 @@
 // Works out whether the replacement can borrow its instruments for a span and hand them back, and
 // with which bridging commands.
-import ./bridge { Bridges, Need }
+import ./bridge { Bridges, Move, Need }
 import ./craft { Status }
 import ./flow { Flow }
 import ./handover { count_before, Changeover, Obstacle }
@@ -21,7 +21,7 @@ pub fn Span.count(self, steps: [Step]) -> Size {
 
 pub data Detour {
   borrowed: Set<Text>,
-  bridging: List<Step>,  // the ways out, and then the ways back
+  bridging: List<Move>,  // the ways out, and then the ways back
   slots: Int,
   left: i128,  // on the recorder, at the end of the combined list
 }
@@ -105,14 +105,16 @@ pub fn Search.detour_in(edit self, span: Span) -> Detour fails Obstacle {
 }
 
 // Returns the borrowed instruments, and their bridging commands.
-fn Search.bridge_both_ways(self, span: Span) -> (Set<Text>, List<Step>) fails Obstacle {
-  var bridging = List<Step>(), handed_back = Map<Text, Status>()
+fn Search.bridge_both_ways(self, span: Span) -> (Set<Text>, List<Move>) fails Obstacle {
+  var bridging = List<Move>(), handed_back = Map<Text, Status>()
   for it in @instruments {
     need = it.replacement.need(span.at, span.back) else continue
     var status = it.running.after(it.status, 0, span.at)
     way_out = @bridges.find(it.name, status, need, span.at)
       else fail Obstacle.instrument(it.name, status.state, need.state)
-    for step in way_out { status = status.after(step) }
+
+    // Every bridging command changes the state, so only the last one matters.
+    if way_out.last() is some(move) { status = status.after(move.step(@lists.model)) }
 
     handed_back[it.name] = it.replacement.after(status, span.at, span.back)
     bridging.append(way_out)

@@ -6,6 +6,10 @@ fn detour(lists: Changeover, at: Time, back: Time) -> Detour {
   search.detour_in(Span { at, back })
 }
 
+fn bridges(lists: Changeover, at: Time, back: Time) -> List<Step> {
+  detour(lists, at, back).bridging.map(move => move.step(lists.model))
+}
+
 test "a detour starts after the upload, and has one of the replacement's commands in its span" {
   lists = changeover([], [step(2000, playback)])
   expect detour(lists, 999, 2001) fails :before_upload
@@ -16,9 +20,9 @@ test "a detour starts after the upload, and has one of the replacement's command
 
 test "only a borrowed instrument is bridged, and it ends as the running timetable leaves it" {
   lists = changeover([], [step(0, power_on), step(1100, playback), picture(1200, "storm")])
-  expect detour(lists, 1000, 1200).bridging == []
-  expect detour(lists, 1000, 1201).bridging == [step(1000, power_on), step(1220, power_off)]
-  expect detour(lists, 1000, 1300).bridging == [step(1000, power_on), step(1300, power_off)]
+  expect bridges(lists, 1000, 1200) == []
+  expect bridges(lists, 1000, 1201) == [step(1000, power_on), step(1220, power_off)]
+  expect bridges(lists, 1000, 1300) == [step(1000, power_on), step(1300, power_off)]
 }
 
 test "the way out has to suit only the commands in the span" {
@@ -31,7 +35,7 @@ test "the way out has to suit only the commands in the span" {
 test "a running command's warm-up can count from the way out" {
   glance = step(1050, Command { ..power_off, to: "on" })
   lists = changeover([step(1005, power_on), picture(1115, "routine")], [step(0, power_on), glance])
-  expect detour(lists, 1005, 1100).bridging == [step(1005, power_on)]
+  expect bridges(lists, 1005, 1100) == [step(1005, power_on)]
 
   slow = Command { ..power_on, lasts: 11 }
   slower = Changeover { ..lists, model: model.Model { ..lists.model, commands: [slow] } }

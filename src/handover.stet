@@ -128,9 +128,9 @@ fn Sweep.bridge_at(self, at: Time) -> List<Step> fails Obstacle {
   var bridging = List<Step>()
   for instrument, need in @needs {
     status = @craft.status(@changeover.model, instrument) else panic("the replacement is safe")
-    steps = @bridges.find(instrument, status, need, at)
+    moves = @bridges.find(instrument, status, need, at)
       else fail Obstacle.instrument(instrument, status.state, need.state)
-    bridging.append(steps)
+    bridging.append(moves.map(move => move.step(@changeover.model)))
   }
 
   bridging

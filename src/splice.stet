@@ -189,7 +189,7 @@ fn switch(lists: Changeover, at: Time) -> Commands fails Obstacle {
 
 fn take_detour(lists: Changeover, span: Span) -> Commands fails Obstacle {
   var search = Search(lists)
-  bridging = search.detour_in(span).bridging
+  bridging = search.detour_in(span).bridging.map(move => move.step(lists.model))
   taken_over = lists.replacement.steps.filter(step => span.has(step))
   borrowed = Set.of(taken_over.map(step => step.command.instrument))
   steps = combine_detour(lists, span, borrowed, bridging)

@@ -60,9 +60,9 @@ def model():
     return lines
 
 
-def scans(first_time, count, prefix):
+def scans(first_time, count, prefix, gap=20):
     return [
-        f"{stamp(first_time + 20 * i)} {long(f'i{i % 31}')} {long('scan')} {long(f'{prefix}{i}')}"
+        f"{stamp(first_time + gap * i)} {long(f'i{i % 31}')} {long('scan')} {long(f'{prefix}{i}')}"
         for i in range(count)
     ]
 
@@ -95,6 +95,47 @@ def strand_and_unprotect():
     assert send("rita", "SHOW 2")[-2 * count :] == (
         [f"stranded {line}" for line in running] + [f"unprotected {line} by abe" for line in running]
     )
+
+
+def detours():
+    """Borrows 32 instruments one by one. The arm takes 466 bridges on the way out, and 466 back."""
+    header = ["slots 10000", "recorder 1000000"]
+    for i in range(31):
+        header.append(f"instrument {long(f'i{i}')} {long('on')}")
+        header.append(f"command {long(f'i{i}')} {long('scan')} {long('on')} {long('on')} lasts 5 records 1")
+    header.append(f"instrument {long('arm')} {long('s0')}")
+    for i in range(467):
+        header.append(f"command {long('arm')} {long(f'c{i}')} {long(f's{i}')} {long(f's{(i + 1) % 467}')} bridge")
+    header.append(f"command {long('arm')} jump {long('s0')} {long('s466')}")
+    header.append(f"command {long('arm')} skip {long('s466')} {long('s1')}")
+
+    first = int(time.time()) + 1_000_000
+    send("rita", "CONTACTS", contacts(first - 7_000_000)[:-1] + [f"{stamp(first - 9)} {stamp(first - 8)}"])
+    send("rita", "LOAD", header + scans(first + 1000, MAX_LINES - len(header), "r"))
+    jump = f"{stamp(0)} {long('arm')} jump"
+    end = first + 1_000_000
+
+    # The arm's command is in every span. Many lists need too many slots, which is found out last.
+    cases = [(3, first + 900, 40, f"FROM {stamp(first)}"), (4, end - 1, 10, f"UNTIL {stamp(end)}")]
+    for number, skip_at, gap, listing in cases:
+        plan = scans(first + 1005, MAX_LINES - 2, "s", gap)
+        send("pat", "SUBMIT storm", sorted([jump, f"{stamp(skip_at)} {long('arm')} skip"] + plan))
+        began = time.monotonic()
+        reply = send("pat", f"MOMENTS storm {listing}")
+        assert time.monotonic() - began < 10
+
+        label, at, _, bridging, _, slots, _, lost, _, _ = [line for line in reply if "bridging" in line][0].split()
+        times = f"{stamp(first)} UNTIL {at}" if label == "return" else f"{at} UNTIL {stamp(end)}"
+        assert send("pat", f"PROPOSE storm {times}") == [f"proposal {number}"]
+        kinds = [line.split()[0] for line in send("rita", f"SHOW {number}")]
+        assert kinds.count("bridge") == int(bridging) == 932
+        assert sum(kind in ["running", "bridge", "replacement"] for kind in kinds) == int(slots)
+        assert sum(kind in ["dropped", "missed", "stranded"] for kind in kinds) == int(lost)
+
+    # Without the arm, every span fits, and each has its losses counted.
+    send("pat", "SUBMIT storm", scans(first + 1010, 9000, "s") + ["# nothing"] * (MAX_LINES - 9000))
+    assert send("pat", f"MOMENTS storm UNTIL {stamp(end)}")[-1] == "possible 18000"
+    assert send("pat", f"MOMENTS storm FROM {stamp(first)}")[-1] == f"possible {MAX_LINES - len(header) + 8999}"
 
 
 def main():
@@ -145,6 +186,7 @@ def main():
         assert send("pat", "RUNNING") == scans(first + 10, MAX_LINES, "s")
 
         strand_and_unprotect()
+        detours()
 
         server.terminate()
         assert server.wait(timeout=20) == 0
