@@ -188,10 +188,11 @@ fn switch(lists: Changeover, at: Time) -> Commands fails Obstacle {
 }
 
 fn take_detour(lists: Changeover, span: Span) -> Commands fails Obstacle {
+  claim if succeeds { is_detour(lists, span.at, span.back, result.steps) }
+
   var search = Search(lists)
   bridging = search.detour_in(span).bridging.map(move => move.step(lists.model))
-  taken_over = lists.replacement.steps.filter(step => span.has(step))
-  borrowed = Set.of(taken_over.map(step => step.command.instrument))
+  borrowed = borrowed_in(lists, span)
   steps = combine_detour(lists, span, borrowed, bridging)
   check_combined(lists, steps, lists.running.steps)
   Commands { steps, bridging, borrowed }
@@ -212,6 +213,13 @@ fn combine(lists: Changeover, at: Time, bridging: [Step]) -> List<Step> {
     + (bridging + taken_over).sorted_by(step => step.at)
 }
 
+fn borrowed_in(lists: Changeover, span: Span) -> Set<Text> {
+  claim every name: Text { result.has(name) == borrows(lists, span.at, span.back, name) }
+
+  taken_over = lists.replacement.steps.filter(step => span.has(step))
+  Set.of(taken_over.map(step => step.command.instrument))
+}
+
 fn combine_detour(
   lists: Changeover,
   span: Span,
@@ -228,6 +236,14 @@ fn combine_detour(
   claim if span.at > lists.contact.end {
     result.filter(step => step.at <= lists.contact.end)
       == lists.running.steps.filter(step => step.at <= lists.contact.end)
+  }
+
+  claim every step: Step {
+    result.has(step)
+      == (bridging.has(step)
+        or (lists.replacement.steps.has(step) and span.has(step))
+        or (lists.running.steps.has(step)
+          and not (span.has(step) and borrowed.has(step.command.instrument))))
   }
 
   kept = lists.running.steps.filter(step => {
