@@ -33,8 +33,10 @@
 - A switch or a detour has to take over at least one of the replacement's commands. For both, the reason given is `the replacement has no commands left`.
 - MOMENTS lists the second after the contact and after each later command, and only the first of a run that has the same obstacle. PROPOSE takes any second that works.
 - Each instrument gets the fewest bridging commands that are in time, each as early as it can be, and all before the replacement's next command for it, or on the way back the running timetable's.
+- A bridge has to end within the year 9999, so a detour that needs one can't return at its last second.
 - If a detour has several obstacles, the reason is the first of these: the upload, an empty span, a way out, a way back, the recorder and the slots. Instruments are tried in the model's order.
 - The recorder's excess is the most that it would be over at any time, which may be after a detour's return.
+- MOMENTS doesn't look at the size of the history, so PROPOSE can answer `ERR history` for a moment that it lists.
 - Commands in the same second run in the order that they're listed.
 - An observation is kept only if the same command is issued at the same time with the same name, so moving one counts as losing it.
 - Protection goes by name, and either timetable can give it. A waiver covers every loss of that name in one proposal.

@@ -1,7 +1,7 @@
 # Satellite Timetable Splice
 A TCP console that finds where a revised weather satellite timetable can take over from the running one without leaving an instrument in the wrong state.
 
-A planner submits a replacement list. The server follows both lists through a model of the satellite, and finds the moments after the next ground contact at which a switch is possible, adding bridging commands where they're needed. After a review and a separate approval, it releases the combined list and the observations lost.
+A planner submits a replacement list. The server follows both lists through a model of the satellite, and finds the moments after the next ground contact at which a switch is possible, adding bridging commands where they're needed. The replacement can take over for good, or for a detour that returns to the routine. After a review and a separate approval, it releases the combined list and the observations lost.
 
 ## Running it
 Build it with `stet build`. Then, in bash:
@@ -42,6 +42,28 @@ MOMENTS and SHOW print, in part:
     replacement 2099-03-01T10:35:00Z imager close_up storm-1
     dropped 2099-03-01T11:30:00Z sounder calibrate calibration protected
 
+That switch turns the sounder off for good. A detour borrows just the imager, and hands it back. To try one, start on an empty data folder, and after the first two requests send:
+
+```bash
+as pat <<< 'MOMENTS storm FROM 2099-03-01T10:10:01Z'
+as pat <<< 'PROPOSE storm 2099-03-01T10:10:01Z UNTIL 2099-03-01T11:00:01Z'
+as rita <<< 'SHOW 1'
+```
+
+They print, in part:
+
+    return 2099-03-01T11:00:01Z bridging 2 slots 8 lost 2 protected 0
+    return 2099-03-01T12:10:01Z bridging 1 slots 9 lost 1 protected 0
+
+    switch 2099-03-01T10:10:01Z
+    return 2099-03-01T11:00:01Z
+    bridge 2099-03-01T10:10:01Z imager zoom_in
+    replacement 2099-03-01T11:00:00Z imager close_up storm-2
+    bridge 2099-03-01T11:01:00Z imager zoom_out
+    running 2099-03-01T11:30:00Z sounder calibrate calibration
+    dropped 2099-03-01T10:30:00Z imager full_disk disk-1030
+    missed 2099-03-01T12:00:00Z imager close_up storm-3
+
 For real use, give each person one random token. The connection isn't encrypted, so keep it on loopback or in a tunnel.
 
 ## The console
@@ -53,7 +75,10 @@ A connection begins with `LOGIN token`. A request is one line, and those marked 
 | Operator | `LOAD …` | Sets the model and the running timetable |
 | Anyone | `SUBMIT plan …` | Adds a replacement timetable, or replaces one's own |
 | Anyone | `MOMENTS plan` | Lists the moments for a switch with their costs, and why others are blocked |
+| Anyone | `MOMENTS plan UNTIL BACK` | Lists the starts for a detour with that return |
+| Anyone | `MOMENTS plan FROM TIME` | Lists the returns for a detour with that start |
 | Its planner | `PROPOSE plan TIME` | Makes a numbered proposal for a switch at that time |
+| Its planner | `PROPOSE plan TIME UNTIL BACK` | Makes one for a detour |
 | Anyone | `SHOW n` | Shows its combined list, losses and signatures |
 | Operator | `WAIVE n observation reason` | Accepts the loss of a protected observation |
 | Operator | `REVIEW n`, `APPROVE n` | Signs it. The planner, the reviewer and the approver are three people |
@@ -71,7 +96,16 @@ The third kind of loss is an observation that's made but never comes down. The r
 
 That covers only observations still to come. Nobody is told if a `LOAD` unprotects one that's already waiting on the recorder, so a list can then strand it with no waiver. Nor is anyone told if a `LOAD` removes a protected observation's playback, and a list that doesn't play it back either then shows no loss.
 
-An edit to a plan or its switch time cancels its proposal, and `LOAD` or `CONTACTS` cancels them all. But an approved list is held from its first `EXPORT`, or from the start of its contact if that's sooner. An edit that would cancel it then gets `ERR uplinking`, until an operator sends `UPLOADED` or `CANCEL`. An exported list's stage is `exported` until its contact begins, and `uplinking` from then on. `UPLOADED` has to wait for the contact.
+An edit to a plan or to either of its times cancels its proposal, and `LOAD` or `CONTACTS` cancels them all. But an approved list is held from its first `EXPORT`, or from the start of its contact if that's sooner. An edit that would cancel it then gets `ERR uplinking`, until an operator sends `UPLOADED` or `CANCEL`. An exported list's stage is `exported` until its contact begins, and `uplinking` from then on. `UPLOADED` has to wait for the contact.
+
+### Detours
+A detour's span runs from TIME up to, but not including, BACK. It borrows each instrument for which the plan has a command in the span. Its list has the plan's commands in the span, and every running command except those in the span for a borrowed instrument. Within one second, running commands come first, then bridges, and then the plan's.
+
+Only borrowed instruments are bridged. The way out is chosen first, starts no earlier than TIME, and has to suit only the plan's commands in the span. The way back starts no earlier than BACK. It has to suit the running commands from then on, and leave the instrument to end as the running timetable would. If it can't, the reason for `blocked` begins with `return: `. The whole list has to fit the recorder and the slots.
+
+Otherwise a detour is a proposal like any other, so the plan's observations outside the span count as missed unless the running timetable makes them. Its reports have a `return` line after the `switch` line.
+
+`MOMENTS plan UNTIL BACK` tries the same seconds as for a switch, and `MOMENTS plan FROM TIME` tries the second after each command of either timetable. Both skip a second whose span has none of the plan's commands, and give the figures of the whole detour. Each takes about a second on the largest documents, though a model with hundreds of competing bridges for one instrument can take ten or more.
 
 ### Models and timetables
 `LOAD` takes all of these lines, and `SUBMIT` takes the last two kinds. Times are RFC 3339 in whole seconds, lengths are in seconds, and `#` starts a comment.
@@ -99,7 +133,8 @@ Each upload adds its commands to the running timetable, which holds 56 MiB. That
 ## What's proved, and what isn't
 **Proved,** of the two timetables, the model and the contact that a combined list is built from:
 - Until the contact has ended, the combined list is exactly the running one.
-- It has the running commands before the switch, the replacement's from then on, and nothing else but commands that the model marks as bridges.
+- For a switch, it has the running commands before it, the replacement's from then on, and nothing else but commands that the model marks as bridges.
+- For a detour, it has the replacement's commands in the span, and every running command except those in the span for a borrowed instrument. So it keeps every one from BACK on. It has nothing else but the search's bridges, which are checked as below, so an instrument that isn't borrowed has exactly its running commands.
 - Every observation in either timetable is in it, or is reported as dropped or missed. Every one that it strands, by the rule above, is reported too, and nothing else is.
 - An observation that either timetable protects stays protected if it's made, and its loss is marked as protected.
 
@@ -126,10 +161,11 @@ Each upload adds its commands to the running timetable, which holds 56 MiB. That
 
 The proofs start from a request that has been read, and from who sent it, and stop at the text of the reply. They assume that the store library works, and that the data was written by this program from an empty folder. They take a command's line to be whatever `Step.text` writes. Apart from the safety check and a proposal's own rules for signing and release, they say what can't happen, and not that a valid request is accepted.
 
-**Checked on every call,** because the search isn't proved: each combined list passes that safety check, leaves each instrument in the state that the replacement would, and fits the slots. If one didn't, the request would fail and save nothing.
+**Checked on every call,** because the search isn't proved: each combined list passes that safety check, leaves each instrument in the state that the replacement would (or after a detour, the running timetable), and fits the slots. A detour's bridges are marked as bridges in the model, come no earlier than TIME, and are for borrowed instruments. If one didn't, the request would fail and save nothing.
 
 **Only tested:**
 - That the search misses no moment, uses the fewest bridging commands and gives the right counts in MOMENTS, and that each stranded observation is listed once, in order. These are compared with a brute-force search on random small satellites.
+- That a detour is blocked only as described above and for the right reason, that its bridges are the fewest and end soonest, that its way back waits for BACK, the order within a second, and that both listings agree with PROPOSE. These are compared with a brute-force search too.
 - That `unprotected` lines are in order, and that there are no others. They're compared with a plain record of random loads and uploads.
 - That valid requests are accepted and take effect, and that sending the same plan, model or contacts again cancels a proposal.
 - Reading requests and documents, including one that's cut off, and that the plan and the contacts that are saved are those that were sent.
@@ -139,4 +175,4 @@ The proofs start from a request that has been read, and from who sent it, and st
 - Races, crashes and full disks, in simulation, and the largest documents, on the built server.
 
 ## Where things are
-In src/, craft.stet follows a timetable, bridge.stet and handover.stet search for a switch, and splice.stet builds the combined list. recorder.stet has the rule for playback, losses.stet finds what a list loses, and stranding.stet counts stranded observations for MOMENTS. proposal.stet has the rules for signing, unprotected.stet remembers the protections that LOAD took, state.stet has the saved data, state_rules.stet has the rules for changing it, changes.stet has the claims about every request that writes, and talk.stet handles a connection. NOTES.md has the open questions.
+In src/, craft.stet follows a timetable, bridge.stet and handover.stet search for a switch, detour.stet searches for a detour, and splice.stet builds the combined list. timeline.stet sums up any run of steps, which lane.stet does for an instrument and flow.stet for the recorder. recorder.stet has the rule for playback, losses.stet finds what a list loses, and stranding.stet counts stranded observations for MOMENTS. proposal.stet has the rules for signing, unprotected.stet remembers the protections that LOAD took, state.stet has the saved data, state_rules.stet has the rules for changing it, changes.stet has the claims about every request that writes, and talk.stet handles a connection. NOTES.md has the open questions.
