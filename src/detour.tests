@@ -25,6 +25,13 @@ test "only a borrowed instrument is bridged, and it ends as the running timetabl
   expect bridges(lists, 1000, 1300) == [step(1000, power_on), step(1300, power_off)]
 }
 
+test "a detour can return at the last second that there is, unless it needs a bridge then" {
+  lists = changeover([], [step(1100, power_on)])
+  expect bridges(lists, 1000, times.last_time - 5) == [step(times.last_time - 5, power_off)]
+  expect detour(lists, 1000, times.last_time) fails :way_back("imager", "on", "off")
+  expect bridges(changeover([], [step(1100, playback)]), 1000, times.last_time) == []
+}
+
 test "the way out has to suit only the commands in the span" {
   glance = step(1050, Command { ..power_off, to: "on" })
   lists = changeover([], [step(0, power_on), glance, picture(1100, "storm")])

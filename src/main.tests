@@ -1330,6 +1330,13 @@ test "a switch that strands all of a long history can be signed, and recorded as
   with_history(one_playback, 160_000, () => {
     expect send("pat", "SUBMIT storm\n2027-03-01T12:00:00Z {imager} {scan} last\nEND") == "OK"
     expect send("pat", "MOMENTS storm").contains("slots 1 lost 160000 protected 0\n")
+    expect send("pat", dated("MOMENTS storm FROM 10:20:01")) == dated("""
+      contact 10:00:00 10:10:00
+      return 12:00:01 bridging 0 slots 2 lost 0 protected 0
+      return 16:05:01 bridging 0 slots 1 lost 160000 protected 0
+      possible 2
+      OK
+      """)
     expect send("pat", propose) == "proposal 1\nOK"
     expect send("rita", "REVIEW 1") == "OK"
     expect send("abe", "APPROVE 1") == "OK"
