@@ -74,10 +74,12 @@ pub fn find_stranded(lists: Changeover, combined: [Step]) -> List<Size> {
   played = recorder.played_back(lists.model, combined)
   var stranded = List<Size>()
   for index, step in combined {
+    // Each stranded observation so far has been found.
     invariant every i in 0..index {
       if is_stranded(lists, combined, i) { stranded.has(i) }
     }
 
+    // Nothing else has.
     invariant every i in stranded { is_stranded(lists, combined, i) }
 
     if not played[index] and expected.has(step) { stranded.push(index) }
