@@ -1,7 +1,8 @@
 # Notes
 
 ## Open questions about the spec
-- **Should a detour take a longer way out, if only that would let it return?** It doesn't, since the way out is chosen first. If the plan leaves the instrument in the state that it was bridged to, a slow way out can leave too little warm-up for a running command after BACK. The detour is then blocked, though more and quicker bridges would have done.
+- **What should ASSIGN do if the person has signed the plan's proposal?** Keeping the signatures, as the ticket says, would release a list that its own planner had signed, against rule 6. So it answers `ERR denied`, after the ticket's other refusals, if they've waived, reviewed or approved it. The plan can go to someone else, or to them after CANCEL. The alternative is to assign it and drop signatures.
+- **May an operator sign for a plan that they've handed over?** Not for a proposal that they made, or two people could release a list by passing its plan to a third. They may sign one that the new planner makes, even if its commands are still theirs, as they could if the plan had been copied.
 
 ### Settled by the owner
 - The upload falls anywhere in the next contact that hasn't begun. So every command up to that contact's last second is fixed, and every command from its first second on needs a slot.
@@ -10,6 +11,7 @@
 - Instruments depend on each other only through the recorder, and a playback needs no contact.
 - The server doesn't forget past commands by itself. An operator trims them by LOAD when PROPOSE answers `ERR history`.
 - LOAD states what's on board, and names only observations still to come. Signers aren't told if it unprotects one that's waiting on the recorder, or removes a protected one's playback.
+- A detour doesn't take a longer way out so that it can return.
 
 ## Rules that must always hold
 1. Nothing that the satellite does before the upload has ended is changed.
@@ -17,7 +19,7 @@
 3. A switch never leaves an instrument in a state that the replacement doesn't expect. Nor does a detour, except that from BACK on it's the running timetable whose expected states count.
 4. Every observation that a switch or a detour drops, misses or strands is listed, and a protected one is never lost without an operator's waiver.
 5. A combined list fits the onboard command slots.
-6. A list is released only after one person has reviewed it and another has approved it, and neither is its planner.
+6. A list is released only after one person has reviewed it and another has approved it, and neither is its planner or the one who proposed it. Nor is anyone who waived one of its losses.
 7. Any edit cancels an approval, or is refused because the list is held.
 8. A proposal is made from the saved plan and mission, for the next contact, and its number is never given to another list.
 9. A list that has been exported, or may be on board, stays as it is until UPLOADED or CANCEL names it, and UPLOADED makes exactly that list the running one.
@@ -25,6 +27,9 @@
 11. Those who sign a proposal are shown each protection that LOAD took from an observation still to come.
 12. A detour changes nothing for an instrument that it doesn't borrow. Every running command from BACK on is kept, and each instrument ends as the running timetable would have left it.
 13. MOMENTS with UNTIL or FROM agrees with PROPOSE at every second that it tries.
+14. ASSIGN changes no command or protection in any plan or list, and touches no other plan.
+15. A plan has one planner at a time, and only that person can SUBMIT or PROPOSE it.
+16. Nobody has more than 20 plans.
 
 ## Other rules that a user would notice
 - A replacement has to be safe by itself, even for a detour, starting from the model's first states and an empty recorder. So it includes any power-on that it relies on, even one in the past.
@@ -49,6 +54,7 @@
 - Only one proposal can be approved at a time. Recording its upload removes its plan and cancels the other proposals, and SHOW keeps its report for good.
 - Until that upload is recorded, MOMENTS and PROPOSE still start from the old running timetable, with no warning. Such a proposal can't be approved unless the other is canceled.
 - Sending a plan, a model or the contacts again counts as an edit, even if nothing in them has changed.
+- ASSIGN can't name someone whose name has a space in it. Someone who can no longer sign in is `ERR missing`, even if the plan is theirs already.
 - Plans outlive a LOAD, and are checked against the new model when they're next used.
 - A change that got no reply may still be being saved, so it can appear a moment after a look that didn't show it.
 - A leap second is read as the second after it.

@@ -103,6 +103,8 @@ A detour's span runs from TIME up to, but not including, BACK. It borrows each i
 
 Only borrowed instruments are bridged. The way out is chosen first, starts no earlier than TIME, and has to suit only the plan's commands in the span. The way back starts no earlier than BACK. It has to suit the running commands from then on, and leave the instrument to end as the running timetable would. If it can't, the reason for `blocked` begins with `return: `. The whole list has to fit the recorder and the slots.
 
+A detour never takes a longer way out so that it can return. If the plan leaves an instrument in the state that it was bridged to, a slow way out can leave too little warm-up for a running command after BACK. The detour is then blocked, even if more and quicker bridges would have done.
+
 Otherwise a detour is a proposal like any other, so the plan's observations outside the span count as missed unless the running timetable makes them. Its reports have a `return` line after the `switch` line.
 
 `MOMENTS plan UNTIL BACK` tries the same seconds as for a switch, and `MOMENTS plan FROM TIME` tries the second after each command of either timetable. Both skip a second whose span has none of the plan's commands, and give the figures of the whole detour. Each takes about a second on the largest documents, though a model with hundreds of competing bridges for one instrument can take ten or more.
