@@ -20,6 +20,7 @@ pub type Proposal {
   pub readonly reviewer: Text? = none,
   pub readonly approver: Text? = none,
   pub readonly is_exported: Bool = false,
+  pub readonly first_planner: Text? = none,  // who proposed it, once its plan has been assigned
 }
   claim if @is_exported { @approver is not none }
 
@@ -27,6 +28,13 @@ pub type Proposal {
   claim @reviewer != some(@planner)
   claim if @approver is some(name) {
     @reviewer is some(reviewer) and name != reviewer and name != @planner
+  }
+
+  // Handing a plan over doesn't let anyone sign the list that they proposed.
+  claim if @first_planner is some(name) {
+    @reviewer != some(name)
+      and @approver != some(name)
+      and every _, waiver in @waivers { waiver.by != name }
   }
 
   // **Waivers.** By the review, someone other than the planner has waived each protected loss.
@@ -71,8 +79,37 @@ pub fn Proposal.unwaived(self) -> List<Text> {
   protected.filter(name => not @waivers.has(name))
 }
 
+pub fn Proposal.proposer(self) -> Text { @first_planner else @planner }
+
+// The signatures stay, so it can't go to someone who gave one.
+pub fn Proposal.assign(edit self, person: Str) {
+  claim succeeds == not (old self).is_signed_by(person)
+  claim if succeeds { @is_assigned(old self, person) }
+
+  if @is_signed_by(person) {
+    fail Refusal(:denied, "{person} has signed proposal {@number}, so can't be its planner")
+  }
+
+  @first_planner = @proposer()
+  @planner = person
+}
+
+fn Proposal.is_signed_by(self, name: Text) -> Bool {
+  @reviewer == some(name) or @approver == some(name) or @waivers.any((_, it) => it.by == name)
+}
+
+// It has that planner and remembers who proposed it, and nothing else has changed.
+pub spec fn Proposal.is_assigned(self, earlier: Proposal, person: Text) -> Bool {
+  first_planner = earlier.first_planner else earlier.planner
+  identical(self, Proposal { ..earlier, planner: person, first_planner })
+}
+
 fn Proposal.check_can_sign(self, operator: Operator, now: Time) {
   if operator.name == @planner { fail Refusal(:denied, "you can't sign for your own plan") }
+  if operator.name == @proposer() {
+    fail Refusal(:denied, "you can't sign for your own proposal")
+  }
+
   if now >= @splice.contact.start { fail Refusal(:late, "its contact has begun") }
 }
 
@@ -80,6 +117,7 @@ pub fn Proposal.waive(edit self, operator: Operator, observation: Str, reason: S
   claim succeeds
     == (now < old @splice.contact.start
       and operator.name != old @planner
+      and operator.name != old @proposer()
       and old @unwaived().has(observation))
   claim if succeeds {
     @has_added_waiver(old self, observation, Waiver { by: operator.name, reason })
@@ -97,6 +135,7 @@ pub fn Proposal.review(edit self, operator: Operator, now: Time) {
   claim succeeds
     == (now < old @splice.contact.start
       and operator.name != old @planner
+      and operator.name != old @proposer()
       and old @reviewer is none
       and old @unwaived().is_empty())
   claim if succeeds { @has_added_review(old self, operator.name) }
@@ -114,6 +153,7 @@ pub fn Proposal.approve(edit self, operator: Operator, now: Time) {
   claim succeeds
     == (now < old @splice.contact.start
       and operator.name != old @planner
+      and operator.name != old @proposer()
       and old @approver is none
       and old @reviewer is some(reviewer)
       and operator.name != reviewer)

@@ -60,3 +60,28 @@ test "nothing is signed once the contact has begun" {
   proposal.approve(operator("abe"), 899)
   expect proposal.stage(899) is :approved and proposal.stage(900) is :uplinking
 }
+
+test "a proposal can't be assigned to anyone who has signed it" {
+  var proposal = waived_proposal()
+  proposal.review(operator("olga"), 0)
+  proposal.approve(operator("abe"), 0)
+  expect proposal.assign(each("rita", "olga", "abe")) fails Refusal { code: :denied, .. }
+  proposal.assign("pia")
+  expect proposal.planner == "pia" and proposal.stage(0) is :approved
+}
+
+test "neither its proposer nor its new planner can sign, however often it changes hands" {
+  var proposal = costly_proposal()
+  for name in ["rita", "pat", "abe", "pia"] { proposal.assign(name) }
+  barred = operator(each("pat", "pia"))
+
+  expect proposal.waive(barred, "a", "it's mine", 0) fails Refusal { code: :denied, .. }
+  for name in ["a", "b"] {
+    proposal.waive(operator("rita"), name, "the storm comes first", 0)
+  }
+
+  expect proposal.review(barred, 0) fails Refusal { code: :denied, .. }
+  proposal.review(operator("rita"), 0)
+  expect proposal.approve(barred, 0) fails Refusal { code: :denied, .. }
+  proposal.approve(operator("abe"), 0)
+}
