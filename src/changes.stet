@@ -9,15 +9,15 @@ import ./times { Time }
 import ./unprotected
 
 // This is the only way to write (see main.stet), so the claims on `run` hold of all that's saved.
-pub fn save(user: User, change: Change) -> Text {
+pub fn save(people: [Text], user: User, change: Change) -> Text {
   database.change(
     rules.no_caller(),
-    (state, tx) => run(edit state, user, change, times.of_moment(tx.now)),
+    (state, tx) => run(edit state, people, user, change, times.of_moment(tx.now)),
   )
 }
 
 // Returns the reply, which names any proposals that the change has canceled.
-fn run(edit state: State, user: User, change: Change, now: Time) -> Text {
+fn run(edit state: State, people: [Text], user: User, change: Change, now: Time) -> Text {
   // **Current proposals.** Each was made from the plan, the mission and a contact as now saved.
   claim if succeeds and (old state).has_current_proposals() { state.has_current_proposals() }
 
@@ -132,7 +132,7 @@ fn run(edit state: State, user: User, change: Change, now: Time) -> Text {
   }
 
   before = state.proposal_numbers()
-  lines = apply(edit state, user, change, now)
+  lines = apply(edit state, people, user, change, now)
   canceled = before.filter(number => state.was_canceled(number))
   reports.reply(canceled.map(number => "canceled {number}") + lines)
 }
@@ -151,7 +151,7 @@ spec fn is_exported(earlier: Proposal, later: Proposal, change: Change) -> Bool 
   change is :export(number) and number == earlier.number and later.has_added_export(earlier)
 }
 
-fn apply(edit state: State, user: User, change: Change, now: Time) -> List<Text> {
+fn apply(edit state: State, people: [Text], user: User, change: Change, now: Time) -> List<Text> {
   match change {
     :contacts(schedule) => state.set_contacts(user.as_operator(), schedule, now)
     :load(mission) => {
@@ -160,6 +160,7 @@ fn apply(edit state: State, user: User, change: Change, now: Time) -> List<Text>
     }
     :submit(plan, document) => state.submit(user, plan, document, now)
     :discard(plan) => state.discard(user, plan, now)
+    :assign(plan, person) => state.assign(user, plan, person, people, now)
     :propose(plan, at, back) => return ["proposal {state.propose(user, plan, at, back, now)}"]
     :cancel(number) => state.cancel(user.as_operator(), number)
     :waive(number, name, reason) => state.waive(user.as_operator(), number, name, reason, now)

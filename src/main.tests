@@ -13,7 +13,7 @@ import ./times
 with scenarios
 
 // The first three are operators.
-const people: List<Text> = ["olga", "rita", "abe", "pat", "quinn"]
+const people: List<Text> = ["olga", "rita", "abe", "pat", "quinn", "pia"]
 
 const schedule = """
   CONTACTS
@@ -1235,6 +1235,137 @@ test "a running command that the plan repeats in the span is the plan's, and isn
   })
 }
 
+// ## Handing a plan over
+
+fn expect_status(line: Str) { expect send("quinn", "STATUS").contains("\n{line}\n") }
+
+fn with_review(scenario: fn()) {
+  with_storm_plan(() => {
+    propose_and_review("pat", propose, 1)
+    scenario()
+  })
+}
+
+// Adds plans whose names are the prefix and 1, 2 and so on.
+fn submit_plans(who: Str, prefix: Str, count: Int) {
+  for i in 1..=count { expect send(who, storm_named("{prefix}{i}")) == "OK" }
+}
+
+fn storm_named(name: Str) -> Text { storm.replace("SUBMIT storm", "SUBMIT {name}") }
+
+test "an assigned plan is its new planner's, and no longer the old one's" {
+  with_storm_plan(() => {
+    plan = send("pat", "PLAN storm")
+    expect send("pat", "ASSIGN storm pia") == "OK"
+    expect_status("plan storm pia")
+    expect send("pat", "PLAN storm") == plan
+    for request in [storm, propose, "DISCARD storm", "ASSIGN storm pat"] {
+      expect send("pat", request) == "ERR denied that plan is pia's"
+    }
+
+    expect send("pia", dated("PROPOSE storm 10:10:01 UNTIL 12:10:01")) == "proposal 1\nOK"
+    expect send("pia", "ASSIGN storm pat") == "OK"
+    expect send("pat", "ASSIGN storm pia") == "OK"
+    expect send("pia", "DISCARD storm") == "canceled 1\nOK"
+  })
+}
+
+test "an assigned proposal keeps its signatures, and every report names the new planner" {
+  with_review(() => {
+    shown = send("pat", "SHOW 1")
+    expect send("abe", "ASSIGN storm pia") == "OK"
+    expect send("pat", "SHOW 1") == shown.replace("\nplan storm pat\n", "\nplan storm pia\n")
+
+    restart_after_power_loss()
+    expect_status("plan storm pia proposal 1 reviewed")
+    expect send("abe", "APPROVE 1") == "OK"
+    lines = report.lines()
+    commands = lines[4..13].map(line => "command {line.cut(' ').1 else panic("expected a step")}")
+    expect send("abe", "EXPORT 1")
+      == "{lines[1]}\n{commands.join("\n")}\n{lines[13..].join("\n")}\n{signatures}\nOK"
+
+    move_clock(65m)
+    expect send("abe", "UPLOADED 1") == "OK"
+    expect send("pat", "SHOW 1")
+      == "proposal 1 uploaded\n{report.replace("pat", "pia")}\n{signatures}\nuploader abe\nOK"
+  })
+}
+
+test "an approval outlives ASSIGN, but not the new planner's edit" {
+  with_approval(() => {
+    expect send("pat", "ASSIGN storm pia") == "OK"
+    expect_status("plan storm pia proposal 1 approved")
+    expect send("pia", storm) == "canceled 1\nOK"
+    expect send("pia", propose) == "proposal 2\nOK"
+    expect send("pat", "SHOW 2") == "proposal 2 proposed\n{report.replace("pat", "pia")}\nOK"
+  })
+}
+
+test "a plan whose list is held can't change hands" {
+  with_approval(() => {
+    stage = each("exported", "uplinking")
+    if stage == "exported" {
+      expect send("abe", "EXPORT 1").ends_with("OK")
+    } else {
+      move_clock(1h)
+    }
+
+    expect send("pat", "ASSIGN storm pia") == held_refusal
+    expect send("pat", "ASSIGN storm pat") == "OK"
+    expect_status("plan storm pat proposal 1 {stage}")
+    expect send("abe", "CANCEL 1") == "canceled 1\nOK"
+    expect send("pat", "ASSIGN storm pia") == "OK"
+  })
+}
+
+test "ASSIGN needs a plan, its planner or an operator, and a person's exact name" {
+  with_storm_plan(() => {
+    for request in ["ASSIGN storm", "ASSIGN storm pia now", "ASSIGN st/orm nobody"] {
+      expect send("pat", request).starts_with("ERR usage")
+    }
+
+    for who in ["pat", "pia"] {
+      expect send(who, "ASSIGN gale pia") == "ERR missing there's no plan gale"
+    }
+
+    for person in ["nobody", "Pia", "\u{1b}[2J", "the-secret-token-of-pia"] {
+      expect send("pat", "ASSIGN storm {person}") == "ERR missing there's no such person"
+    }
+
+    for person in ["pia", "nobody", "pat"] {
+      expect send("pia", "ASSIGN storm {person}") == "ERR denied that plan is pat's"
+    }
+
+    expect_status("plan storm pat")
+    expect send("pat", "assign storm pia") == "OK"
+  })
+}
+
+test "the person needn't be connected, or have a name that would do for a plan" {
+  tokens = "TOKENS=abe:the-secret-token-of-abe,zoë@example:the-secret-token-of-zoe"
+  scenarios.run(main, settings: [tokens, "--listen=127.0.0.1:8090", "--operator=abe"], () => {
+    expect send("abe", "LOGIN the-secret-token-of-abe") == "OK abe operator"
+    for request in [routine, storm, "ASSIGN storm zoë@example"] {
+      expect send("abe", request) == "OK"
+    }
+
+    expect send("abe", "STATUS").ends_with("\nplan storm zoë@example\nOK")
+  })
+}
+
+test "an assigned plan counts toward its new planner's twenty, and not the old one's" {
+  with_storm_plan(() => {
+    submit_plans("pia", "a", 20)
+    submit_plans("pat", "b", 19)
+    expect send("pat", "ASSIGN storm pia") == "ERR quota pia has 20 plans already"
+    expect send("pia", "ASSIGN a1 pia") == "OK"
+    expect send("pia", "DISCARD a20") == "OK"
+    expect send("pat", "ASSIGN storm pia") == "OK"
+    expect send("pat", storm_named("b20")) == "OK"
+    expect send("pia", storm_named("a20")) == "ERR quota you have 20 plans already"
+  })
+}
+
 // ## A long history
 
 // These names are as long as they can be, so that fewer commands fill the same space.
@@ -1268,7 +1399,7 @@ fn with_history(loaded_text: Str, count: Size, scenario: fn()) {
 
     scenarios.main_host().run_function(() => {
       with saved_state.Store = database.open_in("data") {
-        _ = changes.save(User { name: "olga", is_operator: true }, :load(loaded))
+        _ = changes.save(people, User { name: "olga", is_operator: true }, :load(loaded))
         database.close()
       }
     })

@@ -14,6 +14,7 @@ pub type Change =
   | load(Mission)
   | submit(plan: Text, document: Text)
   | discard(Text)
+  | assign(plan: Text, person: Text)
   | propose(plan: Text, at: Time, back: Time?)
   | cancel(Int)
   | waive(number: Int, observation: Text, reason: Text)
@@ -39,6 +40,7 @@ pub const help = """
     PROPOSE name time UNTIL back
                               ask for a detour, which borrows instruments and hands them back
     DISCARD name              remove a plan
+    ASSIGN name person        hand a plan to another planner, as an operator also may
   operators:
     LOAD ... END              set the model and the running timetable
     CONTACTS ... END          set the ground contacts
@@ -76,6 +78,7 @@ pub fn parse(line: Str, document: Str) -> Request {
     ("CONTACTS", [_]) => :change(:contacts(contacts.parse(document)))
     ("SUBMIT", [_, plan]) => :change(:submit(parse_name(plan), document))
     ("DISCARD", [_, plan]) => :change(:discard(parse_name(plan)))
+    ("ASSIGN", [_, plan, person]) => :change(:assign(parse_name(plan), person))
     ("PLAN", [_, plan]) => :query(:plan(parse_name(plan)))
     ("MOMENTS", [_, plan]) => :query(:moments(parse_name(plan), :switches))
     ("MOMENTS", [_, plan, word, back]) if word.equals_no_case_ascii("UNTIL") =>

@@ -13,7 +13,7 @@ pub type Code =
   | history  // The running timetable is too long to add to, or a report would be too long to keep.
   | canceled  // The proposal was canceled, by an edit or by an operator.
   | conflict  // Another proposal is approved.
-  | uplinking  // The edit would cancel a list that's exported, or may be on board.
+  | uplinking  // The request would cancel or reassign a list that's exported, or may be on board.
 
 pub data Refusal { code: Code, message: Text }
 

@@ -16,6 +16,9 @@ pub fn Staff.new(take tokens: config.Tokens, operators: [Text]) -> Staff {
   Staff { tokens, operators }
 }
 
+// Everyone who can sign in.
+pub fn Staff.people(self) -> List<Text> { @tokens.names() }
+
 pub data User { name: Text, is_operator: Bool }
 
 pub fn Staff.sign_in(self, socket: net.Conn, token: Str) -> User? {

@@ -119,9 +119,12 @@ pub fn State.plan(self, name: Str) -> Plan {
   @plans.get(name) else fail Refusal(:missing, "there's no plan {name}")
 }
 
-// A plan has one author, so whoever else reviews or approves it had no hand in it.
 fn Plan.check_planner(self, user: User) {
   if user.name != @planner { fail Refusal(:denied, "that plan is {@planner}'s") }
+}
+
+fn State.has_room_for_plan(self, person: Text) -> Bool {
+  @plans.all().filter(row => row.value().planner == person).size < max_plans_each
 }
 
 // Adds a plan, or replaces it.
@@ -145,7 +148,7 @@ pub fn State.submit(edit self, user: User, name: Str, document: Str, now: Time) 
 
   if @plans.get(name) is some(plan) {
     plan.check_planner(user)
-  } else if @plans.all().filter(row => row.value().planner == user.name).size >= max_plans_each {
+  } else if not @has_room_for_plan(user.name) {
     fail Refusal(:quota, "you have {max_plans_each} plans already")
   }
 
@@ -162,6 +165,24 @@ pub fn State.discard(edit self, user: User, name: Str, now: Time) {
   if not user.is_operator { plan.check_planner(user) }
   @cancel_proposal_for(name, now)
   @plans.remove(name)
+}
+
+// Hands a plan, with its proposal, to one of the people who can sign in.
+pub fn State.assign(edit self, user: User, name: Str, person: Str, people: [Text], now: Time) {
+  plan = @plan(name)
+  if not user.is_operator { plan.check_planner(user) }
+
+  // The word isn't repeated, since it may be a token or have control characters.
+  if not people.has(person) { fail Refusal(:missing, "there's no such person") }
+  if person == plan.planner { return }
+
+  if @proposals.get(name) is some(proposal) { proposal.check_not_held(now) }
+  if not @has_room_for_plan(person) {
+    fail Refusal(:quota, "{person} has {max_plans_each} plans already")
+  }
+
+  _ = @proposals.update(name, proposal => proposal.assign(person))
+  @plans.put(name, Plan { ..plan, planner: person })
 }
 
 // A plan, as it would be uploaded in the next contact.

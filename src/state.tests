@@ -41,6 +41,17 @@ test "a proposal can't outlive an edit to what it was made from" {
   })
 }
 
+test "a proposal outlives a change of planner, if it has that planner too and the text is the same" {
+  text = each("first", "second")
+  follows = each(false, true)
+  expect (follows and text == "first") == is_allowed(state => {
+    state.plans.put("storm", Plan { planner: "pia", text })
+    if follows {
+      _ = state.proposals.update("storm", proposal => proposal.assign("pia"))
+    }
+  })
+}
+
 // Replaces the proposal, and sets the last number.
 fn is_allowed_proposal(proposal: Proposal, last_number: Int) -> Bool {
   is_allowed(state => {

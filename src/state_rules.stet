@@ -4,8 +4,13 @@ part of state
 pub State is saved_state.Stored {
   // This runs after every change, and nothing is saved if a rule is broken.
   fn rules(before: State, after: State, edit tx: saved_state.Tx) {
-    plan_edits_cancel =
-      after.plans.all_changes(before.plans, (name, _, _) => not after.proposals.has(name))
+    plan_edits_cancel = after.plans.all_changes(before.plans, (name, earlier, later) => {
+      proposal = after.proposals.get(name) else return true
+
+      // Assigning isn't an edit, so long as the proposal goes with its plan.
+      earlier is some(plan) and later == some(Plan { ..plan, planner: proposal.planner })
+    })
+
     kept_plan_edits_cancel =
       tx.keeps_rule("an edit to a plan cancels its proposal", plan_edits_cancel)
     proved require kept_plan_edits_cancel

@@ -34,7 +34,7 @@ pub fn handle_connection(edit connection: listener.Connection, staff: Staff) {
     if protocol.is_quit(line) { return connection.send("OK\n") }
 
     document = if protocol.has_document(line) { read_document(edit connection) } else { "" }
-    reply = respond(user, line, document) catch e {
+    reply = respond(staff, user, line, document) catch e {
       match e {
         Refusal(refusal) => "ERR {refusal.code.name} {refusal.message}"
         error.Error(failure) => report_unsaved(failure)
@@ -66,7 +66,7 @@ fn read_document(edit connection: listener.Connection) -> Text {
   fail listener.EndReason.too_long
 }
 
-fn respond(user: User, line: Str, document: Str) -> Text {
+fn respond(staff: Staff, user: User, line: Str, document: Str) -> Text {
   match protocol.parse(line, document) {
     :query(query) => {
       state = database.state()
@@ -75,7 +75,7 @@ fn respond(user: User, line: Str, document: Str) -> Text {
       // A long survey mustn't hold up the other connections.
       cores.compute(() => queries.run(state, query, now)) else "ERR busy try again later"
     }
-    :change(change) => changes.save(user, change)
+    :change(change) => changes.save(staff.people(), user, change)
   }
 }
 
