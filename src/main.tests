@@ -1366,6 +1366,98 @@ test "an assigned plan counts toward its new planner's twenty, and not the old o
   })
 }
 
+test "a plan can't go to someone who has signed its proposal, until that's canceled" {
+  with_review(() => {
+    expect send("abe", "APPROVE 1") == "OK"
+    signer = each("rita", "abe")
+    expect send(each("pat", "rita"), "ASSIGN storm {signer}")
+      == "ERR denied {signer} has signed proposal 1, so can't be its planner"
+    expect send("pat", "SHOW 1") == "proposal 1 approved\n{report}\n{signatures}\nOK"
+    expect send(signer, "CANCEL 1") == "canceled 1\nOK"
+    expect send("pat", "ASSIGN storm {signer}") == "OK"
+  })
+}
+
+test "a held list is refused before a full quota, and that before a signer" {
+  with_approval(() => {
+    submit_plans("rita", "a", 20)
+    expect send("pat", "ASSIGN storm rita") == "ERR quota rita has 20 plans already"
+    expect send("pat", "EXPORT 1").ends_with("OK")
+    expect send("pat", "ASSIGN storm rita") == held_refusal
+  })
+}
+
+test "an operator can't sign their own proposal by handing its plan over" {
+  with_storm_plan(() => {
+    expect send("olga", "ASSIGN storm olga") == "OK"
+    expect send("olga", propose) == "proposal 1\nOK"
+    expect send("olga", "ASSIGN storm pia") == "OK"
+    restart_after_power_loss()
+    steps = [("rita", "WAIVE 1 calibration why not"), ("rita", "REVIEW 1"), ("abe", "APPROVE 1")]
+    for (signer, request) in steps {
+      expect send("olga", request) == "ERR denied you can't sign for your own proposal"
+      expect send(signer, request) == "OK"
+    }
+
+    expect send("pia", propose) == "canceled 1\nproposal 2\nOK"
+    expect send("olga", "WAIVE 2 calibration it's pia's proposal") == "OK"
+  })
+}
+
+test "of an approval and an ASSIGN to the approver that are sent at once, just one takes effect" {
+  with_review(() => {
+    replies = simulate(
+      only: [],
+      () => tasks.all(() => send("abe", "APPROVE 1"), () => send("pat", "ASSIGN storm abe")),
+    )
+    if replies.0 == "OK" {
+      expect replies.1 == "ERR denied abe has signed proposal 1, so can't be its planner"
+      expect_status("plan storm pat proposal 1 approved")
+    } else {
+      expect replies == ("ERR denied you can't sign for your own plan", "OK")
+      expect_status("plan storm abe proposal 1 reviewed")
+    }
+  })
+}
+
+test "of two ASSIGNs and a SUBMIT that race for someone's last place, just one gets it" {
+  with_storm_plan(() => {
+    submit_plans("pia", "a", 19)
+    submit_plans("quinn", "b", 1)
+    requests: List<(Text, Text)> = [
+      ("pat", "ASSIGN storm pia"),
+      ("quinn", "ASSIGN b1 pia"),
+      ("pia", storm_named("a20")),
+    ]
+    replies = simulate(only: [], () => tasks.map(requests, ((who, request)) => send(who, request)))
+    expect replies.count(reply => reply == "OK") == 1
+    expect replies.count(reply => reply.starts_with("ERR quota")) == 2
+    expect send("pat", "STATUS").count(" pia\n") == 20
+  })
+}
+
+test "a full disk refuses ASSIGN, unless there's nothing to change" {
+  with_review(() => {
+    set_disk_fault(:full)
+    expect send("pat", "ASSIGN storm pat") == "OK"
+    expect send("pat", "ASSIGN storm pia") == "ERR unsaved nothing was changed"
+    expect_status("plan storm pat proposal 1 reviewed")
+  })
+}
+
+test "whatever fails, a plan and its proposal change hands together" {
+  set_time_limit(120s)
+  with_approval(() => {
+    reply = simulate(() => send("pat", "ASSIGN storm pia"))
+    wait_for_unanswered_change()
+    planner = if send_after_faults("STATUS").contains("plan storm pia") { "pia" } else { "pat" }
+    expect send_after_faults("SHOW 1")
+      .ends_with("proposal 1 approved\n{report.replace("pat", planner)}\n{signatures}\nOK")
+    expect planner == "pia" or reply != "OK"
+    expect not (planner == "pia" and reply.starts_with("ERR unsaved"))
+  })
+}
+
 // ## A long history
 
 // These names are as long as they can be, so that fewer commands fill the same space.
@@ -1442,6 +1534,7 @@ test "the longest list that's accepted can be signed, and recorded as uploaded" 
     expect send("pat", "PROPOSE storm 2027-03-01T14:46:39Z") == "proposal 1\nOK"
     expect send("rita", "REVIEW 1") == "OK"
     expect send("abe", "APPROVE 1") == "OK"
+    expect send("pat", "ASSIGN storm quinn") == "OK"
     move_clock(65m)
     expect send("olga", "UPLOADED 1") == "OK"
 

@@ -29,14 +29,15 @@ def check_proposals():
     assert send("rita", "REVIEW 4") == ["ERR protected the loss of calibration needs a waiver"]
 
     assert send("rita", "REVIEW 3") == ["OK"]
+    assert send("pat", "ASSIGN whole pia") == ["OK"]
     assert send("abe", "APPROVE 3") == ["OK"]
     assert send("pat", "EXPORT 3")[-2:] == ["approver abe", "OK"]
-    assert send("pat", "SHOW 3")[0] == "proposal 3 exported"
+    assert send("pat", "SHOW 3")[:2] == ["proposal 3 exported", "plan whole pia"]
 
 
 def main():
     shutil.copytree(Path(__file__).with_name("earlier_data"), "data")
-    tokens = ",".join(f"{name}:the-secret-token-of-{name}" for name in ["pat", "rita", "abe"])
+    tokens = ",".join(f"{name}:the-secret-token-of-{name}" for name in ["pat", "pia", "rita", "abe"])
     server = subprocess.Popen(
         [os.environ["PROGRAM"], f"--listen=127.0.0.1:{PORT}", "--operator=rita", "--operator=abe"],
         env={**os.environ, "TOKENS": tokens},

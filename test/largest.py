@@ -7,7 +7,7 @@ import time
 from concurrent.futures import ThreadPoolExecutor
 
 PORT = int(os.environ["PORT"])
-PEOPLE = ["pat", "rita", "abe"]
+PEOPLE = ["pat", "pia", "rita", "abe"]
 MAX_LINES = 10_000
 
 
@@ -172,6 +172,7 @@ def main():
         send("rita", f"WAIVE 1 {long('r9000')} the storm comes first")
         send("rita", "REVIEW 1")
         send("abe", "APPROVE 1")
+        send("pat", "ASSIGN storm pia")
 
         server.kill()
         server.wait()
@@ -182,7 +183,7 @@ def main():
 
         time.sleep(max(upload + 1 - time.time(), 0))
         send("abe", "UPLOADED 1")
-        assert send("pat", "SHOW 1")[0] == "proposal 1 uploaded"
+        assert send("pat", "SHOW 1")[:2] == ["proposal 1 uploaded", "plan storm pia"]
         assert send("pat", "RUNNING") == scans(first + 10, MAX_LINES, "s")
 
         strand_and_unprotect()
