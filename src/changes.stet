@@ -80,13 +80,14 @@ fn run(edit state: State, people: [Text], user: User, change: Change, now: Time)
 
   // **Operators.** Anyone else can only work on plans, and export.
   claim if succeeds {
-    user.is_operator or change is :submit(_, _) | :discard(_) | :propose(_, _, _) | :export(_)
+    user.is_operator
+      or change is :submit(_, _) | :discard(_) | :assign(_, _) | :propose(_, _, _) | :export(_)
   }
 
-  // **Planners.** A plan is written only by its planner, so nobody who signs for it had a hand in
-  // it.
+  // **Planners.** Apart from ASSIGN, a plan is written only by its planner, who stays the same.
   claim every name: Text {
     if succeeds
+        and change is not :assign(_, _)
         and state.plans.row(name) is some(plan)
         and (old state).plans.row(name) != some(plan) {
       plan.planner == user.name
@@ -94,13 +95,25 @@ fn run(edit state: State, people: [Text], user: User, change: Change, now: Time)
     }
   }
 
+  // **ASSIGN** comes from the plan's planner or an operator, and names someone who can sign in. It
+  // changes the planner of that plan and its proposal, and no other plan or proposal.
+  claim if succeeds and change is :assign(name, person) {
+    people.has(person)
+      and (user.is_operator or (old state).plans.row(name)?.planner == user.name)
+      and state.has_assigned(old state, name, person)
+  }
+
+  // **The quota.** Nobody has more than 20 plans.
+  claim if succeeds { state.keeps_quota(old state) }
+
   // **Signatures.** PROPOSE makes a proposal with a new number and no signatures, even for the same
   // list. After that it only gains the signatures that are asked for, each in its sender's name,
-  // and the mark of its own EXPORT.
+  // the mark of its own EXPORT, and the planner that its plan is assigned to.
   claim every plan: Text {
     if succeeds and state.proposals.row(plan) is some(later) {
       if change is :propose(name, at, back) and name == plan {
         later.planner == user.name
+          and later.proposer() == user.name
           and later.splice.at == at
           and later.splice.back == back
           and (old state).is_fresh(later)
@@ -108,7 +121,10 @@ fn run(edit state: State, people: [Text], user: User, change: Change, now: Time)
         (old state).proposals.row(plan) is some(earlier)
           and (identical(later, earlier)
             or is_signed(earlier, later, user, change)
-            or is_exported(earlier, later, change))
+            or is_exported(earlier, later, change)
+            or (change is :assign(name, person)
+              and name == plan
+              and later.is_assigned(earlier, person)))
       }
     }
   }

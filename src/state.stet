@@ -24,6 +24,12 @@ const max_plans_each = 20
 // A replacement is kept as text, so that it can be read again after a new model is loaded.
 pub data Plan { planner: Text, text: Text }
 
+pub data PlanIndexes { planner: store.Index<Text> }
+
+pub PlanIndexes is store.Indexes<Text, Plan> {
+  fn add_keys(edit self, _name: Text, plan: Plan) { @planner.add(plan.planner) }
+}
+
 // The last report on a proposal that went on board, kept as a record of what was lost and why.
 pub data Upload { report: List<Text> }
 
@@ -42,8 +48,10 @@ pub ProposalIndexes is store.Indexes<Text, Proposal> {
 
 pub type State {
   missions: store.Table<Int, Mission> = store.Table(),
-  contacts: store.Table<Int, Contact> = store.Table(),          // by start
-  pub readonly plans: store.Table<Text, Plan> = store.Table(),  // by name
+  contacts: store.Table<Int, Contact> = store.Table(),  // by start
+
+  // By name.
+  pub readonly plans: store.Table<Text, Plan, store.InMemory, PlanIndexes> = store.Table(),
 
   // By the name of their plan. A proposal is canceled by removing it.
   pub readonly proposals: store.Table<Text, Proposal, store.InMemory, ProposalIndexes> =
@@ -124,13 +132,14 @@ fn Plan.check_planner(self, user: User) {
 }
 
 fn State.has_room_for_plan(self, person: Text) -> Bool {
-  @plans.all().filter(row => row.value().planner == person).size < max_plans_each
+  @plans.count_by(it => it.planner, person) < max_plans_each
 }
 
 // Adds a plan, or replaces it.
 pub fn State.submit(edit self, user: User, name: Str, document: Str, now: Time) {
   claim if succeeds { @keeps_held_list(old self, now) }
   claim if succeeds and old @has_current_proposals() { @has_current_proposals() }
+  claim if succeeds { @keeps_quota(old self) }
 
   claim if succeeds {
     @plans.differs_only_at(old @plans, name)
@@ -169,6 +178,12 @@ pub fn State.discard(edit self, user: User, name: Str, now: Time) {
 
 // Hands a plan, with its proposal, to one of the people who can sign in.
 pub fn State.assign(edit self, user: User, name: Str, person: Str, people: [Text], now: Time) {
+  claim if succeeds { @keeps_held_list(old self, now) }
+  claim if succeeds and old @has_current_proposals() { @has_current_proposals() }
+  claim if succeeds { @has_assigned(old self, name, person) }
+  claim if succeeds { @keeps_quota(old self) }
+  claim if succeeds and old @has_one_approval_at_most() { @has_one_approval_at_most() }
+
   plan = @plan(name)
   if not user.is_operator { plan.check_planner(user) }
 
@@ -226,6 +241,7 @@ pub fn State.propose(edit self, user: User, name: Str, at: Time, back: Time?, no
     @proposals.row(name) is some(proposal)
       and proposal.number == result
       and proposal.planner == user.name
+      and proposal.proposer() == user.name
       and proposal.splice.at == at
       and proposal.splice.back == back
       and (old self).is_fresh(proposal)

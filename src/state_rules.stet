@@ -124,6 +124,37 @@ pub spec fn State.is_fresh(self, proposal: Proposal) -> Bool {
     and proposal.approver is none
 }
 
+// ## Planners
+
+spec fn State.plan_count(self, person: Text) -> Int {
+  @plans.rows_with(it => it.planner, person).size()
+}
+
+pub proof fn new_state_has_no_plans(person: Text) { claim State {}.plan_count(person) == 0 }
+
+pub spec fn State.keeps_quota(self, before: State) -> Bool {
+  every person: Text {
+    if before.plan_count(person) <= 20 { @plan_count(person) <= 20 }
+  }
+}
+
+// The plan has that planner and the same text, and so has any proposal, with the same list and
+// signatures. Every other plan and proposal is as it was.
+pub spec fn State.has_assigned(self, before: State, name: Text, person: Text) -> Bool {
+  before.plans.row(name) is some(plan)
+    and @plans.row(name) == some(Plan { planner: person, text: plan.text })
+    and (if before.proposals.row(name) is some(earlier) and person != plan.planner {
+      @proposals.row(name) is some(later) and later.is_assigned(earlier, person)
+    } else {
+      identical(@proposals.row(name), before.proposals.row(name))
+    })
+    and every other: Text {
+      other == name
+        or (@plans.row(other) == before.plans.row(other)
+          and identical(@proposals.row(other), before.proposals.row(other)))
+    }
+}
+
 // ## Protections that were taken away
 
 spec fn State.protects_line(self, line: Text) -> Bool {

@@ -35,6 +35,12 @@ def check_proposals():
     assert send("pat", "SHOW 3")[:2] == ["proposal 3 exported", "plan whole pia"]
 
 
+def check_quota():
+    """The two old plans that pat still has count toward the twenty."""
+    submits = [f"SUBMIT p{i}\n2099-03-01T13:00:00Z radio playback\nEND" for i in range(19)]
+    assert send("pat", "\n".join(submits)) == ["OK"] * 18 + ["ERR quota you have 20 plans already"]
+
+
 def main():
     shutil.copytree(Path(__file__).with_name("earlier_data"), "data")
     tokens = ",".join(f"{name}:the-secret-token-of-{name}" for name in ["pat", "pia", "rita", "abe"])
@@ -46,6 +52,7 @@ def main():
     try:
         assert server.stdout.readline().startswith(b"listening")
         check_proposals()
+        check_quota()
     finally:
         server.kill()
 
