@@ -86,6 +86,7 @@ A connection begins with `LOGIN token`. A request is one line, and those marked 
 | Operator | `UPLOADED n` | Records that it's on board, and makes it the running timetable |
 | Operator | `CANCEL n` | Drops a proposal, or records that it never went up |
 | Its planner or an operator | `DISCARD plan` | Removes a plan |
+| Its planner or an operator | `ASSIGN plan person` | Makes that person the plan's planner |
 | Anyone | `STATUS`, `RUNNING`, `PLAN plan`, `HELP`, `QUIT` | |
 
 A switch at a time keeps the running commands before it, and takes the replacement's from then on. An observation is `dropped` if it's the running timetable's and won't be made, and `missed` if it's the replacement's.
@@ -97,6 +98,23 @@ The third kind of loss is an observation that's made but never comes down. The r
 That covers only observations still to come. Nobody is told if a `LOAD` unprotects one that's already waiting on the recorder, so a list can then strand it with no waiver. Nor is anyone told if a `LOAD` removes a protected observation's playback, and a list that doesn't play it back either then shows no loss.
 
 An edit to a plan or to either of its times cancels its proposal, and `LOAD` or `CONTACTS` cancels them all. But an approved list is held from its first `EXPORT`, or from the start of its contact if that's sooner. An edit that would cancel it then gets `ERR uplinking`, until an operator sends `UPLOADED` or `CANCEL`. An exported list's stage is `exported` until its contact begins, and `uplinking` from then on. `UPLOADED` has to wait for the contact.
+
+### Handing a plan over
+After `ASSIGN storm pia`, the plan is pia's to SUBMIT, PROPOSE, DISCARD or ASSIGN, and counts toward her 20. The person is any name in `TOKENS`, written exactly, and needn't be connected. Assigning isn't an edit, so the plan's proposal keeps its number, list, waivers, signatures and stage. STATUS, SHOW and the report of a later upload name the new planner.
+
+A refusal changes nothing. They're tried in this order, and assigning a plan to its present planner skips the last three:
+
+| Refusal | When |
+|-|-|
+| `ERR usage` | There are too few or too many words, or the plan's name is bad |
+| `ERR missing` | There's no such plan |
+| `ERR denied` | The sender is neither its planner nor an operator |
+| `ERR missing` | There's no such person |
+| `ERR uplinking` | The plan's list is held |
+| `ERR quota` | The person has 20 plans already |
+| `ERR denied` | The person has waived a loss in its proposal, or reviewed or approved it |
+
+A release still takes three people. So a signer can take the plan only once that proposal is canceled, and an operator who hands a plan over still can't sign a proposal that they made.
 
 ### Detours
 A detour's span runs from TIME up to, but not including, BACK. It borrows each instrument for which the plan has a command in the span. Its list has the plan's commands in the span, and every running command except those in the span for a borrowed instrument. Within one second, running commands come first, then bridges, and then the plan's.
@@ -143,15 +161,17 @@ Each upload adds its commands to the running timetable, which holds 56 MiB. That
 **Proved** of timetables and proposals:
 - A timetable passes the safety check exactly when it's in order, and each command has its state, its waits and its recorder space.
 - A timetable protects just the names in its `protect` lines, and a saved plan has a line for each command and each protection. Splitting a document into words, and that a saved plan reads back the same, are only tested.
-- A proposal can't be reviewed until someone other than its planner has waived each protected loss.
-- It's released only with an approval, which follows a review, by two different people who aren't its planner.
+- A proposal can't be reviewed until someone other than its planner or its proposer has waived each protected loss.
+- It's released only with an approval, which follows a review, by two different people. Neither is its planner or the one who proposed it, however often it has been assigned.
 
 **Proved** of every request that writes:
 - A saved proposal has the list that's built from the saved plan, model and running timetable, and its planner is the plan's. It was made for the contact that was next, by the server's clock.
-- No request can change a plan, the model, the running timetable or the contacts, and keep a proposal that was made from them.
+- No request can change a plan's text, the model, the running timetable or the contacts, and keep a proposal that was made from them.
 - A new list, with its `unprotected` lines, is within the 56 MiB that the running timetable can hold. How its size is measured, and that the store then saves it, are only tested.
 - Each PROPOSE starts with no signatures, even for the same list, and its number is higher than any that was given before, even to a canceled one.
-- Only a plan's planner can write it or propose it. Only an operator can load, set contacts, sign, cancel a proposal by CANCEL or record an upload. A signature is its sender's, and stays as long as its proposal does.
+- A plan has one planner, and only they can write its text or propose it. Only an operator can load, set contacts, sign, cancel a proposal by CANCEL or record an upload. A signature is its sender's, and stays as long as its proposal does.
+- Only ASSIGN changes a plan's planner. It comes from that planner or an operator, and names someone on the list of people that it's given. It changes nothing else in the plan, keeps its proposal's number, list and signatures, and touches no other plan or proposal.
+- Nobody has more than 20 plans.
 - One proposal at most is approved. Once it's exported, it stays as it is until UPLOADED or CANCEL names it, whatever the clock says. One that isn't exported is held too once its contact has begun, unless the server's clock is set back to before the contact.
 - Each protection that LOAD takes is remembered with its sender, until the running timetable protects that observation again. A new proposal has each of those that hasn't ended.
 - UPLOADED makes exactly that approved list the running timetable, and keeps its losses and `unprotected` lines for good. Apart from LOAD, nothing else changes the running timetable or the model.
@@ -172,7 +192,8 @@ The proofs start from a request that has been read, and from who sent it, and st
 - That valid requests are accepted and take effect, and that sending the same plan, model or contacts again cancels a proposal.
 - Reading requests and documents, including one that's cut off, and that the plan and the contacts that are saved are those that were sent.
 - How times and commands are written, the rest of each reply, and sending it.
-- Signing in, who counts as an operator, who may discard a plan, and that no token is sent back or logged.
+- The order of ASSIGN's refusals, and that the reports name the new planner.
+- Signing in, who counts as an operator, that the people whom ASSIGN can name are those in `TOKENS`, who may discard a plan, and that no token is sent back or logged.
 - That data from before stranded observations were listed still opens, and that a proposal in it can't be signed if it strands any. The proofs about losses don't cover such a proposal.
 - Races, crashes and full disks, in simulation, and the largest documents, on the built server.
 
