@@ -153,16 +153,18 @@ Each upload adds its commands to the running timetable, which holds 56 MiB. That
 ## What's proved, and what isn't
 **Proved,** of the two timetables, the model and the contact that a combined list is built from:
 - Until the contact has ended, the combined list is exactly the running one.
-- For a switch, it has the running commands before it, the replacement's from then on, and nothing else but commands that the model marks as bridges.
-- For a detour, it has the replacement's commands in the span, and every running command except those in the span for a borrowed instrument. So it keeps every one from BACK on. It has nothing else but the search's bridges, which are checked as below, so an instrument that isn't borrowed has exactly its running commands.
-- Every observation in either timetable is in it, or is reported as dropped or missed. Every one that it strands, by the rule above, is reported too, and nothing else is.
+- For a switch, the list has the running commands before the switch, the replacement's from then on, and nothing else but bridges.
+- For a detour, the list has the replacement's commands in the span, and every running command except those in the span for a borrowed instrument. It has nothing else but bridges. So every running command from BACK on is kept, and an instrument that isn't borrowed has exactly its running commands.
+- Every observation in either timetable is in the list, or is reported as dropped or missed. Every stranded one is reported too, and nothing else is. One that neither timetable plays back by itself doesn't count as stranded, even if it's protected.
 - An observation that either timetable protects stays protected if it's made, and its loss is marked as protected.
 
+The first three rely on the bridges being allowed ones, at allowed times. That's checked on every call, as described below.
+
 **Proved** of timetables and proposals:
-- A timetable passes the safety check exactly when it's in order, and each command has its state, its waits and its recorder space.
+- A timetable passes the safety check exactly when it's in order, and each command has its state, its waits and its recorder space. An instrument counts as free and warmed up in its first state, so the check knows nothing of a past command that a LOAD left out.
 - A timetable protects just the names in its `protect` lines, and a saved plan has a line for each command and each protection. Splitting a document into words, and that a saved plan reads back the same, are only tested.
-- A proposal can't be reviewed until someone other than its planner or its proposer has waived each protected loss.
-- It's released only with an approval, which follows a review, by two different people. Neither is its planner or the one who proposed it, however often it has been assigned.
+- A proposal can't be reviewed until each protected loss has been waived. It's released only after one person has reviewed it and another has approved it.
+- Nobody who waives, reviews or approves a proposal is its planner or the one who proposed it, however often the plan is assigned. But an operator who wrote the plan's commands can sign, if they handed the plan over and someone else proposed it.
 
 **Proved** of every request that writes:
 - A saved proposal has the list that's built from the saved plan, model and running timetable, and its planner is the plan's. It was made for the contact that was next, by the server's clock.
@@ -170,20 +172,20 @@ Each upload adds its commands to the running timetable, which holds 56 MiB. That
 - A new list, with its `unprotected` lines, is within the 56 MiB that the running timetable can hold. How its size is measured, and that the store then saves it, are only tested.
 - Each PROPOSE starts with no signatures, even for the same list, and its number is higher than any that was given before, even to a canceled one.
 - A plan has one planner, and only they can write its text or propose it. Only an operator can load, set contacts, sign, cancel a proposal by CANCEL or record an upload. A signature is its sender's, and stays as long as its proposal does.
-- Only ASSIGN changes a plan's planner. It comes from that planner or an operator, and names someone on the list of people that it's given. It changes nothing else in the plan, keeps its proposal's number, list and signatures, and touches no other plan or proposal.
-- Nobody has more than 20 plans.
-- One proposal at most is approved. Once it's exported, it stays as it is until UPLOADED or CANCEL names it, whatever the clock says. One that isn't exported is held too once its contact has begun, unless the server's clock is set back to before the contact.
-- Each protection that LOAD takes is remembered with its sender, until the running timetable protects that observation again. A new proposal has each of those that hasn't ended.
+- Only ASSIGN changes a plan's planner. It comes from that planner or an operator, and names a person whom the server knows. It changes nothing else in the plan, keeps its proposal's number, list and signatures, and touches no other plan or proposal.
+- Nobody has more than 20 plans. Counting a person's plans is only tested.
+- One proposal at most is approved. Once it's exported, it stays as it is until UPLOADED or CANCEL names it, whatever the clock says. Even without an EXPORT, it's held in the same way once its contact has begun, unless the server's clock is set back to before the contact.
+- If LOAD takes the protection from an observation still to come, the server remembers that and who sent it, until the running timetable protects the observation again. A new proposal lists each such observation that hasn't ended.
 - UPLOADED makes exactly that approved list the running timetable, and keeps its losses and `unprotected` lines for good. Apart from LOAD, nothing else changes the running timetable or the model.
 
 **Proved** of replies:
 - SHOW and EXPORT name every dropped, missed and stranded observation, and mark the protected ones. They have each of the proposal's `unprotected` lines.
-- EXPORT answers only for an approved list, and has each of its commands from the start of the contact. The lines that its reply is joined from have them in order, and no other command.
+- EXPORT answers only for an approved list, and gives each of its commands from the start of the contact. It puts them in order and adds no others. That this still holds once its lines are joined into one reply is only tested.
 - LOAD names each protected observation still to come that it leaves out or no longer protects.
 
-The proofs start from a request that has been read, and from who sent it, and stop at the text of the reply. They assume that the store library works, and that the data was written by this program from an empty folder. They take a command's line to be whatever `Step.text` writes. Apart from the safety check and a proposal's own rules for signing and release, they say what can't happen, and not that a valid request is accepted.
+The proofs start from a request that has been read, and from who sent it, and stop at the text of the reply. They assume that the store library works, and that the data was written by this program from an empty folder. Most of them say what can't happen, and not that a valid request is accepted.
 
-**Checked on every call,** because the search isn't proved: each combined list passes that safety check, leaves each instrument in the state that the replacement would (or after a detour, the running timetable), and fits the slots. A detour's bridges are marked as bridges in the model, come no earlier than TIME, and are for borrowed instruments. If one didn't, the request would fail and save nothing.
+**Checked on every call,** because the search isn't proved: each combined list passes that safety check, leaves each instrument in the state that the replacement would (or after a detour, the running timetable), and fits the slots. Each bridge is a command that the model marks as one, and comes no earlier than the switch or the detour's start. In a detour, it's for a borrowed instrument. If a check failed, so would the request, and nothing would be saved.
 
 **Only tested:**
 - That the search misses no moment, uses the fewest bridging commands and gives the right counts in MOMENTS, and that each stranded observation is listed once, in order. These are compared with a brute-force search on random small satellites.
@@ -191,9 +193,9 @@ The proofs start from a request that has been read, and from who sent it, and st
 - That `unprotected` lines are in order, and that there are no others. They're compared with a plain record of random loads and uploads.
 - That valid requests are accepted and take effect, and that sending the same plan, model or contacts again cancels a proposal.
 - Reading requests and documents, including one that's cut off, and that the plan and the contacts that are saved are those that were sent.
-- How times and commands are written, the rest of each reply, and sending it.
+- How times and commands are written, the rest of each reply (including SHOW's list of commands), and sending it.
 - The order of ASSIGN's refusals, and that the reports name the new planner.
-- Signing in, who counts as an operator, that the people whom ASSIGN can name are those in `TOKENS`, who may discard a plan, and that no token is sent back or logged.
+- Signing in, who counts as an operator, that the people whom the server knows are those in `TOKENS`, who may discard a plan, and that no token is sent back or logged.
 - That data from before stranded observations were listed still opens, and that a proposal in it can't be signed if it strands any. The proofs about losses don't cover such a proposal.
 - Races, crashes and full disks, in simulation, and the largest documents, on the built server.
 
