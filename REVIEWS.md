@@ -22,3 +22,24 @@ README.md or NOTES.md names each of these, or the rule behind it. Times are on 2
 The two gaps in LOAD that the owner has settled behave as NOTES.md says, and so does the limit on a detour's way out.
 
 Also noticed: each WAIVE saves its whole proposal again. On the largest documents, 400 scripted waivers grew the data folder from 13 MB to 2.5 GB, and 4,000 grew it to 22 GB. In the smaller run, it was back to 8 MB within a minute of the last one.
+
+## 2027-01-09, at 40e3e0a
+**No bug found.** This looks where the review above didn't, and its gaps are still open.
+
+### What I tried, on the built server
+- 48 random working sessions on the real clock, with five people and a contact every 3 s. They had 16,000 proposals, 563 uploads that built on each other, 280 LOADs and 406 restarts. The refusals, stages, lists, losses and `unprotected` lines all agreed with a separate model of the console.
+- Data written by four earlier builds (da80b18, 218c351, dd2d43a and 411bf1a), after a kill and after a clean stop. It read back the same, and its plans counted toward the quota. Each earlier build then refused to start on the newer data.
+- A model made to slow the search for bridges, whose listing took 11 s. A LOAD and a DISCARD during such a listing didn't change its answer. With 40 of them running, STATUS took 3 s.
+- Writes that really fail, under a limit on file size. EXPORT held nothing, and worked once the limit was lifted. A stop during 2,500 pipelined PROPOSEs lost no reply.
+- The timeouts in real time, half-closed connections, 2,000 strangers holding connections, a byte order mark, and plans named `END`, `OK` or `UNTIL`.
+
+I didn't try setting the real clock back.
+
+### Gaps that could hurt a user, worst first
+Each follows from a rule in README.md or NOTES.md. Times are on 2099-03-01, and the example's files are loaded. "The late playback" is `16:05:00 radio playback`, added to the running timetable.
+
+1. **A LOAD can undo a recorded upload, with no warning.** With a first contact that's seconds away, approve and export the switch at 11:30:01. Once the contact has begun, rita sends the example's LOAD with `slots 14`, and is told to `send UPLOADED or CANCEL first`. She sends `UPLOADED 1` and the same LOAD again, which answers just `OK`. RUNNING has now lost the uploaded commands, including `11:35:00 sounder power_off`. A plan with `08:00:00 sounder power_on` and `17:00:00 sounder calibrate c2`, switched at 16:10:01, is then exported with no bridge for the sounder, which is really off. LOAD states what's on board, so the mistake is rita's, but the refusal leads her to it. Should LOAD say when it drops uploaded commands?
+2. **A playback counts for an observation that's still being made.** With the late playback, submit a plan of just `11:30:01 radio playback`, and switch at 11:30:01. The protected calibration runs from 11:30:00 to 11:35:00, and the list has no playback after its first second. SHOW doesn't list it as stranded, and REVIEW and APPROVE need no waiver, since space is taken as a command is issued. Should a playback count only for observations that have ended?
+3. **A list that was approved before stranded observations were listed can still be exported.** On the build at 218c351, with the late playback, review and approve the switch at 11:30:01. Open that data with today's build. `EXPORT` gives the list, which strands the protected calibration, with no `stranded` line and no waiver. Only REVIEW and APPROVE look for that. It matters only if such a list is waiting at an upgrade. Should EXPORT refuse it too?
+4. **A Unicode line separator after a comment hides a protection.** End the plan with `# keep this one`, U+2028 and `protect storm-1`, which some editors show as two lines. SUBMIT answers `OK`, and the switch at 11:30:01 misses storm-1 with no waiver. U+2029, U+0085, a vertical tab and a form feed hide the line too. Should they be refused, as a lone CR is?
+5. **Upload reports stay in memory for good.** Each upload of 10,000 commands with the longest names, dropping as many, added about 3.6 MB. After 60, the server took about 250 MB, even after a restart and a LOAD of the small example. No request removes a report, and README.md gives no figure. Should it, or should old reports stay on disk?
