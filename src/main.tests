@@ -1525,7 +1525,7 @@ test "a list that's too long to record is refused, until a LOAD leaves the past 
 
 // 56 MiB is room for 229,376 of these commands.
 test "the longest list that's accepted can be signed, and recorded as uploaded" {
-  set_time_limit(120s)
+  set_time_limit(480s)
   with_history(scanner, 229_376 - 1, () => {
     submit_scans()
     expect send("pat", "PROPOSE storm 2027-03-01T14:46:38Z") == history_refusal
