@@ -1458,6 +1458,62 @@ test "whatever fails, a plan and its proposal change hands together" {
   })
 }
 
+// ## A LOAD after an upload
+
+const stale_load = routine.replace("slots 12", "slots 14")
+
+const stale_refusal = dated(
+  "ERR conflict this leaves out 11:30:01 imager zoom_in, which is on board, so keep it or send LOAD ANYWAY"
+)
+
+fn anyway(load: Str) -> Text { load.replace("LOAD\n", "LOAD ANYWAY\n") }
+
+// The switch at 11:30:01 is exported, in a contact from 09:01:00 that has now begun.
+fn with_uplink(running: Str, scenario: fn()) {
+  with_server(() => {
+    expect send("rita", dated("CONTACTS\n09:01:00 09:02:00\n16:00:00 16:10:00\nEND")) == "OK"
+    expect send("rita", running) == "OK"
+    expect send("pat", storm) == "OK"
+    expect send("pat", late_switch) == "proposal 1\nOK"
+    expect send("rita", "REVIEW 1") == "OK"
+    expect send("abe", "APPROVE 1") == "OK"
+    expect send("abe", "EXPORT 1").ends_with("OK")
+    move_clock(1m)
+    scenario()
+  })
+}
+
+// A LOAD of the same model, with the timetable that's running now.
+fn load_of_running() -> Text {
+  running = send("rita", "RUNNING").trim_suffix("\nOK")
+  "{routine.lines()[..16].join("\n")}\n{running}\nEND"
+}
+
+test "a LOAD that was written before an upload doesn't erase it, unless it says ANYWAY" {
+  with_uplink(routine, () => {
+    expect send("rita", stale_load) == held_refusal
+    expect send("rita", "UPLOADED 1") == "OK"
+    expect send("rita", stale_load) == stale_refusal
+    restart_after_power_loss()
+    expect send("rita", stale_load) == stale_refusal
+    expect send("rita", "RUNNING").contains(dated("11:35:00 sounder power_off"))
+
+    expect send("pat", anyway(stale_load)) == "ERR denied only an operator may do that"
+    expect send("rita", anyway(stale_load)) == "OK"
+    expect send("rita", "RUNNING").lines() == routine.lines()[16..24] + ["OK"]
+  })
+}
+
+test "the LOAD after an upload may trim the past and add commands, and the next may do anything" {
+  past = "2020-01-01T00:00:00Z radio playback\n"
+  with_uplink(routine.replace("frees 100\n", "frees 100\n{past}"), () => {
+    expect send("rita", "UPLOADED 1") == "OK"
+    trimmed = load_of_running().replace(past, "")
+    expect send("rita", with_line(trimmed, "16:05:00 radio playback", "protect")) == "OK"
+    expect send("rita", stale_load) == "OK"
+  })
+}
+
 // ## A long history
 
 // These names are as long as they can be, so that fewer commands fill the same space.
