@@ -49,6 +49,20 @@ fn run(edit state: State, people: [Text], user: User, change: Change, now: Time)
     }
   }
 
+  // **Uploaded commands.** From UPLOADED until a LOAD is accepted, only another upload can remove
+  // a command that's still to come.
+  claim if succeeds {
+    match change {
+      :uploaded(_) => state.is_as_uploaded
+      :load(_) => not state.is_as_uploaded
+      else => state.is_as_uploaded == (old state).is_as_uploaded
+    }
+  }
+
+  claim if succeeds and (old state).is_as_uploaded and change is not :uploaded(_) {
+    state.keeps_commands_to_come(old state, now)
+  }
+
   // **LOAD** names each protected observation still to come that it drops or no longer protects.
   claim if succeeds and change is :load(loaded) and (old state).saved_mission() is some(earlier) {
     every step in earlier.running.steps {

@@ -65,3 +65,13 @@ pub fn Mission.protected_lines(self) -> Set<Text> {
 fn Mission.protected_steps(self) -> List<Step> {
   @running.steps.filter(step => @running.protects(step))
 }
+
+// Its timetable has the same time, instrument, command and name, whatever its model says of them.
+pub spec fn Mission.has_command(self, step: Step) -> Bool {
+  any own in @running.steps {
+    own.at == step.at
+      and own.command.instrument == step.command.instrument
+      and own.command.name == step.command.name
+      and own.observation == step.observation
+  }
+}

@@ -59,6 +59,7 @@ pub type State {
   last_number: Int = 0,
   pub readonly uploads: store.Table<Int, Upload> = store.Table(),  // by proposal number
   pub readonly unprotected: unprotected.Table = store.Table(),
+  pub readonly is_as_uploaded: Bool = false,  // from UPLOADED until a LOAD is accepted
 }
 
 pub State is store.Tables
@@ -112,6 +113,7 @@ pub fn State.load(edit self, by: Operator, mission: Mission, now: Time) -> List<
   @cancel_every_proposal(now)
   dropped = @missions.get(mission_key)?.protections_dropped_by(mission, now) else []
   @set_mission(mission)
+  @is_as_uploaded = false
   unprotected.remember(edit @unprotected, dropped, by.name)
   dropped
 }
@@ -370,6 +372,7 @@ pub fn State.confirm_upload(edit self, by: Operator, number: Int, now: Time) {
   report = reports.proposal(plan, proposal, "uploaded", model) + ["uploader {by.name}"]
   @uploads.insert(number, Upload { report })
   @set_mission(Mission { model, running: proposal.splice.combined })
+  @is_as_uploaded = true
   @plans.remove(plan)
   @proposals.clear()
 }

@@ -245,3 +245,9 @@ pub spec fn State.has_uploaded(self, before: State, number: Int, now: Time) -> B
       and reports.lists_unprotected(upload.report, proposal.unprotected)
   }
 }
+
+pub spec fn State.keeps_commands_to_come(self, before: State, now: Time) -> Bool {
+  earlier = before.saved_mission() else return true
+  @saved_mission() is some(later)
+    and every step in earlier.running.steps { step.at <= now or later.has_command(step) }
+}
