@@ -30,6 +30,7 @@
 14. ASSIGN changes no command or protection in any plan or list, and touches no other plan.
 15. A plan has one planner at a time, and only that person can SUBMIT or PROPOSE it.
 16. Nobody has more than 20 plans.
+17. The first LOAD after an upload never removes a command still to come, unless it says ANYWAY.
 
 ## Other rules that a user would notice
 - A replacement has to be safe by itself, even for a detour, starting from the model's first states and an empty recorder. So it includes any power-on that it relies on, even one in the past.
@@ -55,6 +56,7 @@
 - Until that upload is recorded, MOMENTS and PROPOSE still start from the old running timetable, with no warning. Such a proposal can't be approved unless the other is canceled.
 - Sending a plan, a model or the contacts again counts as an edit, even if nothing in them has changed.
 - ASSIGN can't name someone whose name has a space in it. Someone who can no longer sign in is `ERR missing`, even if the plan is theirs already.
+- An upload that was recorded before LOAD had to keep its commands doesn't start that check.
 - Plans outlive a LOAD, and are checked against the new model when they're next used.
 - A change that got no reply may still be being saved, so it can appear a moment after a look that didn't show it.
 - A leap second is read as the second after it.

@@ -73,6 +73,7 @@ A connection begins with `LOGIN token`. A request is one line, and those marked 
 |-|-|-|
 | Operator | `CONTACTS …` | Sets the ground contacts, as lines of `START END` |
 | Operator | `LOAD …` | Sets the model and the running timetable |
+| Operator | `LOAD ANYWAY …` | The same, even if it erases uploaded commands |
 | Anyone | `SUBMIT plan …` | Adds a replacement timetable, or replaces one's own |
 | Anyone | `MOMENTS plan` | Lists the moments for a switch with their costs, and why others are blocked |
 | Anyone | `MOMENTS plan UNTIL BACK` | Lists the starts for a detour with that return |
@@ -98,6 +99,17 @@ The third kind of loss is an observation that's made but never comes down. The r
 That covers only observations still to come. Nobody is told if a `LOAD` unprotects one that's already waiting on the recorder, so a list can then strand it with no waiver. Nor is anyone told if a `LOAD` removes a protected observation's playback, and a list that doesn't play it back either then shows no loss.
 
 An edit to a plan or to either of its times cancels its proposal, and `LOAD` or `CONTACTS` cancels them all. But an approved list is held from its first `EXPORT`, or from the start of its contact if that's sooner. An edit that would cancel it then gets `ERR uplinking`, until an operator sends `UPLOADED` or `CANCEL`. An exported list's stage is `exported` until its contact begins, and `uplinking` from then on. `UPLOADED` has to wait for the contact.
+
+### Loading after an upload
+From `UPLOADED` until a `LOAD` is accepted, a `LOAD` has to keep every running command that's later than the server's clock, with the same time, instrument, command and name. Otherwise it answers `ERR conflict`, names the first one missing, and changes nothing. Its other refusals come first. To write one that passes, start from the lines of `RUNNING`. `LOAD ANYWAY` skips this check, and no other.
+
+A `LOAD` can still erase:
+- Anything, if it says `ANYWAY`, or once one `LOAD` has been accepted since the upload. So an old document that's sent second gets through.
+- Commands at or before the server's clock, even one that's still going on. Nothing checks that its `instrument` and `recorder` lines say what those left.
+- Protections, which it names as described above, and what the model says that a command does.
+- A list that went on board but was canceled, and not recorded by `UPLOADED`.
+
+If the model and the commands still to come don't fit in one document, only `LOAD ANYWAY` is accepted until enough of them have passed.
 
 ### Handing a plan over
 After `ASSIGN storm pia`, the plan is pia's to SUBMIT, PROPOSE, DISCARD or ASSIGN, and counts toward her 20. The person is any name in `TOKENS`, written exactly, and needn't be connected. Assigning isn't an edit, so the plan's proposal keeps its number, list, waivers, signatures and stage. STATUS, SHOW and the report of a later upload name the new planner.

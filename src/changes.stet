@@ -43,28 +43,28 @@ fn run(edit state: State, people: [Text], user: User, change: Change, now: Time)
   // uploaded. Nothing else changes it, or the model.
   claim if succeeds {
     match change {
-      :load(mission) => identical(state.saved_mission(), some(mission))
+      :load(mission, _) => identical(state.saved_mission(), some(mission))
       :uploaded(number) => state.has_uploaded(old state, number, now)
       else => identical(state.saved_mission(), (old state).saved_mission())
     }
   }
 
-  // **Uploaded commands.** From UPLOADED until a LOAD is accepted, only another upload can remove
-  // a command that's still to come.
+  // **Uploaded commands.** From UPLOADED until a LOAD is accepted, only another upload or
+  // LOAD ANYWAY can remove a command that's still to come.
   claim if succeeds {
     match change {
       :uploaded(_) => state.is_as_uploaded
-      :load(_) => not state.is_as_uploaded
+      :load(_, _) => not state.is_as_uploaded
       else => state.is_as_uploaded == (old state).is_as_uploaded
     }
   }
 
-  claim if succeeds and (old state).is_as_uploaded and change is not :uploaded(_) {
+  claim if succeeds and (old state).is_as_uploaded and change is not :uploaded(_) | :load(_, true) {
     state.keeps_commands_to_come(old state, now)
   }
 
   // **LOAD** names each protected observation still to come that it drops or no longer protects.
-  claim if succeeds and change is :load(loaded) and (old state).saved_mission() is some(earlier) {
+  claim if succeeds and change is :load(loaded, _) and (old state).saved_mission() is some(earlier) {
     every step in earlier.running.steps {
       if earlier.is_unprotected_by(loaded, step, now) {
         result.contains("no-longer-protected {step.text()}\n")
@@ -73,7 +73,7 @@ fn run(edit state: State, people: [Text], user: User, change: Change, now: Time)
   }
 
   // It remembers each of those, with who sent it.
-  claim if succeeds and change is :load(loaded) and (old state).saved_mission() is some(earlier) {
+  claim if succeeds and change is :load(loaded, _) and (old state).saved_mission() is some(earlier) {
     every step in earlier.running.steps {
       if earlier.is_unprotected_by(loaded, step, now) {
         unprotected.remembers(state.unprotected, step, earlier.running.steps, user.name)
@@ -184,8 +184,8 @@ spec fn is_exported(earlier: Proposal, later: Proposal, change: Change) -> Bool 
 fn apply(edit state: State, people: [Text], user: User, change: Change, now: Time) -> List<Text> {
   match change {
     :contacts(schedule) => state.set_contacts(user.as_operator(), schedule, now)
-    :load(mission) => {
-      dropped = state.load(user.as_operator(), mission, now)
+    :load(mission, is_anyway) => {
+      dropped = state.load(user.as_operator(), mission, is_anyway, now)
       return dropped.map(step => "no-longer-protected {step.text()}")
     }
     :submit(plan, document) => state.submit(user, plan, document, now)

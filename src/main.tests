@@ -1491,7 +1491,7 @@ fn load_of_running() -> Text {
 
 test "a LOAD that was written before an upload doesn't erase it, unless it says ANYWAY" {
   with_uplink(routine, () => {
-    expect send("rita", stale_load) == held_refusal
+    for request in [stale_load, anyway(stale_load)] { expect send("rita", request) == held_refusal }
     expect send("rita", "UPLOADED 1") == "OK"
     expect send("rita", stale_load) == stale_refusal
     restart_after_power_loss()
@@ -1511,6 +1511,71 @@ test "the LOAD after an upload may trim the past and add commands, and the next 
     trimmed = load_of_running().replace(past, "")
     expect send("rita", with_line(trimmed, "16:05:00 radio playback", "protect")) == "OK"
     expect send("rita", stale_load) == "OK"
+  })
+}
+
+fn with_upload(scenario: fn()) {
+  with_uplink(routine, () => {
+    expect send("rita", "UPLOADED 1") == "OK"
+    scenario()
+  })
+}
+
+test "an uploaded command has to keep its time, instrument, command and name, but not its model" {
+  with_upload(() => {
+    (written, changed, named) = each(
+      ("12:00:00", "12:00:01", "12:00:00 imager close_up storm-3"),
+      ("radio", "antenna", "10:05:00 radio playback"),
+      ("zoom_out", "widen", "12:10:00 imager zoom_out"),
+      ("storm-3", "storm-4", "12:00:00 imager close_up storm-3"),
+    )
+    expect send("rita", load_of_running().replace(written, changed))
+      .starts_with(dated("ERR conflict this leaves out {named},"))
+    expect send("rita", load_of_running().replace("lasts 60 records 10", "lasts 9 records 1"))
+      == "OK"
+  })
+}
+
+test "an uploaded command may be left out from the second that it's issued" {
+  with_upload(() => {
+    trimmed = load_of_running().replace(dated("12:30:00 imager full_disk disk-1230"), "")
+    (clock, reply) = each(("12:29:59", "ERR conflict"), ("12:30:00", "OK"))
+    now = times.parse(dated(clock)) else panic("expected a time")
+    move_clock(Moment.from_seconds(now) - Clock.now())
+    expect send("rita", trimmed).starts_with(reply)
+  })
+}
+
+test "a stale LOAD gets the other refusals first, and no refusal or other request ends the check" {
+  with_upload(() => {
+    expect send("pat", stale_load) == "ERR denied only an operator may do that"
+    for request in [stale_load, anyway(stale_load)] {
+      expect send("rita", request.replace("slots 14", "slots 0")).starts_with("ERR invalid line 1:")
+    }
+
+    expect send("rita", anyway(stale_load).replace("ANYWAY", "ANYWAY now")).starts_with("ERR usage")
+    expect send("rita", schedule) == "OK"
+    expect send("pat", storm) == "OK"
+    expect send("pat", dated("PROPOSE storm 12:10:01")) == "proposal 2\nOK"
+    expect send("rita", stale_load) == stale_refusal
+    expect send("rita", "REVIEW 2") == "OK"
+    expect send("abe", "APPROVE 2") == "OK"
+
+    expect send("pat", "EXPORT 2").ends_with("OK")
+    expect send("rita", stale_load) == held_refusal.replace("1", "2")
+    expect send("rita", "CANCEL 2") == "canceled 2\nOK"
+    expect send("rita", stale_load) == stale_refusal
+    expect send("rita", anyway(stale_load).replace("ANYWAY", "anyway")) == "OK"
+  })
+}
+
+test "a stale LOAD that races with UPLOADED is refused, whichever comes first" {
+  with_uplink(routine, () => {
+    (uploaded, loaded) = simulate(
+      only: [],
+      () => tasks.all(() => send("abe", "UPLOADED 1"), () => send("rita", stale_load)),
+    )
+    expect uploaded == "OK" and [held_refusal, stale_refusal].has(loaded)
   })
 }
 
@@ -1547,7 +1612,7 @@ fn with_history(loaded_text: Str, count: Size, scenario: fn()) {
 
     scenarios.main_host().run_function(() => {
       with saved_state.Store = database.open_in("data") {
-        _ = changes.save(people, User { name: "olga", is_operator: true }, :load(loaded))
+        _ = changes.save(people, User { name: "olga", is_operator: true }, :load(loaded, false))
         database.close()
       }
     })

@@ -66,6 +66,22 @@ fn Mission.protected_steps(self) -> List<Step> {
   @running.steps.filter(step => @running.protects(step))
 }
 
+// The first command still to come that a newly loaded mission doesn't have.
+pub fn Mission.first_left_out_by(self, loaded: Mission, now: Time) -> Step? {
+  claim (result is none)
+    == every step in @running.steps { step.at <= now or loaded.has_command(step) }
+  claim if result is some(step) {
+    @running.steps.has(step) and step.at > now and not loaded.has_command(step)
+  }
+
+  kept = Set.of(loaded.running.steps.map(step => as_written(step)))
+  @running.steps.first_where(step => step.at > now and not kept.has(as_written(step)))
+}
+
+fn as_written(step: Step) -> (Time, Text, Text, Text?) {
+  (step.at, step.command.instrument, step.command.name, step.observation)
+}
+
 // Its timetable has the same time, instrument, command and name, whatever its model says of them.
 pub spec fn Mission.has_command(self, step: Step) -> Bool {
   any own in @running.steps {

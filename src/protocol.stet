@@ -11,7 +11,7 @@ pub type Query = help | status | running | plan(Text) | moments(Text, Listing) |
 
 pub type Change =
   | contacts(List<Contact>)
-  | load(Mission)
+  | load(mission: Mission, is_anyway: Bool)
   | submit(plan: Text, document: Text)
   | discard(Text)
   | assign(plan: Text, person: Text)
@@ -43,6 +43,7 @@ pub const help = """
     ASSIGN name person        hand a plan to another planner, as an operator also may
   operators:
     LOAD ... END              set the model and the running timetable
+    LOAD ANYWAY ... END       the same, even if it erases uploaded commands still to come
     CONTACTS ... END          set the ground contacts
     WAIVE number name reason  accept the loss of a protected observation
     REVIEW number
@@ -74,7 +75,9 @@ pub fn parse(line: Str, document: Str) -> Request {
     ("HELP", [_]) => :query(:help)
     ("STATUS", [_]) => :query(:status)
     ("RUNNING", [_]) => :query(:running)
-    ("LOAD", [_]) => :change(:load(mission.parse(document)))
+    ("LOAD", [_]) => :change(:load(mission.parse(document), is_anyway: false))
+    ("LOAD", [_, word]) if word.equals_no_case_ascii("ANYWAY") =>
+      :change(:load(mission.parse(document), is_anyway: true))
     ("CONTACTS", [_]) => :change(:contacts(contacts.parse(document)))
     ("SUBMIT", [_, plan]) => :change(:submit(parse_name(plan), document))
     ("DISCARD", [_, plan]) => :change(:discard(parse_name(plan)))

@@ -12,7 +12,7 @@ pub type Code =
   | blocked  // The replacement can't take over at that moment.
   | history  // The running timetable is too long to add to, or a report would be too long to keep.
   | canceled  // The proposal was canceled, by an edit or by an operator.
-  | conflict  // Another proposal is approved.
+  | conflict  // Another proposal is approved, or a LOAD would erase an uploaded command.
   | uplinking  // The request would cancel or reassign a list that's exported, or may be on board.
 
 pub data Refusal { code: Code, message: Text }

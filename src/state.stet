@@ -100,7 +100,11 @@ pub fn State.mission(self) -> Mission {
 }
 
 // Returns the protected observations that the new mission drops, and remembers who dropped them.
-pub fn State.load(edit self, by: Operator, mission: Mission, now: Time) -> List<Step> {
+pub fn State.load(edit self, by: Operator, mission: Mission, is_anyway: Bool, now: Time) -> List<Step> {
+  claim if succeeds and old @is_as_uploaded and not is_anyway {
+    @keeps_commands_to_come(old self, now)
+  }
+
   claim if succeeds and old @remembers_only_unprotected() { @keeps_unprotected(old self) }
   claim if succeeds {
     every step in result { unprotected.remembers(@unprotected, step, result, by.name) }
@@ -111,11 +115,22 @@ pub fn State.load(edit self, by: Operator, mission: Mission, now: Time) -> List<
   claim if succeeds { @keeps_plans_but_no_proposals(old self) }
 
   @cancel_every_proposal(now)
+  if @is_as_uploaded and not is_anyway { @check_keeps_uploaded(mission, now) }
+
   dropped = @missions.get(mission_key)?.protections_dropped_by(mission, now) else []
   @set_mission(mission)
   @is_as_uploaded = false
   unprotected.remember(edit @unprotected, dropped, by.name)
   dropped
+}
+
+// A document that was written before the upload would put the old timetable back.
+fn State.check_keeps_uploaded(self, loaded: Mission, now: Time) {
+  step = @mission().first_left_out_by(loaded, now) else return
+  fail Refusal(
+    :conflict,
+    "this leaves out {step.text()}, which is on board, so keep it or send LOAD ANYWAY",
+  )
 }
 
 fn State.set_mission(edit self, take mission: Mission) {

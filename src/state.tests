@@ -140,7 +140,7 @@ test "signers see each protection that was taken from an observation still to co
     if round == 0 or rng.below(3) > 0 {
       sender = ["olga", "rita"][rng.below(2)]
       loaded = mission.parse("{model_text}\n{random_timetable(edit rng)}")
-      _ = state.load(operator(sender), loaded, now)
+      _ = state.load(operator(sender), loaded, is_anyway: true, now)
       for it in protected {
         if it.at + lasts > now { taken_by[it] = sender }
       }
@@ -176,7 +176,7 @@ test "signers see each protection that was taken from an observation still to co
 // The list takes a little of the 56 MiB, and 56 of these would take all of it.
 test "a proposal with too many unprotected observations to record is refused, until one has ended" {
   var state = State {}
-  _ = state.load(operator("olga"), mission.parse(model_text), 0)
+  _ = state.load(operator("olga"), mission.parse(model_text), is_anyway: false, 0)
   state.set_contacts(operator("olga"), [Contact { start: 900, end: 999 }], 0)
   state.submit(pat, "plan", "{times.format(5000)} a rest", 0)
 
