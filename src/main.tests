@@ -1458,6 +1458,44 @@ test "whatever fails, a plan and its proposal change hands together" {
   })
 }
 
+// ## Signing for one's own commands
+
+const author_refusal = "ERR denied you can't sign for commands that you submitted"
+
+test "an operator can't sign for commands that she submitted, until someone else has" {
+  with_server(() => {
+    for request in [schedule, routine] { expect send("rita", request) == "OK" }
+    for request in [storm, "ASSIGN storm pia"] { expect send("olga", request) == "OK" }
+    expect send("pia", propose) == "proposal 1\nOK"
+    expect send("olga", "WAIVE 1 calibration mine") == author_refusal
+    expect send("rita", "WAIVE 1 calibration it can wait a day") == "OK"
+    expect send("olga", "REVIEW 1") == author_refusal
+    restart_after_power_loss()
+    expect send("olga", "REVIEW 1") == author_refusal
+    expect send("rita", "REVIEW 1") == "OK"
+    expect send("olga", "APPROVE 1") == author_refusal
+    expect send("abe", "APPROVE 1") == "OK"
+
+    expect send("pia", storm) == "canceled 1\nOK"
+    expect send("pia", propose) == "proposal 2\nOK"
+    for request in ["WAIVE 2 calibration fine", "REVIEW 2"] { expect send("olga", request) == "OK" }
+  })
+}
+
+test "an operator can't sign for a plan that she took, submitted again and gave back" {
+  with_storm_plan(() => {
+    rewritten = storm.replace(dated("11:00:00 imager close_up storm-2"), "")
+    for request in ["ASSIGN storm rita", rewritten, "ASSIGN storm pat"] {
+      expect send("rita", request) == "OK"
+    }
+
+    expect send("pat", late_switch) == "proposal 1\nOK"
+    expect send("rita", "REVIEW 1") == author_refusal
+    expect send("olga", "REVIEW 1") == "OK"
+    expect send("abe", "APPROVE 1") == "OK"
+  })
+}
+
 // ## A LOAD after an upload
 
 const stale_load = routine.replace("slots 12", "slots 14")
