@@ -64,7 +64,9 @@ fn run(edit state: State, people: [Text], user: User, change: Change, now: Time)
   }
 
   // **LOAD** names each protected observation still to come that it drops or no longer protects.
-  claim if succeeds and change is :load(loaded, _) and (old state).saved_mission() is some(earlier) {
+  claim if succeeds
+      and change is :load(loaded, _)
+      and (old state).saved_mission() is some(earlier) {
     every step in earlier.running.steps {
       if earlier.is_unprotected_by(loaded, step, now) {
         result.contains("no-longer-protected {step.text()}\n")
@@ -73,7 +75,9 @@ fn run(edit state: State, people: [Text], user: User, change: Change, now: Time)
   }
 
   // It remembers each of those, with who sent it.
-  claim if succeeds and change is :load(loaded, _) and (old state).saved_mission() is some(earlier) {
+  claim if succeeds
+      and change is :load(loaded, _)
+      and (old state).saved_mission() is some(earlier) {
     every step in earlier.running.steps {
       if earlier.is_unprotected_by(loaded, step, now) {
         unprotected.remembers(state.unprotected, step, earlier.running.steps, user.name)
@@ -106,6 +110,18 @@ fn run(edit state: State, people: [Text], user: User, change: Change, now: Time)
         and (old state).plans.row(name) != some(plan) {
       plan.planner == user.name
         and ((old state).plans.row(name)?.planner else user.name) == user.name
+    }
+  }
+
+  // **Authors.** A plan's author is whoever last submitted it. Its proposal has the same one, who
+  // can't be among its signers.
+  claim every name: Text {
+    if succeeds and state.plans.row(name) is some(plan) {
+      if change is :submit(submitted, _) and submitted == name {
+        plan.author() == user.name
+      } else {
+        (old state).plans.row(name) is some(earlier) and plan.author() == earlier.author()
+      }
     }
   }
 

@@ -21,6 +21,7 @@ pub type Proposal {
   pub readonly approver: Text? = none,
   pub readonly is_exported: Bool = false,
   pub readonly first_planner: Text? = none,  // who proposed it, once its plan has been assigned
+  pub readonly submitter: Text? = none,      // who last submitted its plan, except in older data
 }
   claim if @is_exported { @approver is not none }
 
@@ -32,6 +33,13 @@ pub type Proposal {
 
   // Handing a plan over doesn't let anyone sign the list that they proposed.
   claim if @first_planner is some(name) {
+    @reviewer != some(name)
+      and @approver != some(name)
+      and every _, waiver in @waivers { waiver.by != name }
+  }
+
+  // Or sign for the commands that they submitted.
+  claim if @submitter is some(name) {
     @reviewer != some(name)
       and @approver != some(name)
       and every _, waiver in @waivers { waiver.by != name }
@@ -58,10 +66,11 @@ pub Proposal is store.Row
 pub fn Proposal.new(
   number: Int,
   planner: Text,
+  author: Text,
   take splice: Splice,
   take unprotected: List<Unprotected>,
 ) -> Proposal {
-  Proposal { number, planner, splice, unprotected }
+  Proposal { number, planner, splice, unprotected, submitter: author }
 }
 
 // Each LOAD can add to the unprotected observations, so they count toward the list's own limit.
@@ -81,6 +90,9 @@ pub fn Proposal.unwaived(self) -> List<Text> {
 
 pub fn Proposal.proposer(self) -> Text { @first_planner else @planner }
 
+// One in older data counts as written by its planner.
+pub fn Proposal.author(self) -> Text { @submitter else @planner }
+
 // The signatures stay, so it can't go to someone who gave one.
 pub fn Proposal.assign(edit self, person: Str) {
   claim succeeds == not (old self).is_signed_by(person)
@@ -91,6 +103,7 @@ pub fn Proposal.assign(edit self, person: Str) {
   }
 
   @first_planner = @proposer()
+  @submitter = @author()
   @planner = person
 }
 
@@ -98,10 +111,11 @@ fn Proposal.is_signed_by(self, name: Text) -> Bool {
   @reviewer == some(name) or @approver == some(name) or @waivers.any((_, it) => it.by == name)
 }
 
-// It has that planner and remembers who proposed it, and nothing else has changed.
+// It has that planner and remembers who proposed and wrote it, and nothing else has changed.
 pub spec fn Proposal.is_assigned(self, earlier: Proposal, person: Text) -> Bool {
   first_planner = earlier.first_planner else earlier.planner
-  identical(self, Proposal { ..earlier, planner: person, first_planner })
+  submitter = earlier.submitter else earlier.planner
+  identical(self, Proposal { ..earlier, planner: person, first_planner, submitter })
 }
 
 fn Proposal.check_can_sign(self, operator: Operator, now: Time) {

@@ -11,7 +11,7 @@ fn costly_proposal() -> Proposal {
   )
   lists.running.protected.add("a")
   lists.replacement.protected.add("b")
-  Proposal(1, "pat", splice.make(lists, 1000), [])
+  Proposal(1, "pat", "pat", splice.make(lists, 1000), [])
 }
 
 fn waived_proposal() -> Proposal {

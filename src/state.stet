@@ -22,7 +22,14 @@ const mission_key = 0
 const max_plans_each = 20
 
 // A replacement is kept as text, so that it can be read again after a new model is loaded.
-pub data Plan { planner: Text, text: Text }
+pub data Plan { planner: Text, text: Text, submitter: Text? = none }
+
+// Whoever last submitted its text. A plan in older data counts as written by its planner.
+pub fn Plan.author(self) -> Text { @submitter else @planner }
+
+fn Plan.assigned_to(self, person: Text) -> Plan {
+  Plan { ..self, planner: person, submitter: @author() }
+}
 
 pub data PlanIndexes { planner: store.Index<Text> }
 
@@ -100,7 +107,13 @@ pub fn State.mission(self) -> Mission {
 }
 
 // Returns the protected observations that the new mission drops, and remembers who dropped them.
-pub fn State.load(edit self, by: Operator, mission: Mission, is_anyway: Bool, now: Time) -> List<Step> {
+pub fn State.load(
+  edit self,
+  by: Operator,
+  mission: Mission,
+  is_anyway: Bool,
+  now: Time,
+) -> List<Step> {
   claim if succeeds and old @is_as_uploaded and not is_anyway {
     @keeps_commands_to_come(old self, now)
   }
@@ -169,6 +182,7 @@ pub fn State.submit(edit self, user: User, name: Str, document: Str, now: Time) 
     @missions.row(mission_key) is some(mission)
       and @plans.row(name) is some(plan)
       and plan.planner == user.name
+      and plan.author() == user.name
       and plan.text == mission.parse_replacement(document).lines().join("\n")
   }
 
@@ -180,7 +194,8 @@ pub fn State.submit(edit self, user: User, name: Str, document: Str, now: Time) 
 
   replacement = @mission().parse_replacement(document)
   @cancel_proposal_for(name, now)
-  @plans.put(name, Plan { planner: user.name, text: replacement.lines().join("\n") })
+  text = replacement.lines().join("\n")
+  @plans.put(name, Plan { planner: user.name, text, submitter: user.name })
 }
 
 pub fn State.discard(edit self, user: User, name: Str, now: Time) {
@@ -214,7 +229,7 @@ pub fn State.assign(edit self, user: User, name: Str, person: Str, people: [Text
   }
 
   _ = @proposals.update(name, proposal => proposal.assign(person))
-  @plans.put(name, Plan { ..plan, planner: person })
+  @plans.put(name, plan.assigned_to(person))
 }
 
 // A plan, as it would be uploaded in the next contact.
@@ -265,7 +280,8 @@ pub fn State.propose(edit self, user: User, name: Str, at: Time, back: Time?, no
       and (old self).is_told_in(proposal, now)
   }
 
-  @plan(name).check_planner(user)
+  plan = @plan(name)
+  plan.check_planner(user)
   spliced = splice.make(@changeover(name, now), at, back) catch Obstacle(obstacle) {
     fail Refusal(:blocked, obstacle.text())
   }
@@ -274,8 +290,8 @@ pub fn State.propose(edit self, user: User, name: Str, at: Time, back: Time?, no
     fail Refusal(:history, "there are too many past commands, so LOAD a timetable without them")
   }
 
-  proposal =
-    Proposal(@last_number + 1, user.name, spliced, unprotected.not_ended(@unprotected, now))
+  to_show = unprotected.not_ended(@unprotected, now)
+  proposal = Proposal(@last_number + 1, user.name, plan.author(), spliced, to_show)
   if not proposal.can_be_recorded() {
     fail Refusal(:history, "there are too many unprotected observations to list")
   }

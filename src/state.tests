@@ -7,7 +7,7 @@ import ./unprotected { Unprotected }
 // ## Breaking each rule in `State.rules` on purpose, which the commands never do
 
 fn proposal_at(number: Int, at: Time) -> Proposal {
-  Proposal(number, "pat", splice.make(changeover([], [step(2000, playback)]), at), [])
+  Proposal(number, "pat", "pat", splice.make(changeover([], [step(2000, playback)]), at), [])
 }
 
 // Returns whether the rules allow this edit, starting from a State with one proposal and one
@@ -45,7 +45,7 @@ test "a proposal outlives a change of planner, if it has that planner too and th
   text = each("first", "second")
   follows = each(false, true)
   expect (follows and text == "first") == is_allowed(state => {
-    state.plans.put("storm", Plan { planner: "pia", text })
+    state.plans.put("storm", Plan { planner: "pia", text, submitter: "pat" })
     if follows {
       _ = state.proposals.update("storm", proposal => proposal.assign("pia"))
     }

@@ -8,7 +8,7 @@ pub State is saved_state.Stored {
       proposal = after.proposals.get(name) else return true
 
       // Assigning isn't an edit, so long as the proposal goes with its plan.
-      earlier is some(plan) and later == some(Plan { ..plan, planner: proposal.planner })
+      earlier is some(plan) and later == some(plan.assigned_to(proposal.planner))
     })
 
     kept_plan_edits_cancel =
@@ -58,14 +58,15 @@ pub State is saved_state.Stored {
 
 // ## What a proposal was made from
 
-// Each saved proposal has its plan's planner, and the list that `splice.make` builds from that
-// plan, the mission and one of the contacts, as they're saved now.
+// Each saved proposal has its plan's planner and author, and the list that `splice.make` builds
+// from that plan, the mission and one of the contacts, as they're saved now.
 // `changes.run` claims to keep this true. A rule above can't, since it may not call the parser.
 pub spec fn State.has_current_proposals(self) -> Bool {
   every name: Text {
     if @proposals.row(name) is some(proposal) {
       @plans.row(name) is some(plan)
         and proposal.planner == plan.planner
+        and proposal.author() == plan.author()
         and @missions.row(mission_key) is some(mission)
         and made_from(
           mission, plan, proposal.splice.contact, proposal.splice.at, proposal.splice.back,
@@ -138,11 +139,14 @@ pub spec fn State.keeps_quota(self, before: State) -> Bool {
   }
 }
 
-// The plan has that planner and the same text, and so has any proposal, with the same list and
-// signatures. Every other plan and proposal is as it was.
+// The plan has that planner and the same text and author, and so has any proposal, with the same
+// list and signatures. Every other plan and proposal is as it was.
 pub spec fn State.has_assigned(self, before: State, name: Text, person: Text) -> Bool {
   before.plans.row(name) is some(plan)
-    and @plans.row(name) == some(Plan { planner: person, text: plan.text })
+    and @plans.row(name) is some(assigned)
+    and assigned.planner == person
+    and assigned.text == plan.text
+    and assigned.author() == plan.author()
     and (if before.proposals.row(name) is some(earlier) and person != plan.planner {
       @proposals.row(name) is some(later) and later.is_assigned(earlier, person)
     } else {
