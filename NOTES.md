@@ -1,12 +1,12 @@
 # Notes
 
 ## Open questions about the spec
-- **What should ASSIGN do if the person has signed the plan's proposal?** Keeping the signatures, as the ticket says, would release a list that its own planner had signed, against rule 6. So it answers `ERR denied`, after the ticket's other refusals, if they've waived, reviewed or approved it. The plan can go to someone else, or to them after CANCEL. The alternative is to assign it and drop signatures.
-- **May an operator sign for a plan that they've handed over?** Not for a proposal that they made, or two people could release a list by passing its plan to a third. They may sign one that the new planner makes, even if its commands are still theirs, as they could if the plan had been copied.
+None.
 
 ### Settled by the owner
 - The upload falls anywhere in the next contact that hasn't begun. So every command up to that contact's last second is fixed, and every command from its first second on needs a slot.
 - The planner, the reviewer and the approver are three people.
+- Whoever proposed a list or last submitted its plan can't sign it, however often the plan is assigned. ASSIGN to someone who has signed is `ERR denied`.
 - A protected observation may be lost, if an operator waives it by name, with a reason.
 - Instruments depend on each other only through the recorder, and a playback needs no contact.
 - The server doesn't forget past commands by itself. An operator trims them by LOAD when PROPOSE answers `ERR history`.
@@ -19,7 +19,7 @@
 3. A switch never leaves an instrument in a state that the replacement doesn't expect. Nor does a detour, except that from BACK on it's the running timetable whose expected states count.
 4. Every observation that a switch or a detour drops, misses or strands is listed, and a protected one is never lost without an operator's waiver.
 5. A combined list fits the onboard command slots.
-6. A list is released only after one person has reviewed it and another has approved it, and neither is its planner or the one who proposed it. Nor is anyone who waived one of its losses.
+6. A list is released only after one person has reviewed it and another has approved it, and neither is its planner, the one who proposed it or the one who last submitted its plan. Nor is anyone who waived one of its losses.
 7. Any edit cancels an approval, or is refused because the list is held.
 8. A proposal is made from the saved plan and mission, for the next contact, and its number is never given to another list.
 9. A list that has been exported, or may be on board, stays as it is until UPLOADED or CANCEL names it, and UPLOADED makes exactly that list the running one.
@@ -56,6 +56,7 @@
 - Until that upload is recorded, MOMENTS and PROPOSE still start from the old running timetable, with no warning. Such a proposal can't be approved unless the other is canceled.
 - Sending a plan, a model or the contacts again counts as an edit, even if nothing in them has changed.
 - ASSIGN can't name someone whose name has a space in it. Someone who can no longer sign in is `ERR missing`, even if the plan is theirs already.
+- A plan that was saved before its author was recorded counts as written by the planner that it had then.
 - An upload that was recorded before LOAD had to keep its commands doesn't start that check.
 - Plans outlive a LOAD, and are checked against the new model when they're next used.
 - A change that got no reply may still be being saved, so it can appear a moment after a look that didn't show it.

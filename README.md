@@ -126,7 +126,7 @@ A refusal changes nothing. They're tried in this order, and assigning a plan to 
 | `ERR quota` | The person has 20 plans already |
 | `ERR denied` | The person has waived a loss in its proposal, or reviewed or approved it |
 
-A release still takes three people. So a signer can take the plan only once that proposal is canceled, and an operator who hands a plan over still can't sign a proposal that they made.
+A release still takes three people. So a signer can take the plan only once that proposal is canceled, and an operator who hands a plan over still can't sign a proposal that they made. Nor can whoever last submitted the plan's text, until another planner has submitted it, even unchanged. Each gets `ERR denied` from WAIVE, REVIEW and APPROVE.
 
 ### Detours
 A detour's span runs from TIME up to, but not including, BACK. It borrows each instrument for which the plan has a command in the span. Its list has the plan's commands in the span, and every running command except those in the span for a borrowed instrument. Within one second, running commands come first, then bridges, and then the plan's.
@@ -176,15 +176,15 @@ The first three rely on the bridges being allowed ones, at allowed times. That's
 - A timetable passes the safety check exactly when it's in order, and each command has its state, its waits and its recorder space. An instrument counts as free and warmed up in its first state, so the check knows nothing of a past command that a LOAD left out.
 - A timetable protects just the names in its `protect` lines, and a saved plan has a line for each command and each protection. Splitting a document into words, and that a saved plan reads back the same, are only tested.
 - A proposal can't be reviewed until each protected loss has been waived. It's released only after one person has reviewed it and another has approved it.
-- Nobody who waives, reviews or approves a proposal is its planner or the one who proposed it, however often the plan is assigned. But an operator who wrote the plan's commands can sign, if they handed the plan over and someone else proposed it.
+- Nobody who waives, reviews or approves a proposal is its planner, the one who proposed it or the one who last submitted its plan, however often the plan is assigned.
 
 **Proved** of every request that writes:
-- A saved proposal has the list that's built from the saved plan, model and running timetable, and its planner is the plan's. It was made for the contact that was next, by the server's clock.
+- A saved proposal has the list that's built from the saved plan, model and running timetable, and its planner and author are the plan's. A plan's author is whoever last submitted it. The proposal was made for the contact that was next, by the server's clock.
 - No request can change a plan's text, the model, the running timetable or the contacts, and keep a proposal that was made from them.
 - A new list, with its `unprotected` lines, is within the 56 MiB that the running timetable can hold. How its size is measured, and that the store then saves it, are only tested.
 - Each PROPOSE starts with no signatures, even for the same list, and its number is higher than any that was given before, even to a canceled one.
 - A plan has one planner, and only they can write its text or propose it. Only an operator can load, set contacts, sign, cancel a proposal by CANCEL or record an upload. A signature is its sender's, and stays as long as its proposal does.
-- Only ASSIGN changes a plan's planner. It comes from that planner or an operator, and names a person whom the server knows. It changes nothing else in the plan, keeps its proposal's number, list and signatures, and touches no other plan or proposal.
+- Only ASSIGN changes a plan's planner. It comes from that planner or an operator, and names a person whom the server knows. It keeps the plan's text and author, keeps its proposal's number, list and signatures, and touches no other plan or proposal.
 - Nobody has more than 20 plans. Counting a person's plans is only tested.
 - One proposal at most is approved. Once it's exported, it stays as it is until UPLOADED or CANCEL names it, whatever the clock says. Even without an EXPORT, it's held in the same way once its contact has begun, unless the server's clock is set back to before the contact.
 - If LOAD takes the protection from an observation still to come, the server remembers that and who sent it, until the running timetable protects the observation again. A new proposal lists each such observation that hasn't ended.

@@ -124,6 +124,10 @@ fn Proposal.check_can_sign(self, operator: Operator, now: Time) {
     fail Refusal(:denied, "you can't sign for your own proposal")
   }
 
+  if operator.name == @author() {
+    fail Refusal(:denied, "you can't sign for commands that you submitted")
+  }
+
   if now >= @splice.contact.start { fail Refusal(:late, "its contact has begun") }
 }
 
@@ -132,6 +136,7 @@ pub fn Proposal.waive(edit self, operator: Operator, observation: Str, reason: S
     == (now < old @splice.contact.start
       and operator.name != old @planner
       and operator.name != old @proposer()
+      and operator.name != old @author()
       and old @unwaived().has(observation))
   claim if succeeds {
     @has_added_waiver(old self, observation, Waiver { by: operator.name, reason })
@@ -150,6 +155,7 @@ pub fn Proposal.review(edit self, operator: Operator, now: Time) {
     == (now < old @splice.contact.start
       and operator.name != old @planner
       and operator.name != old @proposer()
+      and operator.name != old @author()
       and old @reviewer is none
       and old @unwaived().is_empty())
   claim if succeeds { @has_added_review(old self, operator.name) }
@@ -168,6 +174,7 @@ pub fn Proposal.approve(edit self, operator: Operator, now: Time) {
     == (now < old @splice.contact.start
       and operator.name != old @planner
       and operator.name != old @proposer()
+      and operator.name != old @author()
       and old @approver is none
       and old @reviewer is some(reviewer)
       and operator.name != reviewer)

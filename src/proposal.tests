@@ -3,7 +3,8 @@ import ./staff { User }
 
 fn operator(name: Text) -> Operator { User { name, is_operator: true }.as_operator() }
 
-// Pat's proposal loses the protected observations a and b. Its contact begins at time 900.
+// Pat's proposal of Quinn's commands loses the protected observations a and b. Its contact begins
+// at time 900.
 fn costly_proposal() -> Proposal {
   var lists = changeover(
     [step(0, power_on), picture(1100, "a")],
@@ -11,7 +12,7 @@ fn costly_proposal() -> Proposal {
   )
   lists.running.protected.add("a")
   lists.replacement.protected.add("b")
-  Proposal(1, "pat", "pat", splice.make(lists, 1000), [])
+  Proposal(1, "pat", "quinn", splice.make(lists, 1000), [])
 }
 
 fn waived_proposal() -> Proposal {
@@ -70,10 +71,10 @@ test "a proposal can't be assigned to anyone who has signed it" {
   expect proposal.planner == "pia" and proposal.stage(0) is :approved
 }
 
-test "neither its proposer nor its new planner can sign, however often it changes hands" {
+test "its author, its proposer and its new planner can't sign, however often it changes hands" {
   var proposal = costly_proposal()
-  for name in ["rita", "pat", "abe", "pia"] { proposal.assign(name) }
-  barred = operator(each("pat", "pia"))
+  for name in ["rita", "pat", "quinn", "abe", "pia"] { proposal.assign(name) }
+  barred = operator(each("quinn", "pat", "pia"))
 
   expect proposal.waive(barred, "a", "it's mine", 0) fails Refusal { code: :denied, .. }
   for name in ["a", "b"] {

@@ -41,11 +41,12 @@ test "a proposal can't outlive an edit to what it was made from" {
   })
 }
 
-test "a proposal outlives a change of planner, if it has that planner too and the text is the same" {
+test "a proposal outlives a change of planner, if it has that planner too and nothing else changes" {
   text = each("first", "second")
+  submitter = each("pat", "pia")
   follows = each(false, true)
-  expect (follows and text == "first") == is_allowed(state => {
-    state.plans.put("storm", Plan { planner: "pia", text, submitter: "pat" })
+  expect (follows and text == "first" and submitter == "pat") == is_allowed(state => {
+    state.plans.put("storm", Plan { planner: "pia", text, submitter })
     if follows {
       _ = state.proposals.update("storm", proposal => proposal.assign("pia"))
     }
