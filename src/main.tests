@@ -1617,6 +1617,56 @@ test "a stale LOAD that races with UPLOADED is refused, whichever comes first" {
   })
 }
 
+// ## Observations that never come down
+
+const protected_storm = storm.replace("END", "protect storm-3\nEND")
+
+test "a protected observation that a detour adds is stranded if the routine's playback runs out" {
+  with_storm_plan(() => {
+    (frees, plan, stranded) = each(
+      (30, protected_storm, 1),
+      (34, protected_storm, 1),
+      (35, protected_storm, 0),
+      (30, storm, 0),
+    )
+    expect send("rita", routine_with_playback.replace("frees 100", "frees {frees}")) == "OK"
+    expect send("pat", plan) == "OK"
+    expect send("pat", dated("MOMENTS storm FROM 10:10:01")).contains(
+      dated("return 12:10:01 bridging 1 slots 10 lost {1 + stranded} protected {stranded}")
+    )
+
+    expect propose_full_detour() == "proposal 1\nOK"
+    lost: List<Text> = [
+      dated("dropped 10:30:00 imager full_disk disk-1030"),
+      dated("stranded 12:00:00 imager close_up storm-3 protected"),
+    ]
+    expect losses_in(send("rita", "SHOW 1")) == lost[..1 + stranded]
+    if stranded > 0 {
+      expect send("rita", "REVIEW 1") == "ERR protected the loss of storm-3 needs a waiver"
+      expect send("rita", "WAIVE 1 storm-3 it can come down tomorrow") == "OK"
+    }
+
+    expect send("rita", "REVIEW 1") == "OK"
+    expect send("abe", "APPROVE 1") == "OK"
+    expect losses_in(send("pat", "EXPORT 1")) == lost[..1 + stranded]
+  })
+}
+
+// The running timetable makes the calibration, and doesn't play it back either.
+test "a protected observation that a switch adds is stranded if nothing plays it back" {
+  with_storm_plan(() => {
+    expect send("pat", protected_storm) == "OK"
+    expect send("pat", "MOMENTS storm")
+      .contains(dated("switch 11:30:01 bridging 2 slots 9 lost 3 protected 1"))
+    expect send("pat", late_switch) == "proposal 1\nOK"
+    expect losses_in(send("rita", "SHOW 1")) == [
+      dated("missed 10:35:00 imager close_up storm-1"),
+      dated("missed 11:00:00 imager close_up storm-2"),
+      dated("stranded 12:00:00 imager close_up storm-3 protected"),
+    ]
+  })
+}
+
 // ## A long history
 
 // These names are as long as they can be, so that fewer commands fill the same space.
