@@ -137,7 +137,8 @@ fn plain_stranded(lists: Changeover, combined: [Step]) -> List<Step> {
   expected = plain_downlink(lists.model.used, lists.running.steps)
     + plain_downlink(0, lists.replacement.steps)
   received = plain_downlink(lists.model.used, combined)
-  combined.filter(step => expected.has(step) and not received.has(step))
+  added = combined.filter(step => step.observation == "p" and not lists.running.steps.has(step))
+  combined.filter(step => (expected.has(step) or added.has(step)) and not received.has(step))
 }
 
 fn plain_cost(lists: Changeover, at: Time) -> Cost? {

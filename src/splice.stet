@@ -6,6 +6,7 @@ import ./detour { Search, Span }
 import ./handover { Changeover, Obstacle, Sweep }
 import ./losses { Loss }
 import ./model { Model, Step }
+import ./recorder
 import ./times { Time }
 import ./timetable { Timetable }
 
@@ -147,6 +148,16 @@ pub fn make(lists: Changeover, at: Time, back: Time? = none) -> Splice fails Obs
     every index, step in result.combined.steps {
       if losses.is_stranded(lists, result.combined.steps, index) {
         result.lost().any(loss => loss.step == step and loss.is_protected == lists.protects(step))
+      }
+    }
+  }
+
+  // **Added observations.** A protected one comes down, or is reported as a protected loss.
+  claim if succeeds {
+    every index, step in result.combined.steps {
+      if lists.protects(step) and not lists.running.steps.has(step) {
+        recorder.is_played_back(lists.model, result.combined.steps, index)
+          or result.lost().any(loss => loss.step == step and loss.is_protected)
       }
     }
   }
