@@ -41,7 +41,7 @@ pub spec fn is_lost(lists: Changeover, combined: [Step], loss: Loss) -> Bool {
 }
 
 // The combined list makes this observation and never plays it back, though one of the timetables by
-// itself would do both.
+// itself would do both, or it's protected and the running timetable doesn't make it.
 pub spec fn is_stranded(lists: Changeover, combined: [Step], index: Int) -> Bool {
   opaque
 
@@ -53,7 +53,8 @@ pub spec fn is_stranded(lists: Changeover, combined: [Step], index: Int) -> Bool
     and step.observation is not none
     and not recorder.is_played_back(lists.model, combined, index)
     and (recorder.plays_back(lists.model, lists.running.steps, step)
-      or recorder.plays_back(lists.model.with_empty_recorder(), lists.replacement.steps, step))
+      or recorder.plays_back(lists.model.with_empty_recorder(), lists.replacement.steps, step)
+      or (lists.protects(step) and not lists.running.steps.has(step)))
 }
 
 fn lost_from(lists: Changeover, kind: Kind, steps: [Step], kept: Set<Step>) -> List<Loss> {
@@ -70,7 +71,7 @@ pub fn find_stranded(lists: Changeover, combined: [Step]) -> List<Size> {
 
   claim every index in result { is_stranded(lists, combined, index) }
 
-  expected = expected_playbacks(lists)
+  expected = expected_playbacks(lists, combined)
   played = recorder.played_back(lists.model, combined)
   var stranded = List<Size>()
   for index, step in combined {
@@ -88,18 +89,25 @@ pub fn find_stranded(lists: Changeover, combined: [Step]) -> List<Size> {
   stranded
 }
 
-// The observations that either timetable, by itself, makes and plays back.
-pub fn expected_playbacks(lists: Changeover) -> Set<Step> {
+// The observations that either timetable, by itself, makes and plays back, and the protected ones
+// that these steps add to the running timetable's.
+pub fn expected_playbacks(lists: Changeover, steps: [Step]) -> Set<Step> {
   claim every step: Step {
     result.has(step)
       == (step.observation is not none
         and (recorder.plays_back(lists.model, lists.running.steps, step)
-          or recorder.plays_back(lists.model.with_empty_recorder(), lists.replacement.steps, step)))
+          or recorder.plays_back(lists.model.with_empty_recorder(), lists.replacement.steps, step)
+          or (steps.has(step) and lists.protects(step) and not lists.running.steps.has(step))))
   }
 
   var expected = playbacks(lists.model, lists.running.steps)
   expected.add_all(playbacks(lists.model.with_empty_recorder(), lists.replacement.steps))
+  expected.add_all(protected_in(lists, steps).difference(protected_in(lists, lists.running.steps)))
   expected
+}
+
+fn protected_in(lists: Changeover, steps: [Step]) -> Set<Step> {
+  Set.of(steps.filter(step => lists.protects(step)))
 }
 
 fn playbacks(model: Model, steps: [Step]) -> Set<Step> {

@@ -30,7 +30,7 @@ pub type Counter {
 }
 
 pub fn Counter.new(lists: Changeover) -> Counter {
-  expected = losses.expected_playbacks(lists)
+  expected = losses.expected_playbacks(lists, lists.replacement.steps)
   Counter {
     lists,
     running: add_up(lists, expected, lists.running.steps, lists.model.used),
