@@ -1667,6 +1667,28 @@ test "a protected observation that a switch adds is stranded if nothing plays it
   })
 }
 
+// The calibration lasts from 11:30:00 to 11:35:00.
+test "a playback doesn't count for an observation that's still being made" {
+  with_storm_plan(() => {
+    (playbacks, stranded) =
+      each(("11:30:01", 1), ("11:34:59", 1), ("11:35:00", 0), ("11:30:01 11:35:00", 0))
+    plan = playbacks.words().map(at => dated("{at} radio playback"))
+    expect send("rita", routine_with_playback) == "OK"
+    expect send("pat", "SUBMIT storm\n{plan.join("\n")}\nEND") == "OK"
+    cost = "slots {6 + plan.size} lost {1 + stranded} protected {stranded}"
+    expect send("pat", "MOMENTS storm").contains(dated("switch 11:30:01 bridging 2 {cost}"))
+
+    expect send("pat", late_switch) == "proposal 1\nOK"
+    lost: List<Text> = [
+      dated("dropped 12:30:00 imager full_disk disk-1230"),
+      "stranded {calibration} protected",
+    ]
+    expect losses_in(send("rita", "SHOW 1")) == lost[..1 + stranded]
+    expect send("rita", "REVIEW 1")
+      == if stranded > 0 { "ERR protected the loss of calibration needs a waiver" } else { "OK" }
+  })
+}
+
 // ## A long history
 
 // These names are as long as they can be, so that fewer commands fill the same space.
