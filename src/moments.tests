@@ -130,7 +130,11 @@ fn plain_downlink(used: Int, steps: [Step]) -> List<Step> {
     if step.command.effect is :frees(size) { units.remove_range(0, min(size, units.size)) }
   }
 
-  steps.filter(step => step.observation is not none and not units.has(step))
+  playbacks = steps.filter(step => step.command.effect is :frees(size) and size > 0)
+  steps.filter(step => {
+    has_ended = step.space() == 0 or playbacks.any(it => it.at >= step.at + step.command.lasts)
+    step.observation is not none and not units.has(step) and has_ended
+  })
 }
 
 fn plain_stranded(lists: Changeover, combined: [Step]) -> List<Step> {
@@ -286,6 +290,7 @@ fn recorder_changeover(seed: u32) -> Changeover {
     name: "c{i}",
     from: states[0],
     to: states[0],
+    lasts: 1 + rng.below(2) * rng.below(7),
     effect: if i < 5 { :records(rng.below(4)) } else { :frees(rng.below(8)) },
   })
 

@@ -35,6 +35,15 @@ pub fn played_back(model: Model, steps: [Step]) -> List<Bool> {
   claim result.size == steps.size
   claim every index in 0..steps.size { result[index] == is_played_back(model, steps, index) }
 
+  // Nothing can come down before it has been made.
+  claim every index, step in steps {
+    if result[index] and step.space() > 0 {
+      any later in steps {
+        later.command.effect is :frees(size) and size > 0 and later.at >= step.at + step.command.lasts
+      }
+    }
+  }
+
   var left = stored_at_end(model, steps), played = List.filled(steps.size, true)
   proof space_adds_up(model, steps)
   for index, step in reverse steps {
