@@ -29,8 +29,9 @@ test "an observation is lost unless the same one is made at the same time" {
   )
   lists.running.protected.add("moved")
   expect lost_names(make(lists, each(1000, 1101)))
-    == ["dropped moved true", "missed late false", "stranded both false"]
-  expect lost_names(make(lists, 1200)) == ["dropped moved true", "missed late false"]
+    == ["dropped moved true", "missed late false", "stranded both false", "stranded moved true"]
+  expect lost_names(make(lists, 1200))
+    == ["dropped moved true", "missed late false", "stranded moved true"]
 }
 
 test "a replacement can't take an observation's protection away" {
