@@ -31,7 +31,7 @@ None.
 15. A plan has one planner at a time, and only that person can SUBMIT or PROPOSE it.
 16. Nobody has more than 20 plans.
 17. The first LOAD after an upload never removes a command still to come, unless it says ANYWAY.
-18. A protected observation that a list adds is played back, or waived.
+18. A protected observation that a list adds is played back after it ends, or waived.
 
 ## Other rules that a user would notice
 - A replacement has to be safe by itself, even for a detour, starting from the model's first states and an empty recorder. So it includes any power-on that it relies on, even one in the past.

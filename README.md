@@ -92,7 +92,13 @@ A connection begins with `LOGIN token`. A request is one line, and those marked 
 
 A switch at a time keeps the running commands before it, and takes the replacement's from then on. An observation is `dropped` if it's the running timetable's and won't be made, and `missed` if it's the replacement's.
 
-The third kind of loss is an observation that's made but never comes down. The recorder plays back oldest first, beginning with what it held at first. An observation is played back once all of its space has been freed, and one that takes no space always counts as played back. Each timetable is followed to its end, and the replacement from an empty recorder. An observation in the combined list is `stranded` if that list never plays it back, though the running timetable or the replacement, by itself, makes the same observation and plays it back. That includes one made before the contact. A protected observation that the list never plays back is also stranded whenever the running timetable doesn't make it. Stranding blocks no switch and changes no command, but MOMENTS counts it, and a protected one needs a waiver.
+The third kind of loss is an observation that's made but never comes down. The recorder plays back oldest first, beginning with what it held at first. An observation is played back if all of its space is freed, and the same list has a command with `frees` above 0 at or after the second when the observation ends. One that takes no space always counts as played back. Each timetable is followed to its end, and the replacement from an empty recorder. An observation in the combined list is `stranded` if that list never plays it back, though the running timetable or the replacement, by itself, makes the same observation and plays it back. That includes one made before the contact. A protected observation that the list never plays back is also stranded whenever the running timetable doesn't make it. Stranding blocks no switch and changes no command, but MOMENTS counts it, and a protected one needs a waiver.
+
+These can still stay on the recorder with no line:
+- An unprotected observation that neither timetable plays back by itself.
+- A protected one that the running timetable makes, if neither timetable plays it back by itself. That's so even if only the plan protects it, if the running timetable's last playback comes before it ends, or if an earlier upload added it under a waiver.
+- The rest of one whose space was freed while it was being made. Room is counted as each command is issued, so any later playback counts for it, however small.
+- What the recorder held at first, which has no name.
 
 `LOAD` records what's on board, so it needs no waiver. It names each protected observation still to come that it leaves out or no longer protects, as `no-longer-protected`. The server remembers those, until the running timetable has the same observation protected again. A proposal has a line `unprotected TIME INSTRUMENT COMMAND NAME by OPERATOR` for each that hadn't ended when it was proposed, whether or not the switch loses it. These follow the losses, by time and then by instrument. They need no waiver, and MOMENTS doesn't count them.
 
@@ -168,7 +174,7 @@ Each upload adds its commands to the running timetable, which holds 56 MiB. That
 - For a switch, the list has the running commands before the switch, the replacement's from then on, and nothing else but bridges.
 - For a detour, the list has the replacement's commands in the span, and every running command except those in the span for a borrowed instrument. It has nothing else but bridges. So every running command from BACK on is kept, and an instrument that isn't borrowed has exactly its running commands.
 - Every observation in either timetable is in the list, or is reported as dropped or missed. Every stranded one is reported too, and nothing else is.
-- A protected observation that the list adds to the running timetable's is played back, or is reported as a protected loss.
+- A protected observation that the list adds to the running timetable's is played back, or is reported as a protected loss. If it takes space, it counts as played back only if the list has a playback once it has ended.
 - An observation that either timetable protects stays protected if it's made, and its loss is marked as protected.
 
 The first three rely on the bridges being allowed ones, at allowed times. That's checked on every call, as described below.

@@ -56,6 +56,9 @@ pub fn Step.space(self) -> Space {
   if @command.effect is :records(size) { size } else { 0 }
 }
 
+// Its command frees more than 0, whether or not it finds anything on the recorder.
+pub fn Step.is_playback(self) -> Bool { @command.effect is :frees(size) and size > 0 }
+
 pub fn Step.text(self) -> Text {
   action = "{times.format(@at)} {@command.instrument} {@command.name}"
   if @observation is some(name) { "{action} {name}" } else { action }

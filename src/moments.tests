@@ -33,7 +33,7 @@ test "the space that's recorded in all can be too much for an Int" {
   empty = Command { ..playback, effect: :frees(max_space) }
   var steps: List<Step> = [step(0, power_on)]
   for i in 1..=10_000 {
-    steps += [Step { at: 1000 * i, command: fill, observation: "a" }, step(1000 * i + 1, empty)]
+    steps += [Step { at: 1000 * i, command: fill, observation: "a" }, step(1000 * i + 20, empty)]
   }
 
   var lists = changeover(steps, steps[..steps.size - 1])

@@ -3,11 +3,12 @@ import ./craft { stored_after }
 import ./model { Model, Step }
 
 // **Playback.** The recorder frees its oldest space first, beginning with what it held at first. A
-// step has been played back once all of its space has been freed.
+// step has been played back if all of its space is freed, and there's a playback once it has ended.
 pub spec fn is_played_back(model: Model, steps: [Step], index: Int) -> Bool {
   0 <= index < steps.size
     and (steps[index].space() == 0
-      or model.used + recorded_by(steps[..index + 1]) <= freed_by(model, steps))
+      or (model.used + recorded_by(steps[..index + 1]) <= freed_by(model, steps)
+        and any later in steps { later.is_playback() and later.at >= steps[index].end() }))
 }
 
 // The timetable makes this observation, and plays it back.
@@ -44,12 +45,14 @@ pub fn played_back(model: Model, steps: [Step]) -> List<Bool> {
     }
   }
 
+  last_playback = steps.filter_map(step => if step.is_playback() { step.at } else { none }).max()
   var left = stored_at_end(model, steps), played = List.filled(steps.size, true)
   proof space_adds_up(model, steps)
   for index, step in reverse steps {
     invariant left == max(model.used + recorded_by(steps[..index]) - freed_by(model, steps), 0)
 
-    played[index] = step.space() == 0 or left == 0
+    has_ended = last_playback is some(at) and step.end() <= at
+    played[index] = step.space() == 0 or (left == 0 and has_ended)
     left = max(left - step.space(), 0)
   }
 
