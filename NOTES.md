@@ -1,7 +1,7 @@
 # Notes
 
 ## Open questions about the spec
-None.
+- **Should EXPORT refuse a list that an earlier version approved, if its report lacks a stranded observation?** The ticket names only REVIEW and APPROVE, so it's still exported, and rules 4 and 18 don't cover it. Until that's settled, cancel any approved list that hasn't gone up when you upgrade, and propose it again.
 
 ### Settled by the owner
 - The upload falls anywhere in the next contact that hasn't begun. So every command up to that contact's last second is fixed, and every command from its first second on needs a slot.
@@ -51,7 +51,7 @@ None.
 - SHOW and EXPORT list the commands from the start of the contact. The earlier ones stay in RUNNING until the next LOAD.
 - Waivers, reviews and approvals have to come before the contact begins, and an export by its end, by the server's clock.
 - A list's first EXPORT saves its hold, so it's refused if the disk is full. A repeat saves nothing.
-- A proposal that was saved before stranded observations were listed keeps its report. If it strands any, REVIEW and APPROVE answer `ERR stage` until it's proposed again.
+- A proposal that an earlier version saved keeps its report. If that lacks an observation that's stranded by today's rule, REVIEW and APPROVE answer `ERR stage` until it's proposed again.
 - An EXPORT from before exports were held left no record, so that list has to be exported again to be held. Nor is a protection known that a LOAD took before those were remembered.
 - Only one proposal can be approved at a time. Recording its upload removes its plan and cancels the other proposals, and SHOW keeps its report for good.
 - Until that upload is recorded, MOMENTS and PROPOSE still start from the old running timetable, with no warning. Such a proposal can't be approved unless the other is canceled.

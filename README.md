@@ -215,7 +215,7 @@ The proofs start from a request that has been read, and from who sent it, and st
 - How times and commands are written, the rest of each reply (including SHOW's list of commands), and sending it.
 - The order of ASSIGN's refusals, and that the reports name the new planner.
 - Signing in, who counts as an operator, that the people whom the server knows are those in `TOKENS`, who may discard a plan, and that no token is sent back or logged.
-- That data from before stranded observations were listed still opens, and that a proposal in it can't be signed if it strands any. The proofs about losses don't cover such a proposal.
+- That data from earlier versions still opens, and that a proposal in it can't be reviewed or approved if its report lacks a stranded observation. The proofs about losses don't cover such a proposal, and one that was approved already can still be exported.
 - Races, crashes and full disks, in simulation, and the largest documents, on the built server.
 
 ## Where things are

@@ -40,7 +40,9 @@ pub fn played_back(model: Model, steps: [Step]) -> List<Bool> {
   claim every index, step in steps {
     if result[index] and step.space() > 0 {
       any later in steps {
-        later.command.effect is :frees(size) and size > 0 and later.at >= step.at + step.command.lasts
+        later.command.effect is :frees(size)
+          and size > 0
+          and later.at >= step.at + step.command.lasts
       }
     }
   }

@@ -10,6 +10,9 @@ import ./recorder
 import ./times { Time }
 import ./timetable { Timetable }
 
+// Raise this whenever more observations come to count as stranded.
+const stranding_rule = 2
+
 pub type Splice {
   pub readonly contact: Contact,
   pub readonly at: Time,
@@ -20,6 +23,7 @@ pub type Splice {
   // Positions in the combined list. All of a long history can be stranded, and a row of the store
   // has no room for it twice. It's none in a list that was saved before these were looked for.
   pub readonly stranded: List<Size>? = none,
+  stranded_by_rule: Int = 1,
 
   // A detour's return, and the instruments that it borrows. A switch has neither.
   pub readonly back: Time? = none,
@@ -54,6 +58,9 @@ pub fn Splice.lost(self) -> List<Loss> {
 
   @unmade + stranded
 }
+
+// A saved list's losses never change, so one from an earlier version may lack some.
+pub fn Splice.is_by_earlier_rule(self) -> Bool { @stranded_by_rule < stranding_rule }
 
 // The steps that the satellite has to hold, however early in the contact they're uploaded.
 pub fn Splice.onboard(self) -> List<Step> {
@@ -180,6 +187,7 @@ pub fn make(lists: Changeover, at: Time, back: Time? = none) -> Splice fails Obs
     bridging,
     unmade: losses.find(lists, steps),
     stranded: losses.find_stranded(lists, steps),
+    stranded_by_rule: stranding_rule,
     back,
     borrowed,
   }

@@ -351,9 +351,8 @@ pub fn State.approve(edit self, by: Operator, number: Int, now: Time) {
   _ = @proposals.update(plan, proposal => proposal.approve(by, now))
 }
 
-// An earlier version didn't look for stranded observations, and a saved list's losses never change.
 fn State.check_lists_stranded(self, plan: Str, splice: Splice) {
-  if splice.stranded is not none { return }
+  if not splice.is_by_earlier_rule() { return }
 
   mission = @mission()
   replacement = mission.parse_replacement(@plan(plan).text)
@@ -364,7 +363,8 @@ fn State.check_lists_stranded(self, plan: Str, splice: Splice) {
     contact: splice.contact,
   }
 
-  if not losses.find_stranded(lists, splice.combined.steps).is_empty() {
+  listed = Set.of(splice.stranded else [])
+  if losses.find_stranded(lists, splice.combined.steps).any(index => not listed.has(index)) {
     fail Refusal(:stage, "it strands observations that it doesn't list, so PROPOSE it again")
   }
 }

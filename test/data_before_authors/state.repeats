@@ -1,0 +1,1 @@
+%8°8´ŠÔçøÇn~¸÷k…ÁIrßA=-xØÊä¯õ[óM
