@@ -606,6 +606,19 @@ test "a protection that follows a comment and a lone carriage return isn't dropp
   })
 }
 
+test "nor is one that follows a comment and another kind of line break" {
+  with_server(() => {
+    for request in [schedule, routine] { expect send("rita", request) == "OK" }
+    line_break = each("\u{2028}", "\u{2029}", "\u{85}", "\u{b}", "\u{c}")
+    ending = "# keep this one{line_break}protect storm-1\nEND"
+    expect send("pat", storm.replace("END", ending)).starts_with("ERR invalid line 8: ")
+    expect not send("pat", "STATUS").contains("plan")
+    expect send("rita", routine.replace("END", ending)).starts_with("ERR invalid line 24: ")
+    expect send("rita", schedule.replace("END", ending)).starts_with("ERR invalid line 3: ")
+    expect send("pat", storm.replace("END", "# Sturm über Köln\nEND")) == "OK"
+  })
+}
+
 test "every report lists the replacement's missed observations, protected or not" {
   with_protected_close_ups(() => {
     missed: List<Text> = [
