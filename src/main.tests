@@ -572,7 +572,7 @@ test "an approval that races with an edit doesn't survive it" {
 
 // ## A plan's own protections
 
-// Pat protects two close-ups, and the switch comes too late for the first.
+// Pat protects two close-ups. The switch comes too late for the first, and strands the second.
 fn with_protected_close_ups(scenario: fn()) {
   with_storm_plan(() => {
     expect send("pat", storm.replace("END", "protect storm-1\nprotect storm-3\nEND")) == "OK"
@@ -584,6 +584,7 @@ fn with_protected_close_ups(scenario: fn()) {
 
 fn waive_and_approve_close_ups() {
   expect send("rita", "WAIVE 1 storm-1 it's too late for that one") == "OK"
+  expect send("rita", "WAIVE 1 storm-3 it can come down tomorrow") == "OK"
   expect send("rita", "REVIEW 1") == "OK"
   expect send("abe", "APPROVE 1") == "OK"
 }
@@ -592,7 +593,7 @@ test "an observation that the planner protects isn't lost without a waiver" {
   with_protected_close_ups(() => {
     expect send("quinn", "PLAN storm").ends_with("\nprotect storm-1\nprotect storm-3\nOK")
     expect send("quinn", "MOMENTS storm")
-      .contains("switch 2027-03-01T11:30:01Z bridging 2 slots 9 lost 2 protected 1\n")
+      .contains("switch 2027-03-01T11:30:01Z bridging 2 slots 9 lost 3 protected 2\n")
     expect send("rita", "REVIEW 1") == "ERR protected the loss of storm-1 needs a waiver"
     waive_and_approve_close_ups()
   })
@@ -621,18 +622,19 @@ test "nor is one that follows a comment and another kind of line break" {
 
 test "every report lists the replacement's missed observations, protected or not" {
   with_protected_close_ups(() => {
-    missed: List<Text> = [
+    lost: List<Text> = [
       "missed 2027-03-01T10:35:00Z imager close_up storm-1 protected",
       "missed 2027-03-01T11:00:00Z imager close_up storm-2",
+      "stranded 2027-03-01T12:00:00Z imager close_up storm-3 protected",
     ]
-    expect losses_in(send("quinn", "SHOW 1")) == missed
+    expect losses_in(send("quinn", "SHOW 1")) == lost
 
     waive_and_approve_close_ups()
-    expect losses_in(send("quinn", "EXPORT 1")) == missed
+    expect losses_in(send("quinn", "EXPORT 1")) == lost
 
     move_clock(65m)
     expect send("olga", "UPLOADED 1") == "OK"
-    expect losses_in(send("quinn", "SHOW 1")) == missed
+    expect losses_in(send("quinn", "SHOW 1")) == lost
   })
 }
 
