@@ -63,5 +63,5 @@
 - A change that got no reply may still be being saved, so it can appear a moment after a look that didn't show it.
 - A leap second is read as the second after it.
 - A document that's cut off before its END changes nothing. END can't be followed by a comment.
-- Lines end in LF or CR LF. A document with a lone CR in the middle of a line is refused.
+- Lines end in LF or CR LF. A document with a lone CR, U+000B, U+000C, U+0085, U+2028 or U+2029 in the middle of a line is refused. One at the end of a comment hides nothing, so it's allowed.
 - A connection is closed after a failed LOGIN, a line or a document that's too long, 30 minutes of silence, or a request that takes over 10 minutes to arrive.

@@ -16,10 +16,21 @@ pub fn lines(text: Str) -> List<Line> {
   found
 }
 
-// An editor starts a new line at a lone CR, but here a comment would run on and hide that line.
+// An editor starts a new line at each of these, but here a comment would run on and hide that line.
+fn is_line_break(c: Char) -> Bool {
+  c is '\r' | '\u{b}' | '\u{c}' | '\u{85}' | '\u{2028}' | '\u{2029}'
+}
+
+// Refuses a break in the middle of a line. One at either end hides nothing.
 pub fn check_line_endings(text: Str) {
-  if text.lines().find_where(line => line.trim().has('\r')) is some(index) {
-    fail Refusal(:invalid, "line {index + 1}: a line has to end in LF or CR LF, and not CR alone")
+  for index, line in text.lines() {
+    chars = line.trim().char_list()
+    for at in 1..chars.size - 1 {
+      c = chars[at]
+      if not is_line_break(c) { continue }
+      name = if c == '\r' { "CR alone" } else { "U+{Int(c).hex(4).upper_ascii()}" }
+      fail Refusal(:invalid, "line {index + 1}: a line has to end in LF or CR LF, and not {name}")
+    }
   }
 }
 

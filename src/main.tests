@@ -610,9 +610,16 @@ test "a protection that follows a comment and a lone carriage return isn't dropp
 test "nor is one that follows a comment and another kind of line break" {
   with_server(() => {
     for request in [schedule, routine] { expect send("rita", request) == "OK" }
-    line_break = each("\u{2028}", "\u{2029}", "\u{85}", "\u{b}", "\u{c}")
+    (line_break, code) = each(
+      ("\u{2028}", "2028"),
+      ("\u{2029}", "2029"),
+      ("\u{85}", "0085"),
+      ("\u{b}", "000B"),
+      ("\u{c}", "000C"),
+    )
     ending = "# keep this one{line_break}protect storm-1\nEND"
-    expect send("pat", storm.replace("END", ending)).starts_with("ERR invalid line 8: ")
+    expect send("pat", storm.replace("END", ending))
+      == "ERR invalid line 8: a line has to end in LF or CR LF, and not U+{code}"
     expect not send("pat", "STATUS").contains("plan")
     expect send("rita", routine.replace("END", ending)).starts_with("ERR invalid line 24: ")
     expect send("rita", schedule.replace("END", ending)).starts_with("ERR invalid line 3: ")
