@@ -21,6 +21,9 @@ fn run(edit state: State, people: [Text], user: User, change: Change, now: Time)
   // **Current proposals.** Each was made from the plan, the mission and a contact as now saved.
   claim if succeeds and (old state).has_current_proposals() { state.has_current_proposals() }
 
+  // **One approval.** At most one proposal is approved.
+  claim if succeeds and (old state).has_one_approval_at_most() { state.has_one_approval_at_most() }
+
   // **Exported lists.** Once EXPORT has answered, its list is held, whatever the clock says later.
   claim if succeeds and change is :export(number) {
     plan = (old state).proposal(number).0

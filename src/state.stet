@@ -95,6 +95,7 @@ pub fn State.set_contacts(edit self, _by: Operator, schedule: [Contact], now: Ti
 
   claim if succeeds { @keeps_held_list(old self, now) }
   claim if succeeds and old @has_current_proposals() { @has_current_proposals() }
+  claim if succeeds and old @has_one_approval_at_most() { @has_one_approval_at_most() }
   claim if succeeds { @keeps_plans_but_no_proposals(old self) }
 
   @cancel_every_proposal(now)
@@ -125,6 +126,7 @@ pub fn State.load(
 
   claim if succeeds { @keeps_held_list(old self, now) }
   claim if succeeds and old @has_current_proposals() { @has_current_proposals() }
+  claim if succeeds and old @has_one_approval_at_most() { @has_one_approval_at_most() }
   claim if succeeds { @keeps_plans_but_no_proposals(old self) }
 
   @cancel_every_proposal(now)
@@ -169,6 +171,7 @@ fn State.has_room_for_plan(self, person: Text) -> Bool {
 pub fn State.submit(edit self, user: User, name: Str, document: Str, now: Time) {
   claim if succeeds { @keeps_held_list(old self, now) }
   claim if succeeds and old @has_current_proposals() { @has_current_proposals() }
+  claim if succeeds and old @has_one_approval_at_most() { @has_one_approval_at_most() }
   claim if succeeds { @keeps_quota(old self) }
 
   claim if succeeds {
@@ -201,6 +204,7 @@ pub fn State.submit(edit self, user: User, name: Str, document: Str, now: Time) 
 pub fn State.discard(edit self, user: User, name: Str, now: Time) {
   claim if succeeds { @keeps_held_list(old self, now) }
   claim if succeeds and old @has_current_proposals() { @has_current_proposals() }
+  claim if succeeds and old @has_one_approval_at_most() { @has_one_approval_at_most() }
 
   plan = @plan(name)
   if not user.is_operator { plan.check_planner(user) }
@@ -267,6 +271,7 @@ pub fn State.proposal(self, number: Int) -> (Text, Proposal) {
 pub fn State.propose(edit self, user: User, name: Str, at: Time, back: Time?, now: Time) -> Int {
   claim if succeeds { @keeps_held_list(old self, now) }
   claim if succeeds and old @has_current_proposals() { @has_current_proposals() }
+  claim if succeeds and old @has_one_approval_at_most() { @has_one_approval_at_most() }
 
   claim if succeeds { @proposals.differs_only_at(old @proposals, name) }
   claim if succeeds {
@@ -304,6 +309,7 @@ pub fn State.propose(edit self, user: User, name: Str, at: Time, back: Time?, no
 
 pub fn State.cancel(edit self, _by: Operator, number: Int) {
   claim if succeeds and old @has_current_proposals() { @has_current_proposals() }
+  claim if succeeds and old @has_one_approval_at_most() { @has_one_approval_at_most() }
 
   (plan, _) = @proposal(number)
   @proposals.remove(plan)
@@ -324,6 +330,7 @@ fn State.cancel_every_proposal(edit self, now: Time) {
 pub fn State.waive(edit self, by: Operator, number: Int, observation: Str, reason: Str, now: Time) {
   claim if succeeds { @keeps_held_list(old self, now) }
   claim if succeeds and old @has_current_proposals() { @has_current_proposals() }
+  claim if succeeds and old @has_one_approval_at_most() { @has_one_approval_at_most() }
 
   (plan, _) = @proposal(number)
   _ = @proposals.update(plan, proposal => proposal.waive(by, observation, reason, now))
@@ -332,6 +339,7 @@ pub fn State.waive(edit self, by: Operator, number: Int, observation: Str, reaso
 pub fn State.review(edit self, by: Operator, number: Int, now: Time) {
   claim if succeeds { @keeps_held_list(old self, now) }
   claim if succeeds and old @has_current_proposals() { @has_current_proposals() }
+  claim if succeeds and old @has_one_approval_at_most() { @has_one_approval_at_most() }
 
   (plan, saved) = @proposal(number)
   @check_lists_stranded(plan, saved.splice)
@@ -341,6 +349,7 @@ pub fn State.review(edit self, by: Operator, number: Int, now: Time) {
 pub fn State.approve(edit self, by: Operator, number: Int, now: Time) {
   claim if succeeds { @keeps_held_list(old self, now) }
   claim if succeeds and old @has_current_proposals() { @has_current_proposals() }
+  claim if succeeds and old @has_one_approval_at_most() { @has_one_approval_at_most() }
 
   (plan, saved) = @proposal(number)
   @check_lists_stranded(plan, saved.splice)
@@ -379,6 +388,7 @@ pub fn State.export(edit self, number: Int, now: Time) -> List<Text> {
   }
 
   claim if succeeds and old @has_current_proposals() { @has_current_proposals() }
+  claim if succeeds and old @has_one_approval_at_most() { @has_one_approval_at_most() }
 
   (plan, proposal) = @proposal(number)
   lines = reports.export(proposal, now)
@@ -390,9 +400,10 @@ pub fn State.export(edit self, number: Int, now: Time) -> List<Text> {
 
 // Makes an approved list the running timetable, which the other proposals didn't start from.
 pub fn State.confirm_upload(edit self, by: Operator, number: Int, now: Time) {
-  claim if succeeds { @has_uploaded(old self, number, now) }
+  claim if succeeds { @has_uploaded(old self, number, now) and @is_as_uploaded }
   claim if succeeds and old @remembers_only_unprotected() { @keeps_unprotected(old self) }
   claim if succeeds and old @has_current_proposals() { @has_current_proposals() }
+  claim if succeeds and old @has_one_approval_at_most() { @has_one_approval_at_most() }
 
   (plan, proposal) = @proposal(number)
   if proposal.stage(now) is not :uplinking {
