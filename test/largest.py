@@ -22,8 +22,8 @@ def start_server():
     return server
 
 
-def send(name, request, document=None):
-    """Returns the lines of a reply, which has to end in OK."""
+def send(name, request, document=None, ending="OK"):
+    """Returns the lines of a reply, apart from the last, which has to be `ending`."""
     lines = [f"LOGIN the-secret-token-of-{name}", request]
     if document is not None:
         assert len(document) == MAX_LINES
@@ -35,7 +35,7 @@ def send(name, request, document=None):
         reply = connection.makefile().read().splitlines()[1:-1]
 
     print(f"{time.monotonic() - began:5.2f} s  {request[:20]}")
-    assert reply[-1:] == ["OK"], (request, reply[-1:])
+    assert reply[-1:] == [ending], (request, reply[-1:])
     return reply[:-1]
 
 
@@ -83,7 +83,7 @@ def strand_and_unprotect():
     running = [line[: line.rindex(" ")] + " " + long("r") for line in scans(first, count, "")]
 
     send("rita", "CONTACTS", contacts(first - 7_000_000)[:-1] + [f"{stamp(first - 9)} {stamp(first - 8)}"])
-    send("rita", "LOAD", header + running + [f"protect {long('r')}"])
+    send("rita", "LOAD ANYWAY", header + running + [f"protect {long('r')}"])
     playback = f"{stamp(first + 1_000_000)} radio playback"
     assert len(send("abe", "LOAD", header + running + [playback])) == count
 
@@ -138,6 +138,25 @@ def detours():
     assert send("pat", f"MOMENTS storm FROM {stamp(first)}")[-1] == f"possible {MAX_LINES - len(header) + 8999}"
 
 
+def unfinished():
+    """Has 30 instruments in the middle of a protected scan at the last playback."""
+    header = ["slots 10000", "recorder 1000000", "instrument radio on", "command radio playback on on frees 1000000"]
+    for i in range(31):
+        header.append(f"instrument {long(f'i{i}')} on")
+        header.append(f"command {long(f'i{i}')} {long('scan')} on on lasts 600 records 1")
+
+    first = int(time.time()) + 1_000_000
+    count = MAX_LINES - len(header) - 2
+    running = [line[: line.rindex(" ")] + " r" for line in scans(first, count, "")]
+    last = first + 20 * (count - 1)
+    send("rita", "LOAD", header + running + [f"{stamp(last + 600)} radio playback", "protect r"])
+    send("pat", "SUBMIT storm", running + [f"{stamp(last + 1)} radio playback"] + ["# nothing"] * (len(header) + 1))
+
+    for listing in ["", f" UNTIL {stamp(last + 601)}"]:
+        switches = [line for line in send("pat", f"MOMENTS storm{listing}") if line.startswith("switch")]
+        assert len(switches) >= count and all(line.endswith("lost 30 protected 30") for line in switches)
+
+
 def main():
     server = start_server()
     try:
@@ -186,8 +205,14 @@ def main():
         assert send("pat", "SHOW 1")[:2] == ["proposal 1 uploaded", "plan storm pia"]
         assert send("pat", "RUNNING") == scans(first + 10, MAX_LINES, "s")
 
+        # With its model, the uploaded list is too long for one document.
+        uploaded, room = scans(first + 10, MAX_LINES, "s"), MAX_LINES - len(model())
+        refusal = f"ERR conflict this leaves out {uploaded[room]}, which is on board, so keep it or send LOAD ANYWAY"
+        send("rita", "LOAD", model() + uploaded[:room], ending=refusal)
+
         strand_and_unprotect()
         detours()
+        unfinished()
 
         server.terminate()
         assert server.wait(timeout=20) == 0
