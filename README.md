@@ -196,6 +196,7 @@ The first three rely on the bridges being allowed ones, at allowed times. That's
 - One proposal at most is approved. Once it's exported, it stays as it is until UPLOADED or CANCEL names it, whatever the clock says. Even without an EXPORT, it's held in the same way once its contact has begun, unless the server's clock is set back to before the contact.
 - If LOAD takes the protection from an observation still to come, the server remembers that and who sent it, until the running timetable protects the observation again. A new proposal lists each such observation that hasn't ended.
 - UPLOADED makes exactly that approved list the running timetable, and keeps its losses and `unprotected` lines for good. Apart from LOAD, nothing else changes the running timetable or the model.
+- The first LOAD that's accepted after an upload has every running command that's later than the server's clock, with the same time, instrument, command and name, unless it says ANYWAY.
 
 **Proved** of replies:
 - SHOW and EXPORT name every dropped, missed and stranded observation, and mark the protected ones. They have each of the proposal's `unprotected` lines.
@@ -211,8 +212,9 @@ The proofs start from a request that has been read, and from who sent it, and st
 - That a detour is blocked only as described above and for the right reason, that its bridges are the fewest and end soonest, that its way back waits for BACK, the order within a second, and that both listings agree with PROPOSE. These are compared with a brute-force search too.
 - That `unprotected` lines are in order, and that there are no others. They're compared with a plain record of random loads and uploads.
 - That valid requests are accepted and take effect, and that sending the same plan, model or contacts again cancels a proposal.
-- Reading requests and documents, including one that's cut off, and that the plan and the contacts that are saved are those that were sent.
+- Reading requests and documents, including one that's cut off or has a line break in the middle of a line, and that the plan and the contacts that are saved are those that were sent.
 - How times and commands are written, the rest of each reply (including SHOW's list of commands), and sending it.
+- That a LOAD which leaves out uploaded commands names the first, and gets its other refusals before that one.
 - The order of ASSIGN's refusals, and that the reports name the new planner.
 - Signing in, who counts as an operator, that the people whom the server knows are those in `TOKENS`, who may discard a plan, and that no token is sent back or logged.
 - That data from earlier versions still opens, and that a proposal in it can't be reviewed or approved if its report lacks a stranded observation. The proofs about losses don't cover such a proposal, and one that was approved already can still be exported.
