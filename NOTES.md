@@ -1,9 +1,6 @@
 # Notes
 
-## Open questions about the spec
-- **Should EXPORT refuse a list that an earlier version approved, if its report lacks a stranded observation?** The ticket names only REVIEW and APPROVE, so it's still exported, and rules 4 and 18 don't cover it. Until that's settled, cancel any approved list that hasn't gone up when you upgrade, and propose it again.
-
-### Settled by the owner
+## Settled by the owner
 - The upload falls anywhere in the next contact that hasn't begun. So every command up to that contact's last second is fixed, and every command from its first second on needs a slot.
 - The planner, the reviewer and the approver are three people.
 - Whoever proposed a list or last submitted its plan can't sign it, however often the plan is assigned. ASSIGN to someone who has signed is `ERR denied`.
@@ -12,6 +9,7 @@
 - The server doesn't forget past commands by itself. An operator trims them by LOAD when PROPOSE answers `ERR history`.
 - LOAD states what's on board, and names only observations still to come. Signers aren't told if it unprotects one that's waiting on the recorder, or removes a protected one's playback.
 - A detour doesn't take a longer way out so that it can return.
+- A list that an earlier version approved can still be exported, even if its report lacks a stranded observation.
 
 ## Rules that must always hold
 1. Nothing that the satellite does before the upload has ended is changed.

@@ -168,6 +168,9 @@ A document can have 10,000 lines of 512 bytes. A model can have 10,000 slots, 32
 
 Each upload adds its commands to the running timetable, which holds 56 MiB. That's about 230,000 commands with the longest names, or 600,000 with short ones. Then `PROPOSE` answers `ERR history`, until an operator sends a `LOAD` without the past commands, whose `instrument` and `recorder` lines say what those commands left. A proposal's `unprotected` lines count toward the same 56 MiB, each as about one command.
 
+### Upgrading
+When you upgrade, cancel any list that an earlier version approved and that hasn't gone up, and propose it again. It can still be exported, but its report may lack a stranded observation.
+
 ## What's proved, and what isn't
 **Proved,** of the two timetables, the model and the contact that a combined list is built from:
 - Until the contact has ended, the combined list is exactly the running one.
@@ -221,4 +224,4 @@ The proofs start from a request that has been read, and from who sent it, and st
 - Races, crashes and full disks, in simulation, and the largest documents, on the built server.
 
 ## Where things are
-In src/, craft.stet follows a timetable, bridge.stet and handover.stet search for a switch, detour.stet searches for a detour, and splice.stet builds the combined list. timeline.stet sums up any run of steps, which lane.stet does for an instrument and flow.stet for the recorder. recorder.stet has the rule for playback, losses.stet finds what a list loses, and stranding.stet counts stranded observations for MOMENTS. proposal.stet has the rules for signing, unprotected.stet remembers the protections that LOAD took, state.stet has the saved data, state_rules.stet has the rules for changing it, changes.stet has the claims about every request that writes, and talk.stet handles a connection. NOTES.md has the open questions.
+In src/, craft.stet follows a timetable, bridge.stet and handover.stet search for a switch, detour.stet searches for a detour, and splice.stet builds the combined list. timeline.stet sums up any run of steps, which lane.stet does for an instrument and flow.stet for the recorder. recorder.stet has the rule for playback, losses.stet finds what a list loses, and stranding.stet counts stranded observations for MOMENTS. proposal.stet has the rules for signing, unprotected.stet remembers the protections that LOAD took, state.stet has the saved data, state_rules.stet has the rules for changing it, changes.stet has the claims about every request that writes, and talk.stet handles a connection. NOTES.md has the rules that must always hold.
