@@ -7,13 +7,15 @@ import ./document
 import ./mission
 import ./model { Step }
 import ./protocol
+import ./scenes/console {
+  dated, expect_status, lines_in, losses_in, people, restart_after_power_loss, send,
+  send_after_faults, server_settings, sign_everyone_in, wait_for_unanswered_change, with_line,
+  with_server,
+}
 import ./staff { User }
 import ./times
 
 with scenarios
-
-// The first three are operators.
-const people: List<Text> = ["olga", "rita", "abe", "pat", "quinn", "pia"]
 
 const schedule = """
   CONTACTS
@@ -64,22 +66,9 @@ const storm = """
   END
   """
 
-fn server_settings() -> List<Text> {
-  tokens = people.map(name => "{name}:the-secret-token-of-{name}").join(",")
-  [
-    "TOKENS={tokens}",
-    "--listen=127.0.0.1:8090",
-    "--operator=olga",
-    "--operator=rita",
-    "--operator=abe",
-  ]
-}
-
-fn with_server(scenario: fn()) {
-  scenarios.run(main, settings: server_settings(), () => {
-    sign_everyone_in()
-    scenario()
-  })
+// Only this file can name `main`.
+pub fn run_server(settings: [Text], autostart: Bool, scenario: fn()) {
+  scenarios.run(main, autostart: autostart, settings: settings, () => scenario())
 }
 
 fn with_storm_plan(scenario: fn()) {
@@ -88,26 +77,6 @@ fn with_storm_plan(scenario: fn()) {
     expect send("pat", storm) == "OK"
     scenario()
   })
-}
-
-// Each person has a connection of the same name.
-fn sign_everyone_in() {
-  for name in people {
-    expect send(name, "LOGIN the-secret-token-of-{name}").starts_with("OK {name} ")
-  }
-}
-
-fn restart_after_power_loss() {
-  for name in people { close(name) }
-  power_loss()
-  start([])
-  sign_everyone_in()
-}
-
-// Sends a request on the named connection, which stays open. Returns the reply, which is empty if
-// there wasn't one.
-fn send(connection: Str, request: Str) -> Text {
-  write_bytes(connection, "{request}\n", 10s).bytes().utf8_lossy().trim_end()
 }
 
 test "a connection that doesn't begin with a valid token is closed" {
@@ -645,11 +614,6 @@ test "every report lists the replacement's missed observations, protected or not
   })
 }
 
-fn losses_in(reply: Str) -> List<Text> {
-  losses = reply.lines().filter(line => line.cut(' ').0 is "dropped" | "missed" | "stranded")
-  losses.map(line => copy line)
-}
-
 test "after an upload, what either timetable protected is protected from the next plan" {
   with_protected_close_ups(() => {
     waive_and_approve_close_ups()
@@ -770,17 +734,6 @@ test "a change whose sync fails is never said to have changed nothing" {
     set_disk_fault(:error)
     expect send("pat", storm) == "ERR uncertain the change may have been saved"
   })
-}
-
-// A change can still be on its way to the disk after its connection is lost. Two reads that came on
-// either side of it would disagree.
-fn wait_for_unanswered_change() { wait(10s) }
-
-// A crash closes every connection, so this opens one of its own.
-fn send_after_faults(request: Str) -> Text {
-  reply = send("checker", "LOGIN the-secret-token-of-olga\n{request}")
-  close("checker")
-  reply
 }
 
 test "whatever fails, an edited plan never keeps its approval" {
@@ -930,10 +883,6 @@ test "MOMENTS counts the stranded observations" {
   })
 }
 
-fn stranded_in(reply: Str) -> List<Text> {
-  losses_in(reply).filter(line => line.starts_with("stranded"))
-}
-
 test "a short playback frees the oldest observations, and a part of one doesn't count" {
   with_storm_plan(() => {
     (size, expected) =
@@ -942,7 +891,7 @@ test "a short playback frees the oldest observations, and a part of one doesn't 
     expect send("rita", routine_with_playback.replace("END", "{short}\nEND")) == "OK"
     expect send("pat", storm.replace("END", "2027-03-01T13:00:00Z radio short\nEND")) == "OK"
     expect send("pat", late_switch) == "proposal 1\nOK"
-    names = stranded_in(send("rita", "SHOW 1")).map(line => copy line.words().list()[4])
+    names = lines_in(send("rita", "SHOW 1"), ["stranded"]).map(line => copy line.words().list()[4])
     expect names.join(" ") == expected
   })
 }
@@ -954,7 +903,7 @@ test "an observation that was made before the contact can be stranded" {
       .replace("sounder power_on\n", "sounder power_on\n2027-03-01T10:25:00Z radio playback\n")
     expect send("rita", later_playback) == "OK"
     expect send("pat", propose) == "proposal 1\nOK"
-    expect stranded_in(send("rita", "SHOW 1"))
+    expect lines_in(send("rita", "SHOW 1"), ["stranded"])
       == ["stranded 2027-03-01T09:30:00Z imager full_disk disk-0930"]
   })
 }
@@ -999,21 +948,6 @@ test "so does one whose observation was left out, until it's protected again" {
 }
 
 // ## Detours
-
-// Writes each time such as 10:20:01 in full.
-fn dated(text: Str) -> Text {
-  lines = text.lines().map(line => {
-    words = line.words().map(word => if word.count(":") == 2 { "2027-03-01T{word}Z" } else { word })
-    words.join(" ")
-  })
-
-  lines.join("\n")
-}
-
-// Adds a line to a document, before the one that begins with `next`.
-fn with_line(request: Str, line: Str, next: Str) -> Text {
-  request.replace("\n{dated(next)}", "\n{dated(line)}\n{dated(next)}")
-}
 
 fn propose_detour(at: Str, back: Str) -> Text {
   send("pat", dated("PROPOSE storm {at} UNTIL {back}"))
@@ -1258,8 +1192,6 @@ test "a running command that the plan repeats in the span is the plan's, and isn
 }
 
 // ## Handing a plan over
-
-fn expect_status(line: Str) { expect send("quinn", "STATUS").contains("\n{line}\n") }
 
 fn with_review(scenario: fn()) {
   with_storm_plan(() => {
