@@ -2,7 +2,7 @@
 // 2027-03-01T09:00:00Z.
 import tasks
 import server/saved_state
-import server/scenarios { close, move_clock, power_loss, set_disk_fault, start, wait, write_bytes }
+import server/scenarios { close, move_clock, set_disk_fault, start, wait, write_bytes }
 import ./document
 import ./mission
 import ./model { Step }
@@ -12,71 +12,18 @@ import ./scenes/console {
   send_after_faults, server_settings, sign_everyone_in, wait_for_unanswered_change, with_line,
   with_server,
 }
+import ./scenes/example {
+  calibration, commands_before_contact, early_switch_report, load_of, Report, routine,
+  routine_timetable, schedule, storm, storm_named, storm_timetable, with_storm_plan,
+}
 import ./staff { User }
 import ./times
 
 with scenarios
 
-const schedule = """
-  CONTACTS
-  2027-03-01T10:00:00Z 2027-03-01T10:10:00Z
-  2027-03-01T16:00:00Z 2027-03-01T16:10:00Z
-  END
-  """
-
-// The imager takes a picture every hour, and the sounder is calibrated at 11:30.
-const routine = """
-  LOAD
-  slots 12
-  recorder 100 used 10
-  instrument imager off
-  instrument sounder off
-  instrument radio idle
-  command imager power_on off standby lasts 10 bridge
-  command imager power_off standby off lasts 10 bridge
-  command imager full_disk standby standby warm-up 300 lasts 600 records 20
-  command imager zoom_in standby zoomed lasts 30 bridge
-  command imager zoom_out zoomed standby lasts 30 bridge
-  command imager close_up zoomed zoomed warm-up 120 lasts 60 records 10
-  command sounder power_on off on bridge
-  command sounder power_off on off bridge
-  command sounder calibrate on on warm-up 600 lasts 300 records 5
-  command radio playback idle idle frees 100
-  2027-03-01T08:00:00Z imager power_on
-  2027-03-01T09:30:00Z imager full_disk disk-0930
-  2027-03-01T10:05:00Z radio playback
-  2027-03-01T10:20:00Z sounder power_on
-  2027-03-01T10:30:00Z imager full_disk disk-1030
-  2027-03-01T11:30:00Z sounder calibrate calibration
-  2027-03-01T12:30:00Z imager full_disk disk-1230
-  protect calibration
-  END
-  """
-
-// Three close-ups, with the sounder left off.
-const storm = """
-  SUBMIT storm
-  2027-03-01T08:00:00Z imager power_on
-  2027-03-01T10:00:00Z imager zoom_in
-  2027-03-01T10:35:00Z imager close_up storm-1
-  2027-03-01T11:00:00Z imager close_up storm-2
-  2027-03-01T12:00:00Z imager close_up storm-3
-  2027-03-01T12:10:00Z imager zoom_out
-  2027-03-01T12:30:00Z imager full_disk disk-1230
-  END
-  """
-
 // Only this file can name `main`.
 pub fn run_server(settings: [Text], autostart: Bool, scenario: fn()) {
   scenarios.run(main, autostart: autostart, settings: settings, () => scenario())
-}
-
-fn with_storm_plan(scenario: fn()) {
-  with_server(() => {
-    for request in [schedule, routine] { expect send("olga", request) == "OK" }
-    expect send("pat", storm) == "OK"
-    scenario()
-  })
 }
 
 test "a connection that doesn't begin with a valid token is closed" {
@@ -150,7 +97,7 @@ test "an operator loads the running timetable, and a wrong one changes nothing" 
       == "ERR invalid line 17: imager full_disk comes 250 s too soon"
 
     restart_after_power_loss()
-    expect send("pat", "RUNNING").lines()[..8] == routine.lines()[16..24]
+    expect send("pat", "RUNNING") == "{routine_timetable}\nOK"
   })
 }
 
@@ -196,7 +143,8 @@ test "a document that's cut off before its END changes nothing" {
     expect send(who, request.trim_suffix("\nEND")) == ""
     if each(true, false) { close(who) }
     wait(11m)
-    expect send("rita", "SHOW 1") == "proposal 1 approved\n{report}\n{signatures}\nOK"
+    expect send("rita", "SHOW 1")
+      == "proposal 1 approved\n{early_switch_report.text()}\n{signatures}\nOK"
   })
 }
 
@@ -250,7 +198,7 @@ test "a replacement has to be safe by itself, under the current model" {
     expect send("pat", storm.replace("10:35", "10:01"))
       == "ERR invalid line 3: imager close_up comes 90 s too soon"
     expect send("pat", "SUBMIT storm\nEND") == "ERR invalid the replacement has no commands"
-    expect send("pat", "PLAN storm").lines()[..7] == storm.lines()[1..8]
+    expect send("pat", "PLAN storm") == "{storm_timetable}\nOK"
 
     expect send("olga", routine.replace("close_up", "detail")) == "OK"
     expect send("pat", "MOMENTS storm")
@@ -280,11 +228,9 @@ test "only its planner edits a plan, though an operator may discard it" {
 
 test "each person can have twenty plans" {
   with_storm_plan(() => {
-    for i in 1..20 {
-      expect send("pat", storm.replace("SUBMIT storm", "SUBMIT s{i}")) == "OK"
-    }
+    for i in 1..20 { expect send("pat", storm_named("s{i}")) == "OK" }
 
-    one_more = storm.replace("SUBMIT storm", "SUBMIT s20")
+    one_more = storm_named("s20")
     expect send("pat", one_more) == "ERR quota you have 20 plans already"
     expect send("pat", storm) == "OK"
     expect send("quinn", one_more) == "OK"
@@ -295,30 +241,11 @@ test "each person can have twenty plans" {
 
 const propose = "PROPOSE storm 2027-03-01T10:20:01Z"
 
-// This is what follows the first line of the report on that proposal.
-const report = """
-  plan storm pat
-  contact 2027-03-01T10:00:00Z 2027-03-01T10:10:00Z
-  switch 2027-03-01T10:20:01Z
-  slots 9 of 12
-  running 2027-03-01T10:05:00Z radio playback
-  running 2027-03-01T10:20:00Z sounder power_on
-  bridge 2027-03-01T10:20:01Z imager zoom_in
-  bridge 2027-03-01T10:20:01Z sounder power_off
-  replacement 2027-03-01T10:35:00Z imager close_up storm-1
-  replacement 2027-03-01T11:00:00Z imager close_up storm-2
-  replacement 2027-03-01T12:00:00Z imager close_up storm-3
-  replacement 2027-03-01T12:10:00Z imager zoom_out
-  replacement 2027-03-01T12:30:00Z imager full_disk disk-1230
-  dropped 2027-03-01T10:30:00Z imager full_disk disk-1030
-  dropped 2027-03-01T11:30:00Z sounder calibrate calibration protected
-  """
-
 test "a proposal shows the combined list and the observations lost" {
   with_storm_plan(() => {
     expect send("pat", propose) == "proposal 1\nOK"
     restart_after_power_loss()
-    expect send("rita", "SHOW 1") == "proposal 1 proposed\n{report}\nOK"
+    expect send("rita", "SHOW 1") == "proposal 1 proposed\n{early_switch_report.text()}\nOK"
     expect send("rita", "STATUS").ends_with("\nplan storm pat proposal 1 proposed\nOK")
     for number in [0, 2] {
       expect send("rita", "SHOW {number}") == "ERR missing there's no proposal {number}"
@@ -343,7 +270,7 @@ test "a refused edit leaves the proposal as it was" {
     expect send("pat", "PROPOSE storm 10:20").starts_with("ERR usage expected a time")
     expect send("olga", "CANCEL storm") == "ERR usage expected a proposal's number"
     expect send("pat", "SUBMIT storm\nEND").starts_with("ERR invalid")
-    expect send("rita", "SHOW 1") == "proposal 1 proposed\n{report}\nOK"
+    expect send("rita", "SHOW 1") == "proposal 1 proposed\n{early_switch_report.text()}\nOK"
   })
 }
 
@@ -442,7 +369,7 @@ fn with_approval(scenario: fn()) {
 
 // Quinn's plan is a copy of Pat's.
 fn add_reviewed_rival() {
-  expect send("quinn", storm.replace("SUBMIT storm", "SUBMIT rival")) == "OK"
+  expect send("quinn", storm_named("rival")) == "OK"
   propose_and_review("quinn", propose.replace("storm", "rival"), 2)
 }
 
@@ -465,7 +392,8 @@ test "a list is released after a waiver, a review and a separate approval" {
     expect send("abe", "APPROVE 1") == "OK"
 
     restart_after_power_loss()
-    expect send("olga", "SHOW 1") == "proposal 1 approved\n{report}\n{signatures}\nOK"
+    expect send("olga", "SHOW 1")
+      == "proposal 1 approved\n{early_switch_report.text()}\n{signatures}\nOK"
     expect send("olga", "EXPORT 1") == """
       contact 2027-03-01T10:00:00Z 2027-03-01T10:10:00Z
       command 2027-03-01T10:05:00Z radio playback
@@ -491,7 +419,7 @@ test "a list is released after a waiver, a review and a separate approval" {
 test "an operator can't sign for their own plan, or propose another's" {
   with_storm_plan(() => {
     expect send("olga", propose) == "ERR denied that plan is pat's"
-    expect send("olga", storm.replace("SUBMIT storm", "SUBMIT own")) == "OK"
+    expect send("olga", storm_named("own")) == "OK"
     expect send("olga", propose.replace("storm", "own")) == "proposal 1\nOK"
     steps = [("rita", "WAIVE 1 calibration why not"), ("rita", "REVIEW 1"), ("abe", "APPROVE 1")]
     for (signer, request) in steps {
@@ -511,7 +439,8 @@ test "any edit cancels an approval, and the next proposal starts with no signatu
 
     expect send("pat", storm).ends_with("OK")
     [heading, _] = send("pat", propose).lines() else panic("expected a number and OK")
-    expect send("olga", heading.replace("proposal", "SHOW")) == "{heading} proposed\n{report}\nOK"
+    expect send("olga", heading.replace("proposal", "SHOW"))
+      == "{heading} proposed\n{early_switch_report.text()}\nOK"
   })
 }
 
@@ -643,10 +572,10 @@ test "an uploaded list becomes the running timetable, and its report is kept" {
     restart_after_power_loss()
     expect send("olga", "UPLOADED 1") == "ERR stage it has been uploaded"
     expect send("pat", "PLAN storm") == "ERR missing there's no plan storm"
-    expect send("pat", "SHOW 1") == "proposal 1 uploaded\n{report}\n{signatures}\nuploader olga\nOK"
-
-    onboard = report.lines()[4..13].map(line => line.cut(' ').1 else panic("expected a step"))
-    expect send("pat", "RUNNING").lines() == routine.lines()[16..18] + onboard + ["OK"]
+    expect send("pat", "SHOW 1")
+      == "proposal 1 uploaded\n{early_switch_report.text()}\n{signatures}\nuploader olga\nOK"
+    expect send("pat", "RUNNING")
+      == "{commands_before_contact}\n{early_switch_report.commands()}\nOK"
   })
 }
 
@@ -680,7 +609,8 @@ test "a list that may be on board outlasts its contact, a restart and work on ot
     expect send("olga", "CANCEL 2") == "canceled 2\nOK"
     expect send("quinn", "DISCARD rival") == "OK"
     expect send("olga", each(routine, schedule, "DISCARD storm")).starts_with("ERR uplinking")
-    expect send("olga", "SHOW 1") == "proposal 1 uplinking\n{report}\n{signatures}\nOK"
+    expect send("olga", "SHOW 1")
+      == "proposal 1 uplinking\n{early_switch_report.text()}\n{signatures}\nOK"
     expect send("olga", "UPLOADED 1") == "OK"
   })
 }
@@ -719,7 +649,8 @@ test "a full disk refuses an edit and a first export, but an exported list can b
     set_disk_fault(:full)
     expect send("pat", storm) == "ERR unsaved nothing was changed"
     expect send("olga", "EXPORT 1") == "ERR unsaved nothing was changed"
-    expect send("olga", "SHOW 1") == "proposal 1 approved\n{report}\n{signatures}\nOK"
+    expect send("olga", "SHOW 1")
+      == "proposal 1 approved\n{early_switch_report.text()}\n{signatures}\nOK"
 
     set_disk_fault(:ok)
     wait(1m)
@@ -783,7 +714,7 @@ test "an exported list is held until it's recorded as uploaded" {
     for (who, request) in edits { expect send(who, request) == held_refusal }
     expect send("pat", "STATUS").ends_with("\nplan storm pat proposal 1 exported\nOK")
     expect send("pat", "SHOW 1").starts_with("proposal 1 exported\n")
-    expect send("pat", storm.replace("SUBMIT storm", "SUBMIT other")) == "OK"
+    expect send("pat", storm_named("other")) == "OK"
     expect send("olga", "UPLOADED 1").starts_with("ERR stage")
 
     move_clock(1h)
@@ -891,7 +822,8 @@ test "a short playback frees the oldest observations, and a part of one doesn't 
     expect send("rita", routine_with_playback.replace("END", "{short}\nEND")) == "OK"
     expect send("pat", storm.replace("END", "2027-03-01T13:00:00Z radio short\nEND")) == "OK"
     expect send("pat", late_switch) == "proposal 1\nOK"
-    names = lines_in(send("rita", "SHOW 1"), ["stranded"]).map(line => copy line.words().list()[4])
+    stranded = lines_in(send("rita", "SHOW 1"), ["stranded"])
+    names = stranded.filter_map(line => copy line.trim_suffix(" protected").cut_last(' ').1)
     expect names.join(" ") == expected
   })
 }
@@ -911,7 +843,6 @@ test "an observation that was made before the contact can be stranded" {
 // ## Protections that a LOAD takes away
 
 const unprotected_routine = routine.replace("protect calibration\n", "")
-const calibration = "2027-03-01T11:30:00Z sounder calibrate calibration"
 
 test "every report says who took a protection away, and it needs no waiver" {
   with_storm_plan(() => {
@@ -955,28 +886,26 @@ fn propose_detour(at: Str, back: Str) -> Text {
 
 fn propose_full_detour() -> Text { propose_detour("10:10:01", "12:10:01") }
 
-const detour_report = dated("""
-  plan storm pat
-  contact 10:00:00 10:10:00
-  switch 10:10:01
-  return 12:10:01
-  slots 9 of 12
-  running 10:05:00 radio playback
-  bridge 10:10:01 imager zoom_in
-  running 10:20:00 sounder power_on
-  replacement 10:35:00 imager close_up storm-1
-  replacement 11:00:00 imager close_up storm-2
-  running 11:30:00 sounder calibrate calibration
-  replacement 12:00:00 imager close_up storm-3
-  replacement 12:10:00 imager zoom_out
-  running 12:30:00 imager full_disk disk-1230
-  dropped 10:30:00 imager full_disk disk-1030
-  """)
+const detour_report = Report {
+  heading: dated("switch 10:10:01\nreturn 12:10:01\nslots 9 of 12"),
+  onboard: dated("""
+    running 10:05:00 radio playback
+    bridge 10:10:01 imager zoom_in
+    running 10:20:00 sounder power_on
+    replacement 10:35:00 imager close_up storm-1
+    replacement 11:00:00 imager close_up storm-2
+    running 11:30:00 sounder calibrate calibration
+    replacement 12:00:00 imager close_up storm-3
+    replacement 12:10:00 imager zoom_out
+    running 12:30:00 imager full_disk disk-1230
+    """),
+  losses: dated("dropped 10:30:00 imager full_disk disk-1030"),
+}
 
 fn with_approved_detour(scenario: fn()) {
   with_storm_plan(() => {
     expect propose_full_detour() == "proposal 1\nOK"
-    expect send("rita", "SHOW 1") == "proposal 1 proposed\n{detour_report}\nOK"
+    expect send("rita", "SHOW 1") == "proposal 1 proposed\n{detour_report.text()}\nOK"
     expect send("rita", "REVIEW 1") == "OK"
     expect send("abe", "APPROVE 1") == "OK"
     scenario()
@@ -986,19 +915,16 @@ fn with_approved_detour(scenario: fn()) {
 test "a detour keeps the routine, and is signed, exported, held and uploaded like a switch" {
   with_approved_detour(() => {
     restart_after_power_loss()
-    lines = detour_report.lines()
-    onboard = lines[5..14].map(line => line.cut(' ').1 else panic("expected a step"))
-    commands = onboard.map(step => "command {step}").join("\n")
     signed = "reviewer rita\napprover abe"
-    expect send("pat", "EXPORT 1") == "{lines[1]}\n{commands}\n{lines[14]}\n{signed}\nOK"
+    expect send("pat", "EXPORT 1") == "{detour_report.export()}\n{signed}\nOK"
     expect propose_detour("10:10:01", "11:00:01") == held_refusal
 
     move_clock(1h)
     expect send("rita", "UPLOADED 1") == "OK"
-    expect send("pat", "RUNNING").lines()
-      == routine.lines()[16..18] + onboard + ["protect calibration", "OK"]
+    expect send("pat", "RUNNING")
+      == "{commands_before_contact}\n{detour_report.commands()}\nprotect calibration\nOK"
     expect send("pat", "SHOW 1")
-      == "proposal 1 uploaded\n{detour_report}\n{signed}\nuploader rita\nOK"
+      == "proposal 1 uploaded\n{detour_report.text()}\n{signed}\nuploader rita\nOK"
   })
 }
 
@@ -1033,9 +959,9 @@ test "changing a detour's return is an edit, unless it's refused" {
 test "a detour can give way to a switch, and UNTIL may be in either case" {
   with_approved_detour(() => {
     expect send("pat", propose) == "canceled 1\nproposal 2\nOK"
-    expect send("rita", "SHOW 2") == "proposal 2 proposed\n{report}\nOK"
+    expect send("rita", "SHOW 2") == "proposal 2 proposed\n{early_switch_report.text()}\nOK"
     expect send("pat", dated("propose storm 10:10:01 until 12:10:01")).ends_with("proposal 3\nOK")
-    expect send("rita", "SHOW 3") == "proposal 3 proposed\n{detour_report}\nOK"
+    expect send("rita", "SHOW 3") == "proposal 3 proposed\n{detour_report.text()}\nOK"
   })
 }
 
@@ -1205,8 +1131,6 @@ fn submit_plans(who: Str, prefix: Str, count: Int) {
   for i in 1..=count { expect send(who, storm_named("{prefix}{i}")) == "OK" }
 }
 
-fn storm_named(name: Str) -> Text { storm.replace("SUBMIT storm", "SUBMIT {name}") }
-
 test "an assigned plan is its new planner's, and no longer the old one's" {
   with_storm_plan(() => {
     plan = send("pat", "PLAN storm")
@@ -1233,15 +1157,12 @@ test "an assigned proposal keeps its signatures, and every report names the new 
     restart_after_power_loss()
     expect_status("plan storm pia proposal 1 reviewed")
     expect send("abe", "APPROVE 1") == "OK"
-    lines = report.lines()
-    commands = lines[4..13].map(line => "command {line.cut(' ').1 else panic("expected a step")}")
-    expect send("abe", "EXPORT 1")
-      == "{lines[1]}\n{commands.join("\n")}\n{lines[13..].join("\n")}\n{signatures}\nOK"
+    expect send("abe", "EXPORT 1") == "{early_switch_report.export()}\n{signatures}\nOK"
 
     move_clock(65m)
     expect send("abe", "UPLOADED 1") == "OK"
     expect send("pat", "SHOW 1")
-      == "proposal 1 uploaded\n{report.replace("pat", "pia")}\n{signatures}\nuploader abe\nOK"
+      == "proposal 1 uploaded\n{early_switch_report.text("pia")}\n{signatures}\nuploader abe\nOK"
   })
 }
 
@@ -1251,7 +1172,7 @@ test "an approval outlives ASSIGN, but not the new planner's edit" {
     expect_status("plan storm pia proposal 1 approved")
     expect send("pia", storm) == "canceled 1\nOK"
     expect send("pia", propose) == "proposal 2\nOK"
-    expect send("pat", "SHOW 2") == "proposal 2 proposed\n{report.replace("pat", "pia")}\nOK"
+    expect send("pat", "SHOW 2") == "proposal 2 proposed\n{early_switch_report.text("pia")}\nOK"
   })
 }
 
@@ -1326,7 +1247,8 @@ test "a plan can't go to someone who has signed its proposal, until that's cance
     signer = each("rita", "abe")
     expect send(each("pat", "rita"), "ASSIGN storm {signer}")
       == "ERR denied {signer} has signed proposal 1, so can't be its planner"
-    expect send("pat", "SHOW 1") == "proposal 1 approved\n{report}\n{signatures}\nOK"
+    expect send("pat", "SHOW 1")
+      == "proposal 1 approved\n{early_switch_report.text()}\n{signatures}\nOK"
     expect send(signer, "CANCEL 1") == "canceled 1\nOK"
     expect send("pat", "ASSIGN storm {signer}") == "OK"
   })
@@ -1406,7 +1328,7 @@ test "whatever fails, a plan and its proposal change hands together" {
     wait_for_unanswered_change()
     planner = if send_after_faults("STATUS").contains("plan storm pia") { "pia" } else { "pat" }
     expect send_after_faults("SHOW 1")
-      .ends_with("proposal 1 approved\n{report.replace("pat", planner)}\n{signatures}\nOK")
+      .ends_with("proposal 1 approved\n{early_switch_report.text(planner)}\n{signatures}\nOK")
     expect planner == "pia" or reply != "OK"
     expect not (planner == "pia" and reply.starts_with("ERR unsaved"))
   })
@@ -1475,11 +1397,7 @@ fn with_uplink(running: Str, scenario: fn()) {
   })
 }
 
-// A LOAD of the same model, with the timetable that's running now.
-fn load_of_running() -> Text {
-  running = send("rita", "RUNNING").trim_suffix("\nOK")
-  "{routine.lines()[..16].join("\n")}\n{running}\nEND"
-}
+fn load_of_running() -> Text { load_of(send("rita", "RUNNING").trim_suffix("\nOK")) }
 
 test "a LOAD that was written before an upload doesn't erase it, unless it says ANYWAY" {
   with_uplink(routine, () => {
@@ -1492,7 +1410,7 @@ test "a LOAD that was written before an upload doesn't erase it, unless it says 
 
     expect send("pat", anyway(stale_load)) == "ERR denied only an operator may do that"
     expect send("rita", anyway(stale_load)) == "OK"
-    expect send("rita", "RUNNING").lines() == routine.lines()[16..24] + ["OK"]
+    expect send("rita", "RUNNING") == "{routine_timetable}\nOK"
   })
 }
 
