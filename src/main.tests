@@ -16,6 +16,10 @@ import ./scenes/example {
   calibration, commands_before_contact, early_switch_report, load_of, Report, routine,
   routine_timetable, schedule, storm, storm_named, storm_timetable, with_storm_plan,
 }
+import ./scenes/release {
+  add_reviewed_rival, early_switch, edits, full_detour, held_refusal, late_switch, signatures,
+  signed_report, with_release,
+}
 import ./staff { User }
 import ./times
 
@@ -138,13 +142,12 @@ test "the document of a refused request isn't run as commands" {
 
 // What's cut off may be its `protect` lines.
 test "a document that's cut off before its END changes nothing" {
-  with_approval(() => {
+  with_release(early_switch, :approved, () => {
     (who, request) = each(("pat", storm), ("olga", routine), ("olga", schedule))
     expect send(who, request.trim_suffix("\nEND")) == ""
     if each(true, false) { close(who) }
     wait(11m)
-    expect send("rita", "SHOW 1")
-      == "proposal 1 approved\n{early_switch_report.text()}\n{signatures}\nOK"
+    expect send("rita", "SHOW 1") == signed_report("approved")
   })
 }
 
@@ -239,11 +242,8 @@ test "each person can have twenty plans" {
 
 // ## Proposals
 
-const propose = "PROPOSE storm 2027-03-01T10:20:01Z"
-
 test "a proposal shows the combined list and the observations lost" {
-  with_storm_plan(() => {
-    expect send("pat", propose) == "proposal 1\nOK"
+  with_release(early_switch, :proposed, () => {
     restart_after_power_loss()
     expect send("rita", "SHOW 1") == "proposal 1 proposed\n{early_switch_report.text()}\nOK"
     expect send("rita", "STATUS").ends_with("\nplan storm pat proposal 1 proposed\nOK")
@@ -257,9 +257,8 @@ test "a proposal shows the combined list and the observations lost" {
 }
 
 test "a refused edit leaves the proposal as it was" {
-  with_storm_plan(() => {
-    expect send("pat", propose) == "proposal 1\nOK"
-    expect send("quinn", propose) == "ERR denied that plan is pat's"
+  with_release(early_switch, :proposed, () => {
+    expect send("quinn", early_switch.request) == "ERR denied that plan is pat's"
     expect send("quinn", "CANCEL 1") == "ERR denied only an operator may do that"
     expect send("pat", "PROPOSE storm 2027-03-01T10:10:00Z")
       == "ERR blocked the upload hasn't ended"
@@ -274,18 +273,8 @@ test "a refused edit leaves the proposal as it was" {
   })
 }
 
-// Each is who sends it, and the request.
-const edits: List<(Text, Text)> = [
-  ("pat", storm),
-  ("pat", propose),
-  ("pat", "DISCARD storm"),
-  ("olga", routine),
-  ("olga", schedule),
-]
-
 test "any edit cancels a proposal" {
-  with_storm_plan(() => {
-    expect send("pat", propose) == "proposal 1\nOK"
+  with_release(early_switch, :proposed, () => {
     (who, request) = each(edits + [("olga", "CANCEL 1")])
     expect send(who, request).starts_with("canceled 1\n")
     expect send("rita", "SHOW 1") == "ERR canceled proposal 1 was canceled"
@@ -295,13 +284,13 @@ test "any edit cancels a proposal" {
 test "a proposal is made from the latest plan and mission, for the next contact" {
   with_storm_plan(() => {
     expect send("olga", schedule.replace("T16", "T11")) == "OK"
-    expect send("pat", propose) == "proposal 1\nOK"
+    expect early_switch.propose() == "proposal 1\nOK"
     expect send("olga", routine.replace("slots 12", "slots 11").replace("11:30", "11:45"))
       == "canceled 1\nno-longer-protected 2027-03-01T11:30:00Z sounder calibrate calibration\nOK"
     expect send("pat", storm.replace("storm-3", "storm-4")) == "OK"
 
     move_clock(1h)
-    expect send("pat", propose) == "ERR blocked the upload hasn't ended"
+    expect early_switch.propose() == "ERR blocked the upload hasn't ended"
     expect send("pat", "PROPOSE storm 2027-03-01T11:10:01Z") == "proposal 2\nOK"
     expect send("rita", "SHOW 2") == """
       proposal 2 proposed
@@ -326,19 +315,18 @@ test "a proposal is made from the latest plan and mission, for the next contact"
 test "a list may fill the slots that were loaded, and no more" {
   with_storm_plan(() => {
     expect send("olga", routine.replace("slots 12", "slots 8")) == "OK"
-    expect send("pat", propose) == "ERR blocked the list would need 9 slots"
+    expect early_switch.propose() == "ERR blocked the list would need 9 slots"
     expect send("olga", routine.replace("slots 12", "slots 9")) == "OK"
-    expect send("pat", propose) == "proposal 1\nOK"
+    expect early_switch.propose() == "proposal 1\nOK"
   })
 }
 
 test "a canceled proposal's number is never given again" {
-  with_storm_plan(() => {
-    expect send("pat", propose) == "proposal 1\nOK"
-    expect send("pat", propose) == "canceled 1\nproposal 2\nOK"
+  with_release(early_switch, :proposed, () => {
+    expect early_switch.propose() == "canceled 1\nproposal 2\nOK"
     expect send("olga", each("CANCEL 2", routine, schedule)) == "canceled 2\nOK"
     restart_after_power_loss()
-    expect send("pat", propose) == "proposal 3\nOK"
+    expect early_switch.propose() == "proposal 3\nOK"
     for number in [1, 2] {
       expect send("rita", "REVIEW {number}") == "ERR canceled proposal {number} was canceled"
     }
@@ -347,35 +335,8 @@ test "a canceled proposal's number is never given again" {
 
 // ## Review and approval
 
-const signatures = """
-  waiver calibration rita it can wait a day
-  reviewer rita
-  approver abe
-  """
-
-fn propose_and_review(who: Str, request: Str, number: Int) {
-  expect send(who, request) == "proposal {number}\nOK"
-  expect send("rita", "WAIVE {number} calibration it can wait a day") == "OK"
-  expect send("rita", "REVIEW {number}") == "OK"
-}
-
-fn with_approval(scenario: fn()) {
-  with_storm_plan(() => {
-    propose_and_review("pat", propose, 1)
-    expect send("abe", "APPROVE 1") == "OK"
-    scenario()
-  })
-}
-
-// Quinn's plan is a copy of Pat's.
-fn add_reviewed_rival() {
-  expect send("quinn", storm_named("rival")) == "OK"
-  propose_and_review("quinn", propose.replace("storm", "rival"), 2)
-}
-
 test "a list is released after a waiver, a review and a separate approval" {
-  with_storm_plan(() => {
-    expect send("pat", propose) == "proposal 1\nOK"
+  with_release(early_switch, :proposed, () => {
     for request in ["WAIVE 1 calibration why not", "REVIEW 1", "APPROVE 1"] {
       expect send("quinn", request) == "ERR denied only an operator may do that"
     }
@@ -392,8 +353,7 @@ test "a list is released after a waiver, a review and a separate approval" {
     expect send("abe", "APPROVE 1") == "OK"
 
     restart_after_power_loss()
-    expect send("olga", "SHOW 1")
-      == "proposal 1 approved\n{early_switch_report.text()}\n{signatures}\nOK"
+    expect send("olga", "SHOW 1") == signed_report("approved")
     expect send("olga", "EXPORT 1") == """
       contact 2027-03-01T10:00:00Z 2027-03-01T10:10:00Z
       command 2027-03-01T10:05:00Z radio playback
@@ -418,9 +378,9 @@ test "a list is released after a waiver, a review and a separate approval" {
 
 test "an operator can't sign for their own plan, or propose another's" {
   with_storm_plan(() => {
-    expect send("olga", propose) == "ERR denied that plan is pat's"
+    expect send("olga", early_switch.request) == "ERR denied that plan is pat's"
     expect send("olga", storm_named("own")) == "OK"
-    expect send("olga", propose.replace("storm", "own")) == "proposal 1\nOK"
+    expect send("olga", early_switch.request.replace("storm", "own")) == "proposal 1\nOK"
     steps = [("rita", "WAIVE 1 calibration why not"), ("rita", "REVIEW 1"), ("abe", "APPROVE 1")]
     for (signer, request) in steps {
       expect send("olga", request) == "ERR denied you can't sign for your own plan"
@@ -430,7 +390,7 @@ test "an operator can't sign for their own plan, or propose another's" {
 }
 
 test "any edit cancels an approval, and the next proposal starts with no signatures" {
-  with_approval(() => {
+  with_release(early_switch, :approved, () => {
     (who, request) = each(edits)
     expect send(who, request).starts_with("canceled 1\n")
     for verb in ["EXPORT", "APPROVE"] {
@@ -438,15 +398,14 @@ test "any edit cancels an approval, and the next proposal starts with no signatu
     }
 
     expect send("pat", storm).ends_with("OK")
-    [heading, _] = send("pat", propose).lines() else panic("expected a number and OK")
+    [heading, _] = early_switch.propose().lines() else panic("expected a number and OK")
     expect send("olga", heading.replace("proposal", "SHOW"))
       == "{heading} proposed\n{early_switch_report.text()}\nOK"
   })
 }
 
 test "of two proposals that are approved at once, only one is" {
-  with_storm_plan(() => {
-    propose_and_review("pat", propose, 1)
+  with_release(early_switch, :reviewed, () => {
     add_reviewed_rival()
     (first, second) = simulate(
       only: [],
@@ -459,8 +418,7 @@ test "of two proposals that are approved at once, only one is" {
 }
 
 test "an approval that races with an edit doesn't survive it" {
-  with_storm_plan(() => {
-    propose_and_review("pat", propose, 1)
+  with_release(early_switch, :reviewed, () => {
     (_, edited) =
       simulate(only: [], () => tasks.all(() => send("abe", "APPROVE 1"), () => send("pat", storm)))
     expect edited == "canceled 1\nOK"
@@ -475,7 +433,7 @@ fn with_protected_close_ups(scenario: fn()) {
   with_storm_plan(() => {
     expect send("pat", storm.replace("END", "protect storm-1\nprotect storm-3\nEND")) == "OK"
     restart_after_power_loss()
-    expect send("pat", "PROPOSE storm 2027-03-01T11:30:01Z") == "proposal 1\nOK"
+    expect late_switch.propose() == "proposal 1\nOK"
     scenario()
   })
 }
@@ -561,7 +519,7 @@ test "after an upload, what either timetable protected is protected from the nex
 // ## The upload
 
 test "an uploaded list becomes the running timetable, and its report is kept" {
-  with_approval(() => {
+  with_release(early_switch, :approved, () => {
     add_reviewed_rival()
     expect send("olga", "UPLOADED 1").starts_with("ERR stage")
     move_clock(65m)
@@ -580,11 +538,10 @@ test "an uploaded list becomes the running timetable, and its report is kept" {
 }
 
 test "once the contact has begun, nothing is edited until an operator says what's on board" {
-  with_approval(() => {
+  with_release(early_switch, :approved, () => {
     move_clock(1h)
-    (who, request) = each(edits.filter(it => it.1 != propose))
-    expect send(who, request)
-      == "ERR uplinking proposal 1 may be on board, so send UPLOADED or CANCEL first"
+    (who, request) = each(edits.filter(it => it.1 != early_switch.request))
+    expect send(who, request) == held_refusal
     expect send("olga", "EXPORT 1").ends_with("approver abe\nOK")
     expect send("olga", "CANCEL 1") == "canceled 1\nOK"
     expect send(who, request) == "OK"
@@ -594,29 +551,27 @@ test "once the contact has begun, nothing is edited until an operator says what'
 test "nor can the plan be proposed for the contact after" {
   with_storm_plan(() => {
     expect send("olga", schedule.replace("T16", "T11")) == "OK"
-    propose_and_review("pat", propose, 1)
-    expect send("abe", "APPROVE 1") == "OK"
+    early_switch.take_to(:approved)
     move_clock(1h)
     expect send("pat", "PROPOSE storm 2027-03-01T11:40:00Z").starts_with("ERR uplinking")
   })
 }
 
 test "a list that may be on board outlasts its contact, a restart and work on other plans" {
-  with_approval(() => {
+  with_release(early_switch, :approved, () => {
     add_reviewed_rival()
     move_clock(each(71m, 24h * 365))
     restart_after_power_loss()
     expect send("olga", "CANCEL 2") == "canceled 2\nOK"
     expect send("quinn", "DISCARD rival") == "OK"
     expect send("olga", each(routine, schedule, "DISCARD storm")).starts_with("ERR uplinking")
-    expect send("olga", "SHOW 1")
-      == "proposal 1 uplinking\n{early_switch_report.text()}\n{signatures}\nOK"
+    expect send("olga", "SHOW 1") == signed_report("uplinking")
     expect send("olga", "UPLOADED 1") == "OK"
   })
 }
 
 test "of an UPLOADED and a CANCEL that are sent at once, just one takes effect" {
-  with_approval(() => {
+  with_release(early_switch, :approved, () => {
     move_clock(65m)
     replies = simulate(
       only: [],
@@ -631,7 +586,7 @@ test "of an UPLOADED and a CANCEL that are sent at once, just one takes effect" 
 }
 
 test "an export sees an edit that's still being saved" {
-  with_approval(() => {
+  with_release(early_switch, :approved, () => {
     set_disk_fault(:slow(2s))
     (_, exported) = tasks.all(
       () => send("pat", storm),
@@ -645,12 +600,11 @@ test "an export sees an edit that's still being saved" {
 }
 
 test "a full disk refuses an edit and a first export, but an exported list can be had again" {
-  with_approval(() => {
+  with_release(early_switch, :approved, () => {
     set_disk_fault(:full)
     expect send("pat", storm) == "ERR unsaved nothing was changed"
     expect send("olga", "EXPORT 1") == "ERR unsaved nothing was changed"
-    expect send("olga", "SHOW 1")
-      == "proposal 1 approved\n{early_switch_report.text()}\n{signatures}\nOK"
+    expect send("olga", "SHOW 1") == signed_report("approved")
 
     set_disk_fault(:ok)
     wait(1m)
@@ -661,7 +615,7 @@ test "a full disk refuses an edit and a first export, but an exported list can b
 }
 
 test "a change whose sync fails is never said to have changed nothing" {
-  with_approval(() => {
+  with_release(early_switch, :approved, () => {
     set_disk_fault(:error)
     expect send("pat", storm) == "ERR uncertain the change may have been saved"
   })
@@ -669,7 +623,7 @@ test "a change whose sync fails is never said to have changed nothing" {
 
 test "whatever fails, an edited plan never keeps its approval" {
   set_time_limit(120s)
-  with_approval(() => {
+  with_release(early_switch, :approved, () => {
     reply = simulate(() => send("pat", storm.replace("storm-3", "storm-4")))
     wait_for_unanswered_change()
     is_edited = send_after_faults("PLAN storm").contains("storm-4")
@@ -682,7 +636,7 @@ test "whatever fails, an edited plan never keeps its approval" {
 
 test "whatever fails, an upload is recorded whole or not at all" {
   set_time_limit(120s)
-  with_approval(() => {
+  with_release(early_switch, :approved, () => {
     move_clock(65m)
     reply = simulate(() => send("olga", "UPLOADED 1"))
     wait_for_unanswered_change()
@@ -695,21 +649,8 @@ test "whatever fails, an upload is recorded whole or not at all" {
 
 // ## An early export
 
-const late_switch = "PROPOSE storm 2027-03-01T11:30:01Z"
-const held_refusal = "ERR uplinking proposal 1 may be on board, so send UPLOADED or CANCEL first"
-
-fn with_export(scenario: fn()) {
-  with_storm_plan(() => {
-    expect send("pat", late_switch) == "proposal 1\nOK"
-    expect send("rita", "REVIEW 1") == "OK"
-    expect send("abe", "APPROVE 1") == "OK"
-    expect send("pat", "EXPORT 1").ends_with("approver abe\nOK")
-    scenario()
-  })
-}
-
 test "an exported list is held until it's recorded as uploaded" {
-  with_export(() => {
+  with_release(late_switch, :exported, () => {
     if each(false, true) { restart_after_power_loss() }
     for (who, request) in edits { expect send(who, request) == held_refusal }
     expect send("pat", "STATUS").ends_with("\nplan storm pat proposal 1 exported\nOK")
@@ -725,15 +666,14 @@ test "an exported list is held until it's recorded as uploaded" {
 }
 
 test "CANCEL releases an exported list" {
-  with_export(() => {
+  with_release(late_switch, :exported, () => {
     expect send("olga", "CANCEL 1") == "canceled 1\nOK"
     expect send("olga", schedule) == "OK"
   })
 }
 
 test "an export that was refused holds nothing" {
-  with_storm_plan(() => {
-    propose_and_review("pat", propose, 1)
+  with_release(early_switch, :reviewed, () => {
     expect send("pat", "EXPORT 1") == "ERR stage it hasn't been approved"
     expect send("abe", "APPROVE 1") == "OK"
     expect send("olga", schedule) == "canceled 1\nOK"
@@ -741,7 +681,7 @@ test "an export that was refused holds nothing" {
 }
 
 test "setting the clock back doesn't release an exported list" {
-  with_approval(() => {
+  with_release(early_switch, :approved, () => {
     move_clock(65m)
     expect send("pat", "EXPORT 1").ends_with("approver abe\nOK")
     move_clock(-65m)
@@ -750,7 +690,7 @@ test "setting the clock back doesn't release an exported list" {
 }
 
 test "of an export and an edit that are sent at once, just one takes effect" {
-  with_approval(() => {
+  with_release(early_switch, :approved, () => {
     (exported, edited) = simulate(
       only: [],
       () => tasks.all(() => send("pat", "EXPORT 1"), () => send("olga", schedule)),
@@ -765,7 +705,7 @@ test "of an export and an edit that are sent at once, just one takes effect" {
 
 test "whatever fails, a list that was handed out is held" {
   set_time_limit(120s)
-  with_approval(() => {
+  with_release(early_switch, :approved, () => {
     reply = simulate(() => send("pat", "EXPORT 1"))
     wait_for_unanswered_change()
     is_held = send_after_faults(schedule).ends_with(held_refusal)
@@ -783,7 +723,7 @@ const routine_with_playback =
 test "an observation whose playback is dropped is a loss, and needs a waiver if it's protected" {
   with_storm_plan(() => {
     expect send("rita", routine_with_playback) == "OK"
-    expect send("pat", late_switch) == "proposal 1\nOK"
+    expect late_switch.propose() == "proposal 1\nOK"
     restart_after_power_loss()
     lost: List<Text> = [
       "missed 2027-03-01T10:35:00Z imager close_up storm-1",
@@ -821,7 +761,7 @@ test "a short playback frees the oldest observations, and a part of one doesn't 
     short = "command radio short idle idle frees {size}"
     expect send("rita", routine_with_playback.replace("END", "{short}\nEND")) == "OK"
     expect send("pat", storm.replace("END", "2027-03-01T13:00:00Z radio short\nEND")) == "OK"
-    expect send("pat", late_switch) == "proposal 1\nOK"
+    expect late_switch.propose() == "proposal 1\nOK"
     stranded = lines_in(send("rita", "SHOW 1"), ["stranded"])
     names = stranded.filter_map(line => copy line.trim_suffix(" protected").cut_last(' ').1)
     expect names.join(" ") == expected
@@ -834,7 +774,7 @@ test "an observation that was made before the contact can be stranded" {
       .replace("2027-03-01T10:05:00Z radio playback\n", "")
       .replace("sounder power_on\n", "sounder power_on\n2027-03-01T10:25:00Z radio playback\n")
     expect send("rita", later_playback) == "OK"
-    expect send("pat", propose) == "proposal 1\nOK"
+    expect early_switch.propose() == "proposal 1\nOK"
     expect lines_in(send("rita", "SHOW 1"), ["stranded"])
       == ["stranded 2027-03-01T09:30:00Z imager full_disk disk-0930"]
   })
@@ -849,7 +789,7 @@ test "every report says who took a protection away, and it needs no waiver" {
     expect send("olga", unprotected_routine) == "no-longer-protected {calibration}\nOK"
     expect send("rita", unprotected_routine) == "OK"
     restart_after_power_loss()
-    expect send("pat", propose) == "proposal 1\nOK"
+    expect early_switch.propose() == "proposal 1\nOK"
     lines = "\ndropped {calibration}\nunprotected {calibration} by olga\n"
     expect send("rita", "SHOW 1").ends_with("{lines}OK")
 
@@ -869,11 +809,11 @@ test "so does one whose observation was left out, until it's protected again" {
       == "no-longer-protected {calibration}\nOK"
     expect send("pat", "MOMENTS storm")
       .contains("switch 2027-03-01T11:00:01Z bridging 2 slots 8 lost 2 protected 0\n")
-    expect send("pat", late_switch) == "proposal 1\nOK"
+    expect late_switch.propose() == "proposal 1\nOK"
     expect send("rita", "SHOW 1").ends_with("\nunprotected {calibration} by olga\nOK")
 
     expect send("rita", routine) == "canceled 1\nOK"
-    expect send("pat", late_switch) == "proposal 2\nOK"
+    expect late_switch.propose() == "proposal 2\nOK"
     expect not send("rita", "SHOW 2").contains("unprotected")
   })
 }
@@ -883,8 +823,6 @@ test "so does one whose observation was left out, until it's protected again" {
 fn propose_detour(at: Str, back: Str) -> Text {
   send("pat", dated("PROPOSE storm {at} UNTIL {back}"))
 }
-
-fn propose_full_detour() -> Text { propose_detour("10:10:01", "12:10:01") }
 
 const detour_report = Report {
   heading: dated("switch 10:10:01\nreturn 12:10:01\nslots 9 of 12"),
@@ -902,18 +840,14 @@ const detour_report = Report {
   losses: dated("dropped 10:30:00 imager full_disk disk-1030"),
 }
 
-fn with_approved_detour(scenario: fn()) {
-  with_storm_plan(() => {
-    expect propose_full_detour() == "proposal 1\nOK"
+test "a detour's report has its return, and the running commands that it keeps" {
+  with_release(full_detour, :proposed, () => {
     expect send("rita", "SHOW 1") == "proposal 1 proposed\n{detour_report.text()}\nOK"
-    expect send("rita", "REVIEW 1") == "OK"
-    expect send("abe", "APPROVE 1") == "OK"
-    scenario()
   })
 }
 
 test "a detour keeps the routine, and is signed, exported, held and uploaded like a switch" {
-  with_approved_detour(() => {
+  with_release(full_detour, :approved, () => {
     restart_after_power_loss()
     signed = "reviewer rita\napprover abe"
     expect send("pat", "EXPORT 1") == "{detour_report.export()}\n{signed}\nOK"
@@ -929,7 +863,7 @@ test "a detour keeps the routine, and is signed, exported, held and uploaded lik
 }
 
 test "changing a detour's return is an edit, unless it's refused" {
-  with_approved_detour(() => {
+  with_release(full_detour, :approved, () => {
     expect propose_detour("10:10:01", "11:00:01") == "canceled 1\nproposal 2\nOK"
     shown = send("rita", "SHOW 2")
     expect shown.contains("\nslots 8 of 12\n")
@@ -951,14 +885,14 @@ test "changing a detour's return is an edit, unless it's refused" {
       expect send("pat", dated("PROPOSE storm 10:10:01 {rest}")).starts_with("ERR usage")
     }
 
-    expect send("quinn", dated("PROPOSE storm 10:10:01 UNTIL 12:10:01")).starts_with("ERR denied")
+    expect send("quinn", full_detour.request).starts_with("ERR denied")
     expect send("rita", "SHOW 2") == shown
   })
 }
 
 test "a detour can give way to a switch, and UNTIL may be in either case" {
-  with_approved_detour(() => {
-    expect send("pat", propose) == "canceled 1\nproposal 2\nOK"
+  with_release(full_detour, :approved, () => {
+    expect early_switch.propose() == "canceled 1\nproposal 2\nOK"
     expect send("rita", "SHOW 2") == "proposal 2 proposed\n{early_switch_report.text()}\nOK"
     expect send("pat", dated("propose storm 10:10:01 until 12:10:01")).ends_with("proposal 3\nOK")
     expect send("rita", "SHOW 3") == "proposal 3 proposed\n{detour_report.text()}\nOK"
@@ -1079,7 +1013,7 @@ test "the whole of a detour has to fit the recorder and the slots" {
       ("slots 12", "slots 9", "proposal 1\nOK"),
     )
     expect send("rita", routine.replace(line, changed)) == "OK"
-    expect propose_full_detour() == reply
+    expect full_detour.propose() == reply
   })
 }
 
@@ -1094,7 +1028,7 @@ test "a detour can strand a running observation that comes after its return" {
     expect send("rita", routine_with_short_playback) == "OK"
     expect send("pat", dated("MOMENTS storm FROM 10:10:01"))
       .contains(dated("return 12:10:01 bridging 1 slots 10 lost 2 protected 1"))
-    expect propose_full_detour() == "proposal 1\nOK"
+    expect full_detour.propose() == "proposal 1\nOK"
     expect losses_in(send("rita", "SHOW 1")) == [
       dated("dropped 10:30:00 imager full_disk disk-1030"),
       dated("stranded 12:30:00 imager full_disk disk-1230 protected"),
@@ -1119,13 +1053,6 @@ test "a running command that the plan repeats in the span is the plan's, and isn
 
 // ## Handing a plan over
 
-fn with_review(scenario: fn()) {
-  with_storm_plan(() => {
-    propose_and_review("pat", propose, 1)
-    scenario()
-  })
-}
-
 // Adds plans whose names are the prefix and 1, 2 and so on.
 fn submit_plans(who: Str, prefix: Str, count: Int) {
   for i in 1..=count { expect send(who, storm_named("{prefix}{i}")) == "OK" }
@@ -1137,11 +1064,11 @@ test "an assigned plan is its new planner's, and no longer the old one's" {
     expect send("pat", "ASSIGN storm pia") == "OK"
     expect_status("plan storm pia")
     expect send("pat", "PLAN storm") == plan
-    for request in [storm, propose, "DISCARD storm", "ASSIGN storm pat"] {
+    for request in [storm, early_switch.request, "DISCARD storm", "ASSIGN storm pat"] {
       expect send("pat", request) == "ERR denied that plan is pia's"
     }
 
-    expect send("pia", dated("PROPOSE storm 10:10:01 UNTIL 12:10:01")) == "proposal 1\nOK"
+    expect send("pia", full_detour.request) == "proposal 1\nOK"
     expect send("pia", "ASSIGN storm pat") == "OK"
     expect send("pat", "ASSIGN storm pia") == "OK"
     expect send("pia", "DISCARD storm") == "canceled 1\nOK"
@@ -1149,7 +1076,7 @@ test "an assigned plan is its new planner's, and no longer the old one's" {
 }
 
 test "an assigned proposal keeps its signatures, and every report names the new planner" {
-  with_review(() => {
+  with_release(early_switch, :reviewed, () => {
     shown = send("pat", "SHOW 1")
     expect send("abe", "ASSIGN storm pia") == "OK"
     expect send("pat", "SHOW 1") == shown.replace("\nplan storm pat\n", "\nplan storm pia\n")
@@ -1167,17 +1094,17 @@ test "an assigned proposal keeps its signatures, and every report names the new 
 }
 
 test "an approval outlives ASSIGN, but not the new planner's edit" {
-  with_approval(() => {
+  with_release(early_switch, :approved, () => {
     expect send("pat", "ASSIGN storm pia") == "OK"
     expect_status("plan storm pia proposal 1 approved")
     expect send("pia", storm) == "canceled 1\nOK"
-    expect send("pia", propose) == "proposal 2\nOK"
+    expect send("pia", early_switch.request) == "proposal 2\nOK"
     expect send("pat", "SHOW 2") == "proposal 2 proposed\n{early_switch_report.text("pia")}\nOK"
   })
 }
 
 test "a plan whose list is held can't change hands" {
-  with_approval(() => {
+  with_release(early_switch, :approved, () => {
     stage = each("exported", "uplinking")
     if stage == "exported" {
       expect send("abe", "EXPORT 1").ends_with("OK")
@@ -1242,20 +1169,18 @@ test "an assigned plan counts toward its new planner's twenty, and not the old o
 }
 
 test "a plan can't go to someone who has signed its proposal, until that's canceled" {
-  with_review(() => {
-    expect send("abe", "APPROVE 1") == "OK"
+  with_release(early_switch, :approved, () => {
     signer = each("rita", "abe")
     expect send(each("pat", "rita"), "ASSIGN storm {signer}")
       == "ERR denied {signer} has signed proposal 1, so can't be its planner"
-    expect send("pat", "SHOW 1")
-      == "proposal 1 approved\n{early_switch_report.text()}\n{signatures}\nOK"
+    expect send("pat", "SHOW 1") == signed_report("approved")
     expect send(signer, "CANCEL 1") == "canceled 1\nOK"
     expect send("pat", "ASSIGN storm {signer}") == "OK"
   })
 }
 
 test "a held list is refused before a full quota, and that before a signer" {
-  with_approval(() => {
+  with_release(early_switch, :approved, () => {
     submit_plans("rita", "a", 20)
     expect send("pat", "ASSIGN storm rita") == "ERR quota rita has 20 plans already"
     expect send("pat", "EXPORT 1").ends_with("OK")
@@ -1266,7 +1191,7 @@ test "a held list is refused before a full quota, and that before a signer" {
 test "an operator can't sign their own proposal by handing its plan over" {
   with_storm_plan(() => {
     expect send("olga", "ASSIGN storm olga") == "OK"
-    expect send("olga", propose) == "proposal 1\nOK"
+    expect send("olga", early_switch.request) == "proposal 1\nOK"
     expect send("olga", "ASSIGN storm pia") == "OK"
     restart_after_power_loss()
     steps = [("rita", "WAIVE 1 calibration why not"), ("rita", "REVIEW 1"), ("abe", "APPROVE 1")]
@@ -1275,13 +1200,13 @@ test "an operator can't sign their own proposal by handing its plan over" {
       expect send(signer, request) == "OK"
     }
 
-    expect send("pia", propose) == "canceled 1\nproposal 2\nOK"
+    expect send("pia", early_switch.request) == "canceled 1\nproposal 2\nOK"
     expect send("olga", "WAIVE 2 calibration it's pia's proposal") == "OK"
   })
 }
 
 test "of an approval and an ASSIGN to the approver that are sent at once, just one takes effect" {
-  with_review(() => {
+  with_release(early_switch, :reviewed, () => {
     replies = simulate(
       only: [],
       () => tasks.all(() => send("abe", "APPROVE 1"), () => send("pat", "ASSIGN storm abe")),
@@ -1313,7 +1238,7 @@ test "of two ASSIGNs and a SUBMIT that race for someone's last place, just one g
 }
 
 test "a full disk refuses ASSIGN, unless there's nothing to change" {
-  with_review(() => {
+  with_release(early_switch, :reviewed, () => {
     set_disk_fault(:full)
     expect send("pat", "ASSIGN storm pat") == "OK"
     expect send("pat", "ASSIGN storm pia") == "ERR unsaved nothing was changed"
@@ -1323,12 +1248,11 @@ test "a full disk refuses ASSIGN, unless there's nothing to change" {
 
 test "whatever fails, a plan and its proposal change hands together" {
   set_time_limit(120s)
-  with_approval(() => {
+  with_release(early_switch, :approved, () => {
     reply = simulate(() => send("pat", "ASSIGN storm pia"))
     wait_for_unanswered_change()
     planner = if send_after_faults("STATUS").contains("plan storm pia") { "pia" } else { "pat" }
-    expect send_after_faults("SHOW 1")
-      .ends_with("proposal 1 approved\n{early_switch_report.text(planner)}\n{signatures}\nOK")
+    expect send_after_faults("SHOW 1").ends_with(signed_report("approved", planner))
     expect planner == "pia" or reply != "OK"
     expect not (planner == "pia" and reply.starts_with("ERR unsaved"))
   })
@@ -1342,7 +1266,7 @@ test "an operator can't sign for commands that she submitted, until someone else
   with_server(() => {
     for request in [schedule, routine] { expect send("rita", request) == "OK" }
     for request in [storm, "ASSIGN storm pia"] { expect send("olga", request) == "OK" }
-    expect send("pia", propose) == "proposal 1\nOK"
+    expect send("pia", early_switch.request) == "proposal 1\nOK"
     expect send("olga", "WAIVE 1 calibration mine") == author_refusal
     expect send("rita", "WAIVE 1 calibration it can wait a day") == "OK"
     expect send("olga", "REVIEW 1") == author_refusal
@@ -1353,7 +1277,7 @@ test "an operator can't sign for commands that she submitted, until someone else
     expect send("abe", "APPROVE 1") == "OK"
 
     expect send("pia", storm) == "canceled 1\nOK"
-    expect send("pia", propose) == "proposal 2\nOK"
+    expect send("pia", early_switch.request) == "proposal 2\nOK"
     for request in ["WAIVE 2 calibration fine", "REVIEW 2"] { expect send("olga", request) == "OK" }
   })
 }
@@ -1365,7 +1289,7 @@ test "an operator can't sign for a plan that she took, submitted again and gave 
       expect send("rita", request) == "OK"
     }
 
-    expect send("pat", late_switch) == "proposal 1\nOK"
+    expect late_switch.propose() == "proposal 1\nOK"
     expect send("rita", "REVIEW 1") == author_refusal
     expect send("olga", "REVIEW 1") == "OK"
     expect send("abe", "APPROVE 1") == "OK"
@@ -1388,10 +1312,7 @@ fn with_uplink(running: Str, scenario: fn()) {
     expect send("rita", dated("CONTACTS\n09:01:00 09:02:00\n16:00:00 16:10:00\nEND")) == "OK"
     expect send("rita", running) == "OK"
     expect send("pat", storm) == "OK"
-    expect send("pat", late_switch) == "proposal 1\nOK"
-    expect send("rita", "REVIEW 1") == "OK"
-    expect send("abe", "APPROVE 1") == "OK"
-    expect send("abe", "EXPORT 1").ends_with("OK")
+    late_switch.take_to(:exported)
     move_clock(1m)
     scenario()
   })
@@ -1507,7 +1428,7 @@ test "a protected observation that a detour adds is stranded if the routine's pl
       dated("return 12:10:01 bridging 1 slots 10 lost {1 + stranded} protected {stranded}")
     )
 
-    expect propose_full_detour() == "proposal 1\nOK"
+    expect full_detour.propose() == "proposal 1\nOK"
     lost: List<Text> = [
       dated("dropped 10:30:00 imager full_disk disk-1030"),
       dated("stranded 12:00:00 imager close_up storm-3 protected"),
@@ -1530,7 +1451,7 @@ test "a protected observation that a switch adds is stranded if nothing plays it
     expect send("pat", protected_storm) == "OK"
     expect send("pat", "MOMENTS storm")
       .contains(dated("switch 11:30:01 bridging 2 slots 9 lost 3 protected 1"))
-    expect send("pat", late_switch) == "proposal 1\nOK"
+    expect late_switch.propose() == "proposal 1\nOK"
     expect losses_in(send("rita", "SHOW 1")) == [
       dated("missed 10:35:00 imager close_up storm-1"),
       dated("missed 11:00:00 imager close_up storm-2"),
@@ -1550,7 +1471,7 @@ test "a playback doesn't count for an observation that's still being made" {
     cost = "slots {6 + plan.size} lost {1 + stranded} protected {stranded}"
     expect send("pat", "MOMENTS storm").contains(dated("switch 11:30:01 bridging 2 {cost}"))
 
-    expect send("pat", late_switch) == "proposal 1\nOK"
+    expect late_switch.propose() == "proposal 1\nOK"
     lost: List<Text> = [
       dated("dropped 12:30:00 imager full_disk disk-1230"),
       "stranded {calibration} protected",
@@ -1620,9 +1541,9 @@ test "a list that's too long to record is refused, until a LOAD leaves the past 
   set_time_limit(120s)
   with_history(scanner, 270_000, () => {
     submit_scans()
-    expect send("pat", propose) == history_refusal
+    expect early_switch.propose() == history_refusal
     expect send("olga", "LOAD\n{scanner}\nEND") == "OK"
-    expect send("pat", propose) == "proposal 1\nOK"
+    expect early_switch.propose() == "proposal 1\nOK"
   })
 }
 
@@ -1664,7 +1585,7 @@ test "a switch that strands all of a long history can be signed, and recorded as
       possible 2
       OK
       """)
-    expect send("pat", propose) == "proposal 1\nOK"
+    expect early_switch.propose() == "proposal 1\nOK"
     expect send("rita", "REVIEW 1") == "OK"
     expect send("abe", "APPROVE 1") == "OK"
     move_clock(65m)
