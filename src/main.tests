@@ -78,15 +78,15 @@ test "the contacts survive a power failure" {
   with_server(() => {
     expect send("olga", schedule) == "OK"
     restart_after_power_loss()
-    expect send("pat", "status").contains("next-contact 2027-03-01T10:00:00Z 2027-03-01T10:10:00Z")
+    expect send("pat", "status").contains(dated("next-contact 10:00:00 10:10:00"))
   })
 }
 
 test "new contacts replace all of the old ones" {
   with_server(() => {
     expect send("olga", schedule) == "OK"
-    expect send("olga", "CONTACTS\n2027-03-01T12:00:00Z 2027-03-01T12:05:00Z\nEND") == "OK"
-    expect send("pat", "STATUS").contains("next-contact 2027-03-01T12:00:00Z 2027-03-01T12:05:00Z")
+    expect send("olga", dated("CONTACTS\n12:00:00 12:05:00\nEND")) == "OK"
+    expect send("pat", "STATUS").contains(dated("next-contact 12:00:00 12:05:00"))
     expect send("olga", "CONTACTS\nEND") == "OK"
     expect send("pat", "STATUS").contains("next-contact none")
   })
@@ -109,8 +109,7 @@ test "a load that drops a protected observation says so" {
   with_server(() => {
     for _ in 0..2 { expect send("olga", routine) == "OK" }
     changed = each(routine.replace("protect calibration", ""), routine.replace("11:30", "11:31"))
-    expect send("olga", changed)
-      == "no-longer-protected 2027-03-01T11:30:00Z sounder calibrate calibration\nOK"
+    expect send("olga", changed) == "no-longer-protected {calibration}\nOK"
   })
 }
 
@@ -173,23 +172,22 @@ test "a line or a document that's too long closes the connection" {
 
 test "the moments come after the next contact" {
   with_storm_plan(() => {
-    expect send("quinn", "MOMENTS storm") == """
-      contact 2027-03-01T10:00:00Z 2027-03-01T10:10:00Z
-      switch 2027-03-01T10:10:01Z bridging 1 slots 7 lost 2 protected 1
-      switch 2027-03-01T10:20:01Z bridging 2 slots 9 lost 2 protected 1
-      blocked 2027-03-01T10:30:01Z imager can't go from standby to zoomed in time
-      switch 2027-03-01T10:35:01Z bridging 2 slots 9 lost 2 protected 1
-      switch 2027-03-01T11:00:01Z bridging 2 slots 8 lost 3 protected 1
-      switch 2027-03-01T11:30:01Z bridging 2 slots 9 lost 2 protected 0
-      switch 2027-03-01T12:00:01Z bridging 2 slots 8 lost 3 protected 0
-      switch 2027-03-01T12:10:01Z bridging 1 slots 6 lost 3 protected 0
+    expect send("quinn", "MOMENTS storm") == dated("""
+      contact 10:00:00 10:10:00
+      switch 10:10:01 bridging 1 slots 7 lost 2 protected 1
+      switch 10:20:01 bridging 2 slots 9 lost 2 protected 1
+      blocked 10:30:01 imager can't go from standby to zoomed in time
+      switch 10:35:01 bridging 2 slots 9 lost 2 protected 1
+      switch 11:00:01 bridging 2 slots 8 lost 3 protected 1
+      switch 11:30:01 bridging 2 slots 9 lost 2 protected 0
+      switch 12:00:01 bridging 2 slots 8 lost 3 protected 0
+      switch 12:10:01 bridging 1 slots 6 lost 3 protected 0
       possible 7
       OK
-      """
+      """)
 
     move_clock(1h)
-    expect send("quinn", "MOMENTS storm")
-      == "contact 2027-03-01T16:00:00Z 2027-03-01T16:10:00Z\npossible 0\nOK"
+    expect send("quinn", "MOMENTS storm") == dated("contact 16:00:00 16:10:00\npossible 0\nOK")
 
     move_clock(6h)
     expect send("quinn", "MOMENTS storm") == "ERR missing no contact is still to come"
@@ -211,12 +209,12 @@ test "a replacement has to be safe by itself, under the current model" {
 
 test "a replacement is read from an empty recorder, and what's recorded is counted at the switch" {
   with_storm_plan(() => {
-    disks = [11, 12, 13, 14, 15].map(hour => "2027-03-01T{hour}:00:00Z imager full_disk d{hour}")
-    request = "SUBMIT full\n2027-03-01T08:00:00Z imager power_on\n{disks.join("\n")}\nEND"
+    disks = [11, 12, 13, 14, 15].map(hour => "{hour}:00:00 imager full_disk d{hour}")
+    request = dated("SUBMIT full\n08:00:00 imager power_on\n{disks.join("\n")}\nEND")
     expect send("pat", request) == "OK"
-    expect send("pat", "PROPOSE full 2027-03-01T10:50:00Z")
+    expect send("pat", dated("PROPOSE full 10:50:00"))
       == "ERR blocked the recorder would overfill by 20"
-    expect send("pat", "PROPOSE full 2027-03-01T10:15:00Z") == "proposal 1\nOK"
+    expect send("pat", dated("PROPOSE full 10:15:00")) == "proposal 1\nOK"
   })
 }
 
@@ -260,9 +258,8 @@ test "a refused edit leaves the proposal as it was" {
   with_release(early_switch, :proposed, () => {
     expect send("quinn", early_switch.request) == "ERR denied that plan is pat's"
     expect send("quinn", "CANCEL 1") == "ERR denied only an operator may do that"
-    expect send("pat", "PROPOSE storm 2027-03-01T10:10:00Z")
-      == "ERR blocked the upload hasn't ended"
-    expect send("pat", "PROPOSE storm 2027-03-01T10:32:31Z")
+    expect send("pat", dated("PROPOSE storm 10:10:00")) == "ERR blocked the upload hasn't ended"
+    expect send("pat", dated("PROPOSE storm 10:32:31"))
       == "ERR blocked imager can't go from standby to zoomed in time"
     expect send("pat", "PROPOSE storm 9999-12-31T23:59:59Z")
       == "ERR blocked the replacement has no commands left"
@@ -286,29 +283,29 @@ test "a proposal is made from the latest plan and mission, for the next contact"
     expect send("olga", schedule.replace("T16", "T11")) == "OK"
     expect early_switch.propose() == "proposal 1\nOK"
     expect send("olga", routine.replace("slots 12", "slots 11").replace("11:30", "11:45"))
-      == "canceled 1\nno-longer-protected 2027-03-01T11:30:00Z sounder calibrate calibration\nOK"
+      == "canceled 1\nno-longer-protected {calibration}\nOK"
     expect send("pat", storm.replace("storm-3", "storm-4")) == "OK"
 
     move_clock(1h)
     expect early_switch.propose() == "ERR blocked the upload hasn't ended"
-    expect send("pat", "PROPOSE storm 2027-03-01T11:10:01Z") == "proposal 2\nOK"
-    expect send("rita", "SHOW 2") == """
+    expect send("pat", dated("PROPOSE storm 11:10:01")) == "proposal 2\nOK"
+    expect send("rita", "SHOW 2") == dated("""
       proposal 2 proposed
       plan storm pat
-      contact 2027-03-01T11:00:00Z 2027-03-01T11:10:00Z
-      switch 2027-03-01T11:10:01Z
+      contact 11:00:00 11:10:00
+      switch 11:10:01
       slots 5 of 11
-      bridge 2027-03-01T11:10:01Z imager zoom_in
-      bridge 2027-03-01T11:10:01Z sounder power_off
-      replacement 2027-03-01T12:00:00Z imager close_up storm-4
-      replacement 2027-03-01T12:10:00Z imager zoom_out
-      replacement 2027-03-01T12:30:00Z imager full_disk disk-1230
-      dropped 2027-03-01T11:45:00Z sounder calibrate calibration protected
-      missed 2027-03-01T10:35:00Z imager close_up storm-1
-      missed 2027-03-01T11:00:00Z imager close_up storm-2
-      unprotected 2027-03-01T11:30:00Z sounder calibrate calibration by olga
+      bridge 11:10:01 imager zoom_in
+      bridge 11:10:01 sounder power_off
+      replacement 12:00:00 imager close_up storm-4
+      replacement 12:10:00 imager zoom_out
+      replacement 12:30:00 imager full_disk disk-1230
+      dropped 11:45:00 sounder calibrate calibration protected
+      missed 10:35:00 imager close_up storm-1
+      missed 11:00:00 imager close_up storm-2
+      unprotected {calibration} by olga
       OK
-      """
+      """)
   })
 }
 
@@ -354,22 +351,22 @@ test "a list is released after a waiver, a review and a separate approval" {
 
     restart_after_power_loss()
     expect send("olga", "SHOW 1") == signed_report("approved")
-    expect send("olga", "EXPORT 1") == """
-      contact 2027-03-01T10:00:00Z 2027-03-01T10:10:00Z
-      command 2027-03-01T10:05:00Z radio playback
-      command 2027-03-01T10:20:00Z sounder power_on
-      command 2027-03-01T10:20:01Z imager zoom_in
-      command 2027-03-01T10:20:01Z sounder power_off
-      command 2027-03-01T10:35:00Z imager close_up storm-1
-      command 2027-03-01T11:00:00Z imager close_up storm-2
-      command 2027-03-01T12:00:00Z imager close_up storm-3
-      command 2027-03-01T12:10:00Z imager zoom_out
-      command 2027-03-01T12:30:00Z imager full_disk disk-1230
-      dropped 2027-03-01T10:30:00Z imager full_disk disk-1030
-      dropped 2027-03-01T11:30:00Z sounder calibrate calibration protected
+    expect send("olga", "EXPORT 1") == dated("""
+      contact 10:00:00 10:10:00
+      command 10:05:00 radio playback
+      command 10:20:00 sounder power_on
+      command 10:20:01 imager zoom_in
+      command 10:20:01 sounder power_off
+      command 10:35:00 imager close_up storm-1
+      command 11:00:00 imager close_up storm-2
+      command 12:00:00 imager close_up storm-3
+      command 12:10:00 imager zoom_out
+      command 12:30:00 imager full_disk disk-1230
+      dropped 10:30:00 imager full_disk disk-1030
+      dropped {calibration} protected
       {signatures}
       OK
-      """
+      """)
 
     move_clock(71m)
     expect send("olga", "EXPORT 1") == "ERR late its contact has ended"
@@ -449,7 +446,7 @@ test "an observation that the planner protects isn't lost without a waiver" {
   with_protected_close_ups(() => {
     expect send("quinn", "PLAN storm").ends_with("\nprotect storm-1\nprotect storm-3\nOK")
     expect send("quinn", "MOMENTS storm")
-      .contains("switch 2027-03-01T11:30:01Z bridging 2 slots 9 lost 3 protected 2\n")
+      .contains(dated("switch 11:30:01 bridging 2 slots 9 lost 3 protected 2\n"))
     expect send("rita", "REVIEW 1") == "ERR protected the loss of storm-1 needs a waiver"
     waive_and_approve_close_ups()
   })
@@ -486,9 +483,9 @@ test "nor is one that follows a comment and another kind of line break" {
 test "every report lists the replacement's missed observations, protected or not" {
   with_protected_close_ups(() => {
     lost: List<Text> = [
-      "missed 2027-03-01T10:35:00Z imager close_up storm-1 protected",
-      "missed 2027-03-01T11:00:00Z imager close_up storm-2",
-      "stranded 2027-03-01T12:00:00Z imager close_up storm-3 protected",
+      dated("missed 10:35:00 imager close_up storm-1 protected"),
+      dated("missed 11:00:00 imager close_up storm-2"),
+      dated("stranded 12:00:00 imager close_up storm-3 protected"),
     ]
     expect losses_in(send("quinn", "SHOW 1")) == lost
 
@@ -509,9 +506,9 @@ test "after an upload, what either timetable protected is protected from the nex
     restart_after_power_loss()
     expect send("pat", "RUNNING").ends_with("\nprotect calibration\nprotect storm-3\nOK")
 
-    expect send("olga", "CONTACTS\n2027-03-01T11:40:00Z 2027-03-01T11:45:00Z\nEND") == "OK"
-    expect send("quinn", "SUBMIT calm\n2027-03-01T13:00:00Z radio playback\nEND") == "OK"
-    expect send("quinn", "PROPOSE calm 2027-03-01T11:50:00Z") == "proposal 2\nOK"
+    expect send("olga", dated("CONTACTS\n11:40:00 11:45:00\nEND")) == "OK"
+    expect send("quinn", dated("SUBMIT calm\n13:00:00 radio playback\nEND")) == "OK"
+    expect send("quinn", dated("PROPOSE calm 11:50:00")) == "proposal 2\nOK"
     expect send("rita", "REVIEW 2") == "ERR protected the loss of storm-3 needs a waiver"
   })
 }
@@ -553,7 +550,7 @@ test "nor can the plan be proposed for the contact after" {
     expect send("olga", schedule.replace("T16", "T11")) == "OK"
     early_switch.take_to(:approved)
     move_clock(1h)
-    expect send("pat", "PROPOSE storm 2027-03-01T11:40:00Z").starts_with("ERR uplinking")
+    expect send("pat", dated("PROPOSE storm 11:40:00")).starts_with("ERR uplinking")
   })
 }
 
@@ -717,8 +714,7 @@ test "whatever fails, a list that was handed out is held" {
 // ## Stranded observations
 
 // A switch before this playback drops it.
-const routine_with_playback =
-  routine.replace("protect", "2027-03-01T16:05:00Z radio playback\nprotect")
+const routine_with_playback = with_line(routine, "16:05:00 radio playback", "protect")
 
 test "an observation whose playback is dropped is a loss, and needs a waiver if it's protected" {
   with_storm_plan(() => {
@@ -726,11 +722,11 @@ test "an observation whose playback is dropped is a loss, and needs a waiver if 
     expect late_switch.propose() == "proposal 1\nOK"
     restart_after_power_loss()
     lost: List<Text> = [
-      "missed 2027-03-01T10:35:00Z imager close_up storm-1",
-      "missed 2027-03-01T11:00:00Z imager close_up storm-2",
-      "stranded 2027-03-01T10:30:00Z imager full_disk disk-1030",
-      "stranded 2027-03-01T11:30:00Z sounder calibrate calibration protected",
-      "stranded 2027-03-01T12:30:00Z imager full_disk disk-1230",
+      dated("missed 10:35:00 imager close_up storm-1"),
+      dated("missed 11:00:00 imager close_up storm-2"),
+      dated("stranded 10:30:00 imager full_disk disk-1030"),
+      "stranded {calibration} protected",
+      dated("stranded 12:30:00 imager full_disk disk-1230"),
     ]
     expect losses_in(send("rita", "SHOW 1")) == lost
 
@@ -750,7 +746,7 @@ test "MOMENTS counts the stranded observations" {
   with_storm_plan(() => {
     expect send("rita", routine_with_playback) == "OK"
     expect send("pat", "MOMENTS storm")
-      .contains("switch 2027-03-01T11:30:01Z bridging 2 slots 9 lost 5 protected 1\n")
+      .contains(dated("switch 11:30:01 bridging 2 slots 9 lost 5 protected 1\n"))
   })
 }
 
@@ -760,7 +756,7 @@ test "a short playback frees the oldest observations, and a part of one doesn't 
       each((24, "calibration disk-1230"), (25, "disk-1230"), (30, "storm-3 disk-1230"), (55, ""))
     short = "command radio short idle idle frees {size}"
     expect send("rita", routine_with_playback.replace("END", "{short}\nEND")) == "OK"
-    expect send("pat", storm.replace("END", "2027-03-01T13:00:00Z radio short\nEND")) == "OK"
+    expect send("pat", with_line(storm, "13:00:00 radio short", "END")) == "OK"
     expect late_switch.propose() == "proposal 1\nOK"
     stranded = lines_in(send("rita", "SHOW 1"), ["stranded"])
     names = stranded.filter_map(line => copy line.trim_suffix(" protected").cut_last(' ').1)
@@ -770,13 +766,12 @@ test "a short playback frees the oldest observations, and a part of one doesn't 
 
 test "an observation that was made before the contact can be stranded" {
   with_storm_plan(() => {
-    later_playback = routine
-      .replace("2027-03-01T10:05:00Z radio playback\n", "")
-      .replace("sounder power_on\n", "sounder power_on\n2027-03-01T10:25:00Z radio playback\n")
+    without_playback = routine.replace(dated("10:05:00 radio playback\n"), "")
+    later_playback = with_line(without_playback, "10:25:00 radio playback", "10:30:00")
     expect send("rita", later_playback) == "OK"
     expect early_switch.propose() == "proposal 1\nOK"
     expect lines_in(send("rita", "SHOW 1"), ["stranded"])
-      == ["stranded 2027-03-01T09:30:00Z imager full_disk disk-0930"]
+      == [dated("stranded 09:30:00 imager full_disk disk-0930")]
   })
 }
 
@@ -808,7 +803,7 @@ test "so does one whose observation was left out, until it's protected again" {
     expect send("olga", unprotected_routine.replace("{calibration}\n", ""))
       == "no-longer-protected {calibration}\nOK"
     expect send("pat", "MOMENTS storm")
-      .contains("switch 2027-03-01T11:00:01Z bridging 2 slots 8 lost 2 protected 0\n")
+      .contains(dated("switch 11:00:01 bridging 2 slots 8 lost 2 protected 0\n"))
     expect late_switch.propose() == "proposal 1\nOK"
     expect send("rita", "SHOW 1").ends_with("\nunprotected {calibration} by olga\nOK")
 
@@ -1529,7 +1524,7 @@ fn with_history(loaded_text: Str, count: Size, scenario: fn()) {
 
 // The plan has 10,000 scans, from 12:00:00 to 14:46:39.
 fn submit_scans() {
-  first = times.parse("2027-03-01T12:00:00Z") else panic("expected a time")
+  first = times.parse(dated("12:00:00")) else panic("expected a time")
   scans = List.filled_by(10_000, i => "{times.format(first + i)} {imager} {scan} {scan_name(i)}")
   expect send("pat", "SUBMIT storm\n{scans.join("\n")}\nEND") == "OK"
 }
@@ -1552,10 +1547,10 @@ test "the longest list that's accepted can be signed, and recorded as uploaded" 
   set_time_limit(480s)
   with_history(scanner, 229_376 - 1, () => {
     submit_scans()
-    expect send("pat", "PROPOSE storm 2027-03-01T14:46:38Z") == history_refusal
+    expect send("pat", dated("PROPOSE storm 14:46:38")) == history_refusal
 
     // This takes over only the last scan, so the proposal has to list the others as missed.
-    expect send("pat", "PROPOSE storm 2027-03-01T14:46:39Z") == "proposal 1\nOK"
+    expect send("pat", dated("PROPOSE storm 14:46:39")) == "proposal 1\nOK"
     expect send("rita", "REVIEW 1") == "OK"
     expect send("abe", "APPROVE 1") == "OK"
     expect send("pat", "ASSIGN storm quinn") == "OK"
@@ -1570,13 +1565,13 @@ test "the longest list that's accepted can be signed, and recorded as uploaded" 
 // A row of the store has no room for this many commands twice.
 test "a switch that strands all of a long history can be signed, and recorded as uploaded" {
   set_time_limit(120s)
-  one_playback = """
+  one_playback = dated("""
     {scanner.replace("recorder 0", "recorder 200000").replace("records 0", "records 1")}
     command {imager} playback {idle} {idle} frees 200000
-    2027-03-01T16:05:00Z {imager} playback
-    """
+    16:05:00 {imager} playback
+    """)
   with_history(one_playback, 160_000, () => {
-    expect send("pat", "SUBMIT storm\n2027-03-01T12:00:00Z {imager} {scan} last\nEND") == "OK"
+    expect send("pat", dated("SUBMIT storm\n12:00:00 {imager} {scan} last\nEND")) == "OK"
     expect send("pat", "MOMENTS storm").contains("slots 1 lost 160000 protected 0\n")
     expect send("pat", dated("MOMENTS storm FROM 10:20:01")) == dated("""
       contact 10:00:00 10:10:00
