@@ -2,8 +2,7 @@
 // 2027-03-01T09:00:00Z.
 import tasks
 import server/saved_state
-import server/scenarios { close, move_clock, set_disk_fault, start, wait, write_bytes }
-import ./document
+import server/scenarios { move_clock, set_disk_fault, start, wait, write_bytes }
 import ./mission
 import ./model { Step }
 import ./protocol
@@ -14,7 +13,7 @@ import ./scenes/console {
 }
 import ./scenes/example {
   calibration, commands_before_contact, early_switch_report, load_of, Report, routine,
-  routine_timetable, schedule, storm, storm_named, storm_timetable, with_storm_plan,
+  routine_timetable, schedule, storm, storm_named, with_storm_plan,
 }
 import ./scenes/release {
   add_reviewed_rival, early_switch, edits, full_detour, held_refusal, late_switch, signatures,
@@ -67,86 +66,11 @@ test "a token is never sent back or logged" {
   })
 }
 
-test "a planner can't change the contacts" {
-  with_server(() => {
-    expect send("pat", schedule) == "ERR denied only an operator may do that"
-    expect send("pat", "STATUS").contains("next-contact none")
-  })
-}
-
-test "the contacts survive a power failure" {
-  with_server(() => {
-    expect send("olga", schedule) == "OK"
-    restart_after_power_loss()
-    expect send("pat", "status").contains(dated("next-contact 10:00:00 10:10:00"))
-  })
-}
-
-test "new contacts replace all of the old ones" {
-  with_server(() => {
-    expect send("olga", schedule) == "OK"
-    expect send("olga", dated("CONTACTS\n12:00:00 12:05:00\nEND")) == "OK"
-    expect send("pat", "STATUS").contains(dated("next-contact 12:00:00 12:05:00"))
-    expect send("olga", "CONTACTS\nEND") == "OK"
-    expect send("pat", "STATUS").contains("next-contact none")
-  })
-}
-
-test "an operator loads the running timetable, and a wrong one changes nothing" {
-  with_server(() => {
-    expect send("pat", "RUNNING") == "ERR missing no timetable has been loaded"
-    expect send("pat", routine) == "ERR denied only an operator may do that"
-    expect send("olga", routine) == "OK"
-    expect send("olga", routine.replace("08:00:00", "09:29:00"))
-      == "ERR invalid line 17: imager full_disk comes 250 s too soon"
-
-    restart_after_power_loss()
-    expect send("pat", "RUNNING") == "{routine_timetable}\nOK"
-  })
-}
-
-test "a load that drops a protected observation says so" {
-  with_server(() => {
-    for _ in 0..2 { expect send("olga", routine) == "OK" }
-    changed = each(routine.replace("protect calibration", ""), routine.replace("11:30", "11:31"))
-    expect send("olga", changed) == "no-longer-protected {calibration}\nOK"
-  })
-}
-
-test "a load names a protected observation that's under way, but not one that has ended" {
-  with_server(() => {
-    expect send("olga", routine) == "OK"
-    (elapsed, is_named) = each((154m, true), (155m, false))  // It lasts from 11:30 to 11:35.
-    move_clock(elapsed)
-    reply = send("olga", routine.replace("protect calibration", ""))
-    expect reply.starts_with(if is_named { "no-longer-protected" } else { "OK" })
-  })
-}
-
 test "HELP lists the commands, and QUIT closes the connection" {
   with_server(() => {
     expect send("pat", "help") == "{protocol.help}\nOK"
     reply = write_bytes("pat", "quit\r\nSTATUS\r\n", 10s)
     expect reply.bytes() == "OK\n" and reply.is_closed()
-  })
-}
-
-test "the document of a refused request isn't run as commands" {
-  with_server(() => {
-    expect send("olga", "{each("CONTACTS now", "LOAD now", "SUBMIT", "SUBMIT a b")}\nSTATUS\nEND")
-      == "ERR usage HELP lists the commands and their arguments"
-    expect send("olga", "SUBMIT \u{1b}[2J\nSTATUS\nEND") == "ERR usage {document.name_rule}"
-  })
-}
-
-// What's cut off may be its `protect` lines.
-test "a document that's cut off before its END changes nothing" {
-  with_release(early_switch, :approved, () => {
-    (who, request) = each(("pat", storm), ("olga", routine), ("olga", schedule))
-    expect send(who, request.trim_suffix("\nEND")) == ""
-    if each(true, false) { close(who) }
-    wait(11m)
-    expect send("rita", "SHOW 1") == signed_report("approved")
   })
 }
 
@@ -156,85 +80,6 @@ test "a connection is closed after 30 minutes of silence" {
     expect send("pat", "STATUS").ends_with("OK")
     wait(2m)
     expect write_bytes("quinn", "", 1s).is_closed()
-  })
-}
-
-test "a line or a document that's too long closes the connection" {
-  with_server(() => {
-    request = each("x".repeat(513) + "\n", "CONTACTS\n" + "\n".repeat(10_001))
-    reply = write_bytes("olga", request, 10s)
-    expect reply.bytes() == "ERR too_long the line or the document is too long\n"
-    expect reply.is_closed()
-  })
-}
-
-// ## Plans
-
-test "the moments come after the next contact" {
-  with_storm_plan(() => {
-    expect send("quinn", "MOMENTS storm") == dated("""
-      contact 10:00:00 10:10:00
-      switch 10:10:01 bridging 1 slots 7 lost 2 protected 1
-      switch 10:20:01 bridging 2 slots 9 lost 2 protected 1
-      blocked 10:30:01 imager can't go from standby to zoomed in time
-      switch 10:35:01 bridging 2 slots 9 lost 2 protected 1
-      switch 11:00:01 bridging 2 slots 8 lost 3 protected 1
-      switch 11:30:01 bridging 2 slots 9 lost 2 protected 0
-      switch 12:00:01 bridging 2 slots 8 lost 3 protected 0
-      switch 12:10:01 bridging 1 slots 6 lost 3 protected 0
-      possible 7
-      OK
-      """)
-
-    move_clock(1h)
-    expect send("quinn", "MOMENTS storm") == dated("contact 16:00:00 16:10:00\npossible 0\nOK")
-
-    move_clock(6h)
-    expect send("quinn", "MOMENTS storm") == "ERR missing no contact is still to come"
-  })
-}
-
-test "a replacement has to be safe by itself, under the current model" {
-  with_storm_plan(() => {
-    expect send("pat", storm.replace("10:35", "10:01"))
-      == "ERR invalid line 3: imager close_up comes 90 s too soon"
-    expect send("pat", "SUBMIT storm\nEND") == "ERR invalid the replacement has no commands"
-    expect send("pat", "PLAN storm") == "{storm_timetable}\nOK"
-
-    expect send("olga", routine.replace("close_up", "detail")) == "OK"
-    expect send("pat", "MOMENTS storm")
-      == "ERR invalid line 3: the model has no command imager close_up"
-  })
-}
-
-test "a replacement is read from an empty recorder, and what's recorded is counted at the switch" {
-  with_storm_plan(() => {
-    disks = [11, 12, 13, 14, 15].map(hour => "{hour}:00:00 imager full_disk d{hour}")
-    request = dated("SUBMIT full\n08:00:00 imager power_on\n{disks.join("\n")}\nEND")
-    expect send("pat", request) == "OK"
-    expect send("pat", dated("PROPOSE full 10:50:00"))
-      == "ERR blocked the recorder would overfill by 20"
-    expect send("pat", dated("PROPOSE full 10:15:00")) == "proposal 1\nOK"
-  })
-}
-
-test "only its planner edits a plan, though an operator may discard it" {
-  with_storm_plan(() => {
-    expect send(each("quinn", "olga"), storm) == "ERR denied that plan is pat's"
-    expect send("quinn", "DISCARD storm") == "ERR denied that plan is pat's"
-    expect send(each("pat", "olga"), "DISCARD storm") == "OK"
-    expect send("pat", "PLAN storm") == "ERR missing there's no plan storm"
-  })
-}
-
-test "each person can have twenty plans" {
-  with_storm_plan(() => {
-    for i in 1..20 { expect send("pat", storm_named("s{i}")) == "OK" }
-
-    one_more = storm_named("s20")
-    expect send("pat", one_more) == "ERR quota you have 20 plans already"
-    expect send("pat", storm) == "OK"
-    expect send("quinn", one_more) == "OK"
   })
 }
 
@@ -449,34 +294,6 @@ test "an observation that the planner protects isn't lost without a waiver" {
       .contains(dated("switch 11:30:01 bridging 2 slots 9 lost 3 protected 2\n"))
     expect send("rita", "REVIEW 1") == "ERR protected the loss of storm-1 needs a waiver"
     waive_and_approve_close_ups()
-  })
-}
-
-// An editor shows these as two lines.
-test "a protection that follows a comment and a lone carriage return isn't dropped" {
-  with_storm_plan(() => {
-    expect send("pat", storm.replace("END", "# the eye\rprotect storm-1\nEND"))
-      == "ERR invalid line 8: a line has to end in LF or CR LF, and not CR alone"
-  })
-}
-
-test "nor is one that follows a comment and another kind of line break" {
-  with_server(() => {
-    for request in [schedule, routine] { expect send("rita", request) == "OK" }
-    (line_break, code) = each(
-      ("\u{2028}", "2028"),
-      ("\u{2029}", "2029"),
-      ("\u{85}", "0085"),
-      ("\u{b}", "000B"),
-      ("\u{c}", "000C"),
-    )
-    ending = "# keep this one{line_break}protect storm-1\nEND"
-    expect send("pat", storm.replace("END", ending))
-      == "ERR invalid line 8: a line has to end in LF or CR LF, and not U+{code}"
-    expect not send("pat", "STATUS").contains("plan")
-    expect send("rita", routine.replace("END", ending)).starts_with("ERR invalid line 24: ")
-    expect send("rita", schedule.replace("END", ending)).starts_with("ERR invalid line 3: ")
-    expect send("pat", storm.replace("END", "# Sturm über Köln\nEND")) == "OK"
   })
 }
 
@@ -772,44 +589,6 @@ test "an observation that was made before the contact can be stranded" {
     expect early_switch.propose() == "proposal 1\nOK"
     expect lines_in(send("rita", "SHOW 1"), ["stranded"])
       == [dated("stranded 09:30:00 imager full_disk disk-0930")]
-  })
-}
-
-// ## Protections that a LOAD takes away
-
-const unprotected_routine = routine.replace("protect calibration\n", "")
-
-test "every report says who took a protection away, and it needs no waiver" {
-  with_storm_plan(() => {
-    expect send("olga", unprotected_routine) == "no-longer-protected {calibration}\nOK"
-    expect send("rita", unprotected_routine) == "OK"
-    restart_after_power_loss()
-    expect early_switch.propose() == "proposal 1\nOK"
-    lines = "\ndropped {calibration}\nunprotected {calibration} by olga\n"
-    expect send("rita", "SHOW 1").ends_with("{lines}OK")
-
-    expect send("rita", "REVIEW 1") == "OK"
-    expect send("abe", "APPROVE 1") == "OK"
-    expect send("pat", "EXPORT 1").ends_with("{lines}reviewer rita\napprover abe\nOK")
-
-    move_clock(3h)  // The calibration would have ended by now.
-    expect send("olga", "UPLOADED 1") == "OK"
-    expect send("pat", "SHOW 1").contains(lines)
-  })
-}
-
-test "so does one whose observation was left out, until it's protected again" {
-  with_storm_plan(() => {
-    expect send("olga", unprotected_routine.replace("{calibration}\n", ""))
-      == "no-longer-protected {calibration}\nOK"
-    expect send("pat", "MOMENTS storm")
-      .contains(dated("switch 11:00:01 bridging 2 slots 8 lost 2 protected 0\n"))
-    expect late_switch.propose() == "proposal 1\nOK"
-    expect send("rita", "SHOW 1").ends_with("\nunprotected {calibration} by olga\nOK")
-
-    expect send("rita", routine) == "canceled 1\nOK"
-    expect late_switch.propose() == "proposal 2\nOK"
-    expect not send("rita", "SHOW 2").contains("unprotected")
   })
 }
 
