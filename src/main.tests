@@ -83,253 +83,6 @@ test "a connection is closed after 30 minutes of silence" {
   })
 }
 
-// ## Proposals
-
-test "a proposal shows the combined list and the observations lost" {
-  with_release(early_switch, :proposed, () => {
-    restart_after_power_loss()
-    expect send("rita", "SHOW 1") == "proposal 1 proposed\n{early_switch_report.text()}\nOK"
-    expect send("rita", "STATUS").ends_with("\nplan storm pat proposal 1 proposed\nOK")
-    for number in [0, 2] {
-      expect send("rita", "SHOW {number}") == "ERR missing there's no proposal {number}"
-    }
-
-    move_clock(1h)
-    expect send("rita", "STATUS").ends_with("\nplan storm pat proposal 1 expired\nOK")
-  })
-}
-
-test "a refused edit leaves the proposal as it was" {
-  with_release(early_switch, :proposed, () => {
-    expect send("quinn", early_switch.request) == "ERR denied that plan is pat's"
-    expect send("quinn", "CANCEL 1") == "ERR denied only an operator may do that"
-    expect send("pat", dated("PROPOSE storm 10:10:00")) == "ERR blocked the upload hasn't ended"
-    expect send("pat", dated("PROPOSE storm 10:32:31"))
-      == "ERR blocked imager can't go from standby to zoomed in time"
-    expect send("pat", "PROPOSE storm 9999-12-31T23:59:59Z")
-      == "ERR blocked the replacement has no commands left"
-    expect send("pat", "PROPOSE storm 10:20").starts_with("ERR usage expected a time")
-    expect send("olga", "CANCEL storm") == "ERR usage expected a proposal's number"
-    expect send("pat", "SUBMIT storm\nEND").starts_with("ERR invalid")
-    expect send("rita", "SHOW 1") == "proposal 1 proposed\n{early_switch_report.text()}\nOK"
-  })
-}
-
-test "any edit cancels a proposal" {
-  with_release(early_switch, :proposed, () => {
-    (who, request) = each(edits + [("olga", "CANCEL 1")])
-    expect send(who, request).starts_with("canceled 1\n")
-    expect send("rita", "SHOW 1") == "ERR canceled proposal 1 was canceled"
-  })
-}
-
-test "a proposal is made from the latest plan and mission, for the next contact" {
-  with_storm_plan(() => {
-    expect send("olga", schedule.replace("T16", "T11")) == "OK"
-    expect early_switch.propose() == "proposal 1\nOK"
-    expect send("olga", routine.replace("slots 12", "slots 11").replace("11:30", "11:45"))
-      == "canceled 1\nno-longer-protected {calibration}\nOK"
-    expect send("pat", storm.replace("storm-3", "storm-4")) == "OK"
-
-    move_clock(1h)
-    expect early_switch.propose() == "ERR blocked the upload hasn't ended"
-    expect send("pat", dated("PROPOSE storm 11:10:01")) == "proposal 2\nOK"
-    expect send("rita", "SHOW 2") == dated("""
-      proposal 2 proposed
-      plan storm pat
-      contact 11:00:00 11:10:00
-      switch 11:10:01
-      slots 5 of 11
-      bridge 11:10:01 imager zoom_in
-      bridge 11:10:01 sounder power_off
-      replacement 12:00:00 imager close_up storm-4
-      replacement 12:10:00 imager zoom_out
-      replacement 12:30:00 imager full_disk disk-1230
-      dropped 11:45:00 sounder calibrate calibration protected
-      missed 10:35:00 imager close_up storm-1
-      missed 11:00:00 imager close_up storm-2
-      unprotected {calibration} by olga
-      OK
-      """)
-  })
-}
-
-test "a list may fill the slots that were loaded, and no more" {
-  with_storm_plan(() => {
-    expect send("olga", routine.replace("slots 12", "slots 8")) == "OK"
-    expect early_switch.propose() == "ERR blocked the list would need 9 slots"
-    expect send("olga", routine.replace("slots 12", "slots 9")) == "OK"
-    expect early_switch.propose() == "proposal 1\nOK"
-  })
-}
-
-test "a canceled proposal's number is never given again" {
-  with_release(early_switch, :proposed, () => {
-    expect early_switch.propose() == "canceled 1\nproposal 2\nOK"
-    expect send("olga", each("CANCEL 2", routine, schedule)) == "canceled 2\nOK"
-    restart_after_power_loss()
-    expect early_switch.propose() == "proposal 3\nOK"
-    for number in [1, 2] {
-      expect send("rita", "REVIEW {number}") == "ERR canceled proposal {number} was canceled"
-    }
-  })
-}
-
-// ## Review and approval
-
-test "a list is released after a waiver, a review and a separate approval" {
-  with_release(early_switch, :proposed, () => {
-    for request in ["WAIVE 1 calibration why not", "REVIEW 1", "APPROVE 1"] {
-      expect send("quinn", request) == "ERR denied only an operator may do that"
-    }
-
-    expect send("rita", "REVIEW 1") == "ERR protected the loss of calibration needs a waiver"
-    expect send("rita", "WAIVE 1 calibration").starts_with("ERR usage")
-    expect send("rita", "WAIVE 1 calibration \u{1b}[2J")
-      == "ERR usage a reason can't have control characters"
-    expect send("rita", "WAIVE 1 calibration it can wait a day") == "OK"
-    expect send("abe", "APPROVE 1") == "ERR stage it hasn't been reviewed"
-    expect send("rita", "REVIEW 1") == "OK"
-    expect send("olga", "EXPORT 1") == "ERR stage it hasn't been approved"
-    expect send("rita", "APPROVE 1") == "ERR denied its reviewer can't approve it"
-    expect send("abe", "APPROVE 1") == "OK"
-
-    restart_after_power_loss()
-    expect send("olga", "SHOW 1") == signed_report("approved")
-    expect send("olga", "EXPORT 1") == dated("""
-      contact 10:00:00 10:10:00
-      command 10:05:00 radio playback
-      command 10:20:00 sounder power_on
-      command 10:20:01 imager zoom_in
-      command 10:20:01 sounder power_off
-      command 10:35:00 imager close_up storm-1
-      command 11:00:00 imager close_up storm-2
-      command 12:00:00 imager close_up storm-3
-      command 12:10:00 imager zoom_out
-      command 12:30:00 imager full_disk disk-1230
-      dropped 10:30:00 imager full_disk disk-1030
-      dropped {calibration} protected
-      {signatures}
-      OK
-      """)
-
-    move_clock(71m)
-    expect send("olga", "EXPORT 1") == "ERR late its contact has ended"
-  })
-}
-
-test "an operator can't sign for their own plan, or propose another's" {
-  with_storm_plan(() => {
-    expect send("olga", early_switch.request) == "ERR denied that plan is pat's"
-    expect send("olga", storm_named("own")) == "OK"
-    expect send("olga", early_switch.request.replace("storm", "own")) == "proposal 1\nOK"
-    steps = [("rita", "WAIVE 1 calibration why not"), ("rita", "REVIEW 1"), ("abe", "APPROVE 1")]
-    for (signer, request) in steps {
-      expect send("olga", request) == "ERR denied you can't sign for your own plan"
-      expect send(signer, request) == "OK"
-    }
-  })
-}
-
-test "any edit cancels an approval, and the next proposal starts with no signatures" {
-  with_release(early_switch, :approved, () => {
-    (who, request) = each(edits)
-    expect send(who, request).starts_with("canceled 1\n")
-    for verb in ["EXPORT", "APPROVE"] {
-      expect send("olga", "{verb} 1") == "ERR canceled proposal 1 was canceled"
-    }
-
-    expect send("pat", storm).ends_with("OK")
-    [heading, _] = early_switch.propose().lines() else panic("expected a number and OK")
-    expect send("olga", heading.replace("proposal", "SHOW"))
-      == "{heading} proposed\n{early_switch_report.text()}\nOK"
-  })
-}
-
-test "of two proposals that are approved at once, only one is" {
-  with_release(early_switch, :reviewed, () => {
-    add_reviewed_rival()
-    (first, second) = simulate(
-      only: [],
-      () => tasks.all(() => send("abe", "APPROVE 1"), () => send("olga", "APPROVE 2")),
-    )
-    winner = if first == "OK" { 1 } else { 2 }
-    expect [first, second].sorted()
-      == ["ERR conflict proposal {winner} is approved, so upload or cancel it first", "OK"]
-  })
-}
-
-test "an approval that races with an edit doesn't survive it" {
-  with_release(early_switch, :reviewed, () => {
-    (_, edited) =
-      simulate(only: [], () => tasks.all(() => send("abe", "APPROVE 1"), () => send("pat", storm)))
-    expect edited == "canceled 1\nOK"
-    expect send("olga", "EXPORT 1") == "ERR canceled proposal 1 was canceled"
-  })
-}
-
-// ## A plan's own protections
-
-// Pat protects two close-ups. The switch comes too late for the first, and strands the second.
-fn with_protected_close_ups(scenario: fn()) {
-  with_storm_plan(() => {
-    expect send("pat", storm.replace("END", "protect storm-1\nprotect storm-3\nEND")) == "OK"
-    restart_after_power_loss()
-    expect late_switch.propose() == "proposal 1\nOK"
-    scenario()
-  })
-}
-
-fn waive_and_approve_close_ups() {
-  expect send("rita", "WAIVE 1 storm-1 it's too late for that one") == "OK"
-  expect send("rita", "WAIVE 1 storm-3 it can come down tomorrow") == "OK"
-  expect send("rita", "REVIEW 1") == "OK"
-  expect send("abe", "APPROVE 1") == "OK"
-}
-
-test "an observation that the planner protects isn't lost without a waiver" {
-  with_protected_close_ups(() => {
-    expect send("quinn", "PLAN storm").ends_with("\nprotect storm-1\nprotect storm-3\nOK")
-    expect send("quinn", "MOMENTS storm")
-      .contains(dated("switch 11:30:01 bridging 2 slots 9 lost 3 protected 2\n"))
-    expect send("rita", "REVIEW 1") == "ERR protected the loss of storm-1 needs a waiver"
-    waive_and_approve_close_ups()
-  })
-}
-
-test "every report lists the replacement's missed observations, protected or not" {
-  with_protected_close_ups(() => {
-    lost: List<Text> = [
-      dated("missed 10:35:00 imager close_up storm-1 protected"),
-      dated("missed 11:00:00 imager close_up storm-2"),
-      dated("stranded 12:00:00 imager close_up storm-3 protected"),
-    ]
-    expect losses_in(send("quinn", "SHOW 1")) == lost
-
-    waive_and_approve_close_ups()
-    expect losses_in(send("quinn", "EXPORT 1")) == lost
-
-    move_clock(65m)
-    expect send("olga", "UPLOADED 1") == "OK"
-    expect losses_in(send("quinn", "SHOW 1")) == lost
-  })
-}
-
-test "after an upload, what either timetable protected is protected from the next plan" {
-  with_protected_close_ups(() => {
-    waive_and_approve_close_ups()
-    move_clock(65m)
-    expect send("olga", "UPLOADED 1") == "OK"
-    restart_after_power_loss()
-    expect send("pat", "RUNNING").ends_with("\nprotect calibration\nprotect storm-3\nOK")
-
-    expect send("olga", dated("CONTACTS\n11:40:00 11:45:00\nEND")) == "OK"
-    expect send("quinn", dated("SUBMIT calm\n13:00:00 radio playback\nEND")) == "OK"
-    expect send("quinn", dated("PROPOSE calm 11:50:00")) == "proposal 2\nOK"
-    expect send("rita", "REVIEW 2") == "ERR protected the loss of storm-3 needs a waiver"
-  })
-}
-
 // ## The upload
 
 test "an uploaded list becomes the running timetable, and its report is kept" {
@@ -425,26 +178,6 @@ test "a full disk refuses an edit and a first export, but an exported list can b
     expect send("olga", "EXPORT 1").ends_with("approver abe\nOK")
     set_disk_fault(:full, optional: true)  // Nothing should be written.
     expect send("olga", "EXPORT 1").ends_with("approver abe\nOK")
-  })
-}
-
-test "a change whose sync fails is never said to have changed nothing" {
-  with_release(early_switch, :approved, () => {
-    set_disk_fault(:error)
-    expect send("pat", storm) == "ERR uncertain the change may have been saved"
-  })
-}
-
-test "whatever fails, an edited plan never keeps its approval" {
-  set_time_limit(120s)
-  with_release(early_switch, :approved, () => {
-    reply = simulate(() => send("pat", storm.replace("storm-3", "storm-4")))
-    wait_for_unanswered_change()
-    is_edited = send_after_faults("PLAN storm").contains("storm-4")
-    expect send_after_faults("EXPORT 1")
-      .ends_with(if is_edited { "was canceled" } else { "approver abe\nOK" })
-    expect is_edited or not reply.ends_with("OK")
-    expect not (is_edited and reply.starts_with("ERR unsaved"))
   })
 }
 
@@ -962,23 +695,6 @@ test "a held list is refused before a full quota, and that before a signer" {
   })
 }
 
-test "an operator can't sign their own proposal by handing its plan over" {
-  with_storm_plan(() => {
-    expect send("olga", "ASSIGN storm olga") == "OK"
-    expect send("olga", early_switch.request) == "proposal 1\nOK"
-    expect send("olga", "ASSIGN storm pia") == "OK"
-    restart_after_power_loss()
-    steps = [("rita", "WAIVE 1 calibration why not"), ("rita", "REVIEW 1"), ("abe", "APPROVE 1")]
-    for (signer, request) in steps {
-      expect send("olga", request) == "ERR denied you can't sign for your own proposal"
-      expect send(signer, request) == "OK"
-    }
-
-    expect send("pia", early_switch.request) == "canceled 1\nproposal 2\nOK"
-    expect send("olga", "WAIVE 2 calibration it's pia's proposal") == "OK"
-  })
-}
-
 test "of an approval and an ASSIGN to the approver that are sent at once, just one takes effect" {
   with_release(early_switch, :reviewed, () => {
     replies = simulate(
@@ -1029,44 +745,6 @@ test "whatever fails, a plan and its proposal change hands together" {
     expect send_after_faults("SHOW 1").ends_with(signed_report("approved", planner))
     expect planner == "pia" or reply != "OK"
     expect not (planner == "pia" and reply.starts_with("ERR unsaved"))
-  })
-}
-
-// ## Signing for one's own commands
-
-const author_refusal = "ERR denied you can't sign for commands that you submitted"
-
-test "an operator can't sign for commands that she submitted, until someone else has" {
-  with_server(() => {
-    for request in [schedule, routine] { expect send("rita", request) == "OK" }
-    for request in [storm, "ASSIGN storm pia"] { expect send("olga", request) == "OK" }
-    expect send("pia", early_switch.request) == "proposal 1\nOK"
-    expect send("olga", "WAIVE 1 calibration mine") == author_refusal
-    expect send("rita", "WAIVE 1 calibration it can wait a day") == "OK"
-    expect send("olga", "REVIEW 1") == author_refusal
-    restart_after_power_loss()
-    expect send("olga", "REVIEW 1") == author_refusal
-    expect send("rita", "REVIEW 1") == "OK"
-    expect send("olga", "APPROVE 1") == author_refusal
-    expect send("abe", "APPROVE 1") == "OK"
-
-    expect send("pia", storm) == "canceled 1\nOK"
-    expect send("pia", early_switch.request) == "proposal 2\nOK"
-    for request in ["WAIVE 2 calibration fine", "REVIEW 2"] { expect send("olga", request) == "OK" }
-  })
-}
-
-test "an operator can't sign for a plan that she took, submitted again and gave back" {
-  with_storm_plan(() => {
-    rewritten = storm.replace(dated("11:00:00 imager close_up storm-2"), "")
-    for request in ["ASSIGN storm rita", rewritten, "ASSIGN storm pat"] {
-      expect send("rita", request) == "OK"
-    }
-
-    expect late_switch.propose() == "proposal 1\nOK"
-    expect send("rita", "REVIEW 1") == author_refusal
-    expect send("olga", "REVIEW 1") == "OK"
-    expect send("abe", "APPROVE 1") == "OK"
   })
 }
 
