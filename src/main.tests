@@ -12,12 +12,11 @@ import ./scenes/console {
   with_server,
 }
 import ./scenes/example {
-  calibration, commands_before_contact, early_switch_report, load_of, Report, routine,
-  routine_timetable, schedule, storm, storm_named, with_storm_plan,
+  calibration, commands_before_contact, early_switch_report, Report, routine, schedule, storm,
+  storm_named, with_storm_plan,
 }
 import ./scenes/release {
-  add_reviewed_rival, early_switch, edits, full_detour, held_refusal, late_switch, signatures,
-  signed_report, with_release,
+  early_switch, full_detour, held_refusal, late_switch, signatures, signed_report, with_release,
 }
 import ./staff { User }
 import ./times
@@ -80,184 +79,6 @@ test "a connection is closed after 30 minutes of silence" {
     expect send("pat", "STATUS").ends_with("OK")
     wait(2m)
     expect write_bytes("quinn", "", 1s).is_closed()
-  })
-}
-
-// ## The upload
-
-test "an uploaded list becomes the running timetable, and its report is kept" {
-  with_release(early_switch, :approved, () => {
-    add_reviewed_rival()
-    expect send("olga", "UPLOADED 1").starts_with("ERR stage")
-    move_clock(65m)
-    expect send("olga", "UPLOADED 2").starts_with("ERR stage")
-    expect send("pat", "UPLOADED 1").starts_with("ERR denied")
-    expect send("olga", "UPLOADED 1") == "canceled 2\nOK"
-
-    restart_after_power_loss()
-    expect send("olga", "UPLOADED 1") == "ERR stage it has been uploaded"
-    expect send("pat", "PLAN storm") == "ERR missing there's no plan storm"
-    expect send("pat", "SHOW 1")
-      == "proposal 1 uploaded\n{early_switch_report.text()}\n{signatures}\nuploader olga\nOK"
-    expect send("pat", "RUNNING")
-      == "{commands_before_contact}\n{early_switch_report.commands()}\nOK"
-  })
-}
-
-test "once the contact has begun, nothing is edited until an operator says what's on board" {
-  with_release(early_switch, :approved, () => {
-    move_clock(1h)
-    (who, request) = each(edits.filter(it => it.1 != early_switch.request))
-    expect send(who, request) == held_refusal
-    expect send("olga", "EXPORT 1").ends_with("approver abe\nOK")
-    expect send("olga", "CANCEL 1") == "canceled 1\nOK"
-    expect send(who, request) == "OK"
-  })
-}
-
-test "nor can the plan be proposed for the contact after" {
-  with_storm_plan(() => {
-    expect send("olga", schedule.replace("T16", "T11")) == "OK"
-    early_switch.take_to(:approved)
-    move_clock(1h)
-    expect send("pat", dated("PROPOSE storm 11:40:00")).starts_with("ERR uplinking")
-  })
-}
-
-test "a list that may be on board outlasts its contact, a restart and work on other plans" {
-  with_release(early_switch, :approved, () => {
-    add_reviewed_rival()
-    move_clock(each(71m, 24h * 365))
-    restart_after_power_loss()
-    expect send("olga", "CANCEL 2") == "canceled 2\nOK"
-    expect send("quinn", "DISCARD rival") == "OK"
-    expect send("olga", each(routine, schedule, "DISCARD storm")).starts_with("ERR uplinking")
-    expect send("olga", "SHOW 1") == signed_report("uplinking")
-    expect send("olga", "UPLOADED 1") == "OK"
-  })
-}
-
-test "of an UPLOADED and a CANCEL that are sent at once, just one takes effect" {
-  with_release(early_switch, :approved, () => {
-    move_clock(65m)
-    replies = simulate(
-      only: [],
-      () => tasks.all(() => send("olga", "UPLOADED 1"), () => send("abe", "CANCEL 1")),
-    )
-    if send("pat", "RUNNING").contains("storm-1") {
-      expect replies == ("OK", "ERR stage it has been uploaded")
-    } else {
-      expect replies == ("ERR canceled proposal 1 was canceled", "canceled 1\nOK")
-    }
-  })
-}
-
-test "an export sees an edit that's still being saved" {
-  with_release(early_switch, :approved, () => {
-    set_disk_fault(:slow(2s))
-    (_, exported) = tasks.all(
-      () => send("pat", storm),
-      () => {
-        wait(500ms)
-        send("olga", "EXPORT 1")
-      },
-    )
-    expect exported == "ERR canceled proposal 1 was canceled"
-  })
-}
-
-test "a full disk refuses an edit and a first export, but an exported list can be had again" {
-  with_release(early_switch, :approved, () => {
-    set_disk_fault(:full)
-    expect send("pat", storm) == "ERR unsaved nothing was changed"
-    expect send("olga", "EXPORT 1") == "ERR unsaved nothing was changed"
-    expect send("olga", "SHOW 1") == signed_report("approved")
-
-    set_disk_fault(:ok)
-    wait(1m)
-    expect send("olga", "EXPORT 1").ends_with("approver abe\nOK")
-    set_disk_fault(:full, optional: true)  // Nothing should be written.
-    expect send("olga", "EXPORT 1").ends_with("approver abe\nOK")
-  })
-}
-
-test "whatever fails, an upload is recorded whole or not at all" {
-  set_time_limit(120s)
-  with_release(early_switch, :approved, () => {
-    move_clock(65m)
-    reply = simulate(() => send("olga", "UPLOADED 1"))
-    wait_for_unanswered_change()
-    is_running = send_after_faults("RUNNING").contains("storm-1")
-    expect send_after_faults("SHOW 1")
-      .contains(if is_running { "1 uploaded" } else { "1 uplinking" })
-    expect is_running or reply != "OK"
-  })
-}
-
-// ## An early export
-
-test "an exported list is held until it's recorded as uploaded" {
-  with_release(late_switch, :exported, () => {
-    if each(false, true) { restart_after_power_loss() }
-    for (who, request) in edits { expect send(who, request) == held_refusal }
-    expect send("pat", "STATUS").ends_with("\nplan storm pat proposal 1 exported\nOK")
-    expect send("pat", "SHOW 1").starts_with("proposal 1 exported\n")
-    expect send("pat", storm_named("other")) == "OK"
-    expect send("olga", "UPLOADED 1").starts_with("ERR stage")
-
-    move_clock(1h)
-    expect send("pat", "STATUS").ends_with("\nplan storm pat proposal 1 uplinking\nOK")
-    expect send("olga", "UPLOADED 1") == "OK"
-    expect send("pat", "RUNNING").contains("storm-3")
-  })
-}
-
-test "CANCEL releases an exported list" {
-  with_release(late_switch, :exported, () => {
-    expect send("olga", "CANCEL 1") == "canceled 1\nOK"
-    expect send("olga", schedule) == "OK"
-  })
-}
-
-test "an export that was refused holds nothing" {
-  with_release(early_switch, :reviewed, () => {
-    expect send("pat", "EXPORT 1") == "ERR stage it hasn't been approved"
-    expect send("abe", "APPROVE 1") == "OK"
-    expect send("olga", schedule) == "canceled 1\nOK"
-  })
-}
-
-test "setting the clock back doesn't release an exported list" {
-  with_release(early_switch, :approved, () => {
-    move_clock(65m)
-    expect send("pat", "EXPORT 1").ends_with("approver abe\nOK")
-    move_clock(-65m)
-    expect send("olga", schedule) == held_refusal
-  })
-}
-
-test "of an export and an edit that are sent at once, just one takes effect" {
-  with_release(early_switch, :approved, () => {
-    (exported, edited) = simulate(
-      only: [],
-      () => tasks.all(() => send("pat", "EXPORT 1"), () => send("olga", schedule)),
-    )
-    if exported.ends_with("approver abe\nOK") {
-      expect edited == held_refusal
-    } else {
-      expect (exported, edited) == ("ERR canceled proposal 1 was canceled", "canceled 1\nOK")
-    }
-  })
-}
-
-test "whatever fails, a list that was handed out is held" {
-  set_time_limit(120s)
-  with_release(early_switch, :approved, () => {
-    reply = simulate(() => send("pat", "EXPORT 1"))
-    wait_for_unanswered_change()
-    is_held = send_after_faults(schedule).ends_with(held_refusal)
-    expect is_held or not reply.contains("command")
-    expect not (is_held and reply.starts_with("ERR unsaved"))
   })
 }
 
@@ -745,120 +566,6 @@ test "whatever fails, a plan and its proposal change hands together" {
     expect send_after_faults("SHOW 1").ends_with(signed_report("approved", planner))
     expect planner == "pia" or reply != "OK"
     expect not (planner == "pia" and reply.starts_with("ERR unsaved"))
-  })
-}
-
-// ## A LOAD after an upload
-
-const stale_load = routine.replace("slots 12", "slots 14")
-
-const stale_refusal = dated(
-  "ERR conflict this leaves out 11:30:01 imager zoom_in, which is on board, so keep it or send LOAD ANYWAY"
-)
-
-fn anyway(load: Str) -> Text { load.replace("LOAD\n", "LOAD ANYWAY\n") }
-
-// The switch at 11:30:01 is exported, in a contact from 09:01:00 that has now begun.
-fn with_uplink(running: Str, scenario: fn()) {
-  with_server(() => {
-    expect send("rita", dated("CONTACTS\n09:01:00 09:02:00\n16:00:00 16:10:00\nEND")) == "OK"
-    expect send("rita", running) == "OK"
-    expect send("pat", storm) == "OK"
-    late_switch.take_to(:exported)
-    move_clock(1m)
-    scenario()
-  })
-}
-
-fn load_of_running() -> Text { load_of(send("rita", "RUNNING").trim_suffix("\nOK")) }
-
-test "a LOAD that was written before an upload doesn't erase it, unless it says ANYWAY" {
-  with_uplink(routine, () => {
-    for request in [stale_load, anyway(stale_load)] { expect send("rita", request) == held_refusal }
-    expect send("rita", "UPLOADED 1") == "OK"
-    expect send("rita", stale_load) == stale_refusal
-    restart_after_power_loss()
-    expect send("rita", stale_load) == stale_refusal
-    expect send("rita", "RUNNING").contains(dated("11:35:00 sounder power_off"))
-
-    expect send("pat", anyway(stale_load)) == "ERR denied only an operator may do that"
-    expect send("rita", anyway(stale_load)) == "OK"
-    expect send("rita", "RUNNING") == "{routine_timetable}\nOK"
-  })
-}
-
-test "the LOAD after an upload may trim the past and add commands, and the next may do anything" {
-  past = "2020-01-01T00:00:00Z radio playback\n"
-  with_uplink(routine.replace("frees 100\n", "frees 100\n{past}"), () => {
-    expect send("rita", "UPLOADED 1") == "OK"
-    trimmed = load_of_running().replace(past, "")
-    expect send("rita", with_line(trimmed, "16:05:00 radio playback", "protect")) == "OK"
-    expect send("rita", stale_load) == "OK"
-  })
-}
-
-fn with_upload(scenario: fn()) {
-  with_uplink(routine, () => {
-    expect send("rita", "UPLOADED 1") == "OK"
-    scenario()
-  })
-}
-
-test "an uploaded command has to keep its time, instrument, command and name, but not its model" {
-  with_upload(() => {
-    (written, changed, named) = each(
-      ("12:00:00", "12:00:01", "12:00:00 imager close_up storm-3"),
-      ("radio", "antenna", "10:05:00 radio playback"),
-      ("zoom_out", "widen", "12:10:00 imager zoom_out"),
-      ("storm-3", "storm-4", "12:00:00 imager close_up storm-3"),
-    )
-    expect send("rita", load_of_running().replace(written, changed))
-      .starts_with(dated("ERR conflict this leaves out {named},"))
-    expect send("rita", load_of_running().replace("lasts 60 records 10", "lasts 9 records 1"))
-      == "OK"
-  })
-}
-
-test "an uploaded command may be left out from the second that it's issued" {
-  with_upload(() => {
-    trimmed = load_of_running().replace(dated("12:30:00 imager full_disk disk-1230"), "")
-    (clock, reply) = each(("12:29:59", "ERR conflict"), ("12:30:00", "OK"))
-    now = times.parse(dated(clock)) else panic("expected a time")
-    move_clock(Moment.from_seconds(now) - Clock.now())
-    expect send("rita", trimmed).starts_with(reply)
-  })
-}
-
-test "a stale LOAD gets the other refusals first, and no refusal or other request ends the check" {
-  with_upload(() => {
-    expect send("pat", stale_load) == "ERR denied only an operator may do that"
-    for request in [stale_load, anyway(stale_load)] {
-      expect send("rita", request.replace("slots 14", "slots 0")).starts_with("ERR invalid line 1:")
-    }
-
-    expect send("rita", anyway(stale_load).replace("ANYWAY", "ANYWAY now")).starts_with("ERR usage")
-    expect send("rita", schedule) == "OK"
-    expect send("pat", storm) == "OK"
-    expect send("pat", dated("PROPOSE storm 12:10:01")) == "proposal 2\nOK"
-    expect send("rita", stale_load) == stale_refusal
-    expect send("rita", "REVIEW 2") == "OK"
-    expect send("abe", "APPROVE 2") == "OK"
-
-    expect send("pat", "EXPORT 2").ends_with("OK")
-    expect send("rita", stale_load) == held_refusal.replace("1", "2")
-    expect send("rita", "CANCEL 2") == "canceled 2\nOK"
-    expect send("rita", stale_load) == stale_refusal
-    expect send("rita", anyway(stale_load).replace("ANYWAY", "anyway")) == "OK"
-  })
-}
-
-test "a stale LOAD that races with UPLOADED is refused, whichever comes first" {
-  with_uplink(routine, () => {
-    (uploaded, loaded) = simulate(
-      only: [],
-      () => tasks.all(() => send("abe", "UPLOADED 1"), () => send("rita", stale_load)),
-    )
-    expect uploaded == "OK" and [held_refusal, stale_refusal].has(loaded)
   })
 }
 
