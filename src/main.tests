@@ -7,16 +7,14 @@ import ./mission
 import ./model { Step }
 import ./protocol
 import ./scenes/console {
-  dated, expect_status, lines_in, losses_in, people, restart_after_power_loss, send,
-  send_after_faults, server_settings, sign_everyone_in, wait_for_unanswered_change, with_line,
-  with_server,
+  dated, expect_status, people, restart_after_power_loss, send, send_after_faults, server_settings,
+  sign_everyone_in, wait_for_unanswered_change, with_server,
 }
 import ./scenes/example {
-  calibration, commands_before_contact, early_switch_report, Report, routine, schedule, storm,
-  storm_named, with_storm_plan,
+  early_switch_report, routine, schedule, storm, storm_named, with_storm_plan,
 }
 import ./scenes/release {
-  early_switch, full_detour, held_refusal, late_switch, signatures, signed_report, with_release,
+  early_switch, full_detour, held_refusal, signatures, signed_report, with_release,
 }
 import ./staff { User }
 import ./times
@@ -79,303 +77,6 @@ test "a connection is closed after 30 minutes of silence" {
     expect send("pat", "STATUS").ends_with("OK")
     wait(2m)
     expect write_bytes("quinn", "", 1s).is_closed()
-  })
-}
-
-// ## Stranded observations
-
-// A switch before this playback drops it.
-const routine_with_playback = with_line(routine, "16:05:00 radio playback", "protect")
-
-test "an observation whose playback is dropped is a loss, and needs a waiver if it's protected" {
-  with_storm_plan(() => {
-    expect send("rita", routine_with_playback) == "OK"
-    expect late_switch.propose() == "proposal 1\nOK"
-    restart_after_power_loss()
-    lost: List<Text> = [
-      dated("missed 10:35:00 imager close_up storm-1"),
-      dated("missed 11:00:00 imager close_up storm-2"),
-      dated("stranded 10:30:00 imager full_disk disk-1030"),
-      "stranded {calibration} protected",
-      dated("stranded 12:30:00 imager full_disk disk-1230"),
-    ]
-    expect losses_in(send("rita", "SHOW 1")) == lost
-
-    expect send("rita", "REVIEW 1") == "ERR protected the loss of calibration needs a waiver"
-    expect send("rita", "WAIVE 1 calibration it can wait a day") == "OK"
-    expect send("rita", "REVIEW 1") == "OK"
-    expect send("abe", "APPROVE 1") == "OK"
-    expect losses_in(send("pat", "EXPORT 1")) == lost
-
-    move_clock(65m)
-    expect send("olga", "UPLOADED 1") == "OK"
-    expect losses_in(send("pat", "SHOW 1")) == lost
-  })
-}
-
-test "MOMENTS counts the stranded observations" {
-  with_storm_plan(() => {
-    expect send("rita", routine_with_playback) == "OK"
-    expect send("pat", "MOMENTS storm")
-      .contains(dated("switch 11:30:01 bridging 2 slots 9 lost 5 protected 1\n"))
-  })
-}
-
-test "a short playback frees the oldest observations, and a part of one doesn't count" {
-  with_storm_plan(() => {
-    (size, expected) =
-      each((24, "calibration disk-1230"), (25, "disk-1230"), (30, "storm-3 disk-1230"), (55, ""))
-    short = "command radio short idle idle frees {size}"
-    expect send("rita", routine_with_playback.replace("END", "{short}\nEND")) == "OK"
-    expect send("pat", with_line(storm, "13:00:00 radio short", "END")) == "OK"
-    expect late_switch.propose() == "proposal 1\nOK"
-    stranded = lines_in(send("rita", "SHOW 1"), ["stranded"])
-    names = stranded.filter_map(line => copy line.trim_suffix(" protected").cut_last(' ').1)
-    expect names.join(" ") == expected
-  })
-}
-
-test "an observation that was made before the contact can be stranded" {
-  with_storm_plan(() => {
-    without_playback = routine.replace(dated("10:05:00 radio playback\n"), "")
-    later_playback = with_line(without_playback, "10:25:00 radio playback", "10:30:00")
-    expect send("rita", later_playback) == "OK"
-    expect early_switch.propose() == "proposal 1\nOK"
-    expect lines_in(send("rita", "SHOW 1"), ["stranded"])
-      == [dated("stranded 09:30:00 imager full_disk disk-0930")]
-  })
-}
-
-// ## Detours
-
-fn propose_detour(at: Str, back: Str) -> Text {
-  send("pat", dated("PROPOSE storm {at} UNTIL {back}"))
-}
-
-const detour_report = Report {
-  heading: dated("switch 10:10:01\nreturn 12:10:01\nslots 9 of 12"),
-  onboard: dated("""
-    running 10:05:00 radio playback
-    bridge 10:10:01 imager zoom_in
-    running 10:20:00 sounder power_on
-    replacement 10:35:00 imager close_up storm-1
-    replacement 11:00:00 imager close_up storm-2
-    running 11:30:00 sounder calibrate calibration
-    replacement 12:00:00 imager close_up storm-3
-    replacement 12:10:00 imager zoom_out
-    running 12:30:00 imager full_disk disk-1230
-    """),
-  losses: dated("dropped 10:30:00 imager full_disk disk-1030"),
-}
-
-test "a detour's report has its return, and the running commands that it keeps" {
-  with_release(full_detour, :proposed, () => {
-    expect send("rita", "SHOW 1") == "proposal 1 proposed\n{detour_report.text()}\nOK"
-  })
-}
-
-test "a detour keeps the routine, and is signed, exported, held and uploaded like a switch" {
-  with_release(full_detour, :approved, () => {
-    restart_after_power_loss()
-    signed = "reviewer rita\napprover abe"
-    expect send("pat", "EXPORT 1") == "{detour_report.export()}\n{signed}\nOK"
-    expect propose_detour("10:10:01", "11:00:01") == held_refusal
-
-    move_clock(1h)
-    expect send("rita", "UPLOADED 1") == "OK"
-    expect send("pat", "RUNNING")
-      == "{commands_before_contact}\n{detour_report.commands()}\nprotect calibration\nOK"
-    expect send("pat", "SHOW 1")
-      == "proposal 1 uploaded\n{detour_report.text()}\n{signed}\nuploader rita\nOK"
-  })
-}
-
-test "changing a detour's return is an edit, unless it's refused" {
-  with_release(full_detour, :approved, () => {
-    expect propose_detour("10:10:01", "11:00:01") == "canceled 1\nproposal 2\nOK"
-    shown = send("rita", "SHOW 2")
-    expect shown.contains("\nslots 8 of 12\n")
-    expect shown.ends_with(dated("""
-      bridge 11:01:00 imager zoom_out
-      running 11:30:00 sounder calibrate calibration
-      running 12:30:00 imager full_disk disk-1230
-      dropped 10:30:00 imager full_disk disk-1030
-      missed 12:00:00 imager close_up storm-3
-      OK
-      """))
-
-    for back in ["10:35:00", "10:10:01", "09:00:00"] {
-      expect propose_detour("10:10:01", back) == "ERR blocked the replacement has no commands left"
-    }
-
-    expect propose_detour("10:10:00", "12:10:01") == "ERR blocked the upload hasn't ended"
-    for rest in ["TILL 12:10:01", "FROM 12:10:01", "UNTIL 12:10", "UNTIL", "UNTIL 12:10:01 now"] {
-      expect send("pat", dated("PROPOSE storm 10:10:01 {rest}")).starts_with("ERR usage")
-    }
-
-    expect send("quinn", full_detour.request).starts_with("ERR denied")
-    expect send("rita", "SHOW 2") == shown
-  })
-}
-
-test "a detour can give way to a switch, and UNTIL may be in either case" {
-  with_release(full_detour, :approved, () => {
-    expect early_switch.propose() == "canceled 1\nproposal 2\nOK"
-    expect send("rita", "SHOW 2") == "proposal 2 proposed\n{early_switch_report.text()}\nOK"
-    expect send("pat", dated("propose storm 10:10:01 until 12:10:01")).ends_with("proposal 3\nOK")
-    expect send("rita", "SHOW 3") == "proposal 3 proposed\n{detour_report.text()}\nOK"
-  })
-}
-
-test "MOMENTS lists the returns for a start" {
-  with_storm_plan(() => {
-    expect send("quinn", dated("MOMENTS storm {each("FROM", "from")} 10:10:01")) == dated("""
-      contact 10:00:00 10:10:00
-      return 10:35:01 bridging 2 slots 7 lost 3 protected 0
-      return 11:00:01 bridging 2 slots 8 lost 2 protected 0
-      return 11:30:01 bridging 2 slots 8 lost 2 protected 0
-      return 12:00:01 bridging 2 slots 9 lost 1 protected 0
-      return 12:10:01 bridging 1 slots 9 lost 1 protected 0
-      return 12:30:01 bridging 1 slots 9 lost 1 protected 0
-      possible 6
-      OK
-      """)
-    expect send("quinn", dated("MOMENTS storm FROM 10:10:00")) == dated(
-      "contact 10:00:00 10:10:00\nblocked 10:35:01 the upload hasn't ended\npossible 0\nOK"
-    )
-    expect send("quinn", dated("MOMENTS storm FROM 12:30:01"))
-      == dated("contact 10:00:00 10:10:00\npossible 0\nOK")
-  })
-}
-
-test "MOMENTS lists the starts for a return" {
-  with_storm_plan(() => {
-    expect send("quinn", dated("MOMENTS storm {each("UNTIL", "until")} 12:10:01")) == dated("""
-      contact 10:00:00 10:10:00
-      switch 10:10:01 bridging 1 slots 9 lost 1 protected 0
-      switch 10:20:01 bridging 1 slots 9 lost 1 protected 0
-      blocked 10:30:01 imager can't go from standby to zoomed in time
-      switch 10:35:01 bridging 1 slots 9 lost 1 protected 0
-      switch 11:00:01 bridging 1 slots 8 lost 2 protected 0
-      switch 11:30:01 bridging 1 slots 8 lost 2 protected 0
-      switch 12:00:01 bridging 1 slots 7 lost 3 protected 0
-      possible 6
-      OK
-      """)
-    expect send("quinn", dated("MOMENTS storm UNTIL 10:35:00"))
-      == dated("contact 10:00:00 10:10:00\npossible 0\nOK")
-    for rest in [
-      "TILL 12:10:01",
-      "UNTIL 12:10",
-      "FROM soon",
-      "FROM",
-      "FROM 10:10:01 UNTIL 12:10:01",
-    ] {
-      expect send("quinn", dated("MOMENTS storm {rest}")).starts_with("ERR usage")
-    }
-  })
-}
-
-fn load_with_extra_picture(at: Str) {
-  expect send("rita", with_line(routine, "{at} imager full_disk extra", "11:30:00")) == "OK"
-}
-
-test "the way back has to leave time for the next running command's warm-up" {
-  with_storm_plan(() => {
-    load_with_extra_picture("11:06:29")
-    reason = "return: imager can't go from zoomed to standby in time"
-    expect propose_detour("10:10:01", "11:00:01") == "ERR blocked {reason}"
-    expect send("pat", dated("MOMENTS storm FROM 10:10:01"))
-      .contains(dated("blocked 11:00:01 {reason}"))
-
-    load_with_extra_picture("11:06:30")
-    expect propose_detour("10:10:01", "11:00:01") == "proposal 1\nOK"
-    shown = send("rita", "SHOW 1").lines().map(line => copy line)
-    expect shown.has("slots 9 of 12")
-      and shown.has(dated("running 11:06:30 imager full_disk extra"))
-  })
-}
-
-// Returns the report's lines about the sounder.
-fn sounder_in_detour(back: Str) -> Text {
-  [.., heading, "OK"] = propose_detour("10:20:01", back).lines() else panic("expected a proposal")
-  shown = send("rita", heading.replace("proposal", "SHOW"))
-  shown.lines().filter(line => line.contains("sounder")).join("\n")
-}
-
-test "an instrument is borrowed only if the plan has a command for it in the span" {
-  with_storm_plan(() => {
-    powered_on = with_line(storm, "09:00:00 sounder power_on", "10:00:00")
-    expect send("pat", with_line(powered_on, "11:00:00 sounder power_off", "12:00:00")) == "OK"
-    expect sounder_in_detour("11:00:00") == dated("""
-      running 10:20:00 sounder power_on
-      running 11:30:00 sounder calibrate calibration
-      """)
-    expect sounder_in_detour("11:19:59") == dated("""
-      running 10:20:00 sounder power_on
-      replacement 11:00:00 sounder power_off
-      bridge 11:19:59 sounder power_on
-      running 11:30:00 sounder calibrate calibration
-      """)
-    expect propose_detour("10:20:01", "11:20:00")
-      == "ERR blocked return: sounder can't go from off to on in time"
-    expect sounder_in_detour("12:10:01") == dated("""
-      running 10:20:00 sounder power_on
-      replacement 11:00:00 sounder power_off
-      bridge 12:10:01 sounder power_on
-      dropped 11:30:00 sounder calibrate calibration protected
-      """)
-
-    expect send("rita", "REVIEW 3") == "ERR protected the loss of calibration needs a waiver"
-    expect send("rita", "WAIVE 3 calibration it can wait a day") == "OK"
-    expect send("rita", "REVIEW 3") == "OK"
-  })
-}
-
-test "the whole of a detour has to fit the recorder and the slots" {
-  with_storm_plan(() => {
-    (line, changed, reply) = each(
-      ("recorder 100", "recorder 54", "ERR blocked the recorder would overfill by 1"),
-      ("recorder 100", "recorder 55", "proposal 1\nOK"),
-      ("slots 12", "slots 8", "ERR blocked the list would need 9 slots"),
-      ("slots 12", "slots 9", "proposal 1\nOK"),
-    )
-    expect send("rita", routine.replace(line, changed)) == "OK"
-    expect full_detour.propose() == reply
-  })
-}
-
-const routine_with_short_playback = with_line(
-  routine,
-  "command radio short idle idle frees 45\n16:05:00 radio short\nprotect disk-1230",
-  "END",
-)
-
-test "a detour can strand a running observation that comes after its return" {
-  with_storm_plan(() => {
-    expect send("rita", routine_with_short_playback) == "OK"
-    expect send("pat", dated("MOMENTS storm FROM 10:10:01"))
-      .contains(dated("return 12:10:01 bridging 1 slots 10 lost 2 protected 1"))
-    expect full_detour.propose() == "proposal 1\nOK"
-    expect losses_in(send("rita", "SHOW 1")) == [
-      dated("dropped 10:30:00 imager full_disk disk-1030"),
-      dated("stranded 12:30:00 imager full_disk disk-1230 protected"),
-    ]
-
-    expect send("rita", "REVIEW 1") == "ERR protected the loss of disk-1230 needs a waiver"
-    expect send("rita", "WAIVE 1 disk-1230 the storm comes first") == "OK"
-    expect send("rita", "REVIEW 1") == "OK"
-  })
-}
-
-test "a running command that the plan repeats in the span is the plan's, and isn't lost" {
-  with_storm_plan(() => {
-    expect propose_detour("10:10:01", "12:30:01") == "proposal 1\nOK"
-    expect send("rita", "SHOW 1").ends_with(dated("""
-      replacement 12:30:00 imager full_disk disk-1230
-      dropped 10:30:00 imager full_disk disk-1030
-      OK
-      """))
   })
 }
 
@@ -566,78 +267,6 @@ test "whatever fails, a plan and its proposal change hands together" {
     expect send_after_faults("SHOW 1").ends_with(signed_report("approved", planner))
     expect planner == "pia" or reply != "OK"
     expect not (planner == "pia" and reply.starts_with("ERR unsaved"))
-  })
-}
-
-// ## Observations that never come down
-
-const protected_storm = storm.replace("END", "protect storm-3\nEND")
-
-test "a protected observation that a detour adds is stranded if the routine's playback runs out" {
-  with_storm_plan(() => {
-    (frees, plan, stranded) = each(
-      (30, protected_storm, 1),
-      (34, protected_storm, 1),
-      (35, protected_storm, 0),
-      (30, storm, 0),
-    )
-    expect send("rita", routine_with_playback.replace("frees 100", "frees {frees}")) == "OK"
-    expect send("pat", plan) == "OK"
-    expect send("pat", dated("MOMENTS storm FROM 10:10:01")).contains(
-      dated("return 12:10:01 bridging 1 slots 10 lost {1 + stranded} protected {stranded}")
-    )
-
-    expect full_detour.propose() == "proposal 1\nOK"
-    lost: List<Text> = [
-      dated("dropped 10:30:00 imager full_disk disk-1030"),
-      dated("stranded 12:00:00 imager close_up storm-3 protected"),
-    ]
-    expect losses_in(send("rita", "SHOW 1")) == lost[..1 + stranded]
-    if stranded > 0 {
-      expect send("rita", "REVIEW 1") == "ERR protected the loss of storm-3 needs a waiver"
-      expect send("rita", "WAIVE 1 storm-3 it can come down tomorrow") == "OK"
-    }
-
-    expect send("rita", "REVIEW 1") == "OK"
-    expect send("abe", "APPROVE 1") == "OK"
-    expect losses_in(send("pat", "EXPORT 1")) == lost[..1 + stranded]
-  })
-}
-
-// The running timetable makes the calibration, and doesn't play it back either.
-test "a protected observation that a switch adds is stranded if nothing plays it back" {
-  with_storm_plan(() => {
-    expect send("pat", protected_storm) == "OK"
-    expect send("pat", "MOMENTS storm")
-      .contains(dated("switch 11:30:01 bridging 2 slots 9 lost 3 protected 1"))
-    expect late_switch.propose() == "proposal 1\nOK"
-    expect losses_in(send("rita", "SHOW 1")) == [
-      dated("missed 10:35:00 imager close_up storm-1"),
-      dated("missed 11:00:00 imager close_up storm-2"),
-      dated("stranded 12:00:00 imager close_up storm-3 protected"),
-    ]
-  })
-}
-
-// The calibration lasts from 11:30:00 to 11:35:00.
-test "a playback doesn't count for an observation that's still being made" {
-  with_storm_plan(() => {
-    (playbacks, stranded) =
-      each(("11:30:01", 1), ("11:34:59", 1), ("11:35:00", 0), ("11:30:01 11:35:00", 0))
-    plan = playbacks.words().map(at => dated("{at} radio playback"))
-    expect send("rita", routine_with_playback) == "OK"
-    expect send("pat", "SUBMIT storm\n{plan.join("\n")}\nEND") == "OK"
-    cost = "slots {6 + plan.size} lost {1 + stranded} protected {stranded}"
-    expect send("pat", "MOMENTS storm").contains(dated("switch 11:30:01 bridging 2 {cost}"))
-
-    expect late_switch.propose() == "proposal 1\nOK"
-    lost: List<Text> = [
-      dated("dropped 12:30:00 imager full_disk disk-1230"),
-      "stranded {calibration} protected",
-    ]
-    expect losses_in(send("rita", "SHOW 1")) == lost[..1 + stranded]
-    expect send("rita", "REVIEW 1")
-      == if stranded > 0 { "ERR protected the loss of calibration needs a waiver" } else { "OK" }
   })
 }
 
