@@ -268,7 +268,7 @@ test "the moments and their costs are those that the plain version finds" (seed:
 }
 
 // Long bridges are rare, so this takes enough seeds to be sure of meeting some.
-test "the same holds for a set of timetables that reaches every outcome" {
+test "switches agree with the plain version on a set of timetables that reaches every outcome" {
   set_time_limit(120s)
   cases = List.filled_by(1000, seed => random_changeover(u32(seed)))
   for lists in cases { compare_with_plain_version(lists) }
@@ -314,7 +314,7 @@ fn recorder_changeover(seed: u32) -> Changeover {
   }
 }
 
-test "and for timetables that strand observations on both sides of the switch" {
+test "switches that strand observations before and after them agree with the plain version" {
   set_time_limit(120s)
   cases = List.filled_by(200, seed => recorder_changeover(u32(seed)))
   for lists in cases { compare_with_plain_version(lists) }
@@ -442,7 +442,7 @@ test "detours, their obstacles and their listings are those that the plain versi
   _ = compare_detours(random_changeover(seed), seed)
 }
 
-test "the same holds for a set of detours that reaches every outcome" {
+test "detours agree with the plain version on a set of timetables that reaches every outcome" {
   set_time_limit(120s)
   seeds = List.filled_by(500, seed => u32(seed))
   outcomes = seeds.flat_map(seed => compare_detours(random_changeover(seed), seed))
@@ -456,7 +456,7 @@ test "the same holds for a set of detours that reaches every outcome" {
   expect outcomes.any(it => it is :blocked(:slots(_)))
 }
 
-test "and for detours that strand observations before, in and after their span" {
+test "detours that strand before, in and after their span agree with the plain version" {
   set_time_limit(120s)
   cases = List.filled_by(200, seed => recorder_changeover(u32(seed)))
   for seed, lists in cases {
