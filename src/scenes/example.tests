@@ -10,6 +10,9 @@ pub const schedule = dated("""
   END
   """)
 
+// The first of these begins a minute into a scene, before any command that a switch changes.
+pub const near_contacts = dated("CONTACTS\n09:01:00 09:02:00\n16:00:00 16:10:00\nEND")
+
 const satellite = """
   slots 12
   recorder 100 used 10

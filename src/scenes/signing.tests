@@ -2,10 +2,12 @@
 import tasks
 import server/scenarios { move_clock, set_disk_fault }
 import ./console {
-  dated, restart_after_power_loss, send, send_after_faults, wait_for_unanswered_change, with_server,
+  dated, losses_in, restart_after_power_loss, send, send_after_faults, wait_for_unanswered_change,
+  with_line, with_server,
 }
 import ./example {
-  calibration, early_switch_report, routine, schedule, storm, storm_named, with_storm_plan,
+  calibration, early_switch_report, near_contacts, routine, schedule, storm, storm_named,
+  with_storm_plan,
 }
 import ./release {
   add_reviewed_rival, early_switch, edits, late_switch, signatures, signed_report, with_release,
@@ -53,6 +55,41 @@ test "a list is released after a waiver, a review and a separate approval" {
 
     move_clock(71m)
     expect send("olga", "EXPORT 1") == "ERR late its contact has ended"
+  })
+}
+
+test "one waiver covers two losses of the same name" {
+  with_storm_plan(() => {
+    expect send("rita", with_line(routine, "protect disk-1230", "END")) == "OK"
+    expect send("pat", storm.replace("12:30:00", "12:40:00")) == "OK"
+    late_switch.take_to(:proposed)
+    expect losses_in(send("rita", "SHOW 1")) == [
+      dated("dropped 12:30:00 imager full_disk disk-1230 protected"),
+      dated("missed 10:35:00 imager close_up storm-1"),
+      dated("missed 11:00:00 imager close_up storm-2"),
+      dated("stranded 12:40:00 imager full_disk disk-1230 protected"),
+    ]
+
+    expect send("rita", "REVIEW 1") == "ERR protected the loss of disk-1230 needs a waiver"
+    expect send("rita", "WAIVE 1 disk-1230 moved") == "OK"
+    expect send("rita", "WAIVE 1 disk-1230 moved")
+      == "ERR missing no loss of disk-1230 needs a waiver"
+    expect send("rita", "REVIEW 1") == "OK"
+  })
+}
+
+test "an expired proposal can't be signed, and holds nothing" {
+  with_storm_plan(() => {
+    expect send("rita", near_contacts) == "OK"
+    early_switch.take_to(:proposed)
+    move_clock(1m)
+    expect send("rita", "SHOW 1").starts_with("proposal 1 expired\n")
+    for request in ["WAIVE 1 calibration ok", "REVIEW 1", "APPROVE 1"] {
+      expect send("rita", request) == "ERR late its contact has begun"
+    }
+
+    expect send("rita", "UPLOADED 1").starts_with("ERR stage")
+    expect send("pat", "DISCARD storm") == "canceled 1\nOK"
   })
 }
 

@@ -92,6 +92,21 @@ test "a playback doesn't count for an observation that's still being made" {
   })
 }
 
+test "a command that frees 0 isn't a playback" {
+  with_storm_plan(() => {
+    (frees, is_stranded) = each((0, true), (1, false))
+    ping = "command radio ping idle idle frees {frees}"
+    expect send("rita", with_line(routine_with_playback, ping, "END")) == "OK"
+    plan = dated("SUBMIT storm\n11:30:01 radio playback\n11:35:00 radio ping\nEND")
+    expect send("pat", plan) == "OK"
+    late_switch.take_to(:proposed)
+
+    var lost: List<Text> = [dated("dropped 12:30:00 imager full_disk disk-1230")]
+    if is_stranded { lost.push("stranded {calibration} protected") }
+    expect losses_in(send("rita", "SHOW 1")) == lost
+  })
+}
+
 const routine_with_short_playback = with_line(
   routine,
   "command radio short idle idle frees 45\n16:05:00 radio short\nprotect disk-1230",

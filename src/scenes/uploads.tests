@@ -3,15 +3,15 @@ import tasks
 import server/scenarios { move_clock }
 import ../times
 import ./console {
-  dated, restart_after_power_loss, send, send_after_faults, wait_for_unanswered_change, with_line,
-  with_server,
+  dated, lines_in, restart_after_power_loss, send, send_after_faults, wait_for_unanswered_change,
+  with_line, with_server,
 }
 import ./example {
-  commands_before_contact, early_switch_report, load_of, routine, routine_timetable, schedule,
-  storm,
+  commands_before_contact, early_switch_report, load_of, near_contacts, routine, routine_timetable,
+  schedule, storm, with_storm_plan,
 }
 import ./release {
-  add_reviewed_rival, early_switch, held_refusal, late_switch, signatures, with_release,
+  add_reviewed_rival, early_switch, held_refusal, late_switch, Release, signatures, with_release,
 }
 
 with scenarios
@@ -34,6 +34,26 @@ test "an uploaded list becomes the running timetable, and its report is kept" {
       == "proposal 1 uploaded\n{early_switch_report.text()}\n{signatures}\nuploader olga\nOK"
     expect send("pat", "RUNNING")
       == "{commands_before_contact}\n{early_switch_report.commands()}\nOK"
+  })
+}
+
+test "a proposal that's made before an upload is recorded starts from the old running timetable" {
+  with_storm_plan(() => {
+    expect send("rita", near_contacts) == "OK"
+    late_switch.take_to(:approved)
+    move_clock(1m)
+
+    expect send("pia", dated("SUBMIT calm\n17:00:00 radio playback\nEND")) == "OK"
+    calm = Release { request: dated("PROPOSE calm 16:10:01"), planner: "pia", number: 2 }
+    calm.take_to(:reviewed)
+    expect lines_in(send("pia", "SHOW 2"), ["bridge"])
+      .has(dated("bridge 16:10:01 sounder power_off"))
+    expect send("abe", "APPROVE 2").starts_with("ERR conflict")
+
+    expect send("rita", "UPLOADED 1") == "canceled 2\nOK"
+    expect calm.propose() == "proposal 3\nOK"
+    expect lines_in(send("pia", "SHOW 3"), ["bridge"])
+      == [dated("bridge 16:10:01 imager power_off")]
   })
 }
 
@@ -80,7 +100,7 @@ fn load_of_running() -> Text { load_of(send("rita", "RUNNING").trim_suffix("\nOK
 // The switch at 11:30:01 is exported, in a contact from 09:01:00 that has now begun.
 fn with_uplink(running: Str, scenario: fn()) {
   with_server(() => {
-    expect send("rita", dated("CONTACTS\n09:01:00 09:02:00\n16:00:00 16:10:00\nEND")) == "OK"
+    expect send("rita", near_contacts) == "OK"
     expect send("rita", running) == "OK"
     expect send("pat", storm) == "OK"
     late_switch.take_to(:exported)
@@ -166,6 +186,18 @@ test "a stale LOAD gets the other refusals first, and no refusal or other reques
     expect send("rita", "CANCEL 2") == "canceled 2\nOK"
     expect send("rita", stale_load) == stale_refusal
     expect send("rita", anyway(stale_load).replace("ANYWAY", "anyway")) == "OK"
+  })
+}
+
+test "each upload starts the check on LOAD again" {
+  with_upload(() => {
+    expect send("rita", anyway(routine)) == "OK"
+    expect send("rita", dated("CONTACTS\n09:03:00 09:04:00\nEND")) == "OK"
+    expect send("pat", storm) == "OK"
+    Release { ..late_switch, number: 2 }.take_to(:approved)
+    move_clock(2m)
+    expect send("rita", "UPLOADED 2") == "OK"
+    expect send("rita", routine) == stale_refusal
   })
 }
 
