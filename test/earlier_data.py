@@ -1,19 +1,11 @@
 #!/usr/bin/env python3
 """Starts the built server on data that earlier versions saved."""
-import os
 import shutil
-import socket
-import subprocess
 from pathlib import Path
 
-PORT = int(os.environ["PORT"])
+from console import running_server, send
+
 REFUSAL = "ERR stage it strands observations that it doesn't list, so PROPOSE it again"
-
-
-def send(name, request):
-    with socket.create_connection(("127.0.0.1", PORT), timeout=60) as connection:
-        connection.sendall(f"LOGIN the-secret-token-of-{name}\n{request}\nQUIT\n".encode())
-        return connection.makefile().read().splitlines()[1:-1]
 
 
 def check_proposals():
@@ -80,21 +72,9 @@ def check_load():
 
 def run(folder, checks):
     shutil.copytree(Path(__file__).with_name(folder), folder)
-    operators = ["rita", "abe", "olga"]
-    tokens = ",".join(f"{name}:the-secret-token-of-{name}" for name in ["pat", "pia"] + operators)
-    server = subprocess.Popen(
-        [os.environ["PROGRAM"], f"--listen=127.0.0.1:{PORT}", f"--data={folder}"]
-        + [f"--operator={name}" for name in operators],
-        env={**os.environ, "TOKENS": tokens},
-        stdout=subprocess.PIPE,
-    )
-    try:
-        assert server.stdout.readline().startswith(b"listening")
+    with running_server(folder):
         for check in checks:
             check()
-    finally:
-        server.kill()
-        server.wait()
 
 
 run("earlier_data", [check_proposals, check_quota])
