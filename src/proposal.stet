@@ -20,33 +20,24 @@ pub type Proposal {
   pub readonly reviewer: Text? = none,
   pub readonly approver: Text? = none,
   pub readonly is_exported: Bool = false,
-  pub readonly first_planner: Text? = none,  // who proposed it, once its plan has been assigned
-  pub readonly submitter: Text? = none,      // who last submitted its plan, except in older data
+
+  // Each is the planner if it's none, so read them through `proposer` and `author`.
+  saved_proposer: Text? = none,
+  saved_author: Text? = none,
 }
   claim if @is_exported { @approver is not none }
 
-  // **Separate approval.** An approval follows a review, and takes three different people.
-  claim @reviewer != some(@planner)
-  claim if @approver is some(name) {
-    @reviewer is some(reviewer) and name != reviewer and name != @planner
-  }
-
-  // Handing a plan over doesn't let anyone sign the list that they proposed.
-  claim if @first_planner is some(name) {
+  // **Who may not sign.** No waiver, review or approval is from someone who is behind the list.
+  claim every name in @barred() {
     @reviewer != some(name)
       and @approver != some(name)
       and every _, waiver in @waivers { waiver.by != name }
   }
 
-  // Or sign for the commands that they submitted.
-  claim if @submitter is some(name) {
-    @reviewer != some(name)
-      and @approver != some(name)
-      and every _, waiver in @waivers { waiver.by != name }
-  }
+  // **Separate approval.** An approval follows someone else's review.
+  claim if @approver is some(name) { @reviewer is some(reviewer) and name != reviewer }
 
-  // **Waivers.** By the review, someone other than the planner has waived each protected loss.
-  claim every _, waiver in @waivers { waiver.by != @planner }
+  // **Waivers.** By the review, each protected loss has been waived.
   claim if @reviewer is not none {
     every loss in @splice.unmade {
       if loss.is_protected and loss.step.observation is some(name) { @waivers.has(name) }
@@ -61,7 +52,9 @@ pub type Proposal {
     }
   }
 
-pub Proposal is store.Row
+pub Proposal is store.Row {
+  saved_proposer as "first_planner", saved_author as "submitter"
+}
 
 pub fn Proposal.new(
   number: Int,
@@ -70,7 +63,7 @@ pub fn Proposal.new(
   take splice: Splice,
   take unprotected: List<Unprotected>,
 ) -> Proposal {
-  Proposal { number, planner, splice, unprotected, submitter: author }
+  Proposal { number, planner, splice, unprotected, saved_author: author }
 }
 
 // Each LOAD can add to the unprotected observations, so they count toward the list's own limit.
@@ -88,10 +81,16 @@ pub fn Proposal.unwaived(self) -> List<Text> {
   protected.filter(name => not @waivers.has(name))
 }
 
-pub fn Proposal.proposer(self) -> Text { @first_planner else @planner }
+// Whoever sent its PROPOSE. That's its planner, until the plan is assigned.
+pub fn Proposal.proposer(self) -> Text { @saved_proposer else @planner }
 
-// One in older data counts as written by its planner.
-pub fn Proposal.author(self) -> Text { @submitter else @planner }
+// Whoever last submitted its plan. One in older data counts as written by its planner.
+pub fn Proposal.author(self) -> Text { @saved_author else @planner }
+
+// Its planner, its proposer and its author, who are one person until the plan is assigned.
+spec fn Proposal.barred(self) -> [Text] {
+  [@planner, @saved_proposer else @planner, @saved_author else @planner]
+}
 
 // The signatures stay, so it can't go to someone who gave one.
 pub fn Proposal.assign(edit self, person: Str) {
@@ -102,8 +101,8 @@ pub fn Proposal.assign(edit self, person: Str) {
     fail Refusal(:denied, "{person} has signed proposal {@number}, so can't be its planner")
   }
 
-  @first_planner = @proposer()
-  @submitter = @author()
+  @saved_proposer = @proposer()
+  @saved_author = @author()
   @planner = person
 }
 
@@ -113,12 +112,16 @@ fn Proposal.is_signed_by(self, name: Text) -> Bool {
 
 // It has that planner and remembers who proposed and wrote it, and nothing else has changed.
 pub spec fn Proposal.is_assigned(self, earlier: Proposal, person: Text) -> Bool {
-  first_planner = earlier.first_planner else earlier.planner
-  submitter = earlier.submitter else earlier.planner
-  identical(self, Proposal { ..earlier, planner: person, first_planner, submitter })
+  saved_proposer = earlier.saved_proposer else earlier.planner
+  saved_author = earlier.saved_author else earlier.planner
+  identical(self, Proposal { ..earlier, planner: person, saved_proposer, saved_author })
 }
 
-fn Proposal.check_can_sign(self, operator: Operator, now: Time) {
+spec fn Proposal.may_sign(self, name: Text, now: Time) -> Bool {
+  not @barred().has(name) and now < @splice.contact.start
+}
+
+fn Proposal.check_may_sign(self, operator: Operator, now: Time) {
   if operator.name == @planner { fail Refusal(:denied, "you can't sign for your own plan") }
   if operator.name == @proposer() {
     fail Refusal(:denied, "you can't sign for your own proposal")
@@ -132,17 +135,12 @@ fn Proposal.check_can_sign(self, operator: Operator, now: Time) {
 }
 
 pub fn Proposal.waive(edit self, operator: Operator, observation: Str, reason: Str, now: Time) {
-  claim succeeds
-    == (now < old @splice.contact.start
-      and operator.name != old @planner
-      and operator.name != old @proposer()
-      and operator.name != old @author()
-      and old @unwaived().has(observation))
+  claim succeeds == ((old self).may_sign(operator.name, now) and old @unwaived().has(observation))
   claim if succeeds {
     @has_added_waiver(old self, observation, Waiver { by: operator.name, reason })
   }
 
-  @check_can_sign(operator, now)
+  @check_may_sign(operator, now)
   if not @unwaived().has(observation) {
     fail Refusal(:missing, "no loss of {observation} needs a waiver")
   }
@@ -152,15 +150,12 @@ pub fn Proposal.waive(edit self, operator: Operator, observation: Str, reason: S
 
 pub fn Proposal.review(edit self, operator: Operator, now: Time) {
   claim succeeds
-    == (now < old @splice.contact.start
-      and operator.name != old @planner
-      and operator.name != old @proposer()
-      and operator.name != old @author()
+    == ((old self).may_sign(operator.name, now)
       and old @reviewer is none
       and old @unwaived().is_empty())
   claim if succeeds { @has_added_review(old self, operator.name) }
 
-  @check_can_sign(operator, now)
+  @check_may_sign(operator, now)
   if @reviewer is some(name) { fail Refusal(:stage, "{name} has reviewed it already") }
   if @unwaived().first() is some(name) {
     fail Refusal(:protected, "the loss of {name} needs a waiver")
@@ -171,16 +166,13 @@ pub fn Proposal.review(edit self, operator: Operator, now: Time) {
 
 pub fn Proposal.approve(edit self, operator: Operator, now: Time) {
   claim succeeds
-    == (now < old @splice.contact.start
-      and operator.name != old @planner
-      and operator.name != old @proposer()
-      and operator.name != old @author()
+    == ((old self).may_sign(operator.name, now)
       and old @approver is none
       and old @reviewer is some(reviewer)
       and operator.name != reviewer)
   claim if succeeds { @has_added_approval(old self, operator.name) }
 
-  @check_can_sign(operator, now)
+  @check_may_sign(operator, now)
   if @approver is some(name) { fail Refusal(:stage, "{name} has approved it already") }
   reviewer = @reviewer else fail Refusal(:stage, "it hasn't been reviewed")
   if operator.name == reviewer { fail Refusal(:denied, "its reviewer can't approve it") }

@@ -22,13 +22,15 @@ const mission_key = 0
 const max_plans_each = 20
 
 // A replacement is kept as text, so that it can be read again after a new model is loaded.
-pub data Plan { planner: Text, text: Text, submitter: Text? = none }
+pub data Plan { planner: Text, text: Text, saved_author: Text? = none }
+
+pub Plan is store.Row { saved_author as "submitter" }
 
 // Whoever last submitted its text. A plan in older data counts as written by its planner.
-pub fn Plan.author(self) -> Text { @submitter else @planner }
+pub fn Plan.author(self) -> Text { @saved_author else @planner }
 
 fn Plan.assigned_to(self, person: Text) -> Plan {
-  Plan { ..self, planner: person, submitter: @author() }
+  Plan { ..self, planner: person, saved_author: @author() }
 }
 
 pub data PlanIndexes { planner: store.Index<Text> }
@@ -198,7 +200,7 @@ pub fn State.submit(edit self, user: User, name: Str, document: Str, now: Time) 
   replacement = @mission().parse_replacement(document)
   @cancel_proposal_for(name, now)
   text = replacement.lines().join("\n")
-  @plans.put(name, Plan { planner: user.name, text, submitter: user.name })
+  @plans.put(name, Plan { planner: user.name, text, saved_author: user.name })
 }
 
 pub fn State.discard(edit self, user: User, name: Str, now: Time) {

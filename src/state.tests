@@ -43,10 +43,10 @@ test "a proposal can't outlive an edit to what it was made from" {
 
 test "a proposal outlives a change of planner, if it has that planner too and nothing else changes" {
   text = each("first", "second")
-  submitter = each("pat", "pia")
+  author = each("pat", "pia")
   follows = each(false, true)
-  expect (follows and text == "first" and submitter == "pat") == is_allowed(state => {
-    state.plans.put("storm", Plan { planner: "pia", text, submitter })
+  expect (follows and text == "first" and author == "pat") == is_allowed(state => {
+    state.plans.put("storm", Plan { planner: "pia", text, saved_author: author })
     if follows {
       _ = state.proposals.update("storm", proposal => proposal.assign("pia"))
     }
