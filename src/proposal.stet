@@ -45,7 +45,7 @@ pub type Proposal {
   }
 
   claim if @reviewer is not none {
-    every index in @splice.stranded else [] {
+    every index in @splice.stranded() {
       if @splice.combined.steps.get(index)?.observation is some(name) {
         @waivers.has(name) or not @splice.combined.protected.has(name)
       }

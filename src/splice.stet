@@ -20,24 +20,27 @@ pub type Splice {
   pub readonly bridging: List<Step>,
   pub readonly unmade: List<Loss>,  // the dropped and the missed observations
 
-  // Positions in the combined list. All of a long history can be stranded, and a row of the store
-  // has no room for it twice. It's none in a list that was saved before these were looked for.
-  pub readonly stranded: List<Size>? = none,
-  stranded_by_rule: Int = 1,
+  // Read this through `stranded`. It's optional only because older data has it so.
+  saved_stranded: List<Size>? = none,
+  stranded_by_rule: Int = 1,  // the `stranding_rule` of the version that made it
 
   // A detour's return, and the instruments that it borrows. A switch has neither.
   pub readonly back: Time? = none,
   pub readonly borrowed: Set<Text> = Set(),
 }
-  claim every index in @stranded else [] { index < @combined.steps.size }
+  claim every index in @saved_stranded else [] { index < @combined.steps.size }
 
-pub Splice is store.Row { unmade as "lost" }
+pub Splice is store.Row { unmade as "lost", saved_stranded as "stranded" }
 pub Splice is Equal
+
+// The stranded observations, as positions in the combined list. All of a long history can be
+// stranded, and a row of the store has no room for it twice.
+pub fn Splice.stranded(self) -> [Size] { @saved_stranded else [] }
 
 // The dropped observations, then the missed ones, and then the stranded ones.
 pub fn Splice.lost(self) -> List<Loss> {
   claim every loss in @unmade { result.has(loss) }
-  claim every index in @stranded else [] {
+  claim every index in @stranded() {
     result.any(
       loss => loss.step == @combined.steps[index]
         and loss.is_protected == @combined.protects(loss.step)
@@ -48,10 +51,10 @@ pub fn Splice.lost(self) -> List<Loss> {
     @unmade.has(loss)
       or (loss.kind is :stranded
         and loss.is_protected == @combined.protects(loss.step)
-        and any index in @stranded else [] { @combined.steps[index] == loss.step })
+        and any index in @stranded() { @combined.steps[index] == loss.step })
   }
 
-  stranded = (@stranded else []).map(index => {
+  stranded = @stranded().map(index => {
     step = @combined.steps[index]
     Loss { kind: :stranded, step, is_protected: @combined.protects(step) }
   })
@@ -61,6 +64,12 @@ pub fn Splice.lost(self) -> List<Loss> {
 
 // A saved list's losses never change, so one from an earlier version may lack some.
 pub fn Splice.is_by_earlier_rule(self) -> Bool { @stranded_by_rule < stranding_rule }
+
+// Whether it strands an observation by today's rule that it doesn't list.
+pub fn Splice.strands_unlisted(self, lists: Changeover) -> Bool {
+  listed = Set.of(@stranded())
+  losses.find_stranded(lists, @combined.steps).any(index => not listed.has(index))
+}
 
 // The steps that the satellite has to hold, however early in the contact they're uploaded.
 pub fn Splice.onboard(self) -> List<Step> {
@@ -186,7 +195,7 @@ pub fn make(lists: Changeover, at: Time, back: Time? = none) -> Splice fails Obs
     combined: Timetable { steps, protected: protected_among(lists, steps) },
     bridging,
     unmade: losses.find(lists, steps),
-    stranded: losses.find_stranded(lists, steps),
+    saved_stranded: losses.find_stranded(lists, steps),
     stranded_by_rule: stranding_rule,
     back,
     borrowed,
@@ -339,7 +348,7 @@ spec fn ends_alike(model: Model, steps: [Step], others: [Step]) -> Bool {
 
 proof fn reports_only_losses(lists: Changeover, splice: Splice) {
   require every loss in splice.unmade { losses.is_lost(lists, splice.combined.steps, loss) }
-  require every index in splice.stranded else [] {
+  require every index in splice.stranded() {
     losses.is_stranded(lists, splice.combined.steps, index)
   }
 

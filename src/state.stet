@@ -5,7 +5,6 @@ import server/saved_state
 import server/store
 import ./contacts { Contact }
 import ./handover { Changeover, Obstacle }
-import ./losses
 import ./mission { Mission }
 import ./model { Step }
 import ./proposal { Proposal }
@@ -240,10 +239,15 @@ pub fn State.assign(edit self, user: User, name: Str, person: Str, people: [Text
 
 // A plan, as it would be uploaded in the next contact.
 pub fn State.changeover(self, name: Str, now: Time) -> Changeover {
+  @changeover_in(name, @next_contact(now))
+}
+
+// A missing or invalid plan is refused before a missing contact is.
+fn State.changeover_in(self, name: Str, upload: Contact?) -> Changeover {
   plan = @plan(name)
   mission = @mission()
   replacement = mission.parse_replacement(plan.text)
-  contact = @next_contact(now) else fail Refusal(:missing, "no contact is still to come")
+  contact = upload else fail Refusal(:missing, "no contact is still to come")
   Changeover { model: mission.model, running: mission.running, replacement, contact }
 }
 
@@ -344,7 +348,7 @@ pub fn State.review(edit self, by: Operator, number: Int, now: Time) {
   claim if succeeds and old @has_one_approval_at_most() { @has_one_approval_at_most() }
 
   (plan, saved) = @proposal(number)
-  @check_lists_stranded(plan, saved.splice)
+  @check_old_report(plan, saved.splice)
   _ = @proposals.update(plan, proposal => proposal.review(by, now))
 }
 
@@ -354,7 +358,7 @@ pub fn State.approve(edit self, by: Operator, number: Int, now: Time) {
   claim if succeeds and old @has_one_approval_at_most() { @has_one_approval_at_most() }
 
   (plan, saved) = @proposal(number)
-  @check_lists_stranded(plan, saved.splice)
+  @check_old_report(plan, saved.splice)
   if @approved() is some(other) and other.number != number {
     fail Refusal(:conflict, "proposal {other.number} is approved, so upload or cancel it first")
   }
@@ -362,20 +366,12 @@ pub fn State.approve(edit self, by: Operator, number: Int, now: Time) {
   _ = @proposals.update(plan, proposal => proposal.approve(by, now))
 }
 
-fn State.check_lists_stranded(self, plan: Str, splice: Splice) {
+// This is only for data that an earlier version saved, whose rule found fewer observations to be
+// stranded. A list that's made today is proved to report them all.
+fn State.check_old_report(self, plan: Str, splice: Splice) {
   if not splice.is_by_earlier_rule() { return }
 
-  mission = @mission()
-  replacement = mission.parse_replacement(@plan(plan).text)
-  lists = Changeover {
-    model: mission.model,
-    running: mission.running,
-    replacement,
-    contact: splice.contact,
-  }
-
-  listed = Set.of(splice.stranded else [])
-  if losses.find_stranded(lists, splice.combined.steps).any(index => not listed.has(index)) {
+  if splice.strands_unlisted(@changeover_in(plan, splice.contact)) {
     fail Refusal(:stage, "it strands observations that it doesn't list, so PROPOSE it again")
   }
 }
