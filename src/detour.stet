@@ -26,19 +26,16 @@ pub data Detour {
   left: i128,  // on the recorder, at the end of the combined list
 }
 
-// A detour that borrows these instruments has these steps in its span, and otherwise only bridges.
-pub fn interlude(lists: Changeover, borrowed: Set<Text>) -> List<Step> {
-  running = lists.running.steps[count_before(lists.running.steps, lists.contact.end + 1)..]
-  kept = running.filter(step => not borrowed.has(step.command.instrument))
-  (kept + lists.replacement.steps).sorted_by(step => step.at)
-}
-
 // `status` is as the upload ends, and the running lane has the steps after that.
 data Instrument { name: Text, status: Status, running: Lane, replacement: Lane }
 
-data Interlude { borrowed: Set<Text>, steps: List<Step>, flow: Timeline<Flow> }
+// A detour that borrows these instruments has these steps in its span, and otherwise only bridges.
+pub data Interlude { borrowed: Set<Text>, steps: List<Step>, flow: Timeline<Flow> }
 
-fn Interlude.new(borrowed: Set<Text>, take steps: List<Step>) -> Interlude {
+fn Interlude.new(lists: Changeover, borrowed: Set<Text>) -> Interlude {
+  running = lists.running.steps[count_before(lists.running.steps, lists.contact.end + 1)..]
+  kept = running.filter(step => not borrowed.has(step.command.instrument))
+  steps = (kept + lists.replacement.steps).sorted_by(step => step.at)
   Interlude { borrowed, flow: flow.over_time(steps), steps }
 }
 
@@ -50,8 +47,12 @@ pub type Search {
   stored: Int,                   // as the upload ends
   running_flow: Timeline<Flow>,  // after that
 
-  // This is kept from the last span. While one end moves, it changes once for each instrument.
-  interlude: Interlude = Interlude(Set(), []),
+  // That of the last detour. While one end moves, it changes once for each instrument.
+  pub readonly interlude: Interlude = Interlude {
+    borrowed: Set(),
+    steps: [],
+    flow: flow.over_time([]),
+  },
 }
 
 pub fn Search.new(lists: Changeover) -> Search {
@@ -85,9 +86,7 @@ pub fn Search.detour_in(edit self, span: Span) -> Detour fails Obstacle {
   if span.count(@lists.replacement.steps) == 0 { fail Obstacle.after_replacement }
 
   (borrowed, bridging) = @bridge_both_ways(span)
-  if borrowed != @interlude.borrowed {
-    @interlude = Interlude(borrowed, interlude(@lists, borrowed))
-  }
+  if borrowed != @interlude.borrowed { @interlude = Interlude(@lists, borrowed) }
 
   whole = @running_flow.between(0, span.at)
     .then(@interlude.flow.between(span.at, span.back))

@@ -71,7 +71,7 @@ pub fn find_stranded(lists: Changeover, combined: [Step]) -> List<Size> {
 
   claim every index in result { is_stranded(lists, combined, index) }
 
-  expected = expected_playbacks(lists, combined)
+  strandable = strandable_observations(lists, combined)
   played = recorder.played_back(lists.model, combined)
   var stranded = List<Size>()
   for index, step in combined {
@@ -83,15 +83,16 @@ pub fn find_stranded(lists: Changeover, combined: [Step]) -> List<Size> {
     // Nothing else has.
     invariant every i in stranded { is_stranded(lists, combined, i) }
 
-    if not played[index] and expected.has(step) { stranded.push(index) }
+    if not played[index] and strandable.has(step) { stranded.push(index) }
   }
 
   stranded
 }
 
-// The observations that either timetable, by itself, makes and plays back, and the protected ones
-// that these steps add to the running timetable's.
-pub fn expected_playbacks(lists: Changeover, steps: [Step]) -> Set<Step> {
+// The observations that are stranded if a list makes them and doesn't play them back. They're those
+// that either timetable, by itself, makes and plays back, and the protected ones that these steps
+// add to the running timetable's.
+pub fn strandable_observations(lists: Changeover, steps: [Step]) -> Set<Step> {
   claim every step: Step {
     result.has(step)
       == (step.observation is not none
@@ -100,17 +101,19 @@ pub fn expected_playbacks(lists: Changeover, steps: [Step]) -> Set<Step> {
           or (steps.has(step) and lists.protects(step) and not lists.running.steps.has(step))))
   }
 
-  var expected = playbacks(lists.model, lists.running.steps)
-  expected.add_all(playbacks(lists.model.with_empty_recorder(), lists.replacement.steps))
-  expected.add_all(protected_in(lists, steps).difference(protected_in(lists, lists.running.steps)))
-  expected
+  var found = observations_played_back(lists.model, lists.running.steps)
+  found.add_all(
+    observations_played_back(lists.model.with_empty_recorder(), lists.replacement.steps)
+  )
+  found.add_all(protected_in(lists, steps).difference(protected_in(lists, lists.running.steps)))
+  found
 }
 
 fn protected_in(lists: Changeover, steps: [Step]) -> Set<Step> {
   Set.of(steps.filter(step => lists.protects(step)))
 }
 
-fn playbacks(model: Model, steps: [Step]) -> Set<Step> {
+fn observations_played_back(model: Model, steps: [Step]) -> Set<Step> {
   claim every step: Step {
     result.has(step) == (step.observation is not none and recorder.plays_back(model, steps, step))
   }

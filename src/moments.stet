@@ -23,7 +23,7 @@ pub fn survey(lists: Changeover, listing: Listing = :switches) -> List<Candidate
 }
 
 fn try_switches(lists: Changeover) -> List<Candidate> {
-  (all, protected) = at_risk(lists)
+  (all, protected) = unshared(lists)
   counter = stranding.Counter(lists)
   var sweep = Sweep(lists), found = List<Candidate>()
   for at in times_to_try(lists) {
@@ -48,7 +48,7 @@ fn try_switches(lists: Changeover) -> List<Candidate> {
 }
 
 fn try_detours(lists: Changeover, seconds: [Time], span_of: fn(Time) -> Span) -> List<Candidate> {
-  (all, protected) = at_risk(lists)
+  (all, protected) = unshared(lists)
   var search = Search(lists), counter = stranding.Counter(lists), found = List<Candidate>()
   for at in seconds {
     span = span_of(at)
@@ -59,7 +59,7 @@ fn try_detours(lists: Changeover, seconds: [Time], span_of: fn(Time) -> Span) ->
       continue
     }
 
-    stranded = counter.stranded_in(span, taken)
+    stranded = counter.stranded_in(span, search.interlude, taken.left)
     cost = Cost {
       bridging: taken.bridging.size,
       slots: taken.slots,
@@ -97,35 +97,38 @@ fn seconds_after(take seconds: List<Time>) -> List<Time> {
 }
 
 // The observations that can be dropped or missed, since the other timetable doesn't have them.
-data AtRisk {
+data Unshared {
   only_running: Map<Text, List<Step>>,  // by instrument
   only_replacement: List<Step>,
 }
 
 // Returns all of them, and then the protected ones.
-fn at_risk(lists: Changeover) -> (AtRisk, AtRisk) {
+fn unshared(lists: Changeover) -> (Unshared, Unshared) {
   only_running = losses.find(lists, lists.replacement.steps).map(loss => loss.step)
   only_replacement = losses.find(lists, lists.running.steps).map(loss => loss.step)
-  protected = AtRisk(
+  protected = Unshared(
     only_running.filter(step => lists.protects(step)),
     only_replacement.filter(step => lists.protects(step)),
   )
 
-  (AtRisk(only_running, only_replacement), protected)
+  (Unshared(only_running, only_replacement), protected)
 }
 
-fn AtRisk.new(only_running: [Step], take only_replacement: List<Step>) -> AtRisk {
-  AtRisk { only_running: only_running.group_by(step => step.command.instrument), only_replacement }
+fn Unshared.new(only_running: [Step], take only_replacement: List<Step>) -> Unshared {
+  Unshared {
+    only_running: only_running.group_by(step => step.command.instrument),
+    only_replacement,
+  }
 }
 
-fn AtRisk.lost_at(self, at: Time) -> Int {
+fn Unshared.lost_at(self, at: Time) -> Int {
   var dropped = 0
   for _, steps in @only_running { dropped += steps.size - count_before(steps, at) }
 
   dropped + count_before(@only_replacement, at)
 }
 
-fn AtRisk.lost_in(self, span: Span, borrowed: Set<Text>) -> Int {
+fn Unshared.lost_in(self, span: Span, borrowed: Set<Text>) -> Int {
   var dropped = 0
   for instrument, steps in @only_running {
     if borrowed.has(instrument) { dropped += span.count(steps) }

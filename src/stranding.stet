@@ -1,7 +1,9 @@
 // Counts the observations that each switch or detour would strand, without following its combined
 // list. What a list leaves on the recorder is the newest space, so it's enough to know how much,
 // and what was still being made at its last playback.
-import ./detour { Detour, Span }
+//
+// An observation is "strandable" if it takes space, and is stranded unless it's played back.
+import ./detour { Interlude, Span }
 import ./flow { Flow }
 import ./handover { count_before, Changeover }
 import ./losses
@@ -15,39 +17,40 @@ pub data Count { all: Int = 0, protected: Int = 0 }
 data Totals {
   stored: Int,
   recorded: i128 = 0,
-  at_risk: Count = Count {},  // the observations that are stranded if they stay on the recorder
+  strandable: Count = Count {},
   last_playback: Time? = none,
 }
 
 data Observation { index: Size, end: Int, is_protected: Bool }
 
 data Tally {
-  totals: List<Totals> = [],                      // before each step, and after the last
-  at_risk: Map<Text, List<Observation>> = Map(),  // by instrument
+  totals: List<Totals> = [],                         // before each step, and after the last
+  strandable: Map<Text, List<Observation>> = Map(),  // by instrument
 }
 
 // A timetable's steps from `start` up to, but not including, `end`. It never splits a second.
 data Part { tally: read Tally, start: Size, end: Size }
 
-data Interlude { borrowed: Set<Text> = Set(), steps: List<Step> = [], tally: Tally = Tally {} }
-
 pub type Counter {
   lists: read Changeover,
-  expected: Set<Step>,
+  strandable: Set<Step>,
   running: Tally,
   replacement: Tally,
   replacement_flow: Timeline<Flow>,
-  interlude: Interlude = Interlude {},  // that of the last detour
+
+  // The tally of the last detour's interlude, and the instruments that it borrowed.
+  interlude: Tally = Tally {},
+  borrowed: Set<Text> = Set(),
 }
 
 pub fn Counter.new(lists: Changeover) -> Counter {
-  expected = losses.expected_playbacks(lists, lists.replacement.steps)
+  strandable = losses.strandable_observations(lists, lists.replacement.steps)
   Counter {
     lists,
-    running: add_up(lists, expected, lists.running.steps, lists.model.used),
-    replacement: add_up(lists, expected, lists.replacement.steps, 0),
+    running: add_up(lists, strandable, lists.running.steps, lists.model.used),
+    replacement: add_up(lists, strandable, lists.replacement.steps, 0),
     replacement_flow: flow.over_time(lists.replacement.steps),
-    expected,
+    strandable,
   }
 }
 
@@ -59,42 +62,62 @@ pub fn Counter.stranded_at(self, at: Time) -> Count {
   count_stranded([before, after], left)
 }
 
-pub fn Counter.stranded_in(edit self, span: Span, found: Detour) -> Count {
-  if found.borrowed != @interlude.borrowed {
-    steps = detour.interlude(@lists, found.borrowed)
-    tally = add_up(@lists, @expected, steps, 0)
-    @interlude = Interlude { borrowed: found.borrowed, steps, tally }
+// The detour has that interlude, and leaves that much on the recorder.
+pub fn Counter.stranded_in(edit self, span: Span, interlude: Interlude, left: i128) -> Count {
+  if interlude.borrowed != @borrowed {
+    @interlude = add_up(@lists, @strandable, interlude.steps, 0)
+    @borrowed = interlude.borrowed
   }
 
   before = part_of(@running, @lists.running.steps, 0, span.at)
-  during = part_of(@interlude.tally, @interlude.steps, span.at, span.back)
+  during = part_of(@interlude, interlude.steps, span.at, span.back)
   after = part_of(@running, @lists.running.steps, span.back, end_of_time)
-  count_stranded([before, during, after], found.left)
+  count_stranded([before, during, after], left)
 }
 
 fn part_of(tally: Tally, steps: [Step], from: Time, until: Int) -> Part {
   Part { tally, start: count_before(steps, from), end: count_before(steps, until) }
 }
 
-// Counts the observations at risk that don't come down, in a list that's made of these parts and
-// leaves this much space.
+// Counts the strandable observations that don't come down, in a list that's made of these parts and
+// leaves this much on the recorder.
+//
+// The oldest space is freed first, so what's left is the last that the list recorded. Going back
+// from the end, each part accounts for as much of it as that part recorded.
 fn count_stranded(parts: [Part], left: i128) -> Count {
   last_playback = parts.filter_map(part => part.last_playback()).last()
-  var count = Count {}, space = left
+  var count = Count {}, unaccounted = left
   for part in reverse parts {
-    totals = part.tally.totals[part.start..=part.end]
-    last = totals[totals.size - 1]
-    freed = totals[1..].partition_point(it => it.recorded <= last.recorded - space)
-    count.all += last.at_risk.all - totals[freed].at_risk.all
-    count.protected += last.at_risk.protected - totals[freed].at_risk.protected
-    space -= last.recorded - totals[0].recorded
+    first_left = part.first_step_left(unaccounted)
+    Part { ..part, start: first_left }.add_strandable(edit count)
+    unaccounted -= part.recorded()
 
+    // The earlier steps' space is freed, but that doesn't bring down one that hadn't ended.
     if last_playback is some(at) {
-      Part { ..part, end: part.start + freed }.add_unfinished(edit count, at)
+      Part { ..part, end: first_left }.add_unfinished(edit count, at)
     }
   }
 
   count
+}
+
+fn Part.recorded(self) -> i128 {
+  @tally.totals[@end].recorded - @tally.totals[@start].recorded
+}
+
+// Returns the position of its first step that isn't wholly freed, if this much of the newest space
+// that it records is left. That's its end if `left` is 0 or less.
+fn Part.first_step_left(self, left: i128) -> Size {
+  freed_up_to = @tally.totals[@end].recorded - left
+  after_each_step = @tally.totals[@start + 1..=@end]
+  @start + after_each_step.partition_point(it => it.recorded <= freed_up_to)
+}
+
+fn Part.add_strandable(self, edit count: Count) {
+  before = @tally.totals[@start].strandable
+  after = @tally.totals[@end].strandable
+  count.all += after.all - before.all
+  count.protected += after.protected - before.protected
 }
 
 fn Part.last_playback(self) -> Time? {
@@ -102,10 +125,10 @@ fn Part.last_playback(self) -> Time? {
   if by_end == @tally.totals[@start].last_playback { none } else { by_end }
 }
 
-// Adds the observations at risk that are still being made at that time. They've all begun by then,
-// and an instrument makes one at a time, so only its last can be.
+// Adds the strandable observations that are still being made at that time. They've all begun by
+// then, and an instrument makes one at a time, so only its last can be.
 fn Part.add_unfinished(self, edit count: Count, at: Time) {
-  for _, own in @tally.at_risk {
+  for _, own in @tally.strandable {
     latest = own[..own.partition_point(it => it.index < @end)].last() else continue
     if latest.index >= @start and latest.end > at { count.add(latest) }
   }
@@ -116,17 +139,17 @@ fn Count.add(edit self, observation: Observation) {
   if observation.is_protected { @protected += 1 }
 }
 
-fn add_up(lists: Changeover, expected: Set<Step>, steps: [Step], used: Int) -> Tally {
+fn add_up(lists: Changeover, strandable: Set<Step>, steps: [Step], used: Int) -> Tally {
   var sum = Totals { stored: used }
   var tally = Tally { totals: [sum] }
   for index, step in steps {
     sum.stored = step.command.effect.applied_to(sum.stored)
     sum.recorded += step.space()
     if step.is_playback() { sum.last_playback = step.at }
-    if step.space() > 0 and expected.has(step) {
+    if step.space() > 0 and strandable.has(step) {
       observation = Observation { index, end: step.end(), is_protected: lists.protects(step) }
-      sum.at_risk.add(observation)
-      tally.at_risk.get_or_insert(step.command.instrument, []).push(observation)
+      sum.strandable.add(observation)
+      tally.strandable.get_or_insert(step.command.instrument, []).push(observation)
     }
 
     tally.totals.push(sum)
