@@ -224,4 +224,4 @@ The proofs start from a request that has been read, and from who sent it, and st
 - Races, crashes and full disks, in simulation, and the largest documents, on the built server.
 
 ## Where things are
-In src/, craft.stet follows a timetable, bridge.stet and handover.stet search for a switch, detour.stet searches for a detour, and splice.stet builds the combined list. timeline.stet sums up any run of steps, which lane.stet does for an instrument and flow.stet for the recorder. recorder.stet has the rule for playback, losses.stet finds what a list loses, and stranding.stet counts stranded observations for MOMENTS. proposal.stet has the rules for signing, unprotected.stet remembers the protections that LOAD took, state.stet has the saved data, state_rules.stet has the rules for changing it, changes.stet has the claims about every request that writes, and talk.stet handles a connection. NOTES.md has the rules that must always hold.
+In src/, craft.stet follows a timetable, bridge.stet and switch.stet search for a switch, detour.stet searches for a detour, and splice.stet builds the combined list. timeline.stet sums up any run of steps, which lane.stet does for an instrument and flow.stet for the recorder. recorder.stet has the rule for playback, losses.stet finds what a list loses, and stranding.stet counts stranded observations for MOMENTS. proposal.stet has the rules for signing, unprotected.stet remembers the protections that LOAD took, state.stet has the saved data, state_rules.stet has the rules for changing it, changes.stet has the claims about every request that writes, and talk.stet handles a connection. NOTES.md has the rules that must always hold.

@@ -1,5 +1,6 @@
-// Finds the commands that take one instrument from the state that it's in to the one that the
-// replacement needs.
+// Finds the commands that take one instrument from the state that it's in to the one that a
+// timetable needs. That's the replacement for a switch or a detour's way out, and the running
+// timetable for the way back.
 import ./craft { Status }
 import ./model { Model, Seconds, Step }
 import ./times { Time }

@@ -1,11 +1,11 @@
 // Works out whether the replacement can borrow its instruments for a span and hand them back, and
 // with which bridging commands.
 import ./bridge { Bridges, Move, Need }
+import ./changeover { Changeover, Obstacle }
 import ./craft { Status }
 import ./flow { Flow }
-import ./handover { count_before, Changeover, Obstacle }
 import ./lane { Lane }
-import ./model { Step }
+import ./model { count_before, Step }
 import ./timeline { Timeline }
 import ./times { end_of_time, Time }
 

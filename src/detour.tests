@@ -1,5 +1,5 @@
 import ./model { Command }
-import ./sample { changeover, picture, playback, power_off, power_on, step }
+import ./sample { changeover_of, picture, playback, power_off, power_on, step }
 
 fn detour(lists: Changeover, at: Time, back: Time) -> Detour {
   var search = Search(lists)
@@ -11,7 +11,7 @@ fn bridges(lists: Changeover, at: Time, back: Time) -> List<Step> {
 }
 
 test "a detour starts after the upload, and has one of the replacement's commands in its span" {
-  lists = changeover([], [step(2000, playback)])
+  lists = changeover_of([], [step(2000, playback)])
   expect detour(lists, 999, 2001) fails :before_upload
   expect detour(lists, each(1000, 2000), 2001).slots == 1
   expect detour(lists, 1000, each(0, 1000, 2000)) fails :after_replacement
@@ -19,29 +19,30 @@ test "a detour starts after the upload, and has one of the replacement's command
 }
 
 test "only a borrowed instrument is bridged, and it ends as the running timetable leaves it" {
-  lists = changeover([], [step(0, power_on), step(1100, playback), picture(1200, "storm")])
+  lists = changeover_of([], [step(0, power_on), step(1100, playback), picture(1200, "storm")])
   expect bridges(lists, 1000, 1200) == []
   expect bridges(lists, 1000, 1201) == [step(1000, power_on), step(1220, power_off)]
   expect bridges(lists, 1000, 1300) == [step(1000, power_on), step(1300, power_off)]
 }
 
 test "a detour can return at the last second that there is, unless it needs a bridge then" {
-  lists = changeover([], [step(1100, power_on)])
+  lists = changeover_of([], [step(1100, power_on)])
   expect bridges(lists, 1000, times.last_time - 5) == [step(times.last_time - 5, power_off)]
   expect detour(lists, 1000, times.last_time) fails :way_back("imager", "on", "off")
-  expect bridges(changeover([], [step(1100, playback)]), 1000, times.last_time) == []
+  expect bridges(changeover_of([], [step(1100, playback)]), 1000, times.last_time) == []
 }
 
 test "the way out has to suit only the commands in the span" {
   glance = step(1050, Command { ..power_off, to: "on" })
-  lists = changeover([], [step(0, power_on), glance, picture(1100, "storm")])
+  lists = changeover_of([], [step(0, power_on), glance, picture(1100, "storm")])
   expect detour(lists, 1000, 1100).slots == 3
   expect detour(lists, 1000, 1101) fails :instrument("imager", "off", "on")
 }
 
 test "a running command's warm-up can count from the way out" {
   glance = step(1050, Command { ..power_off, to: "on" })
-  lists = changeover([step(1005, power_on), picture(1115, "routine")], [step(0, power_on), glance])
+  lists =
+    changeover_of([step(1005, power_on), picture(1115, "routine")], [step(0, power_on), glance])
   expect bridges(lists, 1005, 1100) == [step(1005, power_on)]
 
   slow = Command { ..power_on, lasts: 11 }
@@ -52,7 +53,7 @@ test "a running command's warm-up can count from the way out" {
 
 test "every way out is tried before any way back" {
   stow = Command { instrument: "radio", name: "stow", from: "idle", to: "stowed" }
-  lists = changeover(
+  lists = changeover_of(
     [step(0, power_on), step(999, stow), picture(1110, "routine")],
     [step(0, power_on), step(1050, power_off), step(1100, playback)],
   )
@@ -62,7 +63,7 @@ test "every way out is tried before any way back" {
 
 test "the recorder has to have room for the running pictures after the return" {
   running: List<Step> = [step(0, power_on), picture(1500, "a"), picture(1600, "b")]
-  lists = changeover(running, [step(0, power_on), picture(1200, "c"), picture(1300, "d")])
+  lists = changeover_of(running, [step(0, power_on), picture(1200, "c"), picture(1300, "d")])
   expect detour(lists, 1000, 1400) fails :recorder(60)
   expect detour(lists, 1000, 1300) fails :recorder(20)
   expect detour(lists, 1000, 1601).left == 80
@@ -71,6 +72,6 @@ test "the recorder has to have room for the running pictures after the return" {
 test "a running playback comes before the replacement's picture in the same second" {
   past: List<Step> = [step(0, power_on), picture(200, "a"), picture(300, "b")]
   storm: List<Step> = [step(0, power_on), picture(1200, "storm")]
-  expect detour(changeover(past + [step(1200, playback)], storm), 1000, 1300).left == 60
-  expect detour(changeover(past + [step(1201, playback)], storm), 1000, 1300) fails :recorder(20)
+  expect detour(changeover_of(past + [step(1200, playback)], storm), 1000, 1300).left == 60
+  expect detour(changeover_of(past + [step(1201, playback)], storm), 1000, 1300) fails :recorder(20)
 }

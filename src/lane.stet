@@ -1,8 +1,7 @@
 // One instrument's steps in a timetable, and what any run of them needs and leaves.
 import ./bridge { Need }
 import ./craft { Status }
-import ./handover { count_before }
-import ./model { Step }
+import ./model { count_before, Step }
 import ./timeline { Summary, Timeline }
 import ./times
 

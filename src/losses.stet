@@ -1,5 +1,5 @@
 // The observations that a combined list doesn't make, or doesn't play back.
-import ./handover { Changeover }
+import ./changeover { Changeover }
 import ./model { Model, Step }
 import ./recorder
 

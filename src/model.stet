@@ -63,3 +63,6 @@ pub fn Step.text(self) -> Text {
   action = "{times.format(@at)} {@command.instrument} {@command.name}"
   if @observation is some(name) { "{action} {name}" } else { action }
 }
+
+// The steps have to be in order of time.
+pub fn count_before(steps: [Step], at: Int) -> Size { steps.partition_point(step => step.at < at) }

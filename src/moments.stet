@@ -1,9 +1,10 @@
 // Lists the moments at which the replacement can take over or hand back, and what each would cost.
+import ./changeover { Changeover, Obstacle }
 import ./detour { Search, Span }
-import ./handover { count_before, Changeover, Obstacle, Sweep }
 import ./losses
-import ./model { Step }
+import ./model { count_before, Step }
 import ./stranding
+import ./switch { Sweep }
 import ./times { Time }
 
 // The times for a switch, or for one end of a detour whose other end is given.
@@ -27,7 +28,7 @@ fn try_switches(lists: Changeover) -> List<Candidate> {
   counter = stranding.Counter(lists)
   var sweep = Sweep(lists), found = List<Candidate>()
   for at in times_to_try(lists) {
-    handover = sweep.switch_at(at) catch obstacle {
+    found_switch = sweep.switch_at(at) catch obstacle {
       if obstacle is :after_replacement { break }
       add_blocked(edit found, at, obstacle)
       continue
@@ -35,8 +36,8 @@ fn try_switches(lists: Changeover) -> List<Candidate> {
 
     stranded = counter.stranded_at(at)
     cost = Cost {
-      bridging: handover.bridging.size,
-      slots: handover.slots,
+      bridging: found_switch.bridging.size,
+      slots: found_switch.slots,
       lost: all.lost_at(at) + stranded.all,
       protected: protected.lost_at(at) + stranded.protected,
     }

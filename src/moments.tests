@@ -1,12 +1,12 @@
 import random
 import ./contacts { Contact }
 import ./model { max_space, Command, Effect, Model }
-import ./sample { changeover, picture, playback, power_on, scan, step }
+import ./sample { changeover_of, picture, playback, power_on, scan, step }
 import ./splice { Splice }
 import ./timetable { Timetable }
 
 test "each moment comes with its cost or its obstacle" {
-  var lists = changeover(
+  var lists = changeover_of(
     [step(1050, playback), step(1150, power_on), picture(1400, "routine")],
     [step(0, power_on), picture(1100, "a"), picture(1300, "b")],
   )
@@ -25,7 +25,7 @@ test "each moment comes with its cost or its obstacle" {
 }
 
 test "a replacement that ends before the upload does has no moments" {
-  expect survey(changeover([step(5000, playback)], [step(999, playback)])) == []
+  expect survey(changeover_of([step(5000, playback)], [step(999, playback)])) == []
 }
 
 test "the space that's recorded in all can be too much for an Int" {
@@ -36,7 +36,7 @@ test "the space that's recorded in all can be too much for an Int" {
     steps += [Step { at: 1000 * i, command: fill, observation: "a" }, step(1000 * i + 20, empty)]
   }
 
-  var lists = changeover(steps, steps[..steps.size - 1])
+  var lists = changeover_of(steps, steps[..steps.size - 1])
   lists.model.capacity = max_space
   lists.model.slots = steps.size
   expect survey(lists).all(it => it.outcome is :possible(cost) and cost.lost == 1)

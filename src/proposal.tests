@@ -1,4 +1,4 @@
-import ./sample { changeover, picture, playback, power_on, step }
+import ./sample { changeover_of, picture, playback, power_on, step }
 import ./staff { User }
 
 fn operator(name: Text) -> Operator { User { name, is_operator: true }.as_operator() }
@@ -6,7 +6,7 @@ fn operator(name: Text) -> Operator { User { name, is_operator: true }.as_operat
 // Pat's proposal of Quinn's commands loses the protected observations a and b. Its contact begins
 // at time 900.
 fn costly_proposal() -> Proposal {
-  var lists = changeover(
+  var lists = changeover_of(
     [step(0, power_on), picture(1100, "a")],
     [step(0, power_on), picture(500, "b"), step(2000, playback)],
   )

@@ -1,6 +1,6 @@
 // A small satellite for the tests.
+import ./changeover { Changeover }
 import ./contacts { Contact }
-import ./handover { Changeover }
 import ./model { Command, Model, Step }
 import ./times { Time }
 import ./timetable { Timetable }
@@ -53,7 +53,7 @@ pub fn step(at: Time, command: Command) -> Step { Step { at, command } }
 pub fn picture(at: Time, name: Text) -> Step { Step { at, command: scan, observation: name } }
 
 // The upload is from time 900 through 999.
-pub fn changeover(running: List<Step>, replacement: List<Step>) -> Changeover {
+pub fn changeover_of(running: List<Step>, replacement: List<Step>) -> Changeover {
   Changeover {
     model: satellite,
     running: Timetable { steps: running },

@@ -1,12 +1,13 @@
 // The combined list. Only `make` builds one, so its claims hold of every list that's released.
 import server/store
+import ./changeover { Changeover, Obstacle }
 import ./contacts { Contact }
 import ./craft
 import ./detour { Search, Span }
-import ./handover { Changeover, Obstacle, Sweep }
 import ./losses { Loss }
 import ./model { Model, Step }
 import ./recorder
+import ./switch { Sweep }
 import ./times { Time }
 import ./timetable { Timetable }
 
@@ -186,7 +187,7 @@ pub fn make(lists: Changeover, at: Time, back: Time? = none) -> Splice fails Obs
   Commands { steps, bridging, borrowed } = if back is some(end) {
     take_detour(lists, Span { at, back: end })
   } else {
-    switch(lists, at)
+    take_switch(lists, at)
   }
 
   made = Splice {
@@ -207,7 +208,7 @@ pub fn make(lists: Changeover, at: Time, back: Time? = none) -> Splice fails Obs
 
 data Commands { steps: List<Step>, bridging: List<Step>, borrowed: Set<Text> = Set() }
 
-fn switch(lists: Changeover, at: Time) -> Commands fails Obstacle {
+fn take_switch(lists: Changeover, at: Time) -> Commands fails Obstacle {
   var sweep = Sweep(lists)
   bridging = sweep.switch_at(at).bridging
   steps = combine(lists, at, bridging)

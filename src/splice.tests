@@ -1,11 +1,11 @@
-import ./sample { changeover, picture, playback, power_off, power_on, step }
+import ./sample { changeover_of, picture, playback, power_off, power_on, step }
 
 fn lost_names(splice: Splice) -> List<Text> {
   splice.lost().map(loss => "{loss.kind} {loss.step.observation else ""} {loss.is_protected}")
 }
 
 test "the combined list is the running one, then the bridges, then the replacement" {
-  lists = changeover(
+  lists = changeover_of(
     [step(0, power_on), picture(500, "past"), step(999, power_off), step(1500, power_on)],
     [step(0, power_on), step(1001, playback), picture(1200, "storm")],
   )
@@ -17,7 +17,7 @@ test "the combined list is the running one, then the bridges, then the replaceme
 }
 
 test "an observation is lost unless the same one is made at the same time" {
-  var lists = changeover(
+  var lists = changeover_of(
     [step(0, power_on), picture(1100, "both"), step(1150, playback), picture(1200, "moved")],
     [
       step(0, power_on),
@@ -36,7 +36,7 @@ test "an observation is lost unless the same one is made at the same time" {
 
 test "a replacement can't take an observation's protection away" {
   steps: List<Step> = [step(0, power_on), picture(1100, "a"), picture(1200, "b")]
-  var lists = changeover(steps, steps)
+  var lists = changeover_of(steps, steps)
   lists.running.protected.add("b")
   lists.replacement.protected.add("a")
   expect make(lists, 1150).combined.protected == Set.of<Text>(["a", "b"])
@@ -44,7 +44,7 @@ test "a replacement can't take an observation's protection away" {
 
 test "within a second, a detour has the running commands, then the bridges, then the replacement's" {
   beep = model.Command { instrument: "beacon", name: "beep", from: "idle", to: "idle" }
-  var lists = changeover(
+  var lists = changeover_of(
     [step(1000, beep), step(1300, beep)],
     [step(0, power_on), step(1000, playback), picture(1200, "storm"), step(1300, playback)],
   )

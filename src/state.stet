@@ -3,8 +3,8 @@ part state_rules
 
 import server/saved_state
 import server/store
+import ./changeover { Changeover, Obstacle }
 import ./contacts { Contact }
-import ./handover { Changeover, Obstacle }
 import ./mission { Mission }
 import ./model { Step }
 import ./proposal { Proposal }

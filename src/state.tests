@@ -1,13 +1,13 @@
 import random
 import ./queries
-import ./sample { changeover, picture, playback, satellite, step }
+import ./sample { changeover_of, picture, playback, satellite, step }
 import ./timetable { Timetable }
 import ./unprotected { Unprotected }
 
 // ## Breaking each rule in `State.rules` on purpose, which the commands never do
 
 fn proposal_at(number: Int, at: Time) -> Proposal {
-  Proposal(number, "pat", "pat", splice.make(changeover([], [step(2000, playback)]), at), [])
+  Proposal(number, "pat", "pat", splice.make(changeover_of([], [step(2000, playback)]), at), [])
 }
 
 // Returns whether the rules allow this edit, starting from a State with one proposal and one

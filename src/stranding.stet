@@ -3,11 +3,11 @@
 // and what was still being made at its last playback.
 //
 // An observation is "strandable" if it takes space, and is stranded unless it's played back.
+import ./changeover { Changeover }
 import ./detour { Interlude, Span }
 import ./flow { Flow }
-import ./handover { count_before, Changeover }
 import ./losses
-import ./model { Step }
+import ./model { count_before, Step }
 import ./timeline { Timeline }
 import ./times { end_of_time, Time }
 

@@ -1,43 +1,12 @@
-// Works out whether the replacement can take over at a moment, and with which bridging commands.
+// Works out whether the replacement can take over for good at a moment, and with which bridging
+// commands.
 import ./bridge { Bridges, Need }
-import ./contacts { Contact }
+import ./changeover { Changeover, Obstacle }
 import ./craft { Craft }
-import ./model { Model, Step }
+import ./model { count_before, Step }
 import ./times { Time }
-import ./timetable { Timetable }
 
-// A replacement that's to be uploaded in a contact. Both timetables have been found safe.
-pub data Changeover { model: Model, running: Timetable, replacement: Timetable, contact: Contact }
-
-pub fn Changeover.protects(self, step: Step) -> Bool {
-  @running.protects(step) or @replacement.protects(step)
-}
-
-pub type Obstacle =
-  | before_upload
-  | after_replacement  // The replacement has no commands left, or none in a detour's span.
-  | instrument(name: Text, state: Text, needed: Text)
-  | way_back(name: Text, state: Text, needed: Text)  // The same, as a detour returns.
-  | recorder(excess: i128)
-  | slots(needed: Int)
-
-pub fn Obstacle.text(self) -> Text {
-  match self {
-    :before_upload => "the upload hasn't ended"
-    :after_replacement => "the replacement has no commands left"
-    :instrument(name, state, needed) => no_bridge(name, state, needed)
-    :way_back(name, state, needed) => "return: {no_bridge(name, state, needed)}"
-    :recorder(excess) => "the recorder would overfill by {excess}"
-    :slots(needed) => "the list would need {needed} slots"
-  }
-}
-
-fn no_bridge(name: Str, state: Str, needed: Str) -> Text {
-  if state == needed { return "{name} isn't ready in time" }
-  "{name} can't go from {state} to {needed} in time"
-}
-
-pub data Handover { bridging: List<Step>, slots: Int }
+pub data Switch { bridging: List<Step>, slots: Int }
 
 // Follows both timetables forward in time, so that trying every moment takes only one pass.
 pub type Sweep {
@@ -91,7 +60,7 @@ pub fn Sweep.new(changeover: Changeover) -> Sweep {
 
 // Tries a switch in which the running timetable's commands before `at` are followed by the
 // replacement's from `at` on. Each call's time has to be later than the last one's.
-pub fn Sweep.switch_at(edit self, at: Time) -> Handover fails Obstacle {
+pub fn Sweep.switch_at(edit self, at: Time) -> Switch fails Obstacle {
   claim if succeeds { at > old @changeover.contact.end }
 
   contact = @changeover.contact
@@ -109,7 +78,7 @@ pub fn Sweep.switch_at(edit self, at: Time) -> Handover fails Obstacle {
   slots = @running_done - executed + bridging.size + taken_over
   if slots > @changeover.model.slots { fail Obstacle.slots(slots) }
 
-  Handover { bridging, slots }
+  Switch { bridging, slots }
 }
 
 fn Sweep.advance_to(edit self, at: Time) {
@@ -135,6 +104,3 @@ fn Sweep.bridge_at(self, at: Time) -> List<Step> fails Obstacle {
 
   bridging
 }
-
-// The steps have to be in order of time.
-pub fn count_before(steps: [Step], at: Int) -> Size { steps.partition_point(step => step.at < at) }
