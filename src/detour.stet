@@ -32,16 +32,17 @@ data Instrument { name: Text, status: Status, running: Lane, replacement: Lane }
 // A detour that borrows these instruments has these steps in its span, and otherwise only bridges.
 pub data Interlude { borrowed: Set<Text>, steps: List<Step>, flow: Timeline<Flow> }
 
-fn Interlude.new(lists: Changeover, borrowed: Set<Text>) -> Interlude {
-  running = lists.running.steps[count_before(lists.running.steps, lists.contact.end + 1)..]
+fn Interlude.new(changeover: Changeover, borrowed: Set<Text>) -> Interlude {
+  running =
+    changeover.running.steps[count_before(changeover.running.steps, changeover.contact.end + 1)..]
   kept = running.filter(step => not borrowed.has(step.command.instrument))
-  steps = (kept + lists.replacement.steps).sorted_by(step => step.at)
+  steps = (kept + changeover.replacement.steps).sorted_by(step => step.at)
   Interlude { borrowed, flow: flow.over_time(steps), steps }
 }
 
 // Tries spans without following the timetables again for each.
 pub type Search {
-  lists: read Changeover,
+  changeover: read Changeover,
   bridges: Bridges,
   instruments: List<Instrument>,
   stored: Int,                   // as the upload ends
@@ -55,23 +56,23 @@ pub type Search {
   },
 }
 
-pub fn Search.new(lists: Changeover) -> Search {
-  model = lists.model
-  fixed = count_before(lists.running.steps, lists.contact.end + 1)
-  uploaded = craft.follow(model, lists.running.steps[..fixed]) catch _ {
+pub fn Search.new(changeover: Changeover) -> Search {
+  model = changeover.model
+  fixed = count_before(changeover.running.steps, changeover.contact.end + 1)
+  uploaded = craft.follow(model, changeover.running.steps[..fixed]) catch _ {
     panic("the running timetable is safe")
   }
 
-  running = lists.running.steps[fixed..]
+  running = changeover.running.steps[fixed..]
   instruments = model.first_states.map((name, _) => Instrument {
     name,
     status: uploaded.status(model, name) else panic("it's one of the model's"),
     running: Lane(running, name),
-    replacement: Lane(lists.replacement.steps, name),
+    replacement: Lane(changeover.replacement.steps, name),
   })
 
   Search {
-    lists,
+    changeover,
     bridges: Bridges(model),
     instruments,
     stored: uploaded.stored,
@@ -80,25 +81,26 @@ pub fn Search.new(lists: Changeover) -> Search {
 }
 
 pub fn Search.detour_in(edit self, span: Span) -> Detour fails Obstacle {
-  claim if succeeds { span.at > old @lists.contact.end }
+  claim if succeeds { span.at > old @changeover.contact.end }
 
-  if span.at <= @lists.contact.end { fail Obstacle.before_upload }
-  if span.count(@lists.replacement.steps) == 0 { fail Obstacle.after_replacement }
+  if span.at <= @changeover.contact.end { fail Obstacle.before_upload }
+  if span.count(@changeover.replacement.steps) == 0 { fail Obstacle.after_replacement }
 
   (borrowed, bridging) = @bridge_both_ways(span)
-  if borrowed != @interlude.borrowed { @interlude = Interlude(@lists, borrowed) }
+  if borrowed != @interlude.borrowed { @interlude = Interlude(@changeover, borrowed) }
 
   whole = @running_flow.between(0, span.at)
     .then(@interlude.flow.between(span.at, span.back))
     .then(@running_flow.onward(span.back))
 
-  excess = whole.peak(@stored) - @lists.model.capacity
+  excess = whole.peak(@stored) - @changeover.model.capacity
   if excess > 0 { fail Obstacle.recorder(excess) }
 
-  running = @lists.running.steps
-  outside_span = running.size - count_before(running, @lists.contact.start) - span.count(running)
+  running = @changeover.running.steps
+  outside_span =
+    running.size - count_before(running, @changeover.contact.start) - span.count(running)
   slots = outside_span + span.count(@interlude.steps) + bridging.size
-  if slots > @lists.model.slots { fail Obstacle.slots(slots) }
+  if slots > @changeover.model.slots { fail Obstacle.slots(slots) }
 
   Detour { borrowed, bridging, slots, left: whole.left(@stored) }
 }
@@ -113,7 +115,7 @@ fn Search.bridge_both_ways(self, span: Span) -> (Set<Text>, List<Move>) fails Ob
       else fail Obstacle.instrument(it.name, status.state, need.state)
 
     // Every bridging command changes the state, so only the last one matters.
-    if way_out.last() is some(move) { status = status.after(move.step(@lists.model)) }
+    if way_out.last() is some(move) { status = status.after(move.step(@changeover.model)) }
 
     handed_back[it.name] = it.replacement.after(status, span.at, span.back)
     bridging.append(way_out)

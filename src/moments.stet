@@ -14,20 +14,20 @@ pub data Cost { bridging: Size, slots: Int, lost: Int, protected: Int }
 pub type Outcome = possible(Cost) | blocked(Obstacle)
 pub data Candidate { at: Time, outcome: Outcome }
 
-pub fn survey(lists: Changeover, listing: Listing = :switches) -> List<Candidate> {
+pub fn survey(changeover: Changeover, listing: Listing = :switches) -> List<Candidate> {
   match listing {
-    :switches => try_switches(lists)
-    :starts(back) => try_detours(lists, times_to_try(lists), at => Span { at, back })
+    :switches => try_switches(changeover)
+    :starts(back) => try_detours(changeover, times_to_try(changeover), at => Span { at, back })
     :returns(at) =>
-      try_detours(lists, seconds_after(command_times(lists)), back => Span { at, back })
+      try_detours(changeover, seconds_after(command_times(changeover)), back => Span { at, back })
   }
 }
 
-fn try_switches(lists: Changeover) -> List<Candidate> {
-  (all, protected) = unshared(lists)
-  counter = stranding.Counter(lists)
-  var sweep = Sweep(lists), found = List<Candidate>()
-  for at in times_to_try(lists) {
+fn try_switches(changeover: Changeover) -> List<Candidate> {
+  (all, protected) = unshared(changeover)
+  counter = stranding.Counter(changeover)
+  var sweep = Sweep(changeover), found = List<Candidate>()
+  for at in times_to_try(changeover) {
     found_switch = sweep.switch_at(at) catch obstacle {
       if obstacle is :after_replacement { break }
       add_blocked(edit found, at, obstacle)
@@ -48,12 +48,18 @@ fn try_switches(lists: Changeover) -> List<Candidate> {
   found
 }
 
-fn try_detours(lists: Changeover, seconds: [Time], span_of: fn(Time) -> Span) -> List<Candidate> {
-  (all, protected) = unshared(lists)
-  var search = Search(lists), counter = stranding.Counter(lists), found = List<Candidate>()
+fn try_detours(
+  changeover: Changeover,
+  seconds: [Time],
+  span_of: fn(Time) -> Span,
+) -> List<Candidate> {
+  (all, protected) = unshared(changeover)
+  var search = Search(changeover)
+  var counter = stranding.Counter(changeover)
+  var found = List<Candidate>()
   for at in seconds {
     span = span_of(at)
-    if span.count(lists.replacement.steps) == 0 { continue }
+    if span.count(changeover.replacement.steps) == 0 { continue }
 
     taken = search.detour_in(span) catch obstacle {
       add_blocked(edit found, at, obstacle)
@@ -82,12 +88,14 @@ fn add_blocked(edit found: List<Candidate>, at: Time, obstacle: Obstacle) {
 
 // The second after the contact, and after each later command. Any other moment has the same
 // commands on each side as the one of these before it, and less time for bridging.
-fn times_to_try(lists: Changeover) -> List<Time> {
-  seconds_after([lists.contact.end] + command_times(lists).filter(at => at > lists.contact.end))
+fn times_to_try(changeover: Changeover) -> List<Time> {
+  seconds_after(
+    [changeover.contact.end] + command_times(changeover).filter(at => at > changeover.contact.end)
+  )
 }
 
-fn command_times(lists: Changeover) -> List<Time> {
-  lists.running.steps.map(step => step.at) + lists.replacement.steps.map(step => step.at)
+fn command_times(changeover: Changeover) -> List<Time> {
+  changeover.running.steps.map(step => step.at) + changeover.replacement.steps.map(step => step.at)
 }
 
 // Returns them in order, and each only once.
@@ -104,12 +112,12 @@ data Unshared {
 }
 
 // Returns all of them, and then the protected ones.
-fn unshared(lists: Changeover) -> (Unshared, Unshared) {
-  only_running = losses.find(lists, lists.replacement.steps).map(loss => loss.step)
-  only_replacement = losses.find(lists, lists.running.steps).map(loss => loss.step)
+fn unshared(changeover: Changeover) -> (Unshared, Unshared) {
+  only_running = losses.find(changeover, changeover.replacement.steps).map(loss => loss.step)
+  only_replacement = losses.find(changeover, changeover.running.steps).map(loss => loss.step)
   protected = Unshared(
-    only_running.filter(step => lists.protects(step)),
-    only_replacement.filter(step => lists.protects(step)),
+    only_running.filter(step => changeover.protects(step)),
+    only_replacement.filter(step => changeover.protects(step)),
   )
 
   (Unshared(only_running, only_replacement), protected)

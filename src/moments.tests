@@ -6,12 +6,12 @@ import ./splice { Splice }
 import ./timetable { Timetable }
 
 test "each moment comes with its cost or its obstacle" {
-  var lists = changeover_of(
+  var changeover = changeover_of(
     [step(1050, playback), step(1150, power_on), picture(1400, "routine")],
     [step(0, power_on), picture(1100, "a"), picture(1300, "b")],
   )
-  lists.running.protected.add("routine")
-  expect survey(lists) == [
+  changeover.running.protected.add("routine")
+  expect survey(changeover) == [
     Candidate { at: 1000, outcome: :blocked(:instrument("imager", "off", "on")) },
     Candidate {
       at: 1101,
@@ -36,11 +36,11 @@ test "the space that's recorded in all can be too much for an Int" {
     steps += [Step { at: 1000 * i, command: fill, observation: "a" }, step(1000 * i + 20, empty)]
   }
 
-  var lists = changeover_of(steps, steps[..steps.size - 1])
-  lists.model.capacity = max_space
-  lists.model.slots = steps.size
-  expect survey(lists).all(it => it.outcome is :possible(cost) and cost.lost == 1)
-  expect splice.make(lists, 1000).lost().map(loss => loss.step) == [steps[steps.size - 2]]
+  var changeover = changeover_of(steps, steps[..steps.size - 1])
+  changeover.model.capacity = max_space
+  changeover.model.slots = steps.size
+  expect survey(changeover).all(it => it.outcome is :possible(cost) and cost.lost == 1)
+  expect splice.make(changeover, 1000).lost().map(loss => loss.step) == [steps[steps.size - 2]]
 }
 
 // ## A plain version, which tries every bridging command at every second
@@ -89,13 +89,13 @@ fn last_state(instrument: Text, steps: [Step]) -> Text {
 // The instrument has to end as `last` leaves it. With three states, no useful bridge has more than
 // two commands.
 fn plain_bridge(
-  lists: Changeover,
+  changeover: Changeover,
   unbridged: [Step],
   instrument: Text,
   at: Time,
   last: [Step],
 ) -> List<Step>? {
-  model = Model { ..lists.model, capacity: 1000 }
+  model = Model { ..changeover.model, capacity: 1000 }
   own = steps_for(instrument, unbridged)
   goal = last_state(instrument, last)
   var tries: List<List<Step>> = [[]]
@@ -137,35 +137,38 @@ fn plain_downlink(used: Int, steps: [Step]) -> List<Step> {
   })
 }
 
-fn plain_stranded(lists: Changeover, combined: [Step]) -> List<Step> {
-  expected = plain_downlink(lists.model.used, lists.running.steps)
-    + plain_downlink(0, lists.replacement.steps)
-  received = plain_downlink(lists.model.used, combined)
-  added = combined.filter(step => step.observation == "p" and not lists.running.steps.has(step))
+fn plain_stranded(changeover: Changeover, combined: [Step]) -> List<Step> {
+  expected = plain_downlink(changeover.model.used, changeover.running.steps)
+    + plain_downlink(0, changeover.replacement.steps)
+  received = plain_downlink(changeover.model.used, combined)
+  added =
+    combined.filter(step => step.observation == "p" and not changeover.running.steps.has(step))
   combined.filter(step => (expected.has(step) or added.has(step)) and not received.has(step))
 }
 
-fn plain_cost(lists: Changeover, at: Time) -> Cost? {
-  taken_over = lists.replacement.steps.filter(step => step.at >= at)
-  if at <= lists.contact.end or taken_over.is_empty() { return none }
+fn plain_cost(changeover: Changeover, at: Time) -> Cost? {
+  taken_over = changeover.replacement.steps.filter(step => step.at >= at)
+  if at <= changeover.contact.end or taken_over.is_empty() { return none }
 
-  unbridged = lists.running.steps.filter(step => step.at < at) + taken_over
+  unbridged = changeover.running.steps.filter(step => step.at < at) + taken_over
   var steps = copy unbridged
   for instrument in instruments {
-    steps.append(try plain_bridge(lists, unbridged, instrument, at, lists.replacement.steps))
+    steps.append(
+      try plain_bridge(changeover, unbridged, instrument, at, changeover.replacement.steps)
+    )
   }
 
-  slots = steps.count(step => step.at >= lists.contact.start)
-  if fly(lists.model, steps) is none or slots > lists.model.slots { return none }
-  cost_of(lists, steps, steps.size - unbridged.size)
+  slots = steps.count(step => step.at >= changeover.contact.start)
+  if fly(changeover.model, steps) is none or slots > changeover.model.slots { return none }
+  cost_of(changeover, steps, steps.size - unbridged.size)
 }
 
-fn cost_of(lists: Changeover, steps: [Step], bridging: Size) -> Cost {
-  slots = steps.count(step => step.at >= lists.contact.start)
-  unmade = (lists.running.steps + lists.replacement.steps).filter(
+fn cost_of(changeover: Changeover, steps: [Step], bridging: Size) -> Cost {
+  slots = steps.count(step => step.at >= changeover.contact.start)
+  unmade = (changeover.running.steps + changeover.replacement.steps).filter(
     step => step.observation is not none and not steps.has(step)
   )
-  lost = unmade + plain_stranded(lists, steps)
+  lost = unmade + plain_stranded(changeover, steps)
   protected = lost.count(step => step.observation == "p")
   Cost { bridging, slots, lost: lost.size, protected }
 }
@@ -225,13 +228,13 @@ fn random_changeover(seed: u32) -> Changeover {
   }
 }
 
-fn spliced_cost(lists: Changeover, at: Time) -> Cost? {
-  reported_cost(lists, splice.make(lists, at) catch _ { return none })
+fn spliced_cost(changeover: Changeover, at: Time) -> Cost? {
+  reported_cost(changeover, splice.make(changeover, at) catch _ { return none })
 }
 
-fn reported_cost(lists: Changeover, made: Splice) -> Cost {
+fn reported_cost(changeover: Changeover, made: Splice) -> Cost {
   expect made.lost().filter(loss => loss.kind is :stranded).map(loss => loss.step)
-    == plain_stranded(lists, made.combined.steps)
+    == plain_stranded(changeover, made.combined.steps)
 
   protected = made.lost().count(loss => loss.is_protected)
   Cost {
@@ -242,11 +245,11 @@ fn reported_cost(lists: Changeover, made: Splice) -> Cost {
   }
 }
 
-fn compare_with_plain_version(lists: Changeover) {
-  candidates = survey(lists)
+fn compare_with_plain_version(changeover: Changeover) {
+  candidates = survey(changeover)
   for at in 0..70 {
-    expected = plain_cost(lists, at)
-    expect spliced_cost(lists, at) == expected
+    expected = plain_cost(changeover, at)
+    expect spliced_cost(changeover, at) == expected
 
     // No moment is missed: a possible one is listed, or is a later second of one that's as good.
     listed = candidates.last_where(candidate => candidate.at <= at)
@@ -271,9 +274,9 @@ test "the moments and their costs are those that the plain version finds" (seed:
 test "switches agree with the plain version on a set of timetables that reaches every outcome" {
   set_time_limit(120s)
   cases = List.filled_by(1000, seed => random_changeover(u32(seed)))
-  for lists in cases { compare_with_plain_version(lists) }
+  for changeover in cases { compare_with_plain_version(changeover) }
 
-  outcomes = cases.flat_map(lists => survey(lists)).map(candidate => candidate.outcome)
+  outcomes = cases.flat_map(changeover => survey(changeover)).map(candidate => candidate.outcome)
   expect outcomes.any(it => it is :possible(cost) and cost.bridging >= 3)
   expect outcomes.any(it => it is :possible(cost) and cost.protected > 0)
   expect outcomes.any(it => it is :blocked(:instrument(_, state, needed)) and state == needed)
@@ -317,9 +320,9 @@ fn recorder_changeover(seed: u32) -> Changeover {
 test "switches that strand observations before and after them agree with the plain version" {
   set_time_limit(120s)
   cases = List.filled_by(200, seed => recorder_changeover(u32(seed)))
-  for lists in cases { compare_with_plain_version(lists) }
+  for changeover in cases { compare_with_plain_version(changeover) }
 
-  splices = cases.filter_map(lists => splice.make(lists, 20) catch _ { none })
+  splices = cases.filter_map(changeover => splice.make(changeover, 20) catch _ { none })
   stranded = splices.flat_map(it => it.lost()).filter(loss => loss.kind is :stranded)
   expect stranded.any(loss => loss.step.at < 20) and stranded.any(loss => loss.step.at >= 20)
 }
@@ -332,13 +335,13 @@ fn PlainDetour.steps(self) -> List<Step> {
   (@running + @bridging + @planned).sorted_by(step => step.at)
 }
 
-fn plain_detour(lists: Changeover, at: Time, back: Time) -> PlainDetour fails Obstacle {
-  planned = lists.replacement.steps.filter(step => at <= step.at < back)
-  if at <= lists.contact.end { fail Obstacle.before_upload }
+fn plain_detour(changeover: Changeover, at: Time, back: Time) -> PlainDetour fails Obstacle {
+  planned = changeover.replacement.steps.filter(step => at <= step.at < back)
+  if at <= changeover.contact.end { fail Obstacle.before_upload }
   if planned.is_empty() { fail Obstacle.after_replacement }
 
   borrowed = instruments.filter(name => not steps_for(name, planned).is_empty())
-  running = lists.running.steps.filter(step => {
+  running = changeover.running.steps.filter(step => {
     not (at <= step.at < back and borrowed.has(step.command.instrument))
   })
 
@@ -346,24 +349,24 @@ fn plain_detour(lists: Changeover, at: Time, back: Time) -> PlainDetour fails Ob
   before = running.filter(step => step.at < at)
   for name in borrowed {
     needed = steps_for(name, planned)[0].command.from
-    found.bridging += plain_bridge(lists, before + planned, name, at, planned)
+    found.bridging += plain_bridge(changeover, before + planned, name, at, planned)
       else fail Obstacle.instrument(name, last_state(name, before), needed)
   }
 
   for name in borrowed {
-    needed = last_state(name, lists.running.steps.filter(step => step.at < back))
-    found.bridging += plain_bridge(lists, found.steps(), name, back, lists.running.steps)
+    needed = last_state(name, changeover.running.steps.filter(step => step.at < back))
+    found.bridging += plain_bridge(changeover, found.steps(), name, back, changeover.running.steps)
       else fail Obstacle.way_back(name, last_state(name, planned), needed)
   }
 
   steps = found.steps()
-  var roomy = copy lists.model
+  var roomy = copy changeover.model
   while fly(roomy, steps) is none { roomy.capacity += 1 }
-  excess = roomy.capacity - lists.model.capacity
+  excess = roomy.capacity - changeover.model.capacity
   if excess > 0 { fail Obstacle.recorder(excess) }
 
-  slots = steps.count(step => step.at >= lists.contact.start)
-  if slots > lists.model.slots { fail Obstacle.slots(slots) }
+  slots = steps.count(step => step.at >= changeover.contact.start)
+  if slots > changeover.model.slots { fail Obstacle.slots(slots) }
   found
 }
 
@@ -374,63 +377,71 @@ fn bridge_ends(bridging: [Step], back: Time) -> List<Int?> {
   }))
 }
 
-fn obstacle_to(lists: Changeover, at: Time, back: Time) -> Obstacle? {
-  _ = splice.make(lists, at, back) catch obstacle { return obstacle }
+fn obstacle_to(changeover: Changeover, at: Time, back: Time) -> Obstacle? {
+  _ = splice.make(changeover, at, back) catch obstacle { return obstacle }
   none
 }
 
 // Returns the outcome, on which the two versions have to agree.
-fn compare_detour(lists: Changeover, at: Time, back: Time) -> Outcome {
-  plain = plain_detour(lists, at, back) catch obstacle {
-    expect obstacle_to(lists, at, back) == obstacle
+fn compare_detour(changeover: Changeover, at: Time, back: Time) -> Outcome {
+  plain = plain_detour(changeover, at, back) catch obstacle {
+    expect obstacle_to(changeover, at, back) == obstacle
     return :blocked(obstacle)
   }
 
-  made = splice.make(lists, at, back)
+  made = splice.make(changeover, at, back)
   unbridged = made.combined.steps.filter(step => not made.bridging.has(step))
   expect unbridged == PlainDetour { ..plain, bridging: [] }.steps()
   expect unbridged.filter(step => made.has_taken_over(step)) == plain.planned
   expect bridge_ends(made.bridging, back) == bridge_ends(plain.bridging, back)
 
-  cost = cost_of(lists, plain.steps(), plain.bridging.size)
-  expect reported_cost(lists, made) == cost
+  cost = cost_of(changeover, plain.steps(), plain.bridging.size)
+  expect reported_cost(changeover, made) == cost
   :possible(cost)
 }
 
 // Tries every start for one return, and every return for one start. Both listings have to have
 // just the outcomes at the seconds that they should try.
-fn compare_detours(lists: Changeover, seed: u32) -> List<Outcome> {
+fn compare_detours(changeover: Changeover, seed: u32) -> List<Outcome> {
   var rng = random.new(seed)
-  (start, end): (Time, Time) = (lists.contact.end + rng.below(12), 15 + rng.below(30))
+  (start, end): (Time, Time) = (changeover.contact.end + rng.below(12), 15 + rng.below(30))
   var outcomes = List<Outcome>(), starts = List<Candidate>(), returns = List<Candidate>()
-  for at in lists.contact.end..=end {
-    outcome = compare_detour(lists, at, end)
+  for at in changeover.contact.end..=end {
+    outcome = compare_detour(changeover, at, end)
     outcomes.push(outcome)
-    if at == lists.contact.end + 1 or (at > lists.contact.end and follows_command(lists, at)) {
-      plain_list(edit starts, lists, Span { at, back: end }, Candidate { at, outcome })
+    if at == changeover.contact.end + 1
+        or (at > changeover.contact.end and follows_command(changeover, at)) {
+      plain_list(edit starts, changeover, Span { at, back: end }, Candidate { at, outcome })
     }
   }
 
-  last = (lists.running.steps + lists.replacement.steps).map(step => step.at).max() else 0
+  last = (changeover.running.steps + changeover.replacement.steps).map(step => step.at).max() else 0
   for back in start..=last + 2 {
-    outcome = compare_detour(lists, start, back)
+    outcome = compare_detour(changeover, start, back)
     outcomes.push(outcome)
-    if follows_command(lists, back) {
-      plain_list(edit returns, lists, Span { at: start, back }, Candidate { at: back, outcome })
+    if follows_command(changeover, back) {
+      plain_list(
+        edit returns,
+        changeover,
+        Span { at: start, back },
+        Candidate { at: back, outcome },
+      )
     }
   }
 
-  expect survey(lists, :starts(end)) == starts
-  expect survey(lists, :returns(start)) == returns
+  expect survey(changeover, :starts(end)) == starts
+  expect survey(changeover, :returns(start)) == returns
   outcomes
 }
 
-fn follows_command(lists: Changeover, second: Time) -> Bool {
-  [lists.running, lists.replacement].any(it => it.steps.any(step => step.at + 1 == second))
+fn follows_command(changeover: Changeover, second: Time) -> Bool {
+  [changeover.running, changeover.replacement].any(
+    it => it.steps.any(step => step.at + 1 == second)
+  )
 }
 
-fn plain_list(edit listed: List<Candidate>, lists: Changeover, span: Span, tried: Candidate) {
-  is_empty = not lists.replacement.steps.any(step => span.at <= step.at < span.back)
+fn plain_list(edit listed: List<Candidate>, changeover: Changeover, span: Span, tried: Candidate) {
+  is_empty = not changeover.replacement.steps.any(step => span.at <= step.at < span.back)
   is_repeat = tried.outcome is :blocked(_) and listed.last()?.outcome == tried.outcome
   if not is_empty and not is_repeat { listed.push(tried) }
 }
@@ -459,20 +470,22 @@ test "detours agree with the plain version on a set of timetables that reaches e
 test "detours that strand before, in and after their span agree with the plain version" {
   set_time_limit(120s)
   cases = List.filled_by(200, seed => recorder_changeover(u32(seed)))
-  for seed, lists in cases {
-    _ = compare_detours(lists, u32(seed))
+  for seed, changeover in cases {
+    _ = compare_detours(changeover, u32(seed))
 
     // With just the room that the timetables need, the order within a second can matter.
-    var tight = copy lists
-    tight.model.capacity = lists.model.used
-    while [lists.running, lists.replacement].any(it => fly(tight.model, it.steps) is none) {
+    var tight = copy changeover
+    tight.model.capacity = changeover.model.used
+    while [changeover.running, changeover.replacement].any(
+      it => fly(tight.model, it.steps) is none
+    ) {
       tight.model.capacity += 1
     }
 
     _ = compare_detours(tight, u32(seed))
   }
 
-  splices = cases.filter_map(lists => splice.make(lists, 15, 25) catch _ { none })
+  splices = cases.filter_map(changeover => splice.make(changeover, 15, 25) catch _ { none })
   stranded = splices.flat_map(it => it.lost()).filter(loss => loss.kind is :stranded)
   for (first, last) in [(0, 14), (15, 24), (25, 70)] {
     expect stranded.any(loss => first <= loss.step.at <= last)

@@ -6,13 +6,13 @@ fn operator(name: Text) -> Operator { User { name, is_operator: true }.as_operat
 // Pat's proposal of Quinn's commands loses the protected observations a and b. Its contact begins
 // at time 900.
 fn costly_proposal() -> Proposal {
-  var lists = changeover_of(
+  var changeover = changeover_of(
     [step(0, power_on), picture(1100, "a")],
     [step(0, power_on), picture(500, "b"), step(2000, playback)],
   )
-  lists.running.protected.add("a")
-  lists.replacement.protected.add("b")
-  Proposal(1, "pat", "quinn", splice.make(lists, 1000), [])
+  changeover.running.protected.add("a")
+  changeover.replacement.protected.add("b")
+  Proposal(1, "pat", "quinn", splice.make(changeover, 1000), [])
 }
 
 fn waived_proposal() -> Proposal {

@@ -23,8 +23,8 @@ pub fn run(state: State, query: Query, now: Time) -> Text {
     :running => state.mission().running.lines()
     :plan(name) => state.plan(name).text.lines().map(line => copy line)
     :moments(name, listing) => {
-      lists = state.changeover(name, now)
-      reports.survey(lists.contact, listing, moments.survey(lists, listing))
+      changeover = state.changeover(name, now)
+      reports.survey(changeover.contact, listing, moments.survey(changeover, listing))
     }
     :show(number) => show(state, number, now)
   })

@@ -67,9 +67,9 @@ pub fn Splice.lost(self) -> List<Loss> {
 pub fn Splice.is_by_earlier_rule(self) -> Bool { @stranded_by_rule < stranding_rule }
 
 // Whether it strands an observation by today's rule that it doesn't list.
-pub fn Splice.strands_unlisted(self, lists: Changeover) -> Bool {
+pub fn Splice.strands_unlisted(self, changeover: Changeover) -> Bool {
   listed = Set.of(@stranded())
-  losses.find_stranded(lists, @combined.steps).any(index => not listed.has(index))
+  losses.find_stranded(changeover, @combined.steps).any(index => not listed.has(index))
 }
 
 // The steps that the satellite has to hold, however early in the contact they're uploaded.
@@ -84,73 +84,79 @@ pub fn Splice.has_taken_over(self, step: Step) -> Bool {
 }
 
 // Makes a switch, or a detour if there's a time to be `back`.
-pub fn make(lists: Changeover, at: Time, back: Time? = none) -> Splice fails Obstacle {
+pub fn make(changeover: Changeover, at: Time, back: Time? = none) -> Splice fails Obstacle {
   claim if succeeds {
-    result.contact == lists.contact and result.at == at and result.back == back
+    result.contact == changeover.contact and result.at == at and result.back == back
   }
 
   // **The past.** Until the upload has ended, the list is exactly the running one.
   claim if succeeds {
-    result.combined.steps.filter(step => step.at <= lists.contact.end)
-      == lists.running.steps.filter(step => step.at <= lists.contact.end)
+    result.combined.steps.filter(step => step.at <= changeover.contact.end)
+      == changeover.running.steps.filter(step => step.at <= changeover.contact.end)
   }
 
   // **Safe commands.** Every command has its state, its waits and its recorder space.
-  claim if succeeds { craft.is_safe(lists.model, result.combined.steps) }
+  claim if succeeds { craft.is_safe(changeover.model, result.combined.steps) }
 
   // **Final states.** Each instrument ends as the replacement by itself would have left it, or
   // after a detour as the running timetable would have.
   claim if succeeds and back is none {
-    ends_alike(lists.model, result.combined.steps, lists.replacement.steps)
+    ends_alike(changeover.model, result.combined.steps, changeover.replacement.steps)
   }
 
   claim if succeeds and back is not none {
-    ends_alike(lists.model, result.combined.steps, lists.running.steps)
+    ends_alike(changeover.model, result.combined.steps, changeover.running.steps)
   }
 
   // **Slots.**
   claim if succeeds {
-    result.combined.steps.count(step => step.at >= lists.contact.start) <= lists.model.slots
+    result.combined.steps.count(step => step.at >= changeover.contact.start)
+      <= changeover.model.slots
   }
 
   // **The switch.** The list has the running commands before it, and the replacement's from then
   // on.
   claim if succeeds and back is none {
-    (every step in lists.running.steps { step.at >= at or result.combined.steps.has(step) })
-      and every step in lists.replacement.steps { step.at < at or result.combined.steps.has(step) }
+    (every step in changeover.running.steps { step.at >= at or result.combined.steps.has(step) })
+      and every step in changeover.replacement.steps {
+        step.at < at or result.combined.steps.has(step)
+      }
   }
 
   // **Nothing unasked for.** The server adds only commands that the model marks as bridges.
   claim if succeeds and back is none {
     every step in result.combined.steps {
-      (step.at < at and lists.running.steps.has(step))
-        or (step.at >= at and lists.replacement.steps.has(step))
-        or (step.at >= at and step.command.is_bridge and lists.model.commands.has(step.command))
+      (step.at < at and changeover.running.steps.has(step))
+        or (step.at >= at and changeover.replacement.steps.has(step))
+        or (step.at >= at
+          and step.command.is_bridge
+          and changeover.model.commands.has(step.command))
     }
   }
 
   // **The detour.**
-  claim if succeeds and back is some(end) { is_detour(lists, at, end, result.combined.steps) }
+  claim if succeeds and back is some(end) { is_detour(changeover, at, end, result.combined.steps) }
 
   // **The routine is safe from it.** It changes nothing for an instrument that it doesn't borrow,
   // and keeps every running command from its return on.
   claim if succeeds and back is some(end) {
     every step: Step {
-      if not borrows(lists, at, end, step.command.instrument) {
-        result.combined.steps.has(step) == lists.running.steps.has(step)
+      if not borrows(changeover, at, end, step.command.instrument) {
+        result.combined.steps.has(step) == changeover.running.steps.has(step)
       }
     }
   }
 
   claim if succeeds and back is some(end) {
-    every step in lists.running.steps { step.at < end or result.combined.steps.has(step) }
+    every step in changeover.running.steps { step.at < end or result.combined.steps.has(step) }
   }
 
   // **Losses.** Every observation is made or reported, and a protected one stays protected.
   claim if succeeds {
-    every step in lists.running.steps + lists.replacement.steps {
+    every step in changeover.running.steps + changeover.replacement.steps {
       if step.observation is some(name) {
-        is_protected = lists.running.protected.has(name) or lists.replacement.protected.has(name)
+        is_protected =
+          changeover.running.protected.has(name) or changeover.replacement.protected.has(name)
         if result.combined.steps.has(step) {
           result.combined.protected.has(name) == is_protected
         } else {
@@ -163,8 +169,9 @@ pub fn make(lists: Changeover, at: Time, back: Time? = none) -> Splice fails Obs
   // **Stranded observations** are reported too.
   claim if succeeds {
     every index, step in result.combined.steps {
-      if losses.is_stranded(lists, result.combined.steps, index) {
-        result.lost().any(loss => loss.step == step and loss.is_protected == lists.protects(step))
+      if losses.is_stranded(changeover, result.combined.steps, index) {
+        result.lost()
+          .any(loss => loss.step == step and loss.is_protected == changeover.protects(step))
       }
     }
   }
@@ -172,8 +179,8 @@ pub fn make(lists: Changeover, at: Time, back: Time? = none) -> Splice fails Obs
   // **Added observations.** A protected one comes down, or is reported as a protected loss.
   claim if succeeds {
     every index, step in result.combined.steps {
-      if lists.protects(step) and not lists.running.steps.has(step) {
-        recorder.is_played_back(lists.model, result.combined.steps, index)
+      if changeover.protects(step) and not changeover.running.steps.has(step) {
+        recorder.is_played_back(changeover.model, result.combined.steps, index)
           or result.lost().any(loss => loss.step == step and loss.is_protected)
       }
     }
@@ -181,76 +188,78 @@ pub fn make(lists: Changeover, at: Time, back: Time? = none) -> Splice fails Obs
 
   // Nothing else is reported, and each loss is put down to the timetable that had it.
   claim if succeeds and result.lost() returns lost {
-    every loss in lost { losses.is_lost(lists, result.combined.steps, loss) }
+    every loss in lost { losses.is_lost(changeover, result.combined.steps, loss) }
   }
 
   Commands { steps, bridging, borrowed } = if back is some(end) {
-    take_detour(lists, Span { at, back: end })
+    take_detour(changeover, Span { at, back: end })
   } else {
-    take_switch(lists, at)
+    take_switch(changeover, at)
   }
 
   made = Splice {
-    contact: lists.contact,
+    contact: changeover.contact,
     at,
-    combined: Timetable { steps, protected: protected_among(lists, steps) },
+    combined: Timetable { steps, protected: protected_among(changeover, steps) },
     bridging,
-    unmade: losses.find(lists, steps),
-    saved_stranded: losses.find_stranded(lists, steps),
+    unmade: losses.find(changeover, steps),
+    saved_stranded: losses.find_stranded(changeover, steps),
     stranded_by_rule: stranding_rule,
     back,
     borrowed,
   }
 
-  proof reports_only_losses(lists, made)
+  proof reports_only_losses(changeover, made)
   made
 }
 
 data Commands { steps: List<Step>, bridging: List<Step>, borrowed: Set<Text> = Set() }
 
-fn take_switch(lists: Changeover, at: Time) -> Commands fails Obstacle {
-  var sweep = Sweep(lists)
+fn take_switch(changeover: Changeover, at: Time) -> Commands fails Obstacle {
+  var sweep = Sweep(changeover)
   bridging = sweep.switch_at(at).bridging
-  steps = combine(lists, at, bridging)
-  check_combined(lists, steps, lists.replacement.steps)
+  steps = combine(changeover, at, bridging)
+  check_combined(changeover, steps, changeover.replacement.steps)
   Commands { steps, bridging }
 }
 
-fn take_detour(lists: Changeover, span: Span) -> Commands fails Obstacle {
-  claim if succeeds { is_detour(lists, span.at, span.back, result.steps) }
+fn take_detour(changeover: Changeover, span: Span) -> Commands fails Obstacle {
+  claim if succeeds { is_detour(changeover, span.at, span.back, result.steps) }
 
-  var search = Search(lists)
-  bridging = search.detour_in(span).bridging.map(move => move.step(lists.model))
-  borrowed = borrowed_in(lists, span)
-  steps = combine_detour(lists, span, borrowed, bridging)
-  check_combined(lists, steps, lists.running.steps)
+  var search = Search(changeover)
+  bridging = search.detour_in(span).bridging.map(move => move.step(changeover.model))
+  borrowed = borrowed_in(changeover, span)
+  steps = combine_detour(changeover, span, borrowed, bridging)
+  check_combined(changeover, steps, changeover.running.steps)
   Commands { steps, bridging, borrowed }
 }
 
-fn combine(lists: Changeover, at: Time, bridging: [Step]) -> List<Step> {
+fn combine(changeover: Changeover, at: Time, bridging: [Step]) -> List<Step> {
   require every step in bridging {
-    step.at >= at and step.command.is_bridge and lists.model.commands.has(step.command)
+    step.at >= at and step.command.is_bridge and changeover.model.commands.has(step.command)
   }
 
-  claim if at > lists.contact.end {
-    result.filter(step => step.at <= lists.contact.end)
-      == lists.running.steps.filter(step => step.at <= lists.contact.end)
+  claim if at > changeover.contact.end {
+    result.filter(step => step.at <= changeover.contact.end)
+      == changeover.running.steps.filter(step => step.at <= changeover.contact.end)
   }
 
-  taken_over = lists.replacement.steps.filter(step => step.at >= at)
-  lists.running.steps.filter(step => step.at < at)
+  taken_over = changeover.replacement.steps.filter(step => step.at >= at)
+  changeover.running.steps.filter(step => step.at < at)
     + (bridging + taken_over).sorted_by(step => step.at)
 }
 
-fn borrowed_in(lists: Changeover, span: Span) -> Set<Text> {
-  claim every name: Text { result.has(name) == borrows(lists, span.at, span.back, name) }
+fn borrowed_in(changeover: Changeover, span: Span) -> Set<Text> {
+  claim every name: Text {
+    result.has(name) == borrows(changeover, span.at, span.back, name)
+  }
 
-  taken_over = lists.replacement.steps.filter(step => span.has(step))
+  taken_over = changeover.replacement.steps.filter(step => span.has(step))
   Set.of(taken_over.map(step => step.command.instrument))
 }
 
 fn combine_detour(
-  lists: Changeover,
+  changeover: Changeover,
   span: Span,
   borrowed: Set<Text>,
   bridging: [Step],
@@ -258,73 +267,77 @@ fn combine_detour(
   require every step in bridging {
     step.at >= span.at
       and step.command.is_bridge
-      and lists.model.commands.has(step.command)
+      and changeover.model.commands.has(step.command)
       and borrowed.has(step.command.instrument)
   }
 
-  claim if span.at > lists.contact.end {
-    result.filter(step => step.at <= lists.contact.end)
-      == lists.running.steps.filter(step => step.at <= lists.contact.end)
+  claim if span.at > changeover.contact.end {
+    result.filter(step => step.at <= changeover.contact.end)
+      == changeover.running.steps.filter(step => step.at <= changeover.contact.end)
   }
 
   claim every step: Step {
     result.has(step)
       == (bridging.has(step)
-        or (lists.replacement.steps.has(step) and span.has(step))
-        or (lists.running.steps.has(step)
+        or (changeover.replacement.steps.has(step) and span.has(step))
+        or (changeover.running.steps.has(step)
           and not (span.has(step) and borrowed.has(step.command.instrument))))
   }
 
-  kept = lists.running.steps.filter(step => {
+  kept = changeover.running.steps.filter(step => {
     step.at >= span.at and not (span.has(step) and borrowed.has(step.command.instrument))
   })
 
   // The sort is stable, so this is their order within a second.
-  later = kept + bridging + lists.replacement.steps.filter(step => span.has(step))
-  lists.running.steps.filter(step => step.at < span.at) + later.sorted_by(step => step.at)
+  later = kept + bridging + changeover.replacement.steps.filter(step => span.has(step))
+  changeover.running.steps.filter(step => step.at < span.at) + later.sorted_by(step => step.at)
 }
 
 // The list has every running command but those in the span for a borrowed instrument, and the
 // replacement's in the span. It has nothing else but bridges for borrowed instruments.
-spec fn is_detour(lists: Changeover, at: Time, back: Time, steps: [Step]) -> Bool {
-  (every step in lists.running.steps { is_displaced(lists, at, back, step) or steps.has(step) })
-    and (every step in lists.replacement.steps { not (at <= step.at < back) or steps.has(step) })
+spec fn is_detour(changeover: Changeover, at: Time, back: Time, steps: [Step]) -> Bool {
+  (every step in changeover.running.steps {
+    is_displaced(changeover, at, back, step) or steps.has(step)
+  })
+    and (every step in changeover.replacement.steps {
+      not (at <= step.at < back) or steps.has(step)
+    })
     and every step in steps {
-      (lists.running.steps.has(step) and not is_displaced(lists, at, back, step))
-        or (lists.replacement.steps.has(step) and at <= step.at < back)
+      (changeover.running.steps.has(step) and not is_displaced(changeover, at, back, step))
+        or (changeover.replacement.steps.has(step) and at <= step.at < back)
         or (step.at >= at
           and step.command.is_bridge
-          and lists.model.commands.has(step.command)
-          and borrows(lists, at, back, step.command.instrument))
+          and changeover.model.commands.has(step.command)
+          and borrows(changeover, at, back, step.command.instrument))
     }
 }
 
-spec fn is_displaced(lists: Changeover, at: Time, back: Time, step: Step) -> Bool {
-  at <= step.at < back and borrows(lists, at, back, step.command.instrument)
+spec fn is_displaced(changeover: Changeover, at: Time, back: Time, step: Step) -> Bool {
+  at <= step.at < back and borrows(changeover, at, back, step.command.instrument)
 }
 
-spec fn borrows(lists: Changeover, at: Time, back: Time, instrument: Text) -> Bool {
-  any step in lists.replacement.steps {
+spec fn borrows(changeover: Changeover, at: Time, back: Time, instrument: Text) -> Bool {
+  any step in changeover.replacement.steps {
     at <= step.at < back and step.command.instrument == instrument
   }
 }
 
-fn protected_among(lists: Changeover, steps: [Step]) -> Set<Text> {
+fn protected_among(changeover: Changeover, steps: [Step]) -> Set<Text> {
   claim every step in steps {
-    if step.observation is some(name) { result.has(name) == lists.protects(step) }
+    if step.observation is some(name) { result.has(name) == changeover.protects(step) }
   }
 
-  Set.of(steps.filter(step => lists.protects(step)).filter_map(step => step.observation))
+  Set.of(steps.filter(step => changeover.protects(step)).filter_map(step => step.observation))
 }
 
 // The search isn't proved, so its answer is followed through the model again from the start. It has
 // to leave the instruments as the timetable that's `last` in charge would.
-fn check_combined(lists: Changeover, steps: [Step], last: [Step]) {
-  claim craft.is_safe(lists.model, steps)
-  claim ends_alike(lists.model, steps, last)
-  claim steps.count(step => step.at >= lists.contact.start) <= lists.model.slots
+fn check_combined(changeover: Changeover, steps: [Step], last: [Step]) {
+  claim craft.is_safe(changeover.model, steps)
+  claim ends_alike(changeover.model, steps, last)
+  claim steps.count(step => step.at >= changeover.contact.start) <= changeover.model.slots
 
-  model = lists.model
+  model = changeover.model
   combined = craft.follow(model, steps) catch _ { panic("the combined list isn't safe") }
   intended = craft.follow(model.with_empty_recorder(), last) catch _ {
     panic("a timetable isn't safe")
@@ -336,7 +349,7 @@ fn check_combined(lists: Changeover, steps: [Step], last: [Step]) {
     }
   }
 
-  if steps.count(step => step.at >= lists.contact.start) > model.slots {
+  if steps.count(step => step.at >= changeover.contact.start) > model.slots {
     panic("the combined list doesn't fit")
   }
 }
@@ -347,17 +360,17 @@ spec fn ends_alike(model: Model, steps: [Step], others: [Step]) -> Bool {
   }
 }
 
-proof fn reports_only_losses(lists: Changeover, splice: Splice) {
-  require every loss in splice.unmade { losses.is_lost(lists, splice.combined.steps, loss) }
+proof fn reports_only_losses(changeover: Changeover, splice: Splice) {
+  require every loss in splice.unmade { losses.is_lost(changeover, splice.combined.steps, loss) }
   require every index in splice.stranded() {
-    losses.is_stranded(lists, splice.combined.steps, index)
+    losses.is_stranded(changeover, splice.combined.steps, index)
   }
 
   require every step in splice.combined.steps {
-    splice.combined.protects(step) == lists.protects(step)
+    splice.combined.protects(step) == changeover.protects(step)
   }
 
   claim if splice.lost() returns lost {
-    every loss in lost { losses.is_lost(lists, splice.combined.steps, loss) }
+    every loss in lost { losses.is_lost(changeover, splice.combined.steps, loss) }
   }
 }

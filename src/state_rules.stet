@@ -82,8 +82,8 @@ pub proof fn new_state_has_current_proposals() { claim State {}.has_current_prop
 // Only claims call this. It's ordinary code, so that they needn't prove that the search returns.
 fn made_from(mission: Mission, plan: Plan, contact: Contact, at: Time, back: Time?) -> Splice? {
   replacement = mission.parse_replacement(plan.text) catch _ { return none }
-  lists = Changeover { model: mission.model, running: mission.running, replacement, contact }
-  splice.make(lists, at, back) catch _ { return none }
+  changeover = Changeover { model: mission.model, running: mission.running, replacement, contact }
+  splice.make(changeover, at, back) catch _ { return none }
 }
 
 spec fn State.has_contact(self, contact: Contact) -> Bool {

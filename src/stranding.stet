@@ -32,7 +32,7 @@ data Tally {
 data Part { tally: read Tally, start: Size, end: Size }
 
 pub type Counter {
-  lists: read Changeover,
+  changeover: read Changeover,
   strandable: Set<Step>,
   running: Tally,
   replacement: Tally,
@@ -43,21 +43,21 @@ pub type Counter {
   borrowed: Set<Text> = Set(),
 }
 
-pub fn Counter.new(lists: Changeover) -> Counter {
-  strandable = losses.strandable_observations(lists, lists.replacement.steps)
+pub fn Counter.new(changeover: Changeover) -> Counter {
+  strandable = losses.strandable_observations(changeover, changeover.replacement.steps)
   Counter {
-    lists,
-    running: add_up(lists, strandable, lists.running.steps, lists.model.used),
-    replacement: add_up(lists, strandable, lists.replacement.steps, 0),
-    replacement_flow: flow.over_time(lists.replacement.steps),
+    changeover,
+    running: add_up(changeover, strandable, changeover.running.steps, changeover.model.used),
+    replacement: add_up(changeover, strandable, changeover.replacement.steps, 0),
+    replacement_flow: flow.over_time(changeover.replacement.steps),
     strandable,
   }
 }
 
 // Bridging commands neither record nor free, so they make no difference.
 pub fn Counter.stranded_at(self, at: Time) -> Count {
-  before = part_of(@running, @lists.running.steps, 0, at)
-  after = part_of(@replacement, @lists.replacement.steps, at, end_of_time)
+  before = part_of(@running, @changeover.running.steps, 0, at)
+  after = part_of(@replacement, @changeover.replacement.steps, at, end_of_time)
   left = @replacement_flow.onward(at).left(@running.totals[before.end].stored)
   count_stranded([before, after], left)
 }
@@ -65,13 +65,13 @@ pub fn Counter.stranded_at(self, at: Time) -> Count {
 // The detour has that interlude, and leaves that much on the recorder.
 pub fn Counter.stranded_in(edit self, span: Span, interlude: Interlude, left: i128) -> Count {
   if interlude.borrowed != @borrowed {
-    @interlude = add_up(@lists, @strandable, interlude.steps, 0)
+    @interlude = add_up(@changeover, @strandable, interlude.steps, 0)
     @borrowed = interlude.borrowed
   }
 
-  before = part_of(@running, @lists.running.steps, 0, span.at)
+  before = part_of(@running, @changeover.running.steps, 0, span.at)
   during = part_of(@interlude, interlude.steps, span.at, span.back)
-  after = part_of(@running, @lists.running.steps, span.back, end_of_time)
+  after = part_of(@running, @changeover.running.steps, span.back, end_of_time)
   count_stranded([before, during, after], left)
 }
 
@@ -139,7 +139,7 @@ fn Count.add(edit self, observation: Observation) {
   if observation.is_protected { @protected += 1 }
 }
 
-fn add_up(lists: Changeover, strandable: Set<Step>, steps: [Step], used: Int) -> Tally {
+fn add_up(changeover: Changeover, strandable: Set<Step>, steps: [Step], used: Int) -> Tally {
   var sum = Totals { stored: used }
   var tally = Tally { totals: [sum] }
   for index, step in steps {
@@ -147,7 +147,7 @@ fn add_up(lists: Changeover, strandable: Set<Step>, steps: [Step], used: Int) ->
     sum.recorded += step.space()
     if step.is_playback() { sum.last_playback = step.at }
     if step.space() > 0 and strandable.has(step) {
-      observation = Observation { index, end: step.end(), is_protected: lists.protects(step) }
+      observation = Observation { index, end: step.end(), is_protected: changeover.protects(step) }
       sum.strandable.add(observation)
       tally.strandable.get_or_insert(step.command.instrument, []).push(observation)
     }
