@@ -34,7 +34,7 @@ fn try_switches(changeover: Changeover) -> List<Candidate> {
       continue
     }
 
-    stranded = counter.stranded_at(at)
+    stranded = counter.stranded_at(at, found_switch.left)
     cost = Cost {
       bridging: found_switch.bridging.size,
       slots: found_switch.slots,

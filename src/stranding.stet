@@ -5,21 +5,14 @@
 // An observation is "strandable" if it takes space, and is stranded unless it's played back.
 import ./changeover { Changeover }
 import ./detour { Interlude, Span }
-import ./flow { Flow }
 import ./losses
 import ./model { count_before, Step }
-import ./timeline { Timeline }
 import ./times { end_of_time, Time }
 
 pub data Count { all: Int = 0, protected: Int = 0 }
 
 // What a timetable's first steps add up to. Space that's added up can be too much for an Int.
-data Totals {
-  stored: Int,
-  recorded: i128 = 0,
-  strandable: Count = Count {},
-  last_playback: Time? = none,
-}
+data Totals { recorded: i128 = 0, strandable: Count = Count {}, last_playback: Time? = none }
 
 data Observation { index: Size, end: Int, is_protected: Bool }
 
@@ -36,7 +29,6 @@ pub type Counter {
   strandable: Set<Step>,
   running: Tally,
   replacement: Tally,
-  replacement_flow: Timeline<Flow>,
 
   // The tally of the last detour's interlude, and the instruments that it borrowed.
   interlude: Tally = Tally {},
@@ -47,25 +39,24 @@ pub fn Counter.new(changeover: Changeover) -> Counter {
   strandable = losses.strandable_observations(changeover, changeover.replacement.steps)
   Counter {
     changeover,
-    running: add_up(changeover, strandable, changeover.running.steps, changeover.model.used),
-    replacement: add_up(changeover, strandable, changeover.replacement.steps, 0),
-    replacement_flow: flow.over_time(changeover.replacement.steps),
+    running: add_up(changeover, strandable, changeover.running.steps),
+    replacement: add_up(changeover, strandable, changeover.replacement.steps),
     strandable,
   }
 }
 
-// Bridging commands neither record nor free, so they make no difference.
-pub fn Counter.stranded_at(self, at: Time) -> Count {
+// The switch leaves that much on the recorder. Bridging commands neither record nor free, so they
+// make no difference.
+pub fn Counter.stranded_at(self, at: Time, left: i128) -> Count {
   before = part_of(@running, @changeover.running.steps, 0, at)
   after = part_of(@replacement, @changeover.replacement.steps, at, end_of_time)
-  left = @replacement_flow.onward(at).left(@running.totals[before.end].stored)
   count_stranded([before, after], left)
 }
 
 // The detour has that interlude, and leaves that much on the recorder.
 pub fn Counter.stranded_in(edit self, span: Span, interlude: Interlude, left: i128) -> Count {
   if interlude.borrowed != @borrowed {
-    @interlude = add_up(@changeover, @strandable, interlude.steps, 0)
+    @interlude = add_up(@changeover, @strandable, interlude.steps)
     @borrowed = interlude.borrowed
   }
 
@@ -139,11 +130,10 @@ fn Count.add(edit self, observation: Observation) {
   if observation.is_protected { @protected += 1 }
 }
 
-fn add_up(changeover: Changeover, strandable: Set<Step>, steps: [Step], used: Int) -> Tally {
-  var sum = Totals { stored: used }
+fn add_up(changeover: Changeover, strandable: Set<Step>, steps: [Step]) -> Tally {
+  var sum = Totals {}
   var tally = Tally { totals: [sum] }
   for index, step in steps {
-    sum.stored = step.command.effect.applied_to(sum.stored)
     sum.recorded += step.space()
     if step.is_playback() { sum.last_playback = step.at }
     if step.space() > 0 and strandable.has(step) {

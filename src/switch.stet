@@ -3,10 +3,16 @@
 import ./bridge { Bridges, Need }
 import ./changeover { Changeover, Obstacle }
 import ./craft { Craft }
+import ./flow { Flow }
 import ./model { count_before, Step }
+import ./timeline { Timeline }
 import ./times { Time }
 
-pub data Switch { bridging: List<Step>, slots: Int }
+pub data Switch {
+  bridging: List<Step>,
+  slots: Int,
+  left: i128,  // on the recorder, at the end of the combined list
+}
 
 // Follows both timetables forward in time, so that trying every moment takes only one pass.
 pub type Sweep {
@@ -17,7 +23,7 @@ pub type Sweep {
   replacement_done: Size = 0,
   needs: Map<Text, Need>,   // what the rest of the replacement needs of each instrument
   needs_after: List<Need>,  // the same after each of its steps, for that step's instrument
-  most_stored: List<Int>,   // the most that the recorder may hold before each of its steps
+  replacement_flow: Timeline<Flow>,
 }
 
 pub fn Sweep.new(changeover: Changeover) -> Sweep {
@@ -31,30 +37,21 @@ pub fn Sweep.new(changeover: Changeover) -> Sweep {
     needs[step.command.instrument] = Need { state: step.command.to }
   }
 
-  var needs_after = List<Need>(), most_stored = List<Int>(), most: Int = model.capacity
+  var needs_after = List<Need>()
   for step in reverse steps {
     after = needs.get(step.command.instrument) else panic("every step's instrument was added")
     needs_after.push(after)
     needs[step.command.instrument] = after.before(step)
-
-    most = match step.command.effect {
-      :nothing => most
-      :records(size) => most - size
-      :frees(size) => min(most + size, model.capacity)
-    }
-
-    most_stored.push(most)
   }
 
   needs_after.reverse()
-  most_stored.reverse()
   Sweep {
     changeover,
     bridges: Bridges(model),
     craft: Craft(model),
     needs,
     needs_after,
-    most_stored,
+    replacement_flow: flow.over_time(steps),
   }
 }
 
@@ -71,14 +68,15 @@ pub fn Sweep.switch_at(edit self, at: Time) -> Switch fails Obstacle {
   if taken_over == 0 { fail Obstacle.after_replacement }
 
   bridging = @bridge_at(at)
-  excess = @craft.stored - @most_stored[@replacement_done]
+  onward = @replacement_flow.onward(at)
+  excess = onward.peak(@craft.stored) - @changeover.model.capacity
   if excess > 0 { fail Obstacle.recorder(excess) }
 
   executed = count_before(@changeover.running.steps, contact.start)
   slots = @running_done - executed + bridging.size + taken_over
   if slots > @changeover.model.slots { fail Obstacle.slots(slots) }
 
-  Switch { bridging, slots }
+  Switch { bridging, slots, left: onward.left(@craft.stored) }
 }
 
 fn Sweep.advance_to(edit self, at: Time) {

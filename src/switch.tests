@@ -9,7 +9,7 @@ fn switch_at(changeover: Changeover, at: Time) -> Switch {
 test "a switch comes after the upload, and before the replacement has run out" {
   changeover = changeover_of([], [step(2000, playback)])
   expect switch_at(changeover, 999) fails :before_upload
-  expect switch_at(changeover, each(1000, 2000)) == Switch { bridging: [], slots: 1 }
+  expect switch_at(changeover, each(1000, 2000)) == Switch { bridging: [], slots: 1, left: 0 }
   expect switch_at(changeover, 2001) fails :after_replacement
 }
 
@@ -39,7 +39,7 @@ test "the replacement's pictures have to fit beside those that are already recor
   running: List<Step> = [step(0, power_on), picture(500, "a"), step(1100, playback)]
   changeover = changeover_of(running, [step(0, power_on), picture(1200, "b"), picture(1300, "c")])
   expect switch_at(changeover, 1100) fails :recorder(20)
-  expect switch_at(changeover, 1101).slots == 3
+  expect switch_at(changeover, 1101) == Switch { bridging: [], slots: 3, left: 80 }
 }
 
 test "slots are needed for bridges, and for commands from the start of the contact" {
