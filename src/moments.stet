@@ -1,9 +1,9 @@
 // Lists the moments at which the replacement can take over or hand back, and what each would cost.
 import ./changeover { Changeover, Obstacle }
-import ./detour { Search, Span }
+import ./detour { Detour, Search, Span }
 import ./losses
 import ./model { count_before, Step }
-import ./stranding
+import ./stranding { Count }
 import ./switch { Sweep }
 import ./times { Time }
 
@@ -11,9 +11,20 @@ import ./times { Time }
 pub type Listing = switches | starts(back: Time) | returns(at: Time)
 
 pub data Cost { bridging: Size, slots: Int, lost: Int, protected: Int }
+
+fn Cost.new(bridging: Size, slots: Int, unmade: Count, stranded: Count) -> Cost {
+  Cost {
+    bridging,
+    slots,
+    lost: unmade.all + stranded.all,
+    protected: unmade.protected + stranded.protected,
+  }
+}
+
 pub type Outcome = possible(Cost) | blocked(Obstacle)
 pub data Candidate { at: Time, outcome: Outcome }
 
+// A second is left out if the replacement would have no command to take over with.
 pub fn survey(changeover: Changeover, listing: Listing = :switches) -> List<Candidate> {
   match listing {
     :switches => try_switches(changeover)
@@ -24,66 +35,44 @@ pub fn survey(changeover: Changeover, listing: Listing = :switches) -> List<Cand
 }
 
 fn try_switches(changeover: Changeover) -> List<Candidate> {
+  last = changeover.replacement.steps.last() else return []
+  seconds = times_to_try(changeover).filter(at => at <= last.at)
   (all, protected) = unshared(changeover)
   counter = stranding.Counter(changeover)
-  var sweep = Sweep(changeover), found = List<Candidate>()
-  for at in times_to_try(changeover) {
-    found_switch = sweep.switch_at(at) catch obstacle {
-      if obstacle is :after_replacement { break }
-      add_blocked(edit found, at, obstacle)
-      continue
-    }
-
-    stranded = counter.stranded_at(at, found_switch.left)
-    cost = Cost {
-      bridging: found_switch.bridging.size,
-      slots: found_switch.slots,
-      lost: all.lost_at(at) + stranded.all,
-      protected: protected.lost_at(at) + stranded.protected,
-    }
-
-    found.push(Candidate { at, outcome: :possible(cost) })
-  }
-
-  found
+  var sweep = Sweep(changeover)
+  try_each(seconds, at => {
+    found = sweep.switch_at(at)
+    unmade = Count { all: all.lost_at(at), protected: protected.lost_at(at) }
+    Cost(found.bridging.size, found.slots, unmade, counter.stranded_at(at, found.left))
+  })
 }
 
-fn try_detours(
-  changeover: Changeover,
-  seconds: [Time],
-  span_of: fn(Time) -> Span,
-) -> List<Candidate> {
+fn try_detours(changeover: Changeover, ends: [Time], span_of: fn(Time) -> Span) -> List<Candidate> {
+  seconds = ends.filter(at => span_of(at).count(changeover.replacement.steps) > 0)
   (all, protected) = unshared(changeover)
-  var search = Search(changeover)
-  var counter = stranding.Counter(changeover)
-  var found = List<Candidate>()
-  for at in seconds {
+  var counter = stranding.Counter(changeover), search = Search(changeover)
+  try_each(seconds, at => {
     span = span_of(at)
-    if span.count(changeover.replacement.steps) == 0 { continue }
-
-    taken = search.detour_in(span) catch obstacle {
-      add_blocked(edit found, at, obstacle)
-      continue
+    Detour { borrowed, bridging, slots, left } = search.detour_in(span)
+    unmade = Count {
+      all: all.lost_in(span, borrowed),
+      protected: protected.lost_in(span, borrowed),
     }
 
-    stranded = counter.stranded_in(span, search.interlude, taken.left)
-    cost = Cost {
-      bridging: taken.bridging.size,
-      slots: taken.slots,
-      lost: all.lost_in(span, taken.borrowed) + stranded.all,
-      protected: protected.lost_in(span, taken.borrowed) + stranded.protected,
-    }
-
-    found.push(Candidate { at, outcome: :possible(cost) })
-  }
-
-  found
+    Cost(bridging.size, slots, unmade, counter.stranded_in(span, search.interlude, left))
+  })
 }
 
 // A run of moments that have the same obstacle is listed only by its first.
-fn add_blocked(edit found: List<Candidate>, at: Time, obstacle: Obstacle) {
-  outcome = Outcome.blocked(obstacle)
-  if found.last()?.outcome != outcome { found.push(Candidate { at, outcome }) }
+fn try_each(seconds: [Time], cost_at: fn(Time) -> Cost fails Obstacle) -> List<Candidate> {
+  var found = List<Candidate>()
+  for at in seconds {
+    outcome = Outcome.possible(cost_at(at)) catch obstacle { Outcome.blocked(obstacle) }
+    is_repeat = outcome is :blocked(_) and found.last()?.outcome == outcome
+    if not is_repeat { found.push(Candidate { at, outcome }) }
+  }
+
+  found
 }
 
 // The second after the contact, and after each later command. Any other moment has the same
