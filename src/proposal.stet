@@ -67,7 +67,7 @@ pub fn Proposal.new(
 }
 
 // Each LOAD can add to the unprotected observations, so they count toward the list's own limit.
-pub fn Proposal.can_be_recorded(self) -> Bool {
+pub fn Proposal.fits_size_limit_with_unprotected(self) -> Bool {
   unprotected = @unprotected.sum(it => it.saved_size())
   @splice.combined.saved_size() + unprotected <= timetable.max_saved_size
 }

@@ -1,4 +1,7 @@
 // The saved data, and the ways to change it.
+//
+// A method that carries out a request claims its own rule first. Its last claims are the ones that
+// such methods share, which state_rules.stet explains.
 part state_rules
 
 import server/saved_state
@@ -94,10 +97,9 @@ pub fn State.set_contacts(edit self, _by: Operator, schedule: [Contact], now: Ti
     every contact in schedule { @contacts.row(contact.start) is not none }
   }
 
-  claim if succeeds { @keeps_held_list(old self, now) }
-  claim if succeeds and old @has_current_proposals() { @has_current_proposals() }
-  claim if succeeds and old @has_one_approval_at_most() { @has_one_approval_at_most() }
   claim if succeeds { @keeps_plans_but_no_proposals(old self) }
+  claim if succeeds { @keeps_held_list(old self, now) }
+  claim if succeeds { @keeps_proposals_valid(old self) }
 
   @cancel_every_proposal(now)
   @contacts.clear()
@@ -125,10 +127,9 @@ pub fn State.load(
     every step in result { unprotected.remembers(@unprotected, step, result, by.name) }
   }
 
-  claim if succeeds { @keeps_held_list(old self, now) }
-  claim if succeeds and old @has_current_proposals() { @has_current_proposals() }
-  claim if succeeds and old @has_one_approval_at_most() { @has_one_approval_at_most() }
   claim if succeeds { @keeps_plans_but_no_proposals(old self) }
+  claim if succeeds { @keeps_held_list(old self, now) }
+  claim if succeeds { @keeps_proposals_valid(old self) }
 
   @cancel_every_proposal(now)
   if @is_as_uploaded and not is_anyway { @check_keeps_uploaded(mission, now) }
@@ -170,11 +171,6 @@ fn State.has_room_for_plan(self, person: Text) -> Bool {
 
 // Adds a plan, or replaces it.
 pub fn State.submit(edit self, user: User, name: Str, document: Str, now: Time) {
-  claim if succeeds { @keeps_held_list(old self, now) }
-  claim if succeeds and old @has_current_proposals() { @has_current_proposals() }
-  claim if succeeds and old @has_one_approval_at_most() { @has_one_approval_at_most() }
-  claim if succeeds { @keeps_quota(old self) }
-
   claim if succeeds {
     @plans.differs_only_at(old @plans, name)
       and ((old @plans).row(name)?.planner else user.name) == user.name
@@ -190,6 +186,10 @@ pub fn State.submit(edit self, user: User, name: Str, document: Str, now: Time) 
       and plan.text == mission.parse_replacement(document).lines().join("\n")
   }
 
+  claim if succeeds { @keeps_quota(old self) }
+  claim if succeeds { @keeps_held_list(old self, now) }
+  claim if succeeds { @keeps_proposals_valid(old self) }
+
   if @plans.get(name) is some(plan) {
     plan.check_planner(user)
   } else if not @has_room_for_plan(user.name) {
@@ -204,8 +204,7 @@ pub fn State.submit(edit self, user: User, name: Str, document: Str, now: Time) 
 
 pub fn State.discard(edit self, user: User, name: Str, now: Time) {
   claim if succeeds { @keeps_held_list(old self, now) }
-  claim if succeeds and old @has_current_proposals() { @has_current_proposals() }
-  claim if succeeds and old @has_one_approval_at_most() { @has_one_approval_at_most() }
+  claim if succeeds { @keeps_proposals_valid(old self) }
 
   plan = @plan(name)
   if not user.is_operator { plan.check_planner(user) }
@@ -215,11 +214,10 @@ pub fn State.discard(edit self, user: User, name: Str, now: Time) {
 
 // Hands a plan, with its proposal, to one of the people who can sign in.
 pub fn State.assign(edit self, user: User, name: Str, person: Str, people: [Text], now: Time) {
-  claim if succeeds { @keeps_held_list(old self, now) }
-  claim if succeeds and old @has_current_proposals() { @has_current_proposals() }
   claim if succeeds { @has_assigned(old self, name, person) }
   claim if succeeds { @keeps_quota(old self) }
-  claim if succeeds and old @has_one_approval_at_most() { @has_one_approval_at_most() }
+  claim if succeeds { @keeps_held_list(old self, now) }
+  claim if succeeds { @keeps_proposals_valid(old self) }
 
   plan = @plan(name)
   if not user.is_operator { plan.check_planner(user) }
@@ -275,10 +273,6 @@ pub fn State.proposal(self, number: Int) -> (Text, Proposal) {
 
 // Returns the new proposal's number.
 pub fn State.propose(edit self, user: User, name: Str, at: Time, back: Time?, now: Time) -> Int {
-  claim if succeeds { @keeps_held_list(old self, now) }
-  claim if succeeds and old @has_current_proposals() { @has_current_proposals() }
-  claim if succeeds and old @has_one_approval_at_most() { @has_one_approval_at_most() }
-
   claim if succeeds { @proposals.differs_only_at(old @proposals, name) }
   claim if succeeds {
     @proposals.row(name) is some(proposal)
@@ -291,19 +285,23 @@ pub fn State.propose(edit self, user: User, name: Str, at: Time, back: Time?, no
       and (old self).is_told_in(proposal, now)
   }
 
+  claim if succeeds { @keeps_held_list(old self, now) }
+  claim if succeeds { @keeps_proposals_valid(old self) }
+
   plan = @plan(name)
   plan.check_planner(user)
   spliced = splice.make(@changeover(name, now), at, back) catch Obstacle(obstacle) {
     fail Refusal(:blocked, obstacle.text())
   }
 
-  if not spliced.combined.can_be_saved() {
+  // These two have the same limit, but only the first is mended by trimming the history.
+  if not spliced.combined.fits_size_limit() {
     fail Refusal(:history, "there are too many past commands, so LOAD a timetable without them")
   }
 
   to_show = unprotected.not_ended(@unprotected, now)
   proposal = Proposal(@last_number + 1, user.name, plan.author(), spliced, to_show)
-  if not proposal.can_be_recorded() {
+  if not proposal.fits_size_limit_with_unprotected() {
     fail Refusal(:history, "there are too many unprotected observations to list")
   }
 
@@ -314,8 +312,7 @@ pub fn State.propose(edit self, user: User, name: Str, at: Time, back: Time?, no
 }
 
 pub fn State.cancel(edit self, _by: Operator, number: Int) {
-  claim if succeeds and old @has_current_proposals() { @has_current_proposals() }
-  claim if succeeds and old @has_one_approval_at_most() { @has_one_approval_at_most() }
+  claim if succeeds { @keeps_proposals_valid(old self) }
 
   (plan, _) = @proposal(number)
   @proposals.remove(plan)
@@ -335,8 +332,7 @@ fn State.cancel_every_proposal(edit self, now: Time) {
 
 pub fn State.waive(edit self, by: Operator, number: Int, observation: Str, reason: Str, now: Time) {
   claim if succeeds { @keeps_held_list(old self, now) }
-  claim if succeeds and old @has_current_proposals() { @has_current_proposals() }
-  claim if succeeds and old @has_one_approval_at_most() { @has_one_approval_at_most() }
+  claim if succeeds { @keeps_proposals_valid(old self) }
 
   (plan, _) = @proposal(number)
   _ = @proposals.update(plan, proposal => proposal.waive(by, observation, reason, now))
@@ -344,8 +340,7 @@ pub fn State.waive(edit self, by: Operator, number: Int, observation: Str, reaso
 
 pub fn State.review(edit self, by: Operator, number: Int, now: Time) {
   claim if succeeds { @keeps_held_list(old self, now) }
-  claim if succeeds and old @has_current_proposals() { @has_current_proposals() }
-  claim if succeeds and old @has_one_approval_at_most() { @has_one_approval_at_most() }
+  claim if succeeds { @keeps_proposals_valid(old self) }
 
   (plan, saved) = @proposal(number)
   @check_old_report(plan, saved.splice)
@@ -354,8 +349,7 @@ pub fn State.review(edit self, by: Operator, number: Int, now: Time) {
 
 pub fn State.approve(edit self, by: Operator, number: Int, now: Time) {
   claim if succeeds { @keeps_held_list(old self, now) }
-  claim if succeeds and old @has_current_proposals() { @has_current_proposals() }
-  claim if succeeds and old @has_one_approval_at_most() { @has_one_approval_at_most() }
+  claim if succeeds { @keeps_proposals_valid(old self) }
 
   (plan, saved) = @proposal(number)
   @check_old_report(plan, saved.splice)
@@ -385,8 +379,7 @@ pub fn State.export(edit self, number: Int, now: Time) -> List<Text> {
     reports.lists_losses(result, (old self).proposal(number).1.splice.lost())
   }
 
-  claim if succeeds and old @has_current_proposals() { @has_current_proposals() }
-  claim if succeeds and old @has_one_approval_at_most() { @has_one_approval_at_most() }
+  claim if succeeds { @keeps_proposals_valid(old self) }
 
   (plan, proposal) = @proposal(number)
   lines = reports.export(proposal, now)
@@ -400,8 +393,7 @@ pub fn State.export(edit self, number: Int, now: Time) -> List<Text> {
 pub fn State.confirm_upload(edit self, by: Operator, number: Int, now: Time) {
   claim if succeeds { @has_uploaded(old self, number, now) and @is_as_uploaded }
   claim if succeeds and old @remembers_only_unprotected() { @keeps_unprotected(old self) }
-  claim if succeeds and old @has_current_proposals() { @has_current_proposals() }
-  claim if succeeds and old @has_one_approval_at_most() { @has_one_approval_at_most() }
+  claim if succeeds { @keeps_proposals_valid(old self) }
 
   (plan, proposal) = @proposal(number)
   if proposal.stage(now) is not :uplinking {

@@ -56,6 +56,23 @@ pub State is saved_state.Stored {
   }
 }
 
+// ## The claims that the State's methods share
+//
+// `changes.run` claims these of every request, but that's too much to prove in one piece, so each
+// method proves its own part. A store's State can't have a `claim every method` to say so once.
+
+spec fn State.keeps_proposals_valid(self, before: State) -> Bool {
+  (not before.has_current_proposals() or @has_current_proposals())
+    and (not before.has_one_approval_at_most() or @has_one_approval_at_most())
+}
+
+// Only EXPORT, UPLOADED and CANCEL may change a held list, so their methods don't claim this.
+spec fn State.keeps_held_list(self, before: State, now: Time) -> Bool {
+  every plan: Text {
+    if before.held_list(plan, now) is some(held) { identical(@proposals.row(plan), some(held)) }
+  }
+}
+
 // ## What a proposal was made from
 
 // Each saved proposal has its plan's planner and author, and the list that `splice.make` builds
@@ -209,7 +226,8 @@ spec fn new_lists_can_be_recorded(before: State, after: State) -> Bool {
   every name: Text {
     if after.proposals.row(name) is some(proposal) {
       before.has_list(name, proposal)
-        or (proposal.splice.combined.can_be_saved() and proposal.can_be_recorded())
+        or (proposal.splice.combined.fits_size_limit()
+          and proposal.fits_size_limit_with_unprotected())
     }
   }
 }
@@ -222,12 +240,6 @@ pub spec fn State.held_list(self, plan: Text, now: Time) -> Proposal? {
     proposal
   } else {
     none
-  }
-}
-
-spec fn State.keeps_held_list(self, before: State, now: Time) -> Bool {
-  every plan: Text {
-    if before.held_list(plan, now) is some(held) { identical(@proposals.row(plan), some(held)) }
   }
 }
 

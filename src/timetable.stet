@@ -12,7 +12,7 @@ pub const max_saved_size = 56 << 20
 const step_overhead = 56  // its numbers, and the lengths of its names
 
 // A document is far smaller, but each upload adds its commands to the running timetable.
-pub fn Timetable.can_be_saved(self) -> Bool { @saved_size() <= max_saved_size }
+pub fn Timetable.fits_size_limit(self) -> Bool { @saved_size() <= max_saved_size }
 
 // The store writes no more bytes than this for the steps and the protections.
 pub fn Timetable.saved_size(self) -> Int {
