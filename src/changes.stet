@@ -66,7 +66,8 @@ fn run(edit state: State, people: [Text], user: User, change: Change, now: Time)
     state.keeps_commands_to_come(old state, now)
   }
 
-  // **LOAD** names each protected observation still to come that it drops or no longer protects.
+  // **LOAD** names each protected observation still to come that it leaves out or no longer
+  // protects.
   claim if succeeds
       and change is :load(loaded, _)
       and (old state).saved_mission() is some(earlier) {
@@ -77,12 +78,14 @@ fn run(edit state: State, people: [Text], user: User, change: Change, now: Time)
     }
   }
 
-  // It remembers each of those, with who sent it.
+  // It remembers each of those, with who sent it. They're saved by their text, so this leaves out
+  // one whose text is also that of a protected step. That two can't share a text is only tested.
   claim if succeeds
       and change is :load(loaded, _)
       and (old state).saved_mission() is some(earlier) {
     every step in earlier.running.steps {
-      if earlier.is_unprotected_by(loaded, step, now) {
+      if earlier.is_unprotected_by(loaded, step, now)
+          and not unprotected.is_protected(loaded, step.text()) {
         unprotected.remembers(state.unprotected, step, earlier.running.steps, user.name)
       }
     }
@@ -204,8 +207,8 @@ fn apply(edit state: State, people: [Text], user: User, change: Change, now: Tim
   match change {
     :contacts(schedule) => state.set_contacts(user.as_operator(), schedule, now)
     :load(mission, is_anyway) => {
-      dropped = state.load(user.as_operator(), mission, is_anyway, now)
-      return dropped.map(step => "no-longer-protected {step.text()}")
+      no_longer_protected = state.load(user.as_operator(), mission, is_anyway, now)
+      return no_longer_protected.map(step => "no-longer-protected {step.text()}")
     }
     :submit(plan, document) => state.submit(user, plan, document, now)
     :discard(plan) => state.discard(user, plan, now)

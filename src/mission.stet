@@ -29,44 +29,35 @@ pub fn Mission.parse_replacement(self, text: Str) -> Timetable {
   replacement
 }
 
-// The protected observations still to come that a newly loaded mission leaves out, or no longer
-// protects. Its model may be different, so steps are compared by their text.
-pub fn Mission.protections_dropped_by(self, loaded: Mission, now: Time) -> List<Step> {
+// ## Comparing it with a newly loaded mission
+
+// The two models may differ, so a step is known by just what its line says: the time, the
+// instrument, the command's name and the observation's.
+type Written = (Time, Text, Text, Text?)
+
+fn as_written(step: Step) -> Written {
+  (step.at, step.command.instrument, step.command.name, step.observation)
+}
+
+fn all_as_written(steps: [Step]) -> Set<Written> { Set.of(steps.map(step => as_written(step))) }
+
+// The protected observations still to come that the loaded mission leaves out, or no longer
+// protects.
+pub fn Mission.protections_taken_by(self, loaded: Mission, now: Time) -> List<Step> {
   claim every step in @running.steps { result.has(step) == @is_unprotected_by(loaded, step, now) }
   claim every step in result {
-    @running.steps.has(step)
-      and @protects_line(step.text())
-      and not loaded.protects_line(step.text())
+    @running.steps.has(step) and @is_unprotected_by(loaded, step, now)
   }
 
-  kept = loaded.protected_lines()
-  @protected_steps().filter(step => step.end() > now and not kept.has(step.text()))
+  kept = all_as_written(loaded.protected_steps())
+  @protected_steps().filter(step => step.end() > now and not kept.has(as_written(step)))
 }
 
-pub spec fn Mission.is_unprotected_by(self, loaded: Mission, step: Step, now: Time) -> Bool {
-  step.observation is some(name)
-    and @running.protected.has(name)
-    and step.at + step.command.lasts > now
-    and not loaded.protects_line(step.text())
-}
-
-pub spec fn Mission.protects_line(self, line: Text) -> Bool {
-  any step in @running.steps {
-    step.text() == line and step.observation is some(name) and @running.protected.has(name)
-  }
-}
-
-pub fn Mission.protected_lines(self) -> Set<Text> {
-  claim every line: Text { result.has(line) == @protects_line(line) }
-
-  Set.of(@protected_steps().map(step => step.text()))
-}
-
-fn Mission.protected_steps(self) -> List<Step> {
+pub fn Mission.protected_steps(self) -> List<Step> {
   @running.steps.filter(step => @running.protects(step))
 }
 
-// The first command still to come that a newly loaded mission doesn't have.
+// The first command still to come that the loaded mission doesn't have.
 pub fn Mission.first_left_out_by(self, loaded: Mission, now: Time) -> Step? {
   claim (result is none)
     == every step in @running.steps { step.at <= now or loaded.has_command(step) }
@@ -74,12 +65,8 @@ pub fn Mission.first_left_out_by(self, loaded: Mission, now: Time) -> Step? {
     @running.steps.has(step) and step.at > now and not loaded.has_command(step)
   }
 
-  kept = Set.of(loaded.running.steps.map(step => as_written(step)))
+  kept = all_as_written(loaded.running.steps)
   @running.steps.first_where(step => step.at > now and not kept.has(as_written(step)))
-}
-
-fn as_written(step: Step) -> (Time, Text, Text, Text?) {
-  (step.at, step.command.instrument, step.command.name, step.observation)
 }
 
 // Its timetable has the same time, instrument, command and name, whatever its model says of them.
@@ -90,4 +77,15 @@ pub spec fn Mission.has_command(self, step: Step) -> Bool {
       and own.command.name == step.command.name
       and own.observation == step.observation
   }
+}
+
+spec fn Mission.protects(self, step: Step) -> Bool {
+  @has_command(step) and step.observation is some(name) and @running.protected.has(name)
+}
+
+pub spec fn Mission.is_unprotected_by(self, loaded: Mission, step: Step, now: Time) -> Bool {
+  step.observation is some(name)
+    and @running.protected.has(name)
+    and step.at + step.command.lasts > now
+    and not loaded.protects(step)
 }

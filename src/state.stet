@@ -110,7 +110,7 @@ pub fn State.mission(self) -> Mission {
   @missions.get(mission_key) else fail Refusal(:missing, "no timetable has been loaded")
 }
 
-// Returns the protected observations that the new mission drops, and remembers who dropped them.
+// Returns the observations whose protection the new mission takes away, and remembers who sent it.
 pub fn State.load(
   edit self,
   by: Operator,
@@ -124,7 +124,9 @@ pub fn State.load(
 
   claim if succeeds and old @remembers_only_unprotected() { @keeps_unprotected(old self) }
   claim if succeeds {
-    every step in result { unprotected.remembers(@unprotected, step, result, by.name) }
+    every step in result {
+      unprotected.remembers(@unprotected, step, result, by.name) or @protects_key(step.text())
+    }
   }
 
   claim if succeeds { @keeps_plans_but_no_proposals(old self) }
@@ -134,11 +136,11 @@ pub fn State.load(
   @cancel_every_proposal(now)
   if @is_as_uploaded and not is_anyway { @check_keeps_uploaded(mission, now) }
 
-  dropped = @missions.get(mission_key)?.protections_dropped_by(mission, now) else []
+  no_longer_protected = @missions.get(mission_key)?.protections_taken_by(mission, now) else []
+  unprotected.remember(edit @unprotected, no_longer_protected, by.name)
   @set_mission(mission)
   @is_as_uploaded = false
-  unprotected.remember(edit @unprotected, dropped, by.name)
-  dropped
+  no_longer_protected
 }
 
 // A document that was written before the upload would put the old timetable back.
@@ -151,7 +153,7 @@ fn State.check_keeps_uploaded(self, loaded: Mission, now: Time) {
 }
 
 fn State.set_mission(edit self, take mission: Mission) {
-  unprotected.forget(edit @unprotected, mission.protected_lines())
+  unprotected.forget(edit @unprotected, mission)
   @missions.put(mission_key, mission)
 }
 

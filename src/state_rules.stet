@@ -178,28 +178,28 @@ pub spec fn State.has_assigned(self, before: State, name: Text, person: Text) ->
 
 // ## Protections that were taken away
 
-spec fn State.protects_line(self, line: Text) -> Bool {
-  @saved_mission() is some(mission) and mission.protects_line(line)
+spec fn State.protects_key(self, key: Text) -> Bool {
+  @saved_mission() is some(mission) and unprotected.is_protected(mission, key)
 }
 
 pub spec fn State.remembers_only_unprotected(self) -> Bool {
-  every line: Text { @unprotected.row(line) is none or not @protects_line(line) }
+  every key: Text { @unprotected.row(key) is none or not @protects_key(key) }
 }
 
 pub proof fn new_state_remembers_only_unprotected() { claim State {}.remembers_only_unprotected() }
 
 pub spec fn State.keeps_unprotected(self, before: State) -> Bool {
-  @remembers_only_unprotected() and every line: Text {
-    if before.unprotected.row(line) is some(earlier) {
-      @unprotected.row(line) == some(earlier) or @protects_line(line)
+  @remembers_only_unprotected() and every key: Text {
+    if before.unprotected.row(key) is some(earlier) {
+      @unprotected.row(key) == some(earlier) or @protects_key(key)
     }
   }
 }
 
 // The proposal has each remembered observation that hasn't ended.
 pub spec fn State.is_told_in(self, proposal: Proposal, now: Time) -> Bool {
-  every line: Text {
-    if @unprotected.row(line) is some(it) and it.step.at + it.step.command.lasts > now {
+  every key: Text {
+    if @unprotected.row(key) is some(it) and it.step.at + it.step.command.lasts > now {
       proposal.unprotected.has(it)
     }
   }

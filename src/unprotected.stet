@@ -1,5 +1,6 @@
 // The observations whose protection a LOAD took away, which those who sign a proposal are shown.
 import server/store
+import ./mission { Mission }
 import ./model { Step }
 import ./times { Time }
 import ./timetable
@@ -28,21 +29,36 @@ pub spec fn remembers(table: Table, step: Step, steps: [Step], by: Text) -> Bool
 
 pub fn remember(edit table: Table, steps: [Step], by: Text) {
   claim every step in steps { remembers(table, step, steps, by) }
-  claim every line: Text {
-    table.row(line) == (old table).row(line) or any step in steps { step.text() == line }
+  claim every key: Text {
+    table.row(key) == (old table).row(key) or any step in steps { step.text() == key }
   }
 
   for step in steps { table.put(step.text(), Unprotected { step, by }) }
 }
 
-pub fn forget(edit table: Table, lines: Set<Text>) {
-  claim every line: Text {
-    table.row(line) == if lines.has(line) { none } else { (old table).row(line) }
+// The mission protects an observation that has this key.
+pub spec fn is_protected(mission: Mission, key: Text) -> Bool {
+  any step in mission.running.steps {
+    step.text() == key and step.observation is some(name) and mission.running.protected.has(name)
+  }
+}
+
+// Forgets the observations that the mission protects.
+pub fn forget(edit table: Table, mission: Mission) {
+  claim every key: Text {
+    table.row(key) == if is_protected(mission, key) { none } else { (old table).row(key) }
   }
 
-  for line in table.all().keys() {
-    if lines.has(line) { table.remove(line) }
+  protected = protected_keys(mission)
+  for key in table.all().keys() {
+    if protected.has(key) { table.remove(key) }
   }
+}
+
+fn protected_keys(mission: Mission) -> Set<Text> {
+  claim every key: Text { result.has(key) == is_protected(mission, key) }
+
+  Set.of(mission.protected_steps().map(step => step.text()))
 }
 
 pub fn not_ended(table: Table, now: Time) -> List<Unprotected> {
