@@ -39,7 +39,13 @@ fn as_written(step: Step) -> Written {
   (step.at, step.command.instrument, step.command.name, step.observation)
 }
 
-fn all_as_written(steps: [Step]) -> Set<Written> { Set.of(steps.map(step => as_written(step))) }
+fn all_as_written(steps: [Step]) -> Set<Written> {
+  claim every step: Step {
+    result.has(as_written(step)) == any own in steps { is_written_alike(own, step) }
+  }
+
+  Set.of(steps.map(step => as_written(step)))
+}
 
 // The protected observations still to come that the loaded mission leaves out, or no longer
 // protects.
@@ -69,14 +75,16 @@ pub fn Mission.first_left_out_by(self, loaded: Mission, now: Time) -> Step? {
   @running.steps.first_where(step => step.at > now and not kept.has(as_written(step)))
 }
 
+spec fn is_written_alike(one: Step, other: Step) -> Bool {
+  one.at == other.at
+    and one.command.instrument == other.command.instrument
+    and one.command.name == other.command.name
+    and one.observation == other.observation
+}
+
 // Its timetable has the same time, instrument, command and name, whatever its model says of them.
 pub spec fn Mission.has_command(self, step: Step) -> Bool {
-  any own in @running.steps {
-    own.at == step.at
-      and own.command.instrument == step.command.instrument
-      and own.command.name == step.command.name
-      and own.observation == step.observation
-  }
+  any own in @running.steps { is_written_alike(own, step) }
 }
 
 spec fn Mission.protects(self, step: Step) -> Bool {

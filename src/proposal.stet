@@ -89,6 +89,8 @@ pub fn Proposal.author(self) -> Text { @saved_author else @planner }
 
 // Its planner, its proposer and its author, who are one person until the plan is assigned.
 spec fn Proposal.barred(self) -> [Text] {
+  opaque  // This keeps the proof of `changes.run` small.
+
   [@planner, @saved_proposer else @planner, @saved_author else @planner]
 }
 
@@ -118,6 +120,8 @@ pub spec fn Proposal.is_assigned(self, earlier: Proposal, person: Text) -> Bool 
 }
 
 spec fn Proposal.may_sign(self, name: Text, now: Time) -> Bool {
+  opaque  // This keeps the proof of `changes.run` small.
+
   not @barred().has(name) and now < @splice.contact.start
 }
 

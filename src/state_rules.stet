@@ -62,6 +62,8 @@ pub State is saved_state.Stored {
 // method proves its own part. A store's State can't have a `claim every method` to say so once.
 
 spec fn State.keeps_proposals_valid(self, before: State) -> Bool {
+  opaque  // This keeps the proof of `changes.run` small.
+
   (not before.has_current_proposals() or @has_current_proposals())
     and (not before.has_one_approval_at_most() or @has_one_approval_at_most())
 }
