@@ -246,7 +246,7 @@ From `UPLOADED` until a `LOAD` is accepted, a `LOAD` has to keep every running c
 ### Handing a plan over
 After `ASSIGN storm pia`, the plan is pia's, and counts toward her 20. The person is any name in `TOKENS`, written exactly. Assigning isn't an edit, so the proposal keeps its number, list and signatures. A plan can't be handed over while its list is held, or to someone who has signed its proposal.
 
-Nobody can waive, review or approve a proposal who is its plan's *planner*, the *proposer* who sent its PROPOSE, or the *author* who last submitted the plan. Until a plan is assigned, those are the same person.
+WAIVE, REVIEW and APPROVE answer `ERR denied` to the plan's *planner*, the *proposer* who sent the PROPOSE, and the *author* who last submitted the plan. Until a plan is assigned, those are the same person.
 
 ### Detours
 A detour's span runs from TIME up to, but not including, BACK. It borrows each instrument for which the plan has a command in the span, and only those are bridged. The way out has to suit only the plan's commands in the span. The way back starts no earlier than BACK, and has to suit the running commands from then on. If it can't, the reason for `blocked` begins with `return: `. The plan's observations outside the span count as missed, unless the list makes them anyway.

@@ -296,7 +296,7 @@ pub fn State.propose(edit self, user: User, name: Str, at: Time, back: Time?, no
     fail Refusal(:blocked, obstacle.text())
   }
 
-  // These two have the same limit, but only the first is mended by trimming the history.
+  // The list is measured alone first, so that each refusal can say what there is too much of.
   if not spliced.combined.fits_size_limit() {
     fail Refusal(:history, "there are too many past commands, so LOAD a timetable without them")
   }

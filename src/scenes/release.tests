@@ -65,7 +65,7 @@ pub const edits: List<(Text, Text)> = [
 pub const held_refusal =
   "ERR uplinking proposal 1 may be on board, so send UPLOADED or CANCEL first"
 
-// Those of the early switch, once it's approved.
+// The last lines of a report on the early switch, once it's approved.
 pub const signatures = """
   waiver calibration rita it can wait a day
   reviewer rita
