@@ -39,3 +39,14 @@ pub Flow is Summary {
 pub fn over_time(steps: [Step]) -> Timeline<Flow> {
   timeline.of(steps, Flow {}, step => Flow.of(step))
 }
+
+// The flow from each step through the last. A switch needs only these, which are quicker to get.
+pub fn from_each(steps: [Step]) -> List<Flow> {
+  var flows = List.filled(steps.size, Flow {}), onward = Flow {}
+  for index, step in reverse steps {
+    onward = Flow.of(step).then(onward)
+    flows[index] = onward
+  }
+
+  flows
+}

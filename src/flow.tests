@@ -12,6 +12,8 @@ test "the flow between any two times is what following those steps gives" (
     steps.push(Step { at, command: Command { ..playback, effect } })
   }
 
+  for index, onward in from_each(steps) { expect onward == over_time(steps[index..]).onward(0) }
+
   flows = over_time(steps)
   for start in 0..=at + 1 {
     var stored: Int = found, peak: Int = found

@@ -5,7 +5,6 @@ import ./changeover { Changeover, Obstacle }
 import ./craft { Craft }
 import ./flow { Flow }
 import ./model { count_before, Step }
-import ./timeline { Timeline }
 import ./times { Time }
 
 pub data Switch {
@@ -23,7 +22,7 @@ pub type Sweep {
   replacement_done: Size = 0,
   needs: Map<Text, Need>,   // what the rest of the replacement needs of each instrument
   needs_after: List<Need>,  // the same after each of its steps, for that step's instrument
-  replacement_flow: Timeline<Flow>,
+  flows: List<Flow>,        // what it does to the recorder, from each of its steps on
 }
 
 pub fn Sweep.new(changeover: Changeover) -> Sweep {
@@ -51,7 +50,7 @@ pub fn Sweep.new(changeover: Changeover) -> Sweep {
     craft: Craft(model),
     needs,
     needs_after,
-    replacement_flow: flow.over_time(steps),
+    flows: flow.from_each(steps),
   }
 }
 
@@ -68,7 +67,7 @@ pub fn Sweep.switch_at(edit self, at: Time) -> Switch fails Obstacle {
   if taken_over == 0 { fail Obstacle.after_replacement }
 
   bridging = @bridge_at(at)
-  onward = @replacement_flow.onward(at)
+  onward = @flows[@replacement_done]
   excess = onward.peak(@craft.stored) - @changeover.model.capacity
   if excess > 0 { fail Obstacle.recorder(excess) }
 
